@@ -1,0 +1,50 @@
+// The grid's own frame, in which every position is a whole number of ticks from the top left
+// corner. x grows to the right and y grows downward, as columns and rows do. A tick is so small
+// that a cell is about a billion of them wide (see header.stet).
+
+const max_coordinate = 4_000_000_000_000_000_000  // The difference of any two fits in an Int.
+pub const max_count = 1_000_000_000
+pub const max_side = 1_000_000_000
+
+// Heights are counted in thousandths, which are millimeters in a grid of meters.
+pub const height_places = 3
+
+pub type Coordinate = Int where -max_coordinate <= it <= max_coordinate
+pub type Height = Coordinate
+pub type Count = Int where 1 <= it <= max_count
+pub type Index = Int where 0 <= it < max_count
+pub type Side = Int where 1 <= it <= max_side
+
+pub data Layout { columns: Count, rows: Count, side: Side }
+pub data Point { x: Coordinate, y: Coordinate, height: Height }
+pub data Segment { start: Point, end: Point }
+
+// Some neighboring rows or columns, including the last. There are none if it's before the first.
+pub data Bands { first: Int, last: Int }
+
+// Returns the rows or columns that reach from `low` to `high`. A band includes both of its edges,
+// so a position that's on an edge is in two bands.
+pub fn bands_touched(low: Coordinate, high: Coordinate, side: Side) -> Bands {
+  Bands { first: low.ceil_div(side) - 1, last: high.floor_div(side) }
+}
+
+pub fn Bands.within(self, limits: Bands) -> Bands {
+  Bands { first: max(@first, limits.first), last: min(@last, limits.last) }
+}
+
+pub fn Bands.is_empty(self) -> Bool { @last < @first }
+
+pub fn Layout.all_rows(self) -> Bands { Bands { first: 0, last: @rows - 1 } }
+
+pub fn Layout.all_columns(self) -> Bands { Bands { first: 0, last: @columns - 1 } }
+
+pub fn Layout.rows_touched(self, segment: Segment) -> Bands {
+  (a, b) = (segment.start.y, segment.end.y)
+  bands_touched(min(a, b), max(a, b), @side).within(@all_rows())
+}
+
+test bands_touched {
+  1, 9, 10    => Bands { first: 0, last: 0 }
+  10, 10, 10  => Bands { first: 0, last: 1 }
+  -11, 21, 10 => Bands { first: -2, last: 2 }
+}
