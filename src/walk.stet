@@ -1,0 +1,40 @@
+// Finds every cell that a segment touches, even if only at an edge or a corner. Such cells always
+// connect by their sides, which both keeps a waterway open and leaves no diagonal gap in a barrier.
+import ./geometry { Bands, Height, Index, Layout, Segment, bands_touched }
+import ./ramp { Ramp, Slope }
+
+// A cell, and the range of heights that a segment has inside it, rounded outward.
+pub data Touch { row: Index, column: Index, lowest: Height, highest: Height }
+
+// Returns the touched cells that are in the grid and in these rows, in reading order. The parts of
+// the segment that lie elsewhere cost nothing.
+pub fn walk(segment: Segment, layout: Layout, wanted_rows: Bands) -> List<Touch> {
+  var touches = List<Touch>()
+  rows = layout.rows_touched(segment).within(wanted_rows)
+  if rows.is_empty() { return touches }
+
+  (a, b) = (segment.start, segment.end)
+  var x_by_row = Ramp(Slope.between((a.y, a.x), (b.y, b.x)), layout.side, rows.first)
+  var height_by_row = Ramp(Slope.between((a.y, a.height), (b.y, b.height)), layout.side, rows.first)
+  height_along_x = Slope.between((a.x, a.height), (b.x, b.height))
+  for row in rows.first..rows.last + 1 {
+    xs = x_by_row.next()
+    in_row = height_by_row.next()
+
+    // Edges are whole numbers, so rounding inward neither gains nor loses a column.
+    columns =
+      bands_touched(xs.least.ceiling, xs.greatest.floor, layout.side).within(layout.all_columns())
+    if columns.is_empty() { continue }
+
+    // The height only rises or only falls, so the cell has those that its row and column share.
+    var height_by_column = Ramp(height_along_x, layout.side, columns.first)
+    for column in columns.first..columns.last + 1 {
+      in_column = height_by_column.next()
+      lowest = max(in_row.least.floor, in_column.least.floor)
+      highest = min(in_row.greatest.ceiling, in_column.greatest.ceiling)
+      touches.push(Touch { row, column, lowest, highest })
+    }
+  }
+
+  touches
+}
