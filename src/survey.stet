@@ -1,0 +1,89 @@
+// Reads the surveyed lines from CSV. Each row is a point, and neighboring rows with the same kind
+// and name make up a line:
+//
+//   kind,name,x,y,z
+//   levee,North dike,512010.5,5803100,14.2
+//   levee,North dike,512480,5803161.25,13.9
+import csv
+import ./decimals { Places, Rounded }
+import ./geometry { Point, Segment, height_places }
+import ./header { Header }
+
+pub type Kind = levee | channel
+
+pub data Line { kind: Kind, name: Text, points: List<Point> }
+
+// `line` is the line of the file, and not a surveyed one.
+pub data BadSurvey { line: Int, reason: Text }
+
+BadSurvey is Shown {
+  fn text(self) -> Text { "line {@line}: {@reason}" }
+}
+
+const columns = ["kind", "name", "x", "y", "z"]
+
+pub fn parse(text: Str, header: Header) -> List<Line> fails BadSurvey {
+  read_lines(text, header) catch csv.ParseError(e) {
+    fail BadSurvey { line: e.line, reason: "{e.kind.message()}" }
+  }
+}
+
+fn read_lines(text: Str, header: Header) -> List<Line> {
+  var reader = csv.named_reader(text, ',')
+  reader.rename_columns(name => name.trim().lower_ascii())
+  for column in columns {
+    if not reader.names.has(column) { refuse(1, "there's no column called {column}") }
+  }
+
+  var lines = List<Line>(), starts = Map<(Kind, Text), Int>()
+  while reader.next() {
+    kind = Kind.from_name(cell(reader, "kind").lower_ascii())
+      else fail BadSurvey { line: reader.line, reason: "the kind isn't levee or channel" }
+    name = cell(reader, "name")
+    if name.is_empty() { refuse(reader.line, "the name is blank") }
+    if not (lines.last() is some(last) and last.kind == kind and last.name == name) {
+      // Joining the parts would invent a stretch, and leaving them apart could leave a gap.
+      if starts.get((kind, name)) is some(start) {
+        refuse(reader.line, "{kind.name} {name} began at line {start}, and other rows came between")
+      }
+
+      starts[(kind, name)] = reader.line
+      lines.push(Line { kind, name, points: [] })
+    }
+
+    lines[lines.size - 1].points.push(point(reader, kind, header))
+  }
+
+  for line in lines {
+    if line.points.size < 2 {
+      start = starts.get((line.kind, line.name)) else panic("every line's start is recorded")
+      refuse(start, "{line.kind.name} {line.name} has only one point")
+    }
+  }
+
+  lines
+}
+
+fn refuse(line: Int, reason: Str) { fail BadSurvey { line, reason } }
+
+fn cell(reader: csv.Reader, column: Str) -> Str {
+  from reader
+
+  (reader.get(column) else panic("the columns were checked")).trim()
+}
+
+fn number(reader: csv.Reader, column: Str, places: Places) -> Rounded {
+  decimals.parse(cell(reader, column), places)
+    else fail BadSurvey { line: reader.line, reason: "{column} isn't a number, or is out of range" }
+}
+
+// A crest is rounded up and a bed down, so that neither falls short of the survey.
+fn point(reader: csv.Reader, kind: Kind, header: Header) -> Point {
+  (x, y) = (number(reader, "x", header.places), number(reader, "y", header.places))
+  z = number(reader, "z", height_places)
+  header.point(x.nearest, y.nearest, if kind is :levee { z.up } else { z.down })
+}
+
+pub fn Line.segments(self) -> List<Segment> {
+  List.filled_by(@points.size - 1, at => Segment { start: @points[at], end: @points[at + 1] })
+}
