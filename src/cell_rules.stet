@@ -1,0 +1,34 @@
+// Decides what becomes of one cell, given the lines that touch it.
+import ./decimals { Rounded }
+import ./geometry { Height }
+import ./survey { Kind }
+
+// What one segment asks of one cell: its highest crest there, or its lowest bed.
+// Cells are numbered in reading order, and lines in the survey's.
+pub data Mark { cell: Size, line: Size, kind: Kind, height: Height }
+
+// Returns a cell's new height, or none if it keeps the one that it has. `ground` is none if the
+// cell has no data, and `reserved` is the height that would be read back as no data.
+pub fn new_height(marks: [Mark], ground: Rounded?, reserved: Int?) -> Int? {
+  require not marks.is_empty()
+
+  if marks.any(mark => mark.kind is :levee) {
+    crest = highest_crest(marks)
+    if ground is some(known) and known.down >= crest { return none }
+    return if reserved == crest { crest + 1 } else { crest }
+  }
+
+  bed = lowest_bed(marks)
+  if ground is some(known) and known.up <= bed { return none }
+  if reserved == bed { bed - 1 } else { bed }
+}
+
+fn highest_crest(marks: [Mark]) -> Height {
+  levees = marks.filter(mark => mark.kind is :levee)
+  (levees.max_by(mark => mark.height) else panic("the cell has a levee")).height
+}
+
+fn lowest_bed(marks: [Mark]) -> Height {
+  waterways = marks.filter(mark => mark.kind is not :levee)
+  (waterways.min_by(mark => mark.height) else panic("the cell has a waterway")).height
+}

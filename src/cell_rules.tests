@@ -1,0 +1,34 @@
+import ./decimals
+
+fn mark(kind: Kind, height: Height) -> Mark { Mark { cell: 0, line: 0, kind, height } }
+
+fn burn(marks: [Mark], ground: Str) -> Int? {
+  new_height(marks, decimals.parse(ground, 3), -9_999_000)
+}
+
+test "a levee only raises the ground, to the highest crest" {
+  levees = [mark(:levee, 5000), mark(:levee, 6000)]
+  expect burn(levees, each("1", "5.9999")) == 6000
+  expect burn(levees, each("6", "6.0001", "70")) is none
+}
+
+test "a channel only lowers the ground, to the lowest bed" {
+  channels = [mark(:channel, -1000), mark(:channel, 2000)]
+  expect burn(channels, each("1", "-0.9999")) == -1000
+  expect burn(channels, each("-1", "-1.0001")) is none
+}
+
+test "the levee wins at a crossing, in either order, and even under high ground" {
+  (levee, channel) = (mark(:levee, 6000), mark(:channel, 1000))
+  expect burn([levee, channel], "3") == 6000 and burn([channel, levee], "3") == 6000
+  expect burn([levee, channel], "9") is none
+}
+
+test "a cell with no data is filled" {
+  expect new_height([mark(each(Kind.all), 4000)], none, none) == 4000
+}
+
+test "a new height never reads as no data" {
+  expect new_height([mark(:levee, 0)], none, 0) == 1
+  expect new_height([mark(:channel, 0)], none, 0) == -1
+}
