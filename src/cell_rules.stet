@@ -5,7 +5,7 @@ import ./survey { Kind }
 
 // What one segment asks of one cell: its highest crest there, or its lowest bed.
 // Cells are numbered in reading order, and lines in the survey's.
-pub data Mark { cell: Size, line: Size, kind: Kind, height: Height }
+pub data Mark { cell: Int, line: Size, kind: Kind, height: Height }
 
 // Returns a cell's new height, or none if it keeps the one that it has. `ground` is none if the
 // cell has no data, and `reserved` is the height that would be read back as no data.

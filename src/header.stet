@@ -10,7 +10,7 @@
 //
 // The heights follow, row by row from the top.
 import ./decimals { Places, Units }
-import ./geometry { Coordinate, Count, Height, Index, Layout, Point, Side }
+import ./geometry { Coordinate, Count, Height, Index, Layout, Point, Side, height_places }
 import ./words
 
 const default_no_data = -9999.0  // The format's own default.
@@ -120,4 +120,9 @@ pub fn Header.center(self, row: Index, column: Index) -> (Text, Text) {
 pub fn Header.is_no_data(self, cell: [u8]) -> Bool {
   number = cell.to_float() else cell.to_inf_or_nan() else return false
   number == @no_data or number.is_nan()
+}
+
+// Returns the one height that could be mistaken for no data, if it's in the range of heights.
+pub fn Header.reserved_height(self) -> Int? {
+  (try decimals.parse("{@no_data}", height_places)).nearest
 }

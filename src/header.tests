@@ -26,6 +26,12 @@ test "a cell with no data is known by its value, and not by its spelling" {
   expect parse("{sample}NODATA_value nan\nnan 1").is_no_data("-NaN")
 }
 
+test "the height that would read as no data" {
+  expect parse(sample).reserved_height() == -9_999_000
+  expect parse("{sample}NODATA_value -99.900001525878906").reserved_height() == -99_900
+  expect parse("{sample}NODATA_value {each("nan", "-3.4e38")}").reserved_height() is none
+}
+
 test "a bad header is refused" {
   expect parse("") fails :missing("ncols")
   expect parse(sample.replace("xllcorner 100", "")) fails :missing("xllcorner")

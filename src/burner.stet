@@ -1,0 +1,93 @@
+// Burns the lines into a grid's text as it streams past. A cell that changes is replaced, and every
+// other byte is passed on as it came, so an untouched height is never parsed or rounded.
+import ./cell_rules { Mark }
+import ./decimals { Rounded }
+import ./geometry { Count, height_places }
+import ./header { Header }
+import ./strips { Planner, Strip }
+import ./survey { Line }
+import ./words
+
+// Rows and columns are counted from 1 here.
+pub type BadGrid = too_few_cells | too_many_cells | not_a_height(row: Int, column: Int)
+
+BadGrid is Shown {
+  fn text(self) -> Text {
+    match self {
+      :too_few_cells => "there are fewer cells than the header says"
+      :too_many_cells => "there are more cells than the header says"
+      :not_a_height(row, column) => "the cell at row {row}, column {column} isn't a height"
+    }
+  }
+}
+
+// `cell` is the next one to be read, and `next_mark` is the strip's first mark at or after it.
+pub type Burner {
+  header: Header,
+  reserved: Int?,
+  planner: Planner,
+  strip: Strip = Strip { marks: [], end: 0 },
+  next_mark: Size = 0,
+  cell: Int = 0,
+  pub readonly changed_cells: Int = 0,
+}
+
+pub fn Burner.new(header: Header, lines: [Line], strip_rows: Count) -> Burner {
+  planner = Planner(lines, header.layout, strip_rows)
+  Burner { header, reserved: header.reserved_height(), planner }
+}
+
+// Takes the next piece of the text after the header, which mustn't end in the middle of a word.
+pub fn Burner.feed<E>(edit self, text: [u8], write: fn([u8]) fails E) {
+  var at: Size = 0, written: Size = 0
+  loop {
+    target = @strip.marks.get(@next_mark)?.cell else @strip.end
+    stop = words.skip(text[at..], min(target - @cell, text.size))
+    at += stop.at
+    @cell += stop.passed
+    if at == text.size { break }
+
+    if @cell == @strip.end {
+      @strip = @planner.next() else fail BadGrid.too_many_cells
+      @next_mark = 0
+      continue
+    }
+
+    word = words.first(text[at..])
+    if @burn_cell(word) is some(replacement) {
+      write(text[written..at])
+      write(replacement)
+      written = at + word.size
+    }
+
+    at += word.size
+    @cell += 1
+  }
+
+  write(text[written..])
+}
+
+// Call this once all the text has been fed.
+pub fn Burner.finish(self) {
+  if @cell < @header.layout.rows * @header.layout.columns { fail BadGrid.too_few_cells }
+}
+
+// Uses up the current cell's marks, and returns its new text if it changes.
+fn Burner.burn_cell(edit self, word: [u8]) -> Text? {
+  rest = @strip.marks[@next_mark..]
+  marks = rest[..rest.find_where(mark => mark.cell != @cell) else rest.size]
+  @next_mark += marks.size
+
+  height = try cell_rules.new_height(marks, @ground(word), @reserved)
+  @changed_cells += 1
+  decimals.format(height, height_places)
+}
+
+// Returns none if the cell has no data.
+fn Burner.ground(self, word: [u8]) -> Rounded? {
+  if @header.is_no_data(word) { return none }
+  columns = @header.layout.columns
+  height = decimals.parse(word, height_places)
+    else fail BadGrid.not_a_height(@cell / columns + 1, @cell % columns + 1)
+  height
+}

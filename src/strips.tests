@@ -1,0 +1,27 @@
+import ./geometry { Point }
+
+fn line(kind: Kind, points: [(Int, Int, Int)]) -> Line {
+  Line { kind, name: "a", points: points.map(((x, y, height)) => Point { x, y, height }) }
+}
+
+// Returns each strip's end, and the cell and height of each of its marks.
+fn plan(lines: [Line], strip_rows: Count) -> List<(Int, List<(Int, Int)>)> {
+  var planner = Planner(lines, Layout { columns: 2, rows: 5, side: 10 }, strip_rows)
+  var strips = List<(Int, List<(Int, Int)>)>()
+  while planner.next() is some(strip) {
+    strips.push((strip.end, strip.marks.map(mark => (mark.cell, mark.height))))
+  }
+
+  strips
+}
+
+test "each strip has its own rows' marks: a levee's highest point, and a channel's lowest" {
+  channel = line(:channel, [(5, 25, 100), (5, 45, 300)])
+  levee = line(:levee, [(15, 5, 100), (15, 25, 300)])
+  expect plan([channel, levee], 2)
+    == [(4, [(1, 150), (3, 250)]), (8, [(4, 100), (5, 300), (6, 150)]), (10, [(8, 250)])]
+}
+
+test "a line that misses the grid leaves no marks" {
+  expect plan([line(:levee, [(5, -90, 1), (-1, -1, 1), (-90, 90, 1)])], 9) == [(10, [])]
+}
