@@ -1,6 +1,7 @@
 // Burns the lines into a grid's text as it streams past. A cell that changes is replaced, and every
 // other byte is passed on as it came, so an untouched height is never parsed or rounded.
-import ./cell_rules { Mark }
+import ./cell_rules { Conflict, Mark }
+import ./conflicts { Report }
 import ./decimals { Rounded }
 import ./geometry { Count, height_places }
 import ./header { Header }
@@ -25,16 +26,25 @@ BadGrid is Shown {
 pub type Burner {
   header: Header,
   reserved: Int?,
+  lines: List<Line>,
   planner: Planner,
   strip: Strip = Strip { marks: [], end: 0 },
   next_mark: Size = 0,
   cell: Int = 0,
-  pub readonly changed_cells: Int = 0,
+  changed_cells: Int = 0,
+  report: Report,
 }
 
-pub fn Burner.new(header: Header, lines: [Line], strip_rows: Count) -> Burner {
+pub fn Burner.new(header: Header, take lines: List<Line>, strip_rows: Count) -> Burner {
+  var report = Report(header)
+  for line in lines {
+    if line.points.first_where(point => not header.layout.contains(point)) is some(point) {
+      report.add_line(:outside, point, line)
+    }
+  }
+
   planner = Planner(lines, header.layout, strip_rows)
-  Burner { header, reserved: header.reserved_height(), planner }
+  Burner { header, reserved: header.reserved_height(), lines, planner, report }
 }
 
 // Takes the next piece of the text after the header, which mustn't end in the middle of a word.
@@ -72,15 +82,32 @@ pub fn Burner.finish(self) {
   if @cell < @header.layout.rows * @header.layout.columns { fail BadGrid.too_few_cells }
 }
 
+// Returns the next part of the list of conflicts.
+pub fn Burner.take_conflicts(edit self) -> Text { @report.take_text() }
+
+pub fn Burner.summary(self) -> Text {
+  "changed {@changed_cells.with_noun("cell", "cells")}; {@report.summary()}"
+}
+
 // Uses up the current cell's marks, and returns its new text if it changes.
 fn Burner.burn_cell(edit self, word: [u8]) -> Text? {
   rest = @strip.marks[@next_mark..]
   marks = rest[..rest.find_where(mark => mark.cell != @cell) else rest.size]
   @next_mark += marks.size
 
-  height = try cell_rules.new_height(marks, @ground(word), @reserved)
-  @changed_cells += 1
-  decimals.format(height, height_places)
+  ground = @ground(word)
+  new_height = cell_rules.new_height(marks, ground, @reserved)
+  replacement = new_height.map(height => decimals.format(height, height_places))
+  @changed_cells += Int(replacement is not none)
+
+  filled: Conflict? = if ground is none { :no_data } else { none }
+  for found in [cell_rules.clash(marks), filled] {
+    conflict = found else continue
+    height = replacement else word.utf8_lossy()
+    @report.add_cell(conflict, @cell, height, @lines, marks.map(mark => mark.line))
+  }
+
+  replacement
 }
 
 // Returns none if the cell has no data.

@@ -1,13 +1,16 @@
 import ./survey
 
-// Burns the lines into a grid of 3 by 2 cells that are 10 wide, and feeds it these pieces.
-fn burn(points: Str, pieces: [Str]) -> Text {
+// Burns the lines into a grid of 3 by 2 cells that are 10 wide, and feeds it these pieces. Returns
+// the new cells, and the conflicts without their heading.
+fn run(points: Str, pieces: [Str]) -> (Text, List<Text>) {
   grid = header.parse("ncols 3 nrows 2 xllcorner 0 yllcorner 0 cellsize 10")
   var burner = Burner(grid, survey.parse("kind,name,x,y,z\n{points}", grid), 1), output = List<u8>()
   for piece in pieces { burner.feed(piece, bytes => output.extend(bytes)) }
   burner.finish()
-  output.utf8_lossy()
+  (output.utf8_lossy(), burner.take_conflicts().lines()[1..].map(line => "{line}"))
 }
+
+fn burn(points: Str, pieces: [Str]) -> Text { run(points, pieces).0 }
 
 const wall = "levee,a,15,15,4\nlevee,a,15,5,6"
 
@@ -27,4 +30,19 @@ test "a grid with the wrong number of cells is refused" {
 
 test "a touched cell that isn't a height is refused" {
   expect burn(wall, ["1 2 3 4 {each("5,5", "inf", "1e30")} 6"]) fails BadGrid.not_a_height(2, 2)
+}
+
+test "a blocked cell is listed once, with all of its lines and its final height" {
+  brooks = "channel,b,5,5,1\nchannel,b,15,5,1\nchannel,b,25,5,1\nchannel,c,12,2,0\nchannel,c,13,2,0"
+  expect run("{wall}\n{brooks}", ["3 3 3 3 9.50 3"])
+    == ("3 5 3 1 9.50 1", ["blocked,2,2,15,5,9.50,a,b; c"])
+}
+
+test "a filled hole is listed" {
+  expect run(wall, ["-9999 -9999 3 3 3 3"]) == ("-9999 5 3 3 6 3", ["no_data,1,2,15,15,5,a,"])
+}
+
+test "a line that leaves the grid is listed, and one that ends on its edge isn't" {
+  lines = "levee,a,0,20,4\nlevee,a,30,20,4\nchannel,b,5,5,1\nchannel,b,-0.5,5,1\nchannel,b,-9,5,1"
+  expect run(lines, ["3 3 3 3 3 3"]) == ("4 4 4 1 3 3", ["outside,,,-0.5,5,,,b"])
 }

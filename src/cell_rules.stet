@@ -7,6 +7,18 @@ import ./survey { Kind }
 // Cells are numbered in reading order, and lines in the survey's.
 pub data Mark { cell: Int, line: Size, kind: Kind, height: Height }
 
+pub type Conflict =
+  | blocked  // a levee blocks a channel in this cell
+  | no_data  // this cell had no height, and has been given a line's
+  | outside  // this line leaves the grid, and has been cut off at its edge
+
+// Returns how the lines that touch a cell clash, if they do.
+pub fn clash(marks: [Mark]) -> Conflict? {
+  has_levee = marks.any(mark => mark.kind is :levee)
+  has_waterway = marks.any(mark => mark.kind is not :levee)
+  if has_levee and has_waterway { :blocked } else { none }
+}
+
 // Returns a cell's new height, or none if it keeps the one that it has. `ground` is none if the
 // cell has no data, and `reserved` is the height that would be read back as no data.
 pub fn new_height(marks: [Mark], ground: Rounded?, reserved: Int?) -> Int? {

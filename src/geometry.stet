@@ -38,6 +38,10 @@ pub fn Layout.all_rows(self) -> Bands { Bands { first: 0, last: @rows - 1 } }
 
 pub fn Layout.all_columns(self) -> Bands { Bands { first: 0, last: @columns - 1 } }
 
+pub fn Layout.contains(self, point: Point) -> Bool {
+  0 <= point.x <= @columns * @side and 0 <= point.y <= @rows * @side
+}
+
 pub fn Layout.rows_touched(self, segment: Segment) -> Bands {
   (a, b) = (segment.start.y, segment.end.y)
   bands_touched(min(a, b), max(a, b), @side).within(@all_rows())

@@ -109,11 +109,15 @@ pub fn Header.point(self, x: Units, y: Units, height: Height) -> Point {
   Point { x: x - @left, y: @top - y, height }
 }
 
+// Returns where a point is on the map.
+pub fn Header.position(self, point: Point) -> (Text, Text) {
+  (decimals.format(@left + point.x, @places), decimals.format(@top - point.y, @places))
+}
+
 // Returns the map position of a cell's center.
 pub fn Header.center(self, row: Index, column: Index) -> (Text, Text) {
   side = @layout.side
-  (x, y) = (@left + column * side + side / 2, @top - (row + 1) * side + side / 2)
-  (decimals.format(x, @places), decimals.format(y, @places))
+  @position(Point { x: column * side + side / 2, y: (row + 1) * side - side / 2, height: 0 })
 }
 
 // Whether a cell's text means that its height isn't known.

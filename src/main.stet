@@ -3,8 +3,8 @@ import cli
 import io
 import system
 import ./burner { BadGrid, Burner }
-import ./header { BadHeader, Header }
-import ./survey { BadSurvey, Line }
+import ./header { BadHeader }
+import ./survey { BadSurvey }
 import ./words
 
 const piece_size = 1 << 16  // The header has to be within the first piece.
@@ -15,18 +15,28 @@ data Options {
   grid: cli.FileOrDash,  // an Esri ASCII grid, or - for standard input
   lines: cli.File,       // a CSV file of points, with the columns kind, name, x, y and z
   out: cli.FileOrDash,   // where to write the altered grid, or - for standard output
+  conflicts: cli.File,   // where to write the list of conflicts, as CSV
 }
 
-Options is cli.Cli { grid as "GRID", lines as "LINES", out as "-o --out FILE" }
+Options is cli.Cli {
+  grid as "GRID", lines as "LINES", out as "-o --out FILE", conflicts as "-c --conflicts FILE"
+}
 
 // Returns why the outputs can't be written, if they can't.
 fn overlap(options: Options) -> Str? {
+  conflicts = options.conflicts.path()
+  if is_input(conflicts, options) { return "--conflicts is one of the inputs" }
   out = try options.out.path()
-  for input in [options.grid.path(), options.lines.path()] {
-    if input is some(path) and io.is_same_file(path, out) { return "--out is one of the inputs" }
-  }
+  if is_input(out, options) { return "--out is one of the inputs" }
 
+  // Unlike is_same_file, this can compare files that don't exist yet.
+  if io.is_within(out, conflicts) { return "--out and --conflicts are the same file" }
   none
+}
+
+fn is_input(path: Path, options: Options) -> Bool {
+  io.is_same_file(path, options.lines.path())
+    or (options.grid.path() is some(grid) and io.is_same_file(path, grid))
 }
 
 // Buffers the next piece of the input, which has only whole words, and returns its size. That's 0
@@ -42,28 +52,21 @@ fn fill_piece(edit input: io.Reader) -> Size {
   input.buffered().size
 }
 
-fn copy_grid(
+fn burn_cells(
   edit input: io.Reader,
-  grid: Header,
-  lines: [Line],
-  write: fn([u8]) fails io.Error,
-) -> Int {
-  write(input.buffered()[..grid.size])
-  input.skip(grid.size)
-
-  // A strip's memory grows with the grid's width, so a damaged header isn't trusted with that.
-  if input.fill(grid.layout.columns) < grid.layout.columns { fail BadGrid.too_few_cells }
-
-  var burner = Burner(grid, lines, strip_rows)
+  edit burner: Burner,
+  write_grid: fn([u8]) fails io.Error,
+  write_conflicts: fn([u8]) fails io.Error,
+) {
   loop {
     size = fill_piece(edit input)
     if size == 0 { break }
-    burner.feed(input.buffered()[..size], write)
+    burner.feed(input.buffered()[..size], write_grid)
+    write_conflicts(burner.take_conflicts())
     input.skip(size)
   }
 
   burner.finish()
-  burner.changed_cells
 }
 
 fn run(options: Options) -> u8 {
@@ -71,14 +74,21 @@ fn run(options: Options) -> u8 {
   var input = io.reader_or_stdin(options.grid.path())
   size = fill_piece(edit input)
   grid = header.parse(input.buffered()[..size])
-  lines = survey.parse(io.read_text(options.lines.path()), grid)
+  var burner = Burner(grid, survey.parse(io.read_text(options.lines.path()), grid), strip_rows)
 
-  var changed_cells = 0
-  io.save_or_print(options.out.path(), write => {
-    changed_cells = copy_grid(edit input, grid, lines, write)
+  // A strip's memory grows with the grid's width, so a damaged header isn't trusted with that.
+  if input.fill(grid.layout.columns) < grid.layout.columns { fail BadGrid.too_few_cells }
+
+  // The inner file is saved first, so a new grid never appears without its conflicts.
+  io.save_or_print(options.out.path(), write_grid => {
+    io.save_or_print(options.conflicts.path(), write_conflicts => {
+      write_grid(input.buffered()[..grid.size])
+      input.skip(grid.size)
+      burn_cells(edit input, edit burner, write_grid, write_conflicts)
+    })
   })
 
-  report(0, "changed {changed_cells.with_noun("cell", "cells")}")
+  report(0, burner.summary())
 }
 
 fn report(exit_code: u8, message: Str) -> u8 {

@@ -5,6 +5,12 @@ const heading = "ncols 4\nnrows 3\nxllcorner 100\nyllcorner 200\ncellsize 10\n"
 const ground = "{heading}3.00 3.00 3.00 3.00\n3.00 3.00 3.00 3.00\n3.00 3.00 3.00 3.00\n"
 const burned = "{heading}3.00 5.25 3.00 3.00\n1.687 5.75 1.062 0.75\n3.00 6 3.00 3.00\n"
 
+const listed = """
+  conflict,row,column,x,y,height,levees,channels
+  blocked,2,2,115,215,5.75,Dike,Brook
+
+  """
+
 const crossing = """
   kind,name,x,y,z
   levee,Dike,115,225,5
@@ -23,10 +29,10 @@ fn refused(exit_code: u8, message: Str) -> CommandResult {
 
 test "a grid is burned from a file to a file, or through a pipe" with scenarios {
   with_tool(() => {
-    summary = "levees: changed 6 cells\n"
-    expect run_command("grid lines -o out") == CommandResult { stderr: summary }
-    expect read_file("out") == burned
-    expect run_command("- lines -o -", input: ground)
+    summary = "levees: changed 6 cells; conflicts: 1 blocked\n"
+    expect run_command("grid lines -o out -c list") == CommandResult { stderr: summary }
+    expect read_file("out") == burned and read_file("list") == listed
+    expect run_command("- lines -o - -c list", input: ground)
       == CommandResult { stdout: burned, stderr: summary }
   })
 }
@@ -38,23 +44,29 @@ test "damaged input is refused, and the old output stays" with scenarios {
     write_file("wide", ground.replace("ncols 4", "ncols 1000000000"))
     write_file("point", "kind,name,x,y,z\nlevee,Dike,1,2,3\n")
     for name in ["short", "wide"] {
-      expect run_command("{name} lines -o out")
+      expect run_command("{name} lines -o out -c list")
         == refused(1, "{name}: there are fewer cells than the header says")
     }
 
-    expect run_command("- lines -o out") == refused(1, "-: the header has no ncols")
-    expect run_command("grid point -o out")
+    expect run_command("- lines -o out -c list") == refused(1, "-: the header has no ncols")
+    expect run_command("grid point -o out -c list")
       == refused(1, "point: line 2: levee Dike has only one point")
-    expect run_command("grid absent -o out") == refused(2, "absent: no such file or folder")
-    expect read_file("out") == "old"
+    expect run_command("grid absent -o out -c list") == refused(2, "absent: no such file or folder")
+    expect read_file("out") == "old" and read_file("list") is none
   })
 }
 
-test "an input is never overwritten" with scenarios {
+test "an output never overwrites an input, or the other output" with scenarios {
   with_tool(() => {
     for input in ["grid", "./lines"] {
-      expect run_command("grid lines -o {input}") == refused(2, "--out is one of the inputs")
+      expect run_command("grid lines -o {input} -c list")
+        == refused(2, "--out is one of the inputs")
+      expect run_command("grid lines -o out -c {input}")
+        == refused(2, "--conflicts is one of the inputs")
     }
+
+    expect run_command("grid lines -o out -c ./out")
+      == refused(2, "--out and --conflicts are the same file")
 
     expect read_file("grid") == ground and read_file("lines") == crossing
   })
@@ -64,7 +76,7 @@ test "a word that's longer than a piece is kept whole" with scenarios {
   with_tool(() => {
     long = "3.{"0".repeat(3 * piece_size)}1"
     expect run_command(
-      "- lines -o -",
+      "- lines -o - -c list",
       input: ground.replace_first("3.00 3.00", "{long} {long}"),
     ).stdout == burned.replace_first("3.00", long)
   })

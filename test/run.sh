@@ -11,16 +11,16 @@ printf '%s\n1.10 2.20 3.30\n' "$heading" > grid
 printf '%s\n1.10 9 3.30\n' "$heading" > expected
 printf 'kind,name,x,y,z\nlevee,a,1.5,0,9\nlevee,a,1.5,1,9\n' > lines
 
-"$PROGRAM" grid lines --out out
+"$PROGRAM" grid lines --out out --conflicts list
 cmp expected out
 
-cat grid | "$PROGRAM" - lines --out - > piped
+cat grid | "$PROGRAM" - lines --out - --conflicts list > piped
 cmp expected piped
 
 # A link to an input is still that input.
 ln -s grid link
 code=0
-"$PROGRAM" grid lines --out link 2> err || code=$?
+"$PROGRAM" grid lines --out link --conflicts list 2> err || code=$?
 test "$code" = 2
 grep -q 'one of the inputs' err
 

@@ -1,0 +1,61 @@
+// The list of places where the survey couldn't simply be applied, as CSV.
+import csv
+import ./cell_rules { Conflict }
+import ./geometry { Point }
+import ./header { Header }
+import ./survey { Kind, Line }
+
+const headings: List<Text> = ["conflict", "row", "column", "x", "y", "height", "levees", "channels"]
+
+// `counts` has how many of each conflict have been listed.
+pub type Report { header: Header, writer: csv.Writer, counts: Map<Conflict, Int> = Map() }
+
+pub fn Report.new(header: Header) -> Report {
+  var writer = csv.Writer.for_programs(',', line_ending: :lf)
+  writer.write_row(headings)
+  Report { header, writer }
+}
+
+// `height` is the cell's in the output, and `touching` has the positions in `lines` of those that
+// touch it.
+pub fn Report.add_cell(
+  edit self,
+  conflict: Conflict,
+  cell: Int,
+  height: Str,
+  lines: [Line],
+  touching: [Size],
+) {
+  (row, column) = (cell / @header.layout.columns, cell % @header.layout.columns)
+  (x, y) = @header.center(row, column)
+  @add(conflict, ["{row + 1}", "{column + 1}", x, y, height], lines, touching)
+}
+
+// Adds a conflict that's about a whole line, with one of its points to find it by.
+pub fn Report.add_line(edit self, conflict: Conflict, point: Point, line: Line) {
+  (x, y) = @header.position(point)
+  @add(conflict, ["", "", x, y, ""], [line], [0])
+}
+
+fn Report.add(edit self, conflict: Conflict, place: [Text], lines: [Line], involved: [Size]) {
+  @counts.increment(conflict)
+  @writer.write_cell(conflict.name)
+  for text in place { @writer.write_cell(text) }
+
+  var in_order = involved.sorted()
+  in_order.dedup()
+  for kind in Kind.all {
+    names = in_order.filter(at => lines[at].kind == kind).map(at => lines[at].name)
+    @writer.write_cell(names.join("; "))
+  }
+
+  @writer.end_row()
+}
+
+// Returns the rows that have been added since the last call.
+pub fn Report.take_text(edit self) -> Text { @writer.take_text() }
+
+pub fn Report.summary(self) -> Text {
+  counts = Conflict.all.filter_map(conflict => "{try @counts.get(conflict)} {conflict.name}")
+  if counts.is_empty() { "no conflicts" } else { "conflicts: {counts.join(", ")}" }
+}
