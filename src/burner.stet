@@ -78,8 +78,13 @@ pub fn Burner.feed<E>(edit self, text: [u8], write: fn([u8]) fails E) {
 }
 
 // Call this once all the text has been fed.
-pub fn Burner.finish(self) {
+pub fn Burner.finish(edit self) {
   if @cell < @header.layout.rows * @header.layout.columns { fail BadGrid.too_few_cells }
+  for index, line in @lines {
+    if line.kind is :culvert and not @planner.used_culverts.has(index) {
+      @report.add_line(:no_levee, line.points[0], line)
+    }
+  }
 }
 
 // Returns the next part of the list of conflicts.

@@ -35,14 +35,41 @@ test "a touched cell that isn't a height is refused" {
 test "a blocked cell is listed once, with all of its lines and its final height" {
   brooks = "channel,b,5,5,1\nchannel,b,15,5,1\nchannel,b,25,5,1\nchannel,c,12,2,0\nchannel,c,13,2,0"
   expect run("{wall}\n{brooks}", ["3 3 3 3 9.50 3"])
-    == ("3 5 3 1 9.50 1", ["blocked,2,2,15,5,9.50,a,b; c"])
+    == ("3 5 3 1 9.50 1", ["blocked,2,2,15,5,9.50,a,b; c,"])
 }
 
 test "a filled hole is listed" {
-  expect run(wall, ["-9999 -9999 3 3 3 3"]) == ("-9999 5 3 3 6 3", ["no_data,1,2,15,15,5,a,"])
+  expect run(wall, ["-9999 -9999 3 3 3 3"]) == ("-9999 5 3 3 6 3", ["no_data,1,2,15,15,5,a,,"])
 }
 
 test "a line that leaves the grid is listed, and one that ends on its edge isn't" {
   lines = "levee,a,0,20,4\nlevee,a,30,20,4\nchannel,b,5,5,1\nchannel,b,-0.5,5,1\nchannel,b,-9,5,1"
-  expect run(lines, ["3 3 3 3 3 3"]) == ("4 4 4 1 3 3", ["outside,,,-0.5,5,,,b"])
+  expect run(lines, ["3 3 3 3 3 3"]) == ("4 4 4 1 3 3", ["outside,,,-0.5,5,,,b,"])
+}
+
+// A channel along the top row, in the same cells as the levee a.
+const ditch = "levee,a,1,18,9\nlevee,a,29,18,9\nchannel,b,1,12,1\nchannel,b,29,12,1"
+const pipe = "culvert,c,5,19,2\nculvert,c,5,11,2"
+
+test "a culvert opens a levee where there's no channel, in just its own cells" {
+  expect run("levee,a,1,18,9\nlevee,a,29,18,9\n{pipe}", ["3 3 3 3 3 3"])
+    == ("2 9 9 3 3 3", ["opened,1,1,5,15,2,a,,c"])
+}
+
+test "a culvert opens the channel's cell beside it, but not the whole shared stretch" {
+  expect run("{ditch}\n{pipe}", ["3 3 3 3 3 3"])
+    == (
+      "1 1 9 3 3 3",
+      ["opened,1,1,5,15,1,a,b,c", "opened,1,2,15,15,1,a,b,", "blocked,1,3,25,15,9,a,b,"],
+    )
+}
+
+test "a culvert doesn't open another levee beside it" {
+  expect burn("{ditch}\n{pipe}\nlevee,d,15,19,4\nlevee,d,15,11,4", ["3 3 3 3 3 3"]) == "1 9 9 3 3 3"
+}
+
+test "a culvert reaches into the strip above or below" {
+  y = each(5, 15)
+  lines = "channel,b,12,15,1\nchannel,b,12,5,1\nculvert,c,11,{y},2\nculvert,c,19,{y},2"
+  expect burn("{wall}\n{lines}", ["3 3 3 3 3 3"]) == "3 1 3 3 1 3"
 }

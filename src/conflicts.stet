@@ -5,7 +5,9 @@ import ./geometry { Point }
 import ./header { Header }
 import ./survey { Kind, Line }
 
-const headings: List<Text> = ["conflict", "row", "column", "x", "y", "height", "levees", "channels"]
+const headings: List<Text> = [
+  "conflict", "row", "column", "x", "y", "height", "levees", "channels", "culverts",
+]
 
 // `counts` has how many of each conflict have been listed.
 pub type Report { header: Header, writer: csv.Writer, counts: Map<Conflict, Int> = Map() }

@@ -10,7 +10,7 @@ import ./words
 const piece_size = 1 << 16  // The header has to be within the first piece.
 const strip_rows = 64
 
-// Burns surveyed levees and channels into a height grid.
+// Burns surveyed levees, channels and culverts into a height grid.
 data Options {
   grid: cli.FileOrDash,  // an Esri ASCII grid, or - for standard input
   lines: cli.File,       // a CSV file of points, with the columns kind, name, x, y and z
@@ -67,6 +67,7 @@ fn burn_cells(
   }
 
   burner.finish()
+  write_conflicts(burner.take_conflicts())
 }
 
 fn run(options: Options) -> u8 {

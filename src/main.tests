@@ -6,8 +6,8 @@ const ground = "{heading}3.00 3.00 3.00 3.00\n3.00 3.00 3.00 3.00\n3.00 3.00 3.0
 const burned = "{heading}3.00 5.25 3.00 3.00\n1.687 5.75 1.062 0.75\n3.00 6 3.00 3.00\n"
 
 const listed = """
-  conflict,row,column,x,y,height,levees,channels
-  blocked,2,2,115,215,5.75,Dike,Brook
+  conflict,row,column,x,y,height,levees,channels,culverts
+  blocked,2,2,115,215,5.75,Dike,Brook,
 
   """
 
@@ -79,5 +79,24 @@ test "a word that's longer than a piece is kept whole" with scenarios {
       "- lines -o - -c list",
       input: ground.replace_first("3.00 3.00", "{long} {long}"),
     ).stdout == burned.replace_first("3.00", long)
+  })
+}
+
+test "a culvert opens the crossing, and one that misses is listed" with scenarios {
+  with_tool(() => {
+    pipes =
+      "culvert,Pipe,114,215,1\nculvert,Pipe,116,215,1\nculvert,Far,135,201,9\nculvert,Far,136,201,9"
+    write_file("piped", "{crossing}\n{pipes}")
+    expect run_command("grid piped -o - -c list") == CommandResult {
+      stdout: burned.replace("5.75", "1"),
+      stderr: "levees: changed 6 cells; conflicts: 1 opened, 1 no_levee\n",
+    }
+
+    expect read_file("list") == """
+      conflict,row,column,x,y,height,levees,channels,culverts
+      opened,2,2,115,215,1,Dike,Brook,Pipe
+      no_levee,,,135,201,,,,Far
+
+      """
   })
 }

@@ -1,6 +1,7 @@
 // Works out the marks for one strip of rows at a time, from the top down. Only the segments that
 // reach a strip are walked, and only its marks are held in memory.
 import ./cell_rules { Mark }
+import ./culverts
 import ./geometry { Bands, Count, Layout, Segment }
 import ./survey { Kind, Line }
 import ./walk { walk }
@@ -15,6 +16,7 @@ pub type Planner {
   waiting: List<Piece>,
   active: List<Piece> = [],
   top: Size = 0,
+  pub readonly used_culverts: Set<Size> = Set(),
 }
 
 // The marks are in order of their cells, all of which come before the cell `end`.
@@ -40,7 +42,13 @@ pub fn Planner.next(edit self) -> Strip? {
   if @top >= @layout.rows { return none }
   rows = Bands { first: @top, last: @top + @strip_rows - 1 }.within(@layout.all_rows())
   @top = rows.last + 1
-  Strip { marks: @marks_in(rows), end: @top * @layout.columns }
+  (start, end) = (rows.first * @layout.columns, @top * @layout.columns)
+
+  // A culvert in the next strip or the last can open a cell in this one.
+  var marks = @marks_in(Bands { first: rows.first - 1, last: rows.last + 1 })
+  culverts.open_levees(edit marks, @layout.columns, edit @used_culverts)
+  marks.retain(mark => start <= mark.cell < end)
+  Strip { marks, end }
 }
 
 fn Planner.marks_in(edit self, rows: Bands) -> List<Mark> {

@@ -9,7 +9,7 @@ import ./decimals { Places, Rounded }
 import ./geometry { Point, Segment, height_places }
 import ./header { Header }
 
-pub type Kind = levee | channel
+pub type Kind = levee | channel | culvert
 
 pub data Line { kind: Kind, name: Text, points: List<Point> }
 
@@ -38,7 +38,7 @@ fn read_lines(text: Str, header: Header) -> List<Line> {
   var lines = List<Line>(), starts = Map<(Kind, Text), Int>()
   while reader.next() {
     kind = Kind.from_name(cell(reader, "kind").lower_ascii())
-      else fail BadSurvey { line: reader.line, reason: "the kind isn't levee or channel" }
+      else fail BadSurvey { line: reader.line, reason: "the kind isn't levee, channel or culvert" }
     name = cell(reader, "name")
     if name.is_empty() { refuse(reader.line, "the name is blank") }
     if not (lines.last() is some(last) and last.kind == kind and last.name == name) {

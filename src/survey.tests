@@ -33,7 +33,7 @@ test "a survey may have no lines" { expect read("kind,name,x,y,z\n").is_empty() 
 test "a bad survey is refused, with the place" {
   expect read("kind,name,x,y\n") fails BadSurvey { line: 1, reason: "there's no column called z" }
   expect read("") fails BadSurvey { line: 1, .. }
-  expect refusal("wall,a,1,2,3") == "line 2: the kind isn't levee or channel"
+  expect refusal("wall,a,1,2,3") == "line 2: the kind isn't levee, channel or culvert"
   expect refusal("levee, ,1,2,3") == "line 2: the name is blank"
   expect refusal("levee,a,1,2,3\nlevee,a,1,2,") == "line 3: z isn't a number, or is out of range"
   expect refusal("levee,a,1e40,2,3") == "line 2: x isn't a number, or is out of range"
