@@ -1,0 +1,187 @@
+// Tests of whole generated surveys: against a plain model, and by letting water flow over the
+// result.
+import ./burner { Burner }
+import ./geometry { Count, Point, Segment }
+import ./header
+import ./model
+import ./survey { Kind }
+
+// The grid is 8 by 8 cells of 4 meters. Points are on whole meters, so they often hit an edge or a
+// corner, and may be a little outside.
+const size = 8
+const side = 4
+const ground = "5.000"
+
+type Meters = Int where -2 <= it <= size * side + 2
+type Inside = Int where 0 <= it <= size * side
+type Millimeters = Int where 0 <= it <= 9999
+type StripRows = Int where 1 <= it <= size
+
+data Spot { x: Meters, y: Meters, z: Millimeters }
+data Drawn { kind: Kind, first: Spot, second: Spot, more: Spot? }
+type Drawing = List<Drawn> where it.size <= 6
+data Surveyed { kind: Kind, spots: List<Spot> }
+data Burned { cells: List<Text>, conflicts: List<Text> }
+
+fn Drawn.surveyed(self) -> Surveyed {
+  var spots: List<Spot> = [@first, @second]
+  if @more is some(spot) { spots.push(spot) }
+  Surveyed { kind: @kind, spots }
+}
+
+fn level(kind: Kind, z: Millimeters, places: [(Int, Int)]) -> Surveyed {
+  Surveyed { kind, spots: places.map(((x, y)) => Spot { x, y, z }) }
+}
+
+// y is measured down from the top, which is at 0 on the map.
+fn burn(lines: [Surveyed], strip_rows: Count) -> Burned {
+  var points = "kind,name,x,y,z\n"
+  for index, line in lines {
+    for spot in line.spots {
+      points.add("{line.kind.name},n{index},{spot.x},{-spot.y},{spot.z}e-3\n")
+    }
+  }
+
+  grid =
+    header.parse("ncols {size} nrows {size} xllcorner 0 yllcorner {-size * side} cellsize {side}")
+  var burner = Burner(grid, survey.parse(points, grid), strip_rows), output = List<u8>()
+  burner.feed("{ground} ".repeat(size * size), bytes => output.extend(bytes))
+  burner.finish()
+  cells = output.words().map(word => word.utf8_lossy())
+  Burned { cells, conflicts: burner.take_conflicts().lines()[1..].map(line => "{line}") }
+}
+
+fn millimeters(cell: Str) -> Int {
+  ((cell.to_float() else panic("a cell is a number")) * 1000.0).round().to_int()
+    else panic("it fits")
+}
+
+// Returns the lowest and highest height that a line has in a cell.
+fn Surveyed.heights(self, row: Int, column: Int) -> (Int, Int)? {
+  if not (0 <= row < size and 0 <= column < size) { return none }
+  points = @spots.map(spot => Point { x: spot.x, y: spot.y, height: spot.z })
+  var found = List<(Int, Int)>()
+  for at in 1..points.size {
+    segment = Segment { start: points[at - 1], end: points[at] }
+    if model.heights_in_cell(segment, side, row, column) is some(pair) { found.push(pair) }
+  }
+
+  (try found.map(pair => pair.0).min(), try found.map(pair => pair.1).max())
+}
+
+fn is_pierced_near(levee: Surveyed, lines: [Surveyed], row: Int, column: Int) -> Bool {
+  for near in 0..9 {
+    (r, c) = (row + near / 3 - 1, column + near % 3 - 1)
+    if levee.heights(r, c) is none { continue }
+    if lines.any(line => line.kind is :culvert and line.heights(r, c) is not none) { return true }
+  }
+
+  false
+}
+
+// Returns a cell's height, and its conflict if it has one.
+fn plain_cell(lines: [Surveyed], row: Int, column: Int) -> (Int, Text?) {
+  var crest = 5000, bed = 5000, has_levee = false, has_water = false, is_open = true
+  for line in lines {
+    (lowest, highest) = line.heights(row, column) else continue
+    if line.kind is :levee {
+      (crest, has_levee) = (max(crest, highest), true)
+      if not is_pierced_near(line, lines, row, column) { is_open = false }
+    } else {
+      (bed, has_water) = (min(bed, lowest), true)
+    }
+  }
+
+  if not has_levee { return (bed, none) }
+  if not has_water { return (crest, none) }
+  if is_open { (bed, "opened") } else { (crest, "blocked") }
+}
+
+test "every cell and conflict matches the model" (drawing: Drawing, strip_rows: StripRows) {
+  lines = drawing.map(drawn => drawn.surveyed())
+  burned = burn(lines, strip_rows)
+  var expected = List<Text>()
+  for at, cell in burned.cells {
+    (height, conflict) = plain_cell(lines, at / size, at % size)
+    if height == 5000 { expect cell == ground } else { expect millimeters(cell) == height }
+    if conflict is some(name) { expected.push("{name},{at / size + 1},{at % size + 1}") }
+  }
+
+  in_cells = burned.conflicts.filter(row => row.split(',').get(1) != "")
+  expect burned.cells.size == size * size
+  expect in_cells.map(row => row.split(',').list()[..3].join(",")) == expected
+}
+
+test "neither the strips nor the order of the lines matter" (drawing: Drawing, rows: StripRows) {
+  lines = drawing.map(drawn => drawn.surveyed())
+  whole = burn(lines, size)
+  expect burn(lines, rows) == whole
+  backward =
+    lines.reversed().map(line => Surveyed { kind: line.kind, spots: line.spots.reversed() })
+  expect burn(backward, rows).cells == whole.cells
+}
+
+// Returns the cells that water at this level reaches from the sources.
+fn flood(burned: Burned, sources: [Int], water: Int, flows_diagonally: Bool) -> Set<Int> {
+  var wet = Set<Int>(), pending = copy sources
+  while pending.pop() is some(cell) {
+    if wet.has(cell) or millimeters(burned.cells[cell]) >= water { continue }
+    wet.add(cell)
+    for near in 0..9 {
+      (row, column) = (cell / size + near / 3 - 1, cell % size + near % 3 - 1)
+      if 0 <= row < size and 0 <= column < size and (flows_diagonally or near % 2 == 1) {
+        pending.push(row * size + column)
+      }
+    }
+  }
+
+  wet
+}
+
+fn cell_at(x: Inside, y: Inside) -> Int { min(y / side, size - 1) * size + min(x / side, size - 1) }
+
+test "no water gets past a levee from edge to edge, whatever channels cross it" (
+  ends: (Inside, Inside),
+  bend: (Inside, Inside),
+  others: Drawing,
+  strip_rows: StripRows,
+) {
+  var lines = others.map(drawn => drawn.surveyed()).filter(line => line.kind is not :culvert)
+  lines.push(level(:levee, 7000, [(ends.0, 0), bend, (ends.1, size * side)]))
+  wet = flood(burn(lines, strip_rows), List.filled_by(size, row => row * size), 7000, true)
+  expect not wet.any(cell => cell % size == size - 1)
+}
+
+test "water runs the length of a channel by the cells' sides alone" (
+  from: (Inside, Inside),
+  bend: (Inside, Inside),
+  to: (Inside, Inside),
+  strip_rows: StripRows,
+) {
+  burned = burn([level(:channel, 1000, [from, bend, to])], strip_rows)
+  wet = flood(burned, [cell_at(from.0, from.1)], 1001, false)
+  expect wet.has(cell_at(to.0, to.1))
+  expect wet.size == burned.cells.count(cell => cell != ground)
+}
+
+// Each is at least 55 degrees from the levee, which runs along (2, 1).
+table Heading | x: Int | y: Int {
+  south       | 0      | 4
+  square      | -2     | 4
+  southwest   | -4     | 4
+  shallowest  | -5     | 3
+}
+
+test "even a culvert with no length opens a steep crossing, wherever it is in a cell" {
+  (x, y, heading) = (each(12..16), each(12..16), each(Heading.all))
+  from = (x - 2 * heading.x, y - 2 * heading.y)
+  to = (x + 2 * heading.x, y + 2 * heading.y)
+  levee = level(:levee, 7000, [(x - 12, y - 6), (x + 12, y + 6)])
+  channel = level(:channel, 1000, [from, to])
+  (source, mouth) = (cell_at(from.0, from.1), cell_at(to.0, to.1))
+  expect not flood(burn([levee, channel], 1), [source], 1001, true).has(mouth)
+
+  burned = burn([levee, channel, level(:culvert, 1000, [(x, y), (x, y)])], 1)
+  expect flood(burned, [source], 1001, false).has(mouth)
+  expect burned.conflicts.all(row => row.starts_with("opened"))
+}
