@@ -58,6 +58,10 @@ fn Report.add(edit self, conflict: Conflict, place: [Text], lines: [Line], invol
 pub fn Report.take_text(edit self) -> Text { @writer.take_text() }
 
 pub fn Report.summary(self) -> Text {
-  counts = Conflict.all.filter_map(conflict => "{try @counts.get(conflict)} {conflict.name}")
+  counts = Conflict.all.filter_map(conflict => {
+    count = try @counts.get(conflict)
+    "{count.with_commas()} {conflict.name}"
+  })
+
   if counts.is_empty() { "no conflicts" } else { "conflicts: {counts.join(", ")}" }
 }

@@ -1,5 +1,5 @@
 // These tests run the real main on a simulated machine.
-import server/scenarios { CommandResult, read_file, run_command, write_file }
+import server/scenarios { CommandResult, check_all_or_nothing, read_file, run_command, write_file }
 
 const heading = "ncols 4\nnrows 3\nxllcorner 100\nyllcorner 200\ncellsize 10\n"
 const ground = "{heading}3.00 3.00 3.00 3.00\n3.00 3.00 3.00 3.00\n3.00 3.00 3.00 3.00\n"
@@ -98,5 +98,26 @@ test "a culvert opens the crossing, and one that misses is listed" with scenario
       no_levee,,,135,201,,,,Far
 
       """
+  })
+}
+
+test "whatever fails, the grid is the old one or the whole new one" with scenarios {
+  with_tool(() => {
+    write_file("out", ground)
+    check_all_or_nothing("grid lines -o out -c list", ignored_files: ["list"])
+  })
+}
+
+test "whatever fails, the list is the old one or the whole new one" with scenarios {
+  with_tool(() => {
+    write_file("list", "old")
+    check_all_or_nothing("grid lines -o out -c list", ignored_files: ["out"])
+  })
+}
+
+test "the grid isn't written if its conflicts can't be" with scenarios {
+  with_tool(() => {
+    expect run_command("grid lines -o out -c absent/list").exit_code == 2
+    expect read_file("out") is none
   })
 }
