@@ -22,9 +22,13 @@ fn water_wins(marks: [Mark]) -> Bool {
 
 // Returns how the lines that touch a cell clash, if they do.
 pub fn clash(marks: [Mark]) -> Conflict? {
-  has_levee = marks.any(mark => mark.kind is :levee)
-  has_waterway = marks.any(mark => mark.kind is not :levee)
-  if not (has_levee and has_waterway) { return none }
+  claim (result == :blocked) == (has_closed_levee(marks) and has_water(marks))
+  claim (result == :opened)
+    == (has_levee(marks) and has_water(marks) and not has_closed_levee(marks))
+  claim result is none or result == :blocked or result == :opened
+
+  levees = marks.count(mark => mark.kind is :levee)
+  if levees == 0 or levees == marks.size { return none }
   if water_wins(marks) { :opened } else { :blocked }
 }
 
@@ -32,6 +36,37 @@ pub fn clash(marks: [Mark]) -> Conflict? {
 // cell has no data, and `reserved` is the height that would be read back as no data.
 pub fn new_height(marks: [Mark], ground: Rounded?, reserved: Int?) -> Int? {
   require not marks.is_empty()
+
+  // A levee holds at its full crest, unless there's a waterway and a culvert for every levee here.
+  spec holds = has_closed_levee(marks) or not has_water(marks)
+  claim if holds {
+    every mark in marks {
+      if mark.kind is :levee { ends_above(result, ground, mark.height) }
+    }
+  }
+
+  // Otherwise nothing is in the way of any waterway.
+  claim if not holds {
+    every mark in marks {
+      if mark.kind is not :levee { ends_below(result, ground, mark.height) }
+    }
+  }
+
+  // A levee never digs and a waterway never dams, and neither leaves what looks like a hole.
+  claim if result is some(new) and ground is some(known) {
+    if holds { new > known.down } else { new < known.up }
+  }
+
+  claim if result is some(new) { reserved != new }
+
+  // A new height is one that a winning line asked for, or else the nearest to it that can be
+  // written.
+  claim if result is some(new) {
+    any mark in marks {
+      (mark.kind is :levee) == holds
+        and (new == mark.height or (reserved == mark.height and (new - mark.height).abs() == 1))
+    }
+  }
 
   if not water_wins(marks) {
     crest = highest_crest(marks)
@@ -52,4 +87,25 @@ fn highest_crest(marks: [Mark]) -> Height {
 fn lowest_bed(marks: [Mark]) -> Height {
   waterways = marks.filter(mark => mark.kind is not :levee)
   (waterways.min_by(mark => mark.height) else panic("the cell has a waterway")).height
+}
+
+spec fn has_closed_levee(marks: [Mark]) -> Bool {
+  any mark in marks { mark.kind is :levee and not mark.has_culvert }
+}
+
+spec fn has_levee(marks: [Mark]) -> Bool {
+  any mark in marks { mark.kind is :levee }
+}
+
+spec fn has_water(marks: [Mark]) -> Bool {
+  any mark in marks { mark.kind is :channel | :culvert }
+}
+
+// Whether the cell ends at or above a height, or at or below it. A cell with no data is neither.
+spec fn ends_above(change: Int?, ground: Rounded?, height: Int) -> Bool {
+  if change is some(new) { new >= height } else { ground is some(known) and known.down >= height }
+}
+
+spec fn ends_below(change: Int?, ground: Rounded?, height: Int) -> Bool {
+  if change is some(new) { new <= height } else { ground is some(known) and known.up <= height }
 }
