@@ -16,7 +16,15 @@ pub data Extent { least: Bracket, greatest: Bracket }
 data Mixed { whole: i128, remainder: Int }
 
 // `value` is the slope's at `edge`, where the next band begins, as if the slope had no ends.
-pub type Ramp { slope: Slope, side: Side, edge: Int, value: Mixed, step: Mixed }
+pub type Ramp {
+  pub readonly slope: Slope,
+  pub readonly side: Side,
+  pub readonly edge: Int,
+  value: Mixed,
+  step: Mixed,
+}
+  claim @value.equals(@slope.scaled(@edge), @slope.divisor())
+  claim @step.equals((@slope.last - @slope.first) * @side, @slope.divisor())
 
 // Returns the slope between two pairs of a position and a value, which may come in either order.
 pub fn Slope.between(a: (Coordinate, Coordinate), b: (Coordinate, Coordinate)) -> Slope {
@@ -31,12 +39,15 @@ fn Slope.run(self) -> Int { max(@to - @from, 1) }
 
 fn divide(amount: i128, run: Int) -> Mixed {
   require run >= 1
+  claim result.equals(amount, run)
 
   whole = amount.floor_div(run)
   Mixed { whole, remainder: Int(amount - whole * run) }
 }
 
 pub fn Ramp.new(slope: Slope, side: Side, band: Index) -> Ramp {
+  claim result.slope == slope and result.side == side and result.edge == band * side
+
   edge = band * side
   climbed = divide(i128(slope.rise()) * (edge - slope.from), slope.run())
   value = Mixed { whole: climbed.whole + slope.first, remainder: climbed.remainder }
@@ -45,6 +56,10 @@ pub fn Ramp.new(slope: Slope, side: Side, band: Index) -> Ramp {
 
 // Returns the slope's extent in the current band, which it must touch, and moves to the next band.
 pub fn Ramp.next(edit self) -> Extent {
+  claim @slope == old @slope and @side == old @side and @edge == old @edge + @side
+  claim result.least.holds(@slope.least(old @edge, @edge), @slope.divisor())
+  claim result.greatest.holds(@slope.greatest(old @edge, @edge), @slope.divisor())
+
   entry = if @edge <= @slope.from { exactly(@slope.first) } else { @bracket() }
   @advance()
   exit = if @edge >= @slope.to { exactly(@slope.last) } else { @bracket() }
@@ -53,6 +68,8 @@ pub fn Ramp.next(edit self) -> Extent {
 }
 
 fn Ramp.advance(edit self) {
+  claim @slope == old @slope and @side == old @side and @edge == old @edge + @side
+
   @edge += @side
   room = @slope.run() - @step.remainder
   @value = if @value.remainder >= room {
@@ -63,8 +80,41 @@ fn Ramp.advance(edit self) {
 }
 
 fn Ramp.bracket(self) -> Bracket {
+  claim result.holds(@slope.scaled(@edge), @slope.divisor())
+
   floor = Int(@value.whole)
   Bracket { floor, ceiling: floor + Int(@value.remainder > 0) }
 }
 
 fn exactly(value: Coordinate) -> Bracket { Bracket { floor: value, ceiling: value } }
+
+// The claims speak of a slope's exact values, which are fractions with this divisor.
+pub spec fn Slope.divisor(self) -> Int { max(@to - @from, 1) }
+
+pub spec fn Slope.scaled(self, position: Int) -> Int {
+  @first * @divisor() + (@last - @first) * (position - @from)
+}
+
+pub spec fn Slope.entry(self, edge: Int) -> Int {
+  if edge <= @from { @first * @divisor() } else { @scaled(edge) }
+}
+
+pub spec fn Slope.exit(self, edge: Int) -> Int {
+  if edge >= @to { @last * @divisor() } else { @scaled(edge) }
+}
+
+pub spec fn Slope.least(self, low_edge: Int, high_edge: Int) -> Int {
+  if @first <= @last { @entry(low_edge) } else { @exit(high_edge) }
+}
+
+pub spec fn Slope.greatest(self, low_edge: Int, high_edge: Int) -> Int {
+  if @first <= @last { @exit(high_edge) } else { @entry(low_edge) }
+}
+
+pub spec fn Bracket.holds(self, scaled: Int, divisor: Int) -> Bool {
+  @floor == scaled.floor_div(divisor) and @ceiling == scaled.ceil_div(divisor)
+}
+
+spec fn Mixed.equals(self, scaled: Int, divisor: Int) -> Bool {
+  0 <= @remainder < divisor and @whole * divisor + @remainder == scaled
+}
