@@ -1,7 +1,9 @@
 // Finds every cell that a segment touches, even if only at an edge or a corner. Such cells always
 // connect by their sides, which both keeps a waterway open and leaves no diagonal gap in a barrier.
-import ./geometry { Bands, Height, Index, Layout, Segment, bands_touched }
+import ./geometry { Bands, Coordinate, Height, Index, Layout, Segment, bands_touched }
 import ./ramp { Ramp, Slope }
+
+part walk_proofs
 
 // A cell, and the range of heights that a segment has inside it, rounded outward.
 pub data Touch { row: Index, column: Index, lowest: Height, highest: Height }
@@ -9,6 +11,13 @@ pub data Touch { row: Index, column: Index, lowest: Height, highest: Height }
 // Returns the touched cells that are in the grid and in these rows, in reading order. The parts of
 // the segment that lie elsewhere cost nothing.
 pub fn walk(segment: Segment, layout: Layout, wanted_rows: Bands) -> List<Touch> {
+  claim every touch in result { has_exact_heights(touch, segment, layout.side) }
+  claim every row: Index, column: Index {
+    if wanted_rows.first <= row <= wanted_rows.last and is_walked(segment, layout, row, column) {
+      has_cell(result, row, column)
+    }
+  }
+
   var touches = List<Touch>()
   rows = layout.rows_touched(segment).within(wanted_rows)
   if rows.is_empty() { return touches }
@@ -18,6 +27,15 @@ pub fn walk(segment: Segment, layout: Layout, wanted_rows: Bands) -> List<Touch>
   var height_by_row = Ramp(Slope.between((a.y, a.height), (b.y, b.height)), layout.side, rows.first)
   height_along_x = Slope.between((a.x, a.height), (b.x, b.height))
   for row in rows.first..rows.last + 1 {
+    invariant x_by_row.slope == slope_of(a.y, b.y, a.x, b.x) and x_by_row.side == layout.side
+    invariant height_by_row.slope == slope_of(a.y, b.y, a.height, b.height)
+      and height_by_row.side == layout.side
+    invariant x_by_row.edge == row * layout.side and height_by_row.edge == row * layout.side
+    invariant every touch in touches { has_exact_heights(touch, segment, layout.side) }
+    invariant every r: Index, c: Index {
+      if rows.first <= r < row and is_walked(segment, layout, r, c) { has_cell(touches, r, c) }
+    }
+
     xs = x_by_row.next()
     in_row = height_by_row.next()
 
@@ -29,6 +47,15 @@ pub fn walk(segment: Segment, layout: Layout, wanted_rows: Bands) -> List<Touch>
     // The height only rises or only falls, so the cell has those that its row and column share.
     var height_by_column = Ramp(height_along_x, layout.side, columns.first)
     for column in columns.first..columns.last + 1 {
+      invariant height_by_column.slope == height_along_x and height_by_column.side == layout.side
+      invariant height_by_column.edge == column * layout.side
+      invariant every touch in touches { has_exact_heights(touch, segment, layout.side) }
+      invariant every r: Index, c: Index {
+        if rows.first <= r < row and is_walked(segment, layout, r, c) { has_cell(touches, r, c) }
+      }
+
+      invariant every c in columns.first..column { has_cell(touches, row, c) }
+
       in_column = height_by_column.next()
       lowest = max(in_row.least.floor, in_column.least.floor)
       highest = min(in_row.greatest.ceiling, in_column.greatest.ceiling)
