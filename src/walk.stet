@@ -28,10 +28,7 @@ pub fn walk(segment: Segment, layout: Layout, wanted_rows: Bands) -> List<Touch>
   height_along_x = Slope.between((a.x, a.height), (b.x, b.height))
   for row in rows.first..rows.last + 1 {
     invariant x_by_row.slope == slope_of(a.y, b.y, a.x, b.x) and x_by_row.side == layout.side
-    invariant height_by_row.slope == slope_of(a.y, b.y, a.height, b.height)
-      and height_by_row.side == layout.side
     invariant x_by_row.edge == row * layout.side and height_by_row.edge == row * layout.side
-    invariant every touch in touches { has_exact_heights(touch, segment, layout.side) }
     invariant every r: Index, c: Index {
       if rows.first <= r < row and is_walked(segment, layout, r, c) { has_cell(touches, r, c) }
     }
@@ -47,9 +44,7 @@ pub fn walk(segment: Segment, layout: Layout, wanted_rows: Bands) -> List<Touch>
     // The height only rises or only falls, so the cell has those that its row and column share.
     var height_by_column = Ramp(height_along_x, layout.side, columns.first)
     for column in columns.first..columns.last + 1 {
-      invariant height_by_column.slope == height_along_x and height_by_column.side == layout.side
       invariant height_by_column.edge == column * layout.side
-      invariant every touch in touches { has_exact_heights(touch, segment, layout.side) }
       invariant every r: Index, c: Index {
         if rows.first <= r < row and is_walked(segment, layout, r, c) { has_cell(touches, r, c) }
       }

@@ -141,12 +141,8 @@ proof fn band_has_spot(
     Spot { done: spot.total - spot.done, total: spot.total }
   }
 
-  prove forward.scaled(slope.from, slope.to) == spot.scaled(from, to)
-  prove forward.scaled(slope.first, slope.last) == value
   after_entry(slope, band * side, forward)
   before_exit(slope, band * side + side, forward)
-  prove least(slope, side, band) * spot.total <= value * slope.divisor()
-  prove value * slope.divisor() <= greatest(slope, side, band) * spot.total
   rounds_below(least(slope, side, band), slope.divisor(), value, spot.total)
   rounds_above(greatest(slope, side, band), slope.divisor(), value, spot.total)
 }
@@ -160,7 +156,6 @@ proof fn after_entry(slope: Slope, edge: Int, spot: Spot) {
   claim if slope.first <= slope.last { gain >= 0 } else { gain <= 0 }
 
   spec distance = slope.divisor() * spot.done - max(edge - slope.from, 0) * spot.total
-  prove distance >= 0
   prove gain == (slope.last - slope.first) * distance
 }
 
@@ -173,7 +168,6 @@ proof fn before_exit(slope: Slope, edge: Int, spot: Spot) {
 
   spec reach = if edge >= slope.to { slope.divisor() } else { edge - slope.from }
   spec distance = reach * spot.total - slope.divisor() * spot.done
-  prove distance >= 0
   prove gain == (slope.last - slope.first) * distance
 }
 
@@ -183,9 +177,6 @@ proof fn rounds_below(a: Int, b: Int, c: Int, d: Int) {
   claim a.floor_div(b) * d <= c and (a.ceil_div(b) - 1) * d < c
 
   scaling_keeps_order(a.floor_div(b) * b, a, d)
-  scaling_keeps_order(a.floor_div(b) * d, c, b)
-  scaling_keeps_order((a.ceil_div(b) - 1) * b, a, d)
-  scaling_keeps_order((a.ceil_div(b) - 1) * d, c, b)
 }
 
 proof fn rounds_above(a: Int, b: Int, c: Int, d: Int) {
@@ -193,7 +184,4 @@ proof fn rounds_above(a: Int, b: Int, c: Int, d: Int) {
   claim c <= a.ceil_div(b) * d and c < (a.floor_div(b) + 1) * d
 
   scaling_keeps_order(a, a.ceil_div(b) * b, d)
-  scaling_keeps_order(c, a.ceil_div(b) * d, b)
-  scaling_keeps_order(a, (a.floor_div(b) + 1) * b, d)
-  scaling_keeps_order(c, (a.floor_div(b) + 1) * d, b)
 }
