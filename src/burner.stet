@@ -48,7 +48,8 @@ pub fn Burner.new(header: Header, take lines: List<Line>, strip_rows: Count) -> 
 }
 
 // Takes the next piece of the text after the header, which mustn't end in the middle of a word.
-pub fn Burner.feed<E>(edit self, text: [u8], write: fn([u8]) fails E) {
+// Adds the burned text to `output`.
+pub fn Burner.feed(edit self, text: [u8], edit output: List<u8>) {
   var at: Size = 0, written: Size = 0
   loop {
     target = @strip.marks.get(@next_mark)?.cell else @strip.end
@@ -65,8 +66,8 @@ pub fn Burner.feed<E>(edit self, text: [u8], write: fn([u8]) fails E) {
 
     word = words.first(text[at..])
     if @burn_cell(word) is some(replacement) {
-      write(text[written..at])
-      write(replacement)
+      output.extend(text[written..at])
+      output.extend(replacement)
       written = at + word.size
     }
 
@@ -74,7 +75,7 @@ pub fn Burner.feed<E>(edit self, text: [u8], write: fn([u8]) fails E) {
     @cell += 1
   }
 
-  write(text[written..])
+  output.extend(text[written..])
 }
 
 // Call this once all the text has been fed.

@@ -5,7 +5,7 @@ import ./survey
 fn run(points: Str, pieces: [Str]) -> (Text, List<Text>) {
   grid = header.parse("ncols 3 nrows 2 xllcorner 0 yllcorner 0 cellsize 10")
   var burner = Burner(grid, survey.parse("kind,name,x,y,z\n{points}", grid), 1), output = List<u8>()
-  for piece in pieces { burner.feed(piece, bytes => output.extend(bytes)) }
+  for piece in pieces { burner.feed(piece, edit output) }
   burner.finish()
   (output.utf8_lossy(), burner.take_conflicts().lines()[1..].map(line => "{line}"))
 }

@@ -45,7 +45,7 @@ fn burn(lines: [Surveyed], strip_rows: Count) -> Burned {
   grid =
     header.parse("ncols {size} nrows {size} xllcorner 0 yllcorner {-size * side} cellsize {side}")
   var burner = Burner(grid, survey.parse(points, grid), strip_rows), output = List<u8>()
-  burner.feed("{ground} ".repeat(size * size), bytes => output.extend(bytes))
+  burner.feed("{ground} ".repeat(size * size), edit output)
   burner.finish()
   cells = output.words().map(word => word.utf8_lossy())
   Burned { cells, conflicts: burner.take_conflicts().lines()[1..].map(line => "{line}") }

@@ -1,7 +1,7 @@
 // The command: it opens the files, and streams the grid through a Burner.
 import cli
 import io
-import system
+import system { Stat }
 import ./burner { BadGrid, Burner }
 import ./header { BadHeader }
 import ./survey { BadSurvey }
@@ -14,7 +14,7 @@ const strip_rows = 64
 data Options {
   grid: cli.FileOrDash,  // an Esri ASCII grid, or - for standard input
   lines: cli.File,       // a CSV file of points, with the columns kind, name, x, y and z
-  out: cli.FileOrDash,   // where to write the altered grid, or - for standard output
+  out: cli.FileOrDash,   // where to write the altered grid
   conflicts: cli.File,   // where to write the list of conflicts, as CSV
 }
 
@@ -23,20 +23,32 @@ Options is cli.Cli {
 }
 
 // Returns why the outputs can't be written, if they can't.
-fn overlap(options: Options) -> Str? {
+fn overlap(options: Options, grid_file: Stat?) -> Str? {
+  inputs = [grid_file, io.stat(options.lines.path())]
   conflicts = options.conflicts.path()
-  if is_input(conflicts, options) { return "--conflicts is one of the inputs" }
+  if is_among(conflicts, inputs) { return "--conflicts is one of the inputs" }
   out = try options.out.path()
-  if is_input(out, options) { return "--out is one of the inputs" }
+  if is_among(out, inputs) { return "--out is one of the inputs" }
 
-  // Unlike is_same_file, this can compare files that don't exist yet.
-  if io.is_within(out, conflicts) { return "--out and --conflicts are the same file" }
+  // This can compare files that don't exist yet.
+  if io.is_within(out, conflicts) and io.is_within(conflicts, out) {
+    return "--out and --conflicts are the same file"
+  }
+
   none
 }
 
-fn is_input(path: Path, options: Options) -> Bool {
-  io.is_same_file(path, options.lines.path())
-    or (options.grid.path() is some(grid) and io.is_same_file(path, grid))
+fn is_among(path: Path, inputs: [Stat?]) -> Bool {
+  existing = io.stat(path) else return false
+  inputs.any(input => input is some(stat) and stat.is_same_file(existing))
+}
+
+// Also returns which file the grid is, even if it's redirected to standard input.
+fn open_grid(path: Path?) -> (io.Reader, Stat?) {
+  if path is some(named) { return (io.reader(named), io.stat(named)) }
+  redirected = io.open_stdin() else return (io.stdin(), none)
+  stat = redirected.stat()
+  (redirected.into_reader(), stat)
 }
 
 // Buffers the next piece of the input, which has only whole words, and returns its size. That's 0
@@ -58,10 +70,13 @@ fn burn_cells(
   write_grid: fn([u8]) fails io.Error,
   write_conflicts: fn([u8]) fails io.Error,
 ) {
+  var output = List<u8>()
   loop {
     size = fill_piece(edit input)
     if size == 0 { break }
-    burner.feed(input.buffered()[..size], write_grid)
+    burner.feed(input.buffered()[..size], edit output)
+    write_grid(output)
+    output.clear()
     write_conflicts(burner.take_conflicts())
     input.skip(size)
   }
@@ -70,9 +85,15 @@ fn burn_cells(
   write_conflicts(burner.take_conflicts())
 }
 
+// Ordinary printing ends the program if its reader goes away, which would leave the unfinished list
+// of conflicts behind as a temporary file. write_stdout fails instead.
+fn with_output<E>(out: Path?, fill: fn(fn([u8]) fails io.Error) fails E | io.Error) {
+  if out is none { fill(bytes => io.write_stdout(bytes)) } else { io.save_or_print(out, fill) }
+}
+
 fn run(options: Options) -> u8 {
-  if overlap(options) is some(reason) { return report(2, reason) }
-  var input = io.reader_or_stdin(options.grid.path())
+  var (input, grid_file) = open_grid(options.grid.path())
+  if overlap(options, grid_file) is some(reason) { return report(2, reason) }
   size = fill_piece(edit input)
   grid = header.parse(input.buffered()[..size])
   var burner = Burner(grid, survey.parse(io.read_text(options.lines.path()), grid), strip_rows)
@@ -81,7 +102,7 @@ fn run(options: Options) -> u8 {
   if input.fill(grid.layout.columns) < grid.layout.columns { fail BadGrid.too_few_cells }
 
   // The inner file is saved first, so a new grid never appears without its conflicts.
-  io.save_or_print(options.out.path(), write_grid => {
+  with_output(options.out.path(), write_grid => {
     io.save_or_print(options.conflicts.path(), write_conflicts => {
       write_grid(input.buffered()[..grid.size])
       input.skip(grid.size)

@@ -41,3 +41,9 @@ grid 1 | cmp - out
 # Each line takes 3 * size - 2 cells, and they share five.
 grep -qx "levees: changed 29,997 cells; conflicts: 5 blocked" summary
 grep -qx "blocked,$((middle + 1)),$((middle + 1)),$middle.5,$middle.5,9.875,Dike,Brook," list
+
+# A reader that goes away leaves no list, and no temporary file.
+mkdir empty
+"$PROGRAM" out lines --out - --conflicts empty/list 2> err | head -c 1 > first
+grep -q '^levees: ' err
+rmdir empty

@@ -24,4 +24,13 @@ code=0
 test "$code" = 2
 grep -q 'one of the inputs' err
 
+# So is a file that's redirected to standard input.
+code=0
+"$PROGRAM" - lines --out grid --conflicts list < grid 2> err || code=$?
+test "$code" = 2
+grep -q 'one of the inputs' err
+
+"$PROGRAM" - lines --out out --conflicts list < grid
+cmp expected out
+
 "$PROGRAM" --help | grep -q usage
