@@ -29,13 +29,14 @@ fn overlap(options: Options, grid_file: Stat?) -> Str? {
   if is_among(conflicts, inputs) { return "--conflicts is one of the inputs" }
   out = try options.out.path()
   if is_among(out, inputs) { return "--out is one of the inputs" }
-
-  // This can compare files that don't exist yet.
-  if io.is_within(out, conflicts) and io.is_within(conflicts, out) {
-    return "--out and --conflicts are the same file"
-  }
-
+  if is_same_output(out, conflicts) { return "--out and --conflicts are the same file" }
   none
+}
+
+// is_within can compare files that don't exist yet, but it refuses a pipe such as /dev/fd/63.
+fn is_same_output(first: Path, second: Path) -> Bool {
+  if io.exists(first) or io.exists(second) { return io.is_same_file(first, second) }
+  io.is_within(first, second) and io.is_within(second, first)
 }
 
 fn is_among(path: Path, inputs: [Stat?]) -> Bool {

@@ -17,6 +17,9 @@ cmp expected out
 cat grid | "$PROGRAM" - lines --out - --conflicts list > piped
 cmp expected piped
 
+# An output may be an open pipe, as with a shell's >(command).
+"$PROGRAM" grid lines --out /dev/fd/3 --conflicts list 3>&1 | cmp expected -
+
 # A link to an input is still that input.
 ln -s grid link
 code=0
