@@ -22,4 +22,24 @@ SPEC.md leaves these open. Each has the answer that the program gives today.
 4. Every cell where a levee blocks a channel, or a culvert opens a levee, is in the list of conflicts.
 5. Untouched cells keep their exact heights.
 6. The result doesn't depend on where the strips begin and end.
-7. Damaged input is refused, and a run that fails never leaves half a file or overwrites an input.
+7. A grid with cells missing or left over is refused, a run that fails never leaves half a file, and
+   no run overwrites an input.
+
+## Other rules
+- New heights are whole thousandths. A crest is rounded up, and a bed or a floor down.
+- A new height that would read as no data is moved by a thousandth: up for a levee, and down for a
+  waterway.
+- A cell has no data if it's `nan` or equals the header's `NODATA_value`, which is -9999 by default.
+- A line that runs exactly along the edge between two cells takes both of them.
+- A culvert opens every levee that shares a cell with it. An opened cell gets the lowest of the ground,
+  the beds and the floors.
+- Positions are rounded to the ninth digit of the cell size. Anything more than a billion cells from
+  the map's zero may be refused, as is a grid of more than a billion rows or columns.
+- Untouched cells are counted but not parsed, so one that isn't a number is passed on. A touched one
+  is refused. The heights may be wrapped over lines in any way.
+- The header's keys may come in any order and case, within the first 64 KB. Cells have to be square.
+- The survey's columns may come in any order and case, and others are ignored. A line whose rows are
+  split by another's is refused, as is a line with one point.
+- Conflicts are listed in this order: `outside`, then the cells' in reading order, then `no_levee`.
+- The conflicts are saved before the grid, so a failure between the two leaves the new list beside the
+  old grid. A grid that's sent to a pipe may be partly written when a run fails.
