@@ -1,3 +1,6 @@
+import sim
+import ./model { Outcome }
+import ./samples { Sample }
 import ./survey
 
 // Burns the lines into a grid of 3 by 2 cells that are 10 wide, and feeds it these pieces. Returns
@@ -72,4 +75,41 @@ test "a culvert reaches into the strip above or below" {
   y = each(5, 15)
   lines = "channel,b,12,15,1\nchannel,b,12,5,1\nculvert,c,11,{y},2\nculvert,c,19,{y},2"
   expect burn("{wall}\n{lines}", ["3 3 3 3 3 3"]) == "3 1 3 3 1 3"
+}
+
+// Feeds a sample's cells in pieces, which end at gaps that are chosen at random.
+fn burn_sample(sample: Sample, strip_rows: Count) -> Outcome {
+  grid = header.parse(sample.header)
+  var burner = Burner(grid, survey.parse(sample.survey_text(), grid), strip_rows)
+  var output = List<u8>(), conflicts = "", piece = ""
+  for cell in sample.cells {
+    piece.add(cell.text)
+    cut = Sim.below(cell.gap.size + 1)
+    piece.add(cell.gap[..cut])
+    if Sim.below(6) == 0 {
+      burner.feed(piece, edit output)
+      conflicts.add(burner.take_conflicts())
+      piece.clear()
+    }
+
+    piece.add(cell.gap[cut..])
+  }
+
+  burner.feed(piece, edit output)
+  burner.finish()
+  conflicts.add(burner.take_conflicts())
+  Outcome { cells: output.utf8_lossy(), conflicts, summary: burner.summary() }
+}
+
+type Few = Int where 1 <= it <= 9
+
+test "every byte of the grid and the list matches the model, whatever the strips and pieces" (
+  columns: Few,
+  rows: Few,
+  strip_rows: Few,
+) {
+  for _ in 0..5 {
+    sample = samples.draw(columns, rows)
+    expect burn_sample(sample, strip_rows) == model.burn(sample)
+  }
 }

@@ -1,9 +1,7 @@
-// Tests of whole generated surveys: against a plain model, and by letting water flow over the
-// result.
+// Tests whole generated surveys by letting water flow over the result.
 import ./burner { Burner }
-import ./geometry { Count, Point, Segment }
+import ./geometry { Count }
 import ./header
-import ./model
 import ./survey { Kind }
 
 // The grid is 8 by 8 cells of 4 meters. Points are on whole meters, so they often hit an edge or a
@@ -54,62 +52,6 @@ fn burn(lines: [Surveyed], strip_rows: Count) -> Burned {
 fn millimeters(cell: Str) -> Int {
   ((cell.to_float() else panic("a cell is a number")) * 1000.0).round().to_int()
     else panic("it fits")
-}
-
-// Returns the lowest and highest height that a line has in a cell.
-fn Surveyed.heights(self, row: Int, column: Int) -> (Int, Int)? {
-  if not (0 <= row < size and 0 <= column < size) { return none }
-  points = @spots.map(spot => Point { x: spot.x, y: spot.y, height: spot.z })
-  var found = List<(Int, Int)>()
-  for at in 1..points.size {
-    segment = Segment { start: points[at - 1], end: points[at] }
-    if model.heights_in_cell(segment, side, row, column) is some(pair) { found.push(pair) }
-  }
-
-  (try found.map(pair => pair.0).min(), try found.map(pair => pair.1).max())
-}
-
-fn is_pierced_near(levee: Surveyed, lines: [Surveyed], row: Int, column: Int) -> Bool {
-  for near in 0..9 {
-    (r, c) = (row + near / 3 - 1, column + near % 3 - 1)
-    if levee.heights(r, c) is none { continue }
-    if lines.any(line => line.kind is :culvert and line.heights(r, c) is not none) { return true }
-  }
-
-  false
-}
-
-// Returns a cell's height, and its conflict if it has one.
-fn plain_cell(lines: [Surveyed], row: Int, column: Int) -> (Int, Text?) {
-  var crest = 5000, bed = 5000, has_levee = false, has_water = false, is_open = true
-  for line in lines {
-    (lowest, highest) = line.heights(row, column) else continue
-    if line.kind is :levee {
-      (crest, has_levee) = (max(crest, highest), true)
-      if not is_pierced_near(line, lines, row, column) { is_open = false }
-    } else {
-      (bed, has_water) = (min(bed, lowest), true)
-    }
-  }
-
-  if not has_levee { return (bed, none) }
-  if not has_water { return (crest, none) }
-  if is_open { (bed, "opened") } else { (crest, "blocked") }
-}
-
-test "every cell and conflict matches the model" (drawing: Drawing, strip_rows: StripRows) {
-  lines = drawing.map(drawn => drawn.surveyed())
-  burned = burn(lines, strip_rows)
-  var expected = List<Text>()
-  for at, cell in burned.cells {
-    (height, conflict) = plain_cell(lines, at / size, at % size)
-    if height == 5000 { expect cell == ground } else { expect millimeters(cell) == height }
-    if conflict is some(name) { expected.push("{name},{at / size + 1},{at % size + 1}") }
-  }
-
-  in_cells = burned.conflicts.filter(row => row.split(',').get(1) != "")
-  expect burned.cells.size == size * size
-  expect in_cells.map(row => row.split(',').list()[..3].join(",")) == expected
 }
 
 test "neither the strips nor the order of the lines matter" (drawing: Drawing, rows: StripRows) {

@@ -1,6 +1,8 @@
-// A slow and obvious version of the geometry, for tests to compare with. It clips a segment to one
+// A slow and obvious version of the program, for tests to compare with. It clips a segment to one
 // cell at a time with exact fractions, and calls none of the program's code.
-import ./geometry { Segment }
+import ./geometry { Point, Segment }
+import ./samples { Cell, Drawn, Sample, decimal }
+import ./survey { Kind }
 
 // How far along a segment a point is, from 0 to 1. The denominator is positive.
 data Fraction { above: i128, below: i128 }
@@ -31,4 +33,126 @@ pub fn heights_in_cell(segment: Segment, side: Int, row: Int, column: Int) -> (I
   lowest = a.height + Int((low_end.above * rise).floor_div(low_end.below))
   highest = a.height - Int((high_end.above * -rise).floor_div(high_end.below))
   (lowest, highest)
+}
+
+// The grid's text after its header, the whole list of conflicts, and the line that sums them up.
+pub data Outcome { cells: Text, conflicts: Text, summary: Text }
+
+pub fn burn(sample: Sample) -> Outcome {
+  var cells = "", changed = 0, conflicts = List<Text>()
+  for line in sample.lines {
+    outside = line.points.first_where(point => not is_inside(sample, point)) else continue
+    conflicts.push("outside,,,{sample.position(outside.x, outside.y)},,{names([line])}")
+  }
+
+  var used_culverts = Set<Text>()
+  for at, cell in sample.cells {
+    (row, column) = (at / sample.columns, at % sample.columns)
+    here = sample.lines.filter(line => heights(sample, line, row, column) is not none)
+    levees = here.filter(line => line.kind is :levee)
+    has_water = levees.size < here.size
+    is_open = has_water and levees.all(levee => is_pierced_near(sample, levee, row, column))
+    winners = here.filter(line => (line.kind is :levee) != is_open)
+    ranges = winners.filter_map(line => heights(sample, line, row, column))
+    change = new_height(sample, cell, ranges, is_open)
+    text = if change is some(height) { decimal(height) } else { cell.text }
+    cells.add(text + cell.gap)
+    changed += Int(change is not none)
+    if here.is_empty() { continue }
+
+    center =
+      sample.position(column * sample.side + sample.side / 2, row * sample.side + sample.side / 2)
+    details = "{row + 1},{column + 1},{center},{text},{names(here)}"
+    if has_water and not levees.is_empty() {
+      conflicts.push("{if is_open { "opened" } else { "blocked" }},{details}")
+      for line in here { used_culverts.add(line.name) }
+    }
+
+    if cell.height is none { conflicts.push("no_data,{details}") }
+  }
+
+  for line in sample.lines {
+    if line.kind is :culvert and not used_culverts.has(line.name) {
+      first = line.points[0]
+      conflicts.push("no_levee,,,{sample.position(first.x, first.y)},,{names([line])}")
+    }
+  }
+
+  rows = conflicts.map(row => "{row}\n").join("")
+  Outcome {
+    cells,
+    conflicts: "conflict,row,column,x,y,height,levees,channels,culverts\n{rows}",
+    summary: summary(changed, conflicts),
+  }
+}
+
+fn is_inside(sample: Sample, point: Point) -> Bool {
+  0 <= point.x <= sample.columns * sample.side and 0 <= point.y <= sample.rows * sample.side
+}
+
+// Returns the lowest and highest height that a line has in a cell, rounded to whole thousandths.
+fn heights(sample: Sample, line: Drawn, row: Int, column: Int) -> (Int, Int)? {
+  if not (0 <= row < sample.rows and 0 <= column < sample.columns) { return none }
+  var range: (Int, Int)? = none
+  for at in 1..line.points.size {
+    segment = Segment {
+      start: in_thousandths(line.points[at - 1], line.kind),
+      end: in_thousandths(line.points[at], line.kind),
+    }
+
+    (lowest, highest) = heights_in_cell(segment, sample.side, row, column) else continue
+    known = range else (lowest * 10, highest * 10)
+    range = (min(known.0, lowest * 10), max(known.1, highest * 10))
+  }
+
+  range
+}
+
+fn in_thousandths(point: Point, kind: Kind) -> Point {
+  height = if kind is :levee { point.height.ceil_div(10) } else { point.height.floor_div(10) }
+  Point { ..point, height }
+}
+
+fn is_pierced_near(sample: Sample, levee: Drawn, row: Int, column: Int) -> Bool {
+  for near in 0..9 {
+    (r, c) = (row + near / 3 - 1, column + near % 3 - 1)
+    if heights(sample, levee, r, c) is none { continue }
+    for line in sample.lines {
+      if line.kind is :culvert and heights(sample, line, r, c) is not none { return true }
+    }
+  }
+
+  false
+}
+
+// `ranges` are the heights of the lines that win the cell. Returns none if it keeps its own.
+fn new_height(sample: Sample, cell: Cell, ranges: [(Int, Int)], digs: Bool) -> Int? {
+  wanted = try if digs {
+    ranges.map(pair => pair.0).min()
+  } else {
+    ranges.map(pair => pair.1).max()
+  }
+
+  if cell.height is some(ground) and (if digs { ground <= wanted } else { ground >= wanted }) {
+    return none
+  }
+
+  if sample.no_data != wanted { wanted } else if digs { wanted - 10 } else { wanted + 10 }
+}
+
+fn names(lines: [Drawn]) -> Text {
+  [Kind.levee, :channel, :culvert]
+    .map(kind => lines.filter(line => line.kind == kind).map(line => line.name).join("; "))
+    .join(",")
+}
+
+fn summary(changed: Int, conflicts: [Text]) -> Text {
+  var counts = List<Text>()
+  for name in ["blocked", "opened", "no_data", "outside", "no_levee"] {
+    count = conflicts.count(row => row.starts_with(name))
+    if count > 0 { counts.push("{count.with_commas()} {name}") }
+  }
+
+  listed = if counts.is_empty() { "no conflicts" } else { "conflicts: {counts.join(", ")}" }
+  "changed {changed.with_noun("cell", "cells")}; {listed}"
 }
