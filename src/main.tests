@@ -1,5 +1,7 @@
 // These tests run the real main on a simulated machine.
 import server/scenarios { CommandResult, check_all_or_nothing, read_file, run_command, write_file }
+import ./model
+import ./samples
 
 const heading = "ncols 4\nnrows 3\nxllcorner 100\nyllcorner 200\ncellsize 10\n"
 const ground = "{heading}3.00 3.00 3.00 3.00\n3.00 3.00 3.00 3.00\n3.00 3.00 3.00 3.00\n"
@@ -119,5 +121,55 @@ test "the grid isn't written if its conflicts can't be" with scenarios {
   with_tool(() => {
     expect run_command("grid lines -o out -c absent/list").exit_code == 2
     expect read_file("out") is none
+  })
+}
+
+test "a grid of several strips and pieces matches the model" (from_pipe: Bool) with scenarios {
+  sample = samples.draw(40, 2 * strip_rows + 9)
+  grid = sample.header + sample.cell_text()
+  expect grid.size > piece_size
+  expected = model.burn(sample)
+  with_tool(() => {
+    write_file("grid", grid)
+    write_file("lines", sample.survey_text())
+    ran = if from_pipe {
+      run_command("- lines -o out -c list", input: grid)
+    } else {
+      run_command("grid lines -o out -c list")
+    }
+
+    expect ran == CommandResult { stderr: "levees: {expected.summary}\n" }
+    expect read_file("out") == sample.header + expected.cells
+    expect read_file("list") == expected.conflicts
+  })
+}
+
+test "a cell is read whole, wherever in it a piece ends" with scenarios {
+  with_tool(() => {
+    // The first touched cell is the second one.
+    for inside in 0..=5 {
+      padding = " ".repeat(piece_size - heading.size - "3.00 ".size - inside)
+      expect run_command(
+        "- lines -o - -c list",
+        input: ground.replace(heading, heading + padding),
+      ).stdout == burned.replace(heading, heading + padding)
+    }
+  })
+}
+
+test "damage that's found after writing has begun leaves both old outputs" with scenarios {
+  with_tool(() => {
+    write_file("out", "old")
+    write_file("list", "old")
+    start = "{heading}{"3.00 ".repeat(9)}{" ".repeat(2 * piece_size)}"
+    for (rest, message) in [
+      ("3 3", "there are fewer cells than the header says"),
+      ("3 3 3 3", "there are more cells than the header says"),
+      ("x 3 3", "the cell at row 3, column 2 isn't a height"),
+    ] {
+      write_file("grid", start + rest)
+      expect run_command("grid lines -o out -c list") == refused(1, "grid: {message}")
+      expect read_file("out") == "old" and read_file("list") == "old"
+    }
   })
 }
