@@ -27,10 +27,16 @@ fn overlap(options: Options, grid_file: Stat?) -> Str? {
   inputs = [grid_file, io.stat(options.lines.path())]
   conflicts = options.conflicts.path()
   if is_among(conflicts, inputs) { return "--conflicts is one of the inputs" }
-  out = try options.out.path()
+  out = try (options.out.path() else redirected_output())
   if is_among(out, inputs) { return "--out is one of the inputs" }
   if is_same_output(out, conflicts) { return "--out and --conflicts are the same file" }
   none
+}
+
+// Returns a path for standard output if it goes to a file. A terminal or /dev/null may be shared.
+fn redirected_output() -> Path? {
+  path: Path = "/dev/stdout"
+  if io.stat(path)?.kind == :file { path } else { none }
 }
 
 // is_within can compare files that don't exist yet, but it refuses a pipe such as /dev/fd/63.

@@ -36,4 +36,23 @@ grep -q 'one of the inputs' err
 "$PROGRAM" - lines --out out --conflicts list < grid
 cmp expected out
 
+# Standard output mustn't be redirected to an input or to the list, but may share /dev/null.
+for file in grid lines list; do
+  cp $file before
+  code=0
+  "$PROGRAM" grid lines --out - --conflicts list >> $file 2> err || code=$?
+  test "$code" = 2
+  grep -q '^levees: --out ' err
+  cmp before $file
+done
+
+"$PROGRAM" grid lines --out - --conflicts /dev/null > /dev/null
+
+# A second name for an input is still that input.
+ln grid twin
+code=0
+"$PROGRAM" grid lines --out out --conflicts twin 2> err || code=$?
+test "$code" = 2
+grep -q 'one of the inputs' err
+
 "$PROGRAM" --help | grep -q usage
