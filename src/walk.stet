@@ -1,7 +1,8 @@
 // Finds every cell that a segment touches, even if only at an edge or a corner. Such cells always
 // connect by their sides, which both keeps a waterway open and leaves no diagonal gap in a barrier.
-import ./geometry { Bands, Coordinate, Height, Index, Layout, Segment, bands_touched }
+import ./geometry { Bands, Coordinate, Height, Index, Layout, Segment, Side, bands_touched }
 import ./ramp { Ramp, Slope }
+import ./spots { Spot, is_touched }
 
 part walk_proofs
 
@@ -11,11 +12,27 @@ pub data Touch { row: Index, column: Index, lowest: Height, highest: Height }
 // Returns the touched cells that are in the grid and in these rows, in reading order. The parts of
 // the segment that lie elsewhere cost nothing.
 pub fn walk(segment: Segment, layout: Layout, wanted_rows: Bands) -> List<Touch> {
-  claim every touch in result { has_exact_heights(touch, segment, layout.side) }
+  claim every touch in result {
+    is_wanted(layout, wanted_rows, touch.row, touch.column)
+      and is_touched(segment, layout.side, touch.row, touch.column)
+      and touch.lowest == lowest_height(segment, layout.side, touch.row, touch.column)
+      and touch.highest == highest_height(segment, layout.side, touch.row, touch.column)
+  }
+
   claim every row: Index, column: Index {
-    if wanted_rows.first <= row <= wanted_rows.last and is_walked(segment, layout, row, column) {
+    if is_wanted(layout, wanted_rows, row, column)
+        and is_touched(segment, layout.side, row, column) {
       has_cell(result, row, column)
     }
+  }
+
+  prove every row: Index, column: Index {
+    is_walked(segment, layout, row, column)
+      == (row < layout.rows
+        and column < layout.columns
+        and is_touched(segment, layout.side, row, column))
+  } by {
+    walked_is_touched(segment, layout, row, column)
   }
 
   var touches = List<Touch>()
@@ -54,9 +71,14 @@ pub fn walk(segment: Segment, layout: Layout, wanted_rows: Bands) -> List<Touch>
       in_column = height_by_column.next()
       lowest = max(in_row.least.floor, in_column.least.floor)
       highest = min(in_row.greatest.ceiling, in_column.greatest.ceiling)
+      prove is_walked(segment, layout, row, column)
       touches.push(Touch { row, column, lowest, highest })
     }
   }
 
   touches
+}
+
+pub spec fn is_wanted(layout: Layout, rows: Bands, row: Int, column: Int) -> Bool {
+  rows.first <= row <= rows.last and row < layout.rows and column < layout.columns
 }

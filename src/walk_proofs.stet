@@ -1,17 +1,5 @@
-// Proves that the walk misses no point of a segment.
+// Proves that the walk misses no point of a segment, and takes no cell or height that it needn't.
 part of walk
-
-// The point that's `done` / `total` of the way along a segment.
-pub spec data Spot { done: Int, total: Int }
-
-spec fn Spot.is_on_segment(self) -> Bool { 0 <= @done <= @total and @total > 0 }
-
-// The value there of something that goes from `start` to `end`, multiplied by `total`.
-spec fn Spot.scaled(self, start: Int, end: Int) -> Int { start * @total + (end - start) * @done }
-
-spec fn Spot.is_between(self, start: Int, end: Int, low: Int, high: Int) -> Bool {
-  low * @total <= @scaled(start, end) <= high * @total
-}
 
 // Take any point of a segment, and any cell that has it inside, on an edge or at a corner. The walk
 // returns that cell, with a range of heights that includes the point's.
@@ -45,10 +33,267 @@ pub proof fn no_point_is_missed(
     }
   }
 
+  spot_is_walked(segment, layout, spot, row, column)
+  spot_is_within_heights(segment, layout.side, spot, row, column)
+}
+
+// No point of a segment in a cell is below the cell's lowest height, or above its highest.
+pub proof fn spot_is_within_heights(
+  segment: Segment,
+  side: Side,
+  spot: Spot,
+  row: Int,
+  column: Int,
+) {
+  require spot.is_in_cell(segment, side, row, column)
+  claim spot.is_between(
+    segment.start.height,
+    segment.end.height,
+    lowest_height(segment, side, row, column),
+    highest_height(segment, side, row, column),
+  )
+
+  (a, b) = (segment.start, segment.end)
+  band_has_spot(a.y, b.y, a.height, b.height, side, row, spot)
+  band_has_spot(a.x, b.x, a.height, b.height, side, column, spot)
+}
+
+// And those heights are only rounded: some point in the cell is less than a thousandth from each.
+pub proof fn heights_are_reached(segment: Segment, side: Side, row: Int, column: Int) {
+  require is_touched(segment, side, row, column)
+
+  (a, b) = (segment.start, segment.end)
+  spec lowest = lowest_height(segment, side, row, column)
+  spec highest = highest_height(segment, side, row, column)
+  claim passes_level(segment, side, row, column, a.height, b.height, highest - 1)
+  claim passes_level(segment, side, row, column, -a.height, -b.height, -lowest - 1)
+
+  prove every spot: Spot {
+    if spot.is_in_cell(segment, side, row, column) {
+      passes_level(segment, side, row, column, a.height, b.height, highest - 1)
+        and passes_level(segment, side, row, column, -a.height, -b.height, -lowest - 1)
+    }
+  } by {
+    band_has_spot(a.y, b.y, a.height, b.height, side, row, spot)
+    band_has_spot(a.x, b.x, a.height, b.height, side, column, spot)
+    extent_is_reached(a.y, b.y, a.height, b.height, side, row)
+    extent_is_reached(a.x, b.x, a.height, b.height, side, column)
+    spec in_row = extremes(a.y, b.y, a.height, b.height, side, row)
+    spec in_column = extremes(a.x, b.x, a.height, b.height, side, column)
+    rounds_by_less_than_one(
+      in_row.greatest.scaled(a.height, b.height),
+      in_row.greatest.total,
+      highest,
+    )
+    rounds_by_less_than_one(
+      in_column.greatest.scaled(a.height, b.height),
+      in_column.greatest.total,
+      highest,
+    )
+    rounds_by_less_than_one(in_row.least.scaled(a.height, b.height), in_row.least.total, lowest)
+    rounds_by_less_than_one(
+      in_column.least.scaled(a.height, b.height),
+      in_column.least.total,
+      lowest,
+    )
+    bands_share_a_spot(
+      segment,
+      side,
+      row,
+      column,
+      spot,
+      in_row.greatest,
+      in_column.greatest,
+      a.height,
+      b.height,
+      highest - 1,
+    )
+    bands_share_a_spot(
+      segment,
+      side,
+      row,
+      column,
+      spot,
+      in_row.least,
+      in_column.least,
+      -a.height,
+      -b.height,
+      -lowest - 1,
+    )
+  }
+}
+
+// Whether something that goes from `start` to `end` along a segment is ever above a level in a
+// cell.
+pub spec fn passes_level(
+  segment: Segment,
+  side: Int,
+  row: Int,
+  column: Int,
+  start: Int,
+  end: Int,
+  level: Int,
+) -> Bool {
+  any spot: Spot {
+    spot.is_in_cell(segment, side, row, column) and spot.scaled(start, end) > level * spot.total
+  }
+}
+
+proof fn rounds_by_less_than_one(a: Int, b: Int, level: Int) {
+  require b > 0
+  claim if level <= a.ceil_div(b) { (level - 1) * b < a }
+  claim if level >= a.floor_div(b) { a < (level + 1) * b }
+}
+
+// A value that passes a level in a touched cell's row, and in its column, does so in the cell.
+proof fn bands_share_a_spot(
+  segment: Segment,
+  side: Int,
+  row: Int,
+  column: Int,
+  in_cell: Spot,
+  in_row: Spot,
+  in_column: Spot,
+  start: Int,
+  end: Int,
+  level: Int,
+) {
+  (a, b) = (segment.start, segment.end)
+
+  require in_cell.is_in_cell(segment, side, row, column)
+  require in_row.is_on_segment(), in_row.is_in_band(a.y, b.y, side, row)
+  require in_column.is_on_segment(), in_column.is_in_band(a.x, b.x, side, column)
+  require in_row.scaled(start, end) > level * in_row.total
+  require in_column.scaled(start, end) > level * in_column.total
+
+  claim passes_level(segment, side, row, column, start, end, level)
+
+  if in_cell.scaled(start, end) <= level * in_cell.total {
+    spots.one_is_nearer(in_cell, in_row, in_column, start, end, level)
+    if in_row.is_on_stretch(in_cell, in_column) {
+      spots.stretch_stays_between(
+        in_cell,
+        in_column,
+        in_row,
+        a.x,
+        b.x,
+        column * side,
+        (column + 1) * side,
+      )
+      prove in_row.is_in_cell(segment, side, row, column)
+    } else {
+      spots.stretch_stays_between(
+        in_cell,
+        in_row,
+        in_column,
+        a.y,
+        b.y,
+        row * side,
+        (row + 1) * side,
+      )
+      prove in_column.is_in_cell(segment, side, row, column)
+    }
+  }
+}
+
+// The walk's arithmetic picks exactly the cells that have a point of the segment.
+proof fn walked_is_touched(segment: Segment, layout: Layout, row: Index, column: Index) {
+  claim is_walked(segment, layout, row, column)
+    == (row < layout.rows
+      and column < layout.columns
+      and is_touched(segment, layout.side, row, column))
+
+  if is_walked(segment, layout, row, column) {
+    walked_has_spot(segment, layout, row, column)
+  } else if row < layout.rows and column < layout.columns {
+    prove every spot: Spot {
+      if spot.is_in_cell(segment, layout.side, row, column) {
+        is_walked(segment, layout, row, column)
+      }
+    } by {
+      spot_is_walked(segment, layout, spot, row, column)
+    }
+  }
+}
+
+proof fn walked_has_spot(segment: Segment, layout: Layout, row: Index, column: Index) {
+  require is_walked(segment, layout, row, column)
+  claim is_touched(segment, layout.side, row, column)
+
+  (a, b) = (segment.start, segment.end)
+  spec side = layout.side
+  spec ends = extremes(a.y, b.y, a.x, b.x, side, row)
+  extent_is_reached(a.y, b.y, a.x, b.x, side, row)
+  prove ends.least.scaled(a.x, b.x) <= (column + 1) * side * ends.least.total
+  prove ends.greatest.scaled(a.x, b.x) >= column * side * ends.greatest.total
+  if ends.least.scaled(a.x, b.x) >= column * side * ends.least.total {
+    spots.spot_touches(ends.least, segment, side, row, column)
+  } else {
+    spec spot = spots.crossing(a.x, b.x, column * side, ends.least)
+    spots.level_is_crossed(ends.least, ends.greatest, a.x, b.x, column * side)
+    spots.stretch_stays_between(
+      ends.least,
+      ends.greatest,
+      spot,
+      a.y,
+      b.y,
+      row * side,
+      (row + 1) * side,
+    )
+    spots.spot_touches(spot, segment, side, row, column)
+  }
+}
+
+// Where a value is least and greatest within a band.
+spec data Extremes { least: Spot, greatest: Spot }
+
+spec fn extremes(
+  from: Coordinate,
+  to: Coordinate,
+  first: Coordinate,
+  last: Coordinate,
+  side: Int,
+  band: Int,
+) -> Extremes {
+  opaque
+  slope = slope_of(from, to, first, last)
+  total = slope.divisor()
+  enters = max(band * side - slope.from, 0)
+  leaves = if band * side + side >= slope.to { total } else { band * side + side - slope.from }
+  entry = Spot { done: if from <= to { enters } else { total - enters }, total }
+  exit = Spot { done: if from <= to { leaves } else { total - leaves }, total }
+  if slope.first <= slope.last { return Extremes { least: entry, greatest: exit } }
+  Extremes { least: exit, greatest: entry }
+}
+
+proof fn extent_is_reached(
+  from: Coordinate,
+  to: Coordinate,
+  first: Coordinate,
+  last: Coordinate,
+  side: Side,
+  band: Int,
+) {
+  spec slope = slope_of(from, to, first, last)
+
+  require reaches(slope.from, slope.to, side, band)
+
+  spec ends = extremes(from, to, first, last, side, band)
+  claim ends.least.total == slope.divisor() and ends.greatest.total == slope.divisor()
+  claim ends.least.is_on_segment() and ends.greatest.is_on_segment()
+  claim ends.least.is_in_band(from, to, side, band)
+  claim ends.greatest.is_in_band(from, to, side, band)
+  claim ends.least.scaled(first, last) == least(slope, side, band)
+  claim ends.greatest.scaled(first, last) == greatest(slope, side, band)
+}
+
+proof fn spot_is_walked(segment: Segment, layout: Layout, spot: Spot, row: Index, column: Index) {
+  require row < layout.rows, column < layout.columns
+  require spot.is_in_cell(segment, layout.side, row, column)
+  claim is_walked(segment, layout, row, column)
+
   (a, b) = (segment.start, segment.end)
   band_has_spot(a.y, b.y, a.x, b.x, layout.side, row, spot)
-  band_has_spot(a.y, b.y, a.height, b.height, layout.side, row, spot)
-  band_has_spot(a.x, b.x, a.height, b.height, layout.side, column, spot)
   spec xs = slope_of(a.y, b.y, a.x, b.x)
   scaling_keeps_order(
     least(xs, layout.side, row).ceil_div(xs.divisor()) - 1,
@@ -60,7 +305,6 @@ pub proof fn no_point_is_missed(
     greatest(xs, layout.side, row).floor_div(xs.divisor()) + 1,
     spot.total,
   )
-  prove is_walked(segment, layout, row, column)
 }
 
 spec fn slope_of(from: Coordinate, to: Coordinate, first: Coordinate, last: Coordinate) -> Slope {
@@ -102,13 +346,24 @@ spec fn highest_in(slope: Slope, side: Int, band: Int) -> Int {
   greatest(slope, side, band).ceil_div(slope.divisor())
 }
 
-spec fn has_exact_heights(touch: Touch, segment: Segment, side: Int) -> Bool {
+// A segment's lowest height within a cell, rounded down, and its highest, rounded up. That they
+// are is shown by spot_is_within_heights and heights_are_reached.
+pub spec fn lowest_height(segment: Segment, side: Int, row: Int, column: Int) -> Int {
+  opaque
   (a, b) = (segment.start, segment.end)
-  by_row = slope_of(a.y, b.y, a.height, b.height)
-  by_column = slope_of(a.x, b.x, a.height, b.height)
-  touch.lowest == max(lowest_in(by_row, side, touch.row), lowest_in(by_column, side, touch.column))
-    and touch.highest
-      == min(highest_in(by_row, side, touch.row), highest_in(by_column, side, touch.column))
+  max(
+    lowest_in(slope_of(a.y, b.y, a.height, b.height), side, row),
+    lowest_in(slope_of(a.x, b.x, a.height, b.height), side, column),
+  )
+}
+
+pub spec fn highest_height(segment: Segment, side: Int, row: Int, column: Int) -> Int {
+  opaque
+  (a, b) = (segment.start, segment.end)
+  min(
+    highest_in(slope_of(a.y, b.y, a.height, b.height), side, row),
+    highest_in(slope_of(a.x, b.x, a.height, b.height), side, column),
+  )
 }
 
 spec fn has_cell(touches: [Touch], row: Int, column: Int) -> Bool {
