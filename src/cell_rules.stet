@@ -89,6 +89,16 @@ fn lowest_bed(marks: [Mark]) -> Height {
   (waterways.min_by(mark => mark.height) else panic("the cell has a waterway")).height
 }
 
+pub spec fn is_in_order(marks: [Mark]) -> Bool {
+  every later in 0..marks.size {
+    every earlier in 0..later { marks[earlier].cell <= marks[later].cell }
+  }
+}
+
+pub spec fn has_kind(marks: [Mark], cell: Int, kind: Kind) -> Bool {
+  any mark in marks { mark.cell == cell and mark.kind == kind }
+}
+
 spec fn has_closed_levee(marks: [Mark]) -> Bool {
   any mark in marks { mark.kind is :levee and not mark.has_culvert }
 }

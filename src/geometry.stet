@@ -47,6 +47,11 @@ pub fn Layout.rows_touched(self, segment: Segment) -> Bands {
   bands_touched(min(a, b), max(a, b), @side).within(@all_rows())
 }
 
+// Whether two cells, which are numbered in reading order, are the same or share a side or a corner.
+pub spec fn are_near(a: Int, b: Int, columns: Count) -> Bool {
+  (a / columns - b / columns).abs() <= 1 and (a % columns - b % columns).abs() <= 1
+}
+
 test bands_touched {
   1, 9, 10    => Bands { first: 0, last: 0 }
   10, 10, 10  => Bands { first: 0, last: 1 }
