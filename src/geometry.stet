@@ -52,6 +52,20 @@ pub spec fn are_near(a: Int, b: Int, columns: Count) -> Bool {
   (a / columns - b / columns).abs() <= 1 and (a % columns - b % columns).abs() <= 1
 }
 
+pub proof fn cell_has_its_place(layout: Layout, row: Int, column: Int) {
+  require 0 <= row < layout.rows, 0 <= column < layout.columns
+
+  spec cell = row * layout.columns + column
+  claim cell / layout.columns == row and cell % layout.columns == column
+  claim 0 <= cell < layout.rows * layout.columns
+}
+
+pub proof fn cell_is_in_rows(layout: Layout, cell: Int, first: Int, last: Int) {
+  require cell >= 0
+  claim (first * layout.columns <= cell) == (first <= cell / layout.columns)
+  claim (cell < (last + 1) * layout.columns) == (cell / layout.columns <= last)
+}
+
 test bands_touched {
   1, 9, 10    => Bands { first: 0, last: 0 }
   10, 10, 10  => Bands { first: 0, last: 1 }

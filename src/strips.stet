@@ -1,10 +1,13 @@
 // Works out the marks for one strip of rows at a time, from the top down. Only the segments that
 // reach a strip are walked, and only its marks are held in memory.
-import ./cell_rules { Mark }
+import ./cell_rules { Mark, is_in_order }
 import ./culverts
-import ./geometry { Bands, Count, Layout, Segment }
+import ./geometry { Bands, Count, Index, Layout, Segment }
+import ./site { Site, has_mark, touches_cell }
 import ./survey { Kind, Line }
-import ./walk { walk }
+import ./walk { row_is_reached, walk }
+
+part strips_proofs
 
 type Piece { line: Size, kind: Kind, segment: Segment, rows: Bands }
 
@@ -15,17 +18,43 @@ pub type Planner {
   strip_rows: Count,
   waiting: List<Piece>,
   active: List<Piece> = [],
-  top: Size = 0,
+  pub readonly top: Size = 0,
   pub readonly used_culverts: Set<Size> = Set(),
+  pub readonly site: ProofOnly<Site>,
 }
+  claim @site.layout == @layout and @top <= @layout.rows and @site.lines.size <= 1 << 56
+  claim every piece in @waiting { is_piece(@site, piece) }
+  claim every piece in @active { is_piece(@site, piece) }
+  claim is_highest_last(@waiting)
+
+  // No segment is dropped while a strip may still need it.
+  claim every piece: Piece {
+    if is_piece(@site, piece) and piece.rows.last >= @top - 1 {
+      @waiting.has(piece) or @active.has(piece)
+    }
+  }
 
 // The marks are in order of their cells, all of which come before the cell `end`.
 pub data Strip { marks: List<Mark>, end: Int }
 
 pub fn Planner.new(lines: [Line], layout: Layout, strip_rows: Count) -> Planner {
+  claim result.site.lines == lines and result.site.layout == layout and result.top == 0
+
+  spec site = Site { lines, layout }
   var waiting = List<Piece>()
   for index, line in lines {
-    for segment in line.segments() {
+    invariant every piece: Piece {
+      waiting.has(piece) == (is_piece(site, piece) and piece.line < index)
+    }
+
+    for done, segment in line.segments() {
+      invariant every piece: Piece {
+        waiting.has(piece)
+          == (is_piece(site, piece)
+            and (piece.line < index
+              or (piece.line == index and site.segments(index)[..done].has(piece.segment))))
+      }
+
       rows = layout.rows_touched(segment)
       if not rows.is_empty() {
         waiting.push(Piece { line: index, kind: line.kind, segment, rows })
@@ -34,37 +63,107 @@ pub fn Planner.new(lines: [Line], layout: Layout, strip_rows: Count) -> Planner 
   }
 
   waiting.sort_by_int(piece => -piece.rows.first)
-  Planner { layout, strip_rows, waiting }
+  Planner { layout, strip_rows, waiting, site: proof_only(site) }
 }
 
 // Returns none after the last strip.
 pub fn Planner.next(edit self) -> Strip? {
+  claim @site == old @site
+  claim (result is none) == (old @top == @site.layout.rows)
+  claim if result is none { @top == old @top }
+
+  // A strip begins where the last one ended, and has exactly the marks that the survey asks for.
+  claim if result is some(strip) {
+    @top > old @top
+      and strip.end == @top * @site.layout.columns
+      and is_in_order(strip.marks)
+      and @site.is_plan(strip.marks, old @top * @site.layout.columns, strip.end)
+  }
+
   if @top >= @layout.rows { return none }
   rows = Bands { first: @top, last: @top + @strip_rows - 1 }.within(@layout.all_rows())
-  @top = rows.last + 1
-  (start, end) = (rows.first * @layout.columns, @top * @layout.columns)
+  (start, end) = (rows.first * @layout.columns, (rows.last + 1) * @layout.columns)
 
   // A culvert in the next strip or the last can open a cell in this one.
-  var marks = @marks_in(Bands { first: rows.first - 1, last: rows.last + 1 })
+  wider = Bands { first: rows.first - 1, last: rows.last + 1 }
+  @reach(wider)
+  var marks = marks_in(@active, @layout, wider, @site)
+  spec closed = marks
   culverts.open_levees(edit marks, @layout.columns, edit @used_culverts)
+  proof strip_is_planned(@site, closed, marks, rows.first, rows.last)
   marks.retain(mark => start <= mark.cell < end)
+  @top = rows.last + 1
   Strip { marks, end }
 }
 
-fn Planner.marks_in(edit self, rows: Bands) -> List<Mark> {
+// Makes the pieces that reach these rows the active ones.
+fn Planner.reach(edit self, rows: Bands) {
+  proved require rows.first == @top - 1
+  claim identical(self, Planner { ..old self, waiting: @waiting, active: @active })
+  claim has_pieces(@active, @site, rows)
+
   @active.retain(piece => piece.rows.last >= rows.first)
   reached = @waiting.partition_point(piece => piece.rows.first > rows.last)
   @active.append(@waiting.split_off(reached))
+}
+
+fn marks_in(pieces: [Piece], layout: Layout, rows: Bands, site: ProofOnly<Site>) -> List<Mark> {
+  proved require site.layout == layout, site.lines.size <= 1 << 56, has_pieces(pieces, site, rows)
+  claim is_in_order(result), every mark in result { not mark.has_culvert }
+  claim site.matches(result, rows.first * layout.columns, (rows.last + 1) * layout.columns)
 
   var marks = List<Mark>()
-  for piece in @active {
-    for touch in walk(piece.segment, @layout, rows) {
-      cell = touch.row * @layout.columns + touch.column
-      height = if piece.kind is :levee { touch.highest } else { touch.lowest }
-      marks.push(Mark { cell, line: piece.line, kind: piece.kind, height })
-    }
+  for done, piece in pieces {
+    invariant every mark in marks { is_mark_in(site, rows, mark) }
+    invariant every earlier in 0..done { has_marks_of(marks, site, rows, pieces[earlier]) }
+
+    add_marks(edit marks, piece, layout, rows, site)
   }
 
+  spec unsorted = marks
   marks.sort_by_int(mark => mark.cell)
+  prove every mark in unsorted { marks.has(mark) }
+  prove every piece in pieces { has_marks_of(marks, site, rows, piece) }
+  proof pieces_give_every_mark(site, rows, pieces, marks)
   marks
+}
+
+fn add_marks(
+  edit marks: List<Mark>,
+  piece: Piece,
+  layout: Layout,
+  rows: Bands,
+  site: ProofOnly<Site>,
+) {
+  proved require site.layout == layout, is_piece(site, piece)
+  claim every mark in old marks { marks.has(mark) }
+  claim every mark in marks { (old marks).has(mark) or is_mark_in(site, rows, mark) }
+  claim has_marks_of(marks, site, rows, piece)
+
+  touches = walk(piece.segment, layout, rows)
+  for done, touch in touches {
+    invariant every mark in old marks { marks.has(mark) }
+    invariant every mark in marks { (old marks).has(mark) or is_mark_in(site, rows, mark) }
+    invariant every earlier in touches[..done] {
+      has_mark_of(marks, site, piece, earlier.row * layout.columns + earlier.column)
+    }
+
+    cell = touch.row * layout.columns + touch.column
+    height = if piece.kind is :levee { touch.highest } else { touch.lowest }
+    proof geometry.cell_has_its_place(layout, touch.row, touch.column)
+    proof geometry.cell_is_in_rows(layout, cell, rows.first, rows.last)
+    prove touches_cell(piece.segment, layout, cell)
+      and height == site.height(piece.line, piece.segment, cell)
+    marks.push(Mark { cell, line: piece.line, kind: piece.kind, height })
+  }
+
+  prove every cell in rows.first * layout.columns..(rows.last + 1) * layout.columns {
+    if touches_cell(piece.segment, layout, cell) { has_mark_of(marks, site, piece, cell) }
+  } by {
+    geometry.cell_is_in_rows(layout, cell, rows.first, rows.last)
+    geometry.cell_is_in_rows(layout, cell, 0, layout.rows - 1)
+    spec row: Index = cell / layout.columns
+    spec column: Index = cell % layout.columns
+    prove any touch in touches { touch.row == row and touch.column == column }
+  }
 }

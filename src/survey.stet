@@ -85,5 +85,11 @@ fn point(reader: csv.Reader, kind: Kind, header: Header) -> Point {
 }
 
 pub fn Line.segments(self) -> List<Segment> {
+  claim result == @joined_points()
+
   List.filled_by(@points.size - 1, at => Segment { start: @points[at], end: @points[at + 1] })
+}
+
+pub spec fn Line.joined_points(self) -> [Segment] {
+  range_list(1, @points.size).map(at => Segment { start: @points[at - 1], end: @points[at] })
 }

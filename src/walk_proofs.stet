@@ -196,6 +196,14 @@ proof fn bands_share_a_spot(
   }
 }
 
+// Every cell of the grid that a segment touches is in one of the rows that it's expected in.
+pub proof fn row_is_reached(segment: Segment, layout: Layout, row: Index, column: Index) {
+  require row < layout.rows, column < layout.columns, is_touched(segment, layout.side, row, column)
+  claim layout.rows_touched(segment).first <= row <= layout.rows_touched(segment).last
+
+  walked_is_touched(segment, layout, row, column)
+}
+
 // The walk's arithmetic picks exactly the cells that have a point of the segment.
 proof fn walked_is_touched(segment: Segment, layout: Layout, row: Index, column: Index) {
   claim is_walked(segment, layout, row, column)
