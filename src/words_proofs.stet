@@ -1,0 +1,66 @@
+// Proves that counting words by a block's bits gives what counting them a byte at a time does.
+part of words
+
+proof fn starts_follow_gaps(text: [u8], at: Int, in_word: u64, carry: u64) {
+  require at >= 0, carry == u64(is_in_word(text, at - 1))
+  require every lane in 0..64 { has_bit(in_word, lane) == is_in_word(text, at + lane) }
+
+  spec starts = in_word & ~((in_word <<% 1) | carry)
+  claim every lane in 0..64 { has_bit(starts, lane) == starts_word(text, at + lane) }
+  claim words_before(text, at + 64) == words_before(text, at) + starts.count_ones()
+
+  prove every lane in 0..64 { has_bit(starts, lane) == starts_word(text, at + lane) } by {
+    start_bit(in_word, carry, lane)
+  }
+
+  ones_count_starts(text, at, starts, 0)
+}
+
+proof fn start_bit(in_word: u64, carry: u64, lane: Int) {
+  require carry <= 1, 0 <= lane < 64
+  claim has_bit(in_word & ~((in_word <<% 1) | carry), lane)
+    == (has_bit(in_word, lane)
+      and if lane == 0 { carry == 0 } else { not has_bit(in_word, lane - 1) })
+}
+
+proof fn ones_count_starts(text: [u8], at: Int, starts: u64, from: Int) {
+  require at >= 0, 0 <= from < 64
+  require every lane in 0..64 { has_bit(starts, lane) == starts_word(text, at + lane) }
+  decreases 64 - from
+  claim words_before(text, at + 64) == words_before(text, at + from) + (starts >> from).count_ones()
+
+  lowest_bit_counts(starts >> from)
+  if from < 63 {
+    prove (starts >> from) >> 1 == starts >> (from + 1) by bits
+    ones_count_starts(text, at, starts, from + 1)
+  } else {
+    prove ((starts >> 63) >> 1).count_ones() == 0 by bits
+  }
+}
+
+proof fn lowest_bit_counts(mask: u64) {
+  claim mask.count_ones() == (mask >> 1).count_ones() + Int((mask & 1) == 1)
+}
+
+// `starts` has a block's starts from a lane on. If any are left, its first bit is the next word's.
+proof fn next_start(text: [u8], at: Int, from: Int, starts: u64) {
+  require at >= 0, 0 <= from <= 64, words_before(text, at + from) < words_before(text, at + 64)
+  require every lane in 0..64 {
+    has_bit(starts, lane) == (lane >= from and starts_word(text, at + lane))
+  }
+
+  spec first = masks.first_set_bit(starts)
+  claim from <= first < 64 and starts_word(text, at + first)
+  claim words_before(text, at + first) == words_before(text, at + from)
+
+  prove every position in at + from..at + first { not starts_word(text, position) } by {
+    prove not has_bit(starts, position - at)
+  }
+
+  no_start_between(text, at + from, at + first)
+}
+
+pub proof fn no_start_between(text: [u8], from: Int, to: Int) {
+  require 0 <= from <= to, every at in from..to { not starts_word(text, at) }
+  claim words_before(text, to) == words_before(text, from)
+}
