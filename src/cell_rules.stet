@@ -68,6 +68,8 @@ pub fn new_height(marks: [Mark], ground: Rounded?, reserved: Int?) -> Int? {
     }
   }
 
+  claim is_new_height(result, marks, ground, reserved)
+
   if not water_wins(marks) {
     crest = highest_crest(marks)
     if ground is some(known) and known.down >= crest { return none }
@@ -89,6 +91,32 @@ fn lowest_bed(marks: [Mark]) -> Height {
   (waterways.min_by(mark => mark.height) else panic("the cell has a waterway")).height
 }
 
+// Says exactly what a cell becomes: the highest crest or the lowest bed, unless the ground is
+// already that high or that low.
+pub spec fn is_new_height(change: Int?, marks: [Mark], ground: Rounded?, reserved: Int?) -> Bool {
+  if has_closed_levee(marks) or not has_water(marks) {
+    any top in marks {
+      top.kind is :levee
+        and (every mark in marks { mark.kind is not :levee or mark.height <= top.height })
+        and if ends_above(none, ground, top.height) {
+          change is none
+        } else {
+          change is some(new) and new == top.height + Int(reserved == top.height)
+        }
+    }
+  } else {
+    any bottom in marks {
+      bottom.kind is not :levee
+        and (every mark in marks { mark.kind is :levee or mark.height >= bottom.height })
+        and if ends_below(none, ground, bottom.height) {
+          change is none
+        } else {
+          change is some(new) and new == bottom.height - Int(reserved == bottom.height)
+        }
+    }
+  }
+}
+
 pub spec fn is_in_order(marks: [Mark]) -> Bool {
   every later in 0..marks.size {
     every earlier in 0..later { marks[earlier].cell <= marks[later].cell }
@@ -99,23 +127,23 @@ pub spec fn has_kind(marks: [Mark], cell: Int, kind: Kind) -> Bool {
   any mark in marks { mark.cell == cell and mark.kind == kind }
 }
 
-spec fn has_closed_levee(marks: [Mark]) -> Bool {
+pub spec fn has_closed_levee(marks: [Mark]) -> Bool {
   any mark in marks { mark.kind is :levee and not mark.has_culvert }
 }
 
-spec fn has_levee(marks: [Mark]) -> Bool {
+pub spec fn has_levee(marks: [Mark]) -> Bool {
   any mark in marks { mark.kind is :levee }
 }
 
-spec fn has_water(marks: [Mark]) -> Bool {
+pub spec fn has_water(marks: [Mark]) -> Bool {
   any mark in marks { mark.kind is :channel | :culvert }
 }
 
 // Whether the cell ends at or above a height, or at or below it. A cell with no data is neither.
-spec fn ends_above(change: Int?, ground: Rounded?, height: Int) -> Bool {
+pub spec fn ends_above(change: Int?, ground: Rounded?, height: Int) -> Bool {
   if change is some(new) { new >= height } else { ground is some(known) and known.down >= height }
 }
 
-spec fn ends_below(change: Int?, ground: Rounded?, height: Int) -> Bool {
+pub spec fn ends_below(change: Int?, ground: Rounded?, height: Int) -> Bool {
   if change is some(new) { new <= height } else { ground is some(known) and known.up <= height }
 }

@@ -1,11 +1,14 @@
 // What a survey asks of each cell, in the terms that claims use. It's written from the rules, one
 // cell at a time, and knows nothing of strips. Lines are numbered in the survey's order, and cells
 // in reading order.
-import ./cell_rules { Mark }
+import ./cell_rules { Conflict, Mark }
+import ./decimals { Rounded }
 import ./geometry { Layout, Segment, are_near }
 import ./spots { is_touched }
 import ./survey { Kind, Line }
 import ./walk { highest_height, lowest_height }
+
+part site_proofs
 
 pub spec data Site { lines: List<Line>, layout: Layout }
 
@@ -64,6 +67,86 @@ pub spec fn Site.is_pierced_near(self, levee: Int, cell: Int) -> Bool {
   }
 }
 
+pub spec fn Site.has_line(self, cell: Int) -> Bool {
+  any line in 0..@lines.size { @touches(line, cell) }
+}
+
+pub spec fn Site.has_water(self, cell: Int) -> Bool {
+  @has_kind(cell, :channel) or @has_kind(cell, :culvert)
+}
+
+pub spec fn Site.has_closed_levee(self, cell: Int) -> Bool {
+  any line in 0..@lines.size {
+    @is_kind(line, :levee) and @touches(line, cell) and not @is_pierced_near(line, cell)
+  }
+}
+
+pub spec fn Site.water_wins(self, cell: Int) -> Bool {
+  @has_water(cell) and not @has_closed_levee(cell)
+}
+
+pub spec fn Site.clash(self, cell: Int) -> Conflict? {
+  opaque
+  if not (@has_kind(cell, :levee) and @has_water(cell)) { return none }
+  if @has_closed_levee(cell) { :blocked } else { :opened }
+}
+
+// The heights that all the levees ask of a cell, or else all the waterways.
+pub spec fn Site.all_heights(self, cell: Int, of_levees: Bool) -> [Int] {
+  opaque
+
+  claim every line in 0..@lines.size {
+    if @is_kind(line, :levee) == of_levees {
+      every height in @heights(line, cell) { result.has(height) }
+    }
+  }
+
+  claim every height in result {
+    any line in 0..@lines.size {
+      @is_kind(line, :levee) == of_levees and @heights(line, cell).has(height)
+    }
+  }
+
+  range_list(0, @lines.size)
+    .filter(line => @is_kind(line, :levee) == of_levees)
+    .flat_map(line => @heights(line, cell))
+}
+
+// A cell's new height, or none if it keeps its own. `ground` is none if it has no data, and
+// `reserved` is the height that would be read back as no data.
+pub spec fn Site.new_height(self, cell: Int, ground: Rounded?, reserved: Int?) -> Int? {
+  opaque
+  if @water_wins(cell) {
+    bed = lowest(@all_heights(cell, false)) else return none
+    if ground is some(known) and known.up <= bed { return none }
+    return if reserved == bed { bed - 1 } else { bed }
+  }
+
+  crest = highest(@all_heights(cell, true)) else return none
+  if ground is some(known) and known.down >= crest { return none }
+  if reserved == crest { crest + 1 } else { crest }
+}
+
+spec fn lowest(heights: [Int]) -> Int? {
+  claim (result is none) == (heights.size == 0)
+  claim if result is some(low) {
+    heights.has(low) and every height in heights { low <= height }
+  }
+
+  last = heights.last() else return none
+  min(lowest(heights[..heights.size - 1]) else last, last)
+}
+
+spec fn highest(heights: [Int]) -> Int? {
+  claim (result is none) == (heights.size == 0)
+  claim if result is some(high) {
+    heights.has(high) and every height in heights { high >= height }
+  }
+
+  last = heights.last() else return none
+  max(highest(heights[..heights.size - 1]) else last, last)
+}
+
 pub spec fn Site.asks_for(self, mark: Mark) -> Bool {
   @is_kind(mark.line, mark.kind) and @heights(mark.line, mark.cell).has(mark.height)
 }
@@ -88,36 +171,4 @@ pub spec fn has_mark(marks: [Mark], line: Int, cell: Int, height: Int) -> Bool {
 pub spec fn Site.is_plan(self, marks: [Mark], start: Int, end: Int) -> Bool {
   @matches(marks, start, end)
     and every mark in marks { mark.has_culvert == @is_pierced_near(mark.line, mark.cell) }
-}
-
-pub proof fn Site.touch_is_marked(self, marks: [Mark], start: Int, end: Int, line: Int, cell: Int) {
-  require @matches(marks, start, end), @touches(line, cell)
-  claim 0 <= line < @lines.size and 0 <= cell < @layout.rows * @layout.columns
-  claim if start <= cell < end {
-    any mark in marks { mark.line == line and mark.cell == cell }
-  }
-
-  prove any segment in @segments(line) {
-    touches_cell(segment, @layout, cell) and @heights(line, cell)[0] == @height(line, segment, cell)
-  }
-}
-
-pub proof fn Site.kinds_are_marked(
-  self,
-  marks: [Mark],
-  start: Int,
-  end: Int,
-  cell: Int,
-  kind: Kind,
-) {
-  require @matches(marks, start, end), start <= cell < end
-  claim cell_rules.has_kind(marks, cell, kind) == @has_kind(cell, kind)
-
-  prove every line in 0..@lines.size {
-    if @touches(line, cell) {
-      any mark in marks { mark.line == line and mark.cell == cell }
-    }
-  } by {
-    @touch_is_marked(marks, start, end, line, cell)
-  }
 }

@@ -1,0 +1,82 @@
+// Proves that a cell's marks tell all that the survey says of it.
+part of site
+
+// Given a cell's planned marks, the rules for one cell do what the survey asks.
+pub proof fn Site.marks_decide(
+  self,
+  marks: [Mark],
+  cell: Int,
+  ground: Rounded?,
+  reserved: Int?,
+  change: Int?,
+) {
+  require @is_plan(marks, cell, cell + 1), marks.size > 0
+  require cell_rules.is_new_height(change, marks, ground, reserved)
+  claim change == @new_height(cell, ground, reserved)
+
+  @marks_show_lines(marks, cell)
+  @marks_show_heights(marks, cell, true)
+  @marks_show_heights(marks, cell, false)
+}
+
+pub proof fn Site.marks_show_lines(self, marks: [Mark], cell: Int) {
+  require @is_plan(marks, cell, cell + 1)
+  claim @has_line(cell) == (marks.size > 0)
+  claim @has_kind(cell, :levee) == cell_rules.has_levee(marks)
+  claim @has_water(cell) == cell_rules.has_water(marks)
+  claim @has_closed_levee(cell) == cell_rules.has_closed_levee(marks)
+
+  prove every line in 0..@lines.size {
+    if @touches(line, cell) {
+      any mark in marks { mark.line == line }
+    }
+  } by {
+    @touch_is_marked(marks, cell, cell + 1, line, cell)
+  }
+
+  prove every mark in marks { @touches(mark.line, cell) }
+  prove if marks.size > 0 { @touches(marks[0].line, cell) }
+}
+
+proof fn Site.marks_show_heights(self, marks: [Mark], cell: Int, of_levees: Bool) {
+  require @matches(marks, cell, cell + 1)
+  claim every mark in marks {
+    if (mark.kind is :levee) == of_levees { @all_heights(cell, of_levees).has(mark.height) }
+  }
+
+  claim every height in @all_heights(cell, of_levees) {
+    any mark in marks { (mark.kind is :levee) == of_levees and mark.height == height }
+  }
+}
+
+pub proof fn Site.touch_is_marked(self, marks: [Mark], start: Int, end: Int, line: Int, cell: Int) {
+  require @matches(marks, start, end), @touches(line, cell)
+  claim 0 <= line < @lines.size and 0 <= cell < @layout.rows * @layout.columns
+  claim if start <= cell < end {
+    any mark in marks { mark.line == line and mark.cell == cell }
+  }
+
+  prove any segment in @segments(line) {
+    touches_cell(segment, @layout, cell) and @heights(line, cell)[0] == @height(line, segment, cell)
+  }
+}
+
+pub proof fn Site.kinds_are_marked(
+  self,
+  marks: [Mark],
+  start: Int,
+  end: Int,
+  cell: Int,
+  kind: Kind,
+) {
+  require @matches(marks, start, end), start <= cell < end
+  claim cell_rules.has_kind(marks, cell, kind) == @has_kind(cell, kind)
+
+  prove every line in 0..@lines.size {
+    if @touches(line, cell) {
+      any mark in marks { mark.line == line and mark.cell == cell }
+    }
+  } by {
+    @touch_is_marked(marks, start, end, line, cell)
+  }
+}
