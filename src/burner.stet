@@ -1,13 +1,17 @@
 // Burns the lines into a grid's text as it streams past. A cell that changes is replaced, and every
 // other byte is passed on as it came, so an untouched height is never parsed or rounded.
-import ./cell_rules { Conflict, Mark }
+import ./burned_text { burned, burned_word, is_readable }
+import ./cell_rules { Conflict, Mark, is_in_order }
 import ./conflicts { Report }
 import ./decimals { Rounded }
 import ./geometry { Count, height_places }
 import ./header { Header }
+import ./site { Site }
 import ./strips { Planner, Strip }
 import ./survey { Line }
-import ./words
+import ./words { starts_word, word_size, words_before }
+
+part burner_proofs
 
 // Rows and columns are counted from 1 here.
 pub type BadGrid = too_few_cells | too_many_cells | not_a_height(row: Int, column: Int)
@@ -24,18 +28,27 @@ BadGrid is Shown {
 
 // `cell` is the next one to be read, and `next_mark` is the strip's first mark at or after it.
 pub type Burner {
-  header: Header,
+  pub readonly header: Header,
   reserved: Int?,
   lines: List<Line>,
   planner: Planner,
   strip: Strip = Strip { marks: [], end: 0 },
   next_mark: Size = 0,
-  cell: Int = 0,
+  pub readonly cell: Int = 0,
   changed_cells: Int = 0,
   report: Report,
 }
+  claim @planner.site.layout == @header.layout and @reserved == @header.reserved_height()
+  claim 0 <= @cell <= @strip.end and @strip.end == @planner.top * @header.layout.columns
+  claim @next_mark <= @strip.marks.size
+  claim is_rest_of_plan(@planner.site, @strip.marks[@next_mark..], @cell, @strip.end)
+
+pub spec fn Burner.site(self) -> Site { @planner.site }
 
 pub fn Burner.new(header: Header, take lines: List<Line>, strip_rows: Count) -> Burner {
+  claim result.site().lines == old lines and result.site().layout == header.layout
+  claim identical(result.header, header) and result.cell == 0
+
   var report = Report(header)
   for line in lines {
     if line.points.first_where(point => not header.layout.contains(point)) is some(point) {
@@ -50,13 +63,46 @@ pub fn Burner.new(header: Header, take lines: List<Line>, strip_rows: Count) -> 
 // Takes the next piece of the text after the header, which mustn't end in the middle of a word.
 // Adds the burned text to `output`.
 pub fn Burner.feed(edit self, text: [u8], edit output: List<u8>) {
+  claim @site() == old @site() and identical(@header, old @header)
+  claim if succeeds {
+    output == old output + burned(@site(), @header, text, old @cell)
+  }
+
+  // It only refuses a word that the grid has no cell for, or a touched one that it can't read.
+  spec end = (old @cell) + words_before(text, text.size)
+  claim if succeeds { @cell == end }
+  claim if fails {
+    end > @header.layout.rows * @header.layout.columns
+      or has_bad_cell(@site(), @header, text, old @cell)
+  }
+
   var at: Size = 0, written: Size = 0
   loop {
+    invariant @site() == old @site() and identical(@header, old @header)
+    invariant written <= at
+      and words.can_cut(text, at)
+      and @cell == old @cell + words_before(text, at)
+    invariant output + text[written..at] + burned(@site(), @header, text[at..], @cell)
+      == old output + burned(@site(), @header, text, old @cell)
+
     target = @strip.marks.get(@next_mark)?.cell else @strip.end
     stop = words.skip(text[at..], min(target - @cell, text.size))
+    proof passed_cells_are_kept(
+      @site(),
+      @header,
+      @strip.marks[@next_mark..],
+      @cell,
+      @strip.end,
+      text,
+      at,
+      stop,
+    )
+    prove text[written..at + stop.at] == text[written..at] + text[at..at + stop.at]
     at += stop.at
     @cell += stop.passed
     if at == text.size { break }
+
+    proof word_is_burned(@site(), @header, text, at, @cell)
 
     if @cell == @strip.end {
       @strip = @planner.next() else fail BadGrid.too_many_cells
@@ -72,7 +118,6 @@ pub fn Burner.feed(edit self, text: [u8], edit output: List<u8>) {
     }
 
     at += word.size
-    @cell += 1
   }
 
   output.extend(text[written..])
@@ -80,6 +125,8 @@ pub fn Burner.feed(edit self, text: [u8], edit output: List<u8>) {
 
 // Call this once all the text has been fed.
 pub fn Burner.finish(edit self) {
+  claim succeeds == (@cell == @header.layout.rows * @header.layout.columns)
+
   if @cell < @header.layout.rows * @header.layout.columns { fail BadGrid.too_few_cells }
   for index, line in @lines {
     if line.kind is :culvert and not @planner.used_culverts.has(index) {
@@ -95,14 +142,28 @@ pub fn Burner.summary(self) -> Text {
   "changed {@changed_cells.with_noun("cell", "cells")}; {@report.summary()}"
 }
 
-// Uses up the current cell's marks, and returns its new text if it changes.
+// Uses up the current cell's marks and moves past it. Returns its new text if it changes.
 fn Burner.burn_cell(edit self, word: [u8]) -> Text? {
+  proved require @next_mark < @strip.marks.size and @strip.marks[@next_mark].cell == @cell
+  claim @site() == old @site() and identical(@header, old @header)
+  claim if fails {
+    @site().has_line(old @cell) and not is_readable(@header, word)
+  }
+
+  claim if succeeds {
+    @cell == old @cell + 1
+      and burned_word(@site(), @header, word, old @cell)
+        == if result is some(text) { text.bytes } else { word }
+  }
+
   rest = @strip.marks[@next_mark..]
   marks = rest[..rest.find_where(mark => mark.cell != @cell) else rest.size]
-  @next_mark += marks.size
+  proof plan_splits(@site(), rest, marks.size, @cell, @strip.end)
+  proof @site().marks_show_lines(marks, @cell)
 
   ground = @ground(word)
   new_height = cell_rules.new_height(marks, ground, @reserved)
+  proof @site().marks_decide(marks, @cell, ground, @reserved, new_height)
   replacement = new_height.map(height => decimals.format(height, height_places))
   @changed_cells += Int(replacement is not none)
 
@@ -113,11 +174,17 @@ fn Burner.burn_cell(edit self, word: [u8]) -> Text? {
     @report.add_cell(conflict, @cell, height, @lines, marks.map(mark => mark.line))
   }
 
+  prove @strip.marks[@next_mark + marks.size..] == rest[marks.size..]
+  @next_mark += marks.size
+  @cell += 1
   replacement
 }
 
 // Returns none if the cell has no data.
 fn Burner.ground(self, word: [u8]) -> Rounded? {
+  claim succeeds == is_readable(@header, word)
+  claim if succeeds { result == burned_text.ground(@header, word) }
+
   if @header.is_no_data(word) { return none }
   columns = @header.layout.columns
   height = decimals.parse(word, height_places)

@@ -2,7 +2,7 @@
 // corner. x grows to the right and y grows downward, as columns and rows do. A tick is so small
 // that a cell is about a billion of them wide (see header.stet).
 
-const max_coordinate = 4_000_000_000_000_000_000  // The difference of any two fits in an Int.
+pub const max_coordinate = 4_000_000_000_000_000_000  // The difference of any two fits in an Int.
 pub const max_count = 1_000_000_000
 pub const max_side = 1_000_000_000
 

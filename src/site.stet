@@ -3,10 +3,10 @@
 // in reading order.
 import ./cell_rules { Conflict, Mark }
 import ./decimals { Rounded }
-import ./geometry { Layout, Segment, are_near }
+import ./geometry { Layout, Segment, are_near, max_coordinate }
 import ./spots { is_touched }
 import ./survey { Kind, Line }
-import ./walk { highest_height, lowest_height }
+import ./walk { heights_are_within_ends, highest_height, lowest_height }
 
 part site_proofs
 
@@ -29,6 +29,11 @@ pub spec fn touches_cell(segment: Segment, layout: Layout, cell: Int) -> Bool {
 // A levee asks for its highest crest within a cell, and a waterway for its lowest bed.
 pub spec fn Site.height(self, line: Int, segment: Segment, cell: Int) -> Int {
   opaque
+
+  claim if touches_cell(segment, @layout, cell) { result.abs() <= max_coordinate } by {
+    heights_are_within_ends(segment, @layout.side, cell / @layout.columns, cell % @layout.columns)
+  }
+
   (row, column) = (cell / @layout.columns, cell % @layout.columns)
   if @is_kind(line, :levee) { return highest_height(segment, @layout.side, row, column) }
   lowest_height(segment, @layout.side, row, column)
@@ -116,6 +121,9 @@ pub spec fn Site.all_heights(self, cell: Int, of_levees: Bool) -> [Int] {
 // `reserved` is the height that would be read back as no data.
 pub spec fn Site.new_height(self, cell: Int, ground: Rounded?, reserved: Int?) -> Int? {
   opaque
+
+  claim if result is some(new) { new.abs() <= max_coordinate + 1 }
+
   if @water_wins(cell) {
     bed = lowest(@all_heights(cell, false)) else return none
     if ground is some(known) and known.up <= bed { return none }

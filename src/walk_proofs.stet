@@ -123,6 +123,28 @@ pub proof fn heights_are_reached(segment: Segment, side: Side, row: Int, column:
   }
 }
 
+// So they're never beyond the heights of the segment's ends.
+pub proof fn heights_are_within_ends(segment: Segment, side: Side, row: Int, column: Int) {
+  require is_touched(segment, side, row, column)
+
+  (a, b) = (segment.start.height, segment.end.height)
+  spec lowest = lowest_height(segment, side, row, column)
+  spec highest = highest_height(segment, side, row, column)
+  claim min(a, b) <= lowest <= highest <= max(a, b)
+
+  heights_are_reached(segment, side, row, column)
+  prove every spot: Spot {
+    if spot.is_in_cell(segment, side, row, column) {
+      lowest <= highest
+        and (spot.scaled(a, b) <= (highest - 1) * spot.total or highest <= max(a, b))
+        and (spot.scaled(-a, -b) <= (-lowest - 1) * spot.total or lowest >= min(a, b))
+    }
+  } by {
+    spot_is_within_heights(segment, side, spot, row, column)
+    prove spot.is_between(a, b, min(a, b), max(a, b))
+  }
+}
+
 // Whether something that goes from `start` to `end` along a segment is ever above a level in a
 // cell.
 pub spec fn passes_level(

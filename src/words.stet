@@ -97,3 +97,7 @@ pub spec fn word_size(text: [u8]) -> Int {
 
   text.find_where(byte => byte <= ' ') else text.size
 }
+
+pub spec fn can_cut(text: [u8], at: Int) -> Bool {
+  0 <= at <= text.size and not (is_in_word(text, at - 1) and is_in_word(text, at))
+}

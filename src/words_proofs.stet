@@ -64,3 +64,23 @@ pub proof fn no_start_between(text: [u8], from: Int, to: Int) {
   require 0 <= from <= to, every at in from..to { not starts_word(text, at) }
   claim words_before(text, to) == words_before(text, from)
 }
+
+// A text's first step is a whole word, or else one byte of a gap.
+pub proof fn first_step_counts(text: [u8]) {
+  require text.size > 0
+
+  spec step = max(word_size(text), 1)
+  claim can_cut(text, step) and words_before(text, step) == Int(word_size(text) > 0)
+
+  no_start_between(text, 1, step)
+}
+
+pub proof fn counts_add_up(text: [u8], cut: Int, more: Int) {
+  require can_cut(text, cut), more >= 0
+  claim words_before(text, cut + more) == words_before(text, cut) + words_before(text[cut..], more)
+}
+
+pub proof fn start_has_same_count(text: [u8], cut: Int, at: Int) {
+  require 0 <= at <= cut <= text.size
+  claim words_before(text[..cut], at) == words_before(text, at)
+}

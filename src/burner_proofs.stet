@@ -1,0 +1,85 @@
+// Proves that each mark is applied to its own cell's word, and that every other byte is kept.
+part of burner
+
+spec fn is_rest_of_plan(site: Site, marks: [Mark], cell: Int, end: Int) -> Bool {
+  is_in_order(marks) and site.is_plan(marks, cell, end)
+}
+
+// Whether a line touches a cell whose word is neither a height nor a sign of no data.
+spec fn has_bad_cell(site: Site, header: Header, text: [u8], first: Int) -> Bool {
+  require burned_text.fits(text)
+
+  any at in 0..text.size {
+    starts_word(text, at)
+      and site.has_line(first + words_before(text, at))
+      and not is_readable(header, text[at..][..word_size(text[at..])])
+  }
+}
+
+// The marks that come first are all of the current cell's, and the others are the rest of the plan.
+proof fn plan_splits(site: Site, marks: [Mark], count: Int, cell: Int, end: Int) {
+  require is_rest_of_plan(site, marks, cell, end), 0 < count <= marks.size
+  require every at in 0..count { marks[at].cell == cell }
+  require count == marks.size or marks[count].cell != cell
+  claim cell < end and site.is_plan(marks[..count], cell, cell + 1)
+  claim is_rest_of_plan(site, marks[count..], cell + 1, end)
+
+  prove every mark in marks[count..] { mark.cell > cell }
+  prove every mark in marks {
+    if mark.cell == cell { marks[..count].has(mark) } else { marks[count..].has(mark) }
+  }
+}
+
+// No line touches a cell before the first mark's, so the words that are passed over stay the same.
+proof fn passed_cells_are_kept(
+  site: Site,
+  header: Header,
+  marks: [Mark],
+  cell: Int,
+  end: Int,
+  text: [u8],
+  at: Int,
+  stop: words.Stop,
+) {
+  require burned_text.fits(text), words.can_cut(text, at), is_rest_of_plan(site, marks, cell, end)
+  require cell + stop.passed <= if marks.size > 0 { marks[0].cell } else { end }
+  require stop.at <= text.size - at, stop.passed == words_before(text[at..], stop.at)
+  require at + stop.at == text.size or starts_word(text[at..], stop.at)
+
+  spec next = at + stop.at
+  claim cell + stop.passed <= end and is_rest_of_plan(site, marks, cell + stop.passed, end)
+  claim words_before(text, next) == words_before(text, at) + stop.passed
+  claim next == text.size or (starts_word(text, next) and stop.passed < text.size)
+  claim burned(site, header, text[at..], cell)
+    == text[at..next] + burned(site, header, text[next..], cell + stop.passed)
+
+  prove every mark in marks { mark.cell >= cell + stop.passed }
+  prove every passed in cell..cell + stop.passed { not site.has_line(passed) } by {
+    prove every line in 0..site.lines.size { not site.touches(line, passed) } by {
+      if site.touches(line, passed) { site.touch_is_marked(marks, cell, end, line, passed) }
+    }
+  }
+
+  words.counts_add_up(text, at, stop.at)
+  words.start_has_same_count(text[at..], stop.at, stop.at)
+  burned_text.pieces_join(site, header, text[at..], stop.at, cell)
+  burned_text.untouched_cells_keep_their_bytes(site, header, text[at..][..stop.at], cell)
+  prove text[at..][stop.at..] == text[next..] and text[at..][..stop.at] == text[at..next]
+}
+
+proof fn word_is_burned(site: Site, header: Header, text: [u8], at: Int, cell: Int) {
+  require burned_text.fits(text), starts_word(text, at)
+
+  spec size = word_size(text[at..])
+  claim words.can_cut(text, at + size)
+  claim words_before(text, at + size) == words_before(text, at) + 1
+  claim words_before(text, text.size) > words_before(text, at)
+  claim burned(site, header, text[at..], cell)
+    == burned_word(site, header, text[at..][..size], cell)
+      + burned(site, header, text[at + size..], cell + 1)
+
+  words.first_step_counts(text[at..])
+  words.counts_add_up(text, at, size)
+  words.counts_add_up(text, at + size, text.size - at - size)
+  prove text[at..][size..] == text[at + size..]
+}
