@@ -43,6 +43,10 @@ pub type Burner {
   claim @next_mark <= @strip.marks.size
   claim is_rest_of_plan(@planner.site, @strip.marks[@next_mark..], @cell, @strip.end)
 
+  // Of the cells that have been read, just those where a levee meets a waterway are listed as
+  // blocked or opened.
+  claim lists_clashes(@planner.site, @report.cells, @cell)
+
 pub spec fn Burner.site(self) -> Site { @planner.site }
 
 pub fn Burner.new(header: Header, take lines: List<Line>, strip_rows: Count) -> Burner {
@@ -51,6 +55,8 @@ pub fn Burner.new(header: Header, take lines: List<Line>, strip_rows: Count) -> 
 
   var report = Report(header)
   for line in lines {
+    invariant report.cells.size == 0
+
     if line.points.first_where(point => not header.layout.contains(point)) is some(point) {
       report.add_line(:outside, point, line)
     }
@@ -97,6 +103,7 @@ pub fn Burner.feed(edit self, text: [u8], edit output: List<u8>) {
       at,
       stop,
     )
+    prove every passed in @cell..@cell + stop.passed { @site().clash(passed) is none }
     prove text[written..at + stop.at] == text[written..at] + text[at..at + stop.at]
     at += stop.at
     @cell += stop.passed
@@ -168,6 +175,7 @@ fn Burner.burn_cell(edit self, word: [u8]) -> Text? {
   @changed_cells += Int(replacement is not none)
 
   filled: Conflict? = if ground is none { :no_data } else { none }
+  prove cell_rules.clash(marks) == @site().clash(@cell)
   for found in [cell_rules.clash(marks), filled] {
     conflict = found else continue
     height = replacement else word.utf8_lossy()

@@ -5,6 +5,15 @@ spec fn is_rest_of_plan(site: Site, marks: [Mark], cell: Int, end: Int) -> Bool 
   is_in_order(marks) and site.is_plan(marks, cell, end)
 }
 
+spec fn lists_clashes(site: Site, listed: [(Conflict, Int)], end: Int) -> Bool {
+  (every (conflict, cell) in listed {
+    conflict is :no_data or (cell < end and site.clash(cell) == conflict)
+  })
+    and every cell in 0..end {
+      if site.clash(cell) is some(conflict) { listed.has((conflict, cell)) }
+    }
+}
+
 // Whether a line touches a cell whose word is neither a height nor a sign of no data.
 spec fn has_bad_cell(site: Site, header: Header, text: [u8], first: Int) -> Bool {
   require burned_text.fits(text)
@@ -48,6 +57,7 @@ proof fn passed_cells_are_kept(
 
   spec next = at + stop.at
   claim cell + stop.passed <= end and is_rest_of_plan(site, marks, cell + stop.passed, end)
+  claim every passed in cell..cell + stop.passed { not site.has_line(passed) }
   claim words_before(text, next) == words_before(text, at) + stop.passed
   claim next == text.size or (starts_word(text, next) and stop.passed < text.size)
   claim burned(site, header, text[at..], cell)

@@ -9,10 +9,18 @@ const headings: List<Text> = [
   "conflict", "row", "column", "x", "y", "height", "levees", "channels", "culverts",
 ]
 
-// `counts` has how many of each conflict have been listed.
-pub type Report { header: Header, writer: csv.Writer, counts: Map<Conflict, Int> = Map() }
+// `counts` has how many of each conflict have been listed. `cells` has the conflict and the cell of
+// each row that's about a cell, for claims to use.
+pub type Report {
+  header: Header,
+  writer: csv.Writer,
+  counts: Map<Conflict, Int> = Map(),
+  pub readonly cells: ProofOnly<List<(Conflict, Int)>> = proof_only([]),
+}
 
 pub fn Report.new(header: Header) -> Report {
+  claim result.cells.size == 0
+
   var writer = csv.Writer.for_programs(',', line_ending: :lf)
   writer.write_row(headings)
   Report { header, writer }
@@ -28,6 +36,10 @@ pub fn Report.add_cell(
   lines: [Line],
   touching: [Size],
 ) {
+  claim @cells == old @cells + [(conflict, cell)]
+  claim Report.add(conflict: conflict) called
+
+  @cells = proof_only(@cells + [(conflict, cell)])
   (row, column) = (cell / @header.layout.columns, cell % @header.layout.columns)
   (x, y) = @header.center(row, column)
   @add(conflict, ["{row + 1}", "{column + 1}", x, y, height], lines, touching)
