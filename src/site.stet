@@ -4,13 +4,17 @@
 import ./cell_rules { Conflict, Mark }
 import ./decimals { Rounded }
 import ./geometry { Layout, Segment, are_near, max_coordinate }
-import ./spots { is_touched }
+import ./spots { Spot, is_touched }
 import ./survey { Kind, Line }
-import ./walk { heights_are_within_ends, highest_height, lowest_height }
+import ./walk { heights_are_within_ends, highest_height, lowest_height, spot_is_within_heights }
 
 part site_proofs
 
 pub spec data Site { lines: List<Line>, layout: Layout }
+
+pub spec fn Site.has_place(self, row: Int, column: Int) -> Bool {
+  0 <= row < @layout.rows and 0 <= column < @layout.columns
+}
 
 pub spec fn Site.is_kind(self, line: Int, kind: Kind) -> Bool {
   0 <= line < @lines.size and @lines[line].kind == kind

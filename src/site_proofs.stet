@@ -80,3 +80,27 @@ pub proof fn Site.kinds_are_marked(
     @touch_is_marked(marks, start, end, line, cell)
   }
 }
+
+// A line asks something of each cell that has a point of it, and that's at least the point's crest
+// or at most its bed.
+pub proof fn Site.spot_is_asked_for(
+  self,
+  line: Int,
+  segment: Segment,
+  spot: Spot,
+  row: Int,
+  column: Int,
+) {
+  require @segments(line).has(segment), @has_place(row, column)
+  require spot.is_in_cell(segment, @layout.side, row, column)
+
+  spec cell = row * @layout.columns + column
+  spec asked = @height(line, segment, cell) * spot.total
+  spec surveyed = spot.scaled(segment.start.height, segment.end.height)
+  claim @heights(line, cell).has(@height(line, segment, cell))
+  claim if @is_kind(line, :levee) { asked >= surveyed } else { asked <= surveyed }
+
+  geometry.cell_has_its_place(@layout, row, column)
+  spots.spot_touches(spot, segment, @layout.side, row, column)
+  spot_is_within_heights(segment, @layout.side, spot, row, column)
+}

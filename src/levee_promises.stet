@@ -1,0 +1,141 @@
+// What's promised of a levee, worded for the water and not for the code. The burner is proved to
+// give each cell the height that Site.new_height says, so these hold of the grid that it writes.
+import ./decimals { Rounded }
+import ./geometry { Segment, are_near }
+import ./site { Site }
+import ./spots { Spot }
+
+// A cell of the grid, with the height that it had, which is none if it had no data.
+pub spec data Plot { row: Int, column: Int, ground: Rounded? }
+
+pub spec fn Plot.cell(self, site: Site) -> Int { @row * site.layout.columns + @column }
+
+// Water that goes from a cell's center to a neighbor's, by a side or by a corner, can't cross a
+// levee's line without being in a cell that's as high as the crest where it crosses, or that a
+// culvert opens. `on_levee` and `on_step` are the point where the two lines meet.
+pub proof fn no_water_slips_through(
+  site: Site,
+  levee: Int,
+  segment: Segment,
+  from: Plot,
+  to: Plot,
+  on_levee: Spot,
+  on_step: Spot,
+  reserved: Int?,
+) {
+  (a, b) = (segment.start, segment.end)
+  spec side = site.layout.side
+
+  require site.is_kind(levee, :levee), site.segments(levee).has(segment)
+  require site.has_place(from.row, from.column), site.has_place(to.row, to.column)
+  require (from.row - to.row).abs() <= 1, (from.column - to.column).abs() <= 1
+  require on_levee.is_on_segment(), on_step.is_on_segment()
+  require meet(on_levee, a.y, b.y, on_step, from.row, to.row, side)
+  require meet(on_levee, a.x, b.x, on_step, from.column, to.column, side)
+
+  claim any plot in [from, to] {
+    stands_at_crest(site, plot, reserved, segment, on_levee) or is_opened(site, levee, plot)
+  }
+
+  // The first half of the step is in one cell, and the second half is in the other.
+  spec plot = if 2 * on_step.done <= on_step.total { from } else { to }
+  step_stays_in_bands(on_levee, a.y, b.y, on_step, from.row, to.row, side)
+  step_stays_in_bands(on_levee, a.x, b.x, on_step, from.column, to.column, side)
+  levee_wins(site, levee, segment, on_levee, plot, reserved)
+}
+
+// Whatever else crosses it, a cell that has a point of a levee ends at or above the crest there,
+// unless a culvert opens it.
+pub proof fn levee_wins(
+  site: Site,
+  levee: Int,
+  segment: Segment,
+  spot: Spot,
+  plot: Plot,
+  reserved: Int?,
+) {
+  require site.is_kind(levee, :levee), site.segments(levee).has(segment)
+  require site.has_place(plot.row, plot.column)
+  require spot.is_in_cell(segment, site.layout.side, plot.row, plot.column)
+  claim stands_at_crest(site, plot, reserved, segment, spot) or is_opened(site, levee, plot)
+
+  spec cell = plot.cell(site)
+  site.spot_is_asked_for(levee, segment, spot, plot.row, plot.column)
+  if not site.water_wins(cell) {
+    spec crest = site.height(levee, segment, cell)
+    prove site.all_heights(cell, true).has(crest)
+    if plot.final_height(site, reserved) is some(height) {
+      scaling_keeps_order(crest, height, spot.total)
+    }
+  }
+}
+
+// Where no culvert is near, no cell of a levee is ever lowered.
+pub proof fn only_a_culvert_lowers_a_levee(site: Site, cell: Int, ground: Rounded, reserved: Int?) {
+  require site.has_kind(cell, :levee)
+  require every near: Int {
+    if are_near(near, cell, site.layout.columns) { not site.has_kind(near, :culvert) }
+  }
+
+  claim if site.new_height(cell, ground, reserved) is some(new) { new >= ground.down + 1 }
+}
+
+// A cell's height after the run, rounded down. It's none if the cell still has no data.
+spec fn Plot.final_height(self, site: Site, reserved: Int?) -> Int? {
+  if site.new_height(@cell(site), @ground, reserved) is some(new) { return new }
+  if @ground is some(known) { known.down } else { none }
+}
+
+spec fn stands_at_crest(
+  site: Site,
+  plot: Plot,
+  reserved: Int?,
+  segment: Segment,
+  spot: Spot,
+) -> Bool {
+  plot.final_height(site, reserved) is some(height)
+    and height * spot.total >= spot.scaled(segment.start.height, segment.end.height)
+}
+
+// An opened cell is listed as such, and a culvert pierces this very levee in it or right beside it.
+spec fn is_opened(site: Site, levee: Int, plot: Plot) -> Bool {
+  site.clash(plot.cell(site)) == :opened and site.is_pierced_near(levee, plot.cell(site))
+}
+
+// Whether a spot of a segment is level, in one direction, with a spot of the step between the
+// centers of two rows or columns. Positions are doubled, since a center may be half a tick.
+spec fn meet(
+  spot: Spot,
+  start: Int,
+  end: Int,
+  on_step: Spot,
+  from: Int,
+  to: Int,
+  side: Int,
+) -> Bool {
+  2 * spot.scaled(start, end) * on_step.total
+    == on_step.scaled((2 * from + 1) * side, (2 * to + 1) * side) * spot.total
+}
+
+proof fn step_stays_in_bands(
+  spot: Spot,
+  start: Int,
+  end: Int,
+  on_step: Spot,
+  from: Int,
+  to: Int,
+  side: Int,
+) {
+  require spot.is_on_segment(), on_step.is_on_segment(), side > 0, (from - to).abs() <= 1
+  require meet(spot, start, end, on_step, from, to, side)
+
+  spec band = if 2 * on_step.done <= on_step.total { from } else { to }
+  claim spot.is_in_band(start, end, side, band)
+
+  spec offset = (2 * from + 1 - 2 * band) * on_step.total + 2 * (to - from) * on_step.done
+  prove 0 <= offset <= 2 * on_step.total
+  prove (spot.scaled(start, end) - band * side * spot.total) * (2 * on_step.total)
+    == offset * (side * spot.total)
+  scaling_keeps_order(0, offset, side * spot.total)
+  scaling_keeps_order(offset, 2 * on_step.total, side * spot.total)
+}
