@@ -114,3 +114,111 @@ pub proof fn one_is_nearer(from: Spot, a: Spot, b: Spot, start: Int, end: Int, l
     stays_past(from, b, start, end, level)
   }
 }
+
+// From one cell that a segment touches toward another, it also touches the next cell by a side.
+pub proof fn a_side_leads_closer(
+  segment: Segment,
+  side: Int,
+  row: Int,
+  column: Int,
+  to_row: Int,
+  to_column: Int,
+) {
+  require side > 0, row != to_row or column != to_column
+  require is_touched(segment, side, row, column), is_touched(segment, side, to_row, to_column)
+
+  spec leads = (row != to_row and is_touched(segment, side, row + (to_row - row).sign(), column))
+    or (column != to_column
+      and is_touched(segment, side, row, column + (to_column - column).sign()))
+  claim leads
+
+  (a, b) = (segment.start, segment.end)
+  prove every from: Spot, to: Spot {
+    if from.is_in_cell(segment, side, row, column)
+        and to.is_in_cell(segment, side, to_row, to_column) {
+      leads
+    }
+  } by {
+    // It leaves by whichever edge it comes to first.
+    spec leaves_row = leaving(from, to, a.y, b.y, side, row, to_row)
+    spec leaves_column = leaving(from, to, a.x, b.x, side, column, to_column)
+    band_is_left(from, to, a.y, b.y, side, row, to_row)
+    band_is_left(from, to, a.x, b.x, side, column, to_column)
+    one_comes_first(from, to, leaves_row, leaves_column)
+    if row != to_row and leaves_row.is_on_stretch(from, leaves_column) {
+      stretch_stays_between(
+        from,
+        leaves_column,
+        leaves_row,
+        a.x,
+        b.x,
+        column * side,
+        (column + 1) * side,
+      )
+      spot_touches(leaves_row, segment, side, row + (to_row - row).sign(), column)
+    } else {
+      stretch_stays_between(from, leaves_row, leaves_column, a.y, b.y, row * side, (row + 1) * side)
+      spot_touches(leaves_column, segment, side, row, column + (to_column - column).sign())
+    }
+  }
+}
+
+// Where the stretch between two spots leaves the first one's band, or its end if it never does.
+spec fn leaving(
+  from: Spot,
+  to: Spot,
+  start: Int,
+  end: Int,
+  side: Int,
+  band: Int,
+  to_band: Int,
+) -> Spot {
+  opaque
+  if band < to_band { return crossing(start, end, (band + 1) * side, from) }
+  if band > to_band { crossing(start, end, band * side, to) } else { to }
+}
+
+proof fn band_is_left(
+  from: Spot,
+  to: Spot,
+  start: Int,
+  end: Int,
+  side: Int,
+  band: Int,
+  to_band: Int,
+) {
+  require side > 0, from.is_on_segment(), from.is_in_band(start, end, side, band)
+  require to.is_on_segment(), to.is_in_band(start, end, side, to_band)
+
+  spec spot = leaving(from, to, start, end, side, band, to_band)
+  claim spot.is_on_segment() and spot.is_on_stretch(from, to)
+  claim spot.is_in_band(start, end, side, band)
+  claim spot.is_in_band(start, end, side, band + (to_band - band).sign())
+  claim band != to_band or spot == to
+
+  if band < to_band {
+    scaling_keeps_order(band + 1, to_band, side * to.total)
+    level_is_crossed(from, to, start, end, (band + 1) * side)
+  } else if band > to_band {
+    scaling_keeps_order(to_band + 1, band, side * to.total)
+    level_is_crossed(to, from, start, end, band * side)
+  }
+}
+
+proof fn one_comes_first(from: Spot, to: Spot, a: Spot, b: Spot) {
+  require from.total > 0, to.total > 0, a.total > 0, b.total > 0
+  require a.is_on_stretch(from, to), b.is_on_stretch(from, to)
+  claim a.is_on_stretch(from, b) or b.is_on_stretch(from, a)
+
+  order_carries_on(from, a, to)
+  order_carries_on(to, a, from)
+  order_carries_on(a, to, from)
+  order_carries_on(from, to, a)
+  order_carries_on(to, b, from)
+  order_carries_on(from, b, to)
+}
+
+proof fn order_carries_on(a: Spot, b: Spot, c: Spot) {
+  require a.total > 0, b.total > 0, c.total > 0
+  claim if a.is_before(b) and b.is_before(c) { a.is_before(c) }
+}
