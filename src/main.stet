@@ -10,6 +10,11 @@ import ./words
 const piece_size = 1 << 16  // The header has to be within the first piece.
 const strip_rows = 64
 
+// The only way to write a file is to save it whole, after the outputs were compared with the
+// inputs.
+claim before io.save_or_print(_, _) { overlap returned none }
+claim never uses files except [files.read, io.save_or_print]
+
 // Burns surveyed levees, channels and culverts into a height grid.
 data Options {
   grid: cli.FileOrDash,  // an Esri ASCII grid, or - for standard input
@@ -77,6 +82,8 @@ fn burn_cells(
   write_grid: fn([u8]) fails io.Error,
   write_conflicts: fn([u8]) fails io.Error,
 ) {
+  claim if succeeds { Burner.finish returned _ and Burner.feed never failed }
+
   var output = List<u8>()
   loop {
     size = fill_piece(edit input)
