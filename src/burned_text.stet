@@ -53,7 +53,6 @@ pub proof fn untouched_cells_keep_their_bytes(site: Site, header: Header, text: 
   if text.size > 0 {
     spec step = max(word_size(text), 1)
     words.first_step_counts(text)
-    words.counts_add_up(text, step, text.size - step)
     untouched_cells_keep_their_bytes(site, header, text[step..], first + words_before(text, step))
   }
 }
@@ -68,12 +67,8 @@ pub proof fn pieces_join(site: Site, header: Header, text: [u8], cut: Int, first
 
   if cut > 0 {
     spec step = max(word_size(text), 1)
-    prove step <= cut and word_size(text[..cut]) == word_size(text)
     words.first_step_counts(text)
     words.counts_add_up(text, step, cut - step)
     pieces_join(site, header, text[step..], cut - step, first + words_before(text, step))
-    prove text[step..][..cut - step] == text[..cut][step..]
-      and text[step..][cut - step..] == text[cut..]
-    prove text[..cut][..step] == text[..step]
   }
 }

@@ -55,8 +55,6 @@ pub fn Burner.new(header: Header, take lines: List<Line>, strip_rows: Count) -> 
 
   var report = Report(header)
   for line in lines {
-    invariant report.cells.size == 0
-
     if line.points.first_where(point => not header.layout.contains(point)) is some(point) {
       report.add_line(:outside, point, line)
     }
@@ -84,10 +82,11 @@ pub fn Burner.feed(edit self, text: [u8], edit output: List<u8>) {
 
   var at: Size = 0, written: Size = 0
   loop {
-    invariant @site() == old @site() and identical(@header, old @header)
     invariant written <= at
       and words.can_cut(text, at)
       and @cell == old @cell + words_before(text, at)
+
+    // What's been written, what's waiting to be copied and what's still to come make up the whole.
     invariant output + text[written..at] + burned(@site(), @header, text[at..], @cell)
       == old output + burned(@site(), @header, text, old @cell)
 
@@ -104,7 +103,6 @@ pub fn Burner.feed(edit self, text: [u8], edit output: List<u8>) {
       stop,
     )
     prove every passed in @cell..@cell + stop.passed { @site().clash(passed) is none }
-    prove text[written..at + stop.at] == text[written..at] + text[at..at + stop.at]
     at += stop.at
     @cell += stop.passed
     if at == text.size { break }
@@ -182,7 +180,6 @@ fn Burner.burn_cell(edit self, word: [u8]) -> Text? {
     @report.add_cell(conflict, @cell, height, @lines, marks.map(mark => mark.line))
   }
 
-  prove @strip.marks[@next_mark + marks.size..] == rest[marks.size..]
   @next_mark += marks.size
   @cell += 1
   replacement

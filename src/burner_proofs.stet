@@ -34,9 +34,6 @@ proof fn plan_splits(site: Site, marks: [Mark], count: Int, cell: Int, end: Int)
   claim is_rest_of_plan(site, marks[count..], cell + 1, end)
 
   prove every mark in marks[count..] { mark.cell > cell }
-  prove every mark in marks {
-    if mark.cell == cell { marks[..count].has(mark) } else { marks[count..].has(mark) }
-  }
 }
 
 // No line touches a cell before the first mark's, so the words that are passed over stay the same.
@@ -63,7 +60,6 @@ proof fn passed_cells_are_kept(
   claim burned(site, header, text[at..], cell)
     == text[at..next] + burned(site, header, text[next..], cell + stop.passed)
 
-  prove every mark in marks { mark.cell >= cell + stop.passed }
   prove every passed in cell..cell + stop.passed { not site.has_line(passed) } by {
     prove every line in 0..site.lines.size { not site.touches(line, passed) } by {
       if site.touches(line, passed) { site.touch_is_marked(marks, cell, end, line, passed) }
@@ -71,10 +67,8 @@ proof fn passed_cells_are_kept(
   }
 
   words.counts_add_up(text, at, stop.at)
-  words.start_has_same_count(text[at..], stop.at, stop.at)
   burned_text.pieces_join(site, header, text[at..], stop.at, cell)
   burned_text.untouched_cells_keep_their_bytes(site, header, text[at..][..stop.at], cell)
-  prove text[at..][stop.at..] == text[next..] and text[at..][..stop.at] == text[at..next]
 }
 
 proof fn word_is_burned(site: Site, header: Header, text: [u8], at: Int, cell: Int) {
@@ -87,9 +81,4 @@ proof fn word_is_burned(site: Site, header: Header, text: [u8], at: Int, cell: I
   claim burned(site, header, text[at..], cell)
     == burned_word(site, header, text[at..][..size], cell)
       + burned(site, header, text[at + size..], cell + 1)
-
-  words.first_step_counts(text[at..])
-  words.counts_add_up(text, at, size)
-  words.counts_add_up(text, at + size, text.size - at - size)
-  prove text[at..][size..] == text[at + size..]
 }

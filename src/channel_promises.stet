@@ -29,9 +29,6 @@ pub proof fn waterway_reaches_its_bed(
   if site.water_wins(cell) {
     spec bed = site.height(line, segment, cell)
     prove site.all_heights(cell, false).has(bed)
-    if final_height(site, cell, ground, reserved) is some(height) {
-      scaling_keeps_order(height, bed, spot.total)
-    }
   }
 }
 
@@ -89,7 +86,7 @@ spec fn share_side(a: Int, b: Int, layout: Layout) -> Bool {
     == 1
 }
 
-// Two segments that follow each other both touch the cell where the line bends.
+// `from` and `to` are positions among the line's segments.
 proof fn line_carries_water(
   site: Site,
   line: Int,
@@ -116,6 +113,8 @@ proof fn line_carries_water(
     spec next = from + (to - from).sign()
     spec point = site.lines[line].points[max(from, next)]
     spec bend = cell_of(point, layout)
+
+    // The water passes from one segment to the next in the bend's cell.
     ends_touch_their_cells(segments[from], layout, point)
     ends_touch_their_cells(segments[next], layout, point)
     segment_carries_water(site, line, segments[from], wet, source, bend)
@@ -162,8 +161,6 @@ proof fn segment_carries_water(
   spec down = (cell / columns - row).sign()
   spec right = (cell % columns - column).sign()
   if source != cell {
-    geometry.cell_is_in_rows(layout, source, 0, layout.rows - 1)
-    geometry.cell_is_in_rows(layout, cell, 0, layout.rows - 1)
     spots.a_side_leads_closer(segment, layout.side, row, column, cell / columns, cell % columns)
     spec goes_down = down != 0 and is_touched(segment, layout.side, row + down, column)
     spec next_row = if goes_down { row + down } else { row }
@@ -172,7 +169,6 @@ proof fn segment_carries_water(
     geometry.cell_has_its_place(layout, next_row, next_column)
     prove touches_cell(segment, layout, next) and share_side(source, next, layout)
     prove site.touches(line, source) and site.touches(line, next)
-    prove wet.has(next)
     segment_carries_water(site, line, segment, wet, next, cell)
   }
 }

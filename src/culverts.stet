@@ -29,9 +29,8 @@ pub fn open_levees(edit marks: [Mark], columns: Count, edit used: Set<Size>) {
   piercings = find_piercings(marks, columns, edit used)
   levees = Set.of(piercings.map(piercing => piercing.levee))
   prove every piercing in piercings { levees.has(piercing.levee) }
-  for at, edit mark in marks {
+  for edit mark in marks {
     mark.has_culvert = levees.has(mark.line) and is_near(piercings, piercing_at(mark, columns))
-    prove mark.has_culvert == is_pierced_near(old marks, (old marks)[at], columns)
   }
 }
 

@@ -64,9 +64,6 @@ pub proof fn levee_wins(
   if not site.water_wins(cell) {
     spec crest = site.height(levee, segment, cell)
     prove site.all_heights(cell, true).has(crest)
-    if plot.final_height(site, reserved) is some(height) {
-      scaling_keeps_order(crest, height, spot.total)
-    }
   }
 }
 
@@ -134,8 +131,5 @@ proof fn step_stays_in_bands(
 
   spec offset = (2 * from + 1 - 2 * band) * on_step.total + 2 * (to - from) * on_step.done
   prove 0 <= offset <= 2 * on_step.total
-  prove (spot.scaled(start, end) - band * side * spot.total) * (2 * on_step.total)
-    == offset * (side * spot.total)
   scaling_keeps_order(0, offset, side * spot.total)
-  scaling_keeps_order(offset, 2 * on_step.total, side * spot.total)
 }

@@ -30,12 +30,9 @@ pub proof fn Site.marks_show_lines(self, marks: [Mark], cell: Int) {
     if @touches(line, cell) {
       any mark in marks { mark.line == line }
     }
-  } by {
-    @touch_is_marked(marks, cell, cell + 1, line, cell)
   }
 
   prove every mark in marks { @touches(mark.line, cell) }
-  prove if marks.size > 0 { @touches(marks[0].line, cell) }
 }
 
 proof fn Site.marks_show_heights(self, marks: [Mark], cell: Int, of_levees: Bool) {
@@ -55,10 +52,6 @@ pub proof fn Site.touch_is_marked(self, marks: [Mark], start: Int, end: Int, lin
   claim if start <= cell < end {
     any mark in marks { mark.line == line and mark.cell == cell }
   }
-
-  prove any segment in @segments(line) {
-    touches_cell(segment, @layout, cell) and @heights(line, cell)[0] == @height(line, segment, cell)
-  }
 }
 
 pub proof fn Site.kinds_are_marked(
@@ -71,14 +64,6 @@ pub proof fn Site.kinds_are_marked(
 ) {
   require @matches(marks, start, end), start <= cell < end
   claim cell_rules.has_kind(marks, cell, kind) == @has_kind(cell, kind)
-
-  prove every line in 0..@lines.size {
-    if @touches(line, cell) {
-      any mark in marks { mark.line == line and mark.cell == cell }
-    }
-  } by {
-    @touch_is_marked(marks, start, end, line, cell)
-  }
 }
 
 // A line asks something of each cell that has a point of it, and that's at least the point's crest
@@ -100,7 +85,6 @@ pub proof fn Site.spot_is_asked_for(
   claim @heights(line, cell).has(@height(line, segment, cell))
   claim if @is_kind(line, :levee) { asked >= surveyed } else { asked <= surveyed }
 
-  geometry.cell_has_its_place(@layout, row, column)
   spots.spot_touches(spot, segment, @layout.side, row, column)
   spot_is_within_heights(segment, @layout.side, spot, row, column)
 }

@@ -144,7 +144,6 @@ pub proof fn a_side_leads_closer(
     spec leaves_column = leaving(from, to, a.x, b.x, side, column, to_column)
     band_is_left(from, to, a.y, b.y, side, row, to_row)
     band_is_left(from, to, a.x, b.x, side, column, to_column)
-    one_comes_first(from, to, leaves_row, leaves_column)
     if row != to_row and leaves_row.is_on_stretch(from, leaves_column) {
       stretch_stays_between(
         from,
@@ -155,10 +154,8 @@ pub proof fn a_side_leads_closer(
         column * side,
         (column + 1) * side,
       )
-      spot_touches(leaves_row, segment, side, row + (to_row - row).sign(), column)
     } else {
       stretch_stays_between(from, leaves_row, leaves_column, a.y, b.y, row * side, (row + 1) * side)
-      spot_touches(leaves_column, segment, side, row, column + (to_column - column).sign())
     }
   }
 }
@@ -197,28 +194,8 @@ proof fn band_is_left(
   claim band != to_band or spot == to
 
   if band < to_band {
-    scaling_keeps_order(band + 1, to_band, side * to.total)
     level_is_crossed(from, to, start, end, (band + 1) * side)
   } else if band > to_band {
-    scaling_keeps_order(to_band + 1, band, side * to.total)
     level_is_crossed(to, from, start, end, band * side)
   }
-}
-
-proof fn one_comes_first(from: Spot, to: Spot, a: Spot, b: Spot) {
-  require from.total > 0, to.total > 0, a.total > 0, b.total > 0
-  require a.is_on_stretch(from, to), b.is_on_stretch(from, to)
-  claim a.is_on_stretch(from, b) or b.is_on_stretch(from, a)
-
-  order_carries_on(from, a, to)
-  order_carries_on(to, a, from)
-  order_carries_on(a, to, from)
-  order_carries_on(from, to, a)
-  order_carries_on(to, b, from)
-  order_carries_on(from, b, to)
-}
-
-proof fn order_carries_on(a: Spot, b: Spot, c: Spot) {
-  require a.total > 0, b.total > 0, c.total > 0
-  claim if a.is_before(b) and b.is_before(c) { a.is_before(c) }
 }

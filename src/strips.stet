@@ -2,7 +2,7 @@
 // reach a strip are walked, and only its marks are held in memory.
 import ./cell_rules { Mark, is_in_order }
 import ./culverts
-import ./geometry { Bands, Count, Index, Layout, Segment }
+import ./geometry { Bands, Count, Layout, Segment }
 import ./site { Site, has_mark, touches_cell }
 import ./survey { Kind, Line }
 import ./walk { row_is_reached, walk }
@@ -43,10 +43,6 @@ pub fn Planner.new(lines: [Line], layout: Layout, strip_rows: Count) -> Planner 
   spec site = Site { lines, layout }
   var waiting = List<Piece>()
   for index, line in lines {
-    invariant every piece: Piece {
-      waiting.has(piece) == (is_piece(site, piece) and piece.line < index)
-    }
-
     for done, segment in line.segments() {
       invariant every piece: Piece {
         waiting.has(piece)
@@ -114,16 +110,12 @@ fn marks_in(pieces: [Piece], layout: Layout, rows: Bands, site: ProofOnly<Site>)
 
   var marks = List<Mark>()
   for done, piece in pieces {
-    invariant every mark in marks { is_mark_in(site, rows, mark) }
     invariant every earlier in 0..done { has_marks_of(marks, site, rows, pieces[earlier]) }
 
     add_marks(edit marks, piece, layout, rows, site)
   }
 
-  spec unsorted = marks
   marks.sort_by_int(mark => mark.cell)
-  prove every mark in unsorted { marks.has(mark) }
-  prove every piece in pieces { has_marks_of(marks, site, rows, piece) }
   proof pieces_give_every_mark(site, rows, pieces, marks)
   marks
 }
@@ -142,28 +134,14 @@ fn add_marks(
 
   touches = walk(piece.segment, layout, rows)
   for done, touch in touches {
-    invariant every mark in old marks { marks.has(mark) }
-    invariant every mark in marks { (old marks).has(mark) or is_mark_in(site, rows, mark) }
     invariant every earlier in touches[..done] {
       has_mark_of(marks, site, piece, earlier.row * layout.columns + earlier.column)
     }
 
     cell = touch.row * layout.columns + touch.column
     height = if piece.kind is :levee { touch.highest } else { touch.lowest }
-    proof geometry.cell_has_its_place(layout, touch.row, touch.column)
-    proof geometry.cell_is_in_rows(layout, cell, rows.first, rows.last)
     prove touches_cell(piece.segment, layout, cell)
       and height == site.height(piece.line, piece.segment, cell)
     marks.push(Mark { cell, line: piece.line, kind: piece.kind, height })
-  }
-
-  prove every cell in rows.first * layout.columns..(rows.last + 1) * layout.columns {
-    if touches_cell(piece.segment, layout, cell) { has_mark_of(marks, site, piece, cell) }
-  } by {
-    geometry.cell_is_in_rows(layout, cell, rows.first, rows.last)
-    geometry.cell_is_in_rows(layout, cell, 0, layout.rows - 1)
-    spec row: Index = cell / layout.columns
-    spec column: Index = cell % layout.columns
-    prove any touch in touches { touch.row == row and touch.column == column }
   }
 }

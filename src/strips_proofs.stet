@@ -94,15 +94,6 @@ proof fn strip_is_planned(site: Site, closed: [Mark], opened: [Mark], first: Int
   } by {
     piercings_are_seen(site, closed, mark, first, last)
   }
-
-  prove every line in 0..site.lines.size {
-    every cell in start..end {
-      every height in site.heights(line, cell) { has_mark(kept, line, cell, height) }
-    }
-  } by {
-    prove has_mark(closed, line, cell, height)
-    prove has_mark(opened, line, cell, height)
-  }
 }
 
 proof fn piercings_are_seen(site: Site, marks: [Mark], mark: Mark, first: Int, last: Int) {
@@ -127,8 +118,5 @@ proof fn piercings_are_seen(site: Site, marks: [Mark], mark: Mark, first: Int, l
     }
   } by {
     site.touch_is_marked(marks, start, end, mark.line, near)
-    site.touch_is_marked(marks, start, end, mark.line, mark.cell)
-    geometry.cell_is_in_rows(site.layout, mark.cell, first, last)
-    geometry.cell_is_in_rows(site.layout, near, first - 1, last + 1)
   }
 }

@@ -141,7 +141,6 @@ pub proof fn heights_are_within_ends(segment: Segment, side: Side, row: Int, col
     }
   } by {
     spot_is_within_heights(segment, side, spot, row, column)
-    prove spot.is_between(a, b, min(a, b), max(a, b))
   }
 }
 
@@ -202,7 +201,6 @@ proof fn bands_share_a_spot(
         column * side,
         (column + 1) * side,
       )
-      prove in_row.is_in_cell(segment, side, row, column)
     } else {
       spots.stretch_stays_between(
         in_cell,
@@ -213,7 +211,6 @@ proof fn bands_share_a_spot(
         row * side,
         (row + 1) * side,
       )
-      prove in_column.is_in_cell(segment, side, row, column)
     }
   }
 }
@@ -254,11 +251,11 @@ proof fn walked_has_spot(segment: Segment, layout: Layout, row: Index, column: I
   spec side = layout.side
   spec ends = extremes(a.y, b.y, a.x, b.x, side, row)
   extent_is_reached(a.y, b.y, a.x, b.x, side, row)
-  prove ends.least.scaled(a.x, b.x) <= (column + 1) * side * ends.least.total
   prove ends.greatest.scaled(a.x, b.x) >= column * side * ends.greatest.total
-  if ends.least.scaled(a.x, b.x) >= column * side * ends.least.total {
-    spots.spot_touches(ends.least, segment, side, row, column)
-  } else {
+
+  // Either the leftmost spot in the row is in the cell, or the segment crosses the cell's left
+  // edge.
+  if ends.least.scaled(a.x, b.x) < column * side * ends.least.total {
     spec spot = spots.crossing(a.x, b.x, column * side, ends.least)
     spots.level_is_crossed(ends.least, ends.greatest, a.x, b.x, column * side)
     spots.stretch_stays_between(
@@ -270,7 +267,6 @@ proof fn walked_has_spot(segment: Segment, layout: Layout, row: Index, column: I
       row * side,
       (row + 1) * side,
     )
-    spots.spot_touches(spot, segment, side, row, column)
   }
 }
 
@@ -328,11 +324,6 @@ proof fn spot_is_walked(segment: Segment, layout: Layout, spot: Spot, row: Index
   scaling_keeps_order(
     least(xs, layout.side, row).ceil_div(xs.divisor()) - 1,
     (column + 1) * layout.side,
-    spot.total,
-  )
-  scaling_keeps_order(
-    column * layout.side,
-    greatest(xs, layout.side, row).floor_div(xs.divisor()) + 1,
     spot.total,
   )
 }

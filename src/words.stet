@@ -20,6 +20,8 @@ pub simd fn skip(text: [u8], count: Size) -> Stop {
   var at: Size = 0, passed: Size = 0, carry = u64(0)
   while at < text.size {
     invariant passed == words_before(text, at) and passed <= count
+
+    // A word that runs over from the last block doesn't start again in this one.
     invariant carry == u64(is_in_word(text, at - 1))
 
     in_word = if at + block_size <= text.size {
@@ -30,7 +32,6 @@ pub simd fn skip(text: [u8], count: Size) -> Stop {
 
     var starts = in_word & ~((in_word <<% 1) | carry)
     spec all_starts = starts
-    prove every lane in 0..64 { has_bit(in_word, lane) == is_in_word(text, at + lane) }
     proof starts_follow_gaps(text, at, in_word, carry)
     found = starts.count_ones()
     if found > count - passed {
@@ -55,7 +56,6 @@ pub simd fn skip(text: [u8], count: Size) -> Stop {
     at += block_size
   }
 
-  proof no_start_between(text, text.size, at)
   Stop { at: text.size, passed }
 }
 

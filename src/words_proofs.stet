@@ -9,18 +9,7 @@ proof fn starts_follow_gaps(text: [u8], at: Int, in_word: u64, carry: u64) {
   claim every lane in 0..64 { has_bit(starts, lane) == starts_word(text, at + lane) }
   claim words_before(text, at + 64) == words_before(text, at) + starts.count_ones()
 
-  prove every lane in 0..64 { has_bit(starts, lane) == starts_word(text, at + lane) } by {
-    start_bit(in_word, carry, lane)
-  }
-
   ones_count_starts(text, at, starts, 0)
-}
-
-proof fn start_bit(in_word: u64, carry: u64, lane: Int) {
-  require carry <= 1, 0 <= lane < 64
-  claim has_bit(in_word & ~((in_word <<% 1) | carry), lane)
-    == (has_bit(in_word, lane)
-      and if lane == 0 { carry == 0 } else { not has_bit(in_word, lane - 1) })
 }
 
 proof fn ones_count_starts(text: [u8], at: Int, starts: u64, from: Int) {
@@ -29,17 +18,7 @@ proof fn ones_count_starts(text: [u8], at: Int, starts: u64, from: Int) {
   decreases 64 - from
   claim words_before(text, at + 64) == words_before(text, at + from) + (starts >> from).count_ones()
 
-  lowest_bit_counts(starts >> from)
-  if from < 63 {
-    prove (starts >> from) >> 1 == starts >> (from + 1) by bits
-    ones_count_starts(text, at, starts, from + 1)
-  } else {
-    prove ((starts >> 63) >> 1).count_ones() == 0 by bits
-  }
-}
-
-proof fn lowest_bit_counts(mask: u64) {
-  claim mask.count_ones() == (mask >> 1).count_ones() + Int((mask & 1) == 1)
+  if from < 63 { ones_count_starts(text, at, starts, from + 1) }
 }
 
 // `starts` has a block's starts from a lane on. If any are left, its first bit is the next word's.
@@ -53,14 +32,10 @@ proof fn next_start(text: [u8], at: Int, from: Int, starts: u64) {
   claim from <= first < 64 and starts_word(text, at + first)
   claim words_before(text, at + first) == words_before(text, at + from)
 
-  prove every position in at + from..at + first { not starts_word(text, position) } by {
-    prove not has_bit(starts, position - at)
-  }
-
   no_start_between(text, at + from, at + first)
 }
 
-pub proof fn no_start_between(text: [u8], from: Int, to: Int) {
+proof fn no_start_between(text: [u8], from: Int, to: Int) {
   require 0 <= from <= to, every at in from..to { not starts_word(text, at) }
   claim words_before(text, to) == words_before(text, from)
 }
@@ -71,16 +46,9 @@ pub proof fn first_step_counts(text: [u8]) {
 
   spec step = max(word_size(text), 1)
   claim can_cut(text, step) and words_before(text, step) == Int(word_size(text) > 0)
-
-  no_start_between(text, 1, step)
 }
 
 pub proof fn counts_add_up(text: [u8], cut: Int, more: Int) {
   require can_cut(text, cut), more >= 0
   claim words_before(text, cut + more) == words_before(text, cut) + words_before(text[cut..], more)
-}
-
-pub proof fn start_has_same_count(text: [u8], cut: Int, at: Int) {
-  require 0 <= at <= cut <= text.size
-  claim words_before(text[..cut], at) == words_before(text, at)
 }
