@@ -12,6 +12,8 @@ SPEC.md leaves these open. Each has the answer that the program gives today.
 - **Does a culvert open a levee where there's no channel?** Yes, since a pipe carries water anyway.
 - **What if a line crosses a cell with no data?** The cell gets the line's height, since a hole would
   break the barrier or the waterway. It's listed as a conflict.
+- **What if a channel leaves the grid and comes back?** Its parts inside aren't joined, since that
+  would invent a stretch. It's listed as `outside`.
 
 ## Rules that must always hold
 1. A levee never leaks, even diagonally: every cell that it touches ends at or above its crest,
@@ -43,3 +45,4 @@ SPEC.md leaves these open. Each has the answer that the program gives today.
 - Conflicts are listed in this order: `outside`, then the cells' in reading order, then `no_levee`.
 - The conflicts are saved before the grid, so a failure between the two leaves the new list beside the
   old grid. A grid that's sent to a pipe may be partly written when a run fails.
+- `--out -` is refused if standard output is redirected to an input or to the list of conflicts.

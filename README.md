@@ -60,23 +60,41 @@ height, and the last three columns name the lines that touch it.
 | `no_levee` | This culvert meets no levee in the grid, but is still burned. `x` and `y` are its first point. |
 
 ## What's proved, and what's tested
-Proved, for every call that returns:
-- **The walk leaves no gap.** For any point of a segment, it finds each cell of the strip that has
-  the point inside, on an edge or at a corner, with a range of heights that includes the point's.
-  The integer steps lose nothing, however long the segment is.
-- **Each cell follows the rules,** given the lines that were found in it and which of its levees have
-  a culvert. If any levee there has none, the cell ends at or above every crest. A waterway that isn't
-  blocked ends at or below its bed. A levee never lowers the ground, and a waterway never raises it.
-- **A cell is classed as `blocked` or `opened`** exactly when a levee and a waterway both were found
-  in it.
+The proofs begin with the header and the lines as they were read, and end with the text that's
+handed over to be written. They're about calls that return, and they take the reading and writing
+of a single number on trust. Overflow and indexes that aren't proved safe are checked at run time.
+
+Proved, for any grid and any survey:
+- **Each cell gets what the survey asks of it,** whatever the size of the strips. A line takes just
+  the cells that have a point of it, and asks for its highest crest or its lowest bed there, rounded
+  outward to a thousandth. src/site.stet states the rules, and the claims of `Burner.feed` apply them
+  to the text.
+- **No water slips through a levee, even diagonally.** If the step between the centers of two
+  neighboring cells meets a levee's line, one of the two ends at or above the crest at that point, or
+  a culvert has opened it (src/levee_promises.stet).
+- **The levee wins unless a culvert is declared there.** Each of a levee's cells ends at or above its
+  crest, unless a culvert shares a cell with that same levee, there or right beside it.
+- **A channel's cells connect by their sides,** if none of its bends is outside the grid. Each ends
+  at or below the bed, unless a levee blocks it. The same goes for a culvert
+  (src/channel_promises.stet).
+- **Untouched cells keep their bytes,** and so does the space between cells, wherever the text is cut
+  into pieces between its words (src/burned_text.stet).
+- **The `blocked` and `opened` cells are all handed to the list of conflicts,** and no other cell is
+  handed over as either. Writing their rows is only tested.
+- **The cells are accepted only if there are as many as the header says.** They're only refused for
+  their count, or for a touched cell that isn't a height.
+- **Files are only written by saving them whole,** after the check that compares the outputs with the
+  inputs has passed. That the check is right is only tested.
 
 The rest is only tested:
-- That the walk takes no extra cells, which cells a culvert opens, and that the strips and the order
-  of the lines make no difference to the heights. Generated surveys are compared with a plain model,
-  and flooded to see that levees hold and channels run.
-- Reading and writing the files, including the list of conflicts, and that untouched cells keep their
-  bytes.
+- Reading the header and the survey, which includes placing points in the grid and rounding `z`.
+  Reading and writing a height, and telling which cells have no data.
+- The text and the order of the conflicts, and which are listed as `no_data`, `outside` or `no_levee`.
+- That the order of the lines makes no difference to the heights.
+- That the command cuts its input between words, and writes the header and every piece.
 - That each output file is the old one or the whole new one, after a kill, a power loss or a failing
   disk.
 
-Overflow and indexes that aren't proved safe are checked at run time.
+Generated grids and surveys are compared with a plain model, in every byte of both outputs. They vary
+in size, origin, ground, missing data, spelling, strips and pieces. Others are flooded, to see that
+levees hold and channels run.
