@@ -81,10 +81,10 @@ Proved, for any grid and any survey:
   into pieces between its words (src/burned_text.stet).
 - **The `blocked` and `opened` cells are all handed to the list of conflicts,** and no other cell is
   handed over as either. Writing their rows is only tested.
-- **The cells are accepted only if there are as many as the header says.** They're only refused for
-  their count, or for a touched cell that isn't a height.
+- **The cells are accepted only if there are as many as the header says.** Once burning has
+  begun, they're only refused for their count, or for a touched cell that isn't a height.
 - **Files are only written by saving them whole,** after the check that compares the outputs with the
-  inputs has passed. That the check is right is only tested.
+  inputs has passed. That the check is right is only tested. A pipe is written as the run goes.
 
 The rest is only tested:
 - Reading the header and the survey, which includes placing points in the grid and rounding `z`.
