@@ -71,6 +71,13 @@ test "a culvert doesn't open another levee beside it" {
   expect burn("{ditch}\n{pipe}\nlevee,d,15,19,4\nlevee,d,15,11,4", ["3 3 3 3 3 3"]) == "1 9 9 3 3 3"
 }
 
+test "a culvert doesn't open another channel's crossing beside it" {
+  dike = "levee,a,1,15,9\nlevee,a,29,15,9"
+  (brook, drain) = ("channel,b,5,19,2\nchannel,b,5,1,2", "channel,d,19,19,1\nchannel,d,19,1,1")
+  expect run("{dike}\n{brook}\n{pipe}\n{drain}", ["3 3 3 3 3 3"])
+    == ("2 9 9 2 1 3", ["opened,1,1,5,15,2,a,b,c", "blocked,1,2,15,15,9,a,d,"])
+}
+
 test "a culvert reaches into the strip above or below" {
   y = each(5, 15)
   lines = "channel,b,12,15,1\nchannel,b,12,5,1\nculvert,c,11,{y},2\nculvert,c,19,{y},2"
