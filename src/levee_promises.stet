@@ -77,6 +77,38 @@ pub proof fn only_a_culvert_lowers_a_levee(site: Site, cell: Int, ground: Rounde
   claim if site.new_height(cell, ground, reserved) is some(new) { new >= ground.down + 1 }
 }
 
+// A culvert is only for the waterways that come to it. Where just others cross a levee, they're
+// blocked, and the cell ends at or above the crest, however close the culvert is.
+pub proof fn a_crossing_needs_its_own_culvert(
+  site: Site,
+  levee: Int,
+  segment: Segment,
+  spot: Spot,
+  plot: Plot,
+  reserved: Int?,
+) {
+  spec cell = plot.cell(site)
+
+  require site.is_kind(levee, :levee), site.segments(levee).has(segment)
+  require site.has_place(plot.row, plot.column)
+  require spot.is_in_cell(segment, site.layout.side, plot.row, plot.column)
+  require every line in 0..site.lines.size {
+    if site.touches(line, cell) and not site.is_kind(line, :levee) {
+      not meets_a_culvert(site, line)
+    }
+  }
+
+  claim stands_at_crest(site, plot, reserved, segment, spot)
+  claim if site.has_water(cell) { site.clash(cell) == :blocked }
+
+  site.spot_is_asked_for(levee, segment, spot, plot.row, plot.column)
+  levee_wins(site, levee, segment, spot, plot, reserved)
+}
+
+spec fn meets_a_culvert(site: Site, line: Int) -> Bool {
+  any cell: Int { site.touches(line, cell) and site.has_kind(cell, :culvert) }
+}
+
 // A cell's height after the run, rounded down. It's none if the cell still has no data.
 spec fn Plot.final_height(self, site: Site, reserved: Int?) -> Int? {
   if site.new_height(@cell(site), @ground, reserved) is some(new) { return new }
