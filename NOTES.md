@@ -5,10 +5,12 @@ SPEC.md leaves these open. Each has the answer that the program gives today.
 
 - **Which file formats?** The grid is an Esri ASCII grid, which most flood models read. The lines
   and the conflicts are CSV.
-- **How much of a levee does a culvert open?** The cells that it touches, and the cells right beside
-  those (by a side or a corner) where a channel meets the same levee. So a culvert that's shorter
-  than a cell still opens a steep crossing, but one can't breach the whole length of a levee that
-  has a ditch at its foot. At a shallow crossing, it has to be drawn along the shared stretch.
+- **How much of a levee does a culvert open?** The levee's cells that it touches, and those right
+  beside them (by a side or a corner) that the same levee and the same channel go on to. So a culvert
+  that's shorter than a cell still opens a steep crossing, but one can't breach the whole length of a
+  levee that has a ditch at its foot, or open another channel's crossing. At a shallow crossing, it
+  has to be drawn along the shared stretch. One that's drawn in the cell beside its channel opens
+  only its own cells, and the channel's are listed as `blocked`.
 - **Does a culvert open a levee where there's no channel?** Yes, since a pipe carries water anyway.
 - **What if a line crosses a cell with no data?** The cell gets the line's height, since a hole would
   break the barrier or the waterway. It's listed as a conflict.

@@ -43,9 +43,10 @@ name make a line.
 | `channel` | bed | lowered to the lowest bed within the cell, unless a levee is there |
 | `culvert` | floor | lowered to the lowest floor within the cell, even through a levee |
 
-Ground that's already high or low enough is left alone. A culvert also lets a channel through the
-same levee in the cells right beside its own, so even a very short one opens a steep crossing. At a
-shallow one, draw it along the whole stretch that the levee and the channel share.
+Ground that's already high or low enough is left alone. If a culvert shares a cell with a levee and a
+channel, it also lets that channel through that levee in the cells right beside it, so even a very
+short one opens a steep crossing. At a shallow one, draw it along the whole stretch that the levee
+and the channel share.
 
 ## Conflicts
 Rows and columns count from 1 at the top left. `x` and `y` are the cell's center, `height` is its final
@@ -73,7 +74,8 @@ Proved, for any grid and any survey:
   neighboring cells meets a levee's line, one of the two ends at or above the crest at that point, or
   a culvert has opened it (src/levee_promises.stet).
 - **The levee wins unless a culvert is declared there.** Each of a levee's cells ends at or above its
-  crest, unless a culvert shares a cell with that same levee, there or right beside it.
+  crest, unless a culvert shares a cell with that same levee, there or right beside it. Where only
+  channels that share no cell with a culvert cross it, it always does, and they're blocked.
 - **A channel's cells connect by their sides,** if none of its bends is outside the grid. Each ends
   at or below the bed, unless a levee blocks it. The same goes for a culvert
   (src/channel_promises.stet).

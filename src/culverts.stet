@@ -1,12 +1,16 @@
 // Finds where culverts open levees.
 //
 // A crossing often takes more cells than a short culvert does, and the rest would still block the
-// channel. So a culvert also reaches the same levee's cells right beside its own, and no further.
+// channel. So a culvert also reaches the cells right beside its own that the same levee and the
+// same channel go on to, and no further.
 import ./cell_rules { Mark, has_kind, is_in_order }
 import ./geometry { Count, are_near }
 
-// A cell that a culvert shares with this levee.
-data Piercing { levee: Size, row: Int, column: Int }
+// This line goes through a cell that's pierced, which means that it has a levee and a culvert.
+data Piercing { line: Size, row: Int, column: Int }
+
+// A way from a cell to a pierced one, which is the same cell or right beside it.
+data Way { from: Int, row: Int, column: Int }
 
 // Sets `has_culvert` on the levees' marks, which are in order of their cells. That's only complete
 // for a row if the marks include those above and below it. Adds the culverts that met a levee to
@@ -14,7 +18,8 @@ data Piercing { levee: Size, row: Int, column: Int }
 pub fn open_levees(edit marks: [Mark], columns: Count, edit used: Set<Size>) {
   proved require is_in_order(marks), every mark in marks { not mark.has_culvert }
 
-  // A mark is opened exactly when a culvert pierces its own line, in its cell or right beside it.
+  // A levee's mark is opened exactly when that levee and a waterway both go from its cell to the
+  // same pierced one.
   claim marks.size == old marks.size
   claim every at, mark in old marks {
     marks[at] == Mark { ..mark, has_culvert: is_pierced_near(old marks, mark, columns) }
@@ -27,22 +32,29 @@ pub fn open_levees(edit marks: [Mark], columns: Count, edit used: Set<Size>) {
   if not marks.any(mark => mark.kind is :culvert) { return }
 
   piercings = find_piercings(marks, columns, edit used)
-  levees = Set.of(piercings.map(piercing => piercing.levee))
-  prove every piercing in piercings { levees.has(piercing.levee) }
+  lines = Set.of(piercings.map(piercing => piercing.line))
+  prove every piercing in piercings { lines.has(piercing.line) }
+  wet = wet_ways(marks, piercings, lines, columns)
+  prove every mark in marks {
+    opens(mark, piercings, wet, columns) == is_pierced_near(marks, mark, columns)
+  } by {
+    ways_decide(marks, mark, piercings, wet, columns)
+  }
+
   for edit mark in marks {
-    mark.has_culvert = levees.has(mark.line) and is_near(piercings, piercing_at(mark, columns))
+    mark.has_culvert = lines.has(mark.line) and is_opened(mark, piercings, wet, columns)
   }
 }
 
 fn find_piercings(marks: [Mark], columns: Count, edit used: Set<Size>) -> Set<Piercing> {
   proved require is_in_order(marks)
   claim every mark in marks {
-    if pierces(marks, mark) { result.has(piercing_at(mark, columns)) }
+    if is_pierced(marks, mark) { result.has(piercing_at(mark, columns)) }
   }
 
   claim every piercing in result {
     any mark in marks {
-      pierces(marks, mark) and piercing == piercing_at(mark, columns)
+      is_pierced(marks, mark) and piercing == piercing_at(mark, columns)
     }
   }
 
@@ -56,7 +68,7 @@ fn find_piercings(marks: [Mark], columns: Count, edit used: Set<Size>) -> Set<Pi
   for done, cell in cells {
     invariant every piercing in piercings {
       any mark in marks {
-        pierces(marks, mark) and piercing == piercing_at(mark, columns)
+        is_pierced(marks, mark) and piercing == piercing_at(mark, columns)
       }
     }
 
@@ -83,7 +95,7 @@ fn find_piercings(marks: [Mark], columns: Count, edit used: Set<Size>) -> Set<Pi
   piercings
 }
 
-// Notes the levees and the culverts in a cell that has both.
+// Notes the lines in a pierced cell.
 fn note_crossing(
   cell: [Mark],
   columns: Count,
@@ -92,9 +104,8 @@ fn note_crossing(
 ) {
   claim every piercing: Piercing {
     piercings.has(piercing)
-      == ((old piercings).has(piercing) or any mark in cell {
-        mark.kind is :levee and piercing == piercing_at(mark, columns)
-      })
+      == ((old piercings).has(piercing)
+        or any mark in cell { piercing == piercing_at(mark, columns) })
   }
 
   claim every line: Size {
@@ -103,36 +114,72 @@ fn note_crossing(
   }
 
   for mark in cell {
-    match mark.kind {
-      :levee => piercings.add(piercing_at(mark, columns))
-      :culvert => used.add(mark.line)
-      :channel => {}
-    }
+    piercings.add(piercing_at(mark, columns))
+    if mark.kind is :culvert { used.add(mark.line) }
   }
 }
 
 fn piercing_at(mark: Mark, columns: Count) -> Piercing {
-  Piercing { levee: mark.line, row: mark.cell / columns, column: mark.cell % columns }
+  Piercing { line: mark.line, row: mark.cell / columns, column: mark.cell % columns }
 }
 
-fn is_near(piercings: Set<Piercing>, place: Piercing) -> Bool {
-  claim result == any piercing in piercings {
-    piercing.levee == place.levee
-      and (piercing.row - place.row).abs() <= 1
-      and (piercing.column - place.column).abs() <= 1
-  }
+// Returns the ways that a waterway takes. `lines` has all that go through a pierced cell.
+fn wet_ways(marks: [Mark], piercings: Set<Piercing>, lines: Set<Size>, columns: Count) -> Set<Way> {
+  proved require every piercing in piercings { lines.has(piercing.line) }
+  claim every way: Way { result.has(way) == is_wet(marks, way, piercings, columns) }
 
-  for row in place.row - 1..place.row + 2 {
-    for column in place.column - 1..place.column + 2 {
-      if piercings.has(Piercing { levee: place.levee, row, column }) { return true }
+  var wet = Set<Way>()
+  for mark in marks {
+    if mark.kind is not :levee and lines.has(mark.line) {
+      wet.extend(ways_along(mark, piercings, columns))
     }
   }
 
-  false
+  wet
 }
 
-spec fn pierces(marks: [Mark], mark: Mark) -> Bool {
-  mark.kind is :levee and has_kind(marks, mark.cell, :culvert)
+fn is_opened(mark: Mark, piercings: Set<Piercing>, wet: Set<Way>, columns: Count) -> Bool {
+  claim result == opens(mark, piercings, wet, columns)
+
+  mark.kind is :levee and ways_along(mark, piercings, columns).any(way => wet.has(way))
+}
+
+// Returns the ways from a mark's cell that its own line takes.
+fn ways_along(mark: Mark, piercings: Set<Piercing>, columns: Count) -> List<Way> {
+  claim every way: Way { result.has(way) == takes(mark, way, piercings, columns) }
+
+  place = piercing_at(mark, columns)
+  var ways = List<Way>()
+  for row in place.row - 1..place.row + 2 {
+    for column in place.column - 1..place.column + 2 {
+      if piercings.has(Piercing { line: mark.line, row, column }) {
+        ways.push(Way { from: mark.cell, row, column })
+      }
+    }
+  }
+
+  ways
+}
+
+spec fn takes(mark: Mark, way: Way, piercings: Set<Piercing>, columns: Count) -> Bool {
+  way.from == mark.cell
+    and (way.row - mark.cell / columns).abs() <= 1
+    and (way.column - mark.cell % columns).abs() <= 1
+    and piercings.has(Piercing { line: mark.line, row: way.row, column: way.column })
+}
+
+spec fn is_wet(marks: [Mark], way: Way, piercings: Set<Piercing>, columns: Count) -> Bool {
+  any mark in marks {
+    mark.kind is not :levee and takes(mark, way, piercings, columns)
+  }
+}
+
+spec fn opens(mark: Mark, piercings: Set<Piercing>, wet: Set<Way>, columns: Count) -> Bool {
+  mark.kind is :levee and any way in wet { takes(mark, way, piercings, columns) }
+}
+
+spec fn is_pierced(marks: [Mark], mark: Mark) -> Bool {
+  has_kind(marks, mark.cell, :levee) and has_kind(marks, mark.cell, :culvert)
 }
 
 spec fn passes_under(marks: [Mark], mark: Mark) -> Bool {
@@ -140,8 +187,19 @@ spec fn passes_under(marks: [Mark], mark: Mark) -> Bool {
 }
 
 pub spec fn is_pierced_near(marks: [Mark], mark: Mark, columns: Count) -> Bool {
-  any other in marks {
-    other.line == mark.line and pierces(marks, other) and are_near(other.cell, mark.cell, columns)
+  mark.kind is :levee and any other in marks {
+    other.line == mark.line
+      and is_pierced(marks, other)
+      and are_near(other.cell, mark.cell, columns)
+      and share_waterway(marks, other.cell, mark.cell)
+  }
+}
+
+pub spec fn share_waterway(marks: [Mark], near: Int, cell: Int) -> Bool {
+  any here in marks {
+    here.kind is not :levee
+      and here.cell == cell
+      and any there in marks { there.line == here.line and there.cell == near }
   }
 }
 
@@ -157,8 +215,43 @@ spec fn are_noted(
   used: Set<Size>,
 ) -> Bool {
   every mark in cell {
-    (not pierces(marks, mark) or piercings.has(piercing_at(mark, columns)))
+    (not is_pierced(marks, mark) or piercings.has(piercing_at(mark, columns)))
       and (not passes_under(marks, mark) or used.has(mark.line))
+  }
+}
+
+proof fn ways_decide(
+  marks: [Mark],
+  mark: Mark,
+  piercings: Set<Piercing>,
+  wet: Set<Way>,
+  columns: Count,
+) {
+  require every other in marks {
+    if is_pierced(marks, other) { piercings.has(piercing_at(other, columns)) }
+  }
+
+  require every piercing in piercings {
+    any other in marks {
+      is_pierced(marks, other) and piercing == piercing_at(other, columns)
+    }
+  }
+
+  require every way: Way { wet.has(way) == is_wet(marks, way, piercings, columns) }
+  claim opens(mark, piercings, wet, columns) == is_pierced_near(marks, mark, columns)
+
+  prove every other in marks {
+    if other.line == mark.line
+        and is_pierced(marks, other)
+        and are_near(other.cell, mark.cell, columns)
+        and share_waterway(marks, other.cell, mark.cell) {
+      any way in wet { takes(mark, way, piercings, columns) }
+    }
+  } by {
+    spec way = Way { from: mark.cell, row: other.cell / columns, column: other.cell % columns }
+    prove takes(mark, way, piercings, columns)
+    prove is_wet(marks, way, piercings, columns)
+    prove wet.has(way)
   }
 }
 

@@ -117,8 +117,12 @@ fn is_pierced_near(sample: Sample, levee: Drawn, row: Int, column: Int) -> Bool 
   for near in 0..9 {
     (r, c) = (row + near / 3 - 1, column + near % 3 - 1)
     if heights(sample, levee, r, c) is none { continue }
-    for line in sample.lines {
-      if line.kind is :culvert and heights(sample, line, r, c) is not none { return true }
+    waterways = sample.lines.filter(
+      line => line.kind is not :levee and heights(sample, line, r, c) is not none
+    )
+    if waterways.any(line => line.kind is :culvert)
+        and waterways.any(line => heights(sample, line, row, column) is not none) {
+      return true
     }
   }
 

@@ -68,11 +68,21 @@ pub spec fn Site.has_kind(self, cell: Int, kind: Kind) -> Bool {
   any line in 0..@lines.size { @is_kind(line, kind) and @touches(line, cell) }
 }
 
-// Whether a culvert shares a cell with this levee, either here or right beside here.
+// Whether a culvert shares a cell with this levee, either here or right beside here, and a waterway
+// of this cell goes through that one.
 pub spec fn Site.is_pierced_near(self, levee: Int, cell: Int) -> Bool {
   opaque
   @is_kind(levee, :levee) and any near: Int {
-    are_near(near, cell, @layout.columns) and @touches(levee, near) and @has_kind(near, :culvert)
+    are_near(near, cell, @layout.columns)
+      and @touches(levee, near)
+      and @has_kind(near, :culvert)
+      and @share_waterway(near, cell)
+  }
+}
+
+pub spec fn Site.share_waterway(self, near: Int, cell: Int) -> Bool {
+  any line in 0..@lines.size {
+    not @is_kind(line, :levee) and @touches(line, near) and @touches(line, cell)
   }
 }
 

@@ -119,4 +119,33 @@ proof fn piercings_are_seen(site: Site, marks: [Mark], mark: Mark, first: Int, l
   } by {
     site.touch_is_marked(marks, start, end, mark.line, near)
   }
+
+  prove every near in start..end {
+    culverts.share_waterway(marks, near, mark.cell) == site.share_waterway(near, mark.cell)
+  } by {
+    waterways_are_seen(site, marks, start, end, near, mark.cell)
+  }
+
+  prove every other in marks {
+    site.touches(other.line, other.cell) and site.is_kind(other.line, other.kind)
+  }
+}
+
+proof fn waterways_are_seen(site: Site, marks: [Mark], start: Int, end: Int, near: Int, cell: Int) {
+  require site.matches(marks, start, end), start <= near < end, start <= cell < end
+  claim culverts.share_waterway(marks, near, cell) == site.share_waterway(near, cell)
+
+  prove every line in 0..site.lines.size {
+    if site.touches(line, near) and site.touches(line, cell) {
+      (any mark in marks { mark.line == line and mark.cell == near })
+        and any mark in marks { mark.line == line and mark.cell == cell }
+    }
+  } by {
+    site.touch_is_marked(marks, start, end, line, near)
+    site.touch_is_marked(marks, start, end, line, cell)
+  }
+
+  prove every mark in marks {
+    site.touches(mark.line, mark.cell) and site.is_kind(mark.line, mark.kind)
+  }
 }
