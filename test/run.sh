@@ -55,4 +55,11 @@ code=0
 test "$code" = 2
 grep -q 'one of the inputs' err
 
+# A link to the list is still the list, even before that exists.
+ln -s new ahead
+code=0
+"$PROGRAM" grid lines --out ahead --conflicts new 2> err || code=$?
+test "$code" = 2
+grep -q 'the same file' err
+
 "$PROGRAM" --help | grep -q usage
