@@ -1,5 +1,8 @@
 // These tests run the real main on a simulated machine.
-import server/scenarios { CommandResult, check_all_or_nothing, read_file, run_command, write_file }
+import file_details
+import server/scenarios {
+  CommandResult, check_all_or_nothing, main_host, read_file, run_command, write_file,
+}
 import ./model
 import ./samples
 
@@ -71,6 +74,42 @@ test "an output never overwrites an input, or the other output" with scenarios {
       == refused(2, "--out and --conflicts are the same file")
 
     expect read_file("grid") == ground and read_file("lines") == crossing
+  })
+}
+
+// Ways to name one of two files, on a disk that ignores case.
+table Spelling  | path: Str    | file: Str {
+  plain         | "d/a"        | "d/a"
+  dotted        | "./d/../d/a" | "d/a"
+  capital       | "d/A"        | "d/a"
+  linked        | "to_a"       | "d/a"
+  linked_twice  | "to_to_a"    | "d/a"
+  linked_folder | "to_d/a"     | "d/a"
+  other         | "d/b"        | "d/b"
+  other_linked  | "to_b"       | "d/b"
+}
+
+test "both outputs are kept, or the run is refused, however they're named" with scenarios {
+  (out, list, are_new) = (each(Spelling.all), each(Spelling.all), each(true, false))
+  with_tool(() => {
+    main_host().edit_disk(disk => { disk.ignores_case = true })
+    io.make_folders("d")
+    file_details.make_symlink("d/a", "to_a")
+    file_details.make_symlink("to_a", "to_to_a")
+    file_details.make_symlink("d/b", "to_b")
+    file_details.make_symlink("d", "to_d")
+    if not are_new {
+      for file in ["d/a", "d/b"] { write_file(file, "old") }
+    }
+
+    ran = run_command("grid lines -o {out.path} -c {list.path}")
+    if out.file == list.file {
+      expect ran == refused(2, "--out and --conflicts are the same file")
+      expect are_new or read_file(out.file) == "old"
+    } else {
+      expect ran.exit_code == 0
+      expect read_file(out.file) == burned and read_file(list.file) == listed
+    }
   })
 }
 
