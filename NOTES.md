@@ -47,4 +47,6 @@ SPEC.md leaves these open. Each has the answer that the program gives today.
 - Conflicts are listed in this order: `outside`, then the cells' in reading order, then `no_levee`.
 - The conflicts are saved before the grid, so a failure between the two leaves the new list beside the
   old grid. A grid that's sent to a pipe may be partly written when a run fails.
+- If the two outputs are new, and are one file only through a link or a disk that ignores case, the
+  run is refused after the list is saved, so the grid doesn't replace it.
 - `--out -` is refused if standard output is redirected to an input or to the list of conflicts.

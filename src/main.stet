@@ -12,7 +12,7 @@ const strip_rows = 64
 
 // The only way to write a file is to save it whole, after the outputs were compared with the
 // inputs.
-claim before io.save_or_print(_, _) { overlap returned none }
+claim before io.save_or_print(_, _) { check_outputs returned _ }
 claim never uses files except [files.read, io.save_or_print]
 
 // Burns surveyed levees, channels and culverts into a height grid.
@@ -27,15 +27,19 @@ Options is cli.Cli {
   grid as "GRID", lines as "LINES", out as "-o --out FILE", conflicts as "-c --conflicts FILE"
 }
 
-// Returns why the outputs can't be written, if they can't.
-fn overlap(options: Options, grid_file: Stat?) -> Str? {
+table Overlap   | message: Str {
+  list_is_input | "--conflicts is one of the inputs"
+  out_is_input  | "--out is one of the inputs"
+  out_is_list   | "--out and --conflicts are the same file"
+}
+
+fn check_outputs(options: Options, grid_file: Stat?) {
   inputs = [grid_file, io.stat(options.lines.path())]
   conflicts = options.conflicts.path()
-  if is_among(conflicts, inputs) { return "--conflicts is one of the inputs" }
-  out = try (options.out.path() else redirected_output())
-  if is_among(out, inputs) { return "--out is one of the inputs" }
-  if is_same_output(out, conflicts) { return "--out and --conflicts are the same file" }
-  none
+  if is_among(conflicts, inputs) { fail Overlap.list_is_input }
+  out = options.out.path() else redirected_output() else return
+  if is_among(out, inputs) { fail Overlap.out_is_input }
+  if is_same_output(out, conflicts) { fail Overlap.out_is_list }
 }
 
 // Returns a path for standard output if it goes to a file. A terminal or /dev/null may be shared.
@@ -107,7 +111,7 @@ fn with_output<E>(out: Path?, fill: fn(fn([u8]) fails io.Error) fails E | io.Err
 
 fn run(options: Options) -> u8 {
   var (input, grid_file) = open_grid(options.grid.path())
-  if overlap(options, grid_file) is some(reason) { return report(2, reason) }
+  check_outputs(options, grid_file)
   size = fill_piece(edit input)
   grid = header.parse(input.buffered()[..size])
   var burner = Burner(grid, survey.parse(io.read_text(options.lines.path()), grid), strip_rows)
@@ -122,6 +126,10 @@ fn run(options: Options) -> u8 {
       input.skip(grid.size)
       burn_cells(edit input, edit burner, write_grid, write_conflicts)
     })
+
+    // Two new names may only turn out to be one file now, through a link or a disk that ignores
+    // case.
+    check_outputs(options, grid_file)
   })
 
   report(0, burner.summary())
@@ -138,6 +146,7 @@ fn main() -> u8 {
       BadHeader(e) => report(1, "{options.grid.text()}: {e}")
       BadGrid(e) => report(1, "{options.grid.text()}: {e}")
       BadSurvey(e) => report(1, "{options.lines.text()}: {e}")
+      Overlap(e) => report(2, e.message)
       io.Error(e) => report(2, e.unquoted())
     }
   }

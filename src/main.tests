@@ -77,16 +77,16 @@ test "an output never overwrites an input, or the other output" with scenarios {
   })
 }
 
-// Ways to name one of two files, on a disk that ignores case.
+// Ways to name one of the two files in d, on a disk that ignores case.
 table Spelling  | path: Str    | file: Str {
-  plain         | "d/a"        | "d/a"
-  dotted        | "./d/../d/a" | "d/a"
-  capital       | "d/A"        | "d/a"
-  linked        | "to_a"       | "d/a"
-  linked_twice  | "to_to_a"    | "d/a"
-  linked_folder | "to_d/a"     | "d/a"
-  other         | "d/b"        | "d/b"
-  other_linked  | "to_b"       | "d/b"
+  plain         | "d/a"        | "a"
+  dotted        | "./d/../d/a" | "a"
+  capital       | "d/A"        | "a"
+  linked        | "to_a"       | "a"
+  linked_twice  | "to_to_a"    | "a"
+  linked_folder | "to_d/a"     | "a"
+  other         | "d/b"        | "b"
+  other_linked  | "to_b"       | "b"
 }
 
 test "both outputs are kept, or the run is refused, however they're named" with scenarios {
@@ -105,10 +105,10 @@ test "both outputs are kept, or the run is refused, however they're named" with 
     ran = run_command("grid lines -o {out.path} -c {list.path}")
     if out.file == list.file {
       expect ran == refused(2, "--out and --conflicts are the same file")
-      expect are_new or read_file(out.file) == "old"
+      expect are_new or read_file("d/{out.file}") == "old"
     } else {
       expect ran.exit_code == 0
-      expect read_file(out.file) == burned and read_file(list.file) == listed
+      expect io.read_text("d/{out.file}") == burned and io.read_text("d/{list.file}") == listed
     }
   })
 }
