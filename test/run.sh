@@ -48,6 +48,14 @@ done
 
 "$PROGRAM" grid lines --out - --conflicts /dev/null > /dev/null
 
+# The list mustn't go down the grid's pipe.
+{ "$PROGRAM" grid lines --out - --conflicts /dev/stdout 2> err || echo $? > code; } | cat > piped
+test ! -s piped
+grep -qx 2 code
+
+# Both outputs may be thrown away, to see just the summary.
+"$PROGRAM" grid lines --out /dev/null --conflicts /dev/null
+
 # A second name for an input is still that input.
 ln grid twin
 code=0
