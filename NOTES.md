@@ -49,4 +49,5 @@ SPEC.md leaves these open. Each has the answer that the program gives today.
   old grid. A grid that's sent to a pipe may be partly written when a run fails.
 - If the two outputs are new, and are one file only through a link or a disk that ignores case, the
   run is refused after the list is saved, so the grid doesn't replace it.
-- `--out -` is refused if standard output is redirected to an input or to the list of conflicts.
+- A standard stream counts as the file or pipe behind it, so `--out -` is refused if that's an input
+  or the list of conflicts. The outputs may share only a device, such as a terminal or /dev/null.

@@ -37,25 +37,23 @@ fn check_outputs(options: Options, grid_file: Stat?) {
   inputs = [grid_file, io.stat(options.lines.path())]
   conflicts = options.conflicts.path()
   if is_among(conflicts, inputs) { fail Overlap.list_is_input }
-  out = options.out.path() else redirected_output() else return
+  out: Path = options.out.path() else "/dev/stdout"
   if is_among(out, inputs) { fail Overlap.out_is_input }
   if is_same_output(out, conflicts) { fail Overlap.out_is_list }
 }
 
-// Returns a path for standard output if it goes to a file. A terminal or /dev/null may be shared.
-fn redirected_output() -> Path? {
-  path: Path = "/dev/stdout"
-  if io.stat(path)?.kind == :file { path } else { none }
-}
-
-// is_within can compare files that don't exist yet, but it refuses a pipe such as /dev/fd/63.
+// A terminal or /dev/null may be shared. is_within can compare files that don't exist yet, but it
+// refuses a pipe such as /dev/fd/63.
 fn is_same_output(first: Path, second: Path) -> Bool {
+  if io.stat(first)?.kind == :char_device { return false }
   if io.exists(first) or io.exists(second) { return io.is_same_file(first, second) }
   io.is_within(first, second) and io.is_within(second, first)
 }
 
+// What's written to a terminal or a socket doesn't change what's read from it.
 fn is_among(path: Path, inputs: [Stat?]) -> Bool {
   existing = io.stat(path) else return false
+  if existing.kind is :char_device | :socket { return false }
   inputs.any(input => input is some(stat) and stat.is_same_file(existing))
 }
 

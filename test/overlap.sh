@@ -16,7 +16,7 @@ levees() {
 
 was_refused() { grep -qx 2 code && grep -q "$1" err; }
 
-# The outputs can't share a pipe or a file, however they name it, but they can share /dev/null.
+# The outputs can't share a pipe or a file, however they name it.
 for out in - /dev/stdout /dev/fd/1 /dev/fd/3; do
   for list in /dev/stdout /dev/fd/1 /dev/fd/3; do
     levees grid lines -o $out -c $list 3>&1 | cat > got
@@ -26,8 +26,13 @@ for out in - /dev/stdout /dev/fd/1 /dev/fd/3; do
     levees grid lines -o $out -c $list > got 3>&1
     was_refused 'the same file'
     test ! -s got
+  done
+done
 
-    levees grid lines -o $out -c $list > /dev/null 3>&1
+# They can share /dev/null.
+for out in - /dev/stdout /dev/fd/1 /dev/null; do
+  for list in /dev/stdout /dev/fd/1 /dev/null; do
+    levees grid lines -o $out -c $list > /dev/null
     grep -qx 0 code
   done
 done
