@@ -33,6 +33,11 @@ code=0
 test "$code" = 2
 grep -q 'one of the inputs' err
 
+code=0
+"$PROGRAM" - lines --out out --conflicts grid <> grid 2> err || code=$?
+test "$code" = 2
+grep -q 'one of the inputs' err
+
 "$PROGRAM" - lines --out out --conflicts list < grid
 cmp expected out
 
