@@ -44,3 +44,38 @@ for out in - /dev/stdout /dev/fd/1; do
   cmp burned out
   cmp listed list
 done
+
+# Runs the command with these outputs. `feed` says how it's given the file `input`.
+with_input() {
+  feed=$1
+  shift
+  case $feed in
+    named) levees input lines "$@" ;;
+    redirected) levees - lines "$@" < input ;;
+    writable) levees - lines "$@" <> input ;;
+    partly_read) { read -r _; levees - lines "$@"; } < input ;;
+    as_stdin) levees /dev/stdin lines "$@" < input ;;
+    as_descriptor) levees /dev/fd/4 lines "$@" 4< input ;;
+    survey) levees grid input "$@" ;;
+    survey_as_stdin) levees grid /dev/stdin "$@" < input ;;
+  esac
+}
+
+# An input is never written, however it's given, and is burned if the outputs are elsewhere.
+ln -s input link
+for feed in named redirected writable partly_read as_stdin as_descriptor survey survey_as_stdin; do
+  case $feed in survey*) source=lines ;; *) source=grid ;; esac
+  { echo; cat $source; } > before
+  cp before input
+  for outputs in '-o input -c list' '-o link -c list' '-o out -c input' '-o out -c link' \
+    '-o - -c list' '-o /dev/stdout -c list' '-o out -c /dev/stdout'; do
+    with_input $feed $outputs >> input
+    was_refused 'one of the inputs'
+    cmp before input
+  done
+
+  rm out
+  with_input $feed -o out -c list
+  grep -qx 0 code
+  grep . out | cmp burned -
+done
