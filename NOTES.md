@@ -49,5 +49,6 @@ SPEC.md leaves these open. Each has the answer that the program gives today.
   old grid. A grid that's sent to a pipe may be partly written when a run fails.
 - If the two outputs are new, and are one file only through a link or a disk that ignores case, the
   run is refused after the list is saved, so the grid doesn't replace it.
-- A standard stream counts as the file or pipe behind it, so `--out -` is refused if that's an input
-  or the list of conflicts. The outputs may share only a device, such as a terminal or /dev/null.
+- A standard stream counts as the file or pipe behind it, so a run is refused if `-` makes an
+  output the same as an input or as the other output. The outputs may share only a device, such as a
+  terminal or /dev/null.

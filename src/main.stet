@@ -10,9 +10,10 @@ import ./words
 const piece_size = 1 << 16  // The header has to be within the first piece.
 const strip_rows = 64
 
-// The only way to write a file is to save it whole, after the outputs were compared with the
-// inputs.
+// The only way to write a file is to save it whole. Nothing is saved or printed until the outputs
+// have been compared with the inputs.
 claim before io.save_or_print(_, _) { check_outputs returned _ }
+claim before io.write_stdout(_) { check_outputs returned _ }
 claim never uses files except [files.read, io.save_or_print]
 
 // Burns surveyed levees, channels and culverts into a height grid.
@@ -60,7 +61,7 @@ fn is_among(path: Path, inputs: [Stat?]) -> Bool {
 // Also returns which file the grid is, even if it's redirected to standard input.
 fn open_grid(path: Path?) -> (io.Reader, Stat?) {
   if path is some(named) { return (io.reader(named), io.stat(named)) }
-  redirected = io.open_stdin() else return (io.stdin(), none)
+  redirected = io.open_stdin() else return (io.stdin(), io.stat("/dev/stdin"))
   stat = redirected.stat()
   (redirected.into_reader(), stat)
 }
