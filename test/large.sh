@@ -47,3 +47,7 @@ mkdir empty
 "$PROGRAM" out lines --out - --conflicts empty/list 2> err | head -c 1 > first
 grep -q '^levees: ' err
 rmdir empty
+
+mkdir empty
+"$PROGRAM" out lines --out /dev/stdout --conflicts empty/list 2> err | head -c 1 > first
+rmdir empty
