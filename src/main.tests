@@ -1,8 +1,10 @@
 // These tests run the real main on a simulated machine.
 import file_details
 import server/scenarios {
-  CommandResult, check_all_or_nothing, main_host, read_file, run_command, write_file,
+  CommandResult, check_all_or_nothing, main_host, read_file, run_command, start_command, write_file,
 }
+import tasks
+import unix
 import ./model
 import ./samples
 
@@ -153,6 +155,39 @@ test "whatever fails, the list is the old one or the whole new one" with scenari
   with_tool(() => {
     write_file("list", "old")
     check_all_or_nothing("grid lines -o out -c list", ignored_files: ["out"])
+  })
+}
+
+// Returns a grid in two parts, the first of which is long enough for a run to begin writing.
+fn halves() -> (Text, Text) {
+  ("{heading}3 3 3 3 3 3{" ".repeat(2 * piece_size)}", "3 3 3 3 3 3")
+}
+
+test "a run that's interrupted leaves the folder as it was" with scenarios {
+  (signal, out) = (each<unix.SignalKind>(:int, :term, :hup), each("out", "-"))
+  with_tool(() => {
+    write_file("out", "old")
+    before = io.list_names(".")
+    running = start_command("- lines -o {out} -c list")
+    running.type_text(halves().0)
+    _ = tasks.sleep(1s)
+    running.signal(signal)
+    expect running.wait_for_exit(1s) is some(exit_code) and exit_code > 128
+    expect io.list_names(".") == before and read_file("out") == "old"
+  })
+}
+
+test "so does one whose reader goes away" with scenarios {
+  outputs = each("-o - -c list", "-o /dev/stdout -c list", "-o out -c /dev/stdout")
+  with_tool(() => {
+    before = io.list_names(".")
+    running = start_command("- lines {outputs}")
+    running.close_output()
+    running.type_text(halves().0 + halves().1)
+    running.close_input()
+    expect running.wait_for_exit(1s) == 2
+    expect running.stderr() == "levees: standard output: it's closed\n"
+    expect io.list_names(".") == before
   })
 }
 
