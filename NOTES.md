@@ -49,6 +49,9 @@ SPEC.md leaves these open. Each has the answer that the program gives today.
   old grid. A grid that's sent to a pipe may be partly written when a run fails.
 - If the two outputs are new, and are one file only through a link or a disk that ignores case, the
   run is refused after the list is saved, so the grid doesn't replace it.
+- Ctrl-C, SIGTERM and SIGHUP remove the unfinished files, and the run then ends by that signal. One
+  that's waiting for a named pipe's reader may take 5 seconds to end. A kill or a power loss can
+  leave a hidden `.saving~` file beside an output.
 - A standard stream counts as the file or pipe behind it, so a run is refused if `-` makes an
   output the same as an input or as the other output. The outputs may share only a device, such as a
   terminal or /dev/null.

@@ -1,6 +1,7 @@
 // The command: it opens the files, and streams the grid through a Burner.
 import cli
 import io
+import sockets
 import system { Stat }
 import ./burner { BadGrid, Burner }
 import ./header { BadHeader }
@@ -102,8 +103,8 @@ fn burn_cells(
   write_conflicts(burner.take_conflicts())
 }
 
-// Ordinary printing ends the program if its reader goes away, which would leave the unfinished list
-// of conflicts behind as a temporary file. write_stdout fails instead.
+// Ordinary printing blocks while nobody reads, and then a signal isn't noticed. write_stdout waits
+// instead.
 fn with_output<E>(out: Path?, fill: fn(fn([u8]) fails io.Error) fails E | io.Error) {
   if out is none { fill(bytes => io.write_stdout(bytes)) } else { io.save_or_print(out, fill) }
 }
@@ -138,15 +139,25 @@ fn report(exit_code: u8, message: Str) -> u8 {
   io.report(exit_code, "levees: {system.unquoted_line(message)}")
 }
 
-fn main() -> u8 {
-  options = cli.read<Options>("levees") catch e { return cli.report(e) }
+// Returns none if the run was canceled.
+fn run_and_report(options: Options) -> u8? {
   run(options) catch failure {
     match failure {
       BadHeader(e) => report(1, "{options.grid.text()}: {e}")
       BadGrid(e) => report(1, "{options.grid.text()}: {e}")
       BadSurvey(e) => report(1, "{options.lines.text()}: {e}")
       Overlap(e) => report(2, e.message)
-      io.Error(e) => report(2, e.unquoted())
+      io.Error(e) => if e.reason is :canceled { none } else { report(2, e.unquoted()) }
     }
   }
+}
+
+fn main() -> u8 {
+  options = cli.read<Options>("levees") catch e { return cli.report(e) }
+
+  // A signal or a closed pipe cancels the run, which then removes its unfinished files.
+  (exit_code, received) =
+    sockets.until_signal([:int, :term, :hup], 5s, () => run_and_report(options))
+  if received is some(signal) and signal is not :pipe { Signals.exit_with_signal(signal) }
+  exit_code else if received == :pipe { report(2, "standard output: it's closed") } else { 2 }
 }
