@@ -63,6 +63,14 @@ test "damaged input is refused, and the old output stays" with scenarios {
   })
 }
 
+test "a survey that isn't UTF-8 is malformed, and not unreadable" with scenarios {
+  with_tool(() => {
+    write_file("lines", concat(["{crossing}\nlevee,M", [0xfc], "hle,1,2,3"]))
+    expect run_command("grid lines -o out -c list")
+      == refused(1, "lines: line 6: the text isn't UTF-8")
+  })
+}
+
 test "an output never overwrites an input, or the other output" with scenarios {
   with_tool(() => {
     for input in ["grid", "./lines"] {
