@@ -3,6 +3,7 @@ import file_details
 import server/scenarios {
   CommandResult, check_all_or_nothing, main_host, read_file, run_command, start_command, write_file,
 }
+import sim
 import tasks
 import unix
 import ./model
@@ -68,6 +69,20 @@ test "a survey that isn't UTF-8 is malformed, and not unreadable" with scenarios
     write_file("lines", concat(["{crossing}\nlevee,M", [0xfc], "hle,1,2,3"]))
     expect run_command("grid lines -o out -c list")
       == refused(1, "lines: line 6: the text isn't UTF-8")
+  })
+}
+
+test "whatever byte a survey has, it's burned or refused with a line" (byte: u8) with scenarios {
+  var damaged = copy crossing.bytes
+  damaged.insert(Sim.below(damaged.size + 1), byte)
+  with_tool(() => {
+    write_file("lines", damaged)
+    ran = run_command("grid lines -o out -c list")
+    if read_file("out") is none {
+      expect ran.exit_code == 1 and ran.stderr.starts_with("levees: lines: line ")
+    } else {
+      expect ran.exit_code == 0 and damaged.utf8() is not none
+    }
   })
 }
 
