@@ -114,7 +114,7 @@ fn run(options: Options) -> u8 {
   check_outputs(options, grid_file)
   size = fill_piece(edit input)
   grid = header.parse(input.buffered()[..size])
-  var burner = Burner(grid, survey.parse(io.read_text(options.lines.path()), grid), strip_rows)
+  var burner = Burner(grid, survey.parse(io.read(options.lines.path()), grid), strip_rows)
 
   // A strip's memory grows with the grid's width, so a damaged header isn't trusted with that.
   if input.fill(grid.layout.columns) < grid.layout.columns { fail BadGrid.too_few_cells }

@@ -22,10 +22,17 @@ BadSurvey is Shown {
 
 const columns = ["kind", "name", "x", "y", "z"]
 
-pub fn parse(text: Str, header: Header) -> List<Line> fails BadSurvey {
+pub fn parse(bytes: [u8], header: Header) -> List<Line> fails BadSurvey {
+  text = bytes.utf8()
+    else fail BadSurvey { line: first_bad_line(bytes), reason: "the text isn't UTF-8" }
   read_lines(text, header) catch csv.ParseError(e) {
     fail BadSurvey { line: e.line, reason: "{e.kind.message()}" }
   }
+}
+
+fn first_bad_line(bytes: [u8]) -> Int {
+  at = bytes.split('\n').list().find_where(line => line.utf8() is none)
+  (at else panic("no character has a line break inside it")) + 1
 }
 
 fn read_lines(text: Str, header: Header) -> List<Line> {
