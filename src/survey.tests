@@ -28,6 +28,11 @@ test "neighboring rows make a line, in the grid's frame" {
   expect lines[1].points[0] == Point { x: -cell_side, y: 2 * cell_side, height: -1001 }
 }
 
+test "a column that's ignored may come twice" {
+  expect read("kind,name,x,y,z,note,Note\nlevee,a,1,2,3,old,\nlevee,a,4,5,6,,new")
+    == read("kind,name,x,y,z\nlevee,a,1,2,3\nlevee,a,4,5,6")
+}
+
 test "a survey may have no lines" { expect read("kind,name,x,y,z\n").is_empty() }
 
 test "a bad survey is refused, with the place" {
