@@ -1,3 +1,5 @@
+import sim
+
 const cell_side = 1_000_000_000
 
 fn read(text: Str) -> List<Line> {
@@ -31,6 +33,37 @@ test "neighboring rows make a line, in the grid's frame" {
 test "a column that's ignored may come twice" {
   expect read("kind,name,x,y,z,note,Note\nlevee,a,1,2,3,old,\nlevee,a,4,5,6,,new")
     == read("kind,name,x,y,z\nlevee,a,1,2,3\nlevee,a,4,5,6")
+}
+
+type Few = Int where 0 <= it <= 4
+
+test "other columns make no difference, but one that's needed can't be repeated" (extra: Few) {
+  var rows: List<List<Text>> = [
+    ["kind", "name", "x", "y", "z"],
+    ["levee", "a", "101", "202", "3"],
+    ["levee", "a", "104", "205", "6"],
+  ]
+  plain = read(rows.map(row => row.join(",")).join("\n"))
+
+  var is_repeated = false
+  for _ in 0..extra {
+    heading = sim.one_of(["", " ", "note", " Note", "zz", "z", " Kind"])
+    if heading is "z" | " Kind" { is_repeated = true }
+    at = Sim.below(rows[0].size + 1)
+    for index, edit row in rows {
+      row.insert(at, if index == 0 { heading } else { "7" })
+    }
+  }
+
+  text = rows.map(row => row.join(",")).join("\n")
+  if is_repeated {
+    expect read(text) fails BadSurvey { line: 1, .. }
+  } else {
+    expect read(text) == plain
+
+    // A decimal comma makes a row too long, and would put its numbers in the wrong columns.
+    expect read(text.replace("104", "104,5")) fails BadSurvey { line: 3, .. }
+  }
 }
 
 test "a survey may have no lines" { expect read("kind,name,x,y,z\n").is_empty() }
