@@ -42,8 +42,8 @@ SPEC.md leaves these open. Each has the answer that the program gives today.
 - Untouched cells are counted but not parsed, so one that isn't a number is passed on. A touched one
   is refused. The heights may be wrapped over lines in any way.
 - The header's keys may come in any order and case, within the first 64 KB. Cells have to be square.
-- The survey's columns may come in any order and case, and others are ignored. A line whose rows are
-  split by another's is refused, as is a line with one point.
+- The survey's columns may come in any order and case, and others are ignored. A column that's needed
+  can't be repeated. A line whose rows are split by another's is refused, as is a line with one point.
 - Conflicts are listed in this order: `outside`, then the cells' in reading order, then `no_levee`.
 - The conflicts are saved before the grid, so a failure between the two leaves the new list beside the
   old grid. A grid that's sent to a pipe may be partly written when a run fails.

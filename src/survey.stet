@@ -36,29 +36,24 @@ fn first_bad_line(bytes: [u8]) -> Int {
 }
 
 fn read_lines(text: Str, header: Header) -> List<Line> {
-  var reader = csv.named_reader(text, ',')
-  reader.rename_columns(name => name.trim().lower_ascii())
-  for column in columns {
-    if not reader.names.has(column) { refuse(1, "there's no column called {column}") }
-  }
-
+  var rows = Rows(text)
   var lines = List<Line>(), starts = Map<(Kind, Text), Int>()
-  while reader.next() {
-    kind = Kind.from_name(cell(reader, "kind").lower_ascii())
-      else fail BadSurvey { line: reader.line, reason: "the kind isn't levee, channel or culvert" }
-    name = cell(reader, "name")
-    if name.is_empty() { refuse(reader.line, "the name is blank") }
+  while rows.next() {
+    kind = Kind.from_name(rows.cell("kind").lower_ascii())
+      else fail BadSurvey { line: rows.line(), reason: "the kind isn't levee, channel or culvert" }
+    name = rows.cell("name")
+    if name.is_empty() { refuse(rows.line(), "the name is blank") }
     if not (lines.last() is some(last) and last.kind == kind and last.name == name) {
       // Joining the parts would invent a stretch, and leaving them apart could leave a gap.
       if starts.get((kind, name)) is some(start) {
-        refuse(reader.line, "{kind.name} {name} began at line {start}, and other rows came between")
+        refuse(rows.line(), "{kind.name} {name} began at line {start}, and other rows came between")
       }
 
-      starts[(kind, name)] = reader.line
+      starts[(kind, name)] = rows.line()
       lines.push(Line { kind, name, points: [] })
     }
 
-    lines[lines.size - 1].points.push(point(reader, kind, header))
+    lines[lines.size - 1].points.push(point(rows, kind, header))
   }
 
   for line in lines {
@@ -73,21 +68,49 @@ fn read_lines(text: Str, header: Header) -> List<Line> {
 
 fn refuse(line: Int, reason: Str) { fail BadSurvey { line, reason } }
 
-fn cell(reader: csv.Reader, column: Str) -> Str {
-  from reader
+// csv.named_reader would refuse a repeated heading, even one that's ignored.
+type Rows { reader: csv.Reader, headings: List<Text> }
 
-  (reader.get(column) else panic("the columns were checked")).trim()
+fn Rows.new(text: Str) -> Rows {
+  var reader = csv.reader(text, ',')
+  _ = reader.next()
+  headings = reader.row.map(heading => heading.trim().lower_ascii())
+  for column in columns {
+    count = headings.count(heading => heading == column)
+    if count == 0 { refuse(reader.line, "there's no column called {column}") }
+    if count > 1 {
+      refuse(reader.line, "there's more than one column called {column}")
+    }
+  }
+
+  Rows { reader, headings }
 }
 
-fn number(reader: csv.Reader, column: Str, places: Places) -> Rounded {
-  decimals.parse(cell(reader, column), places)
-    else fail BadSurvey { line: reader.line, reason: "{column} isn't a number, or is out of range" }
+fn Rows.next(edit self) -> Bool {
+  if not @reader.next() { return false }
+  if @reader.row.size != @headings.size {
+    refuse(@line(), "the row doesn't have one cell for each column")
+  }
+
+  true
+}
+
+fn Rows.line(self) -> Int { @reader.line }
+
+fn Rows.cell(self, column: Str) -> Str {
+  at = @headings.find_where(heading => heading == column) else panic("the columns were checked")
+  @reader.row[at].trim()
+}
+
+fn Rows.number(self, column: Str, places: Places) -> Rounded {
+  decimals.parse(@cell(column), places)
+    else fail BadSurvey { line: @line(), reason: "{column} isn't a number, or is out of range" }
 }
 
 // A crest is rounded up and a bed down, so that neither falls short of the survey.
-fn point(reader: csv.Reader, kind: Kind, header: Header) -> Point {
-  (x, y) = (number(reader, "x", header.places), number(reader, "y", header.places))
-  z = number(reader, "z", height_places)
+fn point(rows: Rows, kind: Kind, header: Header) -> Point {
+  (x, y) = (rows.number("x", header.places), rows.number("y", header.places))
+  z = rows.number("z", height_places)
   header.point(x.nearest, y.nearest, if kind is :levee { z.up } else { z.down })
 }
 
