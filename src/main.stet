@@ -110,6 +110,8 @@ fn with_output<E>(out: Path?, fill: fn(fn([u8]) fails io.Error) fails E | io.Err
 }
 
 fn run(options: Options) -> u8 {
+  claim if succeeds { burn_cells returned _ }
+
   var (input, grid_file) = open_grid(options.grid.path())
   check_outputs(options, grid_file)
   size = fill_piece(edit input)
