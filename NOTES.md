@@ -3,6 +3,15 @@
 ## Open questions
 SPEC.md leaves these open. Each has the answer that the program gives today.
 
+- **Must a culvert cross a levee's line to open it?** No, sharing a cell is enough. So a culvert that
+  lies along a ditch at the levee's foot, as under a field gate, cuts the levee in its own cells and
+  one more at each end. They're listed as `opened`. Asking for a real crossing would keep that levee
+  closed, but a culvert that's surveyed a little short would then open nothing.
+- **Is a culvert's floor a sill?** No. An opened cell gets the lowest of the ground, the beds and the
+  floors, so a pipe at 4.5 m over a bed at 1 m lets water through at 1 m. It could instead be set to
+  the floor, which would dam the channel below that.
+- **Can a survey's `z` mean no data?** No, so a `z` of -9999 is burned as a height, with no conflict.
+  It could instead be refused when it equals the grid's `NODATA_value`.
 - **Which file formats?** The grid is an Esri ASCII grid, which most flood models read. The lines
   and the conflicts are CSV.
 - **How much of a levee does a culvert open?** The levee's cells that it touches, and those right
@@ -15,7 +24,8 @@ SPEC.md leaves these open. Each has the answer that the program gives today.
 - **What if a line crosses a cell with no data?** The cell gets the line's height, since a hole would
   break the barrier or the waterway. It's listed as a conflict.
 - **What if a channel leaves the grid and comes back?** Its parts inside aren't joined, since that
-  would invent a stretch. It's listed as `outside`.
+  would invent a stretch. It's listed once as `outside`, like any channel that just begins outside, so
+  the list doesn't show the break. It could be joined along the edge, or get a conflict of its own.
 
 ## Rules that must always hold
 1. A levee never leaks, even diagonally: every cell that it touches ends at or above its crest,
@@ -35,18 +45,20 @@ SPEC.md leaves these open. Each has the answer that the program gives today.
   waterway.
 - A cell has no data if it's `nan` or equals the header's `NODATA_value`, which is -9999 by default.
 - A line that runs exactly along the edge between two cells takes both of them.
-- A culvert opens every levee that shares a cell with it. An opened cell gets the lowest of the ground,
-  the beds and the floors.
-- Positions are rounded to the ninth digit of the cell size. Anything more than a billion cells from
-  the map's zero may be refused, as is a grid of more than a billion rows or columns.
+- A culvert opens every levee that shares a cell with it.
+- The cell size is rounded to nine digits, and positions to the same place. So with a longer one, as
+  in degrees, a line may be misplaced by up to 5 billionths of the grid's width or height. Anything
+  more than a billion cells from the map's zero may be refused, as is a grid of more than a billion
+  rows or columns.
 - Untouched cells are counted but not parsed, so one that isn't a number is passed on. A touched one
-  is refused. The heights may be wrapped over lines in any way.
+  is refused, and so is a first cell such as `NA`, which looks like a key of the header. The heights
+  may be wrapped over lines in any way.
 - The header's keys may come in any order and case, within the first 64 KB. Cells have to be square.
 - The survey's columns may come in any order and case, and others are ignored. A column that's needed
   can't be repeated. A line whose rows are split by another's is refused, as is a line with one point.
 - Conflicts are listed in this order: `outside`, then the cells' in reading order, then `no_levee`.
 - The conflicts are saved before the grid, so a failure between the two leaves the new list beside the
-  old grid. A grid that's sent to a pipe may be partly written when a run fails.
+  old grid. Output that's sent to a pipe or to standard output may be partly written when a run fails.
 - If the two outputs are new, and are one file only through a link or a disk that ignores case, the
   run is refused after the list is saved, so the grid doesn't replace it.
 - Ctrl-C, SIGTERM and SIGHUP remove the unfinished files, and the run then ends by that signal. One

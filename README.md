@@ -86,7 +86,8 @@ Proved, for any grid and any survey:
 - **The cells are accepted only if there are as many as the header says.** Once burning has
   begun, they're only refused for their count, or for a touched cell that isn't a height.
 - **Files are only written by saving them whole,** after the check that compares the outputs with the
-  inputs has passed. That the check is right is only tested. A pipe is written as the run goes.
+  inputs has passed. That the check is right is only tested. A pipe or an open descriptor, such as
+  standard output, is written as the run goes, even if there's a file behind it.
 
 The rest is only tested:
 - Reading the header and the survey, which includes placing points in the grid and rounding `z`.
@@ -95,7 +96,7 @@ The rest is only tested:
 - That the order of the lines makes no difference to the heights.
 - That the command cuts its input between words, and writes the header and every piece.
 - That each output file is the old one or the whole new one, after a kill, a power loss or a failing
-  disk.
+  disk, and that an interrupted run removes its unfinished files.
 
 Generated grids and surveys are compared with a plain model, in every byte of both outputs. They vary
 in size, origin, ground, missing data, spelling, strips and pieces. Others are flooded, to see that
