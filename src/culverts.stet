@@ -33,7 +33,6 @@ pub fn open_levees(edit marks: [Mark], columns: Count, edit used: Set<Size>) {
 
   piercings = find_piercings(marks, columns, edit used)
   lines = Set.of(piercings.map(piercing => piercing.line))
-  prove every piercing in piercings { lines.has(piercing.line) }
   wet = wet_ways(marks, piercings, lines, columns)
   prove every mark in marks {
     opens(mark, piercings, wet, columns) == is_pierced_near(marks, mark, columns)

@@ -86,7 +86,6 @@ proof fn strip_is_planned(site: Site, closed: [Mark], opened: [Mark], first: Int
   claim is_in_order(kept)
   claim site.is_plan(kept, start, end)
 
-  prove is_in_order(opened)
   prove every mark in closed {
     if start <= mark.cell < end {
       culverts.is_pierced_near(closed, mark, columns) == site.is_pierced_near(mark.line, mark.cell)
@@ -134,16 +133,6 @@ proof fn piercings_are_seen(site: Site, marks: [Mark], mark: Mark, first: Int, l
 proof fn waterways_are_seen(site: Site, marks: [Mark], start: Int, end: Int, near: Int, cell: Int) {
   require site.matches(marks, start, end), start <= near < end, start <= cell < end
   claim culverts.share_waterway(marks, near, cell) == site.share_waterway(near, cell)
-
-  prove every line in 0..site.lines.size {
-    if site.touches(line, near) and site.touches(line, cell) {
-      (any mark in marks { mark.line == line and mark.cell == near })
-        and any mark in marks { mark.line == line and mark.cell == cell }
-    }
-  } by {
-    site.touch_is_marked(marks, start, end, line, near)
-    site.touch_is_marked(marks, start, end, line, cell)
-  }
 
   prove every mark in marks {
     site.touches(mark.line, mark.cell) and site.is_kind(mark.line, mark.kind)
