@@ -7,37 +7,22 @@ SPEC.md leaves these open. Each has the answer that the program gives today.
   lies along a ditch at the levee's foot, as under a field gate, cuts the levee in its own cells and
   one more at each end. They're listed as `opened`. Asking for a real crossing would keep that levee
   closed, but a culvert that's surveyed a little short would then open nothing.
-- **Is a culvert's floor a sill?** No. An opened cell gets the lowest of the ground, the beds and the
-  floors, so a pipe at 4.5 m over a bed at 1 m lets water through at 1 m. It could instead be set to
-  the floor, which would dam the channel below that.
 - **Can a survey's `z` mean no data?** No, so a `z` of -9999 is burned as a height, with no conflict.
   It could instead be refused when it equals the grid's `NODATA_value`.
-- **Which file formats?** The grid is an Esri ASCII grid, which most flood models read. The lines
-  and the conflicts are CSV.
-- **How much of a levee does a culvert open?** The levee's cells that it touches, and those right
-  beside them (by a side or a corner) that the same levee and the same channel go on to. So a culvert
-  that's shorter than a cell still opens a steep crossing, but one can't breach the whole length of a
-  levee that has a ditch at its foot, or open another channel's crossing. At a shallow crossing, it
-  has to be drawn along the shared stretch. One that's drawn in the cell beside its channel opens
-  only its own cells, and the channel's are listed as `blocked`.
-- **Does a culvert open a levee where there's no channel?** Yes, since a pipe carries water anyway.
-- **What if a line crosses a cell with no data?** The cell gets the line's height, since a hole would
-  break the barrier or the waterway. It's listed as a conflict.
-- **What if a channel leaves the grid and comes back?** Its parts inside aren't joined, since that
-  would invent a stretch. It's listed once as `outside`, like any channel that just begins outside, so
-  the list doesn't show the break. It could be joined along the edge, or get a conflict of its own.
 
 ## Rules that must always hold
 1. A levee never leaks, even diagonally: every cell that it touches ends at or above its crest,
    unless a culvert opens it there.
-2. A channel's cells connect by their sides, and each ends at or below its bed, unless a levee blocks
-   it.
+2. A channel's cells connect by their sides for as long as it stays in the grid, and each ends at or
+   below its bed, unless a levee blocks it.
 3. The levee wins at a crossing unless a culvert is declared there, whatever order the lines are in.
 4. Every cell where a levee blocks a channel, or a culvert opens a levee, is in the list of conflicts.
 5. Untouched cells keep their exact heights.
 6. The result doesn't depend on where the strips begin and end.
 7. A grid with cells missing or left over is refused, a run that fails never leaves half a file, and
    no run overwrites an input.
+8. If a channel's cells don't all connect by their sides, the list has a `blocked` or a `split` row
+   that names it.
 
 ## Other rules
 - New heights are whole thousandths. A crest is rounded up, and a bed or a floor down.
@@ -46,6 +31,15 @@ SPEC.md leaves these open. Each has the answer that the program gives today.
 - A cell has no data if it's `nan` or equals the header's `NODATA_value`, which is -9999 by default.
 - A line that runs exactly along the edge between two cells takes both of them.
 - A culvert opens every levee that shares a cell with it.
+- A culvert opens the levee's cells that it touches, even where there's no channel, and those right
+  beside them (by a side or a corner) that the same levee and the same channel go on to. It can't open
+  another channel's crossing, so one that's drawn in the cell beside its channel opens only its own
+  cells, and the channel's are listed as `blocked`.
+- A line that crosses a cell with no data gives it the line's height, since a hole would break the
+  barrier or the waterway.
+- Each time that a channel or a culvert leaves the grid and touches it again, it gets a `split` row.
+  The edge counts as inside, and so does a crossing between two points that are outside. The parts
+  aren't joined, since that would invent a stretch.
 - The cell size is rounded to nine digits, and positions to the same place. So with a longer one, as
   in degrees, a line may be misplaced by up to 5 billionths of the grid's width or height. Anything
   more than a billion cells from the map's zero may be refused, as is a grid of more than a billion
@@ -56,7 +50,8 @@ SPEC.md leaves these open. Each has the answer that the program gives today.
 - The header's keys may come in any order and case, within the first 64 KB. Cells have to be square.
 - The survey's columns may come in any order and case, and others are ignored. A column that's needed
   can't be repeated. A line whose rows are split by another's is refused, as is a line with one point.
-- Conflicts are listed in this order: `outside`, then the cells' in reading order, then `no_levee`.
+- Conflicts are listed in this order: each line's `outside` and then its `split` rows, in the order of
+  its points, then the cells' in reading order, then `no_levee`.
 - The conflicts are saved before the grid, so a failure between the two leaves the new list beside the
   old grid. Output that's sent to a pipe or to standard output may be partly written when a run fails.
 - If the two outputs are new, and are one file only through a link or a disk that ignores case, the

@@ -48,6 +48,9 @@ channel, it also lets that channel through that levee in the cells right beside 
 short one opens a steep crossing. At a shallow one, draw it along the whole stretch that the levee
 and the channel share.
 
+**A culvert's floor is no sill.** An opened cell gets the lowest of the ground, the beds and the
+floors, so a pipe that's set high above its channel's bed opens the levee down to that bed.
+
 ## Conflicts
 Rows and columns count from 1 at the top left. `x` and `y` are the cell's center, `height` is its final
 height, and the last three columns name the lines that touch it.
