@@ -72,6 +72,27 @@ test "a survey that isn't UTF-8 is malformed, and not unreadable" with scenarios
   })
 }
 
+const plain_heading = "ncols 5\nnrows 3\nxllcorner 0\nyllcorner 0\ncellsize 10\n"
+
+// Burns these rows of a survey into level ground, 5 m high, and prints the grid.
+fn burn_plain(rows: [Str]) -> CommandResult {
+  write_file("grid", plain_heading + "5 5 5 5 5\n".repeat(3))
+  write_file("lines", "kind,name,x,y,z\n{rows.join("\n")}\n")
+  run_command("grid lines -o - -c list")
+}
+
+test "a missing height is refused, and nothing is written" with scenarios {
+  with_tool(() => {
+    reason = "z is -9999 or lower, which stands for a missing height"
+    expect burn_plain(["levee,Dike,0,15,8", "levee,Dike,25,15,-9999", "levee,Dike,50,15,8"])
+      == refused(1, "lines: line 3: {reason}")
+    expect burn_plain([
+      "channel,Brook,0,15,3", "channel,Brook,25,15,3", "channel,Brook,50,15,-32768.0",
+    ]) == refused(1, "lines: line 4: {reason}")
+    expect read_file("list") is none
+  })
+}
+
 test "whatever byte a survey has, it's burned or refused with a line" (byte: u8) with scenarios {
   var damaged = copy crossing.bytes
   damaged.insert(Sim.below(damaged.size + 1), byte)
