@@ -81,3 +81,29 @@ test "a bad survey is refused, with the place" {
     == "line 4: levee a began at line 2, and other rows came between"
   expect refusal("levee,a,1,2").starts_with("line 2: ")
 }
+
+// The heights are in billionths, and lie from one of those to 1,000 km on either side of the limit.
+test "a survey is refused just when a z is -9999 or lower, at the first such row" (extra: Few) {
+  no_data = sim.one_of(["", "nodata_value 0", "nodata_value -32768", "nodata_value nan"])
+  grid = header.parse("ncols 4 nrows 3 xllcorner 0 yllcorner 0 cellsize 10 {no_data}")
+  (kind, limit) = (sim.one_of(Kind.all), -9999_000_000_000)
+  heights =
+    List.filled_by(2 + extra, _ => limit + sim.one_of([-1, 0, 1, 1]) * 10.pow(Sim.below(16)))
+
+  var text = "kind,name,x,y,z\n"
+  for z in heights {
+    written = sim.one_of([decimals.format(z, 9), "{z}e-9", "{z}000E-012"])
+    text.add("{kind.name},a,{sim.one_of([5, -9999])},5,{written}\n")
+  }
+
+  if heights.find_where(z => z <= limit) is some(at) {
+    expect parse(text, grid) fails BadSurvey { line, .. } and line == at + 2
+  } else {
+    expect parse(text, grid)[0].points.map(point => point.height)
+      == heights.map(z => if kind is :levee {
+        z.ceil_div(1_000_000)
+      } else {
+        z.floor_div(1_000_000)
+      })
+  }
+}
