@@ -7,8 +7,6 @@ SPEC.md leaves these open. Each has the answer that the program gives today.
   lies along a ditch at the levee's foot, as under a field gate, cuts the levee in its own cells and
   one more at each end. They're listed as `opened`. Asking for a real crossing would keep that levee
   closed, but a culvert that's surveyed a little short would then open nothing.
-- **Can a survey's `z` mean no data?** No, so a `z` of -9999 is burned as a height, with no conflict.
-  It could instead be refused when it equals the grid's `NODATA_value`.
 
 ## Rules that must always hold
 1. A levee never leaks, even diagonally: every cell that it touches ends at or above its crest,

@@ -35,7 +35,8 @@ time in reading and writing.
 
 The **survey** is UTF-8 CSV with the columns `kind`, `name`, `x`, `y` and `z`, in the grid's
 coordinates and units. Each row is a point, and two or more neighboring rows with the same kind and
-name make a line.
+name make a line. A `z` of -9999 or lower stands for a missing height, and makes the survey
+malformed, whatever the grid's `NODATA_value`.
 
 | Kind | `z` is its | Each cell that it touches is |
 |-|-|-|
@@ -93,8 +94,8 @@ Proved, for any grid and any survey:
   standard output, is written as the run goes, even if there's a file behind it.
 
 The rest is only tested:
-- Reading the header and the survey, which includes placing points in the grid and rounding `z`.
-  Reading and writing a height, and telling which cells have no data.
+- Reading the header and the survey, which includes placing points in the grid, rounding `z` and
+  refusing a missing one. Reading and writing a height, and telling which cells have no data.
 - The text and the order of the conflicts, and which are listed as `no_data`, `outside` or `no_levee`.
 - That the order of the lines makes no difference to the heights.
 - That the command cuts its input between words, and writes the header and every piece.

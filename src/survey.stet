@@ -22,6 +22,9 @@ BadSurvey is Shown {
 
 const columns = ["kind", "name", "x", "y", "z"]
 
+// In thousandths. Surveys write this, or something lower, for a height that they don't have.
+const missing_height = -9_999_000
+
 pub fn parse(bytes: [u8], header: Header) -> List<Line> fails BadSurvey {
   text = bytes.utf8()
     else fail BadSurvey { line: first_bad_line(bytes), reason: "the text isn't UTF-8" }
@@ -111,6 +114,12 @@ fn Rows.number(self, column: Str, places: Places) -> Rounded {
 fn point(rows: Rows, kind: Kind, header: Header) -> Point {
   (x, y) = (rows.number("x", header.places), rows.number("y", header.places))
   z = rows.number("z", height_places)
+
+  // Rounding up to a thousandth takes no height across the limit.
+  if z.up <= missing_height {
+    refuse(rows.line(), "z is -9999 or lower, which stands for a missing height")
+  }
+
   header.point(x.nearest, y.nearest, if kind is :levee { z.up } else { z.down })
 }
 
