@@ -62,6 +62,7 @@ height, and the last three columns name the lines that touch it.
 | `opened` | A culvert opens a levee in this cell. |
 | `no_data` | This cell had no height, and now has a line's. |
 | `outside` | This line leaves the grid, and is cut off at its edge. `x` and `y` are its first point outside. |
+| `split` | This channel or culvert leaves the grid and comes back, and its parts aren't joined. There's a row for each time, and `x` and `y` are the first point outside after it left. |
 | `no_levee` | This culvert meets no levee in the grid, but is still burned. `x` and `y` are its first point. |
 
 ## What's proved, and what's tested
@@ -96,7 +97,8 @@ Proved, for any grid and any survey:
 The rest is only tested:
 - Reading the header and the survey, which includes placing points in the grid, rounding `z` and
   refusing a missing one. Reading and writing a height, and telling which cells have no data.
-- The text and the order of the conflicts, and which are listed as `no_data`, `outside` or `no_levee`.
+- The text and the order of the conflicts, and which are listed as `no_data`, `outside`, `split` or
+  `no_levee`.
 - That the order of the lines makes no difference to the heights.
 - That the command cuts its input between words, and writes the header and every piece.
 - That each output file is the old one or the whole new one, after a kill, a power loss or a failing

@@ -7,6 +7,7 @@ import ./decimals { Rounded }
 import ./geometry { Count, height_places }
 import ./header { Header }
 import ./site { Site }
+import ./splits
 import ./strips { Planner, Strip }
 import ./survey { Line }
 import ./words { starts_word, word_size, words_before }
@@ -57,6 +58,11 @@ pub fn Burner.new(header: Header, take lines: List<Line>, strip_rows: Count) -> 
   for line in lines {
     if line.points.first_where(point => not header.layout.contains(point)) is some(point) {
       report.add_line(:outside, point, line)
+      if line.kind is not :levee {
+        for exit in splits.find(line.segments(), header.layout) {
+          report.add_line(:split, exit, line)
+        }
+      }
     }
   }
 

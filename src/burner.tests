@@ -50,6 +50,16 @@ test "a line that leaves the grid is listed, and one that ends on its edge isn't
   expect run(lines, ["3 3 3 3 3 3"]) == ("4 4 4 1 3 3", ["outside,,,-0.5,5,,,b,"])
 }
 
+test "a waterway is split each time that it comes back, even just to a corner" {
+  kind = each("channel", "culvert")
+  places = ["5,15", "-5,15", "-5,25", "-5,15", "5,25", "15,25", "15,15", "15,-1", "25,-1"]
+  rows = run(places.map(place => "{kind},b,{place},1").join("\n"), ["3 3 3 3 3 3"]).1
+  names = if kind == "channel" { ",b," } else { ",,b" }
+  expect rows[..3]
+    == ["outside,,,-5,15,,{names}", "split,,,-5,15,,{names}", "split,,,5,25,,{names}"]
+  expect rows[3..].all(row => row.starts_with("no_levee"))
+}
+
 // A channel along the top row, in the same cells as the levee a.
 const ditch = "levee,a,1,18,9\nlevee,a,29,18,9\nchannel,b,1,12,1\nchannel,b,29,12,1"
 const pipe = "culvert,c,5,19,2\nculvert,c,5,11,2"

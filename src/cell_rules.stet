@@ -13,6 +13,7 @@ pub type Conflict =
   | opened    // a culvert opens a levee in this cell
   | no_data   // this cell had no height, and has been given a line's
   | outside   // this line leaves the grid, and has been cut off at its edge
+  | split     // this waterway leaves the grid here, and comes back
   | no_levee  // this culvert passes under no levee
 
 fn water_wins(marks: [Mark]) -> Bool {

@@ -1,4 +1,5 @@
 // Tests whole generated surveys by letting water flow over the result.
+import sim
 import ./burner { Burner }
 import ./geometry { Count }
 import ./header
@@ -104,6 +105,29 @@ test "water runs the length of a channel by the cells' sides alone" (
   wet = flood(burned, [cell_at(from.0, from.1)], 1001, false)
   expect wet.has(cell_at(to.0, to.1))
   expect wet.size == burned.cells.count(cell => cell != ground)
+}
+
+test "water runs through all of a channel's cells, unless it's listed as blocked or split" (
+  first: Drawn,
+  second: Drawn,
+  others: Drawing,
+) {
+  // The grid's edge is often crossed, since each point is moved outside half of the time.
+  places: List<(Int, Int)> = (first.surveyed().spots + second.surveyed().spots).map(spot => {
+    (sim.one_of([spot.x, spot.x, -2, size * side + 2]), spot.y)
+  })
+
+  channel = level(:channel, 1000, places)
+  cells = burn([channel], size).cells
+  own = List.filled_by(size * size, cell => cell).filter(cell => cells[cell] != ground)
+  burned = burn([channel] + others.map(drawn => drawn.surveyed()), size)
+  is_listed = burned.conflicts.any(row => {
+    columns = row.split(',').list()
+    columns[0] is "blocked" | "split" and columns[7].starts_with("n0")
+  })
+
+  wet = flood(burned, own.first_items(1), 1001, false)
+  expect is_listed or own.all(cell => wet.has(cell))
 }
 
 // Each is at least 55 degrees from the levee, which runs along (2, 1).

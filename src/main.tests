@@ -75,7 +75,7 @@ test "a survey that isn't UTF-8 is malformed, and not unreadable" with scenarios
 const plain_heading = "ncols 5\nnrows 3\nxllcorner 0\nyllcorner 0\ncellsize 10\n"
 
 // Burns these rows of a survey into level ground, 5 m high, and prints the grid.
-fn burn_plain(rows: [Str]) -> CommandResult {
+fn burn_plain(rows: [Text]) -> CommandResult {
   write_file("grid", plain_heading + "5 5 5 5 5\n".repeat(3))
   write_file("lines", "kind,name,x,y,z\n{rows.join("\n")}\n")
   run_command("grid lines -o - -c list")
@@ -90,6 +90,30 @@ test "a missing height is refused, and nothing is written" with scenarios {
       "channel,Brook,0,15,3", "channel,Brook,25,15,3", "channel,Brook,50,15,-32768.0",
     ]) == refused(1, "lines: line 4: {reason}")
     expect read_file("list") is none
+  })
+}
+
+test "a channel that leaves the grid and comes back is listed as split" with scenarios {
+  with_tool(() => {
+    brook: List<Text> = ["-5,25", "5,25", "5,35", "15,35", "15,-5", "25,-5", "25,5", "25,-8"]
+    ran = burn_plain(
+      brook.map(place => "channel,Brook,{place},3")
+        + ["35,25", "35,30", "38,25"].map(place => "channel,Drain,{place},3")
+        + ["42,5", "55,10", "42,15"].map(place => "levee,Dike,{place},8")
+    )
+    expect ran == CommandResult {
+      stdout: "{plain_heading}3 3 5 3 5\n5 3 5 5 8\n5 3 3 5 8\n",
+      stderr: "levees: changed 8 cells; conflicts: 2 outside, 2 split\n",
+    }
+
+    expect read_file("list") == """
+      conflict,row,column,x,y,height,levees,channels,culverts
+      outside,,,-5,25,,,Brook,
+      split,,,5,35,,,Brook,
+      split,,,15,-5,,,Brook,
+      outside,,,55,10,,Dike,,
+
+      """
   })
 }
 

@@ -43,6 +43,11 @@ pub fn burn(sample: Sample) -> Outcome {
   for line in sample.lines {
     outside = line.points.first_where(point => not is_inside(sample, point)) else continue
     conflicts.push("outside,,,{sample.position(outside.x, outside.y)},,{names([line])}")
+    for at, point in line.points {
+      if line.kind is not :levee and is_split_at(sample, line, at) {
+        conflicts.push("split,,,{sample.position(point.x, point.y)},,{names([line])}")
+      }
+    }
   }
 
   var used_culverts = Set<Text>()
@@ -88,6 +93,23 @@ pub fn burn(sample: Sample) -> Outcome {
 
 fn is_inside(sample: Sample, point: Point) -> Bool {
   0 <= point.x <= sample.columns * sample.side and 0 <= point.y <= sample.rows * sample.side
+}
+
+// Whether a line leaves the grid on its way to this point, and touches it again later.
+fn is_split_at(sample: Sample, line: Drawn, at: Int) -> Bool {
+  if at == 0 or is_inside(sample, line.points[at]) { return false }
+  touches_grid(sample, line.points[at - 1..at + 1]) and touches_grid(sample, line.points[at..])
+}
+
+fn touches_grid(sample: Sample, points: [Point]) -> Bool {
+  line = Drawn { kind: :channel, name: "", points }
+  for cell in 0..sample.cells.size {
+    if heights(sample, line, cell / sample.columns, cell % sample.columns) is not none {
+      return true
+    }
+  }
+
+  false
 }
 
 // Returns the lowest and highest height that a line has in a cell, rounded to whole thousandths.
@@ -152,7 +174,7 @@ fn names(lines: [Drawn]) -> Text {
 
 fn summary(changed: Int, conflicts: [Text]) -> Text {
   var counts = List<Text>()
-  for name in ["blocked", "opened", "no_data", "outside", "no_levee"] {
+  for name in ["blocked", "opened", "no_data", "outside", "split", "no_levee"] {
     count = conflicts.count(row => row.starts_with(name))
     if count > 0 { counts.push("{count.with_commas()} {name}") }
   }

@@ -1,0 +1,35 @@
+// Tells exactly what a segment touches, seen from above, without walking it.
+import ./geometry { Layout, Segment }
+import ./spots { Spot }
+
+// A rectangle in the grid's frame, including its edges.
+pub data Area { left: Int, right: Int, top: Int, bottom: Int }
+
+pub fn grid_area(layout: Layout) -> Area {
+  Area { left: 0, right: layout.columns * layout.side, top: 0, bottom: layout.rows * layout.side }
+}
+
+pub fn bounds(segment: Segment) -> Area {
+  (a, b) = (segment.start, segment.end)
+  Area { left: min(a.x, b.x), right: max(a.x, b.x), top: min(a.y, b.y), bottom: max(a.y, b.y) }
+}
+
+fn Area.overlaps(self, other: Area) -> Bool {
+  @left <= other.right and other.left <= @right and @top <= other.bottom and other.top <= @bottom
+}
+
+// A segment only misses an area that its bounds overlap if all four corners are to one side of it.
+pub fn touches(segment: Segment, area: Area) -> Bool {
+  if not bounds(segment).overlaps(area) { return false }
+  sides = side_of(segment, area.left, area.top)
+    + side_of(segment, area.right, area.top)
+    + side_of(segment, area.left, area.bottom)
+    + side_of(segment, area.right, area.bottom)
+  sides.abs() < 4
+}
+
+// Returns 1 or -1 for the two sides of a segment's line, and 0 on it or if it has no length.
+fn side_of(segment: Segment, x: Int, y: Int) -> Int {
+  (a, b) = (segment.start, segment.end)
+  Int((i128(b.x - a.x) * (y - a.y) - i128(b.y - a.y) * (x - a.x)).sign())
+}
