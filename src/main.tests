@@ -212,6 +212,78 @@ test "a culvert opens the crossing, and one that misses is listed" with scenario
   })
 }
 
+const list_heading = "conflict,row,column,x,y,height,levees,channels,culverts\n"
+const dike: List<Text> = ["levee,Dike,0,18,8", "levee,Dike,50,18,8"]
+
+test "a pipe along a ditch leaves the dike beside it closed" with scenarios {
+  with_tool(() => {
+    ran = burn_plain(
+      dike + [
+        "channel,Ditch,0,12,3", "channel,Ditch,50,12,3", "culvert,Gate,22,12,3",
+        "culvert,Gate,28,12,3",
+      ]
+    )
+    expect ran.stdout == "{plain_heading}5 5 5 5 5\n8 8 8 8 8\n5 5 5 5 5\n"
+    expect read_file("list") == list_heading + """
+      blocked,2,1,5,15,8,Dike,Ditch,
+      blocked,2,2,15,15,8,Dike,Ditch,
+      blocked,2,3,25,15,8,Dike,Ditch,Gate
+      blocked,2,4,35,15,8,Dike,Ditch,
+      blocked,2,5,45,15,8,Dike,Ditch,
+      no_levee,,,22,12,,,,Gate
+
+      """
+  })
+}
+
+test "a culvert that touches a dike opens it, and one that's short doesn't" with scenarios {
+  end = each("17.999", "17.99999999999999999999")
+  with_tool(() => {
+    _ = burn_plain(
+      dike + [
+        "culvert,Touches,15,12,3",
+        "culvert,Touches,15,18,3",
+        "culvert,Short,35,12,3",
+        "culvert,Short,35,{end},3",
+      ]
+    )
+    expect read_file("list") == list_heading + """
+      opened,2,2,15,15,3,Dike,,Touches
+      blocked,2,4,35,15,8,Dike,,Short
+      no_levee,,,35,12,,,,Short
+
+      """
+  })
+}
+
+test "a culvert under one dike leaves another in the same cell closed" with scenarios {
+  with_tool(() => {
+    _ = burn_plain([
+      "levee,Summer dike,0,12,6",
+      "levee,Summer dike,50,12,6",
+      "levee,Main dike,0,18,8",
+      "levee,Main dike,50,18,8",
+      "channel,Brook,25,0,2",
+      "channel,Brook,25,30,2",
+      "culvert,Small pipe,25,11,2",
+      "culvert,Small pipe,25,13,2",
+    ])
+    expect read_file("list")
+      == "{list_heading}blocked,2,3,25,15,8,Summer dike; Main dike,Brook,Small pipe\n"
+  })
+}
+
+test "a culvert's floor is no sill" with scenarios {
+  with_tool(() => {
+    ran = burn_plain([
+      "levee,Dike,0,15,8", "levee,Dike,50,15,8",
+      "channel,Brook,25,0,1", "channel,Brook,25,30,1",
+      "culvert,Pipe,25,12,4.5", "culvert,Pipe,25,18,4.5",
+    ])
+    expect ran.stdout == "{plain_heading}5 5 1 5 5\n8 8 1 8 8\n5 5 1 5 5\n"
+  })
+}
+
 test "whatever fails, the grid is the old one or the whole new one" with scenarios {
   with_tool(() => {
     write_file("out", ground)
