@@ -1,4 +1,5 @@
 import sim
+import ./geometry { Point }
 import ./model { Outcome }
 import ./samples { Sample }
 import ./survey
@@ -130,3 +131,38 @@ test "every byte of the grid and the list matches the model, whatever the strips
     expect burn_sample(sample, strip_rows) == model.burn(sample)
   }
 }
+
+// A line on a lattice of 4 by 4 points, so that two of them often just touch or just miss.
+fn any_sketch() -> List<Point> {
+  List.filled_by(2 + Sim.below(2), _ => Point { x: Sim.below(4), y: Sim.below(4), height: 0 })
+}
+
+// Burns a levee and a culvert that are wholly inside a grid's only cell.
+fn is_opened(levee: [Text], culvert: [Text], cell_size: Str) -> Bool {
+  grid = header.parse("ncols 1 nrows 1 xllcenter 0 yllcenter 0 cellsize {cell_size}")
+  rows = levee.map(place => "levee,a,{place},9\n") + culvert.map(place => "culvert,c,{place},1\n")
+  var burner = Burner(grid, survey.parse("kind,name,x,y,z\n{rows.join("")}", grid), 1)
+  var output = List<u8>()
+  burner.feed("5", edit output)
+  output.utf8_lossy() == "1"
+}
+
+// Moving, shrinking and slanting two lines together doesn't change whether they meet.
+test "a culvert opens a levee just if they meet, however close they are and large the cell is" (
+  rounds: Few,
+) {
+  for _ in 0..rounds {
+    (levee, culvert) = (any_sketch(), any_sketch())
+    (wide, tall, slant) = (any_step(), any_step(), sim.one_of([0, any_step(), -any_step()]))
+    (left, bottom) = (sim.one_of([0, any_step()]), sim.one_of([0, -any_step()]))
+    exponent = sim.one_of([-18, -18, -30, -2_000_000_000])
+    places = [levee, culvert].map(points => points.map(point => {
+      "{left + point.x * wide}e{exponent},{bottom + point.y * tall + point.x * slant}e{exponent}"
+    }))
+
+    expect is_opened(places[0], places[1], sim.one_of(["30", "1000", "1e9"]))
+      == model.lines_meet(levee, culvert)
+  }
+}
+
+fn any_step() -> Int { 10.pow(Sim.below(19)) + sim.one_of([0, 0, 7]) }

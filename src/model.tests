@@ -70,7 +70,9 @@ pub fn burn(sample: Sample) -> Outcome {
     details = "{row + 1},{column + 1},{center},{text},{names(here)}"
     if has_water and not levees.is_empty() {
       conflicts.push("{if is_open { "opened" } else { "blocked" }},{details}")
-      for line in here { used_culverts.add(line.name) }
+      for line in here {
+        if levees.any(levee => passes_under(line, levee)) { used_culverts.add(line.name) }
+      }
     }
 
     if cell.height is none { conflicts.push("no_data,{details}") }
@@ -142,13 +144,48 @@ fn is_pierced_near(sample: Sample, levee: Drawn, row: Int, column: Int) -> Bool 
     waterways = sample.lines.filter(
       line => line.kind is not :levee and heights(sample, line, r, c) is not none
     )
-    if waterways.any(line => line.kind is :culvert)
+    if waterways.any(line => passes_under(line, levee))
         and waterways.any(line => heights(sample, line, row, column) is not none) {
       return true
     }
   }
 
   false
+}
+
+fn passes_under(line: Drawn, levee: Drawn) -> Bool {
+  line.kind is :culvert and lines_meet(line.points, levee.points)
+}
+
+// Whether two lines have a point in common, seen from above.
+pub fn lines_meet(first: [Point], second: [Point]) -> Bool {
+  for i in 1..first.size {
+    for j in 1..second.size {
+      if segments_meet(first[i - 1], first[i], second[j - 1], second[j]) { return true }
+    }
+  }
+
+  false
+}
+
+// Solves for how far along each segment they cross. Parallel ones can only meet at an end.
+fn segments_meet(a: Point, b: Point, c: Point, d: Point) -> Bool {
+  below = cross(a, b, c, d)
+  if below == 0 {
+    return is_on(a, c, d) or is_on(b, c, d) or is_on(c, a, b) or is_on(d, a, b)
+  }
+
+  [cross(a, c, c, d), cross(a, c, a, b)].all(above => 0 <= above * below.sign() <= below.abs())
+}
+
+fn is_on(point: Point, a: Point, b: Point) -> Bool {
+  cross(point, a, point, b) == 0
+    and i128(a.x - point.x) * (b.x - point.x) + i128(a.y - point.y) * (b.y - point.y) <= 0
+}
+
+// The cross product of the step from a to b and the step from c to d.
+fn cross(a: Point, b: Point, c: Point, d: Point) -> i128 {
+  i128(b.x - a.x) * (d.y - c.y) - i128(b.y - a.y) * (d.x - c.x)
 }
 
 // `ranges` are the heights of the lines that win the cell. Returns none if it keeps its own.
