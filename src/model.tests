@@ -153,7 +153,7 @@ fn is_pierced_near(sample: Sample, levee: Drawn, row: Int, column: Int) -> Bool 
   false
 }
 
-fn passes_under(line: Drawn, levee: Drawn) -> Bool {
+pub fn passes_under(line: Drawn, levee: Drawn) -> Bool {
   line.kind is :culvert and lines_meet(line.points, levee.points)
 }
 

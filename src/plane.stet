@@ -14,6 +14,15 @@ pub fn bounds(segment: Segment) -> Area {
   Area { left: min(a.x, b.x), right: max(a.x, b.x), top: min(a.y, b.y), bottom: max(a.y, b.y) }
 }
 
+pub fn Area.joined(self, other: Area) -> Area {
+  Area {
+    left: min(@left, other.left),
+    right: max(@right, other.right),
+    top: min(@top, other.top),
+    bottom: max(@bottom, other.bottom),
+  }
+}
+
 fn Area.overlaps(self, other: Area) -> Bool {
   @left <= other.right and other.left <= @right and @top <= other.bottom and other.top <= @bottom
 }
@@ -26,6 +35,17 @@ pub fn touches(segment: Segment, area: Area) -> Bool {
     + side_of(segment, area.left, area.bottom)
     + side_of(segment, area.right, area.bottom)
   sides.abs() < 4
+}
+
+// Whether two segments have a point in common, which may be an end.
+pub fn segments_meet(a: Segment, b: Segment) -> Bool {
+  bounds(a).overlaps(bounds(b)) and reaches_line(a, b) and reaches_line(b, a)
+}
+
+// Whether a segment reaches the endless line that another lies on.
+fn reaches_line(segment: Segment, other: Segment) -> Bool {
+  (a, b) = (segment.start, segment.end)
+  (side_of(other, a.x, a.y) + side_of(other, b.x, b.y)).abs() < 2
 }
 
 // Returns 1 or -1 for the two sides of a segment's line, and 0 on it or if it has no length.

@@ -17,3 +17,19 @@ test "so does one of any size, in the largest grid" (start: Point, end: Point) {
   segment = Segment { start, end }
   expect touches(segment, area) == (model.heights_in_cell(segment, area.right, 0, 0) is not none)
 }
+
+test "every two segments in a small world match the model, at the smallest scale and the largest" {
+  scale = each(1, 2_000_000_000_000_000_000)
+  points = List.filled_by(15, at => Point {
+    x: (at % 5 - 2) * scale,
+    y: (at / 5 - 1) * 2 * scale,
+    height: 0,
+  })
+
+  segments = points.flat_map(start => points.map(end => Segment { start, end }))
+  for a in segments {
+    for b in segments {
+      expect segments_meet(a, b) == model.lines_meet([a.start, a.end], [b.start, b.end])
+    }
+  }
+}

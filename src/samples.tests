@@ -83,7 +83,7 @@ fn any_cell(no_data: Int?, spelling: Str) -> Cell {
 }
 
 // A line may be level, and may stay in one place.
-fn any_points(columns: Int, rows: Int, side: Int) -> List<Point> {
+pub fn any_points(columns: Int, rows: Int, side: Int) -> List<Point> {
   var points = List<Point>()
   for _ in 0..2 + Sim.below(3) {
     var point = Point {

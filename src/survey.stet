@@ -11,7 +11,11 @@ import ./header { Header }
 
 pub type Kind = levee | channel | culvert
 
-pub data Line { kind: Kind, name: Text, points: List<Point> }
+// `rounded` has the points that were surveyed more finely than a tick, in their order.
+pub data Line { kind: Kind, name: Text, points: List<Point>, rounded: List<Written> = [] }
+
+// The place on the map of a line's point `at`, as the survey has it.
+pub data Written { at: Size, x: Text, y: Text }
 
 // `line` is the line of the file, and not a surveyed one.
 pub data BadSurvey { line: Int, reason: Text }
@@ -56,7 +60,7 @@ fn read_lines(text: Str, header: Header) -> List<Line> {
       lines.push(Line { kind, name, points: [] })
     }
 
-    lines[lines.size - 1].points.push(point(rows, kind, header))
+    lines[lines.size - 1].add_point(rows, header)
   }
 
   for line in lines {
@@ -111,7 +115,7 @@ fn Rows.number(self, column: Str, places: Places) -> Rounded {
 }
 
 // A crest is rounded up and a bed down, so that neither falls short of the survey.
-fn point(rows: Rows, kind: Kind, header: Header) -> Point {
+fn Line.add_point(edit self, rows: Rows, header: Header) {
   (x, y) = (rows.number("x", header.places), rows.number("y", header.places))
   z = rows.number("z", height_places)
 
@@ -120,7 +124,21 @@ fn point(rows: Rows, kind: Kind, header: Header) -> Point {
     refuse(rows.line(), "z is -9999 or lower, which stands for a missing height")
   }
 
-  header.point(x.nearest, y.nearest, if kind is :levee { z.up } else { z.down })
+  if x.down != x.up or y.down != y.up {
+    @rounded.push(Written { at: @points.size, x: rows.cell("x"), y: rows.cell("y") })
+  }
+
+  @points.push(header.point(x.nearest, y.nearest, if @kind is :levee { z.up } else { z.down }))
+}
+
+// Returns where a point is on the map, with every digit that was surveyed.
+pub fn Line.written(self, at: Size, header: Header) -> (Text, Text) {
+  if @rounded.get(@rounded.partition_point(point => point.at < at)) is some(point)
+      and point.at == at {
+    return (point.x, point.y)
+  }
+
+  header.position(@points[at])
 }
 
 pub fn Line.segments(self) -> List<Segment> {

@@ -1,0 +1,89 @@
+// Finds which culverts meet which levees: where their lines cross or touch, seen from above, inside
+// the grid or outside.
+import ./exact { Position }
+import ./geometry { Segment }
+import ./header { Header }
+import ./plane { Area, bounds, touches }
+import ./survey { Kind, Line }
+
+// Lines are numbered in the survey's order.
+pub data Meeting { culvert: Int, levee: Int }
+
+// The segment that follows the point `at` of a line.
+data Piece { line: Size, at: Size }
+
+pub fn find(lines: [Line], header: Header) -> Set<Meeting> {
+  var found = Set<Meeting>(), culverts = pieces(lines, :culvert)
+  if not culverts.is_empty() {
+    search(culverts, pieces(lines, :levee), lines, header, edit found)
+  }
+
+  found
+}
+
+fn pieces(lines: [Line], kind: Kind) -> List<Piece> {
+  var all = List<Piece>()
+  for index, line in lines {
+    if line.kind != kind { continue }
+    for at in 0..line.points.size - 1 { all.push(Piece { line: index, at }) }
+  }
+
+  all
+}
+
+fn Piece.segment(self, lines: [Line]) -> Segment {
+  Segment { start: lines[@line].points[@at], end: lines[@line].points[@at + 1] }
+}
+
+// Halves the culverts again and again, and keeps for each half just the levees that come near it.
+fn search(
+  take culverts: List<Piece>,
+  levees: [Piece],
+  lines: [Line],
+  header: Header,
+  edit found: Set<Meeting>,
+) {
+  area = around(culverts, lines)
+  near = levees.filter(levee => touches(levee.segment(lines), area))
+  if near.is_empty() { return }
+  if culverts.size == 1 {
+    for levee in near {
+      meeting = Meeting { culvert: culverts[0].line, levee: levee.line }
+      if not found.has(meeting) and meet(culverts[0], levee, lines, header) { found.add(meeting) }
+    }
+
+    return
+  }
+
+  is_wide = area.right - area.left > area.bottom - area.top
+  culverts.sort_by_int(piece => {
+    start = piece.segment(lines).start
+    if is_wide { start.x } else { start.y }
+  })
+
+  rest = culverts.split_off(culverts.size / 2)
+  search(culverts, near, lines, header, edit found)
+  search(rest, near, lines, header, edit found)
+}
+
+// It has a tick to spare, since rounding may have moved each of two lines by half of one.
+fn around(culverts: [Piece], lines: [Line]) -> Area {
+  var area = bounds(culverts[0].segment(lines))
+  for piece in culverts { area = area.joined(bounds(piece.segment(lines))) }
+  Area { left: area.left - 1, right: area.right + 1, top: area.top - 1, bottom: area.bottom + 1 }
+}
+
+fn meet(culvert: Piece, levee: Piece, lines: [Line], header: Header) -> Bool {
+  if lines[culvert.line].rounded.is_empty() and lines[levee.line].rounded.is_empty() {
+    return plane.segments_meet(culvert.segment(lines), levee.segment(lines))
+  }
+
+  (a, b) = culvert.written_ends(lines, header)
+  (c, d) = levee.written_ends(lines, header)
+  exact.segments_meet(a, b, c, d)
+}
+
+fn Piece.written_ends(self, lines: [Line], header: Header) -> (Position, Position) {
+  (start, end) = (lines[@line].written(@at, header), lines[@line].written(@at + 1, header))
+  (Position(start.0, start.1), Position(end.0, end.1))
+}
