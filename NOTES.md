@@ -1,12 +1,7 @@
 # Notes
 
 ## Open questions
-SPEC.md leaves these open. Each has the answer that the program gives today.
-
-- **Must a culvert cross a levee's line to open it?** No, sharing a cell is enough. So a culvert that
-  lies along a ditch at the levee's foot, as under a field gate, cuts the levee in its own cells and
-  one more at each end. They're listed as `opened`. Asking for a real crossing would keep that levee
-  closed, but a culvert that's surveyed a little short would then open nothing.
+None.
 
 ## Rules that must always hold
 1. A levee never leaks, even diagonally: every cell that it touches ends at or above its crest,
@@ -21,6 +16,8 @@ SPEC.md leaves these open. Each has the answer that the program gives today.
    no run overwrites an input.
 8. If a channel's cells don't all connect by their sides, the list has a `blocked` or a `split` row
    that names it.
+9. No culvert opens a levee that it doesn't meet, however close it lies and however large the cells
+   are.
 
 ## Other rules
 - New heights are whole thousandths. A crest is rounded up, and a bed or a floor down.
@@ -28,11 +25,10 @@ SPEC.md leaves these open. Each has the answer that the program gives today.
   waterway.
 - A cell has no data if it's `nan` or equals the header's `NODATA_value`, which is -9999 by default.
 - A line that runs exactly along the edge between two cells takes both of them.
-- A culvert opens every levee that shares a cell with it.
-- A culvert opens the levee's cells that it touches, even where there's no channel, and those right
-  beside them (by a side or a corner) that the same levee and the same channel go on to. It can't open
-  another channel's crossing, so one that's drawn in the cell beside its channel opens only its own
-  cells, and the channel's are listed as `blocked`.
+- A culvert that meets a levee anywhere opens all the cells that they share, even where there's no
+  channel, and those right beside them (by a side or a corner) that the same levee and the same
+  channel go on to. It can't open another channel's crossing, so one that's drawn in the cell beside
+  its channel opens only its own cells, and the channel's are listed as `blocked`.
 - A line that crosses a cell with no data gives it the line's height, since a hole would break the
   barrier or the waterway.
 - Each time that a channel or a culvert leaves the grid and touches it again, it gets a `split` row.
@@ -41,7 +37,7 @@ SPEC.md leaves these open. Each has the answer that the program gives today.
 - The cell size is rounded to nine digits, and positions to the same place. So with a longer one, as
   in degrees, a line may be misplaced by up to 5 billionths of the grid's width or height. Anything
   more than a billion cells from the map's zero may be refused, as is a grid of more than a billion
-  rows or columns.
+  rows or columns. Whether a culvert meets a levee goes by the positions as written, with no rounding.
 - Untouched cells are counted but not parsed, so one that isn't a number is passed on. A touched one
   is refused, and so is a first cell such as `NA`, which looks like a key of the header. The heights
   may be wrapped over lines in any way.

@@ -42,12 +42,17 @@ malformed, whatever the grid's `NODATA_value`.
 |-|-|-|
 | `levee` | crest | raised to the highest crest within the cell |
 | `channel` | bed | lowered to the lowest bed within the cell, unless a levee is there |
-| `culvert` | floor | lowered to the lowest floor within the cell, even through a levee |
+| `culvert` | floor | lowered to the lowest floor within the cell, even through a levee that it meets |
 
-Ground that's already high or low enough is left alone. If a culvert shares a cell with a levee and a
-channel, it also lets that channel through that levee in the cells right beside it, so even a very
-short one opens a steep crossing. At a shallow one, draw it along the whole stretch that the levee
-and the channel share.
+Ground that's already high or low enough is left alone.
+
+A culvert only opens a levee that it **meets**: seen from above, their lines have to cross or touch
+somewhere, ends included, inside the grid or outside. There's no tolerance, so one that's surveyed a
+hair short opens nothing. For any other levee, it counts only as a channel does.
+
+If a culvert shares a cell with a levee that it meets and a channel, it also lets that channel through
+that levee in the cells right beside it, so even a very short one opens a steep crossing. At a shallow
+one, draw it along the whole stretch that the levee and the channel share.
 
 **A culvert's floor is no sill.** An opened cell gets the lowest of the ground, the beds and the
 floors, so a pipe that's set high above its channel's bed opens the levee down to that bed.
@@ -58,12 +63,12 @@ height, and the last three columns name the lines that touch it.
 
 | Conflict | Meaning |
 |-|-|
-| `blocked` | A levee blocks a channel in this cell. |
+| `blocked` | A levee blocks a channel in this cell, or a culvert that doesn't open it. |
 | `opened` | A culvert opens a levee in this cell. |
 | `no_data` | This cell had no height, and now has a line's. |
 | `outside` | This line leaves the grid, and is cut off at its edge. `x` and `y` are its first point outside. |
 | `split` | This channel or culvert leaves the grid and comes back, and its parts aren't joined. There's a row for each time, and `x` and `y` are the first point outside after it left. |
-| `no_levee` | This culvert meets no levee in the grid, but is still burned. `x` and `y` are its first point. |
+| `no_levee` | This culvert shares no cell with a levee that it meets, but is still burned. `x` and `y` are its first point. |
 
 ## What's proved, and what's tested
 The proofs begin with the header and the lines as they were read, and end with the text that's

@@ -6,6 +6,7 @@ import ./conflicts { Report }
 import ./decimals { Rounded }
 import ./geometry { Count, height_places }
 import ./header { Header }
+import ./meetings
 import ./site { Site }
 import ./splits
 import ./strips { Planner, Strip }
@@ -66,7 +67,7 @@ pub fn Burner.new(header: Header, take lines: List<Line>, strip_rows: Count) -> 
     }
   }
 
-  planner = Planner(lines, header.layout, strip_rows)
+  planner = Planner(lines, header.layout, meetings.find(lines, header), strip_rows)
   Burner { header, reserved: header.reserved_height(), lines, planner, report }
 }
 

@@ -14,7 +14,7 @@ pub type Conflict =
   | no_data   // this cell had no height, and has been given a line's
   | outside   // this line leaves the grid, and has been cut off at its edge
   | split     // this waterway leaves the grid here, and comes back
-  | no_levee  // this culvert passes under no levee
+  | no_levee  // this culvert shares no cell with a levee that it meets
 
 fn water_wins(marks: [Mark]) -> Bool {
   marks.any(mark => mark.kind is not :levee)

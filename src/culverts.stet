@@ -1,43 +1,51 @@
-// Finds where culverts open levees.
+// Finds where culverts open the levees that they meet.
 //
 // A crossing often takes more cells than a short culvert does, and the rest would still block the
 // channel. So a culvert also reaches the cells right beside its own that the same levee and the
 // same channel go on to, and no further.
 import ./cell_rules { Mark, has_kind, is_in_order }
 import ./geometry { Count, are_near }
+import ./meetings { Meeting }
+import ./survey { Kind }
 
-// This line goes through a cell that's pierced, which means that it has a levee and a culvert.
+// This line goes through a cell that's pierced, which means that it has a levee and a culvert. If
+// the line is a levee, one of those culverts meets it.
 data Piercing { line: Size, row: Int, column: Int }
 
 // A way from a cell to a pierced one, which is the same cell or right beside it.
 data Way { from: Int, row: Int, column: Int }
 
 // Sets `has_culvert` on the levees' marks, which are in order of their cells. That's only complete
-// for a row if the marks include those above and below it. Adds the culverts that met a levee to
-// `used`.
-pub fn open_levees(edit marks: [Mark], columns: Count, edit used: Set<Size>) {
+// for a row if the marks include those above and below it. Adds to `used` the culverts that share a
+// cell with a levee that they meet.
+pub fn open_levees(
+  edit marks: [Mark],
+  meetings: Set<Meeting>,
+  columns: Count,
+  edit used: Set<Size>,
+) {
   proved require is_in_order(marks), every mark in marks { not mark.has_culvert }
 
   // A levee's mark is opened exactly when that levee and a waterway both go from its cell to the
   // same pierced one.
   claim marks.size == old marks.size
   claim every at, mark in old marks {
-    marks[at] == Mark { ..mark, has_culvert: is_pierced_near(old marks, mark, columns) }
+    marks[at] == Mark { ..mark, has_culvert: is_pierced_near(old marks, meetings, mark, columns) }
   }
 
   claim every line: Size {
-    used.has(line) == ((old used).has(line) or meets_levee(old marks, line))
+    used.has(line) == ((old used).has(line) or meets_levee(old marks, meetings, line))
   }
 
   if not marks.any(mark => mark.kind is :culvert) { return }
 
-  piercings = find_piercings(marks, columns, edit used)
+  piercings = find_piercings(marks, meetings, columns, edit used)
   lines = Set.of(piercings.map(piercing => piercing.line))
   wet = wet_ways(marks, piercings, lines, columns)
   prove every mark in marks {
-    opens(mark, piercings, wet, columns) == is_pierced_near(marks, mark, columns)
+    opens(mark, piercings, wet, columns) == is_pierced_near(marks, meetings, mark, columns)
   } by {
-    ways_decide(marks, mark, piercings, wet, columns)
+    ways_decide(marks, meetings, mark, piercings, wet, columns)
   }
 
   for edit mark in marks {
@@ -45,20 +53,25 @@ pub fn open_levees(edit marks: [Mark], columns: Count, edit used: Set<Size>) {
   }
 }
 
-fn find_piercings(marks: [Mark], columns: Count, edit used: Set<Size>) -> Set<Piercing> {
+fn find_piercings(
+  marks: [Mark],
+  meetings: Set<Meeting>,
+  columns: Count,
+  edit used: Set<Size>,
+) -> Set<Piercing> {
   proved require is_in_order(marks)
   claim every mark in marks {
-    if is_pierced(marks, mark) { result.has(piercing_at(mark, columns)) }
+    if is_pierced(marks, meetings, mark) { result.has(piercing_at(mark, columns)) }
   }
 
   claim every piercing in result {
     any mark in marks {
-      is_pierced(marks, mark) and piercing == piercing_at(mark, columns)
+      is_pierced(marks, meetings, mark) and piercing == piercing_at(mark, columns)
     }
   }
 
   claim every line: Size {
-    used.has(line) == ((old used).has(line) or meets_levee(marks, line))
+    used.has(line) == ((old used).has(line) or meets_levee(marks, meetings, line))
   }
 
   var piercings = Set<Piercing>()
@@ -67,18 +80,18 @@ fn find_piercings(marks: [Mark], columns: Count, edit used: Set<Size>) -> Set<Pi
   for done, cell in cells {
     invariant every piercing in piercings {
       any mark in marks {
-        is_pierced(marks, mark) and piercing == piercing_at(mark, columns)
+        is_pierced(marks, meetings, mark) and piercing == piercing_at(mark, columns)
       }
     }
 
-    invariant every line in used { (old used).has(line) or meets_levee(marks, line) }
+    invariant every line in used { (old used).has(line) or meets_levee(marks, meetings, line) }
     invariant every line in old used { used.has(line) }
     invariant every earlier in 0..done {
-      are_noted(cells[earlier], marks, columns, piercings, used)
+      are_noted(cells[earlier], marks, meetings, columns, piercings, used)
     }
 
     if not (cell.any(mark => mark.kind is :culvert) and cell.any(mark => mark.kind is :levee)) {
-      prove are_noted(cell, marks, columns, piercings, used)
+      prove are_noted(cell, marks, meetings, columns, piercings, used)
       continue
     }
 
@@ -88,7 +101,7 @@ fn find_piercings(marks: [Mark], columns: Count, edit used: Set<Size>) -> Set<Pi
         and has_kind(marks, mark.cell, :culvert)
     }
 
-    note_crossing(cell, columns, edit piercings, edit used)
+    note_crossing(cell, meetings, columns, edit piercings, edit used)
   }
 
   piercings
@@ -97,25 +110,44 @@ fn find_piercings(marks: [Mark], columns: Count, edit used: Set<Size>) -> Set<Pi
 // Notes the lines in a pierced cell.
 fn note_crossing(
   cell: [Mark],
+  meetings: Set<Meeting>,
   columns: Count,
   edit piercings: Set<Piercing>,
   edit used: Set<Size>,
 ) {
   claim every piercing: Piercing {
     piercings.has(piercing)
-      == ((old piercings).has(piercing)
-        or any mark in cell { piercing == piercing_at(mark, columns) })
+      == ((old piercings).has(piercing) or any mark in cell {
+        (mark.kind is not :levee or any other in cell { goes_under(other, mark, meetings) })
+          and piercing == piercing_at(mark, columns)
+      })
   }
 
   claim every line: Size {
     used.has(line)
-      == ((old used).has(line) or any mark in cell { mark.kind is :culvert and mark.line == line })
+      == ((old used).has(line) or any mark in cell {
+        mark.line == line and any other in cell { goes_under(mark, other, meetings) }
+      })
+  }
+
+  (levees, culverts) = (lines_of(cell, :levee), lines_of(cell, :culvert))
+  var met = Set<Size>()
+  for levee in levees {
+    for culvert in culverts {
+      if meetings.has(Meeting { culvert, levee }) {
+        met.add(levee)
+        used.add(culvert)
+      }
+    }
   }
 
   for mark in cell {
-    piercings.add(piercing_at(mark, columns))
-    if mark.kind is :culvert { used.add(mark.line) }
+    if mark.kind is not :levee or met.has(mark.line) { piercings.add(piercing_at(mark, columns)) }
   }
+}
+
+fn lines_of(marks: [Mark], kind: Kind) -> Set<Size> {
+  Set.of(marks.filter(mark => mark.kind == kind).map(mark => mark.line))
 }
 
 fn piercing_at(mark: Mark, columns: Count) -> Piercing {
@@ -177,18 +209,37 @@ spec fn opens(mark: Mark, piercings: Set<Piercing>, wet: Set<Way>, columns: Coun
   mark.kind is :levee and any way in wet { takes(mark, way, piercings, columns) }
 }
 
-spec fn is_pierced(marks: [Mark], mark: Mark) -> Bool {
-  has_kind(marks, mark.cell, :levee) and has_kind(marks, mark.cell, :culvert)
+spec fn goes_under(culvert: Mark, levee: Mark, meetings: Set<Meeting>) -> Bool {
+  culvert.kind is :culvert
+    and levee.kind is :levee
+    and meetings.has(Meeting { culvert: culvert.line, levee: levee.line })
 }
 
-spec fn passes_under(marks: [Mark], mark: Mark) -> Bool {
-  mark.kind is :culvert and has_kind(marks, mark.cell, :levee)
+spec fn is_pierced(marks: [Mark], meetings: Set<Meeting>, mark: Mark) -> Bool {
+  if mark.kind is :levee {
+    any other in marks {
+      other.cell == mark.cell and goes_under(other, mark, meetings)
+    }
+  } else {
+    has_kind(marks, mark.cell, :levee) and has_kind(marks, mark.cell, :culvert)
+  }
 }
 
-pub spec fn is_pierced_near(marks: [Mark], mark: Mark, columns: Count) -> Bool {
+spec fn passes_under(marks: [Mark], meetings: Set<Meeting>, mark: Mark) -> Bool {
+  any other in marks {
+    other.cell == mark.cell and goes_under(mark, other, meetings)
+  }
+}
+
+pub spec fn is_pierced_near(
+  marks: [Mark],
+  meetings: Set<Meeting>,
+  mark: Mark,
+  columns: Count,
+) -> Bool {
   mark.kind is :levee and any other in marks {
     other.line == mark.line
-      and is_pierced(marks, other)
+      and is_pierced(marks, meetings, other)
       and are_near(other.cell, mark.cell, columns)
       and share_waterway(marks, other.cell, mark.cell)
   }
@@ -202,46 +253,48 @@ pub spec fn share_waterway(marks: [Mark], near: Int, cell: Int) -> Bool {
   }
 }
 
-pub spec fn meets_levee(marks: [Mark], line: Int) -> Bool {
-  any mark in marks { mark.line == line and passes_under(marks, mark) }
+pub spec fn meets_levee(marks: [Mark], meetings: Set<Meeting>, line: Int) -> Bool {
+  any mark in marks { mark.line == line and passes_under(marks, meetings, mark) }
 }
 
 spec fn are_noted(
   cell: [Mark],
   marks: [Mark],
+  meetings: Set<Meeting>,
   columns: Count,
   piercings: Set<Piercing>,
   used: Set<Size>,
 ) -> Bool {
   every mark in cell {
-    (not is_pierced(marks, mark) or piercings.has(piercing_at(mark, columns)))
-      and (not passes_under(marks, mark) or used.has(mark.line))
+    (not is_pierced(marks, meetings, mark) or piercings.has(piercing_at(mark, columns)))
+      and (not passes_under(marks, meetings, mark) or used.has(mark.line))
   }
 }
 
 proof fn ways_decide(
   marks: [Mark],
+  meetings: Set<Meeting>,
   mark: Mark,
   piercings: Set<Piercing>,
   wet: Set<Way>,
   columns: Count,
 ) {
   require every other in marks {
-    if is_pierced(marks, other) { piercings.has(piercing_at(other, columns)) }
+    if is_pierced(marks, meetings, other) { piercings.has(piercing_at(other, columns)) }
   }
 
   require every piercing in piercings {
     any other in marks {
-      is_pierced(marks, other) and piercing == piercing_at(other, columns)
+      is_pierced(marks, meetings, other) and piercing == piercing_at(other, columns)
     }
   }
 
   require every way: Way { wet.has(way) == is_wet(marks, way, piercings, columns) }
-  claim opens(mark, piercings, wet, columns) == is_pierced_near(marks, mark, columns)
+  claim opens(mark, piercings, wet, columns) == is_pierced_near(marks, meetings, mark, columns)
 
   prove every other in marks {
     if other.line == mark.line
-        and is_pierced(marks, other)
+        and is_pierced(marks, meetings, other)
         and are_near(other.cell, mark.cell, columns)
         and share_waterway(marks, other.cell, mark.cell) {
       any way in wet { takes(mark, way, piercings, columns) }

@@ -4,13 +4,15 @@
 import ./cell_rules { Conflict, Mark }
 import ./decimals { Rounded }
 import ./geometry { Layout, Segment, are_near, max_coordinate }
+import ./meetings { Meeting }
 import ./spots { Spot, is_touched }
 import ./survey { Kind, Line }
 import ./walk { heights_are_within_ends, highest_height, lowest_height, spot_is_within_heights }
 
 part site_proofs
 
-pub spec data Site { lines: List<Line>, layout: Layout }
+// `meetings` says which culverts meet which levees.
+pub spec data Site { lines: List<Line>, layout: Layout, meetings: Set<Meeting> }
 
 pub spec fn Site.has_place(self, row: Int, column: Int) -> Bool {
   0 <= row < @layout.rows and 0 <= column < @layout.columns
@@ -68,15 +70,23 @@ pub spec fn Site.has_kind(self, cell: Int, kind: Kind) -> Bool {
   any line in 0..@lines.size { @is_kind(line, kind) and @touches(line, cell) }
 }
 
-// Whether a culvert shares a cell with this levee, either here or right beside here, and a waterway
-// of this cell goes through that one.
+// Whether a culvert that meets this levee shares a cell with it, either here or right beside here,
+// and a waterway of this cell goes through that one.
 pub spec fn Site.is_pierced_near(self, levee: Int, cell: Int) -> Bool {
   opaque
   @is_kind(levee, :levee) and any near: Int {
     are_near(near, cell, @layout.columns)
       and @touches(levee, near)
-      and @has_kind(near, :culvert)
+      and @has_culvert_under(levee, near)
       and @share_waterway(near, cell)
+  }
+}
+
+pub spec fn Site.has_culvert_under(self, levee: Int, cell: Int) -> Bool {
+  any culvert in 0..@lines.size {
+    @is_kind(culvert, :culvert)
+      and @touches(culvert, cell)
+      and @meetings.has(Meeting { culvert, levee })
   }
 }
 

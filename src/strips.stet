@@ -3,6 +3,7 @@
 import ./cell_rules { Mark, is_in_order }
 import ./culverts
 import ./geometry { Bands, Count, Layout, Segment }
+import ./meetings { Meeting }
 import ./site { Site, has_mark, touches_cell }
 import ./survey { Kind, Line }
 import ./walk { row_is_reached, walk }
@@ -15,6 +16,7 @@ type Piece { line: Size, kind: Kind, segment: Segment, rows: Bands }
 // that hasn't been planned.
 pub type Planner {
   layout: Layout,
+  meetings: Set<Meeting>,
   strip_rows: Count,
   waiting: List<Piece>,
   active: List<Piece> = [],
@@ -23,6 +25,7 @@ pub type Planner {
   pub readonly site: ProofOnly<Site>,
 }
   claim @site.layout == @layout and @top <= @layout.rows and @site.lines.size <= 1 << 56
+  claim identical(@site.meetings, @meetings)
   claim every piece in @waiting { is_piece(@site, piece) }
   claim every piece in @active { is_piece(@site, piece) }
   claim is_highest_last(@waiting)
@@ -37,10 +40,16 @@ pub type Planner {
 // The marks are in order of their cells, all of which come before the cell `end`.
 pub data Strip { marks: List<Mark>, end: Int }
 
-pub fn Planner.new(lines: [Line], layout: Layout, strip_rows: Count) -> Planner {
+pub fn Planner.new(
+  lines: [Line],
+  layout: Layout,
+  take meetings: Set<Meeting>,
+  strip_rows: Count,
+) -> Planner {
   claim result.site.lines == lines and result.site.layout == layout and result.top == 0
+  claim identical(result.site.meetings, old meetings)
 
-  spec site = Site { lines, layout }
+  spec site = Site { lines, layout, meetings }
   var waiting = List<Piece>()
   for index, line in lines {
     for done, segment in line.segments() {
@@ -59,7 +68,7 @@ pub fn Planner.new(lines: [Line], layout: Layout, strip_rows: Count) -> Planner 
   }
 
   waiting.sort_by_int(piece => -piece.rows.first)
-  Planner { layout, strip_rows, waiting, site: proof_only(site) }
+  Planner { layout, meetings, strip_rows, waiting, site: proof_only(site) }
 }
 
 // Returns none after the last strip.
@@ -85,7 +94,7 @@ pub fn Planner.next(edit self) -> Strip? {
   @reach(wider)
   var marks = marks_in(@active, @layout, wider, @site)
   spec closed = marks
-  culverts.open_levees(edit marks, @layout.columns, edit @used_culverts)
+  culverts.open_levees(edit marks, @meetings, @layout.columns, edit @used_culverts)
   proof strip_is_planned(@site, closed, marks, rows.first, rows.last)
   marks.retain(mark => start <= mark.cell < end)
   @top = rows.last + 1

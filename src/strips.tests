@@ -6,7 +6,7 @@ fn line(kind: Kind, points: [(Int, Int, Int)]) -> Line {
 
 // Returns each strip's end, and the cell and height of each of its marks.
 fn plan(lines: [Line], strip_rows: Count) -> List<(Int, List<(Int, Int)>)> {
-  var planner = Planner(lines, Layout { columns: 2, rows: 5, side: 10 }, strip_rows)
+  var planner = Planner(lines, Layout { columns: 2, rows: 5, side: 10 }, Set(), strip_rows)
   var strips = List<(Int, List<(Int, Int)>)>()
   while planner.next() is some(strip) {
     strips.push((strip.end, strip.marks.map(mark => (mark.cell, mark.height))))

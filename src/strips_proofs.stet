@@ -77,7 +77,10 @@ proof fn strip_is_planned(site: Site, closed: [Mark], opened: [Mark], first: Int
   require site.matches(closed, (first - 1) * columns, (last + 2) * columns), is_in_order(closed)
   require opened.size == closed.size
   require every at, mark in closed {
-    opened[at] == Mark { ..mark, has_culvert: culverts.is_pierced_near(closed, mark, columns) }
+    opened[at] == Mark {
+      ..mark,
+      has_culvert: culverts.is_pierced_near(closed, site.meetings, mark, columns),
+    }
   }
 
   spec start = first * columns
@@ -88,7 +91,8 @@ proof fn strip_is_planned(site: Site, closed: [Mark], opened: [Mark], first: Int
 
   prove every mark in closed {
     if start <= mark.cell < end {
-      culverts.is_pierced_near(closed, mark, columns) == site.is_pierced_near(mark.line, mark.cell)
+      culverts.is_pierced_near(closed, site.meetings, mark, columns)
+        == site.is_pierced_near(mark.line, mark.cell)
     }
   } by {
     piercings_are_seen(site, closed, mark, first, last)
@@ -103,7 +107,8 @@ proof fn piercings_are_seen(site: Site, marks: [Mark], mark: Mark, first: Int, l
   require site.matches(marks, start, end), site.asks_for(mark)
   require first * columns <= mark.cell < (last + 1) * columns
 
-  claim culverts.is_pierced_near(marks, mark, columns) == site.is_pierced_near(mark.line, mark.cell)
+  claim culverts.is_pierced_near(marks, site.meetings, mark, columns)
+    == site.is_pierced_near(mark.line, mark.cell)
 
   prove every cell in start..end {
     cell_rules.has_kind(marks, cell, :culvert) == site.has_kind(cell, :culvert)
