@@ -67,9 +67,9 @@ fn search(
 }
 
 // It has a tick to spare, since rounding may have moved each of two lines by half of one.
-fn around(culverts: [Piece], lines: [Line]) -> Area {
-  var area = bounds(culverts[0].segment(lines))
-  for piece in culverts { area = area.joined(bounds(piece.segment(lines))) }
+fn around(group: [Piece], lines: [Line]) -> Area {
+  var area = bounds(group[0].segment(lines))
+  for piece in group { area = area.joined(bounds(piece.segment(lines))) }
   Area { left: area.left - 1, right: area.right + 1, top: area.top - 1, bottom: area.bottom + 1 }
 }
 
@@ -78,6 +78,8 @@ fn meet(culvert: Piece, levee: Piece, lines: [Line], header: Header) -> Bool {
     return plane.segments_meet(culvert.segment(lines), levee.segment(lines))
   }
 
+  // The exact test is slow, and a long culvert's bounds may hold many levees that are far from it.
+  if not touches(culvert.segment(lines), around([levee], lines)) { return false }
   (a, b) = culvert.written_ends(lines, header)
   (c, d) = levee.written_ends(lines, header)
   exact.segments_meet(a, b, c, d)
