@@ -25,6 +25,7 @@ pub fn open_levees(
   edit used: Set<Size>,
 ) {
   proved require is_in_order(marks), every mark in marks { not mark.has_culvert }
+  proved require kinds_agree(marks)
 
   // A levee's mark is opened exactly when that levee and a waterway both go from its cell to the
   // same pierced one.
@@ -90,6 +91,10 @@ fn find_piercings(
       are_noted(cells[earlier], marks, meetings, columns, piercings, used)
     }
 
+    prove every mark in cell {
+      passes_under(marks, meetings, mark) == any other in cell { goes_under(mark, other, meetings) }
+    }
+
     if not (cell.any(mark => mark.kind is :culvert) and cell.any(mark => mark.kind is :levee)) {
       prove are_noted(cell, marks, meetings, columns, piercings, used)
       continue
@@ -130,24 +135,48 @@ fn note_crossing(
       })
   }
 
-  (levees, culverts) = (lines_of(cell, :levee), lines_of(cell, :culvert))
-  var met = Set<Size>()
-  for levee in levees {
-    for culvert in culverts {
-      if meetings.has(Meeting { culvert, levee }) {
-        met.add(levee)
-        used.add(culvert)
-      }
-    }
-  }
-
-  for mark in cell {
-    if mark.kind is not :levee or met.has(mark.line) { piercings.add(piercing_at(mark, columns)) }
-  }
+  here = meetings_in(cell, meetings)
+  met = Set.of(here.map(meeting => meeting.levee))
+  pierced = cell.filter(mark => mark.kind is not :levee or met.has(mark.line))
+  piercings.extend(pierced.map(mark => piercing_at(mark, columns)))
+  used.extend(here.map(meeting => meeting.culvert))
 }
 
-fn lines_of(marks: [Mark], kind: Kind) -> Set<Size> {
-  Set.of(marks.filter(mark => mark.kind == kind).map(mark => mark.line))
+// Returns the meetings whose culvert and levee are both in a cell.
+fn meetings_in(cell: [Mark], meetings: Set<Meeting>) -> List<Meeting> {
+  claim every meeting: Meeting {
+    result.has(meeting)
+      == (meetings.has(meeting)
+        and has_line(cell, meeting.culvert, :culvert)
+        and has_line(cell, meeting.levee, :levee))
+  }
+
+  (levees, culverts) = (lines_of(cell, :levee), lines_of(cell, :culvert))
+  var here = List<Meeting>()
+  for done, levee in levees {
+    invariant every meeting: Meeting {
+      here.has(meeting)
+        == (meetings.has(meeting)
+          and culverts.has(meeting.culvert)
+          and levees[..done].has(meeting.levee))
+    }
+
+    here.extend(
+      culverts.map(culvert => Meeting { culvert, levee }).filter(pair => meetings.has(pair))
+    )
+  }
+
+  here
+}
+
+fn lines_of(marks: [Mark], kind: Kind) -> List<Size> {
+  claim every line: Size { result.has(line) == has_line(marks, line, kind) }
+
+  Set.of(marks.filter(mark => mark.kind == kind).map(mark => mark.line)).keys()
+}
+
+spec fn has_line(marks: [Mark], line: Int, kind: Kind) -> Bool {
+  any mark in marks { mark.line == line and mark.kind == kind }
 }
 
 fn piercing_at(mark: Mark, columns: Count) -> Piercing {
@@ -209,13 +238,20 @@ spec fn opens(mark: Mark, piercings: Set<Piercing>, wet: Set<Way>, columns: Coun
   mark.kind is :levee and any way in wet { takes(mark, way, piercings, columns) }
 }
 
+// A line has the same kind in all of its marks.
+pub spec fn kinds_agree(marks: [Mark]) -> Bool {
+  every mark in marks {
+    every other in marks { other.line != mark.line or other.kind == mark.kind }
+  }
+}
+
 spec fn goes_under(culvert: Mark, levee: Mark, meetings: Set<Meeting>) -> Bool {
   culvert.kind is :culvert
     and levee.kind is :levee
     and meetings.has(Meeting { culvert: culvert.line, levee: levee.line })
 }
 
-spec fn is_pierced(marks: [Mark], meetings: Set<Meeting>, mark: Mark) -> Bool {
+pub spec fn is_pierced(marks: [Mark], meetings: Set<Meeting>, mark: Mark) -> Bool {
   if mark.kind is :levee {
     any other in marks {
       other.cell == mark.cell and goes_under(other, mark, meetings)
@@ -279,6 +315,7 @@ proof fn ways_decide(
   wet: Set<Way>,
   columns: Count,
 ) {
+  require kinds_agree(marks)
   require every other in marks {
     if is_pierced(marks, meetings, other) { piercings.has(piercing_at(other, columns)) }
   }

@@ -7,7 +7,7 @@ import ./plane { Area, bounds, touches }
 import ./survey { Kind, Line }
 
 // Lines are numbered in the survey's order.
-pub data Meeting { culvert: Int, levee: Int }
+pub data Meeting { culvert: Size, levee: Size }
 
 // The segment that follows the point `at` of a line.
 data Piece { line: Size, at: Size }

@@ -83,10 +83,10 @@ pub spec fn Site.is_pierced_near(self, levee: Int, cell: Int) -> Bool {
 }
 
 pub spec fn Site.has_culvert_under(self, levee: Int, cell: Int) -> Bool {
-  any culvert in 0..@lines.size {
-    @is_kind(culvert, :culvert)
-      and @touches(culvert, cell)
-      and @meetings.has(Meeting { culvert, levee })
+  any meeting in @meetings {
+    meeting.levee == levee
+      and @is_kind(meeting.culvert, :culvert)
+      and @touches(meeting.culvert, cell)
   }
 }
 

@@ -54,18 +54,6 @@ pub proof fn Site.touch_is_marked(self, marks: [Mark], start: Int, end: Int, lin
   }
 }
 
-pub proof fn Site.kinds_are_marked(
-  self,
-  marks: [Mark],
-  start: Int,
-  end: Int,
-  cell: Int,
-  kind: Kind,
-) {
-  require @matches(marks, start, end), start <= cell < end
-  claim cell_rules.has_kind(marks, cell, kind) == @has_kind(cell, kind)
-}
-
 // A line asks something of each cell that has a point of it, and that's at least the point's crest
 // or at most its bed.
 pub proof fn Site.spot_is_asked_for(

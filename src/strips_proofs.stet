@@ -110,10 +110,13 @@ proof fn piercings_are_seen(site: Site, marks: [Mark], mark: Mark, first: Int, l
   claim culverts.is_pierced_near(marks, site.meetings, mark, columns)
     == site.is_pierced_near(mark.line, mark.cell)
 
-  prove every cell in start..end {
-    cell_rules.has_kind(marks, cell, :culvert) == site.has_kind(cell, :culvert)
+  prove every other in marks {
+    if other.kind is :levee {
+      culverts.is_pierced(marks, site.meetings, other)
+        == site.has_culvert_under(other.line, other.cell)
+    }
   } by {
-    site.kinds_are_marked(marks, start, end, cell, :culvert)
+    culverts_are_seen(site, marks, start, end, other)
   }
 
   prove every near: Int {
@@ -132,6 +135,24 @@ proof fn piercings_are_seen(site: Site, marks: [Mark], mark: Mark, first: Int, l
 
   prove every other in marks {
     site.touches(other.line, other.cell) and site.is_kind(other.line, other.kind)
+  }
+}
+
+proof fn culverts_are_seen(site: Site, marks: [Mark], start: Int, end: Int, levee: Mark) {
+  require site.matches(marks, start, end), start <= levee.cell < end, levee.kind is :levee
+  claim culverts.is_pierced(marks, site.meetings, levee)
+    == site.has_culvert_under(levee.line, levee.cell)
+
+  prove every mark in marks {
+    site.touches(mark.line, mark.cell) and site.is_kind(mark.line, mark.kind)
+  }
+
+  prove every meeting in site.meetings {
+    if site.touches(meeting.culvert, levee.cell) {
+      any mark in marks { mark.line == meeting.culvert and mark.cell == levee.cell }
+    }
+  } by {
+    site.touch_is_marked(marks, start, end, meeting.culvert, levee.cell)
   }
 }
 
