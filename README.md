@@ -86,9 +86,9 @@ Proved, for any grid and any survey:
 - **The levee wins unless a culvert is declared there.** Each of a levee's cells ends at or above its
   crest, unless a culvert shares a cell with that same levee, there or right beside it. Where only
   channels that share no cell with a culvert cross it, it always does, and they're blocked.
-- **A channel's cells connect by their sides,** if none of its bends is outside the grid. Each ends
-  at or below the bed, unless a levee blocks it. The same goes for a culvert
-  (src/channel_promises.stet).
+- **A channel's cells connect by their sides, or it's handed to the list as `split`.** Each ends at
+  or below the bed, unless a levee blocks it. The same goes for a culvert
+  (src/channel_promises.stet and `Burner.new`).
 - **Untouched cells keep their bytes,** and so does the space between cells, wherever the text is cut
   into pieces between its words (src/burned_text.stet).
 - **The `blocked` and `opened` cells are all handed to the list of conflicts,** and no other cell is
@@ -102,8 +102,8 @@ Proved, for any grid and any survey:
 The rest is only tested:
 - Reading the header and the survey, which includes placing points in the grid, rounding `z` and
   refusing a missing one. Reading and writing a height, and telling which cells have no data.
-- The text and the order of the conflicts, and which are listed as `no_data`, `outside`, `split` or
-  `no_levee`.
+- The text and the order of the conflicts, and which are listed as `no_data`, `outside` or `no_levee`.
+  That a line has one `split` row for each time that it comes back, and no more.
 - That the order of the lines makes no difference to the heights.
 - That the command cuts its input between words, and writes the header and every piece.
 - That each output file is the old one or the whole new one, after a kill, a power loss or a failing

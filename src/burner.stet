@@ -4,13 +4,13 @@ import ./burned_text { burned, burned_word, is_readable }
 import ./cell_rules { Conflict, Mark, is_in_order }
 import ./conflicts { Report }
 import ./decimals { Rounded }
-import ./geometry { Count, height_places }
+import ./geometry { Count, Layout, height_places }
 import ./header { Header }
 import ./meetings
 import ./site { Site }
 import ./splits
 import ./strips { Planner, Strip }
-import ./survey { Line }
+import ./survey { Kind, Line }
 import ./words { starts_word, word_size, words_before }
 
 part burner_proofs
@@ -55,14 +55,17 @@ pub fn Burner.new(header: Header, take lines: List<Line>, strip_rows: Count) -> 
   claim result.site().lines == old lines and result.site().layout == header.layout
   claim identical(result.header, header) and result.cell == 0
 
+  // A waterway that the grid's edge cuts into parts is listed as split.
+  claim every line in old lines { lists_split(result.report.lines, line, header.layout) }
+
   var report = Report(header)
-  for line in lines {
+  for done, line in lines {
+    invariant every earlier in lines[..done] { lists_split(report.lines, earlier, header.layout) }
+
     if line.points.first_where(point => not header.layout.contains(point)) is some(point) {
       report.add_line(:outside, point, line)
       if line.kind is not :levee {
-        for exit in splits.find(line.segments(), header.layout) {
-          report.add_line(:split, exit, line)
-        }
+        for exit in splits.find(line.points, header.layout) { report.add_line(:split, exit, line) }
       }
     }
   }

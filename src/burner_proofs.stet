@@ -14,6 +14,12 @@ spec fn lists_clashes(site: Site, listed: [(Conflict, Int)], end: Int) -> Bool {
     }
 }
 
+spec fn lists_split(listed: [(Conflict, Kind, Text)], line: Line, layout: Layout) -> Bool {
+  line.kind is :levee
+    or splits.is_in_one_part(line.points, layout)
+    or listed.has((:split, line.kind, line.name))
+}
+
 // Whether a line touches a cell whose word is neither a height nor a sign of no data.
 spec fn has_bad_cell(site: Site, header: Header, text: [u8], first: Int) -> Bool {
   require burned_text.fits(text)

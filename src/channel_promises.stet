@@ -2,7 +2,9 @@
 // is proved to give each cell the height that Site.new_height says, so these hold of its grid.
 import ./decimals { Rounded }
 import ./geometry { Layout, Point, Segment }
+import ./plane { grid_area, has_point_in }
 import ./site { Site, touches_cell }
+import ./splits { is_in_one_part }
 import ./spots { Spot, is_touched }
 
 // A cell that has a point of a waterway ends at or below the bed there, unless a levee blocks it.
@@ -39,7 +41,8 @@ spec fn final_height(site: Site, cell: Int, ground: Rounded?, reserved: Int?) ->
 }
 
 // Water that's in one of a line's cells, and spreads to the line's others only by their sides,
-// reaches them all. The line's ends may be outside the grid, but a bend there could cut it in two.
+// reaches them all. That takes a line that's in one part, and Burner.new lists any other waterway
+// as split.
 pub proof fn cells_connect_by_their_sides(
   site: Site,
   line: Int,
@@ -47,7 +50,7 @@ pub proof fn cells_connect_by_their_sides(
   source: Int,
   cell: Int,
 ) {
-  require 0 <= line < site.lines.size, bends_inside(site.lines[line].points, site.layout)
+  require 0 <= line < site.lines.size, is_in_one_part(site.lines[line].points, site.layout)
   require has_spread(site, line, wet), site.touches(line, source), wet.has(source)
   require site.touches(line, cell)
   claim wet.has(cell)
@@ -59,13 +62,6 @@ pub proof fn cells_connect_by_their_sides(
     if segments.find_where(segment => touches_cell(segment, site.layout, cell)) is some(to) {
       line_carries_water(site, line, wet, from, source, to, cell)
     }
-  }
-}
-
-spec fn bends_inside(points: [Point], layout: Layout) -> Bool {
-  every at in 1..points.size - 1 {
-    0 <= points[at].x <= layout.columns * layout.side
-      and 0 <= points[at].y <= layout.rows * layout.side
   }
 }
 
@@ -99,7 +95,7 @@ proof fn line_carries_water(
   spec layout = site.layout
   spec segments = site.segments(line)
 
-  require 0 <= line < site.lines.size, bends_inside(site.lines[line].points, layout)
+  require 0 <= line < site.lines.size, is_in_one_part(site.lines[line].points, layout)
   require has_spread(site, line, wet), wet.has(source)
   require 0 <= from < segments.size, touches_cell(segments[from], layout, source)
   require 0 <= to < segments.size, touches_cell(segments[to], layout, cell)
@@ -114,11 +110,36 @@ proof fn line_carries_water(
     spec point = site.lines[line].points[max(from, next)]
     spec bend = cell_of(point, layout)
 
+    // Both of the segments reach the grid, so the bends between them are inside it.
+    cells_are_in_the_grid(segments[from], layout, source)
+    cells_are_in_the_grid(segments[to], layout, cell)
+    prove splits.reaches_grid(site.lines[line].points, layout, from + 1)
+    prove splits.reaches_grid(site.lines[line].points, layout, to + 1)
+    prove layout.contains(point)
+
     // The water passes from one segment to the next in the bend's cell.
     ends_touch_their_cells(segments[from], layout, point)
     ends_touch_their_cells(segments[next], layout, point)
     segment_carries_water(site, line, segments[from], wet, source, bend)
     line_carries_water(site, line, wet, next, bend, to, cell)
+  }
+}
+
+proof fn cells_are_in_the_grid(segment: Segment, layout: Layout, cell: Int) {
+  require touches_cell(segment, layout, cell)
+  claim has_point_in(segment, grid_area(layout))
+
+  (row, column) = (cell / layout.columns, cell % layout.columns)
+  geometry.cell_is_in_rows(layout, cell, 0, layout.rows - 1)
+  prove every spot: Spot {
+    if spot.is_in_cell(segment, layout.side, row, column) {
+      has_point_in(segment, grid_area(layout))
+    }
+  } by {
+    scaling_keeps_order((row + 1) * layout.side, layout.rows * layout.side, spot.total)
+    scaling_keeps_order((column + 1) * layout.side, layout.columns * layout.side, spot.total)
+    prove plane.is_in_area(spot, segment, grid_area(layout))
+    plane.spot_is_a_point(spot, segment, grid_area(layout))
   }
 }
 

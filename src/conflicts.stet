@@ -10,12 +10,14 @@ const headings: List<Text> = [
 ]
 
 // `counts` has how many of each conflict have been listed. `cells` has the conflict and the cell of
-// each row that's about a cell, for claims to use.
+// each row that's about a cell, and `lines` has the conflict, kind and name of each other row, for
+// claims to use.
 pub type Report {
   header: Header,
   writer: csv.Writer,
   counts: Map<Conflict, Int> = Map(),
   pub readonly cells: ProofOnly<List<(Conflict, Int)>> = proof_only([]),
+  pub readonly lines: ProofOnly<List<(Conflict, Kind, Text)>> = proof_only([]),
 }
 
 pub fn Report.new(header: Header) -> Report {
@@ -47,6 +49,10 @@ pub fn Report.add_cell(
 
 // Adds a conflict that's about a whole line, with one of its points to find it by.
 pub fn Report.add_line(edit self, conflict: Conflict, point: Point, line: Line) {
+  claim @lines == old @lines + [(conflict, line.kind, line.name)]
+  claim Report.add(conflict: conflict) called
+
+  @lines = proof_only(@lines + [(conflict, line.kind, line.name)])
   (x, y) = @header.position(point)
   @add(conflict, ["", "", x, y, ""], [line], [0])
 }

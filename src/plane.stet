@@ -2,6 +2,8 @@
 import ./geometry { Layout, Segment }
 import ./spots { Spot }
 
+part plane_proofs
+
 // A rectangle in the grid's frame, including its edges.
 pub data Area { left: Int, right: Int, top: Int, bottom: Int }
 
@@ -29,6 +31,16 @@ fn Area.overlaps(self, other: Area) -> Bool {
 
 // A segment only misses an area that its bounds overlap if all four corners are to one side of it.
 pub fn touches(segment: Segment, area: Area) -> Bool {
+  claim if has_point_in(segment, area) { result }
+
+  prove every spot: Spot {
+    if is_in_area(spot, segment, area) {
+      bounds(segment).overlaps(area) and is_flanked(segment, area)
+    }
+  } by {
+    corners_flank(spot, segment, area)
+  }
+
   if not bounds(segment).overlaps(area) { return false }
   sides = side_of(segment, area.left, area.top)
     + side_of(segment, area.right, area.top)
@@ -50,6 +62,8 @@ fn reaches_line(segment: Segment, other: Segment) -> Bool {
 
 // Returns 1 or -1 for the two sides of a segment's line, and 0 on it or if it has no length.
 fn side_of(segment: Segment, x: Int, y: Int) -> Int {
+  claim result == offset(segment, x, y).sign()
+
   (a, b) = (segment.start, segment.end)
   Int((i128(b.x - a.x) * (y - a.y) - i128(b.y - a.y) * (x - a.x)).sign())
 }
