@@ -86,6 +86,10 @@ Proved, for any grid and any survey:
 - **The levee wins unless a culvert is declared there.** Each of a levee's cells ends at or above its
   crest, unless a culvert shares a cell with that same levee, there or right beside it. Where only
   channels that share no cell with a culvert cross it, it always does, and they're blocked.
+- **No culvert opens a levee that it doesn't meet,** and every one that does meet it is found
+  (src/meetings.stet and src/levee_promises.stet). That's proved where neither line has a position
+  with more decimals than the grid keeps, which is 8 with 10 m cells and 6 with 1 km cells. Lines with
+  more are compared as they were written, and that's only tested.
 - **A channel's cells connect by their sides, or it's handed to the list as `split`.** Each ends at
   or below the bed, unless a levee blocks it. The same goes for a culvert
   (src/channel_promises.stet and `Burner.new`).

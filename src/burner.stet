@@ -54,6 +54,7 @@ pub spec fn Burner.site(self) -> Site { @planner.site }
 pub fn Burner.new(header: Header, take lines: List<Line>, strip_rows: Count) -> Burner {
   claim result.site().lines == old lines and result.site().layout == header.layout
   claim identical(result.header, header) and result.cell == 0
+  claim meetings.are_found(result.site().meetings, old lines)
 
   // A waterway that the grid's edge cuts into parts is listed as split.
   claim every line in old lines { lists_split(result.report.lines, line, header.layout) }

@@ -35,7 +35,7 @@ pub fn open_levees(
   }
 
   claim every line: Size {
-    used.has(line) == ((old used).has(line) or meets_levee(old marks, meetings, line))
+    used.has(line) == ((old used).has(line) or is_used(old marks, meetings, line))
   }
 
   if not marks.any(mark => mark.kind is :culvert) { return }
@@ -72,7 +72,7 @@ fn find_piercings(
   }
 
   claim every line: Size {
-    used.has(line) == ((old used).has(line) or meets_levee(marks, meetings, line))
+    used.has(line) == ((old used).has(line) or is_used(marks, meetings, line))
   }
 
   var piercings = Set<Piercing>()
@@ -85,7 +85,7 @@ fn find_piercings(
       }
     }
 
-    invariant every line in used { (old used).has(line) or meets_levee(marks, meetings, line) }
+    invariant every line in used { (old used).has(line) or is_used(marks, meetings, line) }
     invariant every line in old used { used.has(line) }
     invariant every earlier in 0..done {
       are_noted(cells[earlier], marks, meetings, columns, piercings, used)
@@ -289,7 +289,7 @@ pub spec fn share_waterway(marks: [Mark], near: Int, cell: Int) -> Bool {
   }
 }
 
-pub spec fn meets_levee(marks: [Mark], meetings: Set<Meeting>, line: Int) -> Bool {
+pub spec fn is_used(marks: [Mark], meetings: Set<Meeting>, line: Int) -> Bool {
   any mark in marks { mark.line == line and passes_under(marks, meetings, mark) }
 }
 

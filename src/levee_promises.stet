@@ -2,6 +2,7 @@
 // give each cell the height that Site.new_height says, so these hold of the grid that it writes.
 import ./decimals { Rounded }
 import ./geometry { Segment, are_near }
+import ./meetings { are_found, is_whole, lines_meet }
 import ./site { Site }
 import ./spots { Spot }
 
@@ -101,6 +102,38 @@ pub proof fn a_crossing_needs_its_own_culvert(
   claim stands_at_crest(site, plot, reserved, segment, spot)
   claim if site.has_water(cell) { site.clash(cell) == :blocked }
 
+  site.spot_is_asked_for(levee, segment, spot, plot.row, plot.column)
+  levee_wins(site, levee, segment, spot, plot, reserved)
+}
+
+// A cell of a levee ends at or above the crest, and blocks any waterway, if none of the culverts in
+// or around it has a point in common with the levee's line. Burner.new claims `are_found`.
+pub proof fn no_culvert_opens_a_levee_that_it_misses(
+  site: Site,
+  levee: Int,
+  segment: Segment,
+  spot: Spot,
+  plot: Plot,
+  reserved: Int?,
+) {
+  spec cell = plot.cell(site)
+
+  require are_found(site.meetings, site.lines)
+  require is_whole(site.lines, levee, :levee), site.segments(levee).has(segment)
+  require site.has_place(plot.row, plot.column)
+  require spot.is_in_cell(segment, site.layout.side, plot.row, plot.column)
+  require every line: Int, near: Int {
+    if site.is_kind(line, :culvert)
+        and are_near(near, cell, site.layout.columns)
+        and site.touches(line, near) {
+      is_whole(site.lines, line, :culvert) and not lines_meet(site.lines[line], site.lines[levee])
+    }
+  }
+
+  claim stands_at_crest(site, plot, reserved, segment, spot)
+  claim if site.has_water(cell) { site.clash(cell) == :blocked }
+
+  prove not site.is_pierced_near(levee, cell)
   site.spot_is_asked_for(levee, segment, spot, plot.row, plot.column)
   levee_wins(site, levee, segment, spot, plot, reserved)
 }

@@ -51,11 +51,16 @@ pub fn touches(segment: Segment, area: Area) -> Bool {
 
 // Whether two segments have a point in common, which may be an end.
 pub fn segments_meet(a: Segment, b: Segment) -> Bool {
+  claim result == share_a_point(a, b)
+
+  proof signs_decide(a, b)
   bounds(a).overlaps(bounds(b)) and reaches_line(a, b) and reaches_line(b, a)
 }
 
 // Whether a segment reaches the endless line that another lies on.
 fn reaches_line(segment: Segment, other: Segment) -> Bool {
+  claim result == spans_line(segment, other)
+
   (a, b) = (segment.start, segment.end)
   (side_of(other, a.x, a.y) + side_of(other, b.x, b.y)).abs() < 2
 }

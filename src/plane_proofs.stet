@@ -59,3 +59,197 @@ proof fn corners_flank(spot: Spot, segment: Segment, area: Area) {
     == (b.x - a.x) * (high_y * spot.total - y) - (b.y - a.y) * (high_x * spot.total - x)
   prove offset(segment, low_x, low_y) <= 0 <= offset(segment, high_x, high_y)
 }
+
+// Whether two segments cross or touch, seen from above.
+pub spec fn share_a_point(a: Segment, b: Segment) -> Bool {
+  opaque
+  any on_a: Spot, on_b: Spot { are_one_point(on_a, a, on_b, b) }
+}
+
+spec fn are_one_point(on_a: Spot, a: Segment, on_b: Spot, b: Segment) -> Bool {
+  on_a.is_on_segment()
+    and on_b.is_on_segment()
+    and on_a.scaled(a.start.x, a.end.x) * on_b.total == on_b.scaled(b.start.x, b.end.x) * on_a.total
+    and on_a.scaled(a.start.y, a.end.y) * on_b.total == on_b.scaled(b.start.y, b.end.y) * on_a.total
+}
+
+proof fn point_is_shared(on_a: Spot, a: Segment, on_b: Spot, b: Segment) {
+  require are_one_point(on_a, a, on_b, b)
+  claim share_a_point(a, b)
+}
+
+// A segment that shares a point with another has a point in any area that holds that one.
+pub proof fn shared_point_is_in(a: Segment, b: Segment, area: Area) {
+  require share_a_point(a, b), area.holds(bounds(a))
+  claim has_point_in(b, area)
+
+  prove every on_a: Spot, on_b: Spot {
+    if are_one_point(on_a, a, on_b, b) { has_point_in(b, area) }
+  } by {
+    same_point_same_area(on_a, a, on_b, b, area)
+    spot_is_a_point(on_b, b, area)
+  }
+}
+
+pub spec fn Area.holds(self, other: Area) -> Bool {
+  @left <= other.left and other.right <= @right and @top <= other.top and other.bottom <= @bottom
+}
+
+proof fn same_point_same_area(on_a: Spot, a: Segment, on_b: Spot, b: Segment, area: Area) {
+  require are_one_point(on_a, a, on_b, b), area.holds(bounds(a))
+  claim is_in_area(on_b, b, area)
+
+  spot_is_in_bounds(on_a, a)
+  same_value_same_limits(
+    on_a.scaled(a.start.x, a.end.x),
+    on_a.total,
+    on_b.scaled(b.start.x, b.end.x),
+    on_b.total,
+    area.left,
+    area.right,
+  )
+  same_value_same_limits(
+    on_a.scaled(a.start.y, a.end.y),
+    on_a.total,
+    on_b.scaled(b.start.y, b.end.y),
+    on_b.total,
+    area.top,
+    area.bottom,
+  )
+}
+
+proof fn same_value_same_limits(a: Int, b: Int, c: Int, d: Int, low: Int, high: Int) {
+  require b > 0, d > 0, a * d == c * b, low * b <= a <= high * b
+  claim low * d <= c <= high * d
+
+  scaling_keeps_order(low * b, a, d)
+  scaling_keeps_order(a, high * b, d)
+}
+
+spec fn spans_line(segment: Segment, other: Segment) -> Bool {
+  (from, to) =
+    (offset(other, segment.start.x, segment.start.y), offset(other, segment.end.x, segment.end.y))
+  min(from, to) <= 0 <= max(from, to)
+}
+
+proof fn signs_decide(a: Segment, b: Segment) {
+  spec seem_to_meet = bounds(a).overlaps(bounds(b)) and spans_line(a, b) and spans_line(b, a)
+  claim share_a_point(a, b) == seem_to_meet
+
+  prove every on_a: Spot, on_b: Spot {
+    if are_one_point(on_a, a, on_b, b) { seem_to_meet }
+  } by {
+    same_point_same_area(on_a, a, on_b, b, bounds(a))
+    corners_flank(on_b, b, bounds(a))
+    line_is_spanned(on_a, a, on_b, b)
+    line_is_spanned(on_b, b, on_a, a)
+  }
+
+  if seem_to_meet {
+    if turn(a, b) != 0 { slanted_segments_cross(a, b) } else { parallel_segments_overlap(a, b) }
+  }
+}
+
+// This is 0 if two segments are parallel, or one has no length.
+spec fn turn(a: Segment, b: Segment) -> Int {
+  claim result == offset(a, b.end.x, b.end.y) - offset(a, b.start.x, b.start.y)
+  claim result == offset(b, a.start.x, a.start.y) - offset(b, a.end.x, a.end.y)
+
+  (a.end.x - a.start.x) * (b.end.y - b.start.y) - (a.end.y - a.start.y) * (b.end.x - b.start.x)
+}
+
+// The offset from b's line goes evenly along a. This gives it at a spot, from how far that is from
+// any spot of b.
+proof fn offset_goes_evenly(on_a: Spot, a: Segment, on_b: Spot, b: Segment) {
+  spec x =
+    on_a.scaled(a.start.x, a.end.x) * on_b.total - on_b.scaled(b.start.x, b.end.x) * on_a.total
+  spec y =
+    on_a.scaled(a.start.y, a.end.y) * on_b.total - on_b.scaled(b.start.y, b.end.y) * on_a.total
+  claim on_a.scaled(offset(b, a.start.x, a.start.y), offset(b, a.end.x, a.end.y)) * on_b.total
+    == (b.end.x - b.start.x) * y - (b.end.y - b.start.y) * x
+}
+
+proof fn line_is_spanned(on_a: Spot, a: Segment, on_b: Spot, b: Segment) {
+  require are_one_point(on_a, a, on_b, b)
+  claim spans_line(a, b)
+
+  offset_goes_evenly(on_a, a, on_b, b)
+  stays_within_ends(on_a, offset(b, a.start.x, a.start.y), offset(b, a.end.x, a.end.y))
+  prove on_a.scaled(offset(b, a.start.x, a.start.y), offset(b, a.end.x, a.end.y)) == 0
+}
+
+proof fn stays_within_ends(spot: Spot, start: Int, end: Int) {
+  require spot.is_on_segment()
+  claim spot.is_between(start, end, min(start, end), max(start, end))
+}
+
+proof fn slanted_segments_cross(a: Segment, b: Segment) {
+  require spans_line(a, b), spans_line(b, a), turn(a, b) != 0
+  claim share_a_point(a, b)
+
+  spec total = turn(a, b)
+  spec along_a = offset(b, a.start.x, a.start.y)
+  spec along_b = -offset(a, b.start.x, b.start.y)
+  prove a.start.x * total + (a.end.x - a.start.x) * along_a
+    == b.start.x * total + (b.end.x - b.start.x) * along_b
+  prove a.start.y * total + (a.end.y - a.start.y) * along_a
+    == b.start.y * total + (b.end.y - b.start.y) * along_b
+  if total > 0 {
+    point_is_shared(Spot { done: along_a, total }, a, Spot { done: along_b, total }, b)
+  } else {
+    point_is_shared(
+      Spot { done: -along_a, total: -total },
+      a,
+      Spot { done: -along_b, total: -total },
+      b,
+    )
+  }
+}
+
+// They lie on one line, so they meet where they're both at the same x, or else at the same y.
+proof fn parallel_segments_overlap(a: Segment, b: Segment) {
+  require bounds(a).overlaps(bounds(b)), spans_line(a, b), spans_line(b, a), turn(a, b) == 0
+  claim share_a_point(a, b)
+
+  if a.start.x == a.end.x and b.start.x == b.end.x {
+    spec y = max(bounds(a).top, bounds(b).top)
+    point_is_shared(spot_at(a.start.y, a.end.y, y), a, spot_at(b.start.y, b.end.y, y), b)
+  } else {
+    spec x = max(bounds(a).left, bounds(b).left)
+    (on_a, on_b) = (spot_at(a.start.x, a.end.x, x), spot_at(b.start.x, b.end.x, x))
+    if b.start.x != b.end.x {
+      same_x_same_point(on_a, a, on_b, b)
+    } else {
+      same_x_same_point(on_b, b, on_a, a)
+    }
+
+    point_is_shared(on_a, a, on_b, b)
+  }
+}
+
+// A line has just one point at each x, unless it runs straight down.
+proof fn same_x_same_point(on_a: Spot, a: Segment, on_b: Spot, b: Segment) {
+  require on_a.is_on_segment(), on_b.is_on_segment(), b.start.x != b.end.x
+  require offset(b, a.start.x, a.start.y) == 0, offset(b, a.end.x, a.end.y) == 0
+  require on_a.scaled(a.start.x, a.end.x) * on_b.total
+    == on_b.scaled(b.start.x, b.end.x) * on_a.total
+  claim are_one_point(on_a, a, on_b, b)
+
+  offset_goes_evenly(on_a, a, on_b, b)
+  spec gap =
+    on_a.scaled(a.start.y, a.end.y) * on_b.total - on_b.scaled(b.start.y, b.end.y) * on_a.total
+  prove (b.end.x - b.start.x) * gap == 0
+  factor_is_zero(b.end.x - b.start.x, gap)
+}
+
+proof fn factor_is_zero(a: Int, b: Int) { claim a * b != 0 or a == 0 or b == 0 }
+
+spec fn spot_at(start: Int, end: Int, level: Int) -> Spot {
+  opaque
+
+  claim if min(start, end) <= level <= max(start, end) {
+    result.is_on_segment() and result.scaled(start, end) == level * result.total
+  }
+
+  spots.crossing(start, end, level, Spot { done: 0, total: 1 })
+}
