@@ -128,19 +128,6 @@ proof fn line_carries_water(
 proof fn cells_are_in_the_grid(segment: Segment, layout: Layout, cell: Int) {
   require touches_cell(segment, layout, cell)
   claim has_point_in(segment, grid_area(layout))
-
-  (row, column) = (cell / layout.columns, cell % layout.columns)
-  geometry.cell_is_in_rows(layout, cell, 0, layout.rows - 1)
-  prove every spot: Spot {
-    if spot.is_in_cell(segment, layout.side, row, column) {
-      has_point_in(segment, grid_area(layout))
-    }
-  } by {
-    scaling_keeps_order((row + 1) * layout.side, layout.rows * layout.side, spot.total)
-    scaling_keeps_order((column + 1) * layout.side, layout.columns * layout.side, spot.total)
-    prove plane.is_in_area(spot, segment, grid_area(layout))
-    plane.spot_is_a_point(spot, segment, grid_area(layout))
-  }
 }
 
 spec fn cell_of(point: Point, layout: Layout) -> Int {

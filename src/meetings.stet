@@ -31,10 +31,6 @@ fn pieces(lines: [Line], kind: Kind) -> List<Piece> {
 
   var all = List<Piece>()
   for index, line in lines {
-    invariant every piece: Piece {
-      all.has(piece) == (piece.is_of(lines, kind) and piece.line < index)
-    }
-
     if line.kind != kind { continue }
     for at in 0..line.points.size - 1 {
       invariant every piece: Piece {

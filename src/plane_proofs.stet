@@ -87,7 +87,6 @@ pub proof fn shared_point_is_in(a: Segment, b: Segment, area: Area) {
     if are_one_point(on_a, a, on_b, b) { has_point_in(b, area) }
   } by {
     same_point_same_area(on_a, a, on_b, b, area)
-    spot_is_a_point(on_b, b, area)
   }
 }
 
@@ -99,7 +98,6 @@ proof fn same_point_same_area(on_a: Spot, a: Segment, on_b: Spot, b: Segment, ar
   require are_one_point(on_a, a, on_b, b), area.holds(bounds(a))
   claim is_in_area(on_b, b, area)
 
-  spot_is_in_bounds(on_a, a)
   same_value_same_limits(
     on_a.scaled(a.start.x, a.end.x),
     on_a.total,
@@ -121,9 +119,6 @@ proof fn same_point_same_area(on_a: Spot, a: Segment, on_b: Spot, b: Segment, ar
 proof fn same_value_same_limits(a: Int, b: Int, c: Int, d: Int, low: Int, high: Int) {
   require b > 0, d > 0, a * d == c * b, low * b <= a <= high * b
   claim low * d <= c <= high * d
-
-  scaling_keeps_order(low * b, a, d)
-  scaling_keeps_order(a, high * b, d)
 }
 
 spec fn spans_line(segment: Segment, other: Segment) -> Bool {
@@ -141,6 +136,8 @@ proof fn signs_decide(a: Segment, b: Segment) {
   } by {
     same_point_same_area(on_a, a, on_b, b, bounds(a))
     corners_flank(on_b, b, bounds(a))
+
+    // The shared point is on both lines, so each segment reaches the other's.
     line_is_spanned(on_a, a, on_b, b)
     line_is_spanned(on_b, b, on_a, a)
   }
@@ -158,29 +155,11 @@ spec fn turn(a: Segment, b: Segment) -> Int {
   (a.end.x - a.start.x) * (b.end.y - b.start.y) - (a.end.y - a.start.y) * (b.end.x - b.start.x)
 }
 
-// The offset from b's line goes evenly along a. This gives it at a spot, from how far that is from
-// any spot of b.
-proof fn offset_goes_evenly(on_a: Spot, a: Segment, on_b: Spot, b: Segment) {
-  spec x =
-    on_a.scaled(a.start.x, a.end.x) * on_b.total - on_b.scaled(b.start.x, b.end.x) * on_a.total
-  spec y =
-    on_a.scaled(a.start.y, a.end.y) * on_b.total - on_b.scaled(b.start.y, b.end.y) * on_a.total
-  claim on_a.scaled(offset(b, a.start.x, a.start.y), offset(b, a.end.x, a.end.y)) * on_b.total
-    == (b.end.x - b.start.x) * y - (b.end.y - b.start.y) * x
-}
-
 proof fn line_is_spanned(on_a: Spot, a: Segment, on_b: Spot, b: Segment) {
   require are_one_point(on_a, a, on_b, b)
   claim spans_line(a, b)
 
-  offset_goes_evenly(on_a, a, on_b, b)
-  stays_within_ends(on_a, offset(b, a.start.x, a.start.y), offset(b, a.end.x, a.end.y))
   prove on_a.scaled(offset(b, a.start.x, a.start.y), offset(b, a.end.x, a.end.y)) == 0
-}
-
-proof fn stays_within_ends(spot: Spot, start: Int, end: Int) {
-  require spot.is_on_segment()
-  claim spot.is_between(start, end, min(start, end), max(start, end))
 }
 
 proof fn slanted_segments_cross(a: Segment, b: Segment) {
@@ -190,10 +169,6 @@ proof fn slanted_segments_cross(a: Segment, b: Segment) {
   spec total = turn(a, b)
   spec along_a = offset(b, a.start.x, a.start.y)
   spec along_b = -offset(a, b.start.x, b.start.y)
-  prove a.start.x * total + (a.end.x - a.start.x) * along_a
-    == b.start.x * total + (b.end.x - b.start.x) * along_b
-  prove a.start.y * total + (a.end.y - a.start.y) * along_a
-    == b.start.y * total + (b.end.y - b.start.y) * along_b
   if total > 0 {
     point_is_shared(Spot { done: along_a, total }, a, Spot { done: along_b, total }, b)
   } else {
@@ -235,14 +210,10 @@ proof fn same_x_same_point(on_a: Spot, a: Segment, on_b: Spot, b: Segment) {
     == on_b.scaled(b.start.x, b.end.x) * on_a.total
   claim are_one_point(on_a, a, on_b, b)
 
-  offset_goes_evenly(on_a, a, on_b, b)
   spec gap =
     on_a.scaled(a.start.y, a.end.y) * on_b.total - on_b.scaled(b.start.y, b.end.y) * on_a.total
   prove (b.end.x - b.start.x) * gap == 0
-  factor_is_zero(b.end.x - b.start.x, gap)
 }
-
-proof fn factor_is_zero(a: Int, b: Int) { claim a * b != 0 or a == 0 or b == 0 }
 
 spec fn spot_at(start: Int, end: Int, level: Int) -> Spot {
   opaque

@@ -8,6 +8,7 @@ pub fn find(points: [Point], layout: Layout) -> List<Point> {
 
   var splits = List<Point>(), left_at: Point? = none
   for at in 1..points.size {
+    // Until the first split, the line so far is in one part, and has stayed inside unless it left.
     invariant if splits.is_empty() {
       every last in 1..at { joins_the_rest(points, layout, last) }
     }

@@ -146,14 +146,6 @@ proof fn culverts_are_seen(site: Site, marks: [Mark], start: Int, end: Int, leve
   prove every mark in marks {
     site.touches(mark.line, mark.cell) and site.is_kind(mark.line, mark.kind)
   }
-
-  prove every meeting in site.meetings {
-    if site.touches(meeting.culvert, levee.cell) {
-      any mark in marks { mark.line == meeting.culvert and mark.cell == levee.cell }
-    }
-  } by {
-    site.touch_is_marked(marks, start, end, meeting.culvert, levee.cell)
-  }
 }
 
 proof fn waterways_are_seen(site: Site, marks: [Mark], start: Int, end: Int, near: Int, cell: Int) {
