@@ -95,7 +95,7 @@ pub proof fn a_crossing_needs_its_own_culvert(
   require spot.is_in_cell(segment, site.layout.side, plot.row, plot.column)
   require every line in 0..site.lines.size {
     if site.touches(line, cell) and not site.is_kind(line, :levee) {
-      not meets_a_culvert(site, line)
+      not comes_to_a_culvert(site, line)
     }
   }
 
@@ -138,7 +138,7 @@ pub proof fn no_culvert_opens_a_levee_that_it_misses(
   levee_wins(site, levee, segment, spot, plot, reserved)
 }
 
-spec fn meets_a_culvert(site: Site, line: Int) -> Bool {
+spec fn comes_to_a_culvert(site: Site, line: Int) -> Bool {
   any cell: Int { site.touches(line, cell) and site.has_kind(cell, :culvert) }
 }
 
