@@ -31,7 +31,7 @@ written.
 ## Input
 The **grid** is an Esri ASCII grid. It's streamed in strips of 64 rows, so it needn't fit in memory.
 400 million cells (2.7 GB) with 100,000 surveyed points take about 3 seconds and 13 MB, most of that
-time in reading and writing.
+time in reading and writing. Positions with more decimals than the grid keeps about double the memory.
 
 The **survey** is UTF-8 CSV with the columns `kind`, `name`, `x`, `y` and `z`, in the grid's
 coordinates and units. Each row is a point, and two or more neighboring rows with the same kind and
