@@ -4,20 +4,24 @@
 None.
 
 ## Rules that must always hold
-1. A levee never leaks, even diagonally: every cell that it touches ends at or above its crest,
-   unless a culvert opens it there.
+1. A levee never leaks, even diagonally: every cell that it takes ends at or above the crest asked
+   of it, unless a culvert that meets that levee opens it there. A channel's width alone never opens
+   a cell.
 2. A channel's cells connect by their sides for as long as it stays in the grid, and each ends at or
-   below its bed, unless a levee blocks it.
+   below its bed, unless a levee blocks or narrows it.
 3. The levee wins at a crossing unless a culvert is declared there, whatever order the lines are in.
-4. Every cell where a levee blocks a channel, or a culvert opens a levee, is in the list of conflicts.
-5. Untouched cells keep their exact heights.
+4. Every cell where a levee blocks or narrows a channel, or a culvert opens a levee, is in the list
+   of conflicts.
+5. Cells that no line takes keep their exact heights.
 6. The result doesn't depend on where the strips begin and end.
 7. A grid with cells missing or left over is refused, a run that fails never leaves half a file, and
    no run overwrites an input.
-8. If a channel's cells don't all connect by their sides, the list has a `blocked` or a `split` row
-   that names it.
+8. If a channel's cells don't all connect by their sides, a `blocked`, `narrowed` or `split` row
+   names it. If the cells that its line touches don't, a `blocked` or a `split` row does.
 9. No culvert opens a levee that it doesn't meet, however close it lies and however large the cells
    are.
+10. Width only adds cells: a line takes every cell that it would if thin, and no other whose center
+    is more than half its width away.
 
 ## Other rules
 - New heights are whole thousandths. A crest is rounded up, and a bed or a floor down.
@@ -25,11 +29,18 @@ None.
   waterway.
 - A cell has no data if it's `nan` or equals the header's `NODATA_value`, which is -9999 by default.
 - A line that runs exactly along the edge between two cells takes both of them.
-- A culvert that meets a levee anywhere opens all the cells that they share, even where there's no
-  channel, and those right beside them (by a side or a corner) that the same levee and the same
-  channel go on to. It can't open another channel's crossing, so one that's drawn in the cell beside
-  its channel opens only its own cells, and the channel's are listed as `blocked`.
-- A line that crosses a cell with no data gives it the line's height, since a hole would break the
+- A culvert that meets a levee anywhere opens all the cells that they both take, even where there's
+  no channel. It also opens that levee's cells right beside them (by a side or a corner), if one
+  waterway's line itself touches both cells. It can't reach another channel's crossing, so a thin one
+  that's drawn in the cell beside its channel opens only its own cells, and the channel's are listed
+  as `blocked`.
+- A width is checked before it's rounded, so one that's below 0 or over 1,000 cells by any amount is
+  refused. That limit goes by the rounded cell size.
+- The name after `--width` is matched in any case, in any alphabet, and without the spaces around it.
+- A stretch's two ends are in one place, and it touches the grid, by their rounded positions. Where
+  stretches overlap, each asks for its own height, so a round end can lower a bed or raise a crest
+  a little way along the next stretch.
+- A line that takes a cell with no data gives it the line's height, since a hole would break the
   barrier or the waterway.
 - Each time that a channel or a culvert leaves the grid and touches it again, it gets a `split` row.
   The edge counts as inside, and so does a crossing between two points that are outside. The parts
@@ -38,9 +49,9 @@ None.
   in degrees, a line may be misplaced by up to 5 billionths of the grid's width or height. Anything
   more than a billion cells from the map's zero may be refused, as is a grid of more than a billion
   rows or columns. Whether a culvert meets a levee goes by the positions as written, with no rounding.
-- Untouched cells are counted but not parsed, so one that isn't a number is passed on. A touched one
-  is refused, and so is a first cell such as `NA`, which looks like a key of the header. The heights
-  may be wrapped over lines in any way.
+- Cells that no line takes are counted but not parsed, so one that isn't a number is passed on. A
+  taken one is refused, and so is a first cell such as `NA`, which looks like a key of the header.
+  The heights may be wrapped over lines in any way.
 - The header's keys may come in any order and case, within the first 64 KB. Cells have to be square.
 - The survey's columns may come in any order and case, and others are ignored. A column that's needed
   can't be repeated. A line whose rows are split by another's is refused, as is a line with one point.
