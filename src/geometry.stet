@@ -5,6 +5,7 @@
 pub const max_coordinate = 4_000_000_000_000_000_000  // The difference of any two fits in an Int.
 pub const max_count = 1_000_000_000
 pub const max_side = 1_000_000_000
+pub const max_width_in_cells = 1000
 
 // Heights are counted in thousandths, which are millimeters in a grid of meters.
 pub const height_places = 3
@@ -14,6 +15,7 @@ pub type Height = Coordinate
 pub type Count = Int where 1 <= it <= max_count
 pub type Index = Int where 0 <= it < max_count
 pub type Side = Int where 1 <= it <= max_side
+pub type Width = Int where 0 <= it <= max_width_in_cells * max_side
 
 pub data Layout { columns: Count, rows: Count, side: Side }
 pub data Point { x: Coordinate, y: Coordinate, height: Height }

@@ -5,14 +5,22 @@
 //   levee,North dike,512010.5,5803100,14.2
 //   levee,North dike,512480,5803161.25,13.9
 import csv
+import unicode
 import ./decimals { Places, Rounded }
-import ./geometry { Point, Segment, height_places }
+import ./geometry { Point, Segment, Width, height_places, max_width_in_cells }
 import ./header { Header }
 
 pub type Kind = levee | channel | culvert
 
-// `rounded` has the points that were surveyed more finely than a tick, in their order.
-pub data Line { kind: Kind, name: Text, points: List<Point>, rounded: List<Written> = [] }
+// `rounded` has the points that were surveyed more finely than a tick, in their order. `widths`
+// has each point's full width in ticks, and is empty if the survey was read without them.
+pub data Line {
+  kind: Kind,
+  name: Text,
+  points: List<Point>,
+  rounded: List<Written> = [],
+  widths: List<Width> = [],
+}
 
 // The place on the map of a line's point `at`, as the survey has it.
 pub data Written { at: Size, x: Text, y: Text }
@@ -29,10 +37,15 @@ const columns = ["kind", "name", "x", "y", "z"]
 // In thousandths. Surveys write this, or something lower, for a height that they don't have.
 const missing_height = -9_999_000
 
-pub fn parse(bytes: [u8], header: Header) -> List<Line> fails BadSurvey {
+// Whether every survey needs a column with this name, which then can't be the one for widths.
+pub fn is_needed_column(name: Str) -> Bool { columns.any(column => is_called(column, name)) }
+
+fn is_called(heading: Str, name: Str) -> Bool { unicode.equals_no_case(heading, name.trim()) }
+
+pub fn parse(bytes: [u8], header: Header, width_column: Str? = none) -> List<Line> fails BadSurvey {
   text = bytes.utf8()
     else fail BadSurvey { line: first_bad_line(bytes), reason: "the text isn't UTF-8" }
-  read_lines(text, header) catch csv.ParseError(e) {
+  read_lines(text, header, width_column) catch csv.ParseError(e) {
     fail BadSurvey { line: e.line, reason: "{e.kind.message()}" }
   }
 }
@@ -42,8 +55,8 @@ fn first_bad_line(bytes: [u8]) -> Int {
   (at else panic("no character has a line break inside it")) + 1
 }
 
-fn read_lines(text: Str, header: Header) -> List<Line> {
-  var rows = Rows(text)
+fn read_lines(text: Str, header: Header, width_column: Str?) -> List<Line> {
+  var rows = Rows(text, width_column)
   var lines = List<Line>(), starts = Map<(Kind, Text), Int>()
   while rows.next() {
     kind = Kind.from_name(rows.cell("kind").lower_ascii())
@@ -76,21 +89,25 @@ fn read_lines(text: Str, header: Header) -> List<Line> {
 fn refuse(line: Int, reason: Str) { fail BadSurvey { line, reason } }
 
 // csv.named_reader would refuse a repeated heading, even one that's ignored.
-type Rows { reader: csv.Reader, headings: List<Text> }
+type Rows { reader: csv.Reader, headings: List<Text>, width_at: Size? }
 
-fn Rows.new(text: Str) -> Rows {
+fn Rows.new(text: Str, width_column: Str?) -> Rows {
   var reader = csv.reader(text, ',')
   _ = reader.next()
   headings = reader.row.map(heading => heading.trim().lower_ascii())
   for column in columns {
-    count = headings.count(heading => heading == column)
-    if count == 0 { refuse(reader.line, "there's no column called {column}") }
-    if count > 1 {
-      refuse(reader.line, "there's more than one column called {column}")
-    }
+    check_count(column, headings.count(heading => heading == column), reader.line)
   }
 
-  Rows { reader, headings }
+  name = width_column else return Rows { reader, headings, width_at: none }
+  check_count(name, headings.count(heading => is_called(heading, name)), reader.line)
+  width_at = headings.find_where(heading => is_called(heading, name))
+  Rows { reader, headings, width_at }
+}
+
+fn check_count(column: Str, count: Int, line: Int) {
+  if count == 0 { refuse(line, "there's no column called {column}") }
+  if count > 1 { refuse(line, "there's more than one column called {column}") }
 }
 
 fn Rows.next(edit self) -> Bool {
@@ -114,6 +131,20 @@ fn Rows.number(self, column: Str, places: Places) -> Rounded {
     else fail BadSurvey { line: @line(), reason: "{column} isn't a number, or is out of range" }
 }
 
+// Returns none if the survey is read without widths.
+fn Rows.width(self, header: Header) -> Width? {
+  text = @reader.row[try @width_at].trim()
+  if text.is_empty() { return 0 }
+  width = decimals.parse(text, header.places)
+    else fail BadSurvey { line: @line(), reason: "the width isn't a number, or is out of range" }
+  if width.down < 0 { refuse(@line(), "the width is negative") }
+  if width.up > max_width_in_cells * header.layout.side {
+    refuse(@line(), "the width is over {max_width_in_cells.with_commas()} times the cell size")
+  }
+
+  width.nearest
+}
+
 // A crest is rounded up and a bed down, so that neither falls short of the survey.
 fn Line.add_point(edit self, rows: Rows, header: Header) {
   (x, y) = (rows.number("x", header.places), rows.number("y", header.places))
@@ -129,6 +160,7 @@ fn Line.add_point(edit self, rows: Rows, header: Header) {
   }
 
   @points.push(header.point(x.nearest, y.nearest, if @kind is :levee { z.up } else { z.down }))
+  if rows.width(header) is some(width) { @widths.push(width) }
 }
 
 // Returns where a point is on the map, with every digit that was surveyed.

@@ -2,8 +2,8 @@ import sim
 
 const cell_side = 1_000_000_000
 
-fn read(text: Str) -> List<Line> {
-  parse(text, header.parse("ncols 4 nrows 3 xllcorner 100 yllcorner 200 cellsize 10"))
+fn read(text: Str, width_column: Str? = none) -> List<Line> {
+  parse(text, header.parse("ncols 4 nrows 3 xllcorner 100 yllcorner 200 cellsize 10"), width_column)
 }
 
 fn refusal(rows: Str) -> Text {
@@ -106,4 +106,49 @@ test "a survey is refused just when a z is -9999 or lower, at the first such row
         z.floor_div(1_000_000)
       })
   }
+}
+
+// A levee whose second point has this width.
+fn with_width(width: Str, heading: Str = "width") -> Text {
+  "kind,name,{heading},x,y,z\nlevee,a,10,1,2,3\nlevee,a,{width},4,5,6"
+}
+
+fn width_of(text: Str) -> Int { read(with_width(text), "width")[0].widths[1] }
+
+test "a width is rounded as a position is, and a blank is 0" {
+  expect width_of(each("", " ", "0", "-0", "0.000000004")) == 0
+  expect width_of("0.000000005") == 1
+  expect width_of(each("20", " 2e1 ", "19.999999996")) == 2 * cell_side
+  expect width_of("10000") == 1000 * cell_side
+}
+
+test "a width is refused if it's out of range by any amount, or isn't a number" {
+  expect width_of(each("-1", "-1e-30")) fails BadSurvey { line: 3, reason: "the width is negative" }
+  expect width_of(each("10000.001", "10000.000000000001")) fails BadSurvey {
+    line: 3,
+    reason: "the width is over 1,000 times the cell size",
+  }
+
+  expect width_of(each("broad", "nan", "inf", "4 m", "1e40")) fails BadSurvey {
+    line: 3,
+    reason: "the width isn't a number, or is out of range",
+  }
+}
+
+test "the column of widths is matched in any case, and has to be there just once" {
+  (heading, name) = each((" Breadth", "bREADTH "), ("Šířka", "šÍŘKA"))
+  expect read(with_width("", heading), name)[0].widths == [cell_side, 0]
+  expect read(with_width("1"), "span") fails BadSurvey {
+    line: 1,
+    reason: "there's no column called span",
+  }
+
+  expect read(with_width("1,1", "span,SPAN"), "span") fails BadSurvey {
+    line: 1,
+    reason: "there's more than one column called span",
+  }
+}
+
+test "widths are ignored unless their column is named" {
+  expect read(with_width("broad"))[0].widths.is_empty()
 }
