@@ -21,6 +21,9 @@ pub data Layout { columns: Count, rows: Count, side: Side }
 pub data Point { x: Coordinate, y: Coordinate, height: Height }
 pub data Segment { start: Point, end: Point }
 
+// A segment with its full width, which is 0 if it's thin.
+pub data Stretch { segment: Segment, width: Width }
+
 // Some neighboring rows or columns, including the last. There are none if it's before the first.
 pub data Bands { first: Int, last: Int }
 
@@ -47,6 +50,18 @@ pub fn Layout.contains(self, point: Point) -> Bool {
 pub fn Layout.rows_touched(self, segment: Segment) -> Bands {
   (a, b) = (segment.start.y, segment.end.y)
   bands_touched(min(a, b), max(a, b), @side).within(@all_rows())
+}
+
+// Returns the rows or columns that a stretch may take, if it goes from `start` to `end` across
+// them.
+pub fn Stretch.bands_near(self, start: Coordinate, end: Coordinate, side: Side) -> Bands {
+  touched = bands_touched(min(start, end), max(start, end), side)
+  margin = (@width + side) / (2 * side)
+  Bands { first: touched.first - margin, last: touched.last + margin }
+}
+
+pub fn Layout.rows_near(self, stretch: Stretch) -> Bands {
+  stretch.bands_near(stretch.segment.start.y, stretch.segment.end.y, @side).within(@all_rows())
 }
 
 // Whether two cells, which are numbered in reading order, are the same or share a side or a corner.

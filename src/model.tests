@@ -1,5 +1,6 @@
 // A slow and obvious version of the program, for tests to compare with. It clips a segment to one
 // cell at a time with exact fractions, and calls none of the program's code.
+import big { Integer }
 import ./geometry { Point, Segment }
 import ./samples { Cell, Drawn, Sample, decimal }
 import ./survey { Kind }
@@ -33,6 +34,38 @@ pub fn heights_in_cell(segment: Segment, side: Int, row: Int, column: Int) -> (I
   lowest = a.height + Int((low_end.above * rise).floor_div(low_end.below))
   highest = a.height - Int((high_end.above * -rise).floor_div(high_end.below))
   (lowest, highest)
+}
+
+// Returns the lowest and highest height of the segment's point that's nearest a cell's center, if
+// that's at most half the width away. The point is `done` / `total` of the way along.
+pub fn heights_near_center(
+  segment: Segment,
+  width: Int,
+  side: Int,
+  row: Int,
+  column: Int,
+) -> (Int, Int)? {
+  (a, b) = (segment.start, segment.end)
+
+  // Everything is doubled, so that the center is whole.
+  (x, y) = (i128(2 * column + 1) * side - 2 * a.x, i128(2 * row + 1) * side - 2 * a.y)
+  (dx, dy) = (2 * i128(b.x - a.x), 2 * i128(b.y - a.y))
+  total = max(dx * dx + dy * dy, 1)
+  done = (x * dx + y * dy).clamp(0, total)
+  gap_x = product(x, total).sub(product(dx, done))
+  gap_y = product(y, total).sub(product(dy, done))
+  reach = product(width, total)
+  if gap_x.pow(2).add(gap_y.pow(2)).compare(reach.pow(2)) > 0 { return none }
+  if dx == 0 and dy == 0 { return (min(a.height, b.height), max(a.height, b.height)) }
+
+  height = product(a.height, total - done).add(product(b.height, done))
+  (rounded(height, total, :floor), rounded(height, total, :ceiling))
+}
+
+fn product(a: i128, b: i128) -> Integer { Integer.from_i128(a).mul(Integer.from_i128(b)) }
+
+fn rounded(above: Integer, below: i128, rounding: Round) -> Int {
+  above.div_rounded(Integer.from_i128(below), rounding)?.to_int() else panic("it's a height")
 }
 
 // The grid's text after its header, the whole list of conflicts, and the line that sums them up.

@@ -1,5 +1,5 @@
 // Tells exactly what a segment touches, seen from above, without walking it.
-import ./geometry { Layout, Segment }
+import ./geometry { Index, Layout, Segment, Side }
 import ./spots { Spot }
 
 part plane_proofs
@@ -9,6 +9,11 @@ pub data Area { left: Int, right: Int, top: Int, bottom: Int }
 
 pub fn grid_area(layout: Layout) -> Area {
   Area { left: 0, right: layout.columns * layout.side, top: 0, bottom: layout.rows * layout.side }
+}
+
+pub fn cell_area(side: Side, row: Index, column: Index) -> Area {
+  (left, top) = (column * side, row * side)
+  Area { left, right: left + side, top, bottom: top + side }
 }
 
 pub fn bounds(segment: Segment) -> Area {
