@@ -1,36 +1,50 @@
-// Decides what becomes of one cell, given the lines that touch it.
+// Decides what becomes of one cell, given the lines that take it.
 import ./decimals { Rounded }
 import ./geometry { Height }
 import ./survey { Kind }
 
 // What one segment asks of one cell: its highest crest there, or its lowest bed.
 // Cells are numbered in reading order, and lines in the survey's. `has_culvert` says that a culvert
-// passes under this levee here.
-pub data Mark { cell: Int, line: Size, kind: Kind, height: Height, has_culvert: Bool = false }
+// passes under this levee here, and `is_fringe` that the segment takes the cell only by its width.
+pub data Mark {
+  cell: Int,
+  line: Size,
+  kind: Kind,
+  height: Height,
+  has_culvert: Bool = false,
+  is_fringe: Bool = false,
+}
 
 pub type Conflict =
   | blocked   // a levee blocks a channel in this cell
+  | narrowed  // a levee keeps this cell, which waterways take only by their widths
   | opened    // a culvert opens a levee in this cell
   | no_data   // this cell had no height, and has been given a line's
   | outside   // this line leaves the grid, and has been cut off at its edge
   | split     // this waterway leaves the grid here, and comes back
   | no_levee  // this culvert shares no cell with a levee that it meets
 
+// Whether this is a waterway's mark, in a cell that its line itself touches.
+pub fn Mark.is_water_line(self) -> Bool { @kind is not :levee and not @is_fringe }
+
 fn water_wins(marks: [Mark]) -> Bool {
   marks.any(mark => mark.kind is not :levee)
     and marks.all(mark => mark.kind is not :levee or mark.has_culvert)
 }
 
-// Returns how the lines that touch a cell clash, if they do.
+// Returns how the lines that take a cell clash, if they do.
 pub fn clash(marks: [Mark]) -> Conflict? {
-  claim (result == :blocked) == (has_closed_levee(marks) and has_water(marks))
+  claim (result == :blocked) == (has_closed_levee(marks) and has_water_line(marks))
+  claim (result == :narrowed)
+    == (has_closed_levee(marks) and has_water(marks) and not has_water_line(marks))
   claim (result == :opened)
     == (has_levee(marks) and has_water(marks) and not has_closed_levee(marks))
-  claim result is none or result == :blocked or result == :opened
+  claim result is none or result == :blocked or result == :narrowed or result == :opened
 
   levees = marks.count(mark => mark.kind is :levee)
   if levees == 0 or levees == marks.size { return none }
-  if water_wins(marks) { :opened } else { :blocked }
+  if water_wins(marks) { return :opened }
+  if marks.any(mark => mark.is_water_line()) { :blocked } else { :narrowed }
 }
 
 // Returns a cell's new height, or none if it keeps the one that it has. `ground` is none if the
@@ -138,6 +152,10 @@ pub spec fn has_levee(marks: [Mark]) -> Bool {
 
 pub spec fn has_water(marks: [Mark]) -> Bool {
   any mark in marks { mark.kind is :channel | :culvert }
+}
+
+pub spec fn has_water_line(marks: [Mark]) -> Bool {
+  any mark in marks { mark.kind is :channel | :culvert and not mark.is_fringe }
 }
 
 // Whether the cell ends at or above a height, or at or below it. A cell with no data is neither.

@@ -24,6 +24,15 @@ test "the levee wins at a crossing, in either order, and even under high ground"
   expect burn([levee, channel], "9") is none
 }
 
+test "a closed levee blocks a waterway's line, and only narrows its fringe" {
+  (levee, line) =
+    (Mark { ..mark(:levee, 6000), is_fringe: each(false, true) }, mark(:channel, 1000))
+  fringe = Mark { ..mark(each(Kind.channel, :culvert), 500), is_fringe: true }
+  expect clash([levee, fringe]) == :narrowed and burn([levee, fringe], "3") == 6000
+  expect clash([levee, fringe, line]) == :blocked
+  expect clash([Mark { ..levee, has_culvert: true }, fringe]) == :opened
+}
+
 test "a cell with no data is filled" {
   expect new_height([mark(each(Kind.all), 4000)], none, none) == 4000
 }

@@ -2,14 +2,15 @@
 //
 // A crossing often takes more cells than a short culvert does, and the rest would still block the
 // channel. So a culvert also reaches the cells right beside its own that the same levee and the
-// same channel go on to, and no further.
+// same channel go on to, and no further. The channel's width doesn't count for that, so a small
+// pipe in a broad river stays small.
 import ./cell_rules { Mark, has_kind, is_in_order }
 import ./geometry { Count, are_near }
 import ./meetings { Meeting }
 import ./survey { Kind }
 
 // This line goes through a cell that's pierced, which means that it has a levee and a culvert. If
-// the line is a levee, one of those culverts meets it.
+// the line is a levee, one of those culverts meets it. If it's a waterway, it touches the cell.
 data Piercing { line: Size, row: Int, column: Int }
 
 // A way from a cell to a pierced one, which is the same cell or right beside it.
@@ -27,8 +28,8 @@ pub fn open_levees(
   proved require is_in_order(marks), every mark in marks { not mark.has_culvert }
   proved require kinds_agree(marks)
 
-  // A levee's mark is opened exactly when that levee and a waterway both go from its cell to the
-  // same pierced one.
+  // A levee's mark is opened exactly when it's pierced itself, or that levee and a waterway's line
+  // both go from its cell to the same pierced one.
   claim marks.size == old marks.size
   claim every at, mark in old marks {
     marks[at] == Mark { ..mark, has_culvert: is_pierced_near(old marks, meetings, mark, columns) }
@@ -123,7 +124,7 @@ fn note_crossing(
   claim every piercing: Piercing {
     piercings.has(piercing)
       == ((old piercings).has(piercing) or any mark in cell {
-        (mark.kind is not :levee or any other in cell { goes_under(other, mark, meetings) })
+        (mark.is_water_line() or any other in cell { goes_under(other, mark, meetings) })
           and piercing == piercing_at(mark, columns)
       })
   }
@@ -137,7 +138,8 @@ fn note_crossing(
 
   here = meetings_in(cell, meetings)
   met = Set.of(here.map(meeting => meeting.levee))
-  pierced = cell.filter(mark => mark.kind is not :levee or met.has(mark.line))
+  pierced =
+    cell.filter(mark => if mark.kind is :levee { met.has(mark.line) } else { not mark.is_fringe })
   piercings.extend(pierced.map(mark => piercing_at(mark, columns)))
   used.extend(here.map(meeting => meeting.culvert))
 }
@@ -183,14 +185,14 @@ fn piercing_at(mark: Mark, columns: Count) -> Piercing {
   Piercing { line: mark.line, row: mark.cell / columns, column: mark.cell % columns }
 }
 
-// Returns the ways that a waterway takes. `lines` has all that go through a pierced cell.
+// Returns the ways that a waterway's line takes. `lines` has all that go through a pierced cell.
 fn wet_ways(marks: [Mark], piercings: Set<Piercing>, lines: Set<Size>, columns: Count) -> Set<Way> {
   proved require every piercing in piercings { lines.has(piercing.line) }
   claim every way: Way { result.has(way) == is_wet(marks, way, piercings, columns) }
 
   var wet = Set<Way>()
   for mark in marks {
-    if mark.kind is not :levee and lines.has(mark.line) {
+    if mark.is_water_line() and lines.has(mark.line) {
       wet.extend(ways_along(mark, piercings, columns))
     }
   }
@@ -201,7 +203,9 @@ fn wet_ways(marks: [Mark], piercings: Set<Piercing>, lines: Set<Size>, columns: 
 fn is_opened(mark: Mark, piercings: Set<Piercing>, wet: Set<Way>, columns: Count) -> Bool {
   claim result == opens(mark, piercings, wet, columns)
 
-  mark.kind is :levee and ways_along(mark, piercings, columns).any(way => wet.has(way))
+  if mark.kind is not :levee { return false }
+  piercings.has(piercing_at(mark, columns))
+    or ways_along(mark, piercings, columns).any(way => wet.has(way))
 }
 
 // Returns the ways from a mark's cell that its own line takes.
@@ -230,12 +234,14 @@ spec fn takes(mark: Mark, way: Way, piercings: Set<Piercing>, columns: Count) ->
 
 spec fn is_wet(marks: [Mark], way: Way, piercings: Set<Piercing>, columns: Count) -> Bool {
   any mark in marks {
-    mark.kind is not :levee and takes(mark, way, piercings, columns)
+    mark.is_water_line() and takes(mark, way, piercings, columns)
   }
 }
 
 spec fn opens(mark: Mark, piercings: Set<Piercing>, wet: Set<Way>, columns: Count) -> Bool {
-  mark.kind is :levee and any way in wet { takes(mark, way, piercings, columns) }
+  mark.kind is :levee
+    and (piercings.has(piercing_at(mark, columns))
+      or any way in wet { takes(mark, way, piercings, columns) })
 }
 
 // A line has the same kind in all of its marks.
@@ -257,7 +263,9 @@ pub spec fn is_pierced(marks: [Mark], meetings: Set<Meeting>, mark: Mark) -> Boo
       other.cell == mark.cell and goes_under(other, mark, meetings)
     }
   } else {
-    has_kind(marks, mark.cell, :levee) and has_kind(marks, mark.cell, :culvert)
+    not mark.is_fringe
+      and has_kind(marks, mark.cell, :levee)
+      and has_kind(marks, mark.cell, :culvert)
   }
 }
 
@@ -277,15 +285,15 @@ pub spec fn is_pierced_near(
     other.line == mark.line
       and is_pierced(marks, meetings, other)
       and are_near(other.cell, mark.cell, columns)
-      and share_waterway(marks, other.cell, mark.cell)
+      and (other.cell == mark.cell or share_waterway(marks, other.cell, mark.cell))
   }
 }
 
 pub spec fn share_waterway(marks: [Mark], near: Int, cell: Int) -> Bool {
   any here in marks {
-    here.kind is not :levee
-      and here.cell == cell
-      and any there in marks { there.line == here.line and there.cell == near }
+    here.is_water_line() and here.cell == cell and any there in marks {
+      there.line == here.line and there.cell == near and not there.is_fringe
+    }
   }
 }
 
