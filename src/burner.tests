@@ -96,9 +96,9 @@ test "a culvert reaches into the strip above or below" {
 }
 
 // Feeds a sample's cells in pieces, which end at gaps that are chosen at random.
-fn burn_sample(sample: Sample, strip_rows: Count) -> Outcome {
+fn burn_sample(sample: Sample, strip_rows: Count, width_column: Str? = none) -> Outcome {
   grid = header.parse(sample.header)
-  var burner = Burner(grid, survey.parse(sample.survey_text(), grid), strip_rows)
+  var burner = Burner(grid, survey.parse(sample.survey_text(), grid, width_column), strip_rows)
   var output = List<u8>(), conflicts = "", piece = ""
   for cell in sample.cells {
     piece.add(cell.text)
@@ -129,6 +129,13 @@ test "every byte of the grid and the list matches the model, whatever the strips
   for _ in 0..5 {
     sample = samples.draw(columns, rows)
     expect burn_sample(sample, strip_rows) == model.burn(sample)
+  }
+}
+
+test "so does every byte for wide lines" (columns: Few, rows: Few, strip_rows: Few) {
+  for _ in 0..5 {
+    sample = samples.draw(columns, rows).widened()
+    expect burn_sample(sample, strip_rows, "width") == model.burn(sample)
   }
 }
 

@@ -24,6 +24,16 @@ pub type Conflict =
   | split     // this waterway leaves the grid here, and comes back
   | no_levee  // this culvert shares no cell with a levee that it meets
 
+// A higher crest asks more of a cell, and so does a lower bed.
+pub fn demand(kind: Kind, height: Height) -> Int {
+  if kind is :levee { height } else { -height }
+}
+
+// Whether this mark already asks at least this much of a cell, for the same line.
+pub fn Mark.covers(self, line: Int, cell: Int, height: Height) -> Bool {
+  @line == line and @cell == cell and demand(@kind, @height) >= demand(@kind, height)
+}
+
 // Whether this is a waterway's mark, in a cell that its line itself touches.
 pub fn Mark.is_water_line(self) -> Bool { @kind is not :levee and not @is_fringe }
 

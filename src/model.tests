@@ -102,7 +102,9 @@ pub fn burn(sample: Sample) -> Outcome {
       sample.position(column * sample.side + sample.side / 2, row * sample.side + sample.side / 2)
     details = "{row + 1},{column + 1},{center},{text},{names(here)}"
     if has_water and not levees.is_empty() {
-      conflicts.push("{if is_open { "opened" } else { "blocked" }},{details}")
+      is_dammed = here.any(line => line.kind is not :levee and touches(sample, line, row, column))
+      conflict = if is_open { "opened" } else if is_dammed { "blocked" } else { "narrowed" }
+      conflicts.push("{conflict},{details}")
       for line in here {
         if levees.any(levee => passes_under(line, levee)) { used_culverts.add(line.name) }
       }
@@ -147,6 +149,11 @@ fn touches_grid(sample: Sample, points: [Point]) -> Bool {
   false
 }
 
+// Whether a line itself touches a cell, whatever its width.
+fn touches(sample: Sample, line: Drawn, row: Int, column: Int) -> Bool {
+  heights(sample, Drawn { ..line, widths: [] }, row, column) is not none
+}
+
 // Returns the lowest and highest height that a line has in a cell, rounded to whole thousandths.
 fn heights(sample: Sample, line: Drawn, row: Int, column: Int) -> (Int, Int)? {
   if not (0 <= row < sample.rows and 0 <= column < sample.columns) { return none }
@@ -157,7 +164,14 @@ fn heights(sample: Sample, line: Drawn, row: Int, column: Int) -> (Int, Int)? {
       end: in_thousandths(line.points[at], line.kind),
     }
 
-    (lowest, highest) = heights_in_cell(segment, sample.side, row, column) else continue
+    width = if line.widths.is_empty() { 0 } else { min(line.widths[at - 1], line.widths[at]) }
+    var asked = heights_in_cell(segment, sample.side, row, column)
+    if asked is none and width > 0 {
+      asked = heights_near_center(segment, width, sample.side, row, column)
+      if asked is not none and not touches_grid(sample, line.points[at - 1..at + 1]) { continue }
+    }
+
+    (lowest, highest) = asked else continue
     known = range else (lowest * 10, highest * 10)
     range = (min(known.0, lowest * 10), max(known.1, highest * 10))
   }
@@ -177,8 +191,9 @@ fn is_pierced_near(sample: Sample, levee: Drawn, row: Int, column: Int) -> Bool 
     waterways = sample.lines.filter(
       line => line.kind is not :levee and heights(sample, line, r, c) is not none
     )
-    if waterways.any(line => passes_under(line, levee))
-        and waterways.any(line => heights(sample, line, row, column) is not none) {
+    if not waterways.any(line => passes_under(line, levee)) { continue }
+    if (r, c) == (row, column) { return true }
+    if waterways.any(line => touches(sample, line, r, c) and touches(sample, line, row, column)) {
       return true
     }
   }
@@ -244,7 +259,7 @@ fn names(lines: [Drawn]) -> Text {
 
 fn summary(changed: Int, conflicts: [Text]) -> Text {
   var counts = List<Text>()
-  for name in ["blocked", "opened", "no_data", "outside", "split", "no_levee"] {
+  for name in ["blocked", "narrowed", "opened", "no_data", "outside", "split", "no_levee"] {
     count = conflicts.count(row => row.starts_with(name))
     if count > 0 { counts.push("{count.with_commas()} {name}") }
   }

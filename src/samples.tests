@@ -8,7 +8,8 @@ import ./survey { Kind }
 // measured from the grid's top left corner, with y growing downward.
 pub const places = 4
 
-pub data Drawn { kind: Kind, name: Text, points: List<Point> }
+// `widths` has one for each point, or is empty if the line is thin.
+pub data Drawn { kind: Kind, name: Text, points: List<Point>, widths: List<Int> = [] }
 
 // `height` is none if there's no data, and `gap` is the text that follows the cell's.
 pub data Cell { height: Int?, text: Text, gap: Text }
@@ -53,6 +54,23 @@ pub fn draw(columns: Int, rows: Int) -> Sample {
   }
 
   Sample { columns, rows, side, left, top: bottom + rows * side, no_data, header, cells, lines }
+}
+
+// Gives most of the lines widths, which often end exactly on a center, or just short of one.
+pub fn Sample.widened(take self) -> Sample {
+  side = @side
+  for edit line in @lines {
+    if Sim.below(4) == 0 { continue }
+    usual = any_width(side)
+    line.widths = line.points.map(_ => sim.one_of([usual, usual, any_width(side)]))
+  }
+
+  self
+}
+
+fn any_width(side: Int) -> Int {
+  if Sim.below(20) == 0 { return 1000 * side }
+  sim.one_of([0, (1 + Sim.below(5)) * side - Sim.below(2), Sim.below(6 * side)])
 }
 
 fn any_no_data() -> (Int?, Text) {
@@ -126,11 +144,13 @@ pub fn Sample.position(self, x: Int, y: Int) -> Text { "{decimal(@left + x)},{de
 pub fn Sample.cell_text(self) -> Text { @cells.map(cell => cell.text + cell.gap).join("") }
 
 pub fn Sample.survey_text(self) -> Text {
-  var text = "kind,name,x,y,z\n"
+  var text = "kind,name,x,y,z,width\n"
   for line in @lines {
-    for point in line.points {
+    for at, point in line.points {
       text.add("{line.kind.name},{line.name},{@position(point.x, point.y)},")
-      text.add("{decimal(point.height)}\n")
+      text.add(
+        "{decimal(point.height)},{line.widths.get(at).map(width => decimal(width)) else ""}\n"
+      )
     }
   }
 

@@ -1,16 +1,18 @@
 // Works out the marks for one strip of rows at a time, from the top down. Only the segments that
 // reach a strip are walked, and only its marks are held in memory.
-import ./cell_rules { Mark, is_in_order }
+import ./cell_rules { Mark, demand, is_in_order }
 import ./culverts
-import ./geometry { Bands, Count, Layout, Segment }
+import ./fringe
+import ./geometry { Bands, Count, Height, Index, Layout, Stretch }
 import ./meetings { Meeting }
+import ./plane { grid_area, touches }
 import ./site { Site, has_mark, touches_cell }
 import ./survey { Kind, Line }
 import ./walk { row_is_reached, walk }
 
 part strips_proofs
 
-type Piece { line: Size, kind: Kind, segment: Segment, rows: Bands }
+type Piece { line: Size, kind: Kind, stretch: Stretch, rows: Bands }
 
 // `waiting` has the pieces that begin further down, with the highest last. `top` is the first row
 // that hasn't been planned.
@@ -52,17 +54,18 @@ pub fn Planner.new(
   spec site = Site { lines, layout, meetings }
   var waiting = List<Piece>()
   for index, line in lines {
-    for done, segment in line.segments() {
+    for done in 0..line.points.size - 1 {
       invariant every piece: Piece {
         waiting.has(piece)
           == (is_piece(site, piece)
             and (piece.line < index
-              or (piece.line == index and site.segments(index)[..done].has(piece.segment))))
+              or (piece.line == index and site.segments(index)[..done].has(piece.stretch.segment))))
       }
 
-      rows = layout.rows_touched(segment)
+      stretch = line.stretch(done)
+      rows = layout.rows_near(stretch)
       if not rows.is_empty() {
-        waiting.push(Piece { line: index, kind: line.kind, segment, rows })
+        waiting.push(Piece { line: index, kind: line.kind, stretch, rows })
       }
     }
   }
@@ -124,6 +127,7 @@ fn marks_in(pieces: [Piece], layout: Layout, rows: Bands, site: ProofOnly<Site>)
     add_marks(edit marks, piece, layout, rows, site)
   }
 
+  add_fringes(edit marks, pieces, layout, rows.within(layout.all_rows()))
   marks.sort_by_int(mark => mark.cell)
   proof pieces_give_every_mark(site, rows, pieces, marks)
   marks
@@ -141,16 +145,58 @@ fn add_marks(
   claim every mark in marks { (old marks).has(mark) or is_mark_in(site, rows, mark) }
   claim has_marks_of(marks, site, rows, piece)
 
-  touches = walk(piece.segment, layout, rows)
-  for done, touch in touches {
-    invariant every earlier in touches[..done] {
+  touched = walk(piece.stretch.segment, layout, rows)
+  for done, touch in touched {
+    invariant every earlier in touched[..done] {
       has_mark_of(marks, site, piece, earlier.row * layout.columns + earlier.column)
     }
 
     cell = touch.row * layout.columns + touch.column
     height = if piece.kind is :levee { touch.highest } else { touch.lowest }
-    prove touches_cell(piece.segment, layout, cell)
-      and height == site.height(piece.line, piece.segment, cell)
+    prove touches_cell(piece.stretch.segment, layout, cell)
+      and height == site.height(piece.line, piece.stretch.segment, cell)
     marks.push(Mark { cell, line: piece.line, kind: piece.kind, height })
   }
 }
+
+// Where a wide line's points are close together, hundreds of its stretches may take one cell. So a
+// stretch only adds a mark if it asks for more than the line's latest one there, and those that ask
+// the most go first. `latest` has the position in `marks` of each column's latest mark.
+fn add_fringes(edit marks: List<Mark>, pieces: [Piece], layout: Layout, rows: Bands) {
+  var wide = pieces.filter(piece => {
+    piece.stretch.width > 0 and touches(piece.stretch.segment, grid_area(layout))
+  })
+
+  if wide.is_empty() { return }
+  wide.sort_by(piece => (piece.line, -demand(piece.kind, piece.utmost_height())))
+  var latest = List<Size>.filled(layout.columns, 0)
+  for row in rows.first..rows.last + 1 {
+    for piece in wide {
+      if piece.rows.first <= row <= piece.rows.last {
+        add_fringe(edit marks, edit latest, piece, layout, row)
+      }
+    }
+  }
+}
+
+fn add_fringe(
+  edit marks: List<Mark>,
+  edit latest: [Size],
+  piece: Piece,
+  layout: Layout,
+  row: Index,
+) {
+  (line, kind, utmost) = (piece.line, piece.kind, piece.utmost_height())
+  columns = fringe.columns(piece.stretch, layout, row)
+  for column in columns.first..columns.last + 1 {
+    cell = row * layout.columns + column
+    known = marks.get(latest[column])
+    if known is some(mark) and mark.covers(line, cell, utmost) { continue }
+    height = fringe.height(piece.stretch, layout.side, row, column, kind is :levee) else continue
+    if known is some(mark) and mark.covers(line, cell, height) { continue }
+    latest[column] = marks.size
+    marks.push(Mark { cell, line, kind, height, is_fringe: true })
+  }
+}
+
+fn Piece.utmost_height(self) -> Height { fringe.utmost_height(@stretch, @kind is :levee) }

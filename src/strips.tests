@@ -25,3 +25,11 @@ test "each strip has its own rows' marks: a levee's highest point, and a channel
 test "a line that misses the grid leaves no marks" {
   expect plan([line(:levee, [(5, -90, 1), (-1, -1, 1), (-90, 90, 1)])], 9) == [(10, [])]
 }
+
+test "a wide line with close points has just one mark in each cell of its fringe" {
+  (kind, fall) = (each(Kind.all), each(-1, 0, 1))
+  points = List.filled_by(500, at => (1, at - 200, 1000 + fall * at))
+  wide = Line { ..line(kind, points), widths: List.filled(500, 60) }
+  cells = plan([wide], 2).flat_map(strip => strip.1.map(mark => mark.0))
+  expect cells.filter(cell => cell % 2 == 1).size == 5
+}

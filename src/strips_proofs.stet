@@ -4,8 +4,8 @@ part of strips
 // Whether a piece is one of the survey's segments, and reaches a row of the grid.
 spec fn is_piece(site: Site, piece: Piece) -> Bool {
   site.is_kind(piece.line, piece.kind)
-    and site.segments(piece.line).has(piece.segment)
-    and piece.rows == site.layout.rows_touched(piece.segment)
+    and site.segments(piece.line).has(piece.stretch.segment)
+    and piece.rows == site.layout.rows_touched(piece.stretch.segment)
     and piece.rows.first <= piece.rows.last
 }
 
@@ -31,12 +31,14 @@ spec fn is_mark_in(site: Site, rows: Bands, mark: Mark) -> Bool {
 }
 
 spec fn has_mark_of(marks: [Mark], site: Site, piece: Piece, cell: Int) -> Bool {
-  has_mark(marks, piece.line, cell, site.height(piece.line, piece.segment, cell))
+  has_mark(marks, piece.line, cell, site.height(piece.line, piece.stretch.segment, cell))
 }
 
 spec fn has_marks_of(marks: [Mark], site: Site, rows: Bands, piece: Piece) -> Bool {
   every cell in rows.first * site.layout.columns..(rows.last + 1) * site.layout.columns {
-    if touches_cell(piece.segment, site.layout, cell) { has_mark_of(marks, site, piece, cell) }
+    if touches_cell(piece.stretch.segment, site.layout, cell) {
+      has_mark_of(marks, site, piece, cell)
+    }
   }
 }
 
@@ -60,7 +62,7 @@ proof fn pieces_give_every_mark(site: Site, rows: Bands, pieces: [Piece], marks:
     spec piece = Piece {
       line,
       kind: site.lines[line].kind,
-      segment,
+      stretch: Stretch { segment, width: 0 },
       rows: layout.rows_touched(segment),
     }
 

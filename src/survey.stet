@@ -7,7 +7,7 @@
 import csv
 import unicode
 import ./decimals { Places, Rounded }
-import ./geometry { Point, Segment, Width, height_places, max_width_in_cells }
+import ./geometry { Point, Segment, Stretch, Width, height_places, max_width_in_cells }
 import ./header { Header }
 
 pub type Kind = levee | channel | culvert
@@ -173,10 +173,10 @@ pub fn Line.written(self, at: Size, header: Header) -> (Text, Text) {
   header.position(@points[at])
 }
 
-pub fn Line.segments(self) -> List<Segment> {
-  claim result == @joined_points()
-
-  List.filled_by(@points.size - 1, at => Segment { start: @points[at], end: @points[at + 1] })
+// Returns the stretch that follows a point. It has the smaller of its two points' widths.
+pub fn Line.stretch(self, at: Size) -> Stretch {
+  width = if @widths.is_empty() { 0 } else { min(@widths[at], @widths[at + 1]) }
+  Stretch { segment: Segment { start: @points[at], end: @points[at + 1] }, width }
 }
 
 pub spec fn Line.joined_points(self) -> [Segment] {

@@ -21,8 +21,8 @@ test "neighboring rows make a line, in the grid's frame" {
     2,"Mill, east",,channel,110,210
     2,"Mill, east",,channel,110,220
     """)
-  expect lines.map(line => (line.kind, line.name, line.segments().size))
-    == [(:levee, "Mill, east", 1), (:channel, "Mill, east", 2)]
+  expect lines.map(line => (line.kind, line.name, line.points.size))
+    == [(:levee, "Mill, east", 2), (:channel, "Mill, east", 3)]
   expect lines[0].points == [
     Point { x: 0, y: 0, height: 5001 },
     Point { x: 4 * cell_side, y: 3 * cell_side, height: 6000 },
