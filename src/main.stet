@@ -23,10 +23,17 @@ data Options {
   lines: cli.File,       // a CSV file of points, with the columns kind, name, x, y and z
   out: cli.FileOrDash,   // where to write the altered grid
   conflicts: cli.File,   // where to write the list of conflicts, as CSV
+  width: WidthColumn?,   // the survey's column of full widths, in the grid's units
 }
 
+type WidthColumn = Text where not survey.is_needed_column(it), "can't be kind, name, x, y or z"
+
 Options is cli.Cli {
-  grid as "GRID", lines as "LINES", out as "-o --out FILE", conflicts as "-c --conflicts FILE"
+  grid as "GRID",
+  lines as "LINES",
+  out as "-o --out FILE",
+  conflicts as "-c --conflicts FILE",
+  width as "--width COLUMN"
 }
 
 table Overlap   | message: Str {
@@ -116,7 +123,8 @@ fn run(options: Options) -> u8 {
   check_outputs(options, grid_file)
   size = fill_piece(edit input)
   grid = header.parse(input.buffered()[..size])
-  var burner = Burner(grid, survey.parse(io.read(options.lines.path()), grid), strip_rows)
+  lines = survey.parse(io.read(options.lines.path()), grid, options.width)
+  var burner = Burner(grid, lines, strip_rows)
 
   // A strip's memory grows with the grid's width, so a damaged header isn't trusted with that.
   if input.fill(grid.layout.columns) < grid.layout.columns { fail BadGrid.too_few_cells }

@@ -284,6 +284,143 @@ test "a culvert's floor is no sill" with scenarios {
   })
 }
 
+// Burns rows that end with a width into level ground, 5 m high. The output is just the cells.
+fn burn_wide(
+  columns: Int,
+  rows: Int,
+  points: [Str],
+  option: Str = "--width width",
+) -> CommandResult {
+  top = "ncols {columns}\nnrows {rows}\nxllcorner 0\nyllcorner 0\ncellsize 10\n"
+  write_file("grid", top + "{"5 ".repeat(columns - 1)}5\n".repeat(rows))
+  write_file("lines", "kind,name,x,y,z,Width\n{points.join("\n")}\n")
+  ran = run_command("grid lines -o - -c list {option}")
+  CommandResult { ..ran, stdout: ran.stdout.trim_prefix(top) }
+}
+
+test "a wide levee has round ends" with scenarios {
+  with_tool(() => {
+    expect burn_wide(9, 7, ["levee,Dike,35,35,8,40", "levee,Dike,55,35,8,40"]).stdout == """
+      5 5 5 5 5 5 5 5 5
+      5 5 5 8 8 8 5 5 5
+      5 5 8 8 8 8 8 5 5
+      5 8 8 8 8 8 8 8 5
+      5 5 8 8 8 8 8 5 5
+      5 5 5 8 8 8 5 5 5
+      5 5 5 5 5 5 5 5 5
+
+      """
+  })
+}
+
+test "without --width, a column of widths is ignored" with scenarios {
+  with_tool(() => {
+    expect burn_wide(5, 3, ["levee,Dike,15,15,8,40", "levee,Dike,35,15,8,broad"], "").stdout
+      == "5 5 5 5 5\n5 8 8 8 5\n5 5 5 5 5\n"
+  })
+}
+
+test "a cell beside a line gets the height at the point nearest its center" with scenarios {
+  with_tool(() => {
+    expect burn_wide(5, 4, ["channel,Brook,5,5,4,25", "channel,Brook,45,35,1,25"]).stdout == """
+      5 5 1.96 1.375 1
+      5 2.8 2.125 1.5 1.36
+      3.64 2.875 2.5 2.2 5
+      3.625 3.5 3.04 5 5
+
+      """
+  })
+}
+
+test "a small pipe in a broad river stays small, and the banks are narrowed" with scenarios {
+  with_tool(() => {
+    ran = burn_wide(5, 7, [
+      "levee,Dike,0,35,8,20", "levee,Dike,50,35,8,20",
+      "channel,River,25,0,2,20", "channel,River,25,70,2,20",
+      "culvert,Pipe,25,33,2,1", "culvert,Pipe,25,37,2,1",
+    ])
+    expect ran.stderr == "levees: changed 27 cells; conflicts: 6 narrowed, 3 opened\n"
+    expect ran.stdout == """
+      5 2 2 2 5
+      5 2 2 2 5
+      8 8 2 8 8
+      8 8 2 8 8
+      8 8 2 8 8
+      5 2 2 2 5
+      5 2 2 2 5
+
+      """
+    expect read_file("list") == list_heading + """
+      narrowed,3,2,15,45,8,Dike,River,
+      opened,3,3,25,45,2,Dike,River,
+      narrowed,3,4,35,45,8,Dike,River,
+      narrowed,4,2,15,35,8,Dike,River,
+      opened,4,3,25,35,2,Dike,River,Pipe
+      narrowed,4,4,35,35,8,Dike,River,
+      narrowed,5,2,15,25,8,Dike,River,
+      opened,5,3,25,25,2,Dike,River,
+      narrowed,5,4,35,25,8,Dike,River,
+
+      """
+  })
+}
+
+test "a wide culvert opens all that it takes of a levee, but only if they meet" with scenarios {
+  with_tool(() => {
+    _ = burn_wide(7, 4, [
+      "levee,Dike,0,25,8,", "levee,Dike,70,25,8,",
+      "culvert,Sluice,15,22,3,20", "culvert,Sluice,15,28,3,20",
+      "culvert,Gate,52,15,3,20", "culvert,Gate,58,15,3,20",
+    ])
+    expect read_file("list") == list_heading + """
+      opened,2,1,5,25,3,Dike,,Sluice
+      opened,2,2,15,25,3,Dike,,Sluice
+      opened,2,3,25,25,3,Dike,,Sluice
+      narrowed,2,6,55,25,8,Dike,,Gate
+      no_levee,,,52,15,,,,Gate
+
+      """
+  })
+}
+
+test "a stretch has the smaller of its widths, and takes nothing from outside" with scenarios {
+  with_tool(() => {
+    ran = burn_wide(7, 5, [
+      "channel,Brook,5,15,3,20",
+      "channel,Brook,25,15,3,40",
+      "channel,Brook,45,15,3,",
+      "channel,Brook,65,15,3,20",
+      "levee,Far dike,0,52,8,40",
+      "levee,Far dike,70,52,8,40",
+    ])
+    expect ran.stderr == "levees: changed 13 cells; conflicts: 1 outside\n"
+    expect ran.stdout == """
+      5 5 5 5 5 5 5
+      5 5 5 5 5 5 5
+      3 3 3 5 5 5 5
+      3 3 3 3 3 3 3
+      3 3 3 5 5 5 5
+
+      """
+  })
+}
+
+test "a bad width or column is refused, and nothing is written" with scenarios {
+  with_tool(() => {
+    river = ["channel,River,0,15,3,10000", "channel,River,50,15,3,10000.001"]
+    expect burn_wide(5, 3, river)
+      == refused(1, "lines: line 3: the width is over 1,000 times the cell size")
+    expect burn_wide(5, 3, river, "--width breadth")
+      == refused(1, "lines: line 1: there's no column called breadth")
+    for column in ["kind", "Name", "x", "Y", "z"] {
+      ran = burn_wide(5, 3, river, "--width {column}")
+      expect ran.exit_code == 2 and ran.stderr.contains("can't be kind, name, x, y or z")
+    }
+
+    expect read_file("list") is none
+  })
+}
+
 test "whatever fails, the grid is the old one or the whole new one" with scenarios {
   with_tool(() => {
     write_file("out", ground)
