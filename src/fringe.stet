@@ -1,19 +1,39 @@
 // Finds a stretch's fringe: the cells that it doesn't touch, but whose centers are at most half its
 // width from it. A center may be on half a tick, so distances from one are counted in half ticks.
 // Half the width is then just the width.
-import ./geometry { Bands, Height, Index, Layout, Side, Stretch, Width }
+import ./geometry { Bands, Height, Index, Layout, Segment, Side, Stretch, Width }
 import ./plane { cell_area, touches }
 
+// `length` is the stretch's, rounded down. A crest's heights are rounded up, and a bed's down.
+pub type Fringe {
+  pub readonly stretch: Stretch,
+  pub readonly is_crest: Bool,
+  length_squared: i128,
+  length: i128,
+}
+
+pub fn Fringe.new(stretch: Stretch, is_crest: Bool) -> Fringe {
+  (dx, dy) = step_of(stretch.segment)
+  length_squared = dx * dx + dy * dy
+  var length = max(dx.abs(), dy.abs()), too_long = dx.abs() + dy.abs() + 1
+  while length + 1 < too_long {
+    middle = (length + too_long) / 2
+    if middle * middle <= length_squared { length = middle } else { too_long = middle }
+  }
+
+  Fringe { stretch, is_crest, length_squared, length }
+}
+
 // Returns some columns that include all of the fringe in a row, and not many more.
-pub fn columns(stretch: Stretch, layout: Layout, row: Index) -> Bands {
-  (a, b) = (stretch.segment.start, stretch.segment.end)
-  around = stretch.bands_near(a.x, b.x, layout.side).within(layout.all_columns())
+pub fn Fringe.columns(self, layout: Layout, row: Index) -> Bands {
+  (a, b) = (@stretch.segment.start, @stretch.segment.end)
+  around = @stretch.bands_near(a.x, b.x, layout.side).within(layout.all_columns())
   if a.y == b.y { return around }
 
   // Around where its endless line crosses the row, a flatter stretch spreads further.
   (dx, dy) = (i128(b.x - a.x) * (b.y - a.y).sign(), i128(b.y - a.y).abs())
   crossing = dx * to_center(a.y, layout.side, row) - dy * to_center(a.x, layout.side, 0)
-  spread = (dx.abs() + dy) * stretch.width
+  spread = (dx.abs() + dy) * @stretch.width
   step = 2 * dy * layout.side
   first = max((crossing - spread).floor_div(step), around.first)
   last = min((crossing + spread).floor_div(step), around.last)
@@ -21,49 +41,51 @@ pub fn columns(stretch: Stretch, layout: Layout, row: Index) -> Bands {
   Bands { first: Int(first), last: Int(last) }
 }
 
-// Returns a stretch's height at the point nearest a cell's center, or none if the cell isn't in its
-// fringe. A crest is rounded up, and a bed down.
-pub fn height(stretch: Stretch, side: Side, row: Index, column: Index, is_crest: Bool) -> Height? {
-  nearest = try height_if_near(stretch, side, row, column, is_crest)
-  if touches(stretch.segment, cell_area(side, row, column)) { none } else { nearest }
+// Returns the stretch's height at the point nearest a cell's center, or none if the cell isn't in
+// the fringe.
+pub fn Fringe.height(self, side: Side, row: Index, column: Index) -> Height? {
+  nearest = try @height_if_near(side, row, column)
+  if touches(@stretch.segment, cell_area(side, row, column)) { none } else { nearest }
 }
 
-fn height_if_near(
-  stretch: Stretch,
-  side: Side,
-  row: Index,
-  column: Index,
-  is_crest: Bool,
-) -> Height? {
-  (a, b) = (stretch.segment.start, stretch.segment.end)
+fn Fringe.height_if_near(self, side: Side, row: Index, column: Index) -> Height? {
+  (a, b) = (@stretch.segment.start, @stretch.segment.end)
   (x, y) = (to_center(a.x, side, column), to_center(a.y, side, row))
-  (dx, dy) = (i128(b.x - a.x), i128(b.y - a.y))
-  length_squared = dx * dx + dy * dy
+  (dx, dy) = step_of(@stretch.segment)
 
   // The center is abreast of the point that's `done` / `total` of the way along.
-  (done, total) = (x * dx + y * dy, 2 * length_squared)
+  (done, total) = (x * dx + y * dy, 2 * @length_squared)
   if done <= 0 {
-    if not is_within(x, y, stretch.width) { return none }
-    return if total == 0 { utmost_height(stretch, is_crest) } else { a.height }
+    if not is_within(x, y, @stretch.width) { return none }
+    return if total == 0 { @utmost_height() } else { a.height }
   }
 
   if done >= total {
-    return if is_within(x - 2 * dx, y - 2 * dy, stretch.width) { b.height } else { none }
+    return if is_within(x - 2 * dx, y - 2 * dy, @stretch.width) { b.height } else { none }
   }
 
-  // A square that overflows is far more than any width's.
-  offset = dx * y - dy * x
-  distance_squared = try offset.mul_div(offset, length_squared, :ceiling)
-  if distance_squared > i128(stretch.width) * stretch.width { return none }
-
-  climb = i128(b.height - a.height).mul_div(done, total, if is_crest { :ceiling } else { :floor })
+  if not @is_within_sides((dx * y - dy * x).abs()) { return none }
+  climb = i128(b.height - a.height).mul_div(done, total, if @is_crest { :ceiling } else { :floor })
   a.height + Int(climb else panic("it's less than the whole rise"))
 }
 
-// Returns a stretch's highest crest, or its lowest bed.
-pub fn utmost_height(stretch: Stretch, is_crest: Bool) -> Height {
-  (a, b) = (stretch.segment.start.height, stretch.segment.end.height)
-  if is_crest { max(a, b) } else { min(a, b) }
+// `offset` is a distance from the stretch's endless line, multiplied by the stretch's length. The
+// exact test is slow, and the rounded length nearly always settles it.
+fn Fringe.is_within_sides(self, offset: i128) -> Bool {
+  width = i128(@stretch.width)
+  if offset <= width * @length { return true }
+  if offset > width * (@length + 1) { return false }
+  offset.mul_div(offset, @length_squared, :ceiling) is some(squared) and squared <= width * width
+}
+
+// Returns the stretch's highest crest, or its lowest bed.
+pub fn Fringe.utmost_height(self) -> Height {
+  (a, b) = (@stretch.segment.start.height, @stretch.segment.end.height)
+  if @is_crest { max(a, b) } else { min(a, b) }
+}
+
+fn step_of(segment: Segment) -> (i128, i128) {
+  (segment.end.x - segment.start.x, segment.end.y - segment.start.y)
 }
 
 // Returns how many half ticks it is from a position to the middle of a row or a column.

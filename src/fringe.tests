@@ -1,4 +1,3 @@
-import arrays
 import sim
 import ./decimals { Units }
 import ./geometry { Point, Segment }
@@ -8,10 +7,12 @@ import ./model
 fn find(stretch: Stretch, layout: Layout) -> List<(Int, Int, Int?, Int?)> {
   var found = List<(Int, Int, Int?, Int?)>()
   rows = layout.rows_near(stretch)
+  (beds, crests) = (Fringe(stretch, false), Fringe(stretch, true))
   for row in rows.first..=rows.last {
-    near = columns(stretch, layout, row)
+    near = beds.columns(layout, row)
     for column in near.first..=near.last {
-      [bed, crest] = arrays.map([false, true], up => height(stretch, layout.side, row, column, up))
+      (bed, crest) =
+        (beds.height(layout.side, row, column), crests.height(layout.side, row, column))
       if bed is not none or crest is not none { found.push((row, column, bed, crest)) }
     }
   }
@@ -74,6 +75,6 @@ test "a stretch of any size that a survey can have matches the model" (
 
 test "only a few of a long stretch's columns are tried in each row" {
   layout = Layout { columns: 1_000_000, rows: 1_000_000, side: 10 }
-  near = columns(stretch_of((0, 0), (10_000_000, 10_000_000), 100), layout, 500_000)
+  near = Fringe(stretch_of((0, 0), (10_000_000, 10_000_000), 100), true).columns(layout, 500_000)
   expect near == Bands { first: 499_990, last: 500_010 }
 }

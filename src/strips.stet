@@ -2,7 +2,7 @@
 // reach a strip are walked, and only its marks are held in memory.
 import ./cell_rules { Mark, demand, is_in_order }
 import ./culverts
-import ./fringe
+import ./fringe { Fringe }
 import ./geometry { Bands, Count, Height, Index, Layout, Stretch }
 import ./meetings { Meeting }
 import ./plane { grid_area, touches }
@@ -163,40 +163,42 @@ fn add_marks(
 // stretch only adds a mark if it asks for more than the line's latest one there, and those that ask
 // the most go first. `latest` has the position in `marks` of each column's latest mark.
 fn add_fringes(edit marks: List<Mark>, pieces: [Piece], layout: Layout, rows: Bands) {
-  var wide = pieces.filter(piece => {
-    piece.stretch.width > 0 and touches(piece.stretch.segment, grid_area(layout))
-  })
-
+  var wide = pieces.filter(piece => piece.is_widened(layout)).map(piece => Wide(piece))
   if wide.is_empty() { return }
-  wide.sort_by(piece => (piece.line, -demand(piece.kind, piece.utmost_height())))
+  wide.sort_by(one => (one.piece.line, -demand(one.piece.kind, one.fringe.utmost_height())))
   var latest = List<Size>.filled(layout.columns, 0)
   for row in rows.first..rows.last + 1 {
-    for piece in wide {
-      if piece.rows.first <= row <= piece.rows.last {
-        add_fringe(edit marks, edit latest, piece, layout, row)
+    for one in wide {
+      if one.piece.rows.first <= row <= one.piece.rows.last {
+        add_fringe(edit marks, edit latest, one, layout, row)
       }
     }
   }
 }
 
-fn add_fringe(
-  edit marks: List<Mark>,
-  edit latest: [Size],
-  piece: Piece,
-  layout: Layout,
-  row: Index,
-) {
-  (line, kind, utmost) = (piece.line, piece.kind, piece.utmost_height())
-  columns = fringe.columns(piece.stretch, layout, row)
+fn Piece.is_widened(self, layout: Layout) -> Bool {
+  @stretch.width > 0 and touches(@stretch.segment, grid_area(layout))
+}
+
+type Wide { piece: Piece, fringe: Fringe }
+
+fn Wide.new(piece: Piece) -> Wide {
+  Wide { piece, fringe: Fringe(piece.stretch, piece.kind is :levee) }
+}
+
+fn add_fringe(edit marks: List<Mark>, edit latest: [Size], wide: Wide, layout: Layout, row: Index) {
+  (line, kind, utmost) = (wide.piece.line, wide.piece.kind, wide.fringe.utmost_height())
+  columns = wide.fringe.columns(layout, row)
   for column in columns.first..columns.last + 1 {
     cell = row * layout.columns + column
-    known = marks.get(latest[column])
-    if known is some(mark) and mark.covers(line, cell, utmost) { continue }
-    height = fringe.height(piece.stretch, layout.side, row, column, kind is :levee) else continue
-    if known is some(mark) and mark.covers(line, cell, height) { continue }
+    if is_covered(marks, latest[column], line, cell, utmost) { continue }
+    height = wide.fringe.height(layout.side, row, column) else continue
+    if is_covered(marks, latest[column], line, cell, height) { continue }
     latest[column] = marks.size
     marks.push(Mark { cell, line, kind, height, is_fringe: true })
   }
 }
 
-fn Piece.utmost_height(self) -> Height { fringe.utmost_height(@stretch, @kind is :levee) }
+fn is_covered(marks: [Mark], at: Size, line: Size, cell: Int, height: Height) -> Bool {
+  at < marks.size and marks[at].covers(line, cell, height)
+}
