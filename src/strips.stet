@@ -12,7 +12,8 @@ import ./walk { row_is_reached, walk }
 
 part strips_proofs
 
-type Piece { line: Size, kind: Kind, stretch: Stretch, rows: Bands }
+// The rows that it may take are kept small, since there's a piece for each point of the survey.
+type Piece { line: Size, kind: Kind, stretch: Stretch, first_row: u32, last_row: u32 }
 
 // `waiting` has the pieces that begin further down, with the highest last. `top` is the first row
 // that hasn't been planned.
@@ -34,7 +35,7 @@ pub type Planner {
 
   // No segment is dropped while a strip may still need it.
   claim every piece: Piece {
-    if is_piece(@site, piece) and piece.rows.last >= @top - 1 {
+    if is_piece(@site, piece) and piece.last_row >= @top - 1 {
       @waiting.has(piece) or @active.has(piece)
     }
   }
@@ -65,12 +66,18 @@ pub fn Planner.new(
       stretch = line.stretch(done)
       rows = layout.rows_near(stretch)
       if not rows.is_empty() {
-        waiting.push(Piece { line: index, kind: line.kind, stretch, rows })
+        waiting.push(Piece {
+          line: index,
+          kind: line.kind,
+          stretch,
+          first_row: u32(rows.first),
+          last_row: u32(rows.last),
+        })
       }
     }
   }
 
-  waiting.sort_by_int(piece => -piece.rows.first)
+  waiting.sort_by_int(piece => -Int(piece.first_row))
   Planner { layout, meetings, strip_rows, waiting, site: proof_only(site) }
 }
 
@@ -110,8 +117,8 @@ fn Planner.reach(edit self, rows: Bands) {
   claim identical(self, Planner { ..old self, waiting: @waiting, active: @active })
   claim has_pieces(@active, @site, rows)
 
-  @active.retain(piece => piece.rows.last >= rows.first)
-  reached = @waiting.partition_point(piece => piece.rows.first > rows.last)
+  @active.retain(piece => piece.last_row >= rows.first)
+  reached = @waiting.partition_point(piece => piece.first_row > rows.last)
   @active.append(@waiting.split_off(reached))
 }
 
@@ -169,7 +176,7 @@ fn add_fringes(edit marks: List<Mark>, pieces: [Piece], layout: Layout, rows: Ba
   var latest = List<Size>.filled(layout.columns, 0)
   for row in rows.first..rows.last + 1 {
     for one in wide {
-      if one.piece.rows.first <= row <= one.piece.rows.last {
+      if one.piece.first_row <= row <= one.piece.last_row {
         add_fringe(edit marks, edit latest, one, layout, row)
       }
     }

@@ -5,20 +5,21 @@ part of strips
 spec fn is_piece(site: Site, piece: Piece) -> Bool {
   site.is_kind(piece.line, piece.kind)
     and site.segments(piece.line).has(piece.stretch.segment)
-    and piece.rows == site.layout.rows_touched(piece.stretch.segment)
-    and piece.rows.first <= piece.rows.last
+    and Bands { first: piece.first_row, last: piece.last_row }
+      == site.layout.rows_near(piece.stretch)
+    and piece.first_row <= piece.last_row
 }
 
 spec fn is_highest_last(pieces: [Piece]) -> Bool {
   every later in 0..pieces.size {
-    every earlier in 0..later { pieces[earlier].rows.first >= pieces[later].rows.first }
+    every earlier in 0..later { pieces[earlier].first_row >= pieces[later].first_row }
   }
 }
 
 // Whether these are the survey's pieces, and include all that reach the rows.
 spec fn has_pieces(pieces: [Piece], site: Site, rows: Bands) -> Bool {
   (every piece in pieces { is_piece(site, piece) }) and every piece: Piece {
-    if is_piece(site, piece) and piece.rows.last >= rows.first and piece.rows.first <= rows.last {
+    if is_piece(site, piece) and piece.last_row >= rows.first and piece.first_row <= rows.last {
       pieces.has(piece)
     }
   }
@@ -63,7 +64,8 @@ proof fn pieces_give_every_mark(site: Site, rows: Bands, pieces: [Piece], marks:
       line,
       kind: site.lines[line].kind,
       stretch: Stretch { segment, width: 0 },
-      rows: layout.rows_touched(segment),
+      first_row: u32(layout.rows_touched(segment).first),
+      last_row: u32(layout.rows_touched(segment).last),
     }
 
     prove is_piece(site, piece) and pieces.has(piece)
