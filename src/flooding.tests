@@ -14,12 +14,13 @@ const ground = "5.000"
 type Meters = Int where -2 <= it <= size * side + 2
 type Inside = Int where 0 <= it <= size * side
 type Millimeters = Int where 0 <= it <= 9999
+type Breadth = Int where 0 <= it <= 5 * side
 type StripRows = Int where 1 <= it <= size
 
 data Spot { x: Meters, y: Meters, z: Millimeters }
 data Drawn { kind: Kind, first: Spot, second: Spot, more: Spot? }
 type Drawing = List<Drawn> where it.size <= 6
-data Surveyed { kind: Kind, spots: List<Spot> }
+data Surveyed { kind: Kind, spots: List<Spot>, width: Breadth = 0 }
 data Burned { cells: List<Text>, conflicts: List<Text> }
 
 fn Drawn.surveyed(self) -> Surveyed {
@@ -34,16 +35,16 @@ fn level(kind: Kind, z: Millimeters, places: [(Int, Int)]) -> Surveyed {
 
 // y is measured down from the top, which is at 0 on the map.
 fn burn(lines: [Surveyed], strip_rows: Count) -> Burned {
-  var points = "kind,name,x,y,z\n"
+  var points = "kind,name,x,y,z,width\n"
   for index, line in lines {
     for spot in line.spots {
-      points.add("{line.kind.name},n{index},{spot.x},{-spot.y},{spot.z}e-3\n")
+      points.add("{line.kind.name},n{index},{spot.x},{-spot.y},{spot.z}e-3,{line.width}\n")
     }
   }
 
   grid =
     header.parse("ncols {size} nrows {size} xllcorner 0 yllcorner {-size * side} cellsize {side}")
-  var burner = Burner(grid, survey.parse(points, grid), strip_rows), output = List<u8>()
+  var burner = Burner(grid, survey.parse(points, grid, "width"), strip_rows), output = List<u8>()
   burner.feed("{ground} ".repeat(size * size), edit output)
   burner.finish()
   cells = output.words().map(word => word.utf8_lossy())
@@ -150,4 +151,77 @@ test "even a culvert with no length opens a steep crossing, wherever it is in a 
   burned = burn([levee, channel, level(:culvert, 1000, [(x, y), (x, y)])], 1)
   expect flood(burned, [source], 1001, false).has(mouth)
   expect burned.conflicts.all(row => row.starts_with("opened"))
+}
+
+fn any_widths(drawing: Drawing) -> List<Surveyed> {
+  drawing.map(drawn => Surveyed { ..drawn.surveyed(), width: Sim.below(5 * side + 1) })
+}
+
+// Returns the cells that a line takes when it's alone.
+fn taken(line: Surveyed) -> List<Int> {
+  spots = line.spots.map(spot => Spot { ..spot, z: if line.kind is :levee { 7000 } else { 1000 } })
+  cells = burn([Surveyed { ..line, spots }], size).cells
+  List.filled_by(size * size, cell => cell).filter(cell => cells[cell] != ground)
+}
+
+test "neither the strips nor the order of wide lines matter" (drawing: Drawing, rows: StripRows) {
+  lines = any_widths(drawing)
+  whole = burn(lines, size)
+  expect burn(lines, rows) == whole
+  backward = lines.reversed().map(line => Surveyed { ..line, spots: line.spots.reversed() })
+  expect burn(backward, rows).cells == whole.cells
+}
+
+test "a wider line takes all the cells that a narrower one does" (drawn: Drawn, width: Breadth) {
+  wider = taken(Surveyed { ..drawn.surveyed(), width })
+  for less in [0, Sim.below(width + 1)] {
+    expect taken(Surveyed { ..drawn.surveyed(), width: less }).all(cell => wider.has(cell))
+  }
+}
+
+test "a channel's width opens no cell of a levee" (drawing: Drawing, strip_rows: StripRows) {
+  lines = any_widths(drawing)
+  thin = lines.map(line => if line.kind is :channel { Surveyed { ..line, width: 0 } } else { line })
+  (with_width, without) = (burn(lines, strip_rows), burn(thin, strip_rows))
+  expect listed_cells(with_width, "opened") == listed_cells(without, "opened")
+  expect listed_cells(with_width, "blocked") == listed_cells(without, "blocked")
+  for levee in lines.filter(line => line.kind is :levee) {
+    crest = levee.spots.map(spot => spot.z).min() else panic("a line has points")
+    for cell in taken(levee) {
+      expect millimeters(with_width.cells[cell]) >= crest
+        or listed_cells(without, "opened").has(cell)
+    }
+  }
+}
+
+// Returns the cells that are listed with this conflict.
+fn listed_cells(burned: Burned, conflict: Str) -> List<Int> {
+  burned.conflicts.filter(row => row.starts_with(conflict)).map(row => {
+    numbers = row.split(',').filter_map(column => column.to_int())
+    (numbers[0] - 1) * size + numbers[1] - 1
+  })
+}
+
+test "water fills a wide channel unless it's listed, and runs its length if it's only narrowed" (
+  drawn: Drawn,
+  width: Breadth,
+  others: Drawing,
+) {
+  // A stretch often runs outside, and only just touches the grid.
+  ends: List<(Int, Int)> = drawn.surveyed().spots.map(spot => {
+    (sim.one_of([spot.x, spot.x, -2, size * side + 2]), sim.one_of([spot.y, spot.y, -1]))
+  })
+
+  thin = level(:channel, 1000, ends)
+  wide = Surveyed { ..thin, width }
+  burned = burn([wide] + any_widths(others), size)
+  listed = burned.conflicts
+    .map(row => row.split(',').list())
+    .filter(columns => columns[7].starts_with("n0"))
+    .map(columns => columns[0])
+  if listed.has("blocked") or listed.has("split") { return }
+
+  wet = flood(burned, taken(thin).first_items(1), 1001, false)
+  expect taken(thin).all(cell => wet.has(cell))
+  expect listed.has("narrowed") or taken(wide).all(cell => wet.has(cell))
 }
