@@ -43,7 +43,7 @@ pub spec fn burned(site: Site, header: Header, text: [u8], cell: Int) -> [u8] {
 // A proof's lists may be longer than any that the program could hold.
 pub spec fn fits(text: [u8]) -> Bool { text.size <= 1 << 48 }
 
-// A stretch of cells that no line touches keeps every byte.
+// A stretch of cells that no line takes keeps every byte.
 pub proof fn untouched_cells_keep_their_bytes(site: Site, header: Header, text: [u8], first: Int) {
   require fits(text)
   require every cell in first..first + words_before(text, text.size) { not site.has_line(cell) }

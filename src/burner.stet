@@ -46,7 +46,7 @@ pub type Burner {
   claim is_rest_of_plan(@planner.site, @strip.marks[@next_mark..], @cell, @strip.end)
 
   // Of the cells that have been read, just those where a levee meets a waterway are listed as
-  // blocked or opened.
+  // blocked, narrowed or opened.
   claim lists_clashes(@planner.site, @report.cells, @cell)
 
 pub spec fn Burner.site(self) -> Site { @planner.site }
@@ -83,7 +83,7 @@ pub fn Burner.feed(edit self, text: [u8], edit output: List<u8>) {
     output == old output + burned(@site(), @header, text, old @cell)
   }
 
-  // It only refuses a word that the grid has no cell for, or a touched one that it can't read.
+  // It only refuses a word that the grid has no cell for, or a taken one that it can't read.
   spec end = (old @cell) + words_before(text, text.size)
   claim if succeeds { @cell == end }
   claim if fails {

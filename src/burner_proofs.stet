@@ -20,7 +20,7 @@ spec fn lists_split(listed: [(Conflict, Kind, Text)], line: Line, layout: Layout
     or listed.has((:split, line.kind, line.name))
 }
 
-// Whether a line touches a cell whose word is neither a height nor a sign of no data.
+// Whether a line takes a cell whose word is neither a height nor a sign of no data.
 spec fn has_bad_cell(site: Site, header: Header, text: [u8], first: Int) -> Bool {
   require burned_text.fits(text)
 
@@ -42,7 +42,7 @@ proof fn plan_splits(site: Site, marks: [Mark], count: Int, cell: Int, end: Int)
   prove every mark in marks[count..] { mark.cell > cell }
 }
 
-// No line touches a cell before the first mark's, so the words that are passed over stay the same.
+// No line takes a cell before the first mark's, so the words that are passed over stay the same.
 proof fn passed_cells_are_kept(
   site: Site,
   header: Header,
@@ -67,8 +67,8 @@ proof fn passed_cells_are_kept(
     == text[at..next] + burned(site, header, text[next..], cell + stop.passed)
 
   prove every passed in cell..cell + stop.passed { not site.has_line(passed) } by {
-    prove every line in 0..site.lines.size { not site.touches(line, passed) } by {
-      if site.touches(line, passed) { site.touch_is_marked(marks, cell, end, line, passed) }
+    prove every line in 0..site.lines.size { not site.takes(line, passed) } by {
+      if site.takes(line, passed) { site.taking_is_marked(marks, cell, end, line, passed) }
     }
   }
 

@@ -28,15 +28,15 @@ pub fn Report.new(header: Header) -> Report {
   Report { header, writer }
 }
 
-// `height` is the cell's in the output, and `touching` has the positions in `lines` of those that
-// touch it.
+// `height` is the cell's in the output, and `taking` has the positions in `lines` of those that
+// take it.
 pub fn Report.add_cell(
   edit self,
   conflict: Conflict,
   cell: Int,
   height: Str,
   lines: [Line],
-  touching: [Size],
+  taking: [Size],
 ) {
   claim @cells == old @cells + [(conflict, cell)]
   claim Report.add(conflict: conflict) called
@@ -44,7 +44,7 @@ pub fn Report.add_cell(
   @cells = proof_only(@cells + [(conflict, cell)])
   (row, column) = (cell / @header.layout.columns, cell % @header.layout.columns)
   (x, y) = @header.center(row, column)
-  @add(conflict, ["{row + 1}", "{column + 1}", x, y, height], lines, touching)
+  @add(conflict, ["{row + 1}", "{column + 1}", x, y, height], lines, taking)
 }
 
 // Adds a conflict that's about a whole line, with one of its points to find it by.

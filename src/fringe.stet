@@ -1,8 +1,11 @@
 // Finds a stretch's fringe: the cells that it doesn't touch, but whose centers are at most half its
 // width from it. A center may be on half a tick, so distances from one are counted in half ticks.
 // Half the width is then just the width.
-import ./geometry { Bands, Height, Index, Layout, Segment, Side, Stretch, Width }
+import ./geometry { Bands, Coordinate, Height, Index, Layout, Segment, Side, Stretch, Width }
 import ./plane { cell_area, touches }
+import ./spots { Spot, is_touched }
+
+part fringe_proofs
 
 // `length` is the stretch's, rounded down. A crest's heights are rounded up, and a bed's down.
 pub type Fringe {
@@ -11,12 +14,18 @@ pub type Fringe {
   length_squared: i128,
   length: i128,
 }
+  claim @length_squared == view_from_start(@stretch.segment, 0, 0, 0).length_squared()
+  claim 0 <= @length and @length * @length <= @length_squared < (@length + 1) * (@length + 1)
 
 pub fn Fringe.new(stretch: Stretch, is_crest: Bool) -> Fringe {
+  claim result.stretch == stretch and result.is_crest == is_crest
+
   (dx, dy) = step_of(stretch.segment)
   length_squared = dx * dx + dy * dy
   var length = max(dx.abs(), dy.abs()), too_long = dx.abs() + dy.abs() + 1
   while length + 1 < too_long {
+    invariant 0 <= length < too_long and length * length <= length_squared < too_long * too_long
+
     middle = (length + too_long) / 2
     if middle * middle <= length_squared { length = middle } else { too_long = middle }
   }
@@ -26,8 +35,19 @@ pub fn Fringe.new(stretch: Stretch, is_crest: Bool) -> Fringe {
 
 // Returns some columns that include all of the fringe in a row, and not many more.
 pub fn Fringe.columns(self, layout: Layout, row: Index) -> Bands {
+  claim 0 <= result.first and result.last < layout.columns
+  claim every column in 0..layout.columns {
+    if is_near(@stretch, layout.side, row, column) { result.first <= column <= result.last }
+  }
+
   (a, b) = (@stretch.segment.start, @stretch.segment.end)
   around = @stretch.bands_near(a.x, b.x, layout.side).within(layout.all_columns())
+  prove every column in 0..layout.columns {
+    if is_near(@stretch, layout.side, row, column) { around.first <= column <= around.last }
+  } by {
+    near_is_searched(@stretch, layout.side, row, column)
+  }
+
   if a.y == b.y { return around }
 
   // Around where its endless line crosses the row, a flatter stretch spreads further.
@@ -37,6 +57,12 @@ pub fn Fringe.columns(self, layout: Layout, row: Index) -> Bands {
   step = 2 * dy * layout.side
   first = max((crossing - spread).floor_div(step), around.first)
   last = min((crossing + spread).floor_div(step), around.last)
+  prove every column in 0..layout.columns {
+    if is_near(@stretch, layout.side, row, column) { first <= column <= last }
+  } by {
+    column_is_searched(@stretch, layout.side, row, column, crossing, spread, step)
+  }
+
   if last < first { return Bands { first: 0, last: -1 } }
   Bands { first: Int(first), last: Int(last) }
 }
@@ -44,11 +70,25 @@ pub fn Fringe.columns(self, layout: Layout, row: Index) -> Bands {
 // Returns the stretch's height at the point nearest a cell's center, or none if the cell isn't in
 // the fringe.
 pub fn Fringe.height(self, side: Side, row: Index, column: Index) -> Height? {
+  claim (result is not none)
+    == (is_near(@stretch, side, row, column)
+      and not is_touched(@stretch.segment, side, row, column))
+  claim if result is some(height) {
+    height == nearest_height(@stretch.segment, side, row, column, @is_crest)
+  }
+
+  proof plane.cell_is_its_area(@stretch.segment, side, row, column)
   nearest = try @height_if_near(side, row, column)
   if touches(@stretch.segment, cell_area(side, row, column)) { none } else { nearest }
 }
 
 fn Fringe.height_if_near(self, side: Side, row: Index, column: Index) -> Height? {
+  claim (result is not none) == is_near(@stretch, side, row, column)
+  claim if result is some(height) {
+    height == nearest_height(@stretch.segment, side, row, column, @is_crest)
+  }
+
+  proof three_tests_decide(@stretch, side, row, column)
   (a, b) = (@stretch.segment.start, @stretch.segment.end)
   (x, y) = (to_center(a.x, side, column), to_center(a.y, side, row))
   (dx, dy) = step_of(@stretch.segment)
@@ -66,16 +106,25 @@ fn Fringe.height_if_near(self, side: Side, row: Index, column: Index) -> Height?
 
   if not @is_within_sides((dx * y - dy * x).abs()) { return none }
   climb = i128(b.height - a.height).mul_div(done, total, if @is_crest { :ceiling } else { :floor })
-  a.height + Int(climb else panic("it's less than the whole rise"))
+  rounded = Int(climb else panic("it's less than the whole rise"))
+  prove nearest_spot(@stretch.segment, side, row, column) == Spot { done, total }
+  proof climb_is_rounded(a.height, b.height, done, total, rounded)
+  a.height + rounded
 }
 
 // `offset` is a distance from the stretch's endless line, multiplied by the stretch's length. The
 // exact test is slow, and the rounded length nearly always settles it.
 fn Fringe.is_within_sides(self, offset: i128) -> Bool {
+  proved require offset >= 0, @length_squared > 0
+  claim result == (offset * offset <= @stretch.width * @stretch.width * @length_squared)
+
   width = i128(@stretch.width)
   if offset <= width * @length { return true }
   if offset > width * (@length + 1) { return false }
-  offset.mul_div(offset, @length_squared, :ceiling) is some(squared) and squared <= width * width
+
+  squared =
+    offset.mul_div(offset, @length_squared, :ceiling) else panic("it's near the width's square")
+  squared <= width * width
 }
 
 // Returns the stretch's highest crest, or its lowest bed.
@@ -94,5 +143,8 @@ fn to_center(from: Int, side: Side, band: Index) -> i128 {
 }
 
 fn is_within(x: i128, y: i128, width: Width) -> Bool {
+  claim result == (x * x + y * y <= width * width)
+
+  proof sides_are_within(x, y, width)
   x.abs() <= width and y.abs() <= width and x * x + y * y <= i128(width) * width
 }

@@ -94,13 +94,13 @@ pub proof fn a_crossing_needs_its_own_culvert(
   require site.has_place(plot.row, plot.column)
   require spot.is_in_cell(segment, site.layout.side, plot.row, plot.column)
   require every line in 0..site.lines.size {
-    if site.touches(line, cell) and not site.is_kind(line, :levee) {
+    if site.takes(line, cell) and not site.is_kind(line, :levee) {
       not comes_to_a_culvert(site, line)
     }
   }
 
   claim stands_at_crest(site, plot, reserved, segment, spot)
-  claim if site.has_water(cell) { site.clash(cell) == :blocked }
+  claim keeps_water_out(site, cell)
 
   site.spot_is_asked_for(levee, segment, spot, plot.row, plot.column)
   levee_wins(site, levee, segment, spot, plot, reserved)
@@ -125,13 +125,13 @@ pub proof fn no_culvert_opens_a_levee_that_it_misses(
   require every line: Int, near: Int {
     if site.is_kind(line, :culvert)
         and are_near(near, cell, site.layout.columns)
-        and site.touches(line, near) {
+        and site.takes(line, near) {
       is_whole(site.lines, line, :culvert) and not lines_meet(site.lines[line], site.lines[levee])
     }
   }
 
   claim stands_at_crest(site, plot, reserved, segment, spot)
-  claim if site.has_water(cell) { site.clash(cell) == :blocked }
+  claim keeps_water_out(site, cell)
 
   prove not site.is_pierced_near(levee, cell)
   site.spot_is_asked_for(levee, segment, spot, plot.row, plot.column)
@@ -139,7 +139,17 @@ pub proof fn no_culvert_opens_a_levee_that_it_misses(
 }
 
 spec fn comes_to_a_culvert(site: Site, line: Int) -> Bool {
-  any cell: Int { site.touches(line, cell) and site.has_kind(cell, :culvert) }
+  any cell: Int { site.takes(line, cell) and site.has_kind(cell, :culvert) }
+}
+
+// Any waterway here is blocked, or else narrowed if none has its line itself here.
+spec fn keeps_water_out(site: Site, cell: Int) -> Bool {
+  not site.has_water(cell)
+    or if site.has_water_line(cell) {
+      site.clash(cell) == :blocked
+    } else {
+      site.clash(cell) == :narrowed
+    }
 }
 
 // A cell's height after the run, rounded down. It's none if the cell still has no data.

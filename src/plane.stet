@@ -37,6 +37,9 @@ fn Area.overlaps(self, other: Area) -> Bool {
 // A segment only misses an area that its bounds overlap if all four corners are to one side of it.
 pub fn touches(segment: Segment, area: Area) -> Bool {
   claim if has_point_in(segment, area) { result }
+  claim if result and area.left <= area.right and area.top <= area.bottom {
+    has_point_in(segment, area)
+  }
 
   prove every spot: Spot {
     if is_in_area(spot, segment, area) {
@@ -46,6 +49,7 @@ pub fn touches(segment: Segment, area: Area) -> Bool {
     corners_flank(spot, segment, area)
   }
 
+  proof flanked_is_entered(segment, area)
   if not bounds(segment).overlaps(area) { return false }
   sides = side_of(segment, area.left, area.top)
     + side_of(segment, area.right, area.top)

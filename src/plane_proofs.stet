@@ -16,6 +16,16 @@ pub proof fn spot_is_a_point(spot: Spot, segment: Segment, area: Area) {
   claim if is_in_area(spot, segment, area) { has_point_in(segment, area) }
 }
 
+pub proof fn cell_is_its_area(segment: Segment, side: Side, row: Index, column: Index) {
+  claim has_point_in(segment, cell_area(side, row, column))
+    == spots.is_touched(segment, side, row, column)
+
+  prove every spot: Spot {
+    is_in_area(spot, segment, cell_area(side, row, column))
+      == spot.is_in_cell(segment, side, row, column)
+  }
+}
+
 pub proof fn start_is_a_point(segment: Segment, area: Area) {
   claim if area.left <= segment.start.x <= area.right
       and area.top <= segment.start.y <= area.bottom {
@@ -58,6 +68,92 @@ proof fn corners_flank(spot: Spot, segment: Segment, area: Area) {
   prove offset(segment, high_x, high_y) * spot.total
     == (b.x - a.x) * (high_y * spot.total - y) - (b.y - a.y) * (high_x * spot.total - x)
   prove offset(segment, low_x, low_y) <= 0 <= offset(segment, high_x, high_y)
+}
+
+// Such a segment is in the area as soon as it has entered both its columns and its rows.
+proof fn flanked_is_entered(segment: Segment, area: Area) {
+  spec seems_to_touch = area.left <= area.right
+    and area.top <= area.bottom
+    and bounds(segment).overlaps(area)
+    and is_flanked(segment, area)
+  claim if seems_to_touch { has_point_in(segment, area) }
+
+  (a, b) = (segment.start, segment.end)
+  if seems_to_touch {
+    spec by_x = entry(a.x, b.x, area.left, area.right)
+    spec by_y = entry(a.y, b.y, area.top, area.bottom)
+    if by_y.is_before(by_x) {
+      later_entry_is_inside(a.x, b.x, area.left, area.right, a.y, b.y, area.top, area.bottom)
+      spot_is_a_point(by_x, segment, area)
+    } else {
+      later_entry_is_inside(a.y, b.y, area.top, area.bottom, a.x, b.x, area.left, area.right)
+      spot_is_a_point(by_y, segment, area)
+    }
+  }
+}
+
+// The first spot where a value is within some limits.
+spec fn entry(start: Int, end: Int, low: Int, high: Int) -> Spot {
+  if start < low { return Spot { done: low - start, total: end - start } }
+  if start > high {
+    Spot { done: start - high, total: start - end }
+  } else {
+    Spot { done: 0, total: 1 }
+  }
+}
+
+proof fn later_entry_is_inside(
+  x1: Int,
+  x2: Int,
+  left: Int,
+  right: Int,
+  y1: Int,
+  y2: Int,
+  top: Int,
+  bottom: Int,
+) {
+  (dx, dy) = (x2 - x1, y2 - y1)
+  spec spot = entry(x1, x2, left, right)
+
+  require left <= right, min(x1, x2) <= right, left <= max(x1, x2)
+  require top <= bottom, min(y1, y2) <= bottom, top <= max(y1, y2)
+  require min(dx * (top - y1), dx * (bottom - y1)) <= max(dy * (left - x1), dy * (right - x1))
+  require max(dx * (top - y1), dx * (bottom - y1)) >= min(dy * (left - x1), dy * (right - x1))
+  require entry(y1, y2, top, bottom).is_before(spot)
+
+  claim spot.is_on_segment() and spot.is_between(x1, x2, left, right)
+  claim spot.is_between(y1, y2, top, bottom)
+
+  if dy >= 0 {
+    scaling_keeps_order(left - x1, right - x1, dy)
+  } else {
+    scaling_keeps_order(left - x1, right - x1, -dy)
+  }
+
+  if dx >= 0 {
+    scaling_keeps_order(top - y1, bottom - y1, dx)
+  } else {
+    scaling_keeps_order(top - y1, bottom - y1, -dx)
+  }
+
+  prove spot.is_on_segment()
+  prove if dy >= 0 {
+    spot.scaled(y1, y2) >= top * spot.total
+  } else {
+    spot.scaled(y1, y2) <= bottom * spot.total
+  } by {
+    cases y1 < top
+    cases y1 > bottom
+  }
+
+  prove if dy >= 0 {
+    spot.scaled(y1, y2) <= bottom * spot.total
+  } else {
+    spot.scaled(y1, y2) >= top * spot.total
+  } by {
+    cases x1 < left
+    cases x1 > right
+  }
 }
 
 // Whether two segments cross or touch, seen from above.

@@ -3,8 +3,10 @@
 // in reading order.
 import ./cell_rules { Conflict, Mark }
 import ./decimals { Rounded }
-import ./geometry { Layout, Segment, are_near, max_coordinate }
+import ./fringe { is_near, nearest_height }
+import ./geometry { Layout, Segment, Stretch, are_near, max_coordinate }
 import ./meetings { Meeting }
+import ./plane { grid_area, has_point_in }
 import ./spots { Spot, is_touched }
 import ./survey { Kind, Line }
 import ./walk { heights_are_within_ends, highest_height, lowest_height, spot_is_within_heights }
@@ -25,6 +27,15 @@ pub spec fn Site.is_kind(self, line: Int, kind: Kind) -> Bool {
 pub spec fn Site.segments(self, line: Int) -> [Segment] {
   opaque
   if 0 <= line < @lines.size { @lines[line].joined_points() } else { [] }
+}
+
+pub spec fn Site.stretches(self, line: Int) -> [Stretch] {
+  opaque
+
+  claim result.size == @segments(line).size
+  claim every at, stretch in result { stretch.segment == @segments(line)[at] }
+
+  if 0 <= line < @lines.size { @lines[line].stretches() } else { [] }
 }
 
 pub spec fn touches_cell(segment: Segment, layout: Layout, cell: Int) -> Bool {
@@ -66,27 +77,79 @@ pub spec fn Site.heights(self, line: Int, cell: Int) -> [Int] {
 
 pub spec fn Site.touches(self, line: Int, cell: Int) -> Bool { @heights(line, cell).size > 0 }
 
-pub spec fn Site.has_kind(self, cell: Int, kind: Kind) -> Bool {
-  any line in 0..@lines.size { @is_kind(line, kind) and @touches(line, cell) }
+// Whether a stretch takes a cell only by its width.
+pub spec fn is_in_fringe(stretch: Stretch, layout: Layout, cell: Int) -> Bool {
+  (row, column) = (cell / layout.columns, cell % layout.columns)
+  0 <= cell < layout.rows * layout.columns
+    and stretch.width > 0
+    and has_point_in(stretch.segment, grid_area(layout))
+    and is_near(stretch, layout.side, row, column)
+    and not is_touched(stretch.segment, layout.side, row, column)
 }
 
-// Whether a culvert that meets this levee shares a cell with it, either here or right beside here,
-// and a waterway of this cell goes through that one.
+// There it asks for its height at the point nearest the center.
+pub spec fn Site.fringe_height(self, line: Int, stretch: Stretch, cell: Int) -> Int {
+  (row, column) = (cell / @layout.columns, cell % @layout.columns)
+  nearest_height(stretch.segment, @layout.side, row, column, @is_kind(line, :levee))
+}
+
+pub spec fn Site.fringe_heights(self, line: Int, cell: Int) -> [Int] {
+  opaque
+
+  claim every stretch in @stretches(line) {
+    if is_in_fringe(stretch, @layout, cell) { result.has(@fringe_height(line, stretch, cell)) }
+  }
+
+  claim every height in result {
+    any stretch in @stretches(line) {
+      is_in_fringe(stretch, @layout, cell) and height == @fringe_height(line, stretch, cell)
+    }
+  }
+
+  @stretches(line)
+    .filter(stretch => is_in_fringe(stretch, @layout, cell))
+    .map(stretch => @fringe_height(line, stretch, cell))
+}
+
+// All the heights that a line asks of a cell, whether by touching it or by its width.
+pub spec fn Site.asked(self, line: Int, cell: Int) -> [Int] {
+  opaque
+
+  claim result.size == @heights(line, cell).size + @fringe_heights(line, cell).size
+  claim every height in @heights(line, cell) { result.has(height) }
+  claim every height in @fringe_heights(line, cell) { result.has(height) }
+  claim every height in result {
+    @heights(line, cell).has(height) or @fringe_heights(line, cell).has(height)
+  }
+
+  @heights(line, cell) + @fringe_heights(line, cell)
+}
+
+pub spec fn Site.takes(self, line: Int, cell: Int) -> Bool {
+  claim if @touches(line, cell) { result }
+
+  @asked(line, cell).size > 0
+}
+
+pub spec fn Site.has_kind(self, cell: Int, kind: Kind) -> Bool {
+  any line in 0..@lines.size { @is_kind(line, kind) and @takes(line, cell) }
+}
+
+// Whether a culvert that meets this levee shares a cell with it, either here, or right beside here
+// if one waterway's line itself touches both cells.
 pub spec fn Site.is_pierced_near(self, levee: Int, cell: Int) -> Bool {
   opaque
   @is_kind(levee, :levee) and any near: Int {
     are_near(near, cell, @layout.columns)
-      and @touches(levee, near)
+      and @takes(levee, near)
       and @has_culvert_under(levee, near)
-      and @share_waterway(near, cell)
+      and (near == cell or @share_waterway(near, cell))
   }
 }
 
 pub spec fn Site.has_culvert_under(self, levee: Int, cell: Int) -> Bool {
   any meeting in @meetings {
-    meeting.levee == levee
-      and @is_kind(meeting.culvert, :culvert)
-      and @touches(meeting.culvert, cell)
+    meeting.levee == levee and @is_kind(meeting.culvert, :culvert) and @takes(meeting.culvert, cell)
   }
 }
 
@@ -97,16 +160,20 @@ pub spec fn Site.share_waterway(self, near: Int, cell: Int) -> Bool {
 }
 
 pub spec fn Site.has_line(self, cell: Int) -> Bool {
-  any line in 0..@lines.size { @touches(line, cell) }
+  any line in 0..@lines.size { @takes(line, cell) }
 }
 
 pub spec fn Site.has_water(self, cell: Int) -> Bool {
   @has_kind(cell, :channel) or @has_kind(cell, :culvert)
 }
 
+pub spec fn Site.has_water_line(self, cell: Int) -> Bool {
+  any line in 0..@lines.size { not @is_kind(line, :levee) and @touches(line, cell) }
+}
+
 pub spec fn Site.has_closed_levee(self, cell: Int) -> Bool {
   any line in 0..@lines.size {
-    @is_kind(line, :levee) and @touches(line, cell) and not @is_pierced_near(line, cell)
+    @is_kind(line, :levee) and @takes(line, cell) and not @is_pierced_near(line, cell)
   }
 }
 
@@ -117,7 +184,8 @@ pub spec fn Site.water_wins(self, cell: Int) -> Bool {
 pub spec fn Site.clash(self, cell: Int) -> Conflict? {
   opaque
   if not (@has_kind(cell, :levee) and @has_water(cell)) { return none }
-  if @has_closed_levee(cell) { :blocked } else { :opened }
+  if not @has_closed_levee(cell) { return :opened }
+  if @has_water_line(cell) { :blocked } else { :narrowed }
 }
 
 // The heights that all the levees ask of a cell, or else all the waterways.
@@ -126,19 +194,19 @@ pub spec fn Site.all_heights(self, cell: Int, of_levees: Bool) -> [Int] {
 
   claim every line in 0..@lines.size {
     if @is_kind(line, :levee) == of_levees {
-      every height in @heights(line, cell) { result.has(height) }
+      every height in @asked(line, cell) { result.has(height) }
     }
   }
 
   claim every height in result {
     any line in 0..@lines.size {
-      @is_kind(line, :levee) == of_levees and @heights(line, cell).has(height)
+      @is_kind(line, :levee) == of_levees and @asked(line, cell).has(height)
     }
   }
 
   range_list(0, @lines.size)
     .filter(line => @is_kind(line, :levee) == of_levees)
-    .flat_map(line => @heights(line, cell))
+    .flat_map(line => @asked(line, cell))
 }
 
 // A cell's new height, or none if it keeps its own. `ground` is none if it has no data, and
@@ -180,10 +248,16 @@ spec fn highest(heights: [Int]) -> Int? {
 }
 
 pub spec fn Site.asks_for(self, mark: Mark) -> Bool {
-  @is_kind(mark.line, mark.kind) and @heights(mark.line, mark.cell).has(mark.height)
+  @is_kind(mark.line, mark.kind)
+    and if mark.is_fringe {
+      @fringe_heights(mark.line, mark.cell).has(mark.height)
+    } else {
+      @heights(mark.line, mark.cell).has(mark.height)
+    }
 }
 
 // Whether the marks are all that the lines ask of the cells from `start` up to `end`, and no more.
+// A height in a fringe may be left out if the same line has a mark that asks at least as much.
 pub spec fn Site.matches(self, marks: [Mark], start: Int, end: Int) -> Bool {
   (every mark in marks { start <= mark.cell < end and @asks_for(mark) })
     and every line in 0..@lines.size {
@@ -191,11 +265,28 @@ pub spec fn Site.matches(self, marks: [Mark], start: Int, end: Int) -> Bool {
         every height in @heights(line, cell) { has_mark(marks, line, cell, height) }
       }
     }
+    and @covers_fringes(marks, start, end)
+}
+
+pub spec fn Site.covers_fringes(self, marks: [Mark], start: Int, end: Int) -> Bool {
+  every line in 0..@lines.size {
+    every cell in start..end {
+      every height in @fringe_heights(line, cell) { has_cover(marks, line, cell, height) }
+    }
+  }
 }
 
 pub spec fn has_mark(marks: [Mark], line: Int, cell: Int, height: Int) -> Bool {
   any mark in marks {
-    mark.line == line and mark.cell == cell and mark.height == height
+    mark.line == line and mark.cell == cell and mark.height == height and not mark.is_fringe
+  }
+}
+
+pub spec fn has_cover(marks: [Mark], line: Int, cell: Int, height: Int) -> Bool {
+  any mark in marks {
+    mark.line == line
+      and mark.cell == cell
+      and if mark.kind is :levee { mark.height >= height } else { mark.height <= height }
   }
 }
 

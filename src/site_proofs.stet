@@ -24,15 +24,10 @@ pub proof fn Site.marks_show_lines(self, marks: [Mark], cell: Int) {
   claim @has_line(cell) == (marks.size > 0)
   claim @has_kind(cell, :levee) == cell_rules.has_levee(marks)
   claim @has_water(cell) == cell_rules.has_water(marks)
+  claim @has_water_line(cell) == cell_rules.has_water_line(marks)
   claim @has_closed_levee(cell) == cell_rules.has_closed_levee(marks)
 
-  prove every line in 0..@lines.size {
-    if @touches(line, cell) {
-      any mark in marks { mark.line == line }
-    }
-  }
-
-  prove every mark in marks { @touches(mark.line, cell) }
+  @marks_show_cell(marks, cell, cell + 1, cell)
 }
 
 proof fn Site.marks_show_heights(self, marks: [Mark], cell: Int, of_levees: Bool) {
@@ -42,15 +37,59 @@ proof fn Site.marks_show_heights(self, marks: [Mark], cell: Int, of_levees: Bool
   }
 
   claim every height in @all_heights(cell, of_levees) {
-    any mark in marks { (mark.kind is :levee) == of_levees and mark.height == height }
+    any mark in marks {
+      (mark.kind is :levee) == of_levees
+        and if of_levees { mark.height >= height } else { mark.height <= height }
+    }
   }
 }
 
-pub proof fn Site.touch_is_marked(self, marks: [Mark], start: Int, end: Int, line: Int, cell: Int) {
-  require @matches(marks, start, end), @touches(line, cell)
+// A cell's marks tell which lines take it, and which of those touch it.
+pub proof fn Site.marks_show_cell(self, marks: [Mark], start: Int, end: Int, cell: Int) {
+  require @matches(marks, start, end), start <= cell < end
+  claim every mark in marks {
+    @is_kind(mark.line, mark.kind)
+      and @takes(mark.line, mark.cell)
+      and (mark.is_fringe or @touches(mark.line, mark.cell))
+  }
+
+  claim every line in 0..@lines.size {
+    if @takes(line, cell) {
+      any mark in marks { mark.line == line and mark.cell == cell }
+    }
+  } by {
+    @taking_is_marked(marks, start, end, line, cell)
+  }
+
+  claim every line in 0..@lines.size {
+    if @touches(line, cell) {
+      any mark in marks {
+        mark.line == line and mark.cell == cell and not mark.is_fringe
+      }
+    }
+  } by {
+    prove has_mark(marks, line, cell, @heights(line, cell)[0])
+  }
+}
+
+pub proof fn Site.taking_is_marked(
+  self,
+  marks: [Mark],
+  start: Int,
+  end: Int,
+  line: Int,
+  cell: Int,
+) {
+  require @matches(marks, start, end), @takes(line, cell)
   claim 0 <= line < @lines.size and 0 <= cell < @layout.rows * @layout.columns
   claim if start <= cell < end {
     any mark in marks { mark.line == line and mark.cell == cell }
+  }
+
+  if @touches(line, cell) {
+    prove @heights(line, cell).has(@heights(line, cell)[0])
+  } else {
+    prove @fringe_heights(line, cell).has(@fringe_heights(line, cell)[0])
   }
 }
 

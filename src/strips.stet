@@ -6,7 +6,7 @@ import ./fringe { Fringe }
 import ./geometry { Bands, Count, Height, Index, Layout, Stretch }
 import ./meetings { Meeting }
 import ./plane { grid_area, touches }
-import ./site { Site, has_mark, touches_cell }
+import ./site { Site, has_cover, has_mark, is_in_fringe, touches_cell }
 import ./survey { Kind, Line }
 import ./walk { row_is_reached, walk }
 
@@ -60,7 +60,7 @@ pub fn Planner.new(
         waiting.has(piece)
           == (is_piece(site, piece)
             and (piece.line < index
-              or (piece.line == index and site.segments(index)[..done].has(piece.stretch.segment))))
+              or (piece.line == index and site.stretches(index)[..done].has(piece.stretch))))
       }
 
       stretch = line.stretch(done)
@@ -134,9 +134,10 @@ fn marks_in(pieces: [Piece], layout: Layout, rows: Bands, site: ProofOnly<Site>)
     add_marks(edit marks, piece, layout, rows, site)
   }
 
-  add_fringes(edit marks, pieces, layout, rows.within(layout.all_rows()))
+  add_fringes(edit marks, pieces, layout, rows, site)
   marks.sort_by_int(mark => mark.cell)
   proof pieces_give_every_mark(site, rows, pieces, marks)
+  proof pieces_cover_fringes(site, rows, pieces, marks)
   marks
 }
 
@@ -148,8 +149,7 @@ fn add_marks(
   site: ProofOnly<Site>,
 ) {
   proved require site.layout == layout, is_piece(site, piece)
-  claim every mark in old marks { marks.has(mark) }
-  claim every mark in marks { (old marks).has(mark) or is_mark_in(site, rows, mark) }
+  claim only_adds(old marks, marks, site, rows)
   claim has_marks_of(marks, site, rows, piece)
 
   touched = walk(piece.stretch.segment, layout, rows)
@@ -169,39 +169,96 @@ fn add_marks(
 // Where a wide line's points are close together, hundreds of its stretches may take one cell. So a
 // stretch only adds a mark if it asks for more than the line's latest one there, and those that ask
 // the most go first. `latest` has the position in `marks` of each column's latest mark.
-fn add_fringes(edit marks: List<Mark>, pieces: [Piece], layout: Layout, rows: Bands) {
+fn add_fringes(
+  edit marks: List<Mark>,
+  pieces: [Piece],
+  layout: Layout,
+  rows: Bands,
+  site: ProofOnly<Site>,
+) {
+  proved require site.layout == layout, every piece in pieces { is_piece(site, piece) }
+  proved require every mark in marks { site.is_kind(mark.line, mark.kind) }
+  claim only_adds(old marks, marks, site, rows)
+  claim every piece in pieces {
+    every row in max(rows.first, 0)..min(rows.last + 1, layout.rows) {
+      has_fringe_of(marks, site, piece, row)
+    }
+  }
+
   var wide = pieces.filter(piece => piece.is_widened(layout)).map(piece => Wide(piece))
   if wide.is_empty() { return }
   wide.sort_by(one => (one.piece.line, -demand(one.piece.kind, one.fringe.utmost_height())))
+  prove every one in wide { is_piece(site, one.piece) and one.piece.is_widened(layout) }
+  prove every piece in pieces {
+    if piece.is_widened(layout) {
+      any one in wide { one.piece == piece }
+    }
+  }
+
   var latest = List<Size>.filled(layout.columns, 0)
-  for row in rows.first..rows.last + 1 {
-    for one in wide {
+  in_grid = rows.within(layout.all_rows())
+  for row in in_grid.first..in_grid.last + 1 {
+    invariant only_adds(old marks, marks, site, rows)
+    invariant every one in wide {
+      every above in in_grid.first..row { has_fringe_of(marks, site, one.piece, above) }
+    }
+
+    spec before = marks
+    for done, one in wide {
+      invariant only_adds(before, marks, site, rows)
+      invariant every earlier in 0..done { has_fringe_of(marks, site, wide[earlier].piece, row) }
+
+      proof fringe_is_in_rows(site, one.piece, row)
       if one.piece.first_row <= row <= one.piece.last_row {
-        add_fringe(edit marks, edit latest, one, layout, row)
+        add_fringe(edit marks, edit latest, one, layout, row, site)
       }
     }
   }
 }
 
 fn Piece.is_widened(self, layout: Layout) -> Bool {
+  claim result == (@stretch.width > 0 and plane.has_point_in(@stretch.segment, grid_area(layout)))
+
   @stretch.width > 0 and touches(@stretch.segment, grid_area(layout))
 }
 
 type Wide { piece: Piece, fringe: Fringe }
+  claim @fringe.stretch == @piece.stretch and @fringe.is_crest == (@piece.kind is :levee)
 
 fn Wide.new(piece: Piece) -> Wide {
   Wide { piece, fringe: Fringe(piece.stretch, piece.kind is :levee) }
 }
 
-fn add_fringe(edit marks: List<Mark>, edit latest: [Size], wide: Wide, layout: Layout, row: Index) {
+fn add_fringe(
+  edit marks: List<Mark>,
+  edit latest: [Size],
+  wide: Wide,
+  layout: Layout,
+  row: Index,
+  site: ProofOnly<Site>,
+) {
+  proved require site.layout == layout, row < layout.rows, is_piece(site, wide.piece)
+  proved require wide.piece.is_widened(layout),
+    every mark in marks { site.is_kind(mark.line, mark.kind) }
+  claim only_adds(old marks, marks, site, Bands { first: row, last: row })
+  claim has_fringe_of(marks, site, wide.piece, row)
+
   (line, kind, utmost) = (wide.piece.line, wide.piece.kind, wide.fringe.utmost_height())
   columns = wide.fringe.columns(layout, row)
   for column in columns.first..columns.last + 1 {
+    invariant only_adds(old marks, marks, site, Bands { first: row, last: row })
+    invariant every earlier in 0..min(column, layout.columns) {
+      has_fringe_at(marks, site, wide.piece, row, earlier)
+    }
+
     cell = row * layout.columns + column
+    proof geometry.cell_has_its_place(layout, row, column)
     if is_covered(marks, latest[column], line, cell, utmost) { continue }
     height = wide.fringe.height(layout.side, row, column) else continue
     if is_covered(marks, latest[column], line, cell, height) { continue }
     latest[column] = marks.size
+    prove is_in_fringe(wide.piece.stretch, layout, cell)
+      and height == site.fringe_height(line, wide.piece.stretch, cell)
     marks.push(Mark { cell, line, kind, height, is_fringe: true })
   }
 }

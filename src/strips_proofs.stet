@@ -1,10 +1,10 @@
 // Proves that a strip has exactly the marks that the survey asks of its rows.
 part of strips
 
-// Whether a piece is one of the survey's segments, and reaches a row of the grid.
+// Whether a piece is one of the survey's stretches, and reaches a row of the grid.
 spec fn is_piece(site: Site, piece: Piece) -> Bool {
   site.is_kind(piece.line, piece.kind)
-    and site.segments(piece.line).has(piece.stretch.segment)
+    and site.stretches(piece.line).has(piece.stretch)
     and Bands { first: piece.first_row, last: piece.last_row }
       == site.layout.rows_near(piece.stretch)
     and piece.first_row <= piece.last_row
@@ -31,6 +31,12 @@ spec fn is_mark_in(site: Site, rows: Bands, mark: Mark) -> Bool {
     and not mark.has_culvert
 }
 
+// Whether the marks are all kept, and any new ones are asked for in these rows.
+spec fn only_adds(before: [Mark], after: [Mark], site: Site, rows: Bands) -> Bool {
+  (every mark in before { after.has(mark) })
+    and every mark in after { before.has(mark) or is_mark_in(site, rows, mark) }
+}
+
 spec fn has_mark_of(marks: [Mark], site: Site, piece: Piece, cell: Int) -> Bool {
   has_mark(marks, piece.line, cell, site.height(piece.line, piece.stretch.segment, cell))
 }
@@ -50,26 +56,100 @@ proof fn pieces_give_every_mark(site: Site, rows: Bands, pieces: [Piece], marks:
   spec layout = site.layout
   claim every line in 0..site.lines.size {
     every cell in rows.first * layout.columns..(rows.last + 1) * layout.columns {
-      every segment in site.segments(line) {
-        if touches_cell(segment, layout, cell) {
-          has_mark(marks, line, cell, site.height(line, segment, cell))
+      every height in site.heights(line, cell) { has_mark(marks, line, cell, height) }
+    }
+  }
+
+  prove every line in 0..site.lines.size {
+    every cell in rows.first * layout.columns..(rows.last + 1) * layout.columns {
+      every stretch in site.stretches(line) {
+        if touches_cell(stretch.segment, layout, cell) {
+          has_mark(marks, line, cell, site.height(line, stretch.segment, cell))
         }
       }
     }
   } by {
     geometry.cell_is_in_rows(layout, cell, rows.first, rows.last)
     geometry.cell_is_in_rows(layout, cell, 0, layout.rows - 1)
-    row_is_reached(segment, layout, cell / layout.columns, cell % layout.columns)
-    spec piece = Piece {
-      line,
-      kind: site.lines[line].kind,
-      stretch: Stretch { segment, width: 0 },
-      first_row: u32(layout.rows_touched(segment).first),
-      last_row: u32(layout.rows_touched(segment).last),
-    }
-
+    row_is_reached(stretch.segment, layout, cell / layout.columns, cell % layout.columns)
+    prove layout.rows_near(stretch).first <= cell / layout.columns <= layout.rows_near(stretch).last
+    spec piece = piece_of(site, line, stretch)
     prove is_piece(site, piece) and pieces.has(piece)
     prove has_mark_of(marks, site, piece, cell)
+  }
+
+  prove every line in 0..site.lines.size {
+    every segment in site.segments(line) {
+      any stretch in site.stretches(line) { stretch.segment == segment }
+    }
+  }
+}
+
+spec fn piece_of(site: Site, line: Size, stretch: Stretch) -> Piece {
+  require line < site.lines.size, not site.layout.rows_near(stretch).is_empty()
+
+  rows = site.layout.rows_near(stretch)
+  Piece {
+    line,
+    kind: site.lines[line].kind,
+    stretch,
+    first_row: u32(rows.first),
+    last_row: u32(rows.last),
+  }
+}
+
+// Whether the marks ask at least as much of a cell as a piece does by its width.
+spec fn has_fringe_at(marks: [Mark], site: Site, piece: Piece, row: Int, column: Int) -> Bool {
+  cell = row * site.layout.columns + column
+  not is_in_fringe(piece.stretch, site.layout, cell)
+    or has_cover(marks, piece.line, cell, site.fringe_height(piece.line, piece.stretch, cell))
+}
+
+spec fn has_fringe_of(marks: [Mark], site: Site, piece: Piece, row: Int) -> Bool {
+  every column in 0..site.layout.columns { has_fringe_at(marks, site, piece, row, column) }
+}
+
+proof fn fringe_is_in_rows(site: Site, piece: Piece, row: Index) {
+  require is_piece(site, piece), row < site.layout.rows
+  claim every column in 0..site.layout.columns {
+    if is_in_fringe(piece.stretch, site.layout, row * site.layout.columns + column) {
+      piece.first_row <= row <= piece.last_row
+    }
+  } by {
+    geometry.cell_has_its_place(site.layout, row, column)
+    fringe.near_is_searched(piece.stretch, site.layout.side, row, column)
+  }
+}
+
+proof fn pieces_cover_fringes(site: Site, rows: Bands, pieces: [Piece], marks: [Mark]) {
+  spec layout = site.layout
+
+  require site.lines.size <= 1 << 56, has_pieces(pieces, site, rows)
+  require every piece in pieces {
+    every row in max(rows.first, 0)..min(rows.last + 1, layout.rows) {
+      has_fringe_of(marks, site, piece, row)
+    }
+  }
+
+  claim site.covers_fringes(marks, rows.first * layout.columns, (rows.last + 1) * layout.columns)
+
+  prove every line in 0..site.lines.size {
+    every cell in rows.first * layout.columns..(rows.last + 1) * layout.columns {
+      every stretch in site.stretches(line) {
+        if is_in_fringe(stretch, layout, cell) {
+          has_cover(marks, line, cell, site.fringe_height(line, stretch, cell))
+        }
+      }
+    }
+  } by {
+    (row, column) = (cell / layout.columns, cell % layout.columns)
+    geometry.cell_is_in_rows(layout, cell, rows.first, rows.last)
+    geometry.cell_is_in_rows(layout, cell, 0, layout.rows - 1)
+    fringe.near_is_searched(stretch, layout.side, row, column)
+    spec piece = piece_of(site, line, stretch)
+    prove is_piece(site, piece) and pieces.has(piece)
+    prove has_fringe_of(marks, site, piece, row)
+    prove has_fringe_at(marks, site, piece, row, column)
   }
 }
 
@@ -124,11 +204,11 @@ proof fn piercings_are_seen(site: Site, marks: [Mark], mark: Mark, first: Int, l
   }
 
   prove every near: Int {
-    if geometry.are_near(near, mark.cell, columns) and site.touches(mark.line, near) {
+    if geometry.are_near(near, mark.cell, columns) and site.takes(mark.line, near) {
       start <= near < end and any other in marks { other.line == mark.line and other.cell == near }
     }
   } by {
-    site.touch_is_marked(marks, start, end, mark.line, near)
+    site.taking_is_marked(marks, start, end, mark.line, near)
   }
 
   prove every near in start..end {
@@ -138,7 +218,7 @@ proof fn piercings_are_seen(site: Site, marks: [Mark], mark: Mark, first: Int, l
   }
 
   prove every other in marks {
-    site.touches(other.line, other.cell) and site.is_kind(other.line, other.kind)
+    site.takes(other.line, other.cell) and site.is_kind(other.line, other.kind)
   }
 }
 
@@ -147,16 +227,13 @@ proof fn culverts_are_seen(site: Site, marks: [Mark], start: Int, end: Int, leve
   claim culverts.is_pierced(marks, site.meetings, levee)
     == site.has_culvert_under(levee.line, levee.cell)
 
-  prove every mark in marks {
-    site.touches(mark.line, mark.cell) and site.is_kind(mark.line, mark.kind)
-  }
+  site.marks_show_cell(marks, start, end, levee.cell)
 }
 
 proof fn waterways_are_seen(site: Site, marks: [Mark], start: Int, end: Int, near: Int, cell: Int) {
   require site.matches(marks, start, end), start <= near < end, start <= cell < end
   claim culverts.share_waterway(marks, near, cell) == site.share_waterway(near, cell)
 
-  prove every mark in marks {
-    site.touches(mark.line, mark.cell) and site.is_kind(mark.line, mark.kind)
-  }
+  site.marks_show_cell(marks, start, end, near)
+  site.marks_show_cell(marks, start, end, cell)
 }

@@ -175,10 +175,19 @@ pub fn Line.written(self, at: Size, header: Header) -> (Text, Text) {
 
 // Returns the stretch that follows a point. It has the smaller of its two points' widths.
 pub fn Line.stretch(self, at: Size) -> Stretch {
+  claim result == @stretches()[at]
+
   width = if @widths.is_empty() { 0 } else { min(@widths[at], @widths[at + 1]) }
   Stretch { segment: Segment { start: @points[at], end: @points[at + 1] }, width }
 }
 
 pub spec fn Line.joined_points(self) -> [Segment] {
   range_list(1, @points.size).map(at => Segment { start: @points[at - 1], end: @points[at] })
+}
+
+pub spec fn Line.stretches(self) -> [Stretch] {
+  range_list(1, @points.size).map(at => Stretch {
+    segment: Segment { start: @points[at - 1], end: @points[at] },
+    width: min(@widths.get(at - 1) else 0, @widths.get(at) else 0),
+  })
 }
