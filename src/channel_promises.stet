@@ -1,9 +1,10 @@
 // What's promised of a channel or a culvert, worded for the water and not for the code. The burner
 // is proved to give each cell the height that Site.new_height says, so these hold of its grid.
 import ./decimals { Rounded }
-import ./geometry { Layout, Point, Segment }
+import ./fringe_paths { a_side_leads_to_the_line, is_taken }
+import ./geometry { Layout, Point, Segment, Stretch }
 import ./plane { grid_area, has_point_in }
-import ./site { Site, touches_cell }
+import ./site { Site, is_in_fringe, touches_cell }
 import ./splits { is_in_one_part }
 import ./spots { Spot, is_touched }
 
@@ -32,6 +33,26 @@ pub proof fn waterway_reaches_its_bed(
     spec bed = site.height(line, segment, cell)
     prove site.all_heights(cell, false).has(bed)
   }
+}
+
+// Every cell that a waterway takes ends at or below each bed that's asked of it, unless it's
+// blocked or narrowed.
+pub proof fn wide_waterway_reaches_its_bed(
+  site: Site,
+  line: Int,
+  cell: Int,
+  bed: Int,
+  ground: Rounded?,
+  reserved: Int?,
+) {
+  require site.is_kind(line, :channel) or site.is_kind(line, :culvert)
+  require site.asked(line, cell).has(bed)
+  claim site.clash(cell) == :blocked
+    or site.clash(cell) == :narrowed
+    or (final_height(site, cell, ground, reserved) is some(height) and height <= bed)
+
+  prove site.takes(line, cell) and site.has_water(cell)
+  prove site.all_heights(cell, false).has(bed)
 }
 
 // A cell's height after the run, rounded up. It's none if the cell still has no data.
@@ -178,5 +199,129 @@ proof fn segment_carries_water(
     prove touches_cell(segment, layout, next) and share_side(source, next, layout)
     prove site.touches(line, source) and site.touches(line, next)
     segment_carries_water(site, line, segment, wet, next, cell)
+  }
+}
+
+// The same goes for all the cells that a line takes at its width.
+pub proof fn wide_cells_connect_by_their_sides(
+  site: Site,
+  line: Int,
+  wet: [Int],
+  source: Int,
+  cell: Int,
+) {
+  require 0 <= line < site.lines.size, is_in_one_part(site.lines[line].points, site.layout)
+  require has_spread_widely(site, line, wet), site.takes(line, source), wet.has(source)
+  require site.takes(line, cell)
+  claim wet.has(cell)
+
+  prove has_spread(site, line, wet)
+
+  water_reaches_the_line(site, line, wet, source)
+  water_reaches_the_line(site, line, wet, cell)
+  prove every from: Int, to: Int {
+    if site.touches(line, from) and wet.has(from) and site.touches(line, to) { wet.has(to) }
+  } by {
+    cells_connect_by_their_sides(site, line, wet, from, to)
+  }
+}
+
+spec fn has_spread_widely(site: Site, line: Int, wet: [Int]) -> Bool {
+  opaque
+  every from in wet {
+    every to: Int {
+      if site.takes(line, from) and site.takes(line, to) and share_side(from, to, site.layout) {
+        wet.has(to)
+      }
+    }
+  }
+}
+
+// Each of a line's cells is wet just if some cell that it touches is.
+proof fn water_reaches_the_line(site: Site, line: Int, wet: [Int], cell: Int) {
+  spec layout = site.layout
+  spec is_joined = any on_line: Int {
+    site.touches(line, on_line) and wet.has(on_line) == wet.has(cell)
+  }
+
+  require has_spread_widely(site, line, wet), site.takes(line, cell)
+
+  claim is_joined
+
+  if not site.touches(line, cell) {
+    prove site.fringe_heights(line, cell).has(site.fringe_heights(line, cell)[0])
+    prove every stretch in site.stretches(line) {
+      every spot: Spot {
+        if is_in_fringe(stretch, layout, cell)
+            and plane.is_in_area(spot, stretch.segment, grid_area(layout)) {
+          is_joined
+        }
+      }
+    } by {
+      (a, b) = (stretch.segment.start, stretch.segment.end)
+      spec row = band_of(spot, a.y, b.y, layout.side, layout.rows)
+      spec column = band_of(spot, a.x, b.x, layout.side, layout.columns)
+      spec on_line = row * layout.columns + column
+      geometry.cell_has_its_place(layout, row, column)
+      spots.spot_touches(spot, stretch.segment, layout.side, row, column)
+      prove touches_cell(stretch.segment, layout, on_line) and site.touches(line, on_line)
+      fringe_carries_water(site, line, stretch, wet, cell, on_line)
+    }
+  }
+}
+
+spec fn band_of(spot: Spot, start: Int, end: Int, side: Int, count: Int) -> Int {
+  opaque
+
+  require spot.total > 0, side > 0, count > 0, spot.is_between(start, end, 0, count * side)
+  claim 0 <= result < count and spot.is_in_band(start, end, side, result)
+
+  min(spot.scaled(start, end).floor_div(side * spot.total), count - 1)
+}
+
+proof fn fringe_carries_water(
+  site: Site,
+  line: Int,
+  stretch: Stretch,
+  wet: [Int],
+  cell: Int,
+  on_line: Int,
+) {
+  spec layout = site.layout
+  spec columns = layout.columns
+
+  require has_spread_widely(site, line, wet), site.stretches(line).has(stretch)
+  require is_in_fringe(stretch, layout, cell), touches_cell(stretch.segment, layout, on_line)
+  decreases (cell / columns - on_line / columns).abs() + (cell % columns - on_line % columns).abs()
+
+  claim wet.has(cell) == wet.has(on_line)
+
+  (row, column) = (cell / columns, cell % columns)
+  spec down = (on_line / columns - row).sign()
+  spec right = (on_line % columns - column).sign()
+  a_side_leads_to_the_line(stretch, layout.side, row, column, on_line / columns, on_line % columns)
+  spec goes_down = down != 0 and is_taken(stretch, layout.side, row + down, column)
+  spec next_row = if goes_down { row + down } else { row }
+  spec next_column = if goes_down { column } else { column + right }
+  spec next = next_row * columns + next_column
+  geometry.cell_is_in_rows(layout, cell, 0, layout.rows - 1)
+  geometry.cell_is_in_rows(layout, on_line, 0, layout.rows - 1)
+  geometry.cell_has_its_place(layout, next_row, next_column)
+  prove site.segments(line).has(stretch.segment)
+  prove touches_cell(stretch.segment, layout, next) or is_in_fringe(stretch, layout, next)
+  prove share_side(cell, next, layout) and share_side(next, cell, layout)
+  prove site.takes(line, cell) and site.takes(line, next)
+  prove wet.has(cell) == wet.has(next)
+  if is_in_fringe(stretch, layout, next) {
+    fringe_carries_water(site, line, stretch, wet, next, on_line)
+  } else {
+    prove has_spread(site, line, wet)
+    if wet.has(next) {
+      segment_carries_water(site, line, stretch.segment, wet, next, on_line)
+    }
+
+    if wet.has(on_line) {
+      segment_carries_water(site, line, stretch.segment, wet, on_line, next)
+    }
   }
 }

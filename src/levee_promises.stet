@@ -68,6 +68,41 @@ pub proof fn levee_wins(
   }
 }
 
+// So does every cell that a levee takes, at each crest that's asked of it, whatever the widths.
+pub proof fn wide_levee_wins(site: Site, levee: Int, crest: Int, plot: Plot, reserved: Int?) {
+  spec cell = plot.cell(site)
+
+  require site.is_kind(levee, :levee), site.asked(levee, cell).has(crest)
+
+  claim is_opened(site, levee, plot)
+    or (plot.final_height(site, reserved) is some(height) and height >= crest)
+
+  prove site.takes(levee, cell) and site.has_kind(cell, :levee)
+  prove site.all_heights(cell, true).has(crest)
+}
+
+// However wide the channels are, a cell stays closed if no waterway's line touches it, and no
+// culvert that meets its levee takes it.
+pub proof fn width_alone_opens_nothing(
+  site: Site,
+  levee: Int,
+  crest: Int,
+  plot: Plot,
+  reserved: Int?,
+) {
+  spec cell = plot.cell(site)
+
+  require site.is_kind(levee, :levee), site.asked(levee, cell).has(crest)
+  require not site.has_water_line(cell), not site.has_culvert_under(levee, cell)
+
+  claim plot.final_height(site, reserved) is some(height) and height >= crest
+  claim if site.has_water(cell) { site.clash(cell) == :narrowed }
+
+  prove not site.is_pierced_near(levee, cell)
+  prove site.takes(levee, cell) and site.has_kind(cell, :levee) and site.has_closed_levee(cell)
+  wide_levee_wins(site, levee, crest, plot, reserved)
+}
+
 // Where no culvert is near, no cell of a levee is ever lowered.
 pub proof fn only_a_culvert_lowers_a_levee(site: Site, cell: Int, ground: Rounded, reserved: Int?) {
   require site.has_kind(cell, :levee)
@@ -103,6 +138,8 @@ pub proof fn a_crossing_needs_its_own_culvert(
   claim keeps_water_out(site, cell)
 
   site.spot_is_asked_for(levee, segment, spot, plot.row, plot.column)
+  prove not site.is_pierced_near(levee, cell)
+  prove site.takes(levee, cell) and site.has_kind(cell, :levee) and site.has_closed_levee(cell)
   levee_wins(site, levee, segment, spot, plot, reserved)
 }
 

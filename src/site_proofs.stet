@@ -115,3 +115,20 @@ pub proof fn Site.spot_is_asked_for(
   spots.spot_touches(spot, segment, @layout.side, row, column)
   spot_is_within_heights(segment, @layout.side, spot, row, column)
 }
+
+// A line takes every cell that it has a point in, and no other unless one of its stretches is at
+// most half its width from the center.
+pub proof fn Site.width_only_adds_cells(self, line: Int, cell: Int) {
+  (row, column) = (cell / @layout.columns, cell % @layout.columns)
+  spec if_thin = any segment in @segments(line) { touches_cell(segment, @layout, cell) }
+  claim if if_thin { @takes(line, cell) }
+  claim if @takes(line, cell) and not if_thin {
+    any stretch in @stretches(line) { is_near(stretch, @layout.side, row, column) }
+  }
+
+  if @touches(line, cell) {
+    prove @heights(line, cell).has(@heights(line, cell)[0])
+  } else if @takes(line, cell) {
+    prove @fringe_heights(line, cell).has(@fringe_heights(line, cell)[0])
+  }
+}
