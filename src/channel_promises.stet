@@ -50,9 +50,6 @@ pub proof fn wide_waterway_reaches_its_bed(
   claim site.clash(cell) == :blocked
     or site.clash(cell) == :narrowed
     or (final_height(site, cell, ground, reserved) is some(height) and height <= bed)
-
-  prove site.takes(line, cell) and site.has_water(cell)
-  prove site.all_heights(cell, false).has(bed)
 }
 
 // A cell's height after the run, rounded up. It's none if the cell still has no data.
@@ -195,7 +192,6 @@ proof fn segment_carries_water(
     spec next_row = if goes_down { row + down } else { row }
     spec next_column = if goes_down { column } else { column + right }
     spec next = next_row * columns + next_column
-    geometry.cell_has_its_place(layout, next_row, next_column)
     prove touches_cell(segment, layout, next) and share_side(source, next, layout)
     prove site.touches(line, source) and site.touches(line, next)
     segment_carries_water(site, line, segment, wet, next, cell)
@@ -249,7 +245,6 @@ proof fn water_reaches_the_line(site: Site, line: Int, wet: [Int], cell: Int) {
   claim is_joined
 
   if not site.touches(line, cell) {
-    prove site.fringe_heights(line, cell).has(site.fringe_heights(line, cell)[0])
     prove every stretch in site.stretches(line) {
       every spot: Spot {
         if is_in_fringe(stretch, layout, cell)
@@ -263,7 +258,6 @@ proof fn water_reaches_the_line(site: Site, line: Int, wet: [Int], cell: Int) {
       spec column = band_of(spot, a.x, b.x, layout.side, layout.columns)
       spec on_line = row * layout.columns + column
       geometry.cell_has_its_place(layout, row, column)
-      spots.spot_touches(spot, stretch.segment, layout.side, row, column)
       prove touches_cell(stretch.segment, layout, on_line) and site.touches(line, on_line)
       fringe_carries_water(site, line, stretch, wet, cell, on_line)
     }
@@ -304,18 +298,13 @@ proof fn fringe_carries_water(
   spec next_row = if goes_down { row + down } else { row }
   spec next_column = if goes_down { column } else { column + right }
   spec next = next_row * columns + next_column
-  geometry.cell_is_in_rows(layout, cell, 0, layout.rows - 1)
-  geometry.cell_is_in_rows(layout, on_line, 0, layout.rows - 1)
-  geometry.cell_has_its_place(layout, next_row, next_column)
   prove site.segments(line).has(stretch.segment)
   prove touches_cell(stretch.segment, layout, next) or is_in_fringe(stretch, layout, next)
   prove share_side(cell, next, layout) and share_side(next, cell, layout)
   prove site.takes(line, cell) and site.takes(line, next)
-  prove wet.has(cell) == wet.has(next)
   if is_in_fringe(stretch, layout, next) {
     fringe_carries_water(site, line, stretch, wet, next, on_line)
   } else {
-    prove has_spread(site, line, wet)
     if wet.has(next) {
       segment_carries_water(site, line, stretch.segment, wet, next, on_line)
     }

@@ -77,7 +77,6 @@ pub fn Fringe.height(self, side: Side, row: Index, column: Index) -> Height? {
     height == nearest_height(@stretch.segment, side, row, column, @is_crest)
   }
 
-  proof plane.cell_is_its_area(@stretch.segment, side, row, column)
   nearest = try @height_if_near(side, row, column)
   if touches(@stretch.segment, cell_area(side, row, column)) { none } else { nearest }
 }
@@ -145,6 +144,5 @@ fn to_center(from: Int, side: Side, band: Index) -> i128 {
 fn is_within(x: i128, y: i128, width: Width) -> Bool {
   claim result == (x * x + y * y <= width * width)
 
-  proof sides_are_within(x, y, width)
   x.abs() <= width and y.abs() <= width and x * x + y * y <= i128(width) * width
 }

@@ -85,13 +85,6 @@ spec fn View.takes(self, row: Int, column: Int) -> Bool {
   }
 }
 
-proof fn spot_takes(view: View, spot: Spot, row: Int, column: Int) {
-  require view.has_inside(spot, row, column) or view.has_near(spot, row, column)
-  claim view.takes(row, column) and view.flipped().takes(column, row)
-
-  prove view.flipped().has_inside(spot, column, row) or view.flipped().has_near(spot, column, row)
-}
-
 proof fn view_is_true(
   stretch: Stretch,
   side: Int,
@@ -109,10 +102,7 @@ proof fn view_is_true(
   spec to_row = if down > 0 { row + rows } else { row - rows }
   spec to_column = if right > 0 { column + columns } else { column - columns }
   claim view.has_inside(spot, rows, columns)
-      == spot.is_in_cell(stretch.segment, side, to_row, to_column) by {
-    cases down > 0
-    cases right > 0
-  }
+    == spot.is_in_cell(stretch.segment, side, to_row, to_column)
 
   claim view.has_near(spot, rows, columns)
       == is_in_reach(spot, stretch, side, to_row, to_column) by {
@@ -121,8 +111,6 @@ proof fn view_is_true(
     spec y = spot.scaled(view.y1, view.y2) - 2 * rows * side * spot.total
     spec true_x = fringe.past_center(spot, a.x, b.x, side, to_column)
     spec true_y = fringe.past_center(spot, a.y, b.y, side, to_row)
-    prove if right > 0 { x == true_x } else { x == -true_x }
-    prove if down > 0 { y == true_y } else { y == -true_y }
     mirror_fits(x, y, true_x, true_y, stretch.width * spot.total)
   }
 }
@@ -155,8 +143,6 @@ proof fn step_is_true(
     }
   } by {
     view_is_true(stretch, side, row, column, down, right, spot, rows, columns)
-    spots.spot_touches(spot, stretch.segment, side, to_row, to_column)
-    fringe.spot_is_near(spot, stretch, side, to_row, to_column)
   }
 }
 
@@ -168,9 +154,6 @@ proof fn one_step_is_taken(view: View, near: Spot, to: Spot, rows: Int, columns:
 
   claim (columns > 0 and view.takes(0, 1)) or (rows > 0 and view.takes(1, 0))
 
-  prove view.flipped().has_near(near, 0, 0)
-  scaling_keeps_order(1, 2 * columns - 1, side * to.total)
-  scaling_keeps_order(1, 2 * rows - 1, side * to.total)
   if rows == 0 {
     right_is_taken(view, near, to)
   } else if columns == 0 {
@@ -187,7 +170,6 @@ proof fn one_step_is_taken(view: View, near: Spot, to: Spot, rows: Int, columns:
     } else {
       spec leaves_column = crossing(view.x1, view.x2, side, leaves_row)
       level_is_crossed(leaves_row, to, view.x1, view.x2, side)
-      scaling_keeps_order(1, 2 * rows + 1, side * leaves_row.total)
       stretch_stays_between(
         leaves_row,
         to,
@@ -214,10 +196,8 @@ proof fn right_is_taken(view: View, near: Spot, in_row: Spot) {
 
   if near.scaled(view.x1, view.x2) >= side * near.total {
     right_is_nearer(view, near)
-  } else if in_row.scaled(view.x1, view.x2) <= 3 * side * in_row.total {
-    spot_takes(view, in_row, 0, 1)
-  } else {
-    // On the way, it passes straight over or under that cell's center.
+  } else if in_row.scaled(view.x1, view.x2) > 3 * side * in_row.total {
+    // `in_row` is beyond that cell, so on the way it passes straight over or under its center.
     spec abreast = crossing(view.x1, view.x2, 2 * side, near)
     spec most = max(view.width, side)
     level_is_crossed(near, in_row, view.x1, view.x2, 2 * side)
@@ -226,14 +206,10 @@ proof fn right_is_taken(view: View, near: Spot, in_row: Spot) {
       near.scaled(view.y1, view.y2),
       view.width * near.total,
     )
-    scaling_keeps_order(view.width, most, near.total)
-    scaling_keeps_order(side, most, in_row.total)
     stretch_stays_between(near, in_row, abreast, view.y1, view.y2, -most, most)
     if view.width > side {
       upright_fits(abreast.scaled(view.y1, view.y2), view.width * abreast.total)
     }
-
-    spot_takes(view, abreast, 0, 1)
   }
 }
 
@@ -241,19 +217,6 @@ proof fn right_is_nearer(view: View, near: Spot) {
   require view.side > 0, view.has_near(near, 0, 0)
   require near.scaled(view.x1, view.x2) >= view.side * near.total
   claim view.takes(0, 1) and view.flipped().takes(1, 0)
-
-  nearer_fits(
-    near.scaled(view.x1, view.x2),
-    near.scaled(view.y1, view.y2),
-    view.width * near.total,
-    view.side * near.total,
-  )
-  spot_takes(view, near, 0, 1)
-}
-
-proof fn nearer_fits(x: Int, y: Int, reach: Int, half_step: Int) {
-  require fits(x, y, reach), 0 <= half_step <= x
-  claim fits(x - 2 * half_step, y, reach)
 }
 
 proof fn upright_fits(y: Int, reach: Int) {

@@ -25,10 +25,6 @@ pub spec fn is_near(stretch: Stretch, side: Int, row: Int, column: Int) -> Bool 
   any spot: Spot { is_in_reach(spot, stretch, side, row, column) }
 }
 
-pub proof fn spot_is_near(spot: Spot, stretch: Stretch, side: Int, row: Int, column: Int) {
-  claim if is_in_reach(spot, stretch, side, row, column) { is_near(stretch, side, row, column) }
-}
-
 // The spot that's nearest a cell's center. That it is, is shown by no_spot_is_nearer.
 pub spec fn nearest_spot(segment: Segment, side: Int, row: Int, column: Int) -> Spot {
   claim result.is_on_segment()
@@ -107,11 +103,6 @@ proof fn start_is_nearest(view: View, spot: Spot) {
   spec excess = view.gap_squared(spot)
     - view.gap_squared(Spot { done: 0, total: 1 }) * (spot.total * spot.total)
   claim excess >= 0
-
-  prove view.length_squared() >= 0
-  spec lead = view.length_squared() * spot.done - view.along() * spot.total
-  prove lead >= 0
-  prove excess == 4 * spot.done * lead
 }
 
 proof fn end_is_nearest(view: View, spot: Spot) {
@@ -137,8 +128,6 @@ proof fn foot_is_nearest(view: View, spot: Spot) {
   claim view.gap_squared(foot) * (spot.total * spot.total)
     <= view.gap_squared(spot) * (foot.total * foot.total)
 
-  gap_has_two_parts(view, foot)
-  gap_has_two_parts(view, spot)
   least_gap_has_one_part(
     view.length_squared(),
     view.along(),
@@ -149,24 +138,8 @@ proof fn foot_is_nearest(view: View, spot: Spot) {
   )
 }
 
-// By Pythagoras, one part is along the segment and the other is aside from it.
-proof fn gap_has_two_parts(view: View, spot: Spot) {
-  spec slip = 2 * view.length_squared() * spot.done - view.along() * spot.total
-  spec aside = view.aside() * spot.total
-  claim view.length_squared() * view.gap_squared(spot) == slip * slip + aside * aside
-
-  (x, y) =
-    (2 * view.dx * spot.done - view.x * spot.total, 2 * view.dy * spot.done - view.y * spot.total)
-  prove slip == view.dx * x + view.dy * y
-  prove aside == view.dy * x - view.dx * y
-  turning_keeps_length(x, y, view.dx, view.dy, slip, aside)
-}
-
-proof fn turning_keeps_length(x: Int, y: Int, dx: Int, dy: Int, along: Int, aside: Int) {
-  require along == dx * x + dy * y, aside == dy * x - dx * y
-  claim (dx * dx + dy * dy) * (x * x + y * y) == along * along + aside * aside
-}
-
+// By Pythagoras, a gap has a part along the segment and a part aside from it. The foot's has only
+// the second.
 proof fn least_gap_has_one_part(
   length_squared: Int,
   along: Int,
@@ -185,19 +158,12 @@ proof fn least_gap_has_one_part(
   claim least * (spot.total * spot.total) <= gap * (total * total)
 
   scaling_keeps_order(least, 4 * length_squared * (aside * aside), length_squared)
-  prove slip * slip >= 0
-  scaling_keeps_order(
-    (aside * spot.total) * (aside * spot.total),
-    length_squared * gap,
-    4 * length_squared,
-  )
 }
 
 proof fn nearest_spot_decides(stretch: Stretch, side: Int, row: Int, column: Int) {
   spec nearest = nearest_spot(stretch.segment, side, row, column)
   claim is_near(stretch, side, row, column) == is_in_reach(nearest, stretch, side, row, column)
 
-  spot_is_near(nearest, stretch, side, row, column)
   prove every spot: Spot {
     if is_in_reach(spot, stretch, side, row, column) {
       is_in_reach(nearest, stretch, side, row, column)
@@ -220,7 +186,6 @@ proof fn less_stays_in_reach(less: Int, its_total: Int, more: Int, total: Int, w
   claim less <= (width * its_total) * (width * its_total)
 
   scaling_keeps_order(more, (width * total) * (width * total), its_total * its_total)
-  scaling_keeps_order(less, (width * its_total) * (width * its_total), total * total)
 }
 
 // The three ways in which the code tells whether a cell is near.
@@ -242,10 +207,7 @@ proof fn three_tests_decide(stretch: Stretch, side: Int, row: Int, column: Int) 
   spec nearest = nearest_spot(stretch.segment, side, row, column)
   nearest_spot_decides(stretch, side, row, column)
   prove gap_squared(nearest, stretch.segment, side, row, column) == view.gap_squared(nearest)
-  if 0 < view.along() < 2 * length_squared {
-    foot_is_nearest(view, nearest)
-    scaling_keeps_order(view.aside() * view.aside(), limit * length_squared, 4 * length_squared)
-  }
+  if 0 < view.along() < 2 * length_squared { foot_is_nearest(view, nearest) }
 }
 
 pub proof fn sides_are_within(x: Int, y: Int, reach: Int) {
@@ -271,7 +233,6 @@ pub proof fn near_is_searched(stretch: Stretch, side: Side, row: Int, column: In
   sides_are_within(x, y, stretch.width * spot.total)
   band_is_searched(stretch, spot, a.y, b.y, side, row)
   band_is_searched(stretch, spot, a.x, b.x, side, column)
-  prove view.aside() * spot.total == view.dy * x - view.dx * y
   aside_is_bounded(view.aside(), view.dx, view.dy, x, y, stretch.width, spot.total)
 }
 
@@ -282,8 +243,6 @@ proof fn aside_is_bounded(aside: Int, dx: Int, dy: Int, x: Int, y: Int, width: I
 
   prove (dy * x).abs() <= dy.abs() * (width * total)
   prove (dx * y).abs() <= dx.abs() * (width * total)
-
-  scaling_keeps_order(aside.abs(), (dx.abs() + dy.abs()) * width, total)
 }
 
 proof fn band_is_searched(
@@ -304,9 +263,6 @@ proof fn band_is_searched(
 
   scaling_keeps_order(2 * min(start, end) - stretch.width, (2 * band + 1) * side, spot.total)
   scaling_keeps_order((2 * band + 1) * side, 2 * max(start, end) + stretch.width, spot.total)
-  prove 2 * min(start, end) - stretch.width
-    <= (2 * band + 1) * side
-    <= 2 * max(start, end) + stretch.width
 }
 
 proof fn column_is_searched(
@@ -328,11 +284,8 @@ proof fn column_is_searched(
   claim (crossing - spread).floor_div(step) <= column <= (crossing + spread).floor_div(step)
 
   near_is_searched(stretch, side, row, column)
-  prove view_from_start(stretch.segment, side, row, column).aside()
-    == view.aside() - 2 * view.dy * side * column
   prove crossing - spread <= column * step <= crossing + spread
   scaling_keeps_order((crossing - spread).floor_div(step), column, step)
-  scaling_keeps_order(column, (crossing + spread).floor_div(step) + 1, step)
 }
 
 // Rounding what has been climbed is the same as rounding the height.

@@ -76,9 +76,6 @@ pub proof fn wide_levee_wins(site: Site, levee: Int, crest: Int, plot: Plot, res
 
   claim is_opened(site, levee, plot)
     or (plot.final_height(site, reserved) is some(height) and height >= crest)
-
-  prove site.takes(levee, cell) and site.has_kind(cell, :levee)
-  prove site.all_heights(cell, true).has(crest)
 }
 
 // However wide the channels are, a cell stays closed if no waterway's line touches it, and no
@@ -97,10 +94,6 @@ pub proof fn width_alone_opens_nothing(
 
   claim plot.final_height(site, reserved) is some(height) and height >= crest
   claim if site.has_water(cell) { site.clash(cell) == :narrowed }
-
-  prove not site.is_pierced_near(levee, cell)
-  prove site.takes(levee, cell) and site.has_kind(cell, :levee) and site.has_closed_levee(cell)
-  wide_levee_wins(site, levee, crest, plot, reserved)
 }
 
 // Where no culvert is near, no cell of a levee is ever lowered.

@@ -16,16 +16,6 @@ pub proof fn spot_is_a_point(spot: Spot, segment: Segment, area: Area) {
   claim if is_in_area(spot, segment, area) { has_point_in(segment, area) }
 }
 
-pub proof fn cell_is_its_area(segment: Segment, side: Side, row: Index, column: Index) {
-  claim has_point_in(segment, cell_area(side, row, column))
-    == spots.is_touched(segment, side, row, column)
-
-  prove every spot: Spot {
-    is_in_area(spot, segment, cell_area(side, row, column))
-      == spot.is_in_cell(segment, side, row, column)
-  }
-}
-
 pub proof fn start_is_a_point(segment: Segment, area: Area) {
   claim if area.left <= segment.start.x <= area.right
       and area.top <= segment.start.y <= area.bottom {
@@ -84,10 +74,8 @@ proof fn flanked_is_entered(segment: Segment, area: Area) {
     spec by_y = entry(a.y, b.y, area.top, area.bottom)
     if by_y.is_before(by_x) {
       later_entry_is_inside(a.x, b.x, area.left, area.right, a.y, b.y, area.top, area.bottom)
-      spot_is_a_point(by_x, segment, area)
     } else {
       later_entry_is_inside(a.y, b.y, area.top, area.bottom, a.x, b.x, area.left, area.right)
-      spot_is_a_point(by_y, segment, area)
     }
   }
 }
@@ -124,35 +112,12 @@ proof fn later_entry_is_inside(
   claim spot.is_on_segment() and spot.is_between(x1, x2, left, right)
   claim spot.is_between(y1, y2, top, bottom)
 
-  if dy >= 0 {
-    scaling_keeps_order(left - x1, right - x1, dy)
-  } else {
-    scaling_keeps_order(left - x1, right - x1, -dy)
-  }
+  if dy < 0 { scaling_keeps_order(left - x1, right - x1, -dy) }
 
   if dx >= 0 {
     scaling_keeps_order(top - y1, bottom - y1, dx)
   } else {
     scaling_keeps_order(top - y1, bottom - y1, -dx)
-  }
-
-  prove spot.is_on_segment()
-  prove if dy >= 0 {
-    spot.scaled(y1, y2) >= top * spot.total
-  } else {
-    spot.scaled(y1, y2) <= bottom * spot.total
-  } by {
-    cases y1 < top
-    cases y1 > bottom
-  }
-
-  prove if dy >= 0 {
-    spot.scaled(y1, y2) <= bottom * spot.total
-  } else {
-    spot.scaled(y1, y2) >= top * spot.total
-  } by {
-    cases x1 < left
-    cases x1 > right
   }
 }
 

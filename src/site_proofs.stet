@@ -57,8 +57,6 @@ pub proof fn Site.marks_show_cell(self, marks: [Mark], start: Int, end: Int, cel
     if @takes(line, cell) {
       any mark in marks { mark.line == line and mark.cell == cell }
     }
-  } by {
-    @taking_is_marked(marks, start, end, line, cell)
   }
 
   claim every line in 0..@lines.size {
@@ -67,8 +65,6 @@ pub proof fn Site.marks_show_cell(self, marks: [Mark], start: Int, end: Int, cel
         mark.line == line and mark.cell == cell and not mark.is_fringe
       }
     }
-  } by {
-    prove has_mark(marks, line, cell, @heights(line, cell)[0])
   }
 }
 
@@ -84,12 +80,6 @@ pub proof fn Site.taking_is_marked(
   claim 0 <= line < @lines.size and 0 <= cell < @layout.rows * @layout.columns
   claim if start <= cell < end {
     any mark in marks { mark.line == line and mark.cell == cell }
-  }
-
-  if @touches(line, cell) {
-    prove @heights(line, cell).has(@heights(line, cell)[0])
-  } else {
-    prove @fringe_heights(line, cell).has(@fringe_heights(line, cell)[0])
   }
 }
 
@@ -124,11 +114,5 @@ pub proof fn Site.width_only_adds_cells(self, line: Int, cell: Int) {
   claim if if_thin { @takes(line, cell) }
   claim if @takes(line, cell) and not if_thin {
     any stretch in @stretches(line) { is_near(stretch, @layout.side, row, column) }
-  }
-
-  if @touches(line, cell) {
-    prove @heights(line, cell).has(@heights(line, cell)[0])
-  } else if @takes(line, cell) {
-    prove @fringe_heights(line, cell).has(@fringe_heights(line, cell)[0])
   }
 }

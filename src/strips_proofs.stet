@@ -116,7 +116,6 @@ proof fn fringe_is_in_rows(site: Site, piece: Piece, row: Index) {
       piece.first_row <= row <= piece.last_row
     }
   } by {
-    geometry.cell_has_its_place(site.layout, row, column)
     fringe.near_is_searched(piece.stretch, site.layout.side, row, column)
   }
 }
@@ -147,9 +146,7 @@ proof fn pieces_cover_fringes(site: Site, rows: Bands, pieces: [Piece], marks: [
     geometry.cell_is_in_rows(layout, cell, 0, layout.rows - 1)
     fringe.near_is_searched(stretch, layout.side, row, column)
     spec piece = piece_of(site, line, stretch)
-    prove is_piece(site, piece) and pieces.has(piece)
     prove has_fringe_of(marks, site, piece, row)
-    prove has_fringe_at(marks, site, piece, row, column)
   }
 }
 
