@@ -2,7 +2,8 @@
 
 Burns surveyed levees, channels and culverts into a flood model's height grid. A line takes every
 cell that it touches, even at a corner, so a thin levee has no diagonal gap and a thin channel
-connects by its cells' sides. Every other cell is copied byte for byte.
+connects by its cells' sides. With `--width`, it also takes the cells beside it. Every other cell is
+copied byte for byte.
 
     stet build -o tmp/levees
     tmp/levees example/valley.asc example/survey.csv --out tmp/burned.asc --conflicts tmp/conflicts.csv
@@ -57,13 +58,52 @@ one, draw it along the whole stretch that the levee and the channel share.
 **A culvert's floor is no sill.** An opened cell gets the lowest of the ground, the beds and the
 floors, so a pipe that's set high above its channel's bed opens the levee down to that bed.
 
+## Widths
+`--width COLUMN` names the survey's column of full widths, in the grid's units. Without it, every line
+is thin. The example's survey makes the dike and the left stream 20 m wide, and the culvert 2 m:
+
+    tmp/levees example/valley.asc example/survey.csv --width width --out tmp/burned.asc --conflicts tmp/conflicts.csv
+
+    3.4  3.3    3.4  5.57  5.56  5.55  5.54  5.53  4  5.51
+    8    3.066  8    5.52  5.51  5.50  5.49  5.48  4  5.46
+    8    2.9    8    8     8     5.45  5.44  5.43  4  5.41
+    2.8  2.7    8    8     8     8     8     8     4  5.36
+    2.6  2.5    2.6  5.37  5.36  8     8     8     8  8
+    2.4  2.3    2.4  5.32  5.31  5.30  5.29  8     8  8
+    2.2  2.1    2.2  5.27  5.26  5.25  5.24  5.23  4  5.21
+
+The stream is three cells wide, but its small culvert still opens just one column of the dike. The
+five cells beside that, where the dike trims the stream's banks, are listed as `narrowed`.
+
+- **Reading.** The column is matched in any case, and a blank is 0, which means thin. The exit code is
+  1 if the column is missing or repeated, or a width is negative, isn't a number or is over 1,000
+  times the cell size. It's 2 if the column is `kind`, `name`, `x`, `y` or `z`.
+- **Cells.** A stretch, between two neighboring points, has the smaller of their widths. It **takes**
+  the cells that it touches, and each whose center is at most half its width from it, so its ends are
+  round. A stretch that doesn't touch the grid takes nothing, and one that does is widened along its
+  whole length.
+- **Heights.** In a cell that it doesn't touch, a stretch asks for its height at the point nearest the
+  center. If both its ends are in one place, both heights count. As ever, the highest crest or the
+  lowest bed wins, and a levee wins over a channel.
+- **Culverts.** Whether one meets a levee goes by their lines alone. It opens that levee in every cell
+  that both take, but reaches a cell right beside those only if one waterway's line itself touches
+  both cells. So to let a whole river through, give the culvert the river's width.
+
+The grid is still streamed in strips, and memory grows with the cells that each line takes in one.
+Time grows with the cells that each stretch takes, so a wide line is slower if its points are very
+close. In 100 million cells, a river that's 32,000 cells long takes under a second with 100,000 points
+and a width of 20 cells. At a width of 1,000 cells, it takes 7 seconds with 300 points and 40 seconds
+with 10,000, in 55 MB.
+
 ## Conflicts
 Rows and columns count from 1 at the top left. `x` and `y` are the cell's center, `height` is its final
-height, and the last three columns name the lines that touch it.
+height, and the last three columns name the lines that take it. `outside` and `split` go by the line
+alone, whatever its width.
 
 | Conflict | Meaning |
 |-|-|
-| `blocked` | A levee blocks a channel in this cell, or a culvert that doesn't open it. |
+| `blocked` | A levee blocks a channel in this cell, or a culvert that doesn't open it. That waterway's line itself touches the cell. |
+| `narrowed` | A levee keeps this cell, which waterways take only by their widths. |
 | `opened` | A culvert opens a levee in this cell. |
 | `no_data` | This cell had no height, and now has a line's. |
 | `outside` | This line leaves the grid, and is cut off at its edge. `x` and `y` are its first point outside. |
@@ -76,36 +116,45 @@ handed over to be written. They're about calls that return, and they take the re
 of a single number on trust. Overflow and indexes that aren't proved safe are checked at run time.
 
 Proved, for any grid and any survey:
-- **Each cell gets what the survey asks of it,** whatever the size of the strips. A line takes just
-  the cells that have a point of it, and asks for its highest crest or its lowest bed there, rounded
+- **Each cell gets what the survey asks of it,** whatever the size of the strips. A line takes the
+  cells that have a point of it, and asks for its highest crest or its lowest bed there, rounded
   outward to a thousandth. src/site.stet states the rules, and the claims of `Burner.feed` apply them
   to the text.
+- **Width only adds cells.** Those are just the ones whose centers are at most half a stretch's width
+  from it, if it touches the grid, and each is asked for the height at the nearest point
+  (src/site.stet and src/fringe_proofs.stet).
 - **No water slips through a levee, even diagonally.** If the step between the centers of two
   neighboring cells meets a levee's line, one of the two ends at or above the crest at that point, or
   a culvert has opened it (src/levee_promises.stet).
-- **The levee wins unless a culvert is declared there.** Each of a levee's cells ends at or above its
-  crest, unless a culvert shares a cell with that same levee, there or right beside it. Where only
-  channels that share no cell with a culvert cross it, it always does, and they're blocked.
+- **The levee wins unless a culvert is declared there.** Each cell that a levee takes ends at or
+  above the crest asked of it, unless a culvert shares a cell with that same levee, there or right
+  beside it. Where only channels that share no cell with a culvert cross it, it always does, and
+  they're blocked or narrowed.
+- **A channel's width alone never opens a cell.** A levee's cell stays closed if no waterway's line
+  touches it, and no culvert that meets the levee takes it (src/levee_promises.stet).
 - **No culvert opens a levee that it doesn't meet,** and every one that does meet it is found
   (src/meetings.stet and src/levee_promises.stet). That's proved where neither line has a position
   with more decimals than the grid keeps, which is 8 with 10 m cells and 6 with 1 km cells. Lines with
   more are compared as they were written, and that's only tested.
-- **A channel's cells connect by their sides, or it's handed to the list as `split`.** Each ends at
-  or below the bed, unless a levee blocks it. The same goes for a culvert
-  (src/channel_promises.stet and `Burner.new`).
-- **Untouched cells keep their bytes,** and so does the space between cells, wherever the text is cut
-  into pieces between its words (src/burned_text.stet).
-- **The `blocked` and `opened` cells are all handed to the list of conflicts,** and no other cell is
-  handed over as either. Writing their rows is only tested.
+- **A channel's cells connect by their sides, or it's handed to the list as `split`.** That holds of
+  the cells that its line touches, each of which ends at or below the bed unless it's `blocked`. It
+  also holds of all that it takes, each of which does unless it's `blocked` or `narrowed`. The same
+  goes for a culvert (src/channel_promises.stet and `Burner.new`).
+- **Cells that no line takes keep their bytes,** and so does the space between cells, wherever the
+  text is cut into pieces between its words (src/burned_text.stet).
+- **The `blocked`, `narrowed` and `opened` cells are all handed to the list of conflicts,** and no
+  other cell is handed over as one of those. Writing their rows, with the lines' names, is only
+  tested.
 - **The cells are accepted only if there are as many as the header says.** Once burning has
-  begun, they're only refused for their count, or for a touched cell that isn't a height.
+  begun, they're only refused for their count, or for a taken cell that isn't a height.
 - **Files are only written by saving them whole,** after the check that compares the outputs with the
   inputs has passed. That the check is right is only tested. A pipe or an open descriptor, such as
   standard output, is written as the run goes, even if there's a file behind it.
 
 The rest is only tested:
 - Reading the header and the survey, which includes placing points in the grid, rounding `z` and
-  refusing a missing one. Reading and writing a height, and telling which cells have no data.
+  refusing a missing one, and finding, rounding and refusing widths. Reading and writing a height, and
+  telling which cells have no data.
 - The text and the order of the conflicts, and which are listed as `no_data`, `outside` or `no_levee`.
   That a line has one `split` row for each time that it comes back, and no more.
 - That the order of the lines makes no difference to the heights.
@@ -114,5 +163,5 @@ The rest is only tested:
   disk, and that an interrupted run removes its unfinished files.
 
 Generated grids and surveys are compared with a plain model, in every byte of both outputs. They vary
-in size, origin, ground, missing data, spelling, strips and pieces. Others are flooded, to see that
-levees hold and channels run.
+in size, origin, ground, missing data, spelling, widths, strips and pieces. Others are flooded, to see
+that levees hold and channels run.
