@@ -1,7 +1,9 @@
 # Notes
 
 ## Open questions
-None.
+- The ticket for `--decimals` doesn't say which way to round, and its examples fit both rounding to
+  the nearest and rounding outward. The nearest would break rules 1 and 2, so a crest goes up and a
+  bed down: with 0 decimals, a crest of 8.1 is written as 9, and a bed of 2.9 as 2.
 
 ## Rules that must always hold
 1. A levee never leaks, even diagonally: every cell that it takes ends at or above the crest asked
@@ -22,11 +24,15 @@ None.
    are.
 10. Width only adds cells: a line takes every cell that it would if thin, and no other whose center
     is more than half its width away.
+11. With `--decimals N`, no new height has more than N decimals.
+12. `--decimals` changes neither which cells get a new height, nor which conflicts are listed.
 
 ## Other rules
-- New heights are whole thousandths. A crest is rounded up, and a bed or a floor down.
-- A new height that would read as no data is moved by a thousandth: up for a levee, and down for a
-  waterway.
+- New heights are whole thousandths, or coarser with `--decimals`. A crest is rounded up, and a bed or
+  a floor down. Whether the ground is left alone always goes by the crest or the bed in thousandths.
+- A new height that would read as no data once it's rounded is moved by one in its last decimal (a
+  whole unit with `--decimals 0`): up for a levee, and down for a waterway. That goes by
+  `NODATA_value` to the nearest thousandth.
 - A cell has no data if it's `nan` or equals the header's `NODATA_value`, which is -9999 by default.
 - A line that runs exactly along the edge between two cells takes both of them.
 - A culvert that meets a levee anywhere opens all the cells that they both take, even where there's
