@@ -1,0 +1,46 @@
+// Rounds a new height to one that can be written in the grid. Heights are in thousandths, however
+// few decimals are written.
+import ./geometry { Height, height_places }
+
+pub type HeightPlaces = Int where 0 <= it <= height_places
+
+// A new height has at most `places` decimals, and is never `reserved`, which would be read back as
+// no data.
+pub data Precision { places: HeightPlaces, reserved: Int? }
+
+// What the last decimal is worth.
+table step_of(places: HeightPlaces) -> Int {
+  0 => 1000
+  1 => 100
+  2 => 10
+  3 => 1
+}
+
+// Returns the lowest height that can be written, and isn't below this one.
+pub fn Precision.round_up(self, height: Height) -> Int {
+  claim result >= height and @can_write(result)
+  claim every lower in height..result { not @can_write(lower) }
+
+  step = step_of(@places)
+  rounded = height.ceil_div(step) * step
+  if @reserved == rounded { rounded + step } else { rounded }
+}
+
+// Returns the highest height that can be written, and isn't above this one.
+pub fn Precision.round_down(self, height: Height) -> Int {
+  claim result <= height and @can_write(result)
+  claim every higher in result + 1..=height { not @can_write(higher) }
+
+  step = step_of(@places)
+  rounded = height.floor_div(step) * step
+  if @reserved == rounded { rounded - step } else { rounded }
+}
+
+pub spec fn Precision.can_write(self, height: Int) -> Bool {
+  has_places(height, @places) and @reserved != height
+}
+
+// Whether a height is whole once its point is moved right by this many places.
+pub spec fn has_places(height: Int, places: HeightPlaces) -> Bool {
+  height * 10.pow(places) % 10.pow(height_places) == 0
+}
