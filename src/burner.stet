@@ -7,6 +7,7 @@ import ./decimals { Rounded }
 import ./geometry { Count, Layout, height_places }
 import ./header { Header }
 import ./meetings
+import ./precision { HeightPlaces, Precision }
 import ./site { Site }
 import ./splits
 import ./strips { Planner, Strip }
@@ -31,7 +32,7 @@ BadGrid is Shown {
 // `cell` is the next one to be read, and `next_mark` is the strip's first mark at or after it.
 pub type Burner {
   pub readonly header: Header,
-  reserved: Int?,
+  pub readonly precision: Precision,
   lines: List<Line>,
   planner: Planner,
   strip: Strip = Strip { marks: [], end: 0 },
@@ -40,7 +41,7 @@ pub type Burner {
   changed_cells: Int = 0,
   report: Report,
 }
-  claim @planner.site.layout == @header.layout and @reserved == @header.reserved_height()
+  claim @planner.site.layout == @header.layout and @precision.reserved == @header.reserved_height()
   claim 0 <= @cell <= @strip.end and @strip.end == @planner.top * @header.layout.columns
   claim @next_mark <= @strip.marks.size
   claim is_rest_of_plan(@planner.site, @strip.marks[@next_mark..], @cell, @strip.end)
@@ -51,9 +52,14 @@ pub type Burner {
 
 pub spec fn Burner.site(self) -> Site { @planner.site }
 
-pub fn Burner.new(header: Header, take lines: List<Line>, strip_rows: Count) -> Burner {
+pub fn Burner.new(
+  header: Header,
+  take lines: List<Line>,
+  strip_rows: Count,
+  places: HeightPlaces = height_places,
+) -> Burner {
   claim result.site().lines == old lines and result.site().layout == header.layout
-  claim identical(result.header, header) and result.cell == 0
+  claim identical(result.header, header) and result.precision.places == places and result.cell == 0
   claim meetings.are_found(result.site().meetings, old lines)
 
   // A waterway that the grid's edge cuts into parts is listed as split.
@@ -72,15 +78,16 @@ pub fn Burner.new(header: Header, take lines: List<Line>, strip_rows: Count) -> 
   }
 
   planner = Planner(lines, header.layout, meetings.find(lines, header), strip_rows)
-  Burner { header, reserved: header.reserved_height(), lines, planner, report }
+  precision = Precision { places, reserved: header.reserved_height() }
+  Burner { header, precision, lines, planner, report }
 }
 
 // Takes the next piece of the text after the header, which mustn't end in the middle of a word.
 // Adds the burned text to `output`.
 pub fn Burner.feed(edit self, text: [u8], edit output: List<u8>) {
-  claim @site() == old @site() and identical(@header, old @header)
+  claim @site() == old @site() and identical(@header, old @header) and @precision == old @precision
   claim if succeeds {
-    output == old output + burned(@site(), @header, text, old @cell)
+    output == old output + burned(@site(), @header, @precision.places, text, old @cell)
   }
 
   // It only refuses a word that the grid has no cell for, or a taken one that it can't read.
@@ -98,14 +105,17 @@ pub fn Burner.feed(edit self, text: [u8], edit output: List<u8>) {
       and @cell == old @cell + words_before(text, at)
 
     // What's been written, what's waiting to be copied and what's still to come make up the whole.
-    invariant output + text[written..at] + burned(@site(), @header, text[at..], @cell)
-      == old output + burned(@site(), @header, text, old @cell)
+    invariant output
+        + text[written..at]
+        + burned(@site(), @header, @precision.places, text[at..], @cell)
+      == old output + burned(@site(), @header, @precision.places, text, old @cell)
 
     target = @strip.marks.get(@next_mark)?.cell else @strip.end
     stop = words.skip(text[at..], min(target - @cell, text.size))
     proof passed_cells_are_kept(
       @site(),
       @header,
+      @precision.places,
       @strip.marks[@next_mark..],
       @cell,
       @strip.end,
@@ -118,7 +128,7 @@ pub fn Burner.feed(edit self, text: [u8], edit output: List<u8>) {
     @cell += stop.passed
     if at == text.size { break }
 
-    proof word_is_burned(@site(), @header, text, at, @cell)
+    proof word_is_burned(@site(), @header, @precision.places, text, at, @cell)
 
     if @cell == @strip.end {
       @strip = @planner.next() else fail BadGrid.too_many_cells
@@ -161,14 +171,14 @@ pub fn Burner.summary(self) -> Text {
 // Uses up the current cell's marks and moves past it. Returns its new text if it changes.
 fn Burner.burn_cell(edit self, word: [u8]) -> Text? {
   proved require @next_mark < @strip.marks.size and @strip.marks[@next_mark].cell == @cell
-  claim @site() == old @site() and identical(@header, old @header)
+  claim @site() == old @site() and identical(@header, old @header) and @precision == old @precision
   claim if fails {
     @site().has_line(old @cell) and not is_readable(@header, word)
   }
 
   claim if succeeds {
     @cell == old @cell + 1
-      and burned_word(@site(), @header, word, old @cell)
+      and burned_word(@site(), @header, @precision.places, word, old @cell)
         == if result is some(text) { text.bytes } else { word }
   }
 
@@ -178,8 +188,8 @@ fn Burner.burn_cell(edit self, word: [u8]) -> Text? {
   proof @site().marks_show_lines(marks, @cell)
 
   ground = @ground(word)
-  new_height = cell_rules.new_height(marks, ground, @reserved)
-  proof @site().marks_decide(marks, @cell, ground, @reserved, new_height)
+  new_height = cell_rules.new_height(marks, ground, @precision)
+  proof @site().marks_decide(marks, @cell, ground, @precision, new_height)
   replacement = new_height.map(height => decimals.format(height, height_places))
   @changed_cells += Int(replacement is not none)
 

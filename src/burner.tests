@@ -96,9 +96,15 @@ test "a culvert reaches into the strip above or below" {
 }
 
 // Feeds a sample's cells in pieces, which end at gaps that are chosen at random.
-fn burn_sample(sample: Sample, strip_rows: Count, width_column: Str? = none) -> Outcome {
+fn burn_sample(
+  sample: Sample,
+  strip_rows: Count,
+  width_column: Str? = none,
+  places: HeightPlaces = 3,
+) -> Outcome {
   grid = header.parse(sample.header)
-  var burner = Burner(grid, survey.parse(sample.survey_text(), grid, width_column), strip_rows)
+  var burner =
+    Burner(grid, survey.parse(sample.survey_text(), grid, width_column), strip_rows, places)
   var output = List<u8>(), conflicts = "", piece = ""
   for cell in sample.cells {
     piece.add(cell.text)
@@ -136,6 +142,42 @@ test "so does every byte for wide lines" (columns: Few, rows: Few, strip_rows: F
   for _ in 0..5 {
     sample = samples.draw(columns, rows).widened()
     expect burn_sample(sample, strip_rows, "width") == model.burn(sample)
+  }
+}
+
+test "so does every byte with fewer decimals" (columns: Few, rows: Few, strip_rows: Few) {
+  for places in 0..3 {
+    thin = samples.draw(columns, rows)
+    expect burn_sample(thin, strip_rows, places: places) == model.burn(thin, places)
+    wide = thin.widened()
+    expect burn_sample(wide, strip_rows, "width", places) == model.burn(wide, places)
+  }
+}
+
+// Returns the rows of a list of conflicts, each without its height.
+fn without_heights(conflicts: Str) -> List<Text> {
+  conflicts.lines().map(row => {
+    var columns = row.split(',').list()
+    _ = columns.remove(5)
+    columns.join(",")
+  })
+}
+
+test "fewer decimals change the same cells, and list the same conflicts" (
+  columns: Few,
+  rows: Few,
+  places: HeightPlaces,
+) {
+  sample = samples.draw(columns, rows).widened()
+  (fine, coarse) = (burn_sample(sample, rows, "width"), burn_sample(sample, rows, "width", places))
+  expect coarse.summary == fine.summary
+  expect without_heights(coarse.conflicts) == without_heights(fine.conflicts)
+
+  (fine_cells, coarse_cells) = (fine.cells.words().list(), coarse.cells.words().list())
+  for at, cell in sample.cells {
+    is_kept = coarse_cells[at] == cell.text
+    expect is_kept == (fine_cells[at] == cell.text)
+    expect is_kept or (coarse_cells[at].cut('.').1?.size else 0) <= places
   }
 }
 

@@ -46,6 +46,7 @@ proof fn plan_splits(site: Site, marks: [Mark], count: Int, cell: Int, end: Int)
 proof fn passed_cells_are_kept(
   site: Site,
   header: Header,
+  places: HeightPlaces,
   marks: [Mark],
   cell: Int,
   end: Int,
@@ -63,8 +64,8 @@ proof fn passed_cells_are_kept(
   claim every passed in cell..cell + stop.passed { not site.has_line(passed) }
   claim words_before(text, next) == words_before(text, at) + stop.passed
   claim next == text.size or (starts_word(text, next) and stop.passed < text.size)
-  claim burned(site, header, text[at..], cell)
-    == text[at..next] + burned(site, header, text[next..], cell + stop.passed)
+  claim burned(site, header, places, text[at..], cell)
+    == text[at..next] + burned(site, header, places, text[next..], cell + stop.passed)
 
   prove every passed in cell..cell + stop.passed { not site.has_line(passed) } by {
     prove every line in 0..site.lines.size { not site.takes(line, passed) } by {
@@ -73,18 +74,25 @@ proof fn passed_cells_are_kept(
   }
 
   words.counts_add_up(text, at, stop.at)
-  burned_text.pieces_join(site, header, text[at..], stop.at, cell)
-  burned_text.untouched_cells_keep_their_bytes(site, header, text[at..][..stop.at], cell)
+  burned_text.pieces_join(site, header, places, text[at..], stop.at, cell)
+  burned_text.untouched_cells_keep_their_bytes(site, header, places, text[at..][..stop.at], cell)
 }
 
-proof fn word_is_burned(site: Site, header: Header, text: [u8], at: Int, cell: Int) {
+proof fn word_is_burned(
+  site: Site,
+  header: Header,
+  places: HeightPlaces,
+  text: [u8],
+  at: Int,
+  cell: Int,
+) {
   require burned_text.fits(text), starts_word(text, at)
 
   spec size = word_size(text[at..])
   claim words.can_cut(text, at + size)
   claim words_before(text, at + size) == words_before(text, at) + 1
   claim words_before(text, text.size) > words_before(text, at)
-  claim burned(site, header, text[at..], cell)
-    == burned_word(site, header, text[at..][..size], cell)
-      + burned(site, header, text[at + size..], cell + 1)
+  claim burned(site, header, places, text[at..], cell)
+    == burned_word(site, header, places, text[at..][..size], cell)
+      + burned(site, header, places, text[at + size..], cell + 1)
 }

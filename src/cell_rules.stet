@@ -1,6 +1,7 @@
 // Decides what becomes of one cell, given the lines that take it.
 import ./decimals { Rounded }
 import ./geometry { Height }
+import ./precision { Precision }
 import ./survey { Kind }
 
 // What one segment asks of one cell: its highest crest there, or its lowest bed.
@@ -58,8 +59,9 @@ pub fn clash(marks: [Mark]) -> Conflict? {
 }
 
 // Returns a cell's new height, or none if it keeps the one that it has. `ground` is none if the
-// cell has no data, and `reserved` is the height that would be read back as no data.
-pub fn new_height(marks: [Mark], ground: Rounded?, reserved: Int?) -> Int? {
+// cell has no data. It's compared with the crest or the bed before that's rounded, so the precision
+// has no say in which cells change.
+pub fn new_height(marks: [Mark], ground: Rounded?, precision: Precision) -> Int? {
   require not marks.is_empty()
 
   // A levee holds at its full crest, unless there's a waterway and a culvert for every levee here.
@@ -82,28 +84,29 @@ pub fn new_height(marks: [Mark], ground: Rounded?, reserved: Int?) -> Int? {
     if holds { new > known.down } else { new < known.up }
   }
 
-  claim if result is some(new) { reserved != new }
+  claim if result is some(new) { precision.can_write(new) }
 
   // A new height is one that a winning line asked for, or else the nearest to it that can be
   // written.
   claim if result is some(new) {
     any mark in marks {
       (mark.kind is :levee) == holds
-        and (new == mark.height or (reserved == mark.height and (new - mark.height).abs() == 1))
+        and new
+          == if holds { precision.round_up(mark.height) } else { precision.round_down(mark.height) }
     }
   }
 
-  claim is_new_height(result, marks, ground, reserved)
+  claim is_new_height(result, marks, ground, precision)
 
   if not water_wins(marks) {
     crest = highest_crest(marks)
     if ground is some(known) and known.down >= crest { return none }
-    return if reserved == crest { crest + 1 } else { crest }
+    return precision.round_up(crest)
   }
 
   bed = lowest_bed(marks)
   if ground is some(known) and known.up <= bed { return none }
-  if reserved == bed { bed - 1 } else { bed }
+  precision.round_down(bed)
 }
 
 fn highest_crest(marks: [Mark]) -> Height {
@@ -116,9 +119,14 @@ fn lowest_bed(marks: [Mark]) -> Height {
   (waterways.min_by(mark => mark.height) else panic("the cell has a waterway")).height
 }
 
-// Says exactly what a cell becomes: the highest crest or the lowest bed, unless the ground is
-// already that high or that low.
-pub spec fn is_new_height(change: Int?, marks: [Mark], ground: Rounded?, reserved: Int?) -> Bool {
+// Says exactly what a cell becomes: the highest crest or the lowest bed, rounded outward, unless
+// the ground is already that high or that low.
+pub spec fn is_new_height(
+  change: Int?,
+  marks: [Mark],
+  ground: Rounded?,
+  precision: Precision,
+) -> Bool {
   if has_closed_levee(marks) or not has_water(marks) {
     any top in marks {
       top.kind is :levee
@@ -126,7 +134,7 @@ pub spec fn is_new_height(change: Int?, marks: [Mark], ground: Rounded?, reserve
         and if ends_above(none, ground, top.height) {
           change is none
         } else {
-          change is some(new) and new == top.height + Int(reserved == top.height)
+          change is some(new) and new == precision.round_up(top.height)
         }
     }
   } else {
@@ -136,7 +144,7 @@ pub spec fn is_new_height(change: Int?, marks: [Mark], ground: Rounded?, reserve
         and if ends_below(none, ground, bottom.height) {
           change is none
         } else {
-          change is some(new) and new == bottom.height - Int(reserved == bottom.height)
+          change is some(new) and new == precision.round_down(bottom.height)
         }
     }
   }

@@ -1,9 +1,10 @@
 import ./decimals
+import ./precision { HeightPlaces }
 
 fn mark(kind: Kind, height: Height) -> Mark { Mark { cell: 0, line: 0, kind, height } }
 
-fn burn(marks: [Mark], ground: Str) -> Int? {
-  new_height(marks, decimals.parse(ground, 3), -9_999_000)
+fn burn(marks: [Mark], ground: Str, places: HeightPlaces = 3) -> Int? {
+  new_height(marks, decimals.parse(ground, 3), Precision { places, reserved: -9_999_000 })
 }
 
 test "a levee only raises the ground, to the highest crest" {
@@ -34,10 +35,26 @@ test "a closed levee blocks a waterway's line, and only narrows its fringe" {
 }
 
 test "a cell with no data is filled" {
-  expect new_height([mark(each(Kind.all), 4000)], none, none) == 4000
+  expect new_height([mark(each(Kind.all), 4000)], none, Precision { places: 3, reserved: none })
+    == 4000
 }
 
 test "a new height never reads as no data" {
-  expect new_height([mark(:levee, 0)], none, 0) == 1
-  expect new_height([mark(:channel, 0)], none, 0) == -1
+  fine = Precision { places: 3, reserved: 0 }
+  expect new_height([mark(:levee, 0)], none, fine) == 1
+  expect new_height([mark(:channel, 0)], none, fine) == -1
+
+  whole = Precision { places: 0, reserved: 0 }
+  expect new_height([mark(:levee, -300)], none, whole) == 1000
+  expect new_height([mark(:channel, 300)], none, whole) == -1000
+}
+
+test "with fewer decimals, a crest is still rounded up, and a bed or a floor down" {
+  expect burn([mark(:levee, 8001)], "5", 0) == 9000
+  expect burn([mark(each(Kind.channel, :culvert), 2999)], "5", 0) == 2000
+}
+
+test "ground between a line's height and the rounded one is left alone" {
+  expect burn([mark(:levee, 8001)], each("8.001", "8.5", "9"), 0) is none
+  expect burn([mark(:channel, 2999)], each("2.999", "2.5", "2"), 0) is none
 }

@@ -4,6 +4,7 @@ import ./decimals { Rounded }
 import ./fringe_paths { a_side_leads_to_the_line, is_taken }
 import ./geometry { Layout, Point, Segment, Stretch }
 import ./plane { grid_area, has_point_in }
+import ./precision { Precision }
 import ./site { Site, is_in_fringe, touches_cell }
 import ./splits { is_in_one_part }
 import ./spots { Spot, is_touched }
@@ -17,7 +18,7 @@ pub proof fn waterway_reaches_its_bed(
   row: Int,
   column: Int,
   ground: Rounded?,
-  reserved: Int?,
+  precision: Precision,
 ) {
   require site.is_kind(line, :channel) or site.is_kind(line, :culvert)
   require site.segments(line).has(segment), site.has_place(row, column)
@@ -25,7 +26,7 @@ pub proof fn waterway_reaches_its_bed(
 
   spec cell = row * site.layout.columns + column
   claim site.clash(cell) == :blocked
-    or (final_height(site, cell, ground, reserved) is some(height)
+    or (final_height(site, cell, ground, precision) is some(height)
       and height * spot.total <= spot.scaled(segment.start.height, segment.end.height))
 
   site.spot_is_asked_for(line, segment, spot, row, column)
@@ -43,18 +44,18 @@ pub proof fn wide_waterway_reaches_its_bed(
   cell: Int,
   bed: Int,
   ground: Rounded?,
-  reserved: Int?,
+  precision: Precision,
 ) {
   require site.is_kind(line, :channel) or site.is_kind(line, :culvert)
   require site.asked(line, cell).has(bed)
   claim site.clash(cell) == :blocked
     or site.clash(cell) == :narrowed
-    or (final_height(site, cell, ground, reserved) is some(height) and height <= bed)
+    or (final_height(site, cell, ground, precision) is some(height) and height <= bed)
 }
 
 // A cell's height after the run, rounded up. It's none if the cell still has no data.
-spec fn final_height(site: Site, cell: Int, ground: Rounded?, reserved: Int?) -> Int? {
-  if site.new_height(cell, ground, reserved) is some(new) { return new }
+spec fn final_height(site: Site, cell: Int, ground: Rounded?, precision: Precision) -> Int? {
+  if site.new_height(cell, ground, precision) is some(new) { return new }
   if ground is some(known) { known.up } else { none }
 }
 

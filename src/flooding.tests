@@ -3,6 +3,7 @@ import sim
 import ./burner { Burner }
 import ./geometry { Count }
 import ./header
+import ./precision { HeightPlaces }
 import ./survey { Kind }
 
 // The grid is 8 by 8 cells of 4 meters. Points are on whole meters, so they often hit an edge or a
@@ -34,7 +35,7 @@ fn level(kind: Kind, z: Millimeters, places: [(Int, Int)]) -> Surveyed {
 }
 
 // y is measured down from the top, which is at 0 on the map.
-fn burn(lines: [Surveyed], strip_rows: Count) -> Burned {
+fn burn(lines: [Surveyed], strip_rows: Count, places: HeightPlaces = 3) -> Burned {
   var points = "kind,name,x,y,z,width\n"
   for index, line in lines {
     for spot in line.spots {
@@ -44,7 +45,8 @@ fn burn(lines: [Surveyed], strip_rows: Count) -> Burned {
 
   grid =
     header.parse("ncols {size} nrows {size} xllcorner 0 yllcorner {-size * side} cellsize {side}")
-  var burner = Burner(grid, survey.parse(points, grid, "width"), strip_rows), output = List<u8>()
+  var burner = Burner(grid, survey.parse(points, grid, "width"), strip_rows, places)
+  var output = List<u8>()
   burner.feed("{ground} ".repeat(size * size), edit output)
   burner.finish()
   cells = output.words().map(word => word.utf8_lossy())
@@ -106,6 +108,21 @@ test "water runs the length of a channel by the cells' sides alone" (
   wet = flood(burned, [cell_at(from.0, from.1)], 1001, false)
   expect wet.has(cell_at(to.0, to.1))
   expect wet.size == burned.cells.count(cell => cell != ground)
+}
+
+test "rounding neither lets water over a levee nor stops it in a channel" (
+  ends: (Inside, Inside),
+  bend: (Inside, Inside),
+  height: Millimeters,
+  places: HeightPlaces,
+) {
+  course: List<(Int, Int)> = [(ends.0, 0), bend, (ends.1, size * side)]
+  dug = burn([level(:channel, height, course)], size, places)
+  expect flood(dug, [cell_at(ends.0, 0)], height + 1, false).has(cell_at(ends.1, size * side))
+
+  raised = burn([level(:levee, height, course)], size, places)
+  wet = flood(raised, List.filled_by(size, row => row * size), height, true)
+  expect not wet.any(cell => cell % size == size - 1)
 }
 
 test "water runs through all of a channel's cells, unless it's listed as blocked or split" (

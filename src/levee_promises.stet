@@ -3,6 +3,7 @@
 import ./decimals { Rounded }
 import ./geometry { Segment, are_near }
 import ./meetings { are_found, is_whole, lines_meet }
+import ./precision { Precision }
 import ./site { Site }
 import ./spots { Spot }
 
@@ -22,7 +23,7 @@ pub proof fn no_water_slips_through(
   to: Plot,
   on_levee: Spot,
   on_step: Spot,
-  reserved: Int?,
+  precision: Precision,
 ) {
   (a, b) = (segment.start, segment.end)
   spec side = site.layout.side
@@ -35,14 +36,14 @@ pub proof fn no_water_slips_through(
   require meet(on_levee, a.x, b.x, on_step, from.column, to.column, side)
 
   claim any plot in [from, to] {
-    stands_at_crest(site, plot, reserved, segment, on_levee) or is_opened(site, levee, plot)
+    stands_at_crest(site, plot, precision, segment, on_levee) or is_opened(site, levee, plot)
   }
 
   // The first half of the step is in one cell, and the second half is in the other.
   spec plot = if 2 * on_step.done <= on_step.total { from } else { to }
   step_stays_in_bands(on_levee, a.y, b.y, on_step, from.row, to.row, side)
   step_stays_in_bands(on_levee, a.x, b.x, on_step, from.column, to.column, side)
-  levee_wins(site, levee, segment, on_levee, plot, reserved)
+  levee_wins(site, levee, segment, on_levee, plot, precision)
 }
 
 // Whatever else crosses it, a cell that has a point of a levee ends at or above the crest there,
@@ -53,12 +54,12 @@ pub proof fn levee_wins(
   segment: Segment,
   spot: Spot,
   plot: Plot,
-  reserved: Int?,
+  precision: Precision,
 ) {
   require site.is_kind(levee, :levee), site.segments(levee).has(segment)
   require site.has_place(plot.row, plot.column)
   require spot.is_in_cell(segment, site.layout.side, plot.row, plot.column)
-  claim stands_at_crest(site, plot, reserved, segment, spot) or is_opened(site, levee, plot)
+  claim stands_at_crest(site, plot, precision, segment, spot) or is_opened(site, levee, plot)
 
   spec cell = plot.cell(site)
   site.spot_is_asked_for(levee, segment, spot, plot.row, plot.column)
@@ -69,13 +70,13 @@ pub proof fn levee_wins(
 }
 
 // So does every cell that a levee takes, at each crest that's asked of it, whatever the widths.
-pub proof fn wide_levee_wins(site: Site, levee: Int, crest: Int, plot: Plot, reserved: Int?) {
+pub proof fn wide_levee_wins(site: Site, levee: Int, crest: Int, plot: Plot, precision: Precision) {
   spec cell = plot.cell(site)
 
   require site.is_kind(levee, :levee), site.asked(levee, cell).has(crest)
 
   claim is_opened(site, levee, plot)
-    or (plot.final_height(site, reserved) is some(height) and height >= crest)
+    or (plot.final_height(site, precision) is some(height) and height >= crest)
 }
 
 // However wide the channels are, a cell stays closed if no waterway's line touches it, and no
@@ -85,25 +86,30 @@ pub proof fn width_alone_opens_nothing(
   levee: Int,
   crest: Int,
   plot: Plot,
-  reserved: Int?,
+  precision: Precision,
 ) {
   spec cell = plot.cell(site)
 
   require site.is_kind(levee, :levee), site.asked(levee, cell).has(crest)
   require not site.has_water_line(cell), not site.has_culvert_under(levee, cell)
 
-  claim plot.final_height(site, reserved) is some(height) and height >= crest
+  claim plot.final_height(site, precision) is some(height) and height >= crest
   claim if site.has_water(cell) { site.clash(cell) == :narrowed }
 }
 
 // Where no culvert is near, no cell of a levee is ever lowered.
-pub proof fn only_a_culvert_lowers_a_levee(site: Site, cell: Int, ground: Rounded, reserved: Int?) {
+pub proof fn only_a_culvert_lowers_a_levee(
+  site: Site,
+  cell: Int,
+  ground: Rounded,
+  precision: Precision,
+) {
   require site.has_kind(cell, :levee)
   require every near: Int {
     if are_near(near, cell, site.layout.columns) { not site.has_kind(near, :culvert) }
   }
 
-  claim if site.new_height(cell, ground, reserved) is some(new) { new >= ground.down + 1 }
+  claim if site.new_height(cell, ground, precision) is some(new) { new >= ground.down + 1 }
 }
 
 // A culvert is only for the waterways that come to it. Where just others cross a levee, they're
@@ -114,7 +120,7 @@ pub proof fn a_crossing_needs_its_own_culvert(
   segment: Segment,
   spot: Spot,
   plot: Plot,
-  reserved: Int?,
+  precision: Precision,
 ) {
   spec cell = plot.cell(site)
 
@@ -127,13 +133,13 @@ pub proof fn a_crossing_needs_its_own_culvert(
     }
   }
 
-  claim stands_at_crest(site, plot, reserved, segment, spot)
+  claim stands_at_crest(site, plot, precision, segment, spot)
   claim keeps_water_out(site, cell)
 
   site.spot_is_asked_for(levee, segment, spot, plot.row, plot.column)
   prove not site.is_pierced_near(levee, cell)
   prove site.takes(levee, cell) and site.has_kind(cell, :levee) and site.has_closed_levee(cell)
-  levee_wins(site, levee, segment, spot, plot, reserved)
+  levee_wins(site, levee, segment, spot, plot, precision)
 }
 
 // A cell of a levee ends at or above the crest, and blocks any waterway, if none of the culverts in
@@ -144,7 +150,7 @@ pub proof fn no_culvert_opens_a_levee_that_it_misses(
   segment: Segment,
   spot: Spot,
   plot: Plot,
-  reserved: Int?,
+  precision: Precision,
 ) {
   spec cell = plot.cell(site)
 
@@ -160,12 +166,12 @@ pub proof fn no_culvert_opens_a_levee_that_it_misses(
     }
   }
 
-  claim stands_at_crest(site, plot, reserved, segment, spot)
+  claim stands_at_crest(site, plot, precision, segment, spot)
   claim keeps_water_out(site, cell)
 
   prove not site.is_pierced_near(levee, cell)
   site.spot_is_asked_for(levee, segment, spot, plot.row, plot.column)
-  levee_wins(site, levee, segment, spot, plot, reserved)
+  levee_wins(site, levee, segment, spot, plot, precision)
 }
 
 spec fn comes_to_a_culvert(site: Site, line: Int) -> Bool {
@@ -183,19 +189,19 @@ spec fn keeps_water_out(site: Site, cell: Int) -> Bool {
 }
 
 // A cell's height after the run, rounded down. It's none if the cell still has no data.
-spec fn Plot.final_height(self, site: Site, reserved: Int?) -> Int? {
-  if site.new_height(@cell(site), @ground, reserved) is some(new) { return new }
+spec fn Plot.final_height(self, site: Site, precision: Precision) -> Int? {
+  if site.new_height(@cell(site), @ground, precision) is some(new) { return new }
   if @ground is some(known) { known.down } else { none }
 }
 
 spec fn stands_at_crest(
   site: Site,
   plot: Plot,
-  reserved: Int?,
+  precision: Precision,
   segment: Segment,
   spot: Spot,
 ) -> Bool {
-  plot.final_height(site, reserved) is some(height)
+  plot.final_height(site, precision) is some(height)
     and height * spot.total >= spot.scaled(segment.start.height, segment.end.height)
 }
 

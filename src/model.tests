@@ -71,7 +71,7 @@ fn rounded(above: Integer, below: i128, rounding: Round) -> Int {
 // The grid's text after its header, the whole list of conflicts, and the line that sums them up.
 pub data Outcome { cells: Text, conflicts: Text, summary: Text }
 
-pub fn burn(sample: Sample) -> Outcome {
+pub fn burn(sample: Sample, decimals: Int = 3) -> Outcome {
   var cells = "", changed = 0, conflicts = List<Text>()
   for line in sample.lines {
     outside = line.points.first_where(point => not is_inside(sample, point)) else continue
@@ -92,7 +92,7 @@ pub fn burn(sample: Sample) -> Outcome {
     is_open = has_water and levees.all(levee => is_pierced_near(sample, levee, row, column))
     winners = here.filter(line => (line.kind is :levee) != is_open)
     ranges = winners.filter_map(line => heights(sample, line, row, column))
-    change = new_height(sample, cell, ranges, is_open)
+    change = new_height(sample, cell, ranges, is_open, decimals)
     text = if change is some(height) { decimal(height) } else { cell.text }
     cells.add(text + cell.gap)
     changed += Int(change is not none)
@@ -237,7 +237,7 @@ fn cross(a: Point, b: Point, c: Point, d: Point) -> i128 {
 }
 
 // `ranges` are the heights of the lines that win the cell. Returns none if it keeps its own.
-fn new_height(sample: Sample, cell: Cell, ranges: [(Int, Int)], digs: Bool) -> Int? {
+fn new_height(sample: Sample, cell: Cell, ranges: [(Int, Int)], digs: Bool, decimals: Int) -> Int? {
   wanted = try if digs {
     ranges.map(pair => pair.0).min()
   } else {
@@ -248,8 +248,16 @@ fn new_height(sample: Sample, cell: Cell, ranges: [(Int, Int)], digs: Bool) -> I
     return none
   }
 
-  if sample.no_data != wanted { wanted } else if digs { wanted - 10 } else { wanted + 10 }
+  // A bed goes down and a crest up, a thousandth at a time, until it's fit to be written.
+  var height = wanted
+  while count_decimals(height) > decimals or sample.no_data == height {
+    height += if digs { -10 } else { 10 }
+  }
+
+  height
 }
+
+fn count_decimals(height: Int) -> Int { decimal(height).cut('.').1?.size else 0 }
 
 fn names(lines: [Drawn]) -> Text {
   [Kind.levee, :channel, :culvert]

@@ -7,6 +7,7 @@ import ./fringe { is_near, nearest_height }
 import ./geometry { Layout, Segment, Stretch, are_near, max_coordinate }
 import ./meetings { Meeting }
 import ./plane { grid_area, has_point_in }
+import ./precision { Precision }
 import ./spots { Spot, is_touched }
 import ./survey { Kind, Line }
 import ./walk { heights_are_within_ends, highest_height, lowest_height, spot_is_within_heights }
@@ -209,22 +210,21 @@ pub spec fn Site.all_heights(self, cell: Int, of_levees: Bool) -> [Int] {
     .flat_map(line => @asked(line, cell))
 }
 
-// A cell's new height, or none if it keeps its own. `ground` is none if it has no data, and
-// `reserved` is the height that would be read back as no data.
-pub spec fn Site.new_height(self, cell: Int, ground: Rounded?, reserved: Int?) -> Int? {
+// A cell's new height, or none if it keeps its own. `ground` is none if it has no data.
+pub spec fn Site.new_height(self, cell: Int, ground: Rounded?, precision: Precision) -> Int? {
   opaque
 
-  claim if result is some(new) { new.abs() <= max_coordinate + 1 }
+  claim if result is some(new) { new.abs() <= max_coordinate + 1000 }
 
   if @water_wins(cell) {
     bed = lowest(@all_heights(cell, false)) else return none
     if ground is some(known) and known.up <= bed { return none }
-    return if reserved == bed { bed - 1 } else { bed }
+    return precision.round_down(bed)
   }
 
   crest = highest(@all_heights(cell, true)) else return none
   if ground is some(known) and known.down >= crest { return none }
-  if reserved == crest { crest + 1 } else { crest }
+  precision.round_up(crest)
 }
 
 spec fn lowest(heights: [Int]) -> Int? {

@@ -7,12 +7,12 @@ pub proof fn Site.marks_decide(
   marks: [Mark],
   cell: Int,
   ground: Rounded?,
-  reserved: Int?,
+  precision: Precision,
   change: Int?,
 ) {
   require @is_plan(marks, cell, cell + 1), marks.size > 0
-  require cell_rules.is_new_height(change, marks, ground, reserved)
-  claim change == @new_height(cell, ground, reserved)
+  require cell_rules.is_new_height(change, marks, ground, precision)
+  claim change == @new_height(cell, ground, precision)
 
   @marks_show_lines(marks, cell)
   @marks_show_heights(marks, cell, true)
