@@ -4,7 +4,9 @@ import io
 import sockets
 import system { Stat }
 import ./burner { BadGrid, Burner }
+import ./geometry { height_places }
 import ./header { BadHeader }
+import ./precision { HeightPlaces }
 import ./survey { BadSurvey }
 import ./words
 
@@ -20,10 +22,11 @@ claim never uses files except [files.read, io.save_or_print]
 // Burns surveyed levees, channels and culverts into a height grid.
 data Options {
   grid: cli.FileOrDash,  // an Esri ASCII grid, or - for standard input
-  lines: cli.File,       // a CSV file of points, with the columns kind, name, x, y and z
-  out: cli.FileOrDash,   // where to write the altered grid
-  conflicts: cli.File,   // where to write the list of conflicts, as CSV
-  width: WidthColumn?,   // the survey's column of full widths, in the grid's units
+  lines: cli.File,  // a CSV file of points, with the columns kind, name, x, y and z
+  out: cli.FileOrDash,  // where to write the altered grid
+  conflicts: cli.File,  // where to write the list of conflicts, as CSV
+  width: WidthColumn?,  // the survey's column of full widths, in the grid's units
+  decimals: HeightPlaces = height_places,  // round crests up and beds down to N decimals
 }
 
 type WidthColumn = Text where not survey.is_needed_column(it), "can't be kind, name, x, y or z"
@@ -33,7 +36,8 @@ Options is cli.Cli {
   lines as "LINES",
   out as "-o --out FILE",
   conflicts as "-c --conflicts FILE",
-  width as "--width COLUMN"
+  width as "--width COLUMN",
+  decimals as "--decimals N"
 }
 
 table Overlap   | message: Str {
@@ -124,7 +128,7 @@ fn run(options: Options) -> u8 {
   size = fill_piece(edit input)
   grid = header.parse(input.buffered()[..size])
   lines = survey.parse(io.read(options.lines.path()), grid, options.width)
-  var burner = Burner(grid, lines, strip_rows)
+  var burner = Burner(grid, lines, strip_rows, options.decimals)
 
   // A strip's memory grows with the grid's width, so a damaged header isn't trusted with that.
   if input.fill(grid.layout.columns) < grid.layout.columns { fail BadGrid.too_few_cells }

@@ -42,6 +42,12 @@ grid 1 | cmp - out
 grep -qx "levees: changed 29,997 cells; conflicts: 5 blocked" summary
 grep -qx "blocked,$((middle + 1)),$((middle + 1)),$middle.5,$middle.5,9.875,Dike,Brook," list
 
+# With two decimals, the same cells change.
+grid 0 | "$PROGRAM" - lines --decimals 2 --out rounded --conflicts list 2> rounded_summary
+sed 's/9\.875/9.88/g; s/1\.125/1.12/g' out | cmp - rounded
+cmp summary rounded_summary
+rm rounded
+
 # A reader that goes away leaves no list, and no temporary file.
 mkdir empty
 "$PROGRAM" out lines --out - --conflicts empty/list 2> err | head -c 1 > first
