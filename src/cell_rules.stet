@@ -91,8 +91,11 @@ pub fn new_height(marks: [Mark], ground: Rounded?, precision: Precision) -> Int?
   claim if result is some(new) {
     any mark in marks {
       (mark.kind is :levee) == holds
-        and new
-          == if holds { precision.round_up(mark.height) } else { precision.round_down(mark.height) }
+        and if holds {
+          new == precision.at_or_above(mark.height)
+        } else {
+          new == precision.at_or_below(mark.height)
+        }
     }
   }
 
@@ -134,7 +137,7 @@ pub spec fn is_new_height(
         and if ends_above(none, ground, top.height) {
           change is none
         } else {
-          change is some(new) and new == precision.round_up(top.height)
+          change is some(new) and new == precision.at_or_above(top.height)
         }
     }
   } else {
@@ -144,7 +147,7 @@ pub spec fn is_new_height(
         and if ends_below(none, ground, bottom.height) {
           change is none
         } else {
-          change is some(new) and new == precision.round_down(bottom.height)
+          change is some(new) and new == precision.at_or_below(bottom.height)
         }
     }
   }

@@ -1,6 +1,6 @@
 // Rounds a new height to one that can be written in the grid. Heights are in thousandths, however
 // few decimals are written.
-import ./geometry { Height, height_places }
+import ./geometry { Height, height_places, max_coordinate }
 
 pub type HeightPlaces = Int where 0 <= it <= height_places
 
@@ -16,24 +16,44 @@ table step_of(places: HeightPlaces) -> Int {
   3 => 1
 }
 
-// Returns the lowest height that can be written, and isn't below this one.
 pub fn Precision.round_up(self, height: Height) -> Int {
-  claim result >= height and @can_write(result)
-  claim every lower in height..result { not @can_write(lower) }
+  claim result == @at_or_above(height)
 
   step = step_of(@places)
   rounded = height.ceil_div(step) * step
   if @reserved == rounded { rounded + step } else { rounded }
 }
 
-// Returns the highest height that can be written, and isn't above this one.
 pub fn Precision.round_down(self, height: Height) -> Int {
-  claim result <= height and @can_write(result)
-  claim every higher in result + 1..=height { not @can_write(higher) }
+  claim result == @at_or_below(height)
 
   step = step_of(@places)
   rounded = height.floor_div(step) * step
   if @reserved == rounded { rounded - step } else { rounded }
+}
+
+// The lowest height that can be written, and isn't below this one.
+pub spec fn Precision.at_or_above(self, height: Height) -> Int {
+  opaque
+
+  claim height <= result <= max_coordinate + 1000 and @can_write(result)
+  claim every lower in height..result { not @can_write(lower) }
+
+  step = 10.pow(height_places - @places)
+  first = height + (-height).floor_mod(step)
+  if @can_write(first) { first } else { first + step }
+}
+
+// The highest height that can be written, and isn't above this one.
+pub spec fn Precision.at_or_below(self, height: Height) -> Int {
+  opaque
+
+  claim -max_coordinate - 1000 <= result <= height and @can_write(result)
+  claim every higher in result + 1..=height { not @can_write(higher) }
+
+  step = 10.pow(height_places - @places)
+  first = height - height.floor_mod(step)
+  if @can_write(first) { first } else { first - step }
 }
 
 pub spec fn Precision.can_write(self, height: Int) -> Bool {

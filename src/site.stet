@@ -219,12 +219,12 @@ pub spec fn Site.new_height(self, cell: Int, ground: Rounded?, precision: Precis
   if @water_wins(cell) {
     bed = lowest(@all_heights(cell, false)) else return none
     if ground is some(known) and known.up <= bed { return none }
-    return precision.round_down(bed)
+    return precision.at_or_below(bed)
   }
 
   crest = highest(@all_heights(cell, true)) else return none
   if ground is some(known) and known.down >= crest { return none }
-  precision.round_up(crest)
+  precision.at_or_above(crest)
 }
 
 spec fn lowest(heights: [Int]) -> Int? {
