@@ -89,6 +89,11 @@ five cells beside that, where the dike trims the stream's banks, are listed as `
   that both take, but reaches a cell right beside those only if one waterway's line itself touches
   both cells. So to let a whole river through, give the culvert the river's width.
 
+**Round ends have a limit.** Each one asks for its end's height all around it, so a wide line's slope
+can shift by half its width, and a sill in a bed or a dip in a crest that's shorter than the width is
+lost. On a 1 m grid, a sill 4 m long vanishes from a river 20 m wide, apart from a few cells that may
+be left at the very edges.
+
 The grid is still streamed in strips, and memory grows with the cells that each line takes in one.
 Time grows with the cells that each stretch takes, so a wide line is slower if its points are very
 close. In 100 million cells, a river that's 32,000 cells long takes under a second with 100,000 points

@@ -405,6 +405,17 @@ test "a stretch has the smaller of its widths, and takes nothing from outside" w
   })
 }
 
+// The cells are 10 wide, so this is README.md's sill at ten times the size.
+test "round ends lose a short sill, except at the very edges of the river" with scenarios {
+  with_tool(() => {
+    bed = [(0, 1), (180, 1), (180, 3), (220, 3), (220, 1), (400, 1)]
+    points = bed.map(((x, z)) => "channel,River,{x},105,{z},200")
+    edge = "{"1 ".repeat(18)}3 3 3 3{" 1".repeat(18)}\n"
+    expect burn_wide(40, 21, points.map(point => point[..])).stdout
+      == edge + "1{" 1".repeat(39)}\n".repeat(19) + edge
+  })
+}
+
 test "a bad width or column is refused, and nothing is written" with scenarios {
   with_tool(() => {
     river = ["channel,River,0,15,3,10000", "channel,River,50,15,3,10000.001"]
