@@ -100,6 +100,30 @@ close. In 100 million cells, a river that's 32,000 cells long takes under a seco
 and a width of 20 cells. At a width of 1,000 cells, it takes 7 seconds with 300 points and 40 seconds
 with 10,000, in 55 MB.
 
+## Decimals
+New heights are in thousandths, unless `--decimals N` asks for fewer decimals. N is 0, 1, 2 or 3, and
+the exit code is 2 for anything else. Here's the first example in whole meters:
+
+    tmp/levees example/valley.asc example/survey.csv --decimals 0 --out tmp/burned.asc --conflicts tmp/conflicts.csv
+
+    5.60  3     5.58  5.57  5.56  5.55  5.54  5.53  4  5.51
+    8     3     5.53  5.52  5.51  5.50  5.49  5.48  4  5.46
+    5.50  2     8     8     5.46  5.45  5.44  5.43  4  5.41
+    5.45  2     5.43  8     8     8     8     5.38  4  5.36
+    5.40  2     5.38  5.37  5.36  5.35  8     8     8  5.31
+    5.35  2     5.33  5.32  5.31  5.30  5.29  5.28  8  8
+    5.30  2     5.28  5.27  5.26  5.25  5.24  5.23  4  5.21
+
+- **A crest is rounded up, and a bed or a floor down,** so that a levee is never lower than its survey,
+  nor a waterway shallower. That's why the stream's 2.9 became 2. With 2 decimals, a crest of 8.121 is
+  written as 8.13, and a bed of 3.066 as 3.06.
+- **A height that would read as no data goes one step further.** With 0 decimals and a `NODATA_value`
+  of 0, a crest of -0.3 is written as 1.
+- **Only new heights are rounded,** and the same cells get one as without the option. With 1 decimal,
+  a crest of 7.96 raises ground of 7.955 to 8, and leaves ground of 7.97 as it's written.
+- **The same conflicts are listed.** `height` is as it's written in the grid, and `x` and `y` keep all
+  their decimals.
+
 ## Conflicts
 Rows and columns count from 1 at the top left. `x` and `y` are the cell's center, `height` is its final
 height, and the last three columns name the lines that take it. `outside` and `split` go by the line
@@ -125,6 +149,9 @@ Proved, for any grid and any survey:
   cells that have a point of it, and asks for its highest crest or its lowest bed there, rounded
   outward to a thousandth. src/site.stet states the rules, and the claims of `Burner.feed` apply them
   to the text.
+- **With N decimals, no new height has more, and the same cells get one.** It's the nearest height
+  that can be written without lowering a crest or raising a bed (src/precision_promises.stet). The
+  same cells are `blocked`, `narrowed` and `opened`, and the promises below hold for every N.
 - **Width only adds cells.** Those are just the ones whose centers are at most half a stretch's width
   from it, if it touches the grid, and each is asked for the height at the nearest point
   (src/site.stet and src/fringe_proofs.stet).
@@ -160,6 +187,8 @@ The rest is only tested:
 - Reading the header and the survey, which includes placing points in the grid, rounding `z` and
   refusing a missing one, and finding, rounding and refusing widths. Reading and writing a height, and
   telling which cells have no data.
+- Reading and refusing `--decimals`, that it reaches the burner, and that it leaves the rest of the
+  list of conflicts as it is, apart from `height`.
 - The text and the order of the conflicts, and which are listed as `no_data`, `outside` or `no_levee`.
   That a line has one `split` row for each time that it comes back, and no more.
 - That the order of the lines makes no difference to the heights.
@@ -168,5 +197,5 @@ The rest is only tested:
   disk, and that an interrupted run removes its unfinished files.
 
 Generated grids and surveys are compared with a plain model, in every byte of both outputs. They vary
-in size, origin, ground, missing data, spelling, widths, strips and pieces. Others are flooded, to see
-that levees hold and channels run.
+in size, origin, ground, missing data, spelling, widths, decimals, strips and pieces. Others are flooded,
+to see that levees hold and channels run.
