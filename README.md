@@ -140,61 +140,63 @@ alone, whatever its width.
 | `no_levee` | This culvert shares no cell with a levee that it meets, but is still burned. `x` and `y` are its first point. |
 
 ## What's proved, and what's tested
-The proofs begin with the header and the lines as they were read, and end with the text that's
-handed over to be written. They're about calls that return, and they take the reading and writing
-of a single number on trust. Overflow and indexes that aren't proved safe are checked at run time.
+The proofs begin after the header and the survey have been read, and end with the text that's handed
+over to be written. So they're about the lines as the grid keeps them, with positions rounded to 8
+decimals for 10 m cells, or 6 for 1 km cells. They don't promise that a run finishes: overflow and
+indexes that aren't proved safe are checked as it goes, and would stop it.
 
-Proved, for any grid and any survey:
-- **Each cell gets what the survey asks of it,** whatever the size of the strips. A line takes the
-  cells that have a point of it, and asks for its highest crest or its lowest bed there, rounded
-  outward to a thousandth. src/site.stet states the rules, and the claims of `Burner.feed` apply them
-  to the text.
-- **With N decimals, no new height has more, and the same cells get one.** It's the nearest height
-  that can be written without lowering a crest or raising a bed (src/precision_promises.stet). The
-  same cells are `blocked`, `narrowed` and `opened`, and the promises below hold for every N.
-- **Width only adds cells.** Those are just the ones whose centers are at most half a stretch's width
-  from it, if it touches the grid, and each is asked for the height at the nearest point
-  (src/site.stet and src/fringe_proofs.stet).
-- **No water slips through a levee, even diagonally.** If the step between the centers of two
-  neighboring cells meets a levee's line, one of the two ends at or above the crest at that point, or
-  a culvert has opened it (src/levee_promises.stet).
-- **The levee wins unless a culvert is declared there.** Each cell that a levee takes ends at or
-  above the crest asked of it, unless a culvert shares a cell with that same levee, there or right
-  beside it. Where only channels that share no cell with a culvert cross it, it always does, and
-  they're blocked or narrowed.
+Proved, for any grid, any survey and any `--decimals`:
+- **Each cell gets what the survey asks of it,** whatever the size of the strips. A line takes every
+  cell that it touches, and asks for its highest crest there, rounded up, or its lowest bed, rounded
+  down (src/site.stet and `Burner.feed`).
+- **With N decimals, no new height has more.** Each is the nearest that can be written without lowering
+  a crest or raising a bed. The same cells get a new height, and the same ones are `blocked`,
+  `narrowed` and `opened` (src/precision_promises.stet).
+- **Width only adds cells.** A stretch that touches the grid adds just those whose centers are at most
+  half its width away, and asks each for its height at the nearest point (src/site.stet and
+  src/fringe_proofs.stet).
+- **No water slips through a levee, even diagonally.** If a levee's line passes between the centers of
+  two neighboring cells, one of them is at least as high as the crest there, unless a culvert has
+  opened it (src/levee_promises.stet).
+- **The levee wins unless a culvert opens it.** Each cell that a levee takes ends up at or above the
+  crest, unless a culvert shares that cell, or one right beside it, with the same levee. A cell stays
+  closed if no culvert takes it, and none of its channels shares a cell with one. But once it's open,
+  it's open to every channel in it, even one that has no culvert of its own (src/levee_promises.stet).
 - **A channel's width alone never opens a cell.** A levee's cell stays closed if no waterway's line
   touches it, and no culvert that meets the levee takes it (src/levee_promises.stet).
-- **No culvert opens a levee that it doesn't meet,** and every one that does meet it is found
-  (src/meetings.stet and src/levee_promises.stet). That's proved where neither line has a position
-  with more decimals than the grid keeps, which is 8 with 10 m cells and 6 with 1 km cells. Lines with
-  more are compared as they were written, and that's only tested.
-- **A channel's cells connect by their sides, or it's handed to the list as `split`.** That holds of
-  the cells that its line touches, each of which ends at or below the bed unless it's `blocked`. It
-  also holds of all that it takes, each of which does unless it's `blocked` or `narrowed`. The same
-  goes for a culvert (src/channel_promises.stet and `Burner.new`).
-- **Cells that no line takes keep their bytes,** and so does the space between cells, wherever the
-  text is cut into pieces between its words (src/burned_text.stet).
-- **The `blocked`, `narrowed` and `opened` cells are all handed to the list of conflicts,** and no
-  other cell is handed over as one of those. Writing their rows, with the lines' names, is only
-  tested.
-- **The cells are accepted only if there are as many as the header says.** Once burning has
-  begun, they're only refused for their count, or for a taken cell that isn't a height.
-- **Files are only written by saving them whole,** after the check that compares the outputs with the
-  inputs has passed. That the check is right is only tested. A pipe or an open descriptor, such as
-  standard output, is written as the run goes, even if there's a file behind it.
+- **No culvert opens a levee that it doesn't meet,** and no meeting is missed (src/meetings.stet and
+  src/levee_promises.stet). If either line has a position with more decimals than the grid keeps, the
+  two are compared as they were written, and that's only tested.
+- **A channel's or a culvert's cells connect by their sides, or it's reported as `split`.** That holds
+  with or without its width. Each of those cells ends up at or below the bed, unless it's `blocked`,
+  or is `narrowed` where the line itself doesn't touch it (src/channel_promises.stet and `Burner.new`).
+- **Cells that no line takes keep their bytes,** and so does the space between cells
+  (src/burned_text.stet).
+- **Every `blocked`, `narrowed` and `opened` cell is reported,** and no other cell is reported as one of
+  those. Writing their rows in the list, with the lines' names, is only tested.
+- **A grid is accepted only if it has as many cells as its header says.** That's the total, and the
+  length of each row isn't checked. Once burning has begun, a grid is refused only for that total, or
+  for a taken cell that isn't a height.
+- **No output is written until the outputs have been compared with the inputs.** That the comparison
+  is right is only tested.
 
 The rest is only tested:
 - Reading the header and the survey, which includes placing points in the grid, rounding `z` and
-  refusing a missing one, and finding, rounding and refusing widths. Reading and writing a height, and
-  telling which cells have no data.
-- Reading and refusing `--decimals`, that it reaches the burner, and that it leaves the rest of the
-  list of conflicts as it is, apart from `height`.
+  refusing a missing one, and finding, rounding and refusing widths.
+- Reading and writing a single height, and telling which cells have no data. The proofs take those on
+  trust.
+- Reading and refusing `--decimals`, that the burning uses it, and that it leaves the rest of the list
+  of conflicts as it is, apart from `height`.
 - The text and the order of the conflicts, and which are listed as `no_data`, `outside` or `no_levee`.
   That a line has one `split` row for each time that it comes back, and no more.
 - That the order of the lines makes no difference to the heights.
-- That the command cuts its input between words, and writes the header and every piece.
-- That each output file is the old one or the whole new one, after a kill, a power loss or a failing
-  disk, and that an interrupted run removes its unfinished files.
+- That the command never cuts a number in two as it reads the grid, and writes the header and all that
+  was burned.
+- That each output file is the old one or the whole new one, after a refused grid, a kill, a power loss
+  or a failing disk. A pipe or an open descriptor, such as standard output, is written as the run
+  goes, even if there's a file behind it.
+- That an interrupted run removes its unfinished files. One that's busy with a very wide line may
+  leave them behind (see REVIEWS.md).
 
 Generated grids and surveys are compared with a plain model, in every byte of both outputs. They vary
 in size, origin, ground, missing data, spelling, widths, decimals, strips and pieces. Others are flooded,
