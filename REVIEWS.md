@@ -69,3 +69,50 @@ with a crest of 8 runs along y = 25.
    whose line is 1 m outside the grid raises nothing, and is only listed as `outside`. So is a thin one
    exactly on the right edge, with a `cellsize` of 0.000833333333333.
 9. **A failure can leave the new list beside the old grid,** as `--out /dev/full` shows. It exits with 2.
+
+## 2027-01-07, a second review, of commit 7ca1928
+I found no new bug. The code hasn't changed since the first review, so its two bugs are still open.
+
+**Tried,** all through the built program, and mostly where the first review didn't look:
+- 12,000 random cases against a new model in exact fractions. They had cells in degrees and feet, cell
+  sizes from 1e-18 to 1e9, `xllcenter`, origins 900 million cells away, positions and heights at their
+  limits, and culverts that miss a levee by less than the grid keeps. Both outputs agreed every time.
+- Water run through 3,600 slanted crossings. Those with a channel, whole or in two parts, all ran.
+- Sixteen runs at once on the same outputs, a grid replaced during a run, the program piped into itself,
+  a limit on file size, nonblocking pipes, odd paths and options, and 630 signals at different moments.
+  No output file was partly written, and no input was overwritten.
+- Other shapes of large input: 900,000 lines over a whole country, 300,000 in 100 cells, 20 million rows,
+  5 million columns, 4 million conflicts, and wide lines with noisy heights. The slowest took 36 s. The
+  most memory was 3 GB, for lines that take 50 million cells of one strip, as README.md allows.
+
+### For the owner to decide
+These go on from the nine above, with the same grid and dike unless it says otherwise. None breaks a
+written rule, and all but 11 exit with 0.
+
+10. **A short culvert with no channel can be listed as `opened` and still be shut.** Make the dike 20 m
+    wide, with a thin culvert from (35, 21) to (35, 29) and a floor of 1. The dike gets a pit with crests
+    of 8 all around it, and the list has one `opened` row and nothing else. A thin dike from (0, 3) to
+    (47, 50), with a culvert from (22, 28) to (28, 22), opens only at a corner, so no water passes by the
+    cells' sides. With 30 m cells and a 15 m pipe square across a thin dike, 43 of 400 random crossings
+    were shut like that.
+11. **Ctrl-C often leaves the new list beside the old grid, without a word.** This is case 9, but it isn't
+    rare. On 100 million cells with one thin levee, it happened for 14 of 30 signals spread evenly over
+    the run. The run does end by the signal.
+12. **A second burn doesn't know the first one's levees.** Burn the dike, and pipe the result into a run
+    with only a channel along x = 35, with a bed of 1. The dike's row is `8 8 8 1 8 8 8`, and both runs say
+    "no conflicts". In one survey, it would be `blocked`. README.md doesn't warn against burning in steps.
+13. **A survey can lose or gain a stretch unseen.** Each of these says "no conflicts":
+    - It's cut short in its last number. A crest of 12.5 at both ends, with the file's last four bytes
+      gone, gives `12.5 10.858 9.215 7.572 5.929 5 5`. The only sign is that the last line has no ending.
+      A grid that's cut inside its last cell is accepted too.
+    - It has ditto marks in a column that's ignored. With points at x = 0, 5 and 70, and notes of `clay`,
+      `"` and `"`, the last row is read as part of a quoted note. The dike's row is `8 5 5 5 5 5 5`.
+    - Its only line is pasted twice. A levee through (5, 5), (5, 45) and (65, 45) gains a wall from its
+      end back to its start. That's case 2 by another road.
+14. **A grid that's overwritten in place during a run is burned as a mix of the two.** With `cp` over it
+    while the output's reader was slow, 3 rows came from the old grid and 9,997 from the new. One that's
+    replaced by `mv` is read whole, as it was.
+15. **`--width ""` picks a column with no heading,** such as the row numbers that pandas and R write. So
+    with an unset shell variable, a dike in rows numbered 40 and 41 is 40 m wide, and raises all 35 cells.
+16. **Names go into the list as they are.** A channel called `=1+1` is written as `=1+1`, which a
+    spreadsheet would run as a formula. That matters if surveys come from outsiders.
