@@ -298,6 +298,45 @@ fn burn_wide(
   CommandResult { ..ran, stdout: ran.stdout.trim_prefix(top) }
 }
 
+test "a ditch doesn't carry a culvert's reach to a drain that has none" with scenarios {
+  with_tool(() => {
+    ran = burn_wide(7, 5, [
+      "levee,Dike,0,25,8,", "levee,Dike,70,25,8,",
+      "culvert,Sluice,15,21,4,", "culvert,Sluice,15,29,4,",
+      "channel,Drain,25,0,1,", "channel,Drain,25,50,1,",
+      "channel,Ditch,0,21,4.5,", "channel,Ditch,70,21,4.5,",
+    ])
+    beside = "5 5 1 5 5 5 5\n".repeat(2)
+    expect ran.stdout == "{beside}4.5 4 8 8 8 8 8\n{beside}"
+    expect read_file("list") == list_heading + """
+      opened,3,1,5,25,4.5,Dike,Ditch,
+      opened,3,2,15,25,4,Dike,Ditch,Sluice
+      blocked,3,3,25,25,8,Dike,Drain; Ditch,
+      blocked,3,4,35,25,8,Dike,Ditch,
+      blocked,3,5,45,25,8,Dike,Ditch,
+      blocked,3,6,55,25,8,Dike,Ditch,
+      blocked,3,7,65,25,8,Dike,Ditch,
+
+      """
+  })
+}
+
+test "a brook may change its name inside a wide dike, past its culvert" with scenarios {
+  with_tool(() => {
+    ran = burn_wide(7, 5, [
+      "levee,Dike,0,25,8,20",
+      "levee,Dike,70,25,8,20",
+      "culvert,Pipe,35,23,3,",
+      "culvert,Pipe,35,27,3,",
+      "channel,Lower brook,35,0,3,",
+      "channel,Lower brook,35,33,3,",
+      "channel,Upper brook,35,33,3,",
+      "channel,Upper brook,35,50,3,",
+    ])
+    expect ran.stdout == "5 5 5 3 5 5 5\n{"8 8 8 3 8 8 8\n".repeat(3)}5 5 5 3 5 5 5\n"
+  })
+}
+
 test "a wide levee has round ends" with scenarios {
   with_tool(() => {
     expect burn_wide(9, 7, ["levee,Dike,35,35,8,40", "levee,Dike,55,35,8,40"]).stdout == """
