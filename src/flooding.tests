@@ -1,8 +1,9 @@
 // Tests whole generated surveys by letting water flow over the result.
 import sim
 import ./burner { Burner }
-import ./geometry { Count }
+import ./geometry { Count, Point }
 import ./header
+import ./model
 import ./precision { HeightPlaces }
 import ./survey { Kind }
 
@@ -241,4 +242,44 @@ test "water fills a wide channel unless it's listed, and runs its length if it's
   wet = flood(burned, taken(thin).first_items(1), 1001, false)
   expect taken(thin).all(cell => wet.has(cell))
   expect listed.has("narrowed") or taken(wide).all(cell => wet.has(cell))
+}
+
+fn Surveyed.points(self) -> List<Point> {
+  @spots.map(spot => Point { x: spot.x, y: spot.y, height: spot.z })
+}
+
+// Returns a place on a course from the left edge to the right one, or close to it.
+fn any_place_by(ends: (Int, Int), x: Int, spread: Int) -> (Int, Int) {
+  y = ends.0 + (ends.1 - ends.0) * x / (size * side) + Sim.below(2 * spread + 1) - spread
+  (x, y.clamp(0, size * side))
+}
+
+test "a channel that meets a levee and touches none of its culverts' cells is blocked" (
+  ends: (Inside, Inside),
+  others: Drawing,
+  strip_rows: StripRows,
+) {
+  dike = Surveyed {
+    ..level(:levee, 7000, [(0, ends.0), (size * side, ends.1)]),
+    width: sim.one_of([0, Sim.below(3 * side)]),
+  }
+
+  // Culverts and channels are crowded along the dike, and may cross it or follow its foot.
+  var lines = [dike] + any_widths(others)
+  for kind in [Kind.culvert, :culvert, :channel, :channel, :channel, :channel] {
+    x = Sim.below(size * side + 1)
+    other_x = if kind is :culvert { x } else { sim.one_of([x, Sim.below(size * side + 1)]) }
+    lines.push(level(kind, 1000, [any_place_by(ends, x, 3), any_place_by(ends, other_x, 3)]))
+  }
+
+  (burned, in_dike) = (burn(lines, strip_rows), taken(dike))
+  crossing = lines.filter(line => model.lines_meet(line.points(), dike.points()))
+  piped = crossing.filter(line => line.kind is :culvert).flat_map(line => taken(line))
+  for channel in crossing.filter(line => line.kind is :channel) {
+    touched = taken(Surveyed { ..channel, width: 0 }).filter(cell => in_dike.has(cell))
+    if touched.any(cell => piped.has(cell)) { continue }
+    for cell in touched {
+      expect listed_cells(burned, "blocked").has(cell) and millimeters(burned.cells[cell]) >= 7000
+    }
+  }
 }

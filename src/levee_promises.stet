@@ -142,6 +142,33 @@ pub proof fn a_crossing_needs_its_own_culvert(
   levee_wins(site, levee, segment, spot, plot, precision)
 }
 
+// A channel that meets a levee, and whose line touches no culvert's cell in it, is blocked in every
+// cell of that levee that it touches, whatever else is there. Burner.new claims `are_found`.
+pub proof fn no_channel_borrows_a_culvert(
+  site: Site,
+  levee: Int,
+  channel: Int,
+  crest: Int,
+  plot: Plot,
+  precision: Precision,
+) {
+  spec cell = plot.cell(site)
+
+  require are_found(site.meetings, site.lines)
+  require is_whole(site.lines, levee, :levee), is_whole(site.lines, channel, :channel)
+  require lines_meet(site.lines[channel], site.lines[levee])
+  require every other: Int {
+    if site.touches(channel, other) and site.takes(levee, other) {
+      not site.has_culvert_under(levee, other)
+    }
+  }
+
+  require site.touches(channel, cell), site.asked(levee, cell).has(crest)
+
+  claim site.clash(cell) == :blocked
+  claim plot.final_height(site, precision) is some(height) and height >= crest
+}
+
 // A cell of a levee ends at or above the crest, and blocks any waterway, if none of the culverts in
 // or around it has a point in common with the levee's line. Burner.new claims `are_found`.
 pub proof fn no_culvert_opens_a_levee_that_it_misses(
