@@ -26,6 +26,8 @@
     is more than half its width away.
 11. With `--decimals N`, no new height has more than N decimals.
 12. `--decimals` changes neither which cells get a new height, nor which conflicts are listed.
+13. If a channel meets a levee, and its line touches no culvert's cell in it, it's `blocked` in every
+    cell of that levee that it touches.
 
 ## Other rules
 - New heights are whole thousandths, or coarser with `--decimals`. A crest is rounded up, and a bed or
@@ -37,9 +39,9 @@
 - A line that runs exactly along the edge between two cells takes both of them.
 - A culvert that meets a levee anywhere opens all the cells that they both take, even where there's
   no channel. It also opens that levee's cells right beside them (by a side or a corner), if one
-  waterway's line itself touches both cells. It can't reach another channel's crossing, so a thin one
-  that's drawn in the cell beside its channel opens only its own cells, and the channel's are listed
-  as `blocked`.
+  waterway's line itself touches both cells, and so does each channel that touches the cell and meets
+  that levee. So a thin one that's drawn in the cell beside its channel opens only its own cells, and
+  the channel's are listed as `blocked`. A shut cell blocks every channel in it, even one with a culvert.
 - A width is checked before it's rounded, so one that's below 0 or over 1,000 cells by any amount is
   refused. That limit goes by the rounded cell size.
 - The name after `--width` is matched in any case, in any alphabet, and without the spaces around it.
@@ -54,7 +56,7 @@
 - The cell size is rounded to nine digits, and positions to the same place. So with a longer one, as
   in degrees, a line may be misplaced by up to 5 billionths of the grid's width or height. Anything
   more than a billion cells from the map's zero may be refused, as is a grid of more than a billion
-  rows or columns. Whether a culvert meets a levee goes by the positions as written, with no rounding.
+  rows or columns. Whether two lines meet goes by the positions as written, with no rounding.
 - Cells that no line takes are counted but not parsed, so one that isn't a number is passed on. A
   taken one is refused, and so is a first cell such as `NA`, which looks like a key of the header.
   The heights may be wrapped over lines in any way.

@@ -55,6 +55,11 @@ If a culvert shares a cell with a levee that it meets and a channel, it also let
 that levee in the cells right beside it, so even a very short one opens a steep crossing. At a shallow
 one, draw it along the whole stretch that the levee and the channel share.
 
+**A cell that's reached like that stays shut if another channel crosses there,** and is listed as
+`blocked`. That's a channel whose line touches the cell and meets the levee, anywhere, but touches none
+of the culvert's cells beside it. So a ditch at a dike's foot can't carry a sluice's reach to a drain
+that has no culvert. The cells that a culvert takes itself are always opened.
+
 **A culvert's floor is no sill.** An opened cell gets the lowest of the ground, the beds and the
 floors, so a pipe that's set high above its channel's bed opens the levee down to that bed.
 
@@ -160,13 +165,17 @@ Proved, for any grid, any survey and any `--decimals`:
   opened it (src/levee_promises.stet).
 - **The levee wins unless a culvert opens it.** Each cell that a levee takes ends up at or above the
   crest, unless a culvert shares that cell, or one right beside it, with the same levee. A cell stays
-  closed if no culvert takes it, and none of its channels shares a cell with one. But once it's open,
-  it's open to every channel in it, even one that has no culvert of its own (src/levee_promises.stet).
+  closed if no culvert takes it, and none of its channels shares a cell with one
+  (src/levee_promises.stet).
+- **No channel crosses by another's culvert.** If it meets a levee, and its line touches none of the
+  cells that the levee shares with a culvert that meets it, it's `blocked` in every cell of that levee
+  that it touches. But an open cell is open to every channel in it, even one that doesn't meet the
+  levee (src/levee_promises.stet).
 - **A channel's width alone never opens a cell.** A levee's cell stays closed if no waterway's line
   touches it, and no culvert that meets the levee takes it (src/levee_promises.stet).
 - **No culvert opens a levee that it doesn't meet,** and no meeting is missed (src/meetings.stet and
-  src/levee_promises.stet). If either line has a position with more decimals than the grid keeps, the
-  two are compared as they were written, and that's only tested.
+  src/levee_promises.stet). If a levee, a culvert or a channel has a position with more decimals than
+  the grid keeps, whether it meets another goes by how they were written, and that's only tested.
 - **A channel's or a culvert's cells connect by their sides, or it's reported as `split`.** That holds
   with or without its width. Each of those cells ends up at or below the bed, unless it's `blocked`,
   or is `narrowed` where the line itself doesn't touch it (src/channel_promises.stet and `Burner.new`).

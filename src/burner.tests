@@ -145,6 +145,18 @@ test "so does every byte for wide lines" (columns: Few, rows: Few, strip_rows: F
   }
 }
 
+test "so does every byte where many channels come close to a levee's culverts" (strip_rows: Few) {
+  var sample = samples.draw(6, 6)
+  sample.lines = [Kind.levee, :culvert, :culvert, :channel, :channel, :channel].map(kind => {
+    samples.Drawn { kind, name: "", points: samples.any_points(6, 6, sample.side) }
+  })
+
+  for at, edit line in sample.lines { line.name = "n{at}" }
+  for crowded in [sample, sample.widened()] {
+    expect burn_sample(crowded, strip_rows, "width") == model.burn(crowded)
+  }
+}
+
 test "so does every byte with fewer decimals" (columns: Few, rows: Few, strip_rows: Few) {
   for places in 0..3 {
     thin = samples.draw(columns, rows)

@@ -3,7 +3,8 @@
 // A crossing often takes more cells than a short culvert does, and the rest would still block the
 // channel. So a culvert also reaches the cells right beside its own that the same levee and the
 // same channel go on to, and no further. The channel's width doesn't count for that, so a small
-// pipe in a broad river stays small.
+// pipe in a broad river stays small. Such a cell stays shut if another channel crosses there, since
+// that one has no culvert.
 import ./cell_rules { Mark, has_kind, is_in_order }
 import ./geometry { Count, are_near }
 import ./meetings { Meeting }
@@ -29,10 +30,10 @@ pub fn open_levees(
   proved require kinds_agree(marks)
 
   // A levee's mark is opened exactly when it's pierced itself, or that levee and a waterway's line
-  // both go from its cell to the same pierced one.
+  // both go from its cell to the same pierced one, as does each channel that crosses there.
   claim marks.size == old marks.size
   claim every at, mark in old marks {
-    marks[at] == Mark { ..mark, has_culvert: is_pierced_near(old marks, meetings, mark, columns) }
+    marks[at] == Mark { ..mark, has_culvert: is_open(old marks, meetings, mark, columns) }
   }
 
   claim every line: Size {
@@ -44,14 +45,18 @@ pub fn open_levees(
   piercings = find_piercings(marks, meetings, columns, edit used)
   lines = Set.of(piercings.map(piercing => piercing.line))
   wet = wet_ways(marks, piercings, lines, columns)
+  channels = channels_in(marks, Set.of(wet.map(way => way.from)))
   prove every mark in marks {
-    opens(mark, piercings, wet, columns) == is_pierced_near(marks, meetings, mark, columns)
+    opens(mark, meetings, piercings, wet, channels, columns)
+      == is_open(marks, meetings, mark, columns)
   } by {
     ways_decide(marks, meetings, mark, piercings, wet, columns)
+    channels_decide(marks, meetings, mark, piercings, wet, channels, columns)
   }
 
   for edit mark in marks {
-    mark.has_culvert = lines.has(mark.line) and is_opened(mark, piercings, wet, columns)
+    mark.has_culvert =
+      lines.has(mark.line) and is_opened(mark, meetings, piercings, wet, channels, columns)
   }
 }
 
@@ -141,7 +146,7 @@ fn note_crossing(
   pierced =
     cell.filter(mark => if mark.kind is :levee { met.has(mark.line) } else { not mark.is_fringe })
   piercings.extend(pierced.map(mark => piercing_at(mark, columns)))
-  used.extend(here.map(meeting => meeting.culvert))
+  used.extend(here.map(meeting => meeting.waterway))
 }
 
 // Returns the meetings whose culvert and levee are both in a cell.
@@ -149,7 +154,7 @@ fn meetings_in(cell: [Mark], meetings: Set<Meeting>) -> List<Meeting> {
   claim every meeting: Meeting {
     result.has(meeting)
       == (meetings.has(meeting)
-        and has_line(cell, meeting.culvert, :culvert)
+        and has_line(cell, meeting.waterway, :culvert)
         and has_line(cell, meeting.levee, :levee))
   }
 
@@ -159,12 +164,14 @@ fn meetings_in(cell: [Mark], meetings: Set<Meeting>) -> List<Meeting> {
     invariant every meeting: Meeting {
       here.has(meeting)
         == (meetings.has(meeting)
-          and culverts.has(meeting.culvert)
+          and culverts.has(meeting.waterway)
           and levees[..done].has(meeting.levee))
     }
 
     here.extend(
-      culverts.map(culvert => Meeting { culvert, levee }).filter(pair => meetings.has(pair))
+      culverts
+        .map(culvert => Meeting { waterway: culvert, levee })
+        .filter(pair => meetings.has(pair))
     )
   }
 
@@ -200,12 +207,48 @@ fn wet_ways(marks: [Mark], piercings: Set<Piercing>, lines: Set<Size>, columns: 
   wet
 }
 
-fn is_opened(mark: Mark, piercings: Set<Piercing>, wet: Set<Way>, columns: Count) -> Bool {
-  claim result == opens(mark, piercings, wet, columns)
+// Returns the channels whose lines touch each of these cells.
+fn channels_in(marks: [Mark], cells: Set<Int>) -> Map<Int, Set<Size>> {
+  claim every cell: Int, line: Size {
+    is_listed(result, cell, line) == (cells.has(cell) and has_channel(marks, cell, line))
+  }
+
+  var channels = Map<Int, Set<Size>>()
+  for done, mark in marks {
+    invariant every cell: Int, line: Size {
+      is_listed(channels, cell, line)
+        == (cells.has(cell) and has_channel(marks[..done], cell, line))
+    }
+
+    if mark.kind is :channel and not mark.is_fringe and cells.has(mark.cell) {
+      channels.get_or_insert(mark.cell, Set()).add(mark.line)
+    }
+  }
+
+  channels
+}
+
+fn is_opened(
+  mark: Mark,
+  meetings: Set<Meeting>,
+  piercings: Set<Piercing>,
+  wet: Set<Way>,
+  channels: Map<Int, Set<Size>>,
+  columns: Count,
+) -> Bool {
+  claim result == opens(mark, meetings, piercings, wet, channels, columns)
 
   if mark.kind is not :levee { return false }
-  piercings.has(piercing_at(mark, columns))
-    or ways_along(mark, piercings, columns).any(way => wet.has(way))
+  if piercings.has(piercing_at(mark, columns)) { return true }
+  ways = ways_along(mark, piercings, columns)
+  if not ways.any(way => wet.has(way)) { return false }
+
+  // A channel that meets the levee has to come by one of those ways itself.
+  here = channels.get(mark.cell) else return true
+  here.all(line => {
+    not meetings.has(Meeting { waterway: line, levee: mark.line })
+      or ways.any(way => piercings.has(Piercing { line, row: way.row, column: way.column }))
+  })
 }
 
 // Returns the ways from a mark's cell that its own line takes.
@@ -238,10 +281,44 @@ spec fn is_wet(marks: [Mark], way: Way, piercings: Set<Piercing>, columns: Count
   }
 }
 
-spec fn opens(mark: Mark, piercings: Set<Piercing>, wet: Set<Way>, columns: Count) -> Bool {
+spec fn reaches(mark: Mark, piercings: Set<Piercing>, wet: Set<Way>, columns: Count) -> Bool {
   mark.kind is :levee
     and (piercings.has(piercing_at(mark, columns))
       or any way in wet { takes(mark, way, piercings, columns) })
+}
+
+spec fn opens(
+  mark: Mark,
+  meetings: Set<Meeting>,
+  piercings: Set<Piercing>,
+  wet: Set<Way>,
+  channels: Map<Int, Set<Size>>,
+  columns: Count,
+) -> Bool {
+  reaches(mark, piercings, wet, columns)
+    and (piercings.has(piercing_at(mark, columns)) or every line: Size {
+      if is_listed(channels, mark.cell, line)
+          and meetings.has(Meeting { waterway: line, levee: mark.line }) {
+        has_way(line, mark, piercings, columns)
+      }
+    })
+}
+
+spec fn has_way(line: Size, levee: Mark, piercings: Set<Piercing>, columns: Count) -> Bool {
+  any way: Way {
+    takes(levee, way, piercings, columns)
+      and piercings.has(Piercing { line, row: way.row, column: way.column })
+  }
+}
+
+spec fn is_listed(channels: Map<Int, Set<Size>>, cell: Int, line: Size) -> Bool {
+  channels.get(cell) is some(here) and here.has(line)
+}
+
+spec fn has_channel(marks: [Mark], cell: Int, line: Int) -> Bool {
+  any mark in marks {
+    mark.cell == cell and mark.line == line and mark.kind is :channel and not mark.is_fringe
+  }
 }
 
 // A line has the same kind in all of its marks.
@@ -254,7 +331,7 @@ pub spec fn kinds_agree(marks: [Mark]) -> Bool {
 spec fn goes_under(culvert: Mark, levee: Mark, meetings: Set<Meeting>) -> Bool {
   culvert.kind is :culvert
     and levee.kind is :levee
-    and meetings.has(Meeting { culvert: culvert.line, levee: levee.line })
+    and meetings.has(Meeting { waterway: culvert.line, levee: levee.line })
 }
 
 pub spec fn is_pierced(marks: [Mark], meetings: Set<Meeting>, mark: Mark) -> Bool {
@@ -272,6 +349,38 @@ pub spec fn is_pierced(marks: [Mark], meetings: Set<Meeting>, mark: Mark) -> Boo
 spec fn passes_under(marks: [Mark], meetings: Set<Meeting>, mark: Mark) -> Bool {
   any other in marks {
     other.cell == mark.cell and goes_under(mark, other, meetings)
+  }
+}
+
+pub spec fn is_open(marks: [Mark], meetings: Set<Meeting>, mark: Mark, columns: Count) -> Bool {
+  is_pierced_near(marks, meetings, mark, columns)
+    and (is_pierced(marks, meetings, mark) or not is_crossed(marks, meetings, mark, columns))
+}
+
+pub spec fn is_crossed(marks: [Mark], meetings: Set<Meeting>, levee: Mark, columns: Count) -> Bool {
+  any channel in marks {
+    channel.kind is :channel
+      and not channel.is_fringe
+      and channel.cell == levee.cell
+      and meetings.has(Meeting { waterway: channel.line, levee: levee.line })
+      and not lets_through(marks, meetings, levee, channel.line, columns)
+  }
+}
+
+pub spec fn lets_through(
+  marks: [Mark],
+  meetings: Set<Meeting>,
+  levee: Mark,
+  line: Int,
+  columns: Count,
+) -> Bool {
+  any other in marks {
+    other.line == levee.line
+      and is_pierced(marks, meetings, other)
+      and are_near(other.cell, levee.cell, columns)
+      and any there in marks {
+        there.line == line and there.cell == other.cell and not there.is_fringe
+      }
   }
 }
 
@@ -335,7 +444,7 @@ proof fn ways_decide(
   }
 
   require every way: Way { wet.has(way) == is_wet(marks, way, piercings, columns) }
-  claim opens(mark, piercings, wet, columns) == is_pierced_near(marks, meetings, mark, columns)
+  claim reaches(mark, piercings, wet, columns) == is_pierced_near(marks, meetings, mark, columns)
 
   prove every other in marks {
     if other.line == mark.line
@@ -349,6 +458,88 @@ proof fn ways_decide(
     prove takes(mark, way, piercings, columns)
     prove is_wet(marks, way, piercings, columns)
     prove wet.has(way)
+  }
+}
+
+proof fn channels_decide(
+  marks: [Mark],
+  meetings: Set<Meeting>,
+  mark: Mark,
+  piercings: Set<Piercing>,
+  wet: Set<Way>,
+  channels: Map<Int, Set<Size>>,
+  columns: Count,
+) {
+  require kinds_agree(marks), marks.has(mark)
+  require every other in marks {
+    if is_pierced(marks, meetings, other) { piercings.has(piercing_at(other, columns)) }
+  }
+
+  require every piercing in piercings {
+    any other in marks {
+      is_pierced(marks, meetings, other) and piercing == piercing_at(other, columns)
+    }
+  }
+
+  require reaches(mark, piercings, wet, columns) == is_pierced_near(marks, meetings, mark, columns)
+  require every line: Size {
+    is_listed(channels, mark.cell, line)
+      == ((any way in wet { way.from == mark.cell }) and has_channel(marks, mark.cell, line))
+  }
+
+  claim opens(mark, meetings, piercings, wet, channels, columns)
+    == is_open(marks, meetings, mark, columns)
+
+  if mark.kind is :levee {
+    prove piercings.has(piercing_at(mark, columns)) == is_pierced(marks, meetings, mark)
+    prove every channel in marks {
+      if channel.kind is :channel {
+        has_way(channel.line, mark, piercings, columns)
+          == lets_through(marks, meetings, mark, channel.line, columns)
+      }
+    } by {
+      way_is_seen(marks, meetings, mark, channel, piercings, columns)
+    }
+  }
+}
+
+proof fn way_is_seen(
+  marks: [Mark],
+  meetings: Set<Meeting>,
+  levee: Mark,
+  channel: Mark,
+  piercings: Set<Piercing>,
+  columns: Count,
+) {
+  require kinds_agree(marks), marks.has(levee), marks.has(channel)
+  require levee.kind is :levee, channel.kind is :channel
+  require every other in marks {
+    if is_pierced(marks, meetings, other) { piercings.has(piercing_at(other, columns)) }
+  }
+
+  require every piercing in piercings {
+    any other in marks {
+      is_pierced(marks, meetings, other) and piercing == piercing_at(other, columns)
+    }
+  }
+
+  claim has_way(channel.line, levee, piercings, columns)
+    == lets_through(marks, meetings, levee, channel.line, columns)
+
+  prove every other in marks {
+    every there in marks {
+      if other.line == levee.line
+          and is_pierced(marks, meetings, other)
+          and are_near(other.cell, levee.cell, columns)
+          and there.line == channel.line
+          and there.cell == other.cell
+          and not there.is_fringe {
+        has_way(channel.line, levee, piercings, columns)
+      }
+    }
+  } by {
+    spec way = Way { from: levee.cell, row: other.cell / columns, column: other.cell % columns }
+    prove takes(levee, way, piercings, columns) and is_pierced(marks, meetings, there)
   }
 }
 

@@ -15,7 +15,7 @@ fn opened(culvert: Str, channel: Str) -> Text {
   }
 
   var used = Set<Size>()
-  open_levees(edit marks, Set.of([Meeting { culvert: 1, levee: 0 }]), culvert.size, edit used)
+  open_levees(edit marks, Set.of([Meeting { waterway: 1, levee: 0 }]), culvert.size, edit used)
   marks
     .filter(mark => mark.line == 0)
     .map(mark => if mark.has_culvert { "o" } else { "." })

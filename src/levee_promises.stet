@@ -2,7 +2,7 @@
 // give each cell the height that Site.new_height says, so these hold of the grid that it writes.
 import ./decimals { Rounded }
 import ./geometry { Segment, are_near }
-import ./meetings { are_found, is_whole, lines_meet }
+import ./meetings { Meeting, are_found, is_whole, lines_meet }
 import ./precision { Precision }
 import ./site { Site }
 import ./spots { Spot }
@@ -146,8 +146,8 @@ pub proof fn a_crossing_needs_its_own_culvert(
 // cell of that levee that it touches, whatever else is there. Burner.new claims `are_found`.
 pub proof fn no_channel_borrows_a_culvert(
   site: Site,
-  levee: Int,
-  channel: Int,
+  levee: Size,
+  channel: Size,
   crest: Int,
   plot: Plot,
   precision: Precision,
@@ -167,6 +167,15 @@ pub proof fn no_channel_borrows_a_culvert(
 
   claim site.clash(cell) == :blocked
   claim plot.final_height(site, precision) is some(height) and height >= crest
+
+  // Either no culvert reaches the cell, or the channel's meeting has been found and shuts it.
+  if site.is_pierced_near(levee, cell) {
+    prove any meeting in site.meetings { meeting.levee == levee }
+    prove site.meetings.has(Meeting { waterway: channel, levee })
+    prove site.is_crossed(levee, cell)
+  }
+
+  prove site.has_kind(cell, :levee) and site.has_closed_levee(cell) and site.has_water_line(cell)
 }
 
 // A cell of a levee ends at or above the crest, and blocks any waterway, if none of the culverts in
@@ -234,7 +243,7 @@ spec fn stands_at_crest(
 
 // An opened cell is listed as such, and a culvert pierces this very levee in it or right beside it.
 spec fn is_opened(site: Site, levee: Int, plot: Plot) -> Bool {
-  site.clash(plot.cell(site)) == :opened and site.is_pierced_near(levee, plot.cell(site))
+  site.clash(plot.cell(site)) == :opened and site.is_open(levee, plot.cell(site))
 }
 
 // Whether a spot of a segment is level, in one direction, with a spot of the step between the

@@ -1,5 +1,5 @@
-// Finds which culverts meet which levees: where their lines cross or touch, seen from above, inside
-// the grid or outside.
+// Finds which waterways meet which levees: where their lines cross or touch, seen from above,
+// inside the grid or outside.
 import ./exact { Position }
 import ./geometry { Segment }
 import ./header { Header }
@@ -9,21 +9,42 @@ import ./survey { Kind, Line }
 part meetings_proofs
 
 // Lines are numbered in the survey's order.
-pub data Meeting { culvert: Size, levee: Size }
+pub data Meeting { waterway: Size, levee: Size }
 
 // The segment that follows the point `at` of a line.
 data Piece { line: Size, at: Size }
 
+// A levee that no culvert meets is closed to every channel, so its meetings aren't looked for.
 pub fn find(lines: [Line], header: Header) -> Set<Meeting> {
   claim are_found(result, lines)
 
   var found = Set<Meeting>()
-  culverts = pieces(lines, :culvert)
   levees = pieces(lines, :levee)
-  spec all_culverts = culverts
-  if not culverts.is_empty() { search(culverts, levees, lines, header, edit found) }
-  proof pieces_cover_lines(found, all_culverts, levees, lines)
+  add_meetings(:culvert, levees, lines, header, edit found)
+  if found.is_empty() { return found }
+
+  piped = Set.of(found.map(meeting => meeting.levee))
+  add_meetings(:channel, levees.filter(levee => piped.has(levee.line)), lines, header, edit found)
   found
+}
+
+// Adds the meetings of these pieces of levees with all the waterways of one kind.
+fn add_meetings(
+  kind: Kind,
+  levees: [Piece],
+  lines: [Line],
+  header: Header,
+  edit found: Set<Meeting>,
+) {
+  proved require kind is not :levee, are_of(levees, lines, :levee), has_none_false(found, lines)
+  claim has_none_false(found, lines) and has_all_lines(found, kind, levees, lines)
+  claim every meeting in old found { found.has(meeting) }
+  claim every meeting in found { (old found).has(meeting) or has_line(levees, meeting.levee) }
+
+  waterways = pieces(lines, kind)
+  spec all_waterways = waterways
+  if not waterways.is_empty() { search(waterways, levees, lines, header, edit found) }
+  proof pieces_cover_lines(found, kind, all_waterways, levees, lines)
 }
 
 fn pieces(lines: [Line], kind: Kind) -> List<Piece> {
@@ -48,51 +69,52 @@ fn Piece.segment(self, lines: [Line]) -> Segment {
   Segment { start: lines[@line].points[@at], end: lines[@line].points[@at + 1] }
 }
 
-// Halves the culverts again and again, and keeps for each half just the levees that come near it.
+// Halves the waterways again and again, and keeps for each half just the levees that come near it.
 fn search(
-  take culverts: List<Piece>,
+  take waterways: List<Piece>,
   levees: [Piece],
   lines: [Line],
   header: Header,
   edit found: Set<Meeting>,
 ) {
-  proved require are_of(culverts, lines, :culvert), are_of(levees, lines, :levee)
+  proved require are_waterways(waterways, lines), are_of(levees, lines, :levee)
   proved require has_none_false(found, lines)
-  claim has_none_false(found, lines) and has_all(found, old culverts, levees, lines)
+  claim has_none_false(found, lines) and has_all(found, old waterways, levees, lines)
   claim every meeting in old found { found.has(meeting) }
+  claim every meeting in found { (old found).has(meeting) or has_line(levees, meeting.levee) }
 
-  area = around(culverts, lines)
+  area = around(waterways, lines)
   near = levees.filter(levee => touches(levee.segment(lines), area))
-  prove every culvert in culverts {
+  prove every waterway in waterways {
     every levee in levees {
-      if surely_meet(culvert, levee, lines) { near.has(levee) }
+      if surely_meet(waterway, levee, lines) { near.has(levee) }
     }
   } by {
-    plane.shared_point_is_in(culvert.segment(lines), levee.segment(lines), area)
+    plane.shared_point_is_in(waterway.segment(lines), levee.segment(lines), area)
   }
 
   if near.is_empty() { return }
-  if culverts.size == 1 {
+  if waterways.size == 1 {
     for done, levee in near {
-      invariant has_none_false(found, lines) and has_all(found, culverts, near[..done], lines)
+      invariant has_none_false(found, lines) and has_all(found, waterways, near[..done], lines)
       invariant every meeting in old found { found.has(meeting) }
 
-      proof pieces_meet_as_lines(culverts[0], levee, lines)
-      meeting = Meeting { culvert: culverts[0].line, levee: levee.line }
-      if not found.has(meeting) and meet(culverts[0], levee, lines, header) { found.add(meeting) }
+      proof pieces_meet_as_lines(waterways[0], levee, lines)
+      meeting = Meeting { waterway: waterways[0].line, levee: levee.line }
+      if not found.has(meeting) and meet(waterways[0], levee, lines, header) { found.add(meeting) }
     }
 
     return
   }
 
   is_wide = area.right - area.left > area.bottom - area.top
-  culverts.sort_by_int(piece => {
+  waterways.sort_by_int(piece => {
     start = piece.segment(lines).start
     if is_wide { start.x } else { start.y }
   })
 
-  rest = culverts.split_off(culverts.size / 2)
-  search(culverts, near, lines, header, edit found)
+  rest = waterways.split_off(waterways.size / 2)
+  search(waterways, near, lines, header, edit found)
   search(rest, near, lines, header, edit found)
 }
 
@@ -105,16 +127,16 @@ fn around(group: [Piece], lines: [Line]) -> Area {
   Area { left: area.left - 1, right: area.right + 1, top: area.top - 1, bottom: area.bottom + 1 }
 }
 
-fn meet(culvert: Piece, levee: Piece, lines: [Line], header: Header) -> Bool {
-  claim if are_whole(culvert, levee, lines) { result == surely_meet(culvert, levee, lines) }
+fn meet(waterway: Piece, levee: Piece, lines: [Line], header: Header) -> Bool {
+  claim if are_whole(waterway, levee, lines) { result == surely_meet(waterway, levee, lines) }
 
-  if lines[culvert.line].rounded.is_empty() and lines[levee.line].rounded.is_empty() {
-    return plane.segments_meet(culvert.segment(lines), levee.segment(lines))
+  if lines[waterway.line].rounded.is_empty() and lines[levee.line].rounded.is_empty() {
+    return plane.segments_meet(waterway.segment(lines), levee.segment(lines))
   }
 
-  // The exact test is slow, and a long culvert's bounds may hold many levees that are far from it.
-  if not touches(culvert.segment(lines), around([levee], lines)) { return false }
-  (a, b) = culvert.written_ends(lines, header)
+  // The exact test is slow, and a long waterway's bounds may hold many levees that are far from it.
+  if not touches(waterway.segment(lines), around([levee], lines)) { return false }
+  (a, b) = waterway.written_ends(lines, header)
   (c, d) = levee.written_ends(lines, header)
   exact.segments_meet(a, b, c, d)
 }

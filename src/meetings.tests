@@ -7,12 +7,13 @@ fn meetings_of(rows: [Str]) -> List<Meeting> {
   find(survey.parse("kind,name,x,y,z\n{rows.join("\n")}", grid), grid).keys()
 }
 
-test "lines may meet outside the grid, and a channel meets nothing" {
+test "lines may meet outside the grid, and a channel counts if a culvert meets its levee" {
   expect meetings_of([
     "levee,a,5,5,9", "levee,a,-95,5,9",
     "channel,b,5,0,1", "channel,b,5,9,1",
     "culvert,c,5,6,1", "culvert,c,-90,4,1",
-  ]) == [Meeting { culvert: 2, levee: 0 }]
+    "levee,d,0,8,9", "levee,d,9,8,9",
+  ]) == [Meeting { waterway: 2, levee: 0 }, Meeting { waterway: 1, levee: 0 }]
 }
 
 // A tick is 0.00000001 here, and rounding moves the two lines apart.
@@ -20,7 +21,7 @@ test "lines that touch still meet if their rounded points don't" {
   expect meetings_of([
     "levee,a,0,0.000000004,9", "levee,a,10,0.000000014,9",
     "culvert,c,5,0.000000009,1", "culvert,c,5,7,1",
-  ]) == [Meeting { culvert: 1, levee: 0 }]
+  ]) == [Meeting { waterway: 1, levee: 0 }]
 }
 
 type Few = Int where 1 <= it <= 9
@@ -36,10 +37,12 @@ test "the meetings among many lines match the model" (columns: Few, rows: Few) {
   }
 
   var expected = Set<Meeting>()
-  for culvert, first in sample.lines {
-    for levee, second in sample.lines {
-      if model.passes_under(first, second) and second.kind is :levee {
-        expected.add(Meeting { culvert, levee })
+  for levee, second in sample.lines {
+    if second.kind is not :levee { continue }
+    if not sample.lines.any(line => model.passes_under(line, second)) { continue }
+    for waterway, first in sample.lines {
+      if first.kind is not :levee and model.lines_meet(first.points, second.points) {
+        expected.add(Meeting { waterway, levee })
       }
     }
   }

@@ -1,14 +1,22 @@
 // What the claims mean by two lines that meet, and by a search that has found them.
 part of meetings
 
-// Whether `found` is right about every culvert and levee, unless a point of one of them is rounded.
+// Whether `found` is right about every culvert and levee, and about every channel and each levee
+// that it has a meeting for, unless a point of one of the two is rounded.
 pub spec fn are_found(found: Set<Meeting>, lines: [Line]) -> Bool {
   opaque
   every meeting: Meeting {
-    if is_whole(lines, meeting.culvert, :culvert) and is_whole(lines, meeting.levee, :levee) {
-      found.has(meeting) == lines_meet(lines[meeting.culvert], lines[meeting.levee])
+    if is_whole_pair(lines, meeting)
+        and (lines[meeting.waterway].kind is :culvert
+          or any other in found { other.levee == meeting.levee }) {
+      found.has(meeting) == lines_meet(lines[meeting.waterway], lines[meeting.levee])
     }
   }
+}
+
+spec fn is_whole_pair(lines: [Line], pair: Meeting) -> Bool {
+  (is_whole(lines, pair.waterway, :culvert) or is_whole(lines, pair.waterway, :channel))
+    and is_whole(lines, pair.levee, :levee)
 }
 
 // Whether a line is of this kind, and was surveyed in whole ticks.
@@ -30,70 +38,100 @@ spec fn are_of(group: [Piece], lines: [Line], kind: Kind) -> Bool {
   every piece in group { piece.is_of(lines, kind) }
 }
 
-spec fn are_whole(culvert: Piece, levee: Piece, lines: [Line]) -> Bool {
-  culvert.is_of(lines, :culvert)
-    and is_whole(lines, culvert.line, :culvert)
-    and levee.is_of(lines, :levee)
-    and is_whole(lines, levee.line, :levee)
+spec fn Piece.is_waterway(self, lines: [Line]) -> Bool {
+  @is_of(lines, :culvert) or @is_of(lines, :channel)
 }
 
-spec fn surely_meet(culvert: Piece, levee: Piece, lines: [Line]) -> Bool {
-  are_whole(culvert, levee, lines) and share_a_point(culvert.segment(lines), levee.segment(lines))
+spec fn are_waterways(group: [Piece], lines: [Line]) -> Bool {
+  every piece in group { piece.is_waterway(lines) }
 }
 
-spec fn has_none_false(found: Set<Meeting>, lines: [Line]) -> Bool {
-  every meeting in found {
-    if is_whole(lines, meeting.culvert, :culvert) and is_whole(lines, meeting.levee, :levee) {
-      lines_meet(lines[meeting.culvert], lines[meeting.levee])
+spec fn has_line(group: [Piece], line: Int) -> Bool {
+  any piece in group { piece.line == line }
+}
+
+spec fn has_pieces_of(levees: [Piece], lines: [Line], line: Int) -> Bool {
+  every piece: Piece {
+    if piece.line == line and piece.is_of(lines, :levee) { levees.has(piece) }
+  }
+}
+
+// Whether `found` has each meeting of this kind of waterway with a levee that's all among `levees`.
+spec fn has_all_lines(found: Set<Meeting>, kind: Kind, levees: [Piece], lines: [Line]) -> Bool {
+  every meeting: Meeting {
+    if is_whole(lines, meeting.waterway, kind)
+        and is_whole(lines, meeting.levee, :levee)
+        and has_pieces_of(levees, lines, meeting.levee)
+        and lines_meet(lines[meeting.waterway], lines[meeting.levee]) {
+      found.has(meeting)
     }
   }
 }
 
-spec fn has_all(found: Set<Meeting>, culverts: [Piece], levees: [Piece], lines: [Line]) -> Bool {
-  every culvert in culverts {
+spec fn are_whole(waterway: Piece, levee: Piece, lines: [Line]) -> Bool {
+  waterway.is_waterway(lines)
+    and levee.is_of(lines, :levee)
+    and is_whole_pair(lines, Meeting { waterway: waterway.line, levee: levee.line })
+}
+
+spec fn surely_meet(waterway: Piece, levee: Piece, lines: [Line]) -> Bool {
+  are_whole(waterway, levee, lines) and share_a_point(waterway.segment(lines), levee.segment(lines))
+}
+
+spec fn has_none_false(found: Set<Meeting>, lines: [Line]) -> Bool {
+  every meeting in found {
+    if is_whole_pair(lines, meeting) { lines_meet(lines[meeting.waterway], lines[meeting.levee]) }
+  }
+}
+
+spec fn has_all(found: Set<Meeting>, waterways: [Piece], levees: [Piece], lines: [Line]) -> Bool {
+  every waterway in waterways {
     every levee in levees {
-      if surely_meet(culvert, levee, lines) {
-        found.has(Meeting { culvert: culvert.line, levee: levee.line })
+      if surely_meet(waterway, levee, lines) {
+        found.has(Meeting { waterway: waterway.line, levee: levee.line })
       }
     }
   }
 }
 
-proof fn pieces_meet_as_lines(culvert: Piece, levee: Piece, lines: [Line]) {
-  claim if surely_meet(culvert, levee, lines) { lines_meet(lines[culvert.line], lines[levee.line]) }
+proof fn pieces_meet_as_lines(waterway: Piece, levee: Piece, lines: [Line]) {
+  claim if surely_meet(waterway, levee, lines) {
+    lines_meet(lines[waterway.line], lines[levee.line])
+  }
 
-  if surely_meet(culvert, levee, lines) {
-    prove lines[culvert.line].joined_points()[culvert.at] == culvert.segment(lines)
+  if surely_meet(waterway, levee, lines) {
+    prove lines[waterway.line].joined_points()[waterway.at] == waterway.segment(lines)
     prove lines[levee.line].joined_points()[levee.at] == levee.segment(lines)
   }
 }
 
 proof fn pieces_cover_lines(
   found: Set<Meeting>,
-  culverts: [Piece],
+  kind: Kind,
+  waterways: [Piece],
   levees: [Piece],
   lines: [Line],
 ) {
   require every line in lines { line.points.size <= 1 << 56 }
-  require every piece: Piece { culverts.has(piece) == piece.is_of(lines, :culvert) }
-  require every piece: Piece { levees.has(piece) == piece.is_of(lines, :levee) }
-  require has_none_false(found, lines), has_all(found, culverts, levees, lines)
-  claim are_found(found, lines)
+  require every piece: Piece { waterways.has(piece) == piece.is_of(lines, kind) }
+  require kind is not :levee, has_all(found, waterways, levees, lines)
+  claim has_all_lines(found, kind, levees, lines)
 
   prove every meeting: Meeting, i: Size, j: Size {
-    if is_whole(lines, meeting.culvert, :culvert)
+    if is_whole(lines, meeting.waterway, kind)
         and is_whole(lines, meeting.levee, :levee)
-        and i + 1 < lines[meeting.culvert].points.size
+        and has_pieces_of(levees, lines, meeting.levee)
+        and i + 1 < lines[meeting.waterway].points.size
         and j + 1 < lines[meeting.levee].points.size
         and share_a_point(
-          lines[meeting.culvert].joined_points()[i],
+          lines[meeting.waterway].joined_points()[i],
           lines[meeting.levee].joined_points()[j],
         ) {
       found.has(meeting)
     }
   } by {
-    (culvert, levee) =
-      (Piece { line: meeting.culvert, at: i }, Piece { line: meeting.levee, at: j })
-    prove culverts.has(culvert) and levees.has(levee) and surely_meet(culvert, levee, lines)
+    (waterway, levee) =
+      (Piece { line: meeting.waterway, at: i }, Piece { line: meeting.levee, at: j })
+    prove waterways.has(waterway) and levees.has(levee) and surely_meet(waterway, levee, lines)
   }
 }

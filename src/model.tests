@@ -89,7 +89,7 @@ pub fn burn(sample: Sample, decimals: Int = 3) -> Outcome {
     here = sample.lines.filter(line => heights(sample, line, row, column) is not none)
     levees = here.filter(line => line.kind is :levee)
     has_water = levees.size < here.size
-    is_open = has_water and levees.all(levee => is_pierced_near(sample, levee, row, column))
+    is_open = has_water and levees.all(levee => is_opened(sample, levee, row, column))
     winners = here.filter(line => (line.kind is :levee) != is_open)
     ranges = winners.filter_map(line => heights(sample, line, row, column))
     change = new_height(sample, cell, ranges, is_open, decimals)
@@ -184,18 +184,27 @@ fn in_thousandths(point: Point, kind: Kind) -> Point {
   Point { ..point, height }
 }
 
-fn is_pierced_near(sample: Sample, levee: Drawn, row: Int, column: Int) -> Bool {
+fn is_opened(sample: Sample, levee: Drawn, row: Int, column: Int) -> Bool {
+  if is_pierced(sample, levee, row, column) { return true }
+  here = sample.lines.filter(line => line.kind is not :levee and touches(sample, line, row, column))
+  crossing = here.filter(line => line.kind is :channel and lines_meet(line.points, levee.points))
+  here.any(line => is_let_through(sample, line, levee, row, column))
+    and crossing.all(line => is_let_through(sample, line, levee, row, column))
+}
+
+// Whether a culvert that meets the levee takes this cell of it.
+fn is_pierced(sample: Sample, levee: Drawn, row: Int, column: Int) -> Bool {
+  heights(sample, levee, row, column) is not none
+    and sample.lines.any(
+      line => passes_under(line, levee) and heights(sample, line, row, column) is not none
+    )
+}
+
+// Whether a waterway's line touches a pierced cell beside this one.
+fn is_let_through(sample: Sample, line: Drawn, levee: Drawn, row: Int, column: Int) -> Bool {
   for near in 0..9 {
     (r, c) = (row + near / 3 - 1, column + near % 3 - 1)
-    if heights(sample, levee, r, c) is none { continue }
-    waterways = sample.lines.filter(
-      line => line.kind is not :levee and heights(sample, line, r, c) is not none
-    )
-    if not waterways.any(line => passes_under(line, levee)) { continue }
-    if (r, c) == (row, column) { return true }
-    if waterways.any(line => touches(sample, line, r, c) and touches(sample, line, row, column)) {
-      return true
-    }
+    if touches(sample, line, r, c) and is_pierced(sample, levee, r, c) { return true }
   }
 
   false

@@ -14,7 +14,7 @@ import ./walk { heights_are_within_ends, highest_height, lowest_height, spot_is_
 
 part site_proofs
 
-// `meetings` says which culverts meet which levees.
+// `meetings` says which waterways meet which levees.
 pub spec data Site { lines: List<Line>, layout: Layout, meetings: Set<Meeting> }
 
 pub spec fn Site.has_place(self, row: Int, column: Int) -> Bool {
@@ -136,6 +136,33 @@ pub spec fn Site.has_kind(self, cell: Int, kind: Kind) -> Bool {
   any line in 0..@lines.size { @is_kind(line, kind) and @takes(line, cell) }
 }
 
+// A culvert opens a levee in the cells that they both take. It also opens those that it reaches
+// from there, unless a channel with no culvert crosses in them.
+pub spec fn Site.is_open(self, levee: Int, cell: Int) -> Bool {
+  @is_pierced_near(levee, cell)
+    and (@has_culvert_under(levee, cell) or not @is_crossed(levee, cell))
+}
+
+// Whether a channel touches this cell and meets this levee, and isn't let through by its own line.
+pub spec fn Site.is_crossed(self, levee: Int, cell: Int) -> Bool {
+  opaque
+  any meeting in @meetings {
+    meeting.levee == levee
+      and @is_kind(meeting.waterway, :channel)
+      and @touches(meeting.waterway, cell)
+      and not @lets_through(levee, meeting.waterway, cell)
+  }
+}
+
+pub spec fn Site.lets_through(self, levee: Int, channel: Int, cell: Int) -> Bool {
+  any near: Int {
+    are_near(near, cell, @layout.columns)
+      and @takes(levee, near)
+      and @has_culvert_under(levee, near)
+      and @touches(channel, near)
+  }
+}
+
 // Whether a culvert that meets this levee shares a cell with it, either here, or right beside here
 // if one waterway's line itself touches both cells.
 pub spec fn Site.is_pierced_near(self, levee: Int, cell: Int) -> Bool {
@@ -150,7 +177,9 @@ pub spec fn Site.is_pierced_near(self, levee: Int, cell: Int) -> Bool {
 
 pub spec fn Site.has_culvert_under(self, levee: Int, cell: Int) -> Bool {
   any meeting in @meetings {
-    meeting.levee == levee and @is_kind(meeting.culvert, :culvert) and @takes(meeting.culvert, cell)
+    meeting.levee == levee
+      and @is_kind(meeting.waterway, :culvert)
+      and @takes(meeting.waterway, cell)
   }
 }
 
@@ -174,7 +203,7 @@ pub spec fn Site.has_water_line(self, cell: Int) -> Bool {
 
 pub spec fn Site.has_closed_levee(self, cell: Int) -> Bool {
   any line in 0..@lines.size {
-    @is_kind(line, :levee) and @takes(line, cell) and not @is_pierced_near(line, cell)
+    @is_kind(line, :levee) and @takes(line, cell) and not @is_open(line, cell)
   }
 }
 
@@ -293,5 +322,5 @@ pub spec fn has_cover(marks: [Mark], line: Int, cell: Int, height: Int) -> Bool 
 // The same, where each mark also says rightly whether it has a culvert.
 pub spec fn Site.is_plan(self, marks: [Mark], start: Int, end: Int) -> Bool {
   @matches(marks, start, end)
-    and every mark in marks { mark.has_culvert == @is_pierced_near(mark.line, mark.cell) }
+    and every mark in marks { mark.has_culvert == @is_open(mark.line, mark.cell) }
 }

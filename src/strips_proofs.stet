@@ -158,10 +158,8 @@ proof fn strip_is_planned(site: Site, closed: [Mark], opened: [Mark], first: Int
   require site.matches(closed, (first - 1) * columns, (last + 2) * columns), is_in_order(closed)
   require opened.size == closed.size
   require every at, mark in closed {
-    opened[at] == Mark {
-      ..mark,
-      has_culvert: culverts.is_pierced_near(closed, site.meetings, mark, columns),
-    }
+    opened[at]
+      == Mark { ..mark, has_culvert: culverts.is_open(closed, site.meetings, mark, columns) }
   }
 
   spec start = first * columns
@@ -172,8 +170,7 @@ proof fn strip_is_planned(site: Site, closed: [Mark], opened: [Mark], first: Int
 
   prove every mark in closed {
     if start <= mark.cell < end {
-      culverts.is_pierced_near(closed, site.meetings, mark, columns)
-        == site.is_pierced_near(mark.line, mark.cell)
+      culverts.is_open(closed, site.meetings, mark, columns) == site.is_open(mark.line, mark.cell)
     }
   } by {
     piercings_are_seen(site, closed, mark, first, last)
@@ -190,6 +187,11 @@ proof fn piercings_are_seen(site: Site, marks: [Mark], mark: Mark, first: Int, l
 
   claim culverts.is_pierced_near(marks, site.meetings, mark, columns)
     == site.is_pierced_near(mark.line, mark.cell)
+  claim if mark.kind is :levee {
+    culverts.is_pierced(marks, site.meetings, mark) == site.has_culvert_under(mark.line, mark.cell)
+      and culverts.is_crossed(marks, site.meetings, mark, columns)
+        == site.is_crossed(mark.line, mark.cell)
+  }
 
   prove every other in marks {
     if other.kind is :levee {
@@ -216,6 +218,48 @@ proof fn piercings_are_seen(site: Site, marks: [Mark], mark: Mark, first: Int, l
 
   prove every other in marks {
     site.takes(other.line, other.cell) and site.is_kind(other.line, other.kind)
+  }
+
+  if mark.kind is :levee { crossings_are_seen(site, marks, start, end, mark) }
+}
+
+proof fn crossings_are_seen(site: Site, marks: [Mark], start: Int, end: Int, levee: Mark) {
+  spec columns = site.layout.columns
+
+  require site.matches(marks, start, end), start <= levee.cell < end
+  require levee.kind is :levee, site.is_kind(levee.line, :levee)
+  require every near: Int {
+    if geometry.are_near(near, levee.cell, columns) and site.takes(levee.line, near) {
+      start <= near < end and any other in marks { other.line == levee.line and other.cell == near }
+    }
+  }
+
+  claim culverts.is_crossed(marks, site.meetings, levee, columns)
+    == site.is_crossed(levee.line, levee.cell)
+
+  site.marks_show_cell(marks, start, end, levee.cell)
+  prove every other in marks {
+    if other.kind is :levee {
+      culverts.is_pierced(marks, site.meetings, other)
+        == site.has_culvert_under(other.line, other.cell)
+    }
+  } by {
+    culverts_are_seen(site, marks, start, end, other)
+  }
+
+  prove every near in start..end {
+    every line in 0..site.lines.size {
+      site.touches(line, near) == any there in marks {
+        there.line == line and there.cell == near and not there.is_fringe
+      }
+    }
+  } by {
+    site.marks_show_cell(marks, start, end, near)
+  }
+
+  prove every line in 0..site.lines.size {
+    culverts.lets_through(marks, site.meetings, levee, line, columns)
+      == site.lets_through(levee.line, line, levee.cell)
   }
 }
 
