@@ -619,6 +619,40 @@ test "any other number of decimals is refused, and nothing is written" with scen
   })
 }
 
+// Burns the points into one row of cells, with this NODATA_value. Returns the new row.
+fn burn_holes(no_data: Str, row: Str, points: [Str]) -> Text {
+  columns = row.words().count()
+  top = "ncols {columns} nrows 1 xllcorner 0 yllcorner 0 cellsize 10 NODATA_value {no_data}\n"
+  write_file("grid", top + row)
+  write_file("lines", "kind,name,x,y,z\n{points.join("\n")}\n")
+  run_command("grid lines -o - -c list").stdout.trim_prefix(top)
+}
+
+const brook_bed = ["channel,Brook,5,5,3", "channel,Brook,35,5,3"]
+
+test "a hole that's spelled in single precision gets the bed, and is listed" with scenarios {
+  with_tool(() => {
+    expect burn_holes("-9999.9", "5 -9999.900390625 -9999.9 -9999.91", brook_bed)
+      == "3 3 3 -9999.91"
+    expect read_file("list")
+      == "{list_heading}no_data,1,2,15,5,3,,Brook,\nno_data,1,3,25,5,3,,Brook,\n"
+  })
+}
+
+test "so does the lowest number in single precision" with scenarios {
+  with_tool(() => {
+    expect burn_holes("-3.4028235e+38", "5 -3.4028234663852885981e+38 5 5", brook_bed) == "3 3 3 3"
+    expect read_file("list") == "{list_heading}no_data,1,2,15,5,3,,Brook,\n"
+  })
+}
+
+test "a crest moves on until it's no hole in single precision" with scenarios {
+  with_tool(() => {
+    expect burn_holes("65535", "5 5", ["levee,Dike,5,5,65535", "levee,Dike,15,5,65535"])
+      == "65535.002 65535.002"
+  })
+}
+
 test "whatever fails, the grid is the old one or the whole new one" with scenarios {
   with_tool(() => {
     write_file("out", ground)
