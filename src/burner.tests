@@ -227,3 +227,46 @@ test "a culvert opens a levee just if they meet, however close they are and larg
 }
 
 fn any_step() -> Int { 10.pow(Sim.below(19)) + sim.one_of([0, 0, 7]) }
+
+// Burns a level line into a grid's only cell. Returns the new cell, and whether it had no data.
+fn burn_one(no_data: Str, cell: Str, kind: Kind, z: Str, places: HeightPlaces = 3) -> (Text, Bool) {
+  grid = header.parse("ncols 1 nrows 1 xllcorner 0 yllcorner 0 cellsize 2 NODATA_value {no_data}")
+  rows = "{kind.name},a,1,1,{z}\n".repeat(2)
+  var burner = Burner(grid, survey.parse("kind,name,x,y,z\n{rows}", grid), 1, places)
+  var output = List<u8>()
+  burner.feed(cell, edit output)
+  (output.utf8_lossy(), burner.take_conflicts().contains("no_data"))
+}
+
+// One of the ways in which programs write a number that they keep in single precision.
+fn any_spelling(number: F32) -> Text {
+  sim.one_of(["{number}", "{F64(number)}", number.to_fixed(60)])
+}
+
+test "a hole is filled however it's spelled, and the next number is no hole" (number: F32) {
+  if not number.is_finite() { return }
+  no_data = any_spelling(number)
+  expect burn_one(no_data, any_spelling(number), :channel, "3.25").1
+
+  next = number.nextafter(each(-F32.infinity(), F32.infinity()))
+  if next.abs() < 1e15 {
+    expect not burn_one(no_data, any_spelling(next), :channel, "3.25").1
+  }
+}
+
+test "a new height moves on just until it reads as no hole" (kind: Kind, places: HeightPlaces) {
+  // Both are in ten-thousandths, and they're often a hair apart.
+  no_data = Sim.below(10.pow(Sim.below(13))) - sim.one_of([0, 9000_0000])
+  z = no_data.floor_div(10) * 10 + 10 * (Sim.below(9) - 4)
+  (hole, step) = (samples.decimal(no_data), 10.pow(samples.places - places))
+  thousandth = no_data.sign() * (no_data.abs() + 5).floor_div(10) * 10
+
+  var height = step * if kind is :levee { z.ceil_div(step) } else { z.floor_div(step) }
+  while height == thousandth or samples.decimal(height).to_f32() == hole.to_f32() {
+    height += if kind is :levee { step } else { -step }
+  }
+
+  written = burn_one(hole, "nan", kind, samples.decimal(z), places).0
+  expect written == samples.decimal(height)
+  expect not burn_one(hole, written, kind, "1").1
+}

@@ -74,11 +74,13 @@ fn any_width(side: Int) -> Int {
 }
 
 fn any_no_data() -> (Int?, Text) {
-  match Sim.below(5) {
+  match Sim.below(7) {
     0 => (-9999_0000, "-9999")
     1 => (0, "0")
     2 => (3_5000, "3.5")
     3 => (none, "nan")
+    4 => (-9999_9000, "-9999.9")
+    5 => (none, "-1e300")
     else => (none, "-3.402823e+38")
   }
 }
@@ -92,7 +94,8 @@ fn any_height() -> Int {
 fn any_cell(no_data: Int?, spelling: Str) -> Cell {
   gap: Text = sim.one_of([" ", " ", " ", "\n", "\r\n", "\t", " ".repeat(70)])
   if Sim.below(8) == 0 {
-    return Cell { height: none, text: sim.one_of([spelling, "NaN"]), gap }
+    single = spelling.to_f32().map(number => "{F64(number)}") else spelling
+    return Cell { height: none, text: sim.one_of([spelling, single, "NaN"]), gap }
   }
 
   height = any_height()
