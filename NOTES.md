@@ -1,9 +1,7 @@
 # Notes
 
 ## Open questions
-- The ticket for `--decimals` doesn't say which way to round, and its examples fit both rounding to
-  the nearest and rounding outward. The nearest would break rules 1 and 2, so a crest goes up and a
-  bed down: with 0 decimals, a crest of 8.1 is written as 9, and a bed of 2.9 as 2.
+None.
 
 ## Rules that must always hold
 1. A levee never leaks, even diagonally: every cell that it takes ends at or above the crest asked
@@ -32,10 +30,9 @@
 ## Other rules
 - New heights are whole thousandths, or coarser with `--decimals`. A crest is rounded up, and a bed or
   a floor down. Whether the ground is left alone always goes by the crest or the bed in thousandths.
-- A new height that would read as no data once it's rounded is moved by one in its last decimal (a
-  whole unit with `--decimals 0`): up for a levee, and down for a waterway. That goes by
-  `NODATA_value` to the nearest thousandth.
-- A cell has no data if it's `nan` or equals the header's `NODATA_value`, which is -9999 by default.
+- A new height would read as no data if it equals `NODATA_value` in single precision, or is the nearest
+  thousandth to it. It then moves on: up for a levee, and down for a waterway.
+- A number is rounded to single precision straight from its digits, and not by way of double.
 - A line that runs exactly along the edge between two cells takes both of them.
 - A culvert that meets a levee anywhere opens all the cells that they both take, even where there's
   no channel. It also opens that levee's cells right beside them (by a side or a corner), if one

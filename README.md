@@ -34,6 +34,12 @@ The **grid** is an Esri ASCII grid. It's streamed in strips of 64 rows, so it ne
 400 million cells (2.7 GB) with 100,000 surveyed points take about 3 seconds and 13 MB, most of that
 time in reading and writing. Positions with more decimals than the grid keeps about double the memory.
 
+A cell has **no data** if it's `nan`, or equals `NODATA_value` (-9999 by default) once both are rounded
+to single precision. So -9999.900390625 counts for -9999.9, and -3.4028234663852885981e+38 for
+-3.4028235e+38. Numbers that are too large for single precision are compared in double. **Other
+spellings aren't recognized:** with that last header, a cell of -3.402823e+38, which has lost a digit,
+is refused if a line takes it, and a cell of -9999 is taken for ground.
+
 The **survey** is UTF-8 CSV with the columns `kind`, `name`, `x`, `y` and `z`, in the grid's
 coordinates and units. Each row is a point, and two or more neighboring rows with the same kind and
 name make a line. A `z` of -9999 or lower stands for a missing height, and makes the survey
@@ -122,8 +128,9 @@ the exit code is 2 for anything else. Here's the first example in whole meters:
 - **A crest is rounded up, and a bed or a floor down,** so that a levee is never lower than its survey,
   nor a waterway shallower. That's why the stream's 2.9 became 2. With 2 decimals, a crest of 8.121 is
   written as 8.13, and a bed of 3.066 as 3.06.
-- **A height that would read as no data goes one step further.** With 0 decimals and a `NODATA_value`
-  of 0, a crest of -0.3 is written as 1.
+- **A height that would read as no data moves on,** by one in its last decimal, until it doesn't. With 0
+  decimals and a `NODATA_value` of 0, a crest of -0.3 is written as 1. With 3 decimals and 65535, a crest
+  of 65535 is written as 65535.002.
 - **Only new heights are rounded,** and the same cells get one as without the option. With 1 decimal,
   a crest of 7.96 raises ground of 7.955 to 8, and leaves ground of 7.97 as it's written.
 - **The same conflicts are listed.** `height` is as it's written in the grid, and `x` and `y` keep all
@@ -192,8 +199,8 @@ Proved, for any grid, any survey and any `--decimals`:
 The rest is only tested:
 - Reading the header and the survey, which includes placing points in the grid, rounding `z` and
   refusing a missing one, and finding, rounding and refusing widths.
-- Reading and writing a single height, and telling which cells have no data. The proofs take those on
-  trust.
+- Reading and writing a single height, and telling which cells have no data and which new heights would
+  read as none. The proofs take those on trust.
 - Reading and refusing `--decimals`, that the burning uses it, and that it leaves the rest of the list
   of conflicts as it is, apart from `height`.
 - The text and the order of the conflicts, and which are listed as `no_data`, `outside` or `no_levee`.

@@ -32,7 +32,7 @@ pub spec fn burned_word(
   require fits(word)
 
   if not site.has_line(cell) { return word }
-  precision = Precision { places, reserved: header.reserved_height() }
+  precision = Precision { places, reserved: header.reserved }
   height = site.new_height(cell, ground(header, word), precision) else return word
   decimals.format(height, height_places).bytes
 }

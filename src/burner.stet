@@ -41,7 +41,7 @@ pub type Burner {
   changed_cells: Int = 0,
   report: Report,
 }
-  claim @planner.site.layout == @header.layout and @precision.reserved == @header.reserved_height()
+  claim @planner.site.layout == @header.layout and @precision.reserved == @header.reserved
   claim 0 <= @cell <= @strip.end and @strip.end == @planner.top * @header.layout.columns
   claim @next_mark <= @strip.marks.size
   claim is_rest_of_plan(@planner.site, @strip.marks[@next_mark..], @cell, @strip.end)
@@ -78,7 +78,7 @@ pub fn Burner.new(
   }
 
   planner = Planner(lines, header.layout, meetings.find(lines, header), strip_rows)
-  precision = Precision { places, reserved: header.reserved_height() }
+  precision = Precision { places, reserved: header.reserved }
   Burner { header, precision, lines, planner, report }
 }
 

@@ -1,10 +1,12 @@
 import ./decimals
-import ./precision { HeightPlaces }
+import ./precision { HeightPlaces, Reserved }
 
 fn mark(kind: Kind, height: Height) -> Mark { Mark { cell: 0, line: 0, kind, height } }
 
+fn only(height: Height) -> Reserved { Reserved { lowest: height, highest: height } }
+
 fn burn(marks: [Mark], ground: Str, places: HeightPlaces = 3) -> Int? {
-  new_height(marks, decimals.parse(ground, 3), Precision { places, reserved: -9_999_000 })
+  new_height(marks, decimals.parse(ground, 3), Precision { places, reserved: only(-9_999_000) })
 }
 
 test "a levee only raises the ground, to the highest crest" {
@@ -35,16 +37,18 @@ test "a closed levee blocks a waterway's line, and only narrows its fringe" {
 }
 
 test "a cell with no data is filled" {
-  expect new_height([mark(each(Kind.all), 4000)], none, Precision { places: 3, reserved: none })
-    == 4000
+  expect new_height([mark(each(Kind.all), 4000)], none, Precision {
+    places: 3,
+    reserved: Reserved {},
+  }) == 4000
 }
 
 test "a new height never reads as no data" {
-  fine = Precision { places: 3, reserved: 0 }
+  fine = Precision { places: 3, reserved: only(0) }
   expect new_height([mark(:levee, 0)], none, fine) == 1
   expect new_height([mark(:channel, 0)], none, fine) == -1
 
-  whole = Precision { places: 0, reserved: 0 }
+  whole = Precision { places: 0, reserved: only(0) }
   expect new_height([mark(:levee, -300)], none, whole) == 1000
   expect new_height([mark(:channel, 300)], none, whole) == -1000
 }

@@ -26,10 +26,29 @@ test "a cell with no data is known by its value, and not by its spelling" {
   expect parse("{sample}NODATA_value nan\nnan 1").is_no_data("-NaN")
 }
 
-test "the height that would read as no data" {
-  expect parse(sample).reserved_height() == -9_999_000
-  expect parse("{sample}NODATA_value -99.900001525878906").reserved_height() == -99_900
-  expect parse("{sample}NODATA_value {each("nan", "-3.4e38")}").reserved_height() is none
+test "a number that's too large for single precision is compared in double" {
+  header = parse("{sample}NODATA_value -1e39")
+  expect header.is_no_data("-10e38") and not header.is_no_data(each("-1.00000001e39", "-3.4e38"))
+  expect not parse("{sample}NODATA_value -3.4028235e38").is_no_data(each("-1e39", "-inf"))
+  expect parse("{sample}NODATA_value -inf").is_no_data("-Infinity")
+}
+
+// Returns the lowest and the highest height that would read as no data, if any would.
+fn reserved_for(no_data: Str) -> (Int, Int)? {
+  reserved = parse("{sample}NODATA_value {no_data}").reserved
+  if reserved.lowest <= reserved.highest { (reserved.lowest, reserved.highest) } else { none }
+}
+
+test reserved_for {
+  "-9999"               => (-9_999_000, -9_999_000)
+  "-99.900001525878906" => (-99_900, -99_900)
+  "0.0004"              => (0, 0)
+  "65535"               => (65_534_999, 65_535_001)
+  "2147483647"          => (2_147_483_584_000, 2_147_483_776_000)
+  "nan"                 => none
+  "-3.4e38"             => none
+  "3.4e38"              => none
+  "1e39"                => none
 }
 
 test "a bad header is refused" {

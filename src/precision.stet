@@ -4,9 +4,13 @@ import ./geometry { Height, height_places, max_coordinate }
 
 pub type HeightPlaces = Int where 0 <= it <= height_places
 
-// A new height has at most `places` decimals, and is never `reserved`, which would be read back as
-// no data.
-pub data Precision { places: HeightPlaces, reserved: Int? }
+// The heights that would be read back as no data. There are none if `highest` is below `lowest`.
+pub data Reserved { lowest: Height = 1, highest: Height = 0 }
+
+fn Reserved.has(self, height: Int) -> Bool { @lowest <= height <= @highest }
+
+// A new height has at most `places` decimals, and is never `reserved`.
+pub data Precision { places: HeightPlaces, reserved: Reserved }
 
 // What the last decimal is worth.
 table step_of(places: HeightPlaces) -> Int {
@@ -21,7 +25,7 @@ pub fn Precision.round_up(self, height: Height) -> Int {
 
   step = step_of(@places)
   rounded = height.ceil_div(step) * step
-  if @reserved == rounded { rounded + step } else { rounded }
+  if @reserved.has(rounded) { (@reserved.highest + 1).ceil_div(step) * step } else { rounded }
 }
 
 pub fn Precision.round_down(self, height: Height) -> Int {
@@ -29,7 +33,7 @@ pub fn Precision.round_down(self, height: Height) -> Int {
 
   step = step_of(@places)
   rounded = height.floor_div(step) * step
-  if @reserved == rounded { rounded - step } else { rounded }
+  if @reserved.has(rounded) { (@reserved.lowest - 1).floor_div(step) * step } else { rounded }
 }
 
 // The lowest height that can be written, and isn't below this one.
@@ -41,7 +45,11 @@ pub spec fn Precision.at_or_above(self, height: Height) -> Int {
 
   step = 10.pow(height_places - @places)
   first = height + (-height).floor_mod(step)
-  if @can_write(first) { first } else { first + step }
+  if @can_write(first) {
+    first
+  } else {
+    @reserved.highest + step - @reserved.highest.floor_mod(step)
+  }
 }
 
 // The highest height that can be written, and isn't above this one.
@@ -53,11 +61,15 @@ pub spec fn Precision.at_or_below(self, height: Height) -> Int {
 
   step = 10.pow(height_places - @places)
   first = height - height.floor_mod(step)
-  if @can_write(first) { first } else { first - step }
+  if @can_write(first) {
+    first
+  } else {
+    @reserved.lowest - step + (-@reserved.lowest).floor_mod(step)
+  }
 }
 
 pub spec fn Precision.can_write(self, height: Int) -> Bool {
-  has_places(height, @places) and @reserved != height
+  has_places(height, @places) and (height < @reserved.lowest or height > @reserved.highest)
 }
 
 // Whether a height is whole once its point is moved right by this many places.

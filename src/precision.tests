@@ -3,7 +3,8 @@ import ./geometry { max_coordinate }
 
 // Returns the height rounded down, and up.
 fn both_ways(height: Height, places: HeightPlaces, reserved: Int?) -> (Int, Int) {
-  precision = Precision { places, reserved }
+  one = reserved.map(only => Reserved { lowest: only, highest: only })
+  precision = Precision { places, reserved: one else Reserved {} }
   (precision.round_down(height), precision.round_up(height))
 }
 
@@ -23,6 +24,14 @@ test "rounding steps over the height that means no data" {
   expect both_ways(40, 1, 0) == (-100, 100)
   expect both_ways(-9_998_500, 0, -9_999_000) == (-10_000_000, -9_998_000)
   expect both_ways(3500, 0, 3500) == (3000, 4000)
+}
+
+test "it steps over a whole run of them" {
+  reserved = Reserved { lowest: 2000, highest: 4050 }
+  for (places, down, up) in [(3, 1999, 4051), (1, 1900, 4100), (0, 1000, 5000)] {
+    precision = Precision { places, reserved }
+    expect precision.round_down(3001) == down and precision.round_up(3001) == up
+  }
 }
 
 test "the largest heights can be rounded" {

@@ -8,7 +8,8 @@ import ./site { Site }
 // No new height has too many decimals, or reads as no data.
 pub proof fn new_heights_fit(site: Site, cell: Int, ground: Rounded?, precision: Precision) {
   claim if site.new_height(cell, ground, precision) is some(new) {
-    has_places(new, precision.places) and precision.reserved != new
+    has_places(new, precision.places)
+      and not (precision.reserved.lowest <= new <= precision.reserved.highest)
   }
 }
 
