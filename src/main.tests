@@ -1,7 +1,8 @@
 // These tests run the real main on a simulated machine.
 import file_details
 import server/scenarios {
-  CommandResult, check_all_or_nothing, main_host, read_file, run_command, start_command, write_file,
+  CommandResult, check_all_or_nothing, main_host, read_file, run_command, set_disk_fault,
+  start_command, write_file,
 }
 import sim
 import tasks
@@ -697,6 +698,19 @@ test "so does one whose reader goes away" with scenarios {
     expect running.wait_for_exit(1s) == 2
     expect running.stderr() == "levees: standard output: it's closed\n"
     expect io.list_names(".") == before
+  })
+}
+
+test "Ctrl-C just after the list is saved doesn't leave it beside the old grid" with scenarios {
+  with_tool(() => {
+    write_file("out", "old")
+    write_file("list", "old")
+    set_disk_fault(:slow(1s))
+    running = start_command("grid lines -o out -c list")
+    scenarios.wait_for(1m, () => read_file("list") == listed)
+    running.signal(:int)
+    expect running.wait_for_exit(1m) is some(exit_code) and exit_code > 128
+    expect read_file("out") == burned
   })
 }
 

@@ -75,4 +75,12 @@ code=0
 test "$code" = 2
 grep -q 'the same file' err
 
+# A grid that can't be written leaves the old list.
+echo old > list
+code=0
+"$PROGRAM" grid lines --out /dev/full --conflicts list 2> err || code=$?
+test "$code" = 2
+grep -q 'full' err
+grep -qx old list
+
 "$PROGRAM" --help | grep -q usage
