@@ -714,6 +714,61 @@ test "Ctrl-C just after the list is saved doesn't leave it beside the old grid" 
   })
 }
 
+// Gives both outputs old contents, with a link to each. Returns all the names in the folder.
+fn write_old_outputs() -> List<Text> {
+  for name in ["out", "list"] { write_file(name, "old") }
+  file_details.make_symlink("out", "to_out")
+  file_details.make_symlink("list", "to_list")
+  io.list_names(".")
+}
+
+fn are_both_old() -> Bool { read_file("out") == "old" and read_file("list") == "old" }
+
+fn are_both_new() -> Bool { read_file("out") == burned and read_file("list") == listed }
+
+const two_files = ["-o out -c list", "-o to_out -c to_list"]
+
+test "a signal at any moment leaves both old files or both new ones, and no other" with scenarios {
+  (signal, outputs) = (each<unix.SignalKind>(:int, :term, :hup), each(two_files))
+  (sync_time, half_syncs) = (500ms, each(0..14))
+  with_tool(() => {
+    before = write_old_outputs()
+    set_disk_fault(:slow(sync_time), optional: true)
+    running = start_command("grid lines {outputs}")
+    _ = tasks.sleep(sync_time * half_syncs / 2)
+    running.signal(signal)
+    expect running.wait_for_exit(10m) is some(exit_code)
+      and (are_both_new() or (exit_code > 128 and are_both_old()))
+    expect io.list_names(".") == before
+  })
+}
+
+test "wherever the disk fills up, both files are old unless the run succeeds" with scenarios {
+  (outputs, room) = (each(two_files), 16 * each(0..=(burned.size + listed.size).ceil_div(16)))
+  with_tool(() => {
+    before = write_old_outputs()
+    main_host().edit_disk(disk => { disk.free_bytes = room })
+    ran = run_command("grid lines {outputs}")
+    if room < burned.size + listed.size {
+      expect ran.exit_code == 2 and are_both_old()
+    } else {
+      expect ran.exit_code == 0 and are_both_new()
+    }
+
+    expect io.list_names(".") == before
+  })
+}
+
+test "neither file is replaced until the disk has kept both" with scenarios {
+  (outputs, good_syncs) = (each(two_files), each(0, 1))
+  with_tool(() => {
+    before = write_old_outputs()
+    set_disk_fault(:error_after(good_syncs))
+    expect run_command("grid lines {outputs}").exit_code == 2
+    expect are_both_old() and io.list_names(".") == before
+  })
+}
+
 test "the grid isn't written if its conflicts can't be" with scenarios {
   with_tool(() => {
     expect run_command("grid lines -o out -c absent/list").exit_code == 2

@@ -75,12 +75,16 @@ code=0
 test "$code" = 2
 grep -q 'the same file' err
 
-# A grid that can't be written leaves the old list.
-echo old > list
-code=0
-"$PROGRAM" grid lines --out /dev/full --conflicts list 2> err || code=$?
-test "$code" = 2
-grep -q 'full' err
-grep -qx old list
+# An output that can't be written leaves the other as it was, however it's named.
+echo old > kept
+for full in /dev/full /dev/stdout /dev/fd/3; do
+  for outputs in "--out $full --conflicts kept" "--out kept --conflicts $full"; do
+    code=0
+    "$PROGRAM" grid lines $outputs > /dev/full 3> /dev/full 2> err || code=$?
+    test "$code" = 2
+    grep -q 'full' err
+    grep -qx old kept
+  done
+done
 
 "$PROGRAM" --help | grep -q usage
