@@ -26,6 +26,7 @@ None.
 12. `--decimals` changes neither which cells get a new height, nor which conflicts are listed.
 13. If a channel meets a levee, and its line touches no culvert's cell in it, it's `blocked` in every
     cell of that levee that it touches.
+14. A run that one signal stops leaves both old files or both new ones, and no unfinished file.
 
 ## Other rules
 - New heights are whole thousandths, or coarser with `--decimals`. A crest is rounded up, and a bed or
@@ -62,8 +63,9 @@ None.
   can't be repeated. A line whose rows are split by another's is refused, as is a line with one point.
 - Conflicts are listed in this order: each line's `outside` and then its `split` rows, in the order of
   its points, then the cells' in reading order, then `no_levee`.
-- The conflicts are saved before the grid, so a failure between the two leaves the new list beside the
-  old grid. Output that's sent to a pipe or to standard output may be partly written when a run fails.
+- Both files are complete and on the disk before either is put in place. The list goes first, so a kill,
+  a power loss or a failure just then leaves the new list beside the old grid. A signal that comes just
+  then lets both be replaced, and still ends the run. Output that's sent to a pipe or to standard output may be partly written when a run fails.
 - If the two outputs are new, and are one file only through a link or a disk that ignores case, the
   run is refused after the list is saved, so the grid doesn't replace it.
 - Ctrl-C, SIGTERM and SIGHUP remove the unfinished files, and the run then ends by that signal. One

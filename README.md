@@ -29,6 +29,10 @@ The grid and `--out` may be `-`, for a pipe. The exit code is 0 on success, even
 the grid or the survey is malformed, and 2 for a wrong command line or a file that can't be read or
 written.
 
+A run that fails, or is stopped by Ctrl-C, SIGTERM or SIGHUP, replaces neither output file, or both.
+Only a kill, a power loss or a failure while the finished files are put in place can part them. Pipes
+are written as the run goes.
+
 ## Input
 The **grid** is an Esri ASCII grid. It's streamed in strips of 64 rows, so it needn't fit in memory.
 400 million cells (2.7 GB) with 100,000 surveyed points take about 3 seconds and 13 MB, most of that
@@ -211,6 +215,7 @@ The rest is only tested:
 - That each output file is the old one or the whole new one, after a refused grid, a kill, a power loss
   or a failing disk. A pipe or an open descriptor, such as standard output, is written as the run
   goes, even if there's a file behind it.
+- That a run that fails or is stopped replaces neither file or both.
 - That an interrupted run removes its unfinished files. One that's busy with a very wide line may
   leave them behind (see REVIEWS.md).
 

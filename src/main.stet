@@ -1,11 +1,13 @@
 // The command: it opens the files, and streams the grid through a Burner.
 import cli
+import file_changes
 import io
 import sockets
 import system { Stat }
 import ./burner { BadGrid, Burner }
 import ./geometry { height_places }
 import ./header { BadHeader }
+import ./outputs
 import ./precision { HeightPlaces }
 import ./survey { BadSurvey }
 import ./words
@@ -16,8 +18,16 @@ const strip_rows = 64
 // The only way to write a file is to save it whole. Nothing is saved or printed until the outputs
 // have been compared with the inputs.
 claim before io.save_or_print(_, _) { check_outputs returned _ }
+claim before file_changes.save_by_writer(_, _, _) { check_outputs returned _ }
 claim before io.write_stdout(_) { check_outputs returned _ }
-claim never uses files except [files.read, io.save_or_print]
+
+claim never uses files except [
+  files.read,
+  io.save_or_print,
+  file_changes.save_by_writer,
+  file_changes.Writer.add,
+  file_changes.Writer.sync,
+]
 
 // Burns surveyed levees, channels and culverts into a height grid.
 data Options {
@@ -114,12 +124,6 @@ fn burn_cells(
   write_conflicts(burner.take_conflicts())
 }
 
-// Ordinary printing blocks while nobody reads, and then a signal isn't noticed. write_stdout waits
-// instead.
-fn with_output<E>(out: Path?, fill: fn(fn([u8]) fails io.Error) fails E | io.Error) {
-  if out is none { fill(bytes => io.write_stdout(bytes)) } else { io.save_or_print(out, fill) }
-}
-
 fn run(options: Options) -> u8 {
   claim if succeeds { burn_cells returned _ }
 
@@ -133,18 +137,19 @@ fn run(options: Options) -> u8 {
   // A strip's memory grows with the grid's width, so a damaged header isn't trusted with that.
   if input.fill(grid.layout.columns) < grid.layout.columns { fail BadGrid.too_few_cells }
 
-  // The inner file is saved first, so a new grid never appears without its conflicts.
-  with_output(options.out.path(), write_grid => {
-    io.save_or_print(options.conflicts.path(), write_conflicts => {
+  // Two new names may only turn out to be one file once the list is saved, through a link or a disk
+  // that ignores case.
+  (out, conflicts) = (options.out.path(), options.conflicts.path())
+  outputs.write_both(
+    out,
+    conflicts,
+    () => check_outputs(options, grid_file),
+    (write_grid, write_conflicts) => {
       write_grid(input.buffered()[..grid.size])
       input.skip(grid.size)
       burn_cells(edit input, edit burner, write_grid, write_conflicts)
-    })
-
-    // Two new names may only turn out to be one file now, through a link or a disk that ignores
-    // case.
-    check_outputs(options, grid_file)
-  })
+    },
+  )
 
   report(0, burner.summary())
 }
