@@ -145,6 +145,17 @@ test "so does every byte for wide lines" (columns: Few, rows: Few, strip_rows: F
   }
 }
 
+test "so does every byte when each stretch has its own name" (
+  columns: Few,
+  rows: Few,
+  strip_rows: Few,
+) {
+  for _ in 0..3 {
+    sample = samples.draw(columns, rows).widened().cut_up()
+    expect burn_sample(sample, strip_rows, "width") == model.burn(sample)
+  }
+}
+
 test "so does every byte where many channels come close to a levee's culverts" (strip_rows: Few) {
   var sample = samples.draw(6, 6)
   sample.lines = [Kind.levee, :culvert, :culvert, :channel, :channel, :channel].map(kind => {

@@ -159,3 +159,15 @@ pub fn Sample.survey_text(self) -> Text {
 
   text
 }
+
+// Cuts each line into its stretches, each with a name of its own, as a GIS may export it.
+pub fn Sample.cut_up(take self) -> Sample {
+  @lines = @lines.flat_map(line => List.filled_by(line.points.size - 1, at => Drawn {
+    kind: line.kind,
+    name: "{line.name}-{at}",
+    points: copy line.points[at..at + 2],
+    widths: if line.widths.is_empty() { [] } else { copy line.widths[at..at + 2] },
+  }))
+
+  self
+}

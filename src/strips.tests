@@ -1,3 +1,4 @@
+import sim
 import ./geometry { Point }
 
 fn line(kind: Kind, points: [(Int, Int, Int)]) -> Line {
@@ -32,4 +33,33 @@ test "a wide line with close points has just one mark in each cell of its fringe
   wide = Line { ..line(kind, points), widths: List.filled(500, 60) }
   cells = plan([wide], 2).flat_map(strip => strip.1.map(mark => mark.0))
   expect cells.filter(cell => cell % 2 == 1).size == 5
+}
+
+// Time and memory go by the number of marks.
+test "a wide line has about as many marks, however it's cut into named parts" (
+  kind: Kind,
+  rise: Bool,
+) {
+  var points: List<Point> = [Point { x: 10, y: 0, height: 1000 }]
+  (width, slope) = (20 + Sim.below(200), sim.one_of([0, if rise { 1 } else { -1 }]))
+  for _ in 0..100 {
+    last = points[points.size - 1]
+    height = last.height + slope * Sim.below(9)
+    points.push(Point { x: Sim.below(21), y: last.y + Sim.below(2), height })
+  }
+
+  marks_of_parts = [100, sim.one_of([1, 2, 5, 10])].map(stretches => {
+    parts = List.filled_by(100 / stretches, part => Line {
+      kind,
+      name: "a{part}",
+      points: copy points[part * stretches..(part + 1) * stretches + 1],
+      widths: List.filled(stretches + 1, width),
+    })
+
+    var planner = Planner(parts, Layout { columns: 20, rows: 20, side: 10 }, Set(), 8), count = 0
+    while planner.next() is some(strip) { count += strip.marks.size }
+    count
+  })
+
+  expect marks_of_parts[1] <= 2 * marks_of_parts[0]
 }
