@@ -109,11 +109,12 @@ can shift by half its width, and a sill in a bed or a dip in a crest that's shor
 lost. On a 1 m grid, a sill 4 m long vanishes from a river 20 m wide, apart from a few cells that may
 be left at the very edges.
 
-The grid is still streamed in strips, and memory grows with the cells that each line takes in one.
+The grid is still streamed in strips, and memory grows with the cells that are taken in one.
 Time grows with the cells that each stretch takes, so a wide line is slower if its points are very
 close. In 100 million cells, a river that's 32,000 cells long takes under a second with 100,000 points
 and a width of 20 cells. At a width of 1,000 cells, it takes 7 seconds with 300 points and 40 seconds
-with 10,000, in 55 MB.
+with 10,000, in 55 MB. It makes little difference whether the stretches are one line or each has its
+own name, except that a culvert, and a levee that it meets, each need memory for all of their own cells.
 
 ## Decimals
 New heights are in thousandths, unless `--decimals N` asks for fewer decimals. N is 0, 1, 2 or 3, and

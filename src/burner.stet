@@ -198,7 +198,9 @@ fn Burner.burn_cell(edit self, word: [u8]) -> Text? {
   for found in [cell_rules.clash(marks), filled] {
     conflict = found else continue
     height = replacement else word.utf8_lossy()
-    @report.add_cell(conflict, @cell, height, @lines, marks.map(mark => mark.line))
+    var taking = marks.map(mark => mark.line)
+    taking.append(@strip.unmarked.lines_at(@header.layout, @cell))
+    @report.add_cell(conflict, @cell, height, @lines, taking)
   }
 
   @next_mark += marks.size

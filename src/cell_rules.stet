@@ -7,6 +7,8 @@ import ./survey { Kind }
 // What one segment asks of one cell: its highest crest there, or its lowest bed.
 // Cells are numbered in reading order, and lines in the survey's. `has_culvert` says that a culvert
 // passes under this levee here, and `is_fringe` that the segment takes the cell only by its width.
+// `is_shared` says that it may stand for other lines of its kind too, since no culvert tells them
+// apart.
 pub data Mark {
   cell: Int,
   line: Size,
@@ -14,6 +16,7 @@ pub data Mark {
   height: Height,
   has_culvert: Bool = false,
   is_fringe: Bool = false,
+  is_shared: Bool = false,
 }
 
 pub type Conflict =
@@ -30,9 +33,9 @@ pub fn demand(kind: Kind, height: Height) -> Int {
   if kind is :levee { height } else { -height }
 }
 
-// Whether this mark already asks at least this much of a cell, for the same line.
-pub fn Mark.covers(self, line: Int, cell: Int, height: Height) -> Bool {
-  @line == line and @cell == cell and demand(@kind, @height) >= demand(@kind, height)
+// Whether this mark already asks at least this much of a cell.
+pub fn Mark.covers(self, cell: Int, kind: Kind, height: Height) -> Bool {
+  @cell == cell and demand(kind, @height) >= demand(kind, height)
 }
 
 // Whether this is a waterway's mark, in a cell that its line itself touches.

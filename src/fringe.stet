@@ -34,7 +34,7 @@ pub fn Fringe.new(stretch: Stretch, is_crest: Bool) -> Fringe {
 }
 
 // Returns some columns that include all of the fringe in a row, and not many more.
-pub fn Fringe.columns(self, layout: Layout, row: Index) -> Bands {
+pub inline fn Fringe.columns(self, layout: Layout, row: Index) -> Bands {
   claim 0 <= result.first and result.last < layout.columns
   claim every column in 0..layout.columns {
     if is_near(@stretch, layout.side, row, column) { result.first <= column <= result.last }
@@ -68,8 +68,8 @@ pub fn Fringe.columns(self, layout: Layout, row: Index) -> Bands {
 }
 
 // Returns the stretch's height at the point nearest a cell's center, or none if the cell isn't in
-// the fringe.
-pub fn Fringe.height(self, side: Side, row: Index, column: Index) -> Height? {
+// the fringe. It's inline so that a loop over a row works out only once what the cells share.
+pub inline fn Fringe.height(self, side: Side, row: Index, column: Index) -> Height? {
   claim (result is not none)
     == (is_near(@stretch, side, row, column)
       and not is_touched(@stretch.segment, side, row, column))
@@ -81,7 +81,7 @@ pub fn Fringe.height(self, side: Side, row: Index, column: Index) -> Height? {
   if touches(@stretch.segment, cell_area(side, row, column)) { none } else { nearest }
 }
 
-fn Fringe.height_if_near(self, side: Side, row: Index, column: Index) -> Height? {
+inline fn Fringe.height_if_near(self, side: Side, row: Index, column: Index) -> Height? {
   claim (result is not none) == is_near(@stretch, side, row, column)
   claim if result is some(height) {
     height == nearest_height(@stretch.segment, side, row, column, @is_crest)

@@ -276,8 +276,26 @@ spec fn highest(heights: [Int]) -> Int? {
   max(highest(heights[..heights.size - 1]) else last, last)
 }
 
+pub spec fn Site.has_meeting(self, line: Int) -> Bool {
+  any meeting in @meetings { meeting.waterway == line or meeting.levee == line }
+}
+
+// Which line a fringe belongs to only matters where a culvert meets a levee.
+pub spec fn Site.shares_marks(self, line: Int) -> Bool {
+  @is_kind(line, :channel) or not @has_meeting(line)
+}
+
+pub spec fn Site.stands_for(self, mark: Mark, line: Int) -> Bool {
+  mark.line == line
+    or (@is_kind(line, mark.kind) and @shares_marks(line) and @shares_marks(mark.line))
+}
+
+pub spec fn Site.is_labeled(self, mark: Mark) -> Bool {
+  @is_kind(mark.line, mark.kind) and (not mark.is_shared or @shares_marks(mark.line))
+}
+
 pub spec fn Site.asks_for(self, mark: Mark) -> Bool {
-  @is_kind(mark.line, mark.kind)
+  @is_labeled(mark)
     and if mark.is_fringe {
       @fringe_heights(mark.line, mark.cell).has(mark.height)
     } else {
@@ -286,7 +304,7 @@ pub spec fn Site.asks_for(self, mark: Mark) -> Bool {
 }
 
 // Whether the marks are all that the lines ask of the cells from `start` up to `end`, and no more.
-// A height in a fringe may be left out if the same line has a mark that asks at least as much.
+// A height in a fringe may be left out if a mark that stands for its line asks at least as much.
 pub spec fn Site.matches(self, marks: [Mark], start: Int, end: Int) -> Bool {
   (every mark in marks { start <= mark.cell < end and @asks_for(mark) })
     and every line in 0..@lines.size {
@@ -300,7 +318,7 @@ pub spec fn Site.matches(self, marks: [Mark], start: Int, end: Int) -> Bool {
 pub spec fn Site.covers_fringes(self, marks: [Mark], start: Int, end: Int) -> Bool {
   every line in 0..@lines.size {
     every cell in start..end {
-      every height in @fringe_heights(line, cell) { has_cover(marks, line, cell, height) }
+      every height in @fringe_heights(line, cell) { @has_cover(marks, line, cell, height) }
     }
   }
 }
@@ -311,9 +329,9 @@ pub spec fn has_mark(marks: [Mark], line: Int, cell: Int, height: Int) -> Bool {
   }
 }
 
-pub spec fn has_cover(marks: [Mark], line: Int, cell: Int, height: Int) -> Bool {
+pub spec fn Site.has_cover(self, marks: [Mark], line: Int, cell: Int, height: Int) -> Bool {
   any mark in marks {
-    mark.line == line
+    @stands_for(mark, line)
       and mark.cell == cell
       and if mark.kind is :levee { mark.height >= height } else { mark.height <= height }
   }

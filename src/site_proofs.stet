@@ -55,7 +55,7 @@ pub proof fn Site.marks_show_cell(self, marks: [Mark], start: Int, end: Int, cel
 
   claim every line in 0..@lines.size {
     if @takes(line, cell) {
-      any mark in marks { mark.line == line and mark.cell == cell }
+      any mark in marks { @stands_for(mark, line) and mark.cell == cell }
     }
   }
 
@@ -79,7 +79,7 @@ pub proof fn Site.taking_is_marked(
   require @matches(marks, start, end), @takes(line, cell)
   claim 0 <= line < @lines.size and 0 <= cell < @layout.rows * @layout.columns
   claim if start <= cell < end {
-    any mark in marks { mark.line == line and mark.cell == cell }
+    any mark in marks { @stands_for(mark, line) and mark.cell == cell }
   }
 }
 

@@ -6,8 +6,9 @@ import ./fringe { Fringe }
 import ./geometry { Bands, Count, Height, Index, Layout, Stretch }
 import ./meetings { Meeting }
 import ./plane { grid_area, touches }
-import ./site { Site, has_cover, has_mark, is_in_fringe, touches_cell }
+import ./site { Site, has_mark, is_in_fringe, touches_cell }
 import ./survey { Kind, Line }
+import ./unmarked { Outdone, Unmarked }
 import ./walk { row_is_reached, walk }
 
 part strips_proofs
@@ -15,11 +16,12 @@ part strips_proofs
 // The rows that it may take are kept small, since there's a piece for each point of the survey.
 type Piece { line: Size, kind: Kind, stretch: Stretch, first_row: u32, last_row: u32 }
 
-// `waiting` has the pieces that begin further down, with the highest last. `top` is the first row
-// that hasn't been planned.
+// `meeting_lines` has both lines of each meeting. `waiting` has the pieces that begin further down,
+// with the highest last. `top` is the first row that hasn't been planned.
 pub type Planner {
   layout: Layout,
   meetings: Set<Meeting>,
+  meeting_lines: Set<Size>,
   strip_rows: Count,
   waiting: List<Piece>,
   active: List<Piece> = [],
@@ -28,7 +30,7 @@ pub type Planner {
   pub readonly site: ProofOnly<Site>,
 }
   claim @site.layout == @layout and @top <= @layout.rows and @site.lines.size <= 1 << 56
-  claim identical(@site.meetings, @meetings)
+  claim identical(@site.meetings, @meetings) and are_meeting_lines(@site, @meeting_lines)
   claim every piece in @waiting { is_piece(@site, piece) }
   claim every piece in @active { is_piece(@site, piece) }
   claim is_highest_last(@waiting)
@@ -41,7 +43,7 @@ pub type Planner {
   }
 
 // The marks are in order of their cells, all of which come before the cell `end`.
-pub data Strip { marks: List<Mark>, end: Int }
+pub data Strip { marks: List<Mark>, end: Int, unmarked: Unmarked = Unmarked([]) }
 
 pub fn Planner.new(
   lines: [Line],
@@ -78,7 +80,9 @@ pub fn Planner.new(
   }
 
   waiting.sort_by_int(piece => -Int(piece.first_row))
-  Planner { layout, meetings, strip_rows, waiting, site: proof_only(site) }
+  var meeting_lines = Set.of(meetings.map(meeting => meeting.levee))
+  meeting_lines.extend(meetings.map(meeting => meeting.waterway))
+  Planner { layout, meetings, meeting_lines, strip_rows, waiting, site: proof_only(site) }
 }
 
 // Returns none after the last strip.
@@ -102,13 +106,14 @@ pub fn Planner.next(edit self) -> Strip? {
   // A culvert in the next strip or the last can open a cell in this one.
   wider = Bands { first: rows.first - 1, last: rows.last + 1 }
   @reach(wider)
-  var marks = marks_in(@active, @layout, wider, @site)
+  var outdone = List<Outdone>()
+  var marks = marks_in(@active, @meeting_lines, @layout, wider, edit outdone, @site)
   spec closed = marks
   culverts.open_levees(edit marks, @meetings, @layout.columns, edit @used_culverts)
   proof strip_is_planned(@site, closed, marks, rows.first, rows.last)
   marks.retain(mark => start <= mark.cell < end)
   @top = rows.last + 1
-  Strip { marks, end }
+  Strip { marks, end, unmarked: Unmarked(outdone) }
 }
 
 // Makes the pieces that reach these rows the active ones.
@@ -122,7 +127,16 @@ fn Planner.reach(edit self, rows: Bands) {
   @active.append(@waiting.split_off(reached))
 }
 
-fn marks_in(pieces: [Piece], layout: Layout, rows: Bands, site: ProofOnly<Site>) -> List<Mark> {
+// Adds to `outdone` the stretches that leave a cell to another line's mark.
+fn marks_in(
+  pieces: [Piece],
+  meeting_lines: Set<Size>,
+  layout: Layout,
+  rows: Bands,
+  edit outdone: List<Outdone>,
+  site: ProofOnly<Site>,
+) -> List<Mark> {
+  proved require are_meeting_lines(site, meeting_lines)
   proved require site.layout == layout, site.lines.size <= 1 << 56, has_pieces(pieces, site, rows)
   claim is_in_order(result), every mark in result { not mark.has_culvert }
   claim site.matches(result, rows.first * layout.columns, (rows.last + 1) * layout.columns)
@@ -134,7 +148,7 @@ fn marks_in(pieces: [Piece], layout: Layout, rows: Bands, site: ProofOnly<Site>)
     add_marks(edit marks, piece, layout, rows, site)
   }
 
-  add_fringes(edit marks, pieces, layout, rows, site)
+  add_fringes(edit marks, pieces, meeting_lines, layout, rows, edit outdone, site)
   marks.sort_by_int(mark => mark.cell)
   proof pieces_give_every_mark(site, rows, pieces, marks)
   proof pieces_cover_fringes(site, rows, pieces, marks)
@@ -166,18 +180,22 @@ fn add_marks(
   }
 }
 
-// Where a wide line's points are close together, hundreds of its stretches may take one cell. So a
-// stretch only adds a mark if it asks for more than the line's latest one there, and those that ask
-// the most go first. `latest` has the position in `marks` of each column's latest mark.
+// Where points are close together, hundreds of wide stretches may take one cell, whether they're of
+// one line or of many. So a stretch only adds a mark if the latest one there doesn't cover it, and
+// those that ask the most go first. `latest` has the position in `marks` of each column's latest
+// mark.
 fn add_fringes(
   edit marks: List<Mark>,
   pieces: [Piece],
+  meeting_lines: Set<Size>,
   layout: Layout,
   rows: Bands,
+  edit outdone: List<Outdone>,
   site: ProofOnly<Site>,
 ) {
+  proved require are_meeting_lines(site, meeting_lines)
   proved require site.layout == layout, every piece in pieces { is_piece(site, piece) }
-  proved require every mark in marks { site.is_kind(mark.line, mark.kind) }
+  proved require every mark in marks { site.is_labeled(mark) }
   claim only_adds(old marks, marks, site, rows)
   claim every piece in pieces {
     every row in max(rows.first, 0)..min(rows.last + 1, layout.rows) {
@@ -185,10 +203,16 @@ fn add_fringes(
     }
   }
 
-  var wide = pieces.filter(piece => piece.is_widened(layout)).map(piece => Wide(piece))
+  var wide =
+    pieces.filter(piece => piece.is_widened(layout)).map(piece => Wide(piece, meeting_lines))
   if wide.is_empty() { return }
-  wide.sort_by(one => (one.piece.line, -demand(one.piece.kind, one.fringe.utmost_height())))
-  prove every one in wide { is_piece(site, one.piece) and one.piece.is_widened(layout) }
+  wide.sort_by(one => (one.group(), -demand(one.piece.kind, one.fringe.utmost_height())))
+  prove every one in wide {
+    is_piece(site, one.piece)
+      and one.piece.is_widened(layout)
+      and one.is_shared == site.shares_marks(one.piece.line)
+  }
+
   prove every piece in pieces {
     if piece.is_widened(layout) {
       any one in wide { one.piece == piece }
@@ -196,6 +220,7 @@ fn add_fringes(
   }
 
   var latest = List<Size>.filled(layout.columns, 0)
+  var is_outdone = List.filled(wide.size, false)
   in_grid = rows.within(layout.all_rows())
   for row in in_grid.first..in_grid.last + 1 {
     invariant only_adds(old marks, marks, site, rows)
@@ -210,8 +235,15 @@ fn add_fringes(
 
       proof fringe_is_in_rows(site, one.piece, row)
       if one.piece.first_row <= row <= one.piece.last_row {
-        add_fringe(edit marks, edit latest, one, layout, row, site)
+        if add_fringe(edit marks, edit latest, one, layout, row, site) { is_outdone[done] = true }
       }
+    }
+  }
+
+  for at, one in wide {
+    if is_outdone[at] {
+      near = Bands { first: one.piece.first_row, last: one.piece.last_row }
+      outdone.push(Outdone { line: one.piece.line, fringe: one.fringe, rows: near })
     }
   }
 }
@@ -222,13 +254,20 @@ fn Piece.is_widened(self, layout: Layout) -> Bool {
   @stretch.width > 0 and touches(@stretch.segment, grid_area(layout))
 }
 
-type Wide { piece: Piece, fringe: Fringe }
+type Wide { piece: Piece, fringe: Fringe, is_shared: Bool }
   claim @fringe.stretch == @piece.stretch and @fringe.is_crest == (@piece.kind is :levee)
 
-fn Wide.new(piece: Piece) -> Wide {
-  Wide { piece, fringe: Fringe(piece.stretch, piece.kind is :levee) }
+fn Wide.new(piece: Piece, meeting_lines: Set<Size>) -> Wide {
+  is_shared = piece.kind is :channel or not meeting_lines.has(piece.line)
+  Wide { piece, fringe: Fringe(piece.stretch, piece.kind is :levee), is_shared }
 }
 
+// It's the same for stretches whose marks may cover each other.
+fn Wide.group(self) -> Int {
+  if @is_shared { -1 - Int(@piece.kind) } else { @piece.line }
+}
+
+// Returns whether it may have left a cell to another line's mark.
 fn add_fringe(
   edit marks: List<Mark>,
   edit latest: [Size],
@@ -236,15 +275,16 @@ fn add_fringe(
   layout: Layout,
   row: Index,
   site: ProofOnly<Site>,
-) {
+) -> Bool {
   proved require site.layout == layout, row < layout.rows, is_piece(site, wide.piece)
-  proved require wide.piece.is_widened(layout),
-    every mark in marks { site.is_kind(mark.line, mark.kind) }
+  proved require wide.piece.is_widened(layout), wide.is_shared == site.shares_marks(wide.piece.line)
+  proved require every mark in marks { site.is_labeled(mark) }
   claim only_adds(old marks, marks, site, Bands { first: row, last: row })
   claim has_fringe_of(marks, site, wide.piece, row)
 
   (line, kind, utmost) = (wide.piece.line, wide.piece.kind, wide.fringe.utmost_height())
   columns = wide.fringe.columns(layout, row)
+  var is_outdone = false
   for column in columns.first..columns.last + 1 {
     invariant only_adds(old marks, marks, site, Bands { first: row, last: row })
     invariant every earlier in 0..min(column, layout.columns) {
@@ -253,16 +293,31 @@ fn add_fringe(
 
     cell = row * layout.columns + column
     proof geometry.cell_has_its_place(layout, row, column)
-    if is_covered(marks, latest[column], line, cell, utmost) { continue }
+    if is_covered(marks, latest[column], wide, cell, utmost, edit is_outdone) { continue }
     height = wide.fringe.height(layout.side, row, column) else continue
-    if is_covered(marks, latest[column], line, cell, height) { continue }
+    if is_covered(marks, latest[column], wide, cell, height, edit is_outdone) { continue }
     latest[column] = marks.size
     prove is_in_fringe(wide.piece.stretch, layout, cell)
       and height == site.fringe_height(line, wide.piece.stretch, cell)
-    marks.push(Mark { cell, line, kind, height, is_fringe: true })
+    marks.push(Mark { cell, line, kind, height, is_fringe: true, is_shared: wide.is_shared })
   }
+
+  is_outdone
 }
 
-fn is_covered(marks: [Mark], at: Size, line: Size, cell: Int, height: Height) -> Bool {
-  at < marks.size and marks[at].covers(line, cell, height)
+// Sets `is_outdone` if it's covered by another line's mark.
+inline fn is_covered(
+  marks: [Mark],
+  at: Size,
+  wide: Wide,
+  cell: Int,
+  height: Height,
+  edit is_outdone: Bool,
+) -> Bool {
+  mark = marks.get(at) else return false
+  if not mark.covers(cell, wide.piece.kind, height) { return false }
+  if mark.line == wide.piece.line { return true }
+  if not (mark.is_shared and wide.is_shared and mark.kind == wide.piece.kind) { return false }
+  is_outdone = true
+  true
 }

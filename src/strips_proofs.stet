@@ -10,6 +10,10 @@ spec fn is_piece(site: Site, piece: Piece) -> Bool {
     and piece.first_row <= piece.last_row
 }
 
+spec fn are_meeting_lines(site: Site, lines: Set<Size>) -> Bool {
+  every line: Size { lines.has(line) == site.has_meeting(line) }
+}
+
 spec fn is_highest_last(pieces: [Piece]) -> Bool {
   every later in 0..pieces.size {
     every earlier in 0..later { pieces[earlier].first_row >= pieces[later].first_row }
@@ -102,7 +106,7 @@ spec fn piece_of(site: Site, line: Size, stretch: Stretch) -> Piece {
 spec fn has_fringe_at(marks: [Mark], site: Site, piece: Piece, row: Int, column: Int) -> Bool {
   cell = row * site.layout.columns + column
   not is_in_fringe(piece.stretch, site.layout, cell)
-    or has_cover(marks, piece.line, cell, site.fringe_height(piece.line, piece.stretch, cell))
+    or site.has_cover(marks, piece.line, cell, site.fringe_height(piece.line, piece.stretch, cell))
 }
 
 spec fn has_fringe_of(marks: [Mark], site: Site, piece: Piece, row: Int) -> Bool {
@@ -136,7 +140,7 @@ proof fn pieces_cover_fringes(site: Site, rows: Bands, pieces: [Piece], marks: [
     every cell in rows.first * layout.columns..(rows.last + 1) * layout.columns {
       every stretch in site.stretches(line) {
         if is_in_fringe(stretch, layout, cell) {
-          has_cover(marks, line, cell, site.fringe_height(line, stretch, cell))
+          site.has_cover(marks, line, cell, site.fringe_height(line, stretch, cell))
         }
       }
     }
@@ -202,8 +206,11 @@ proof fn piercings_are_seen(site: Site, marks: [Mark], mark: Mark, first: Int, l
     culverts_are_seen(site, marks, start, end, other)
   }
 
+  // A levee that a culvert meets has marks of its own, and no other is ever opened.
   prove every near: Int {
-    if geometry.are_near(near, mark.cell, columns) and site.takes(mark.line, near) {
+    if not site.shares_marks(mark.line)
+        and geometry.are_near(near, mark.cell, columns)
+        and site.takes(mark.line, near) {
       start <= near < end and any other in marks { other.line == mark.line and other.cell == near }
     }
   } by {
@@ -220,7 +227,9 @@ proof fn piercings_are_seen(site: Site, marks: [Mark], mark: Mark, first: Int, l
     site.takes(other.line, other.cell) and site.is_kind(other.line, other.kind)
   }
 
-  if mark.kind is :levee { crossings_are_seen(site, marks, start, end, mark) }
+  if mark.kind is :levee and site.has_meeting(mark.line) {
+    crossings_are_seen(site, marks, start, end, mark)
+  }
 }
 
 proof fn crossings_are_seen(site: Site, marks: [Mark], start: Int, end: Int, levee: Mark) {
