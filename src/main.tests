@@ -730,14 +730,14 @@ const two_files = ["-o out -c list", "-o to_out -c to_list"]
 
 test "a signal at any moment leaves both old files or both new ones, and no other" with scenarios {
   (signal, outputs) = (each<unix.SignalKind>(:int, :term, :hup), each(two_files))
-  (sync_time, half_syncs) = (500ms, each(0..14))
+  (sync_time, half_syncs) = (each(500ms, 20s), each(0..14))
   with_tool(() => {
     before = write_old_outputs()
     set_disk_fault(:slow(sync_time), optional: true)
     running = start_command("grid lines {outputs}")
     _ = tasks.sleep(sync_time * half_syncs / 2)
     running.signal(signal)
-    expect running.wait_for_exit(10m) is some(exit_code)
+    expect running.wait_for_exit(10 * sync_time) is some(exit_code)
       and (are_both_new() or (exit_code > 128 and are_both_old()))
     expect io.list_names(".") == before
   })

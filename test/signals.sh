@@ -14,6 +14,22 @@ awk 'BEGIN {
   for (n = 0; n <= 100000; n++) printf "channel,River,%.3f,5000,%.3f,1000\n", 100 + 0.098 * n, 10 - n / 20000
 }' > river
 
+# So does a cell with 100,000 thin levees and as many culverts.
+awk 'BEGIN {
+  print "kind,name,x,y,z,width"
+  for (n = 0; n < 200000; n++) print "levee,a" int(n / 2) ",0.2,5000.5,20,"
+  for (n = 0; n < 200000; n++) print "culvert,b" int(n / 2) ",0.8,5000.5,3,"
+}' > crowd
+
+# This one is quick, but has more conflicts than a pipe can hold.
+cat > ditch <<END
+kind,name,x,y,z,width
+levee,Dike,0,5000,20,
+levee,Dike,10000,5000,20,
+channel,Ditch,0,5000,3,
+channel,Ditch,10000,5000,3,
+END
+
 # Starts a run with these arguments, and sends the signal soon after it has begun a file. timeout
 # passes that on, and is there because a shell's own background jobs ignore Ctrl-C.
 stop() {
@@ -34,4 +50,25 @@ stop() {
   rm -r saved
 }
 
-for signal in INT TERM HUP; do stop $signal grid river -o saved/out -c saved/list; done
+for signal in INT TERM HUP; do
+  for lines in river crowd; do stop $signal grid $lines -o saved/out -c saved/list; done
+done
+
+# Either output may be a pipe that nobody opens, or one that nobody reads.
+mkfifo pipe
+stop TERM grid ditch -o saved/out -c pipe
+stop INT grid ditch -o pipe -c saved/list
+
+exec 3<> pipe
+for stuck in pipe /dev/fd/3 /dev/stdout; do
+  stop HUP grid ditch -o saved/out -c $stuck >&3
+  stop TERM grid ditch -o $stuck -c saved/list >&3
+done
+
+stop INT grid ditch -o - -c saved/list >&3
+
+# So may the grid be one that stops coming.
+mkfifo feed
+exec 4<> feed
+head -c 100000 grid >&4 &
+stop TERM feed ditch -o saved/out -c saved/list
