@@ -68,9 +68,10 @@ None.
   then lets both be replaced, and still ends the run. Output that's sent to a pipe or to standard output may be partly written when a run fails.
 - If the two outputs are new, and are one file only through a link or a disk that ignores case, the
   run is refused after the list is saved, so the grid doesn't replace it.
-- Ctrl-C, SIGTERM and SIGHUP remove the unfinished files, and the run then ends by that signal. One
-  that's waiting for a named pipe's reader may take 5 seconds to end. A kill or a power loss can
-  leave a hidden `.saving~` file beside an output.
+- Ctrl-C, SIGTERM and SIGHUP remove the unfinished files, and the run then ends by that signal. It first
+  waits for a disk that's busy, or for an output that's stuck if that's a terminal or a link of the user's
+  to a pipe. A second Ctrl-C is a kill. That or a power loss can leave a hidden `.saving~` file beside an
+  output.
 - A standard stream counts as the file or pipe behind it, so a run is refused if `-` makes an
   output the same as an input or as the other output. The outputs may share only a device, such as a
   terminal or /dev/null.

@@ -31,7 +31,8 @@ written.
 
 A run that fails, or is stopped by Ctrl-C, SIGTERM or SIGHUP, replaces neither output file, or both.
 Only a kill, a power loss or a failure while the finished files are put in place can part them. Pipes
-are written as the run goes.
+are written as the run goes. Those signals also remove the unfinished files, however busy the run is. A
+second Ctrl-C doesn't wait for that, and counts as a kill.
 
 ## Input
 The **grid** is an Esri ASCII grid. It's streamed in strips of 64 rows, so it needn't fit in memory.
@@ -217,8 +218,8 @@ The rest is only tested:
   or a failing disk. A pipe or an open descriptor, such as standard output, is written as the run
   goes, even if there's a file behind it.
 - That a run that fails or is stopped replaces neither file or both.
-- That an interrupted run removes its unfinished files. One that's busy with a very wide line may
-  leave them behind (see REVIEWS.md).
+- That an interrupted run removes its unfinished files, even if it's busy, or waiting for a pipe or a
+  slow disk.
 
 Generated grids and surveys are compared with a plain model, in every byte of both outputs. They vary
 in size, origin, ground, missing data, spelling, widths, decimals, strips and pieces. Others are flooded,

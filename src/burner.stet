@@ -93,7 +93,7 @@ pub fn Burner.feed(edit self, text: [u8], edit output: List<u8>) {
   // It only refuses a word that the grid has no cell for, or a taken one that it can't read.
   spec end = (old @cell) + words_before(text, text.size)
   claim if succeeds { @cell == end }
-  claim if fails {
+  claim if fails BadGrid(_) {
     end > @header.layout.rows * @header.layout.columns
       or has_bad_cell(@site(), @header, text, old @cell)
   }
@@ -172,7 +172,7 @@ pub fn Burner.summary(self) -> Text {
 fn Burner.burn_cell(edit self, word: [u8]) -> Text? {
   proved require @next_mark < @strip.marks.size and @strip.marks[@next_mark].cell == @cell
   claim @site() == old @site() and identical(@header, old @header) and @precision == old @precision
-  claim if fails {
+  claim if fails BadGrid(_) {
     @site().has_line(old @cell) and not is_readable(@header, word)
   }
 
@@ -194,12 +194,17 @@ fn Burner.burn_cell(edit self, word: [u8]) -> Text? {
   @changed_cells += Int(replacement is not none)
 
   filled: Conflict? = if ground is none { :no_data } else { none }
-  prove cell_rules.clash(marks) == @site().clash(@cell)
-  for found in [cell_rules.clash(marks), filled] {
+  clash = cell_rules.clash(marks)
+  prove clash == @site().clash(@cell)
+  var taking = List<Size>()
+  if clash is not none or filled is not none {
+    taking = marks.map(mark => mark.line)
+    taking.append(@strip.unmarked.lines_at(@header.layout, @cell))
+  }
+
+  for found in [clash, filled] {
     conflict = found else continue
     height = replacement else word.utf8_lossy()
-    var taking = marks.map(mark => mark.line)
-    taking.append(@strip.unmarked.lines_at(@header.layout, @cell))
     @report.add_cell(conflict, @cell, height, @lines, taking)
   }
 

@@ -1,15 +1,18 @@
 // The command: it opens the files, and streams the grid through a Burner.
 import cli
+import exec
 import file_changes
 import io
 import sockets
 import system { Stat }
+import tasks { StopReport }
 import ./burner { BadGrid, Burner }
 import ./geometry { height_places }
 import ./header { BadHeader }
-import ./outputs
+import ./outputs { Output }
 import ./precision { HeightPlaces }
 import ./survey { BadSurvey }
+import ./unmarked { Canceled }
 import ./words
 
 const piece_size = 1 << 16  // The header has to be within the first piece.
@@ -19,6 +22,7 @@ const strip_rows = 64
 // have been compared with the inputs.
 claim before io.save_or_print(_, _) { check_outputs returned _ }
 claim before file_changes.save_by_writer(_, _, _) { check_outputs returned _ }
+claim before exec.output_to(_, _) { check_outputs returned _ }
 claim before io.write_stdout(_) { check_outputs returned _ }
 
 claim never uses files except [
@@ -27,6 +31,7 @@ claim never uses files except [
   file_changes.save_by_writer,
   file_changes.Writer.add,
   file_changes.Writer.sync,
+  exec.output_to,
 ]
 
 // Burns surveyed levees, channels and culverts into a height grid.
@@ -109,6 +114,9 @@ fn burn_cells(
 ) {
   claim if succeeds { Burner.finish returned _ and Burner.feed never failed }
 
+  write_grid(input.buffered()[..burner.header.size])
+  input.skip(burner.header.size)
+
   var output = List<u8>()
   loop {
     size = fill_piece(edit input)
@@ -137,46 +145,81 @@ fn run(options: Options) -> u8 {
   // A strip's memory grows with the grid's width, so a damaged header isn't trusted with that.
   if input.fill(grid.layout.columns) < grid.layout.columns { fail BadGrid.too_few_cells }
 
-  // Two new names may only turn out to be one file once the list is saved, through a link or a disk
-  // that ignores case.
-  (out, conflicts) = (options.out.path(), options.conflicts.path())
-  outputs.write_both(
-    out,
-    conflicts,
-    () => check_outputs(options, grid_file),
-    (write_grid, write_conflicts) => {
-      write_grid(input.buffered()[..grid.size])
-      input.skip(grid.size)
-      burn_cells(edit input, edit burner, write_grid, write_conflicts)
-    },
-  )
-
+  until_stopped(() => write_outputs(options, grid_file, edit input, edit burner))
   report(0, burner.summary())
+}
+
+fn write_outputs(options: Options, grid_file: Stat?, edit input: io.Reader, edit burner: Burner) {
+  claim if succeeds { burn_cells returned _ }
+
+  match (Output.at(options.out.path()), Output.at(options.conflicts.path())) {
+    // Two new names may only turn out to be one file once the list is saved, through a link or a
+    // disk that ignores case.
+    (:file(out), :file(list)) => outputs.save_both(
+      out,
+      list,
+      () => check_outputs(options, grid_file),
+      (write_grid, write_list) => burn_cells(edit input, edit burner, write_grid, write_list),
+    )
+
+    // A stream is finished first, so a file isn't replaced if the stream's last bytes are lost.
+    (out, list) if list is :file(_) =>
+      list.write(write_list => stream_grid(out, edit input, edit burner, write_list))
+    (out, list) => out.write(write_grid => stream_list(list, edit input, edit burner, write_grid))
+  }
+}
+
+// These two are apart from write_outputs to keep the proof of its claim small.
+fn stream_grid(
+  out: Output,
+  edit input: io.Reader,
+  edit burner: Burner,
+  write_list: fn([u8]) fails io.Error,
+) {
+  claim if succeeds { burn_cells returned _ }
+
+  out.write(write_grid => burn_cells(edit input, edit burner, write_grid, write_list))
+}
+
+fn stream_list(
+  list: Output,
+  edit input: io.Reader,
+  edit burner: Burner,
+  write_grid: fn([u8]) fails io.Error,
+) {
+  claim if succeeds { burn_cells returned _ }
+
+  list.write(write_list => burn_cells(edit input, edit burner, write_grid, write_list))
+}
+
+// A signal cancels the work, and ends the program once the unfinished files are removed, however
+// long that takes. Until this begins there are none, so a signal ends the program at once.
+fn until_stopped<E>(work: fn() fails E) {
+  (_, received) = sockets.until_signal([:int, :term, :hup], forever, work)
+  if received is some(signal) and signal is not :pipe { Signals.exit_with_signal(signal) }
 }
 
 fn report(exit_code: u8, message: Str) -> u8 {
   io.report(exit_code, "levees: {system.unquoted_line(message)}")
 }
 
-// Returns none if the run was canceled.
-fn run_and_report(options: Options) -> u8? {
+fn main() -> u8 {
+  options = cli.read<Options>("levees") catch e { return cli.report(e) }
+
+  // A run that was canceled ends by its signal, in place of the exit code.
   run(options) catch failure {
     match failure {
       BadHeader(e) => report(1, "{options.grid.text()}: {e}")
       BadGrid(e) => report(1, "{options.grid.text()}: {e}")
       BadSurvey(e) => report(1, "{options.lines.text()}: {e}")
       Overlap(e) => report(2, e.message)
-      io.Error(e) => if e.reason is :canceled { none } else { report(2, e.unquoted()) }
+      Canceled(_) => 2
+      StopReport(stop) => match stop.reason {
+        :canceled | :shutdown => 2
+        :memory => report(102, "{stop}")
+        :panic | :cpu => report(101, "{stop}")
+      }
+      io.Error(e) => if e.reason is :canceled { 2 } else { report(2, e.unquoted()) }
     }
   }
-}
-
-fn main() -> u8 {
-  options = cli.read<Options>("levees") catch e { return cli.report(e) }
-
-  // A signal or a closed pipe cancels the run, which then removes its unfinished files.
-  (exit_code, received) =
-    sockets.until_signal([:int, :term, :hup], 5s, () => run_and_report(options))
-  if received is some(signal) and signal is not :pipe { Signals.exit_with_signal(signal) }
-  exit_code else if received == :pipe { report(2, "standard output: it's closed") } else { 2 }
 }

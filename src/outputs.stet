@@ -1,4 +1,5 @@
-// Writes the grid and its list of conflicts, so that a run replaces both files or neither.
+// Writes an output so that a cancel is noticed, and two files so that both are replaced or neither.
+import exec
 import file_changes
 import io
 import system { Disk }
@@ -6,43 +7,40 @@ import tasks
 
 const canceled = tasks.Notify.new()
 
-// Gives `fill` a function that adds to the grid, and one that adds to the list. The grid goes to
-// standard output if it has no path. If both are files, `between` may refuse the grid once the list
-// is in place.
-pub fn write_both<E>(
-  grid: Path?,
-  list: Path,
-  between: fn() fails E | io.Error,
-  fill: fn(fn([u8]) fails io.Error, fn([u8]) fails io.Error) fails E | io.Error,
-) {
-  // The inner output is finished first, so a file isn't replaced if a stream's last bytes are lost.
-  if not is_saved(list) {
-    write(grid, add_to_grid => write(list, add_to_list => fill(add_to_grid, add_to_list)))
-  } else if grid is some(path) and is_saved(path) {
-    save_both(path, list, between, fill)
-  } else {
-    write(list, add_to_list => write(grid, add_to_grid => fill(add_to_grid, add_to_list)))
+// A file is saved whole, and the rest are streams, which are written as the run goes. `other` is a
+// device, a descriptor with a file behind it, or a link to any stream.
+pub type Output = file(Path) | stdout | pipe(Path) | other(Path)
+
+// No path stands for standard output.
+pub fn Output.at(name: Path?) -> Output {
+  path = name else return :stdout
+  if path.display() is "/dev/stdout" | "/dev/fd/1" { return :stdout }
+  is_link = io.stat_no_follow(path)?.kind == :link
+  match io.stat(path)?.kind else :file {
+    :file if not is_link or Disk.save_target(path) is :other(_) => :file(path)
+    :pipe if not is_link or is_descriptor(path) => :pipe(path)
+    else => :other(path)
   }
 }
 
-// Whether an output is a file that's saved whole, and not a stream that's written as the run goes.
-// An open descriptor is a link that has no target to save.
-fn is_saved(path: Path) -> Bool {
-  if is_stdout(path) or (io.stat(path)?.kind else :file) != :file { return false }
-  io.stat_no_follow(path)?.kind != :link or Disk.save_target(path) is :other(_)
+fn is_descriptor(path: Path) -> Bool {
+  ["/dev/fd/", "/proc/self/fd/", "/dev/stderr"].any(start => path.display().starts_with(start))
 }
 
-fn is_stdout(path: Path) -> Bool { path.display() is "/dev/stdout" | "/dev/fd/1" }
-
-// Ordinary printing blocks while nobody reads, and then a signal isn't noticed. write_stdout waits
-// instead.
-fn write<E>(out: Path?, fill: fn(fn([u8]) fails io.Error) fails E | io.Error) {
-  if out is none { fill(bytes => io.write_stdout(bytes)) } else { io.save_or_print(out, fill) }
+// save_or_print blocks while nobody reads a pipe, and then a cancel isn't noticed. The other two
+// wait instead, but output_to refuses what's `other`.
+pub fn Output.write<E>(self, fill: fn(fn([u8]) fails io.Error) fails E | io.Error) {
+  match self {
+    :stdout => fill(bytes => io.write_stdout(bytes))
+    :pipe(path) => exec.output_to(path, fill)
+    :file(path) | :other(path) => io.save_or_print(path, fill)
+  }
 }
 
 // A cancel only reaches the work of filling and syncing the two files. After that, both are put in
-// place. The list goes first, so a new grid never appears without its conflicts.
-fn save_both<E>(
+// place. The list goes first, so a new grid never appears without its conflicts, and `between` may
+// still refuse the grid.
+pub fn save_both<E>(
   grid: Path,
   list: Path,
   between: fn() fails E | io.Error,

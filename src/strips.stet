@@ -1,5 +1,6 @@
 // Works out the marks for one strip of rows at a time, from the top down. Only the segments that
 // reach a strip are walked, and only its marks are held in memory.
+import tasks
 import ./cell_rules { Mark, demand, is_in_order }
 import ./culverts
 import ./fringe { Fringe }
@@ -85,14 +86,15 @@ pub fn Planner.new(
   Planner { layout, meetings, meeting_lines, strip_rows, waiting, site: proof_only(site) }
 }
 
-// Returns none after the last strip.
+// Returns none after the last strip. One strip may take minutes, so it's planned where a cancel can
+// stop it at any point. This then fails with a StopReport, as it does after a panic there.
 pub fn Planner.next(edit self) -> Strip? {
   claim @site == old @site
-  claim (result is none) == (old @top == @site.layout.rows)
-  claim if result is none { @top == old @top }
+  claim if succeeds { (result is none) == (old @top == @site.layout.rows) }
+  claim if fails or result is none { @top == old @top }
 
   // A strip begins where the last one ended, and has exactly the marks that the survey asks for.
-  claim if result is some(strip) {
+  claim if succeeds and result is some(strip) {
     @top > old @top
       and strip.end == @top * @site.layout.columns
       and is_in_order(strip.marks)
@@ -101,19 +103,30 @@ pub fn Planner.next(edit self) -> Strip? {
 
   if @top >= @layout.rows { return none }
   rows = Bands { first: @top, last: @top + @strip_rows - 1 }.within(@layout.all_rows())
-  (start, end) = (rows.first * @layout.columns, (rows.last + 1) * @layout.columns)
+  @reach(with_neighbors(rows))
+  (strip, used) = tasks.isolated_yielding(tasks.Limits {}, forever, () => @plan(rows))
+  @used_culverts.add_all(used)
+  @top = rows.last + 1
+  strip
+}
 
-  // A culvert in the next strip or the last can open a cell in this one.
-  wider = Bands { first: rows.first - 1, last: rows.last + 1 }
-  @reach(wider)
-  var outdone = List<Outdone>()
-  var marks = marks_in(@active, @meeting_lines, @layout, wider, edit outdone, @site)
+// A culvert in the next strip or the last can open a cell in this one.
+fn with_neighbors(rows: Bands) -> Bands { Bands { first: rows.first - 1, last: rows.last + 1 } }
+
+// Also returns the culverts that share a cell with a levee that they meet.
+fn Planner.plan(self, rows: Bands) -> (Strip, Set<Size>) {
+  proved require has_pieces(@active, @site, with_neighbors(rows))
+  claim result.0.end == (rows.last + 1) * @layout.columns and is_in_order(result.0.marks)
+  claim @site.is_plan(result.0.marks, rows.first * @layout.columns, result.0.end)
+
+  (start, end) = (rows.first * @layout.columns, (rows.last + 1) * @layout.columns)
+  var outdone = List<Outdone>(), used = Set<Size>()
+  var marks = marks_in(@active, @meeting_lines, @layout, with_neighbors(rows), edit outdone, @site)
   spec closed = marks
-  culverts.open_levees(edit marks, @meetings, @layout.columns, edit @used_culverts)
+  culverts.open_levees(edit marks, @meetings, @layout.columns, edit used)
   proof strip_is_planned(@site, closed, marks, rows.first, rows.last)
   marks.retain(mark => start <= mark.cell < end)
-  @top = rows.last + 1
-  Strip { marks, end, unmarked: Unmarked(outdone) }
+  (Strip { marks, end, unmarked: Unmarked(outdone) }, used)
 }
 
 // Makes the pieces that reach these rows the active ones.

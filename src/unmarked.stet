@@ -1,5 +1,6 @@
 // Finds the lines that take a cell but have no mark there, because another line's mark already asks
 // as much. That's only asked of a cell with a conflict, whose row in the list has to name them all.
+import tasks
 import ./fringe { Fringe }
 import ./geometry { Bands, Index, Layout }
 
@@ -19,9 +20,14 @@ pub type Unmarked {
 
 pub fn Unmarked.new(take stretches: List<Outdone>) -> Unmarked { Unmarked { stretches } }
 
+pub type Canceled {}
+
 // Returns the lines whose stretches have a cell in their fringes. Cells come in reading order.
 pub fn Unmarked.lines_at(edit self, layout: Layout, cell: Int) -> List<Size> {
   if @stretches.is_empty() { return [] }
+
+  // Thousands of lines may take each cell, and then naming them takes far longer than planning did.
+  if not tasks.yield_now() { fail Canceled {} }
   (row, column) = (cell / layout.columns, cell % layout.columns)
   if @row != row { @begin_row(layout, row) }
   @active.append(@waiting.split_off(@waiting.partition_point(span => span.columns.first > column)))

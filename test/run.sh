@@ -20,6 +20,16 @@ cmp expected piped
 # An output may be an open pipe, as with a shell's >(command).
 "$PROGRAM" grid lines --out /dev/fd/3 --conflicts list 3>&1 | cmp expected -
 
+# It may be a named pipe too, or a link to one.
+mkfifo named
+ln -s named to_named
+for out in named to_named; do
+  timeout 60 cat named > piped &
+  "$PROGRAM" grid lines --out $out --conflicts list
+  wait $!
+  cmp expected piped
+done
+
 # A link to an input is still that input.
 ln -s grid link
 code=0

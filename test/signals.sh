@@ -1,6 +1,6 @@
 #!/bin/sh
 # Stops runs that are busy or stuck, which a simulated machine can't show. Each has to end by its
-# signal, without a word, and leave the folder as it was.
+# signal within 10 seconds, without a word, and leave the folder as it was.
 set -eu
 
 # The river is 1,000 cells wide and has 100,001 points, so its first strip takes many seconds.
@@ -20,6 +20,17 @@ awk 'BEGIN {
   for (n = 0; n < 200000; n++) print "levee,a" int(n / 2) ",0.2,5000.5,20,"
   for (n = 0; n < 200000; n++) print "culvert,b" int(n / 2) ",0.8,5000.5,3,"
 }' > crowd
+
+# Each hole in this grid is listed with the names of 40,000 lines.
+{
+  printf 'ncols 500\nnrows 20\nxllcorner 0\nyllcorner 0\ncellsize 1\n'
+  yes nan | head -n 10000
+} > holes
+
+awk 'BEGIN {
+  print "kind,name,x,y,z,width"
+  for (n = 0; n < 80000; n++) print "channel," int(n / 2) ",250.5,10.5,3,1000"
+}' > names
 
 # This one is quick, but has more conflicts than a pipe can hold.
 cat > ditch <<END
@@ -41,9 +52,11 @@ stop() {
   timeout --foreground -s KILL 60 "$PROGRAM" "$@" --width width 2> err &
   while kill -0 $! && ! ls -A saved | grep -q saving; do sleep 0.1; done
   sleep 0.5
+  sent=$(date +%s)
   kill -s $signal $!
   code=0
   wait $! || code=$?
+  test $(($(date +%s) - sent)) -le 10
   test "$(kill -l $code)" = $signal
   test "$(ls -A saved | tr '\n' ' ')" = 'list out '
   test "$(cat saved/* err | tr '\n' ' ')" = 'old old '
@@ -53,6 +66,8 @@ stop() {
 for signal in INT TERM HUP; do
   for lines in river crowd; do stop $signal grid $lines -o saved/out -c saved/list; done
 done
+
+stop TERM holes names -o saved/out -c saved/list
 
 # Either output may be a pipe that nobody opens, or one that nobody reads.
 mkfifo pipe
