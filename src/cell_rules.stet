@@ -115,14 +115,15 @@ pub fn new_height(marks: [Mark], ground: Rounded?, precision: Precision) -> Int?
   precision.round_down(bed)
 }
 
+// The keys put levees above waterways, so that each of these finds its own kind if there is one.
 fn highest_crest(marks: [Mark]) -> Height {
-  levees = marks.filter(mark => mark.kind is :levee)
-  (levees.max_by(mark => mark.height) else panic("the cell has a levee")).height
+  top = marks.max_by(mark => (mark.kind is :levee, mark.height)) else panic("there are marks")
+  top.height
 }
 
 fn lowest_bed(marks: [Mark]) -> Height {
-  waterways = marks.filter(mark => mark.kind is not :levee)
-  (waterways.min_by(mark => mark.height) else panic("the cell has a waterway")).height
+  bottom = marks.min_by(mark => (mark.kind is :levee, mark.height)) else panic("there are marks")
+  bottom.height
 }
 
 // Says exactly what a cell becomes: the highest crest or the lowest bed, rounded outward, unless

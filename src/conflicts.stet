@@ -65,8 +65,14 @@ fn Report.add(edit self, conflict: Conflict, place: [Text], lines: [Line], invol
   var in_order = involved.sorted()
   in_order.dedup()
   for kind in Kind.all {
-    names = in_order.filter(at => lines[at].kind == kind).map(at => lines[at].name)
-    @writer.write_cell(names.join("; "))
+    var names = ""
+    for at in in_order {
+      if lines[at].kind != kind { continue }
+      if not names.is_empty() { names.add("; ") }
+      names.add(lines[at].name)
+    }
+
+    @writer.write_cell(names)
   }
 
   @writer.end_row()
