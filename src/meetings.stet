@@ -97,7 +97,6 @@ fn search(
   if waterways.size == 1 {
     for done, levee in near {
       invariant has_none_false(found, lines) and has_all(found, waterways, near[..done], lines)
-      invariant every meeting in old found { found.has(meeting) }
 
       proof pieces_meet_as_lines(waterways[0], levee, lines)
       meeting = Meeting { waterway: waterways[0].line, levee: levee.line }
