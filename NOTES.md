@@ -65,7 +65,8 @@ None.
   its points, then the cells' in reading order, then `no_levee`.
 - Both files are complete and on the disk before either is put in place. The list goes first, so a kill,
   a power loss or a failure just then leaves the new list beside the old grid. A signal that comes just
-  then lets both be replaced, and still ends the run. Output that's sent to a pipe or to standard output may be partly written when a run fails.
+  then lets both be replaced, and still ends the run. Output that's sent to a pipe or to standard output
+  may be partly written when a run fails.
 - If the two outputs are new, and are one file only through a link or a disk that ignores case, the
   run is refused after the list is saved, so the grid doesn't replace it.
 - Ctrl-C, SIGTERM and SIGHUP remove the unfinished files, and the run then ends by that signal. It first

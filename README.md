@@ -186,16 +186,17 @@ Proved, for any grid, any survey and any `--decimals`:
   levee (src/levee_promises.stet).
 - **A channel's width alone never opens a cell.** A levee's cell stays closed if no waterway's line
   touches it, and no culvert that meets the levee takes it (src/levee_promises.stet).
-- **No culvert opens a levee that it doesn't meet,** and no meeting is missed (src/meetings.stet and
-  src/levee_promises.stet). If a levee, a culvert or a channel has a position with more decimals than
-  the grid keeps, whether it meets another goes by how they were written, and that's only tested.
+- **No culvert opens a levee that it doesn't meet,** and no culvert's meeting is missed
+  (src/meetings.stet and src/levee_promises.stet). If a levee, a culvert or a channel has a position
+  with more decimals than the grid keeps, whether it meets another goes by how they were written. That's
+  only tested, here and for a channel that crosses by another's culvert.
 - **A channel's or a culvert's cells connect by their sides, or it's reported as `split`.** That holds
   with or without its width. Each of those cells ends up at or below the bed, unless it's `blocked`,
   or is `narrowed` where the line itself doesn't touch it (src/channel_promises.stet and `Burner.new`).
 - **Cells that no line takes keep their bytes,** and so does the space between cells
   (src/burned_text.stet).
 - **Every `blocked`, `narrowed` and `opened` cell is reported,** and no other cell is reported as one of
-  those. Writing their rows in the list, with the lines' names, is only tested.
+  those. Writing their rows in the list, and finding the lines to name in them, is only tested.
 - **A grid is accepted only if it has as many cells as its header says.** That's the total, and the
   length of each row isn't checked. Once burning has begun, a grid is refused only for that total, or
   for a taken cell that isn't a height.
@@ -220,6 +221,7 @@ The rest is only tested:
 - That a run that fails or is stopped replaces neither file or both.
 - That an interrupted run removes its unfinished files, even if it's busy, or waiting for a pipe or a
   slow disk.
+- That a wide line takes about the same time when each stretch has its own name.
 
 Generated grids and surveys are compared with a plain model, in every byte of both outputs. They vary
 in size, origin, ground, missing data, spelling, widths, decimals, strips and pieces. Others are flooded,
