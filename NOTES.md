@@ -4,29 +4,25 @@
 None.
 
 ## Rules that must always hold
-1. A levee never leaks, even diagonally: every cell that it takes ends at or above the crest asked
-   of it, unless a culvert that meets that levee opens it there. A channel's width alone never opens
-   a cell.
-2. A channel's cells connect by their sides for as long as it stays in the grid, and each ends at or
-   below its bed, unless a levee blocks or narrows it.
-3. The levee wins at a crossing unless a culvert is declared there, whatever order the lines are in.
-4. Every cell where a levee blocks or narrows a channel, or a culvert opens a levee, is in the list
-   of conflicts.
-5. Cells that no line takes keep their exact heights.
-6. The result doesn't depend on where the strips begin and end.
-7. A grid with cells missing or left over is refused, a run that fails never leaves half a file, and
-   no run overwrites an input.
-8. If a channel's cells don't all connect by their sides, a `blocked`, `narrowed` or `split` row
-   names it. If the cells that its line touches don't, a `blocked` or a `split` row does.
-9. No culvert opens a levee that it doesn't meet, however close it lies and however large the cells
-   are.
-10. Width only adds cells: a line takes every cell that it would if thin, and no other whose center
-    is more than half its width away.
-11. With `--decimals N`, no new height has more than N decimals.
-12. `--decimals` changes neither which cells get a new height, nor which conflicts are listed.
-13. If a channel meets a levee, and its line touches no culvert's cell in it, it's `blocked` in every
-    cell of that levee that it touches.
-14. A run that one signal stops leaves both old files or both new ones, and no unfinished file.
+1. **A levee never leaks, even diagonally.** Every cell that it takes ends at or above the crest asked
+   of it, whatever order the lines are in, unless a culvert that meets that levee opens it there.
+   - No culvert opens a levee that it doesn't meet, however close it lies and however large the cells are.
+   - A channel's width alone never opens a cell.
+   - If a channel meets a levee, and its line touches no culvert's cell in it, it's `blocked` in every
+     cell of that levee that it touches.
+2. **A channel's cells connect by their sides** for as long as it stays in the grid, and each ends at or
+   below its bed, unless a levee blocks or narrows it. If they don't all connect, a `blocked`, `narrowed`
+   or `split` row names it. If the cells that its line touches don't, a `blocked` or a `split` row does.
+3. **Every cell where a levee blocks or narrows a channel, or a culvert opens a levee, is in the list of
+   conflicts.**
+4. **Cells that no line takes keep their exact heights.** A wide line takes every cell that it would if
+   thin, and no other whose center is more than half its width away.
+5. **The result doesn't depend on where the strips begin and end.**
+6. **With `--decimals N`, no new height has more than N decimals.** The option changes neither which cells
+   get a new height, nor which conflicts are listed.
+7. **No run overwrites an input, or leaves half a file when it fails.** A grid with cells missing or left
+   over is refused. A run that one signal stops leaves both old files or both new ones, and no unfinished
+   file.
 
 ## Other rules
 - New heights are whole thousandths, or coarser with `--decimals`. A crest is rounded up, and a bed or
