@@ -46,6 +46,18 @@ test "a grid is burned from a file to a file, or through a pipe" with scenarios 
   })
 }
 
+test "a grid from a pipe keeps its header, its gaps and a cell that isn't a number" with scenarios {
+  with_tool(() => {
+    top = "CELLSIZE 10\r\nyllcenter 205\r\nXLLCENTER 105\r\nnrows 2\r\nncols 3\r\n"
+    write_file("lines", "kind,name,x,y,z\nlevee,Dike,115,218,8\nlevee,Dike,115,202,8\n")
+    cells = "5.10\t5.20\r\n5.30 n/a\r\nnan  5.60\r\n"
+    expect run_command("- lines -o - -c list", input: top + cells) == CommandResult {
+      stdout: "{top}5.10\t8\r\n5.30 n/a\r\n8  5.60\r\n",
+      stderr: "levees: changed 2 cells; conflicts: 1 no_data\n",
+    }
+  })
+}
+
 test "damaged input is refused, and the old output stays" with scenarios {
   with_tool(() => {
     write_file("out", "old")
@@ -80,6 +92,79 @@ fn burn_plain(rows: [Text]) -> CommandResult {
   write_file("grid", plain_heading + "5 5 5 5 5\n".repeat(3))
   write_file("lines", "kind,name,x,y,z\n{rows.join("\n")}\n")
   run_command("grid lines -o - -c list")
+}
+
+test "a line takes the cells that it touches at a corner, or along an edge" with scenarios {
+  with_tool(() => {
+    points = [
+      "levee,Dike,5,35,8,", "levee,Dike,35,5,8,",
+      "channel,Ditch,60,35,3,", "channel,Ditch,60,15,3,",
+    ]
+    expect burn_wide(7, 4, points, "").stdout == """
+      8 8 5 5 5 3 3
+      8 8 8 5 5 3 3
+      5 8 8 8 5 3 3
+      5 5 8 8 5 5 5
+
+      """
+  })
+}
+
+const square = "ncols 3\nnrows 3\nxllcorner 0\nyllcorner 0\ncellsize 10\n5 5 5\n5 5 5\n5 5 5\n"
+
+test "a survey's columns may come in any order, and a name may have a comma" with scenarios {
+  with_tool(() => {
+    write_file("grid", square)
+    write_file(
+      "lines",
+      """
+        Z,note,Y,X,Name,KIND
+        8,clay,15,0,"Dike, north",levee
+        8,,15,30,"Dike, north",levee
+        3,,0,15,Brook,channel
+        3,,30,15,Brook,channel
+
+        """,
+    )
+    expect run_command("grid lines -o out -c /dev/stdout") == CommandResult {
+      stdout: "{list_heading}blocked,2,2,15,15,8,\"Dike, north\",Brook,\n",
+      stderr: "levees: changed 5 cells; conflicts: 1 blocked\n",
+    }
+  })
+}
+
+test "a line whose rows are split by another's is refused, and nothing is written" with scenarios {
+  with_tool(() => {
+    write_file("grid", square)
+    write_file(
+      "lines",
+      """
+        kind,name,x,y,z
+        levee,Dike,0,15,8
+        levee,Dike,10,15,8
+        channel,Brook,15,0,3
+        channel,Brook,15,30,3
+        levee,Dike,20,15,8
+        levee,Dike,30,15,8
+
+        """,
+    )
+    before = io.list_names(".")
+    expect run_command("grid lines -o - -c list")
+      == refused(1, "lines: line 6: levee Dike began at line 2, and other rows came between")
+    expect io.list_names(".") == before
+  })
+}
+
+test "a grid that's one cell short is refused, and nothing is written" with scenarios {
+  with_tool(() => {
+    write_file("grid", "{square.trim_suffix(" 5\n")}\n")
+    write_file("lines", "kind,name,x,y,z\nlevee,Dike,0,15,8\nlevee,Dike,30,15,8\n")
+    before = io.list_names(".")
+    expect run_command("grid lines -o out -c list")
+      == refused(1, "grid: there are fewer cells than the header says")
+    expect io.list_names(".") == before
+  })
 }
 
 test "a missing height is refused, and nothing is written" with scenarios {
@@ -134,7 +219,8 @@ test "whatever byte a survey has, it's burned or refused with a line" (byte: u8)
 
 test "an output never overwrites an input, or the other output" with scenarios {
   with_tool(() => {
-    for input in ["grid", "./lines"] {
+    before = io.list_names(".")
+    for input in ["grid", "./grid", "./lines"] {
       expect run_command("grid lines -o {input} -c list")
         == refused(2, "--out is one of the inputs")
       expect run_command("grid lines -o out -c {input}")
@@ -145,6 +231,7 @@ test "an output never overwrites an input, or the other output" with scenarios {
       == refused(2, "--out and --conflicts are the same file")
 
     expect read_file("grid") == ground and read_file("lines") == crossing
+    expect io.list_names(".") == before
   })
 }
 
@@ -400,6 +487,40 @@ test "a small pipe in a broad river stays small, and the banks are narrowed" wit
       narrowed,5,2,15,25,8,Dike,River,
       opened,5,3,25,25,2,Dike,River,
       narrowed,5,4,35,25,8,Dike,River,
+
+      """
+  })
+}
+
+test "a conflict names each of the wide lines that overlap in its cell" with scenarios {
+  with_tool(() => {
+    ran = burn_wide(5, 5, [
+      "levee,Dike,0,25,8,", "levee,Dike,50,25,8,",
+      "channel,Upper,25,48,4,30", "channel,Upper,25,32,4,30",
+      "channel,Middle,25,32,3,30", "channel,Middle,25,18,3,30",
+      "channel,Lower,25,18,2,30", "channel,Lower,25,2,2,30",
+    ])
+    expect ran.exit_code == 0 and read_file("list") == list_heading + """
+      narrowed,3,2,15,25,8,Dike,Upper; Middle; Lower,
+      blocked,3,3,25,25,8,Dike,Upper; Middle; Lower,
+      narrowed,3,4,35,25,8,Dike,Upper; Middle; Lower,
+
+      """
+  })
+}
+
+// The first strip ends with row 64.
+test "a culvert opens a wide dike's cells in two strips" with scenarios {
+  with_tool(() => {
+    ran = burn_wide(1, 66, [
+      "levee,Dike,0,25,8,20", "levee,Dike,10,25,8,20",
+      "channel,Brook,5,1,2,", "channel,Brook,5,59,2,",
+      "culvert,Pipe,5,23,3,", "culvert,Pipe,5,27,3,",
+    ])
+    expect ran.exit_code == 0 and read_file("list") == list_heading + """
+      opened,63,1,5,35,2,Dike,Brook,
+      opened,64,1,5,25,2,Dike,Brook,Pipe
+      opened,65,1,5,15,2,Dike,Brook,
 
       """
   })
