@@ -5,8 +5,8 @@ import ./precision { Precision }
 import ./survey { Kind }
 
 // What one segment asks of one cell: its highest crest there, or its lowest bed.
-// Cells are numbered in reading order, and lines in the survey's. `has_culvert` says that a culvert
-// passes under this levee here, and `is_fringe` that the segment takes the cell only by its width.
+// Cells are numbered in reading order, and lines in the survey's. `is_open` says that this is a
+// levee that's open here, and `is_fringe` that the segment takes the cell only by its width.
 // `is_shared` says that it may stand for other lines of its kind too, since no culvert tells them
 // apart.
 pub data Mark {
@@ -14,7 +14,7 @@ pub data Mark {
   line: Size,
   kind: Kind,
   height: Height,
-  has_culvert: Bool = false,
+  is_open: Bool = false,
   is_fringe: Bool = false,
   is_shared: Bool = false,
 }
@@ -43,7 +43,7 @@ pub fn Mark.is_water_line(self) -> Bool { @kind is not :levee and not @is_fringe
 
 fn water_wins(marks: [Mark]) -> Bool {
   marks.any(mark => mark.kind is not :levee)
-    and marks.all(mark => mark.kind is not :levee or mark.has_culvert)
+    and marks.all(mark => mark.kind is not :levee or mark.is_open)
 }
 
 // Returns how the lines that take a cell clash, if they do.
@@ -67,7 +67,7 @@ pub fn clash(marks: [Mark]) -> Conflict? {
 pub fn new_height(marks: [Mark], ground: Rounded?, precision: Precision) -> Int? {
   require not marks.is_empty()
 
-  // A levee holds at its full crest, unless there's a waterway and a culvert for every levee here.
+  // A levee holds at its full crest, unless there's a waterway and every levee here is open.
   spec holds = has_closed_levee(marks) or not has_water(marks)
   claim if holds {
     every mark in marks {
@@ -168,7 +168,7 @@ pub spec fn has_kind(marks: [Mark], cell: Int, kind: Kind) -> Bool {
 }
 
 pub spec fn has_closed_levee(marks: [Mark]) -> Bool {
-  any mark in marks { mark.kind is :levee and not mark.has_culvert }
+  any mark in marks { mark.kind is :levee and not mark.is_open }
 }
 
 pub spec fn has_levee(marks: [Mark]) -> Bool {

@@ -33,7 +33,7 @@ test "a closed levee blocks a waterway's line, and only narrows its fringe" {
   fringe = Mark { ..mark(each(Kind.channel, :culvert), 500), is_fringe: true }
   expect clash([levee, fringe]) == :narrowed and burn([levee, fringe], "3") == 6000
   expect clash([levee, fringe, line]) == :blocked
-  expect clash([Mark { ..levee, has_culvert: true }, fringe]) == :opened
+  expect clash([Mark { ..levee, is_open: true }, fringe]) == :opened
 }
 
 test "a cell with no data is filled" {

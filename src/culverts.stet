@@ -17,7 +17,7 @@ data Piercing { line: Size, row: Int, column: Int }
 // A way from a cell to a pierced one, which is the same cell or right beside it.
 data Way { from: Int, row: Int, column: Int }
 
-// Sets `has_culvert` on the levees' marks, which are in order of their cells. That's only complete
+// Sets `is_open` on the levees' marks, which are in order of their cells. That's only complete
 // for a row if the marks include those above and below it. Adds to `used` the culverts that share a
 // cell with a levee that they meet.
 pub fn open_levees(
@@ -26,14 +26,14 @@ pub fn open_levees(
   columns: Count,
   edit used: Set<Size>,
 ) {
-  proved require is_in_order(marks), every mark in marks { not mark.has_culvert }
+  proved require is_in_order(marks), every mark in marks { not mark.is_open }
   proved require kinds_agree(marks)
 
   // A levee's mark is opened exactly when it's pierced itself, or that levee and a waterway's line
   // both go from its cell to the same pierced one, as does each channel that crosses there.
   claim marks.size == old marks.size
   claim every at, mark in old marks {
-    marks[at] == Mark { ..mark, has_culvert: is_open(old marks, meetings, mark, columns) }
+    marks[at] == Mark { ..mark, is_open: is_open(old marks, meetings, mark, columns) }
   }
 
   claim every line: Size {
@@ -55,7 +55,7 @@ pub fn open_levees(
   }
 
   for edit mark in marks {
-    mark.has_culvert =
+    mark.is_open =
       lines.has(mark.line) and is_opened(mark, meetings, piercings, wet, channels, columns)
   }
 }

@@ -16,10 +16,7 @@ fn opened(culvert: Str, channel: Str) -> Text {
 
   var used = Set<Size>()
   open_levees(edit marks, Set.of([Meeting { waterway: 1, levee: 0 }]), culvert.size, edit used)
-  marks
-    .filter(mark => mark.line == 0)
-    .map(mark => if mark.has_culvert { "o" } else { "." })
-    .join("")
+  marks.filter(mark => mark.line == 0).map(mark => if mark.is_open { "o" } else { "." }).join("")
 }
 
 test "a culvert opens every cell that it takes with the levee" {

@@ -36,7 +36,8 @@ pub proof fn no_water_slips_through(
   require meet(on_levee, a.x, b.x, on_step, from.column, to.column, side)
 
   claim any plot in [from, to] {
-    stands_at_crest(site, plot, precision, segment, on_levee) or is_opened(site, levee, plot)
+    stands_at_crest(site, plot, precision, segment, on_levee)
+      or is_listed_as_opened(site, levee, plot)
   }
 
   // The first half of the step is in one cell, and the second half is in the other.
@@ -59,7 +60,8 @@ pub proof fn levee_wins(
   require site.is_kind(levee, :levee), site.segments(levee).has(segment)
   require site.has_place(plot.row, plot.column)
   require spot.is_in_cell(segment, site.layout.side, plot.row, plot.column)
-  claim stands_at_crest(site, plot, precision, segment, spot) or is_opened(site, levee, plot)
+  claim stands_at_crest(site, plot, precision, segment, spot)
+    or is_listed_as_opened(site, levee, plot)
 
   spec cell = plot.cell(site)
   site.spot_is_asked_for(levee, segment, spot, plot.row, plot.column)
@@ -75,7 +77,7 @@ pub proof fn wide_levee_wins(site: Site, levee: Int, crest: Int, plot: Plot, pre
 
   require site.is_kind(levee, :levee), site.asked(levee, cell).has(crest)
 
-  claim is_opened(site, levee, plot)
+  claim is_listed_as_opened(site, levee, plot)
     or (plot.final_height(site, precision) is some(height) and height >= crest)
 }
 
@@ -241,8 +243,8 @@ spec fn stands_at_crest(
     and height * spot.total >= spot.scaled(segment.start.height, segment.end.height)
 }
 
-// An opened cell is listed as such, and a culvert pierces this very levee in it or right beside it.
-spec fn is_opened(site: Site, levee: Int, plot: Plot) -> Bool {
+// The cell is listed as opened, and a culvert pierces this very levee in it or right beside it.
+spec fn is_listed_as_opened(site: Site, levee: Int, plot: Plot) -> Bool {
   site.clash(plot.cell(site)) == :opened and site.is_open(levee, plot.cell(site))
 }
 

@@ -337,8 +337,8 @@ pub spec fn Site.has_cover(self, marks: [Mark], line: Int, cell: Int, height: In
   }
 }
 
-// The same, where each mark also says rightly whether it has a culvert.
+// The same, where each mark also says rightly whether its levee is open.
 pub spec fn Site.is_plan(self, marks: [Mark], start: Int, end: Int) -> Bool {
   @matches(marks, start, end)
-    and every mark in marks { mark.has_culvert == @is_open(mark.line, mark.cell) }
+    and every mark in marks { mark.is_open == @is_open(mark.line, mark.cell) }
 }

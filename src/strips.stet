@@ -151,7 +151,7 @@ fn marks_in(
 ) -> List<Mark> {
   proved require are_meeting_lines(site, meeting_lines)
   proved require site.layout == layout, site.lines.size <= 1 << 56, has_pieces(pieces, site, rows)
-  claim is_in_order(result), every mark in result { not mark.has_culvert }
+  claim is_in_order(result), every mark in result { not mark.is_open }
   claim site.matches(result, rows.first * layout.columns, (rows.last + 1) * layout.columns)
 
   var marks = List<Mark>()

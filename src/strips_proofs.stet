@@ -32,7 +32,7 @@ spec fn has_pieces(pieces: [Piece], site: Site, rows: Bands) -> Bool {
 spec fn is_mark_in(site: Site, rows: Bands, mark: Mark) -> Bool {
   rows.first * site.layout.columns <= mark.cell < (rows.last + 1) * site.layout.columns
     and site.asks_for(mark)
-    and not mark.has_culvert
+    and not mark.is_open
 }
 
 // Whether the marks are all kept, and any new ones are asked for in these rows.
@@ -162,8 +162,7 @@ proof fn strip_is_planned(site: Site, closed: [Mark], opened: [Mark], first: Int
   require site.matches(closed, (first - 1) * columns, (last + 2) * columns), is_in_order(closed)
   require opened.size == closed.size
   require every at, mark in closed {
-    opened[at]
-      == Mark { ..mark, has_culvert: culverts.is_open(closed, site.meetings, mark, columns) }
+    opened[at] == Mark { ..mark, is_open: culverts.is_open(closed, site.meetings, mark, columns) }
   }
 
   spec start = first * columns
