@@ -1,10 +1,12 @@
 // Finds where culverts open the levees that they meet.
 //
+// A levee is *pierced* in each cell that it shares with a culvert that meets it, and is open there.
+//
 // A crossing often takes more cells than a short culvert does, and the rest would still block the
-// channel. So a culvert also reaches the cells right beside its own that the same levee and the
-// same channel go on to, and no further. The channel's width doesn't count for that, so a small
-// pipe in a broad river stays small. Such a cell stays shut if another channel crosses there, since
-// that one has no culvert.
+// channel. So a culvert also *reaches* the cells right beside a pierced one that the same levee and
+// the same channel go on to, and no further. The channel's width doesn't count for that, so a small
+// pipe in a broad river stays small. A cell that's reached is open too, unless it's *crossed* by
+// another channel, since that one has no culvert.
 import ./cell_rules { Mark, has_kind, is_in_order }
 import ./geometry { Count, are_near }
 import ./meetings { Meeting }
@@ -12,16 +14,20 @@ import ./survey { Kind }
 
 part culverts_proofs
 
-// This line goes through a cell that's pierced, which means that it has a levee and a culvert. If
-// the line is a levee, one of those culverts meets it. If it's a waterway, it touches the cell.
-data Piercing { line: Size, row: Int, column: Int }
+// A line in one of its cells.
+data Place { line: Size, row: Int, column: Int }
 
-// A way from a cell to a pierced one, which is the same cell or right beside it.
+// A junction is a cell that has both a levee and a culvert. `pierced` has the levees that are
+// pierced in each, and `passing` the waterways whose lines touch it.
+data Junctions { pierced: Set<Place>, passing: Set<Place> }
+
+// A way from a cell to a junction, which is the same cell or right beside it. It's wet if one
+// waterway's line touches both.
 data Way { from: Int, row: Int, column: Int }
 
-// Sets `is_open` on the levees' marks, which are in order of their cells. That's only complete
-// for a row if the marks include those above and below it. Adds to `used` the culverts that share a
-// cell with a levee that they meet.
+// Sets `is_open` on the levees' marks, which are in order of their cells. That's only complete for
+// a row if the marks include those above and below it. Adds to `used` the culverts that pierce a
+// levee.
 pub fn open_levees(
   edit marks: [Mark],
   meetings: Set<Meeting>,
@@ -30,9 +36,6 @@ pub fn open_levees(
 ) {
   proved require is_in_order(marks), every mark in marks { not mark.is_open }
   proved require kinds_agree(marks)
-
-  // A levee's mark is opened exactly when it's pierced itself, or that levee and a waterway's line
-  // both go from its cell to the same pierced one, as does each channel that crosses there.
   claim marks.size == old marks.size
   claim every at, mark in old marks {
     marks[at] == Mark { ..mark, is_open: is_open(old marks, meetings, mark, columns) }
@@ -44,96 +47,100 @@ pub fn open_levees(
 
   if not marks.any(mark => mark.kind is :culvert) { return }
 
-  piercings = find_piercings(marks, meetings, columns, edit used)
-  lines = Set.of(piercings.map(piercing => piercing.line))
-  wet = wet_ways(marks, piercings, lines, columns)
+  junctions = find_junctions(marks, meetings, columns, edit used)
+  wet = wet_ways(marks, junctions.passing, columns)
   channels = channels_in(marks, Set.of(wet.map(way => way.from)))
+  levees = lines_in(junctions.pierced)
   prove every mark in marks {
-    opens(mark, meetings, piercings, wet, channels, columns)
+    is_open_by_lookup(mark, meetings, junctions, wet, channels, columns)
       == is_open(marks, meetings, mark, columns)
   } by {
-    ways_decide(marks, meetings, mark, piercings, wet, columns)
-    channels_decide(marks, meetings, mark, piercings, wet, channels, columns)
+    lookup_shows_open(marks, meetings, mark, junctions, wet, channels, columns)
   }
 
-  for edit mark in marks {
+  prove every mark in marks {
+    if is_reached_by_lookup(mark, junctions, wet, columns) { levees.has(mark.line) }
+  }
+
+  spec closed = marks
+  for done, edit mark in marks {
+    invariant marks.size == closed.size and every at, before in closed {
+      marks[at]
+        == if at < done {
+          Mark { ..before, is_open: is_open(closed, meetings, before, columns) }
+        } else {
+          before
+        }
+    }
+
     mark.is_open =
-      lines.has(mark.line) and is_opened(mark, meetings, piercings, wet, channels, columns)
+      levees.has(mark.line) and should_open(mark, meetings, junctions, wet, channels, columns)
   }
 }
 
-fn find_piercings(
+fn should_open(
+  mark: Mark,
+  meetings: Set<Meeting>,
+  junctions: Junctions,
+  wet: Set<Way>,
+  channels: Map<Int, Set<Size>>,
+  columns: Count,
+) -> Bool {
+  claim result == is_open_by_lookup(mark, meetings, junctions, wet, channels, columns)
+
+  if mark.kind is not :levee { return false }
+  if junctions.pierced.has(place_of(mark, columns)) { return true }
+  ways = ways_along(mark, junctions.pierced, columns)
+  if not ways.any(way => wet.has(way)) { return false }
+
+  // The cell is reached. A channel that meets the levee has to come by one of those ways itself.
+  here = channels.get(mark.cell) else return true
+  here.all(line => {
+    not meetings.has(Meeting { waterway: line, levee: mark.line })
+      or ways.any(way => junctions.passing.has(Place { line, row: way.row, column: way.column }))
+  })
+}
+
+fn find_junctions(
   marks: [Mark],
   meetings: Set<Meeting>,
   columns: Count,
   edit used: Set<Size>,
-) -> Set<Piercing> {
+) -> Junctions {
   proved require is_in_order(marks)
-  claim every mark in marks {
-    if is_pierced(marks, meetings, mark) { result.has(piercing_at(mark, columns)) }
-  }
-
-  claim every piercing in result {
-    any mark in marks {
-      is_pierced(marks, meetings, mark) and piercing == piercing_at(mark, columns)
-    }
-  }
-
+  claim result.are_found(marks, meetings, columns)
   claim every line: Size {
     used.has(line) == ((old used).has(line) or is_used(marks, meetings, line))
   }
 
-  var piercings = Set<Piercing>()
+  var pierced = List<Mark>(), passing = List<Mark>()
   cells = marks.chunks_by(mark => mark.cell)
   proof cells_are_whole(marks)
   for done, cell in cells {
-    invariant every piercing in piercings {
-      any mark in marks {
-        is_pierced(marks, meetings, mark) and piercing == piercing_at(mark, columns)
-      }
-    }
-
+    invariant every mark in pierced { marks.has(mark) and is_pierced(marks, meetings, mark) }
+    invariant every mark in passing { marks.has(mark) and is_passing(marks, mark) }
     invariant every line in used { (old used).has(line) or is_used(marks, meetings, line) }
     invariant every line in old used { used.has(line) }
     invariant every earlier in 0..done {
-      are_noted(cells[earlier], marks, meetings, columns, piercings, used)
+      are_noted(cells[earlier], marks, meetings, pierced, passing, used)
     }
 
-    prove every mark in cell {
-      passes_under(marks, meetings, mark) == any other in cell { goes_under(mark, other, meetings) }
+    proof cell_shows_junction(marks, meetings, cell)
+    if cell.any(mark => mark.kind is :culvert) and cell.any(mark => mark.kind is :levee) {
+      pierced.append(pierced_in(cell, meetings, edit used))
+      passing.append(cell.filter(mark => mark.is_water_line()))
     }
 
-    if not (cell.any(mark => mark.kind is :culvert) and cell.any(mark => mark.kind is :levee)) {
-      prove are_noted(cell, marks, meetings, columns, piercings, used)
-      continue
-    }
-
-    prove every mark in cell {
-      marks.has(mark)
-        and has_kind(marks, mark.cell, :levee)
-        and has_kind(marks, mark.cell, :culvert)
-    }
-
-    note_crossing(cell, meetings, columns, edit piercings, edit used)
+    prove are_noted(cell, marks, meetings, pierced, passing, used)
   }
 
-  piercings
+  Junctions { pierced: places_of(pierced, columns), passing: places_of(passing, columns) }
 }
 
-// Notes the lines in a pierced cell.
-fn note_crossing(
-  cell: [Mark],
-  meetings: Set<Meeting>,
-  columns: Count,
-  edit piercings: Set<Piercing>,
-  edit used: Set<Size>,
-) {
-  claim every piercing: Piercing {
-    piercings.has(piercing)
-      == ((old piercings).has(piercing) or any mark in cell {
-        (mark.is_water_line() or any other in cell { goes_under(other, mark, meetings) })
-          and piercing == piercing_at(mark, columns)
-      })
+// Returns the marks of the levees that are pierced in a cell, and adds their culverts to `used`.
+fn pierced_in(cell: [Mark], meetings: Set<Meeting>, edit used: Set<Size>) -> List<Mark> {
+  claim every mark: Mark {
+    result.has(mark) == (cell.has(mark) and any other in cell { goes_under(other, mark, meetings) })
   }
 
   claim every line: Size {
@@ -144,20 +151,28 @@ fn note_crossing(
   }
 
   here = meetings_in(cell, meetings)
-  met = Set.of(here.map(meeting => meeting.levee))
-  pierced =
-    cell.filter(mark => if mark.kind is :levee { met.has(mark.line) } else { not mark.is_fringe })
-  piercings.extend(pierced.map(mark => piercing_at(mark, columns)))
   used.extend(here.map(meeting => meeting.waterway))
+  met = Set.of(here.map(meeting => meeting.levee))
+  cell.filter(mark => mark.kind is :levee and met.has(mark.line))
 }
 
 // Returns the meetings whose culvert and levee are both in a cell.
 fn meetings_in(cell: [Mark], meetings: Set<Meeting>) -> List<Meeting> {
-  claim every meeting: Meeting {
-    result.has(meeting)
-      == (meetings.has(meeting)
-        and has_line(cell, meeting.waterway, :culvert)
-        and has_line(cell, meeting.levee, :levee))
+  claim every meeting in result {
+    any culvert in cell {
+      any levee in cell {
+        goes_under(culvert, levee, meetings)
+          and meeting == Meeting { waterway: culvert.line, levee: levee.line }
+      }
+    }
+  }
+
+  claim every culvert in cell {
+    every levee in cell {
+      if goes_under(culvert, levee, meetings) {
+        result.has(Meeting { waterway: culvert.line, levee: levee.line })
+      }
+    }
   }
 
   (levees, culverts) = (lines_of(cell, :levee), lines_of(cell, :culvert))
@@ -186,23 +201,54 @@ fn lines_of(marks: [Mark], kind: Kind) -> List<Size> {
   Set.of(marks.filter(mark => mark.kind == kind).map(mark => mark.line)).keys()
 }
 
-fn piercing_at(mark: Mark, columns: Count) -> Piercing {
-  Piercing { line: mark.line, row: mark.cell / columns, column: mark.cell % columns }
+fn places_of(marks: [Mark], columns: Count) -> Set<Place> {
+  claim every mark in marks { result.has(place_of(mark, columns)) }
+  claim every place in result {
+    any mark in marks { place == place_of(mark, columns) }
+  }
+
+  Set.of(marks.map(mark => place_of(mark, columns)))
 }
 
-// Returns the ways that a waterway's line takes. `lines` has all that go through a pierced cell.
-fn wet_ways(marks: [Mark], piercings: Set<Piercing>, lines: Set<Size>, columns: Count) -> Set<Way> {
-  proved require every piercing in piercings { lines.has(piercing.line) }
-  claim every way: Way { result.has(way) == is_wet(marks, way, piercings, columns) }
+fn place_of(mark: Mark, columns: Count) -> Place {
+  Place { line: mark.line, row: mark.cell / columns, column: mark.cell % columns }
+}
 
+fn lines_in(places: Set<Place>) -> Set<Size> {
+  claim every place in places { result.has(place.line) }
+
+  Set.of(places.map(place => place.line))
+}
+
+fn wet_ways(marks: [Mark], passing: Set<Place>, columns: Count) -> Set<Way> {
+  claim every way: Way { result.has(way) == is_wet(marks, way, passing, columns) }
+
+  waterways = lines_in(passing)
   var wet = Set<Way>()
   for mark in marks {
-    if mark.is_water_line() and lines.has(mark.line) {
-      wet.extend(ways_along(mark, piercings, columns))
+    if mark.is_water_line() and waterways.has(mark.line) {
+      wet.extend(ways_along(mark, passing, columns))
     }
   }
 
   wet
+}
+
+// Returns the ways from a mark's cell to those of its own line's `places` that are near it.
+fn ways_along(mark: Mark, places: Set<Place>, columns: Count) -> List<Way> {
+  claim every way: Way { result.has(way) == way.is_along(mark, places, columns) }
+
+  here = place_of(mark, columns)
+  var ways = List<Way>()
+  for row in here.row - 1..here.row + 2 {
+    for column in here.column - 1..here.column + 2 {
+      if places.has(Place { line: mark.line, row, column }) {
+        ways.push(Way { from: mark.cell, row, column })
+      }
+    }
+  }
+
+  ways
 }
 
 // Returns the channels whose lines touch each of these cells.
@@ -224,44 +270,4 @@ fn channels_in(marks: [Mark], cells: Set<Int>) -> Map<Int, Set<Size>> {
   }
 
   channels
-}
-
-fn is_opened(
-  mark: Mark,
-  meetings: Set<Meeting>,
-  piercings: Set<Piercing>,
-  wet: Set<Way>,
-  channels: Map<Int, Set<Size>>,
-  columns: Count,
-) -> Bool {
-  claim result == opens(mark, meetings, piercings, wet, channels, columns)
-
-  if mark.kind is not :levee { return false }
-  if piercings.has(piercing_at(mark, columns)) { return true }
-  ways = ways_along(mark, piercings, columns)
-  if not ways.any(way => wet.has(way)) { return false }
-
-  // A channel that meets the levee has to come by one of those ways itself.
-  here = channels.get(mark.cell) else return true
-  here.all(line => {
-    not meetings.has(Meeting { waterway: line, levee: mark.line })
-      or ways.any(way => piercings.has(Piercing { line, row: way.row, column: way.column }))
-  })
-}
-
-// Returns the ways from a mark's cell that its own line takes.
-fn ways_along(mark: Mark, piercings: Set<Piercing>, columns: Count) -> List<Way> {
-  claim every way: Way { result.has(way) == takes(mark, way, piercings, columns) }
-
-  place = piercing_at(mark, columns)
-  var ways = List<Way>()
-  for row in place.row - 1..place.row + 2 {
-    for column in place.column - 1..place.column + 2 {
-      if piercings.has(Piercing { line: mark.line, row, column }) {
-        ways.push(Way { from: mark.cell, row, column })
-      }
-    }
-  }
-
-  ways
 }

@@ -139,7 +139,7 @@ pub proof fn a_crossing_needs_its_own_culvert(
   claim keeps_water_out(site, cell)
 
   site.spot_is_asked_for(levee, segment, spot, plot.row, plot.column)
-  prove not site.is_pierced_near(levee, cell)
+  prove not site.is_reached(levee, cell)
   prove site.takes(levee, cell) and site.has_kind(cell, :levee) and site.has_closed_levee(cell)
   levee_wins(site, levee, segment, spot, plot, precision)
 }
@@ -171,7 +171,7 @@ pub proof fn no_channel_borrows_a_culvert(
   claim plot.final_height(site, precision) is some(height) and height >= crest
 
   // Either no culvert reaches the cell, or the channel's meeting has been found and shuts it.
-  if site.is_pierced_near(levee, cell) {
+  if site.is_reached(levee, cell) {
     prove any meeting in site.meetings { meeting.levee == levee }
     prove site.meetings.has(Meeting { waterway: channel, levee })
     prove site.is_crossed(levee, cell)
@@ -207,7 +207,7 @@ pub proof fn no_culvert_opens_a_levee_that_it_misses(
   claim stands_at_crest(site, plot, precision, segment, spot)
   claim keeps_water_out(site, cell)
 
-  prove not site.is_pierced_near(levee, cell)
+  prove not site.is_reached(levee, cell)
   site.spot_is_asked_for(levee, segment, spot, plot.row, plot.column)
   levee_wins(site, levee, segment, spot, plot, precision)
 }

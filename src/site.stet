@@ -139,8 +139,7 @@ pub spec fn Site.has_kind(self, cell: Int, kind: Kind) -> Bool {
 // A culvert opens a levee in the cells that they both take. It also opens those that it reaches
 // from there, unless a channel with no culvert crosses in them.
 pub spec fn Site.is_open(self, levee: Int, cell: Int) -> Bool {
-  @is_pierced_near(levee, cell)
-    and (@has_culvert_under(levee, cell) or not @is_crossed(levee, cell))
+  @is_reached(levee, cell) and (@has_culvert_under(levee, cell) or not @is_crossed(levee, cell))
 }
 
 // Whether a channel touches this cell and meets this levee, and isn't let through by its own line.
@@ -165,7 +164,7 @@ pub spec fn Site.lets_through(self, levee: Int, channel: Int, cell: Int) -> Bool
 
 // Whether a culvert that meets this levee shares a cell with it, either here, or right beside here
 // if one waterway's line itself touches both cells.
-pub spec fn Site.is_pierced_near(self, levee: Int, cell: Int) -> Bool {
+pub spec fn Site.is_reached(self, levee: Int, cell: Int) -> Bool {
   opaque
   @is_kind(levee, :levee) and any near: Int {
     are_near(near, cell, @layout.columns)

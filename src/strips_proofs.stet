@@ -188,8 +188,8 @@ proof fn piercings_are_seen(site: Site, marks: [Mark], mark: Mark, first: Int, l
   require site.matches(marks, start, end), site.asks_for(mark)
   require first * columns <= mark.cell < (last + 1) * columns
 
-  claim culverts.is_pierced_near(marks, site.meetings, mark, columns)
-    == site.is_pierced_near(mark.line, mark.cell)
+  claim culverts.is_reached(marks, site.meetings, mark, columns)
+    == site.is_reached(mark.line, mark.cell)
   claim if mark.kind is :levee {
     culverts.is_pierced(marks, site.meetings, mark) == site.has_culvert_under(mark.line, mark.cell)
       and culverts.is_crossed(marks, site.meetings, mark, columns)
