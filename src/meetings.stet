@@ -12,14 +12,14 @@ part meetings_proofs
 pub data Meeting { waterway: Size, levee: Size }
 
 // The segment that follows the point `at` of a line.
-data Piece { line: Size, at: Size }
+data SegmentId { line: Size, at: Size }
 
 // A levee that no culvert meets is closed to every channel, so its meetings aren't looked for.
 pub fn find(lines: [Line], header: Header) -> Set<Meeting> {
   claim are_found(result, lines)
 
   var found = Set<Meeting>()
-  levees = pieces(lines, :levee)
+  levees = segment_ids(lines, :levee)
   add_meetings(:culvert, levees, lines, header, edit found)
   if found.is_empty() { return found }
 
@@ -28,10 +28,10 @@ pub fn find(lines: [Line], header: Header) -> Set<Meeting> {
   found
 }
 
-// Adds the meetings of these pieces of levees with all the waterways of one kind.
+// Adds the meetings of these segments of levees with all the waterways of one kind.
 fn add_meetings(
   kind: Kind,
-  levees: [Piece],
+  levees: [SegmentId],
   lines: [Line],
   header: Header,
   edit found: Set<Meeting>,
@@ -41,38 +41,38 @@ fn add_meetings(
   claim every meeting in old found { found.has(meeting) }
   claim every meeting in found { (old found).has(meeting) or has_line(levees, meeting.levee) }
 
-  waterways = pieces(lines, kind)
+  waterways = segment_ids(lines, kind)
   spec all_waterways = waterways
   if not waterways.is_empty() { search(waterways, levees, lines, header, edit found) }
-  proof pieces_cover_lines(found, kind, all_waterways, levees, lines)
+  proof segments_cover_lines(found, kind, all_waterways, levees, lines)
 }
 
-fn pieces(lines: [Line], kind: Kind) -> List<Piece> {
-  claim every piece: Piece { result.has(piece) == piece.is_of(lines, kind) }
+fn segment_ids(lines: [Line], kind: Kind) -> List<SegmentId> {
+  claim every id: SegmentId { result.has(id) == id.is_of(lines, kind) }
 
-  var all = List<Piece>()
+  var all = List<SegmentId>()
   for index, line in lines {
     if line.kind != kind { continue }
     for at in 0..line.points.size - 1 {
-      invariant every piece: Piece {
-        all.has(piece) == (piece.is_of(lines, kind) and (piece.line, piece.at) < (index, at))
+      invariant every id: SegmentId {
+        all.has(id) == (id.is_of(lines, kind) and (id.line, id.at) < (index, at))
       }
 
-      all.push(Piece { line: index, at })
+      all.push(SegmentId { line: index, at })
     }
   }
 
   all
 }
 
-fn Piece.segment(self, lines: [Line]) -> Segment {
+fn SegmentId.segment(self, lines: [Line]) -> Segment {
   Segment { start: lines[@line].points[@at], end: lines[@line].points[@at + 1] }
 }
 
 // Halves the waterways again and again, and keeps for each half just the levees that come near it.
 fn search(
-  take waterways: List<Piece>,
-  levees: [Piece],
+  take waterways: List<SegmentId>,
+  levees: [SegmentId],
   lines: [Line],
   header: Header,
   edit found: Set<Meeting>,
@@ -98,7 +98,7 @@ fn search(
     for done, levee in near {
       invariant has_none_false(found, lines) and has_all(found, waterways, near[..done], lines)
 
-      proof pieces_meet_as_lines(waterways[0], levee, lines)
+      proof segments_meet_as_lines(waterways[0], levee, lines)
       meeting = Meeting { waterway: waterways[0].line, levee: levee.line }
       if not found.has(meeting) and meet(waterways[0], levee, lines, header) { found.add(meeting) }
     }
@@ -107,8 +107,8 @@ fn search(
   }
 
   is_wide = area.right - area.left > area.bottom - area.top
-  waterways.sort_by_int(piece => {
-    start = piece.segment(lines).start
+  waterways.sort_by_int(id => {
+    start = id.segment(lines).start
     if is_wide { start.x } else { start.y }
   })
 
@@ -118,15 +118,15 @@ fn search(
 }
 
 // It has a tick to spare, since rounding may have moved each of two lines by half of one.
-fn around(group: [Piece], lines: [Line]) -> Area {
-  claim every piece in group { result.holds(bounds(piece.segment(lines))) }
+fn around(group: [SegmentId], lines: [Line]) -> Area {
+  claim every id in group { result.holds(bounds(id.segment(lines))) }
 
   var area = bounds(group[0].segment(lines))
-  for piece in group { area = area.joined(bounds(piece.segment(lines))) }
+  for id in group { area = area.joined(bounds(id.segment(lines))) }
   Area { left: area.left - 1, right: area.right + 1, top: area.top - 1, bottom: area.bottom + 1 }
 }
 
-fn meet(waterway: Piece, levee: Piece, lines: [Line], header: Header) -> Bool {
+fn meet(waterway: SegmentId, levee: SegmentId, lines: [Line], header: Header) -> Bool {
   claim if are_whole(waterway, levee, lines) { result == surely_meet(waterway, levee, lines) }
 
   if lines[waterway.line].rounded.is_empty() and lines[levee.line].rounded.is_empty() {
@@ -140,7 +140,7 @@ fn meet(waterway: Piece, levee: Piece, lines: [Line], header: Header) -> Bool {
   exact.segments_meet(a, b, c, d)
 }
 
-fn Piece.written_ends(self, lines: [Line], header: Header) -> (Position, Position) {
+fn SegmentId.written_ends(self, lines: [Line], header: Header) -> (Position, Position) {
   (start, end) = (lines[@line].written(@at, header), lines[@line].written(@at + 1, header))
   (Position(start.0, start.1), Position(end.0, end.1))
 }

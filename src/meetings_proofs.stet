@@ -30,51 +30,51 @@ pub spec fn lines_meet(first: Line, second: Line) -> Bool {
   }
 }
 
-spec fn Piece.is_of(self, lines: [Line], kind: Kind) -> Bool {
+spec fn SegmentId.is_of(self, lines: [Line], kind: Kind) -> Bool {
   @line < lines.size and lines[@line].kind == kind and @at + 1 < lines[@line].points.size
 }
 
-spec fn are_of(group: [Piece], lines: [Line], kind: Kind) -> Bool {
-  every piece in group { piece.is_of(lines, kind) }
+spec fn are_of(group: [SegmentId], lines: [Line], kind: Kind) -> Bool {
+  every id in group { id.is_of(lines, kind) }
 }
 
-spec fn Piece.is_waterway(self, lines: [Line]) -> Bool {
+spec fn SegmentId.is_waterway(self, lines: [Line]) -> Bool {
   @is_of(lines, :culvert) or @is_of(lines, :channel)
 }
 
-spec fn are_waterways(group: [Piece], lines: [Line]) -> Bool {
-  every piece in group { piece.is_waterway(lines) }
+spec fn are_waterways(group: [SegmentId], lines: [Line]) -> Bool {
+  every id in group { id.is_waterway(lines) }
 }
 
-spec fn has_line(group: [Piece], line: Int) -> Bool {
-  any piece in group { piece.line == line }
+spec fn has_line(group: [SegmentId], line: Int) -> Bool {
+  any id in group { id.line == line }
 }
 
-spec fn has_pieces_of(levees: [Piece], lines: [Line], line: Int) -> Bool {
-  every piece: Piece {
-    if piece.line == line and piece.is_of(lines, :levee) { levees.has(piece) }
+spec fn has_segments_of(levees: [SegmentId], lines: [Line], line: Int) -> Bool {
+  every id: SegmentId {
+    if id.line == line and id.is_of(lines, :levee) { levees.has(id) }
   }
 }
 
 // Whether `found` has each meeting of this kind of waterway with a levee that's all among `levees`.
-spec fn has_all_lines(found: Set<Meeting>, kind: Kind, levees: [Piece], lines: [Line]) -> Bool {
+spec fn has_all_lines(found: Set<Meeting>, kind: Kind, levees: [SegmentId], lines: [Line]) -> Bool {
   every meeting: Meeting {
     if is_whole(lines, meeting.waterway, kind)
         and is_whole(lines, meeting.levee, :levee)
-        and has_pieces_of(levees, lines, meeting.levee)
+        and has_segments_of(levees, lines, meeting.levee)
         and lines_meet(lines[meeting.waterway], lines[meeting.levee]) {
       found.has(meeting)
     }
   }
 }
 
-spec fn are_whole(waterway: Piece, levee: Piece, lines: [Line]) -> Bool {
+spec fn are_whole(waterway: SegmentId, levee: SegmentId, lines: [Line]) -> Bool {
   waterway.is_waterway(lines)
     and levee.is_of(lines, :levee)
     and is_whole_pair(lines, Meeting { waterway: waterway.line, levee: levee.line })
 }
 
-spec fn surely_meet(waterway: Piece, levee: Piece, lines: [Line]) -> Bool {
+spec fn surely_meet(waterway: SegmentId, levee: SegmentId, lines: [Line]) -> Bool {
   are_whole(waterway, levee, lines) and share_a_point(waterway.segment(lines), levee.segment(lines))
 }
 
@@ -84,7 +84,12 @@ spec fn has_none_false(found: Set<Meeting>, lines: [Line]) -> Bool {
   }
 }
 
-spec fn has_all(found: Set<Meeting>, waterways: [Piece], levees: [Piece], lines: [Line]) -> Bool {
+spec fn has_all(
+  found: Set<Meeting>,
+  waterways: [SegmentId],
+  levees: [SegmentId],
+  lines: [Line],
+) -> Bool {
   every waterway in waterways {
     every levee in levees {
       if surely_meet(waterway, levee, lines) {
@@ -94,7 +99,7 @@ spec fn has_all(found: Set<Meeting>, waterways: [Piece], levees: [Piece], lines:
   }
 }
 
-proof fn pieces_meet_as_lines(waterway: Piece, levee: Piece, lines: [Line]) {
+proof fn segments_meet_as_lines(waterway: SegmentId, levee: SegmentId, lines: [Line]) {
   claim if surely_meet(waterway, levee, lines) {
     lines_meet(lines[waterway.line], lines[levee.line])
   }
@@ -105,22 +110,22 @@ proof fn pieces_meet_as_lines(waterway: Piece, levee: Piece, lines: [Line]) {
   }
 }
 
-proof fn pieces_cover_lines(
+proof fn segments_cover_lines(
   found: Set<Meeting>,
   kind: Kind,
-  waterways: [Piece],
-  levees: [Piece],
+  waterways: [SegmentId],
+  levees: [SegmentId],
   lines: [Line],
 ) {
   require every line in lines { line.points.size <= 1 << 56 }
-  require every piece: Piece { waterways.has(piece) == piece.is_of(lines, kind) }
+  require every id: SegmentId { waterways.has(id) == id.is_of(lines, kind) }
   require kind is not :levee, has_all(found, waterways, levees, lines)
   claim has_all_lines(found, kind, levees, lines)
 
   prove every meeting: Meeting, i: Size, j: Size {
     if is_whole(lines, meeting.waterway, kind)
         and is_whole(lines, meeting.levee, :levee)
-        and has_pieces_of(levees, lines, meeting.levee)
+        and has_segments_of(levees, lines, meeting.levee)
         and i + 1 < lines[meeting.waterway].points.size
         and j + 1 < lines[meeting.levee].points.size
         and share_a_point(
@@ -131,7 +136,7 @@ proof fn pieces_cover_lines(
     }
   } by {
     (waterway, levee) =
-      (Piece { line: meeting.waterway, at: i }, Piece { line: meeting.levee, at: j })
+      (SegmentId { line: meeting.waterway, at: i }, SegmentId { line: meeting.levee, at: j })
     prove waterways.has(waterway) and levees.has(levee) and surely_meet(waterway, levee, lines)
   }
 }

@@ -6,7 +6,7 @@ import ./culverts
 import ./fringe { Fringe }
 import ./geometry { Bands, Count, Height, Index, Layout, Stretch }
 import ./meetings { Meeting }
-import ./plane { grid_area, touches }
+import ./placing { PlacedStretch, place }
 import ./site { Site, has_mark, is_in_fringe, touches_cell }
 import ./survey { Kind, Line }
 import ./unmarked { Outdone, Unmarked }
@@ -14,32 +14,29 @@ import ./walk { row_is_reached, walk }
 
 part strips_proofs
 
-// The rows that it may take are kept small, since there's a piece for each point of the survey.
-type Piece { line: Size, kind: Kind, stretch: Stretch, first_row: u32, last_row: u32 }
-
-// `meeting_lines` has both lines of each meeting. `waiting` has the pieces that begin further down,
-// with the highest last. `top` is the first row that hasn't been planned.
+// `meeting_lines` has both lines of each meeting. `waiting` has the stretches that begin further
+// down, with the highest last. `top` is the first row that hasn't been planned.
 pub type Planner {
   layout: Layout,
   meetings: Set<Meeting>,
   meeting_lines: Set<Size>,
   strip_rows: Count,
-  waiting: List<Piece>,
-  active: List<Piece> = [],
+  waiting: List<PlacedStretch>,
+  active: List<PlacedStretch> = [],
   pub readonly top: Size = 0,
   pub readonly used_culverts: Set<Size> = Set(),
   pub readonly site: ProofOnly<Site>,
 }
   claim @site.layout == @layout and @top <= @layout.rows and @site.lines.size <= 1 << 56
   claim identical(@site.meetings, @meetings) and are_meeting_lines(@site, @meeting_lines)
-  claim every piece in @waiting { is_piece(@site, piece) }
-  claim every piece in @active { is_piece(@site, piece) }
+  claim every placed in @waiting { placed.is_of(@site) }
+  claim every placed in @active { placed.is_of(@site) }
   claim is_highest_last(@waiting)
 
   // No segment is dropped while a strip may still need it.
-  claim every piece: Piece {
-    if is_piece(@site, piece) and piece.last_row >= @top - 1 {
-      @waiting.has(piece) or @active.has(piece)
+  claim every placed: PlacedStretch {
+    if placed.is_of(@site) and placed.last_row >= @top - 1 {
+      @waiting.has(placed) or @active.has(placed)
     }
   }
 
@@ -56,20 +53,20 @@ pub fn Planner.new(
   claim identical(result.site.meetings, old meetings)
 
   spec site = Site { lines, layout, meetings }
-  var waiting = List<Piece>()
+  var waiting = List<PlacedStretch>()
   for index, line in lines {
     for done in 0..line.points.size - 1 {
-      invariant every piece: Piece {
-        waiting.has(piece)
-          == (is_piece(site, piece)
-            and (piece.line < index
-              or (piece.line == index and site.stretches(index)[..done].has(piece.stretch))))
+      invariant every placed: PlacedStretch {
+        waiting.has(placed)
+          == (placed.is_of(site)
+            and (placed.line < index
+              or (placed.line == index and site.stretches(index)[..done].has(placed.stretch))))
       }
 
       stretch = line.stretch(done)
       rows = layout.rows_near(stretch)
       if not rows.is_empty() {
-        waiting.push(Piece {
+        waiting.push(PlacedStretch {
           line: index,
           kind: line.kind,
           stretch,
@@ -80,7 +77,7 @@ pub fn Planner.new(
     }
   }
 
-  waiting.sort_by_int(piece => -Int(piece.first_row))
+  waiting.sort_by_int(placed => -Int(placed.first_row))
   var meeting_lines = Set.of(meetings.map(meeting => meeting.levee))
   meeting_lines.extend(meetings.map(meeting => meeting.waterway))
   Planner { layout, meetings, meeting_lines, strip_rows, waiting, site: proof_only(site) }
@@ -115,7 +112,7 @@ fn with_neighbors(rows: Bands) -> Bands { Bands { first: rows.first - 1, last: r
 
 // Also returns the culverts that share a cell with a levee that they meet.
 fn Planner.plan(self, rows: Bands) -> (Strip, Set<Size>) {
-  proved require has_pieces(@active, @site, with_neighbors(rows))
+  proved require has_stretches(@active, @site, with_neighbors(rows))
   claim result.0.end == (rows.last + 1) * @layout.columns and is_in_order(result.0.marks)
   claim @site.is_plan(result.0.marks, rows.first * @layout.columns, result.0.end)
 
@@ -129,20 +126,20 @@ fn Planner.plan(self, rows: Bands) -> (Strip, Set<Size>) {
   (Strip { marks, end, unmarked: Unmarked(outdone) }, used)
 }
 
-// Makes the pieces that reach these rows the active ones.
+// Makes the stretches that reach these rows the active ones.
 fn Planner.reach(edit self, rows: Bands) {
   proved require rows.first == @top - 1
   claim identical(self, Planner { ..old self, waiting: @waiting, active: @active })
-  claim has_pieces(@active, @site, rows)
+  claim has_stretches(@active, @site, rows)
 
-  @active.retain(piece => piece.last_row >= rows.first)
-  reached = @waiting.partition_point(piece => piece.first_row > rows.last)
+  @active.retain(placed => placed.last_row >= rows.first)
+  reached = @waiting.partition_point(placed => placed.first_row > rows.last)
   @active.append(@waiting.split_off(reached))
 }
 
 // Adds to `outdone` the stretches that leave a cell to another line's mark.
 fn marks_in(
-  pieces: [Piece],
+  stretches: [PlacedStretch],
   meeting_lines: Set<Size>,
   layout: Layout,
   rows: Bands,
@@ -150,46 +147,48 @@ fn marks_in(
   site: ProofOnly<Site>,
 ) -> List<Mark> {
   proved require are_meeting_lines(site, meeting_lines)
-  proved require site.layout == layout, site.lines.size <= 1 << 56, has_pieces(pieces, site, rows)
+  proved require site.layout == layout,
+    site.lines.size <= 1 << 56,
+    has_stretches(stretches, site, rows)
   claim is_in_order(result), every mark in result { not mark.is_open }
   claim site.matches(result, rows.first * layout.columns, (rows.last + 1) * layout.columns)
 
   var marks = List<Mark>()
-  for done, piece in pieces {
-    invariant every earlier in 0..done { has_marks_of(marks, site, rows, pieces[earlier]) }
+  for done, placed in stretches {
+    invariant every earlier in 0..done { has_marks_of(marks, site, rows, stretches[earlier]) }
 
-    add_marks(edit marks, piece, layout, rows, site)
+    add_marks(edit marks, placed, layout, rows, site)
   }
 
-  add_fringes(edit marks, pieces, meeting_lines, layout, rows, edit outdone, site)
+  add_fringes(edit marks, stretches, meeting_lines, layout, rows, edit outdone, site)
   marks.sort_by_int(mark => mark.cell)
-  proof pieces_give_every_mark(site, rows, pieces, marks)
-  proof pieces_cover_fringes(site, rows, pieces, marks)
+  proof stretches_give_every_mark(site, rows, stretches, marks)
+  proof stretches_cover_fringes(site, rows, stretches, marks)
   marks
 }
 
 fn add_marks(
   edit marks: List<Mark>,
-  piece: Piece,
+  placed: PlacedStretch,
   layout: Layout,
   rows: Bands,
   site: ProofOnly<Site>,
 ) {
-  proved require site.layout == layout, is_piece(site, piece)
+  proved require site.layout == layout, placed.is_of(site)
   claim only_adds(old marks, marks, site, rows)
-  claim has_marks_of(marks, site, rows, piece)
+  claim has_marks_of(marks, site, rows, placed)
 
-  touched = walk(piece.stretch.segment, layout, rows)
+  touched = walk(placed.stretch.segment, layout, rows)
   for done, touch in touched {
     invariant every earlier in touched[..done] {
-      has_mark_of(marks, site, piece, earlier.row * layout.columns + earlier.column)
+      has_mark_of(marks, site, placed, earlier.row * layout.columns + earlier.column)
     }
 
     cell = touch.row * layout.columns + touch.column
-    height = if piece.kind is :levee { touch.highest } else { touch.lowest }
-    prove touches_cell(piece.stretch.segment, layout, cell)
-      and height == site.height(piece.line, piece.stretch.segment, cell)
-    marks.push(Mark { cell, line: piece.line, kind: piece.kind, height })
+    height = if placed.kind is :levee { touch.highest } else { touch.lowest }
+    prove touches_cell(placed.stretch.segment, layout, cell)
+      and height == site.height(placed.line, placed.stretch.segment, cell)
+    marks.push(Mark { cell, line: placed.line, kind: placed.kind, height })
   }
 }
 
@@ -199,7 +198,7 @@ fn add_marks(
 // mark.
 fn add_fringes(
   edit marks: List<Mark>,
-  pieces: [Piece],
+  stretches: [PlacedStretch],
   meeting_lines: Set<Size>,
   layout: Layout,
   rows: Bands,
@@ -207,28 +206,28 @@ fn add_fringes(
   site: ProofOnly<Site>,
 ) {
   proved require are_meeting_lines(site, meeting_lines)
-  proved require site.layout == layout, every piece in pieces { is_piece(site, piece) }
+  proved require site.layout == layout, every placed in stretches { placed.is_of(site) }
   proved require every mark in marks { site.is_labeled(mark) }
   claim only_adds(old marks, marks, site, rows)
-  claim every piece in pieces {
+  claim every placed in stretches {
     every row in max(rows.first, 0)..min(rows.last + 1, layout.rows) {
-      has_fringe_of(marks, site, piece, row)
+      has_fringe_of(marks, site, placed, row)
     }
   }
 
   var wide =
-    pieces.filter(piece => piece.is_widened(layout)).map(piece => Wide(piece, meeting_lines))
+    stretches.filter(placed => placed.is_widened(layout)).map(placed => Wide(placed, meeting_lines))
   if wide.is_empty() { return }
-  wide.sort_by(one => (one.group(), -demand(one.piece.kind, one.fringe.utmost_height())))
+  wide.sort_by(one => (one.group(), -demand(one.placed.kind, one.fringe.utmost_height())))
   prove every one in wide {
-    is_piece(site, one.piece)
-      and one.piece.is_widened(layout)
-      and one.is_shared == site.shares_marks(one.piece.line)
+    one.placed.is_of(site)
+      and one.placed.is_widened(layout)
+      and one.is_shared == site.shares_marks(one.placed.line)
   }
 
-  prove every piece in pieces {
-    if piece.is_widened(layout) {
-      any one in wide { one.piece == piece }
+  prove every placed in stretches {
+    if placed.is_widened(layout) {
+      any one in wide { one.placed == placed }
     }
   }
 
@@ -238,16 +237,16 @@ fn add_fringes(
   for row in in_grid.first..in_grid.last + 1 {
     invariant only_adds(old marks, marks, site, rows)
     invariant every one in wide {
-      every above in in_grid.first..row { has_fringe_of(marks, site, one.piece, above) }
+      every above in in_grid.first..row { has_fringe_of(marks, site, one.placed, above) }
     }
 
     spec before = marks
     for done, one in wide {
       invariant only_adds(before, marks, site, rows)
-      invariant every earlier in 0..done { has_fringe_of(marks, site, wide[earlier].piece, row) }
+      invariant every earlier in 0..done { has_fringe_of(marks, site, wide[earlier].placed, row) }
 
-      proof fringe_is_in_rows(site, one.piece, row)
-      if one.piece.first_row <= row <= one.piece.last_row {
+      proof fringe_is_in_rows(site, one.placed, row)
+      if one.placed.first_row <= row <= one.placed.last_row {
         if add_fringe(edit marks, edit latest, one, layout, row, site) { is_outdone[done] = true }
       }
     }
@@ -255,29 +254,23 @@ fn add_fringes(
 
   for at, one in wide {
     if is_outdone[at] {
-      near = Bands { first: one.piece.first_row, last: one.piece.last_row }
-      outdone.push(Outdone { line: one.piece.line, fringe: one.fringe, rows: near })
+      near = Bands { first: one.placed.first_row, last: one.placed.last_row }
+      outdone.push(Outdone { line: one.placed.line, fringe: one.fringe, rows: near })
     }
   }
 }
 
-fn Piece.is_widened(self, layout: Layout) -> Bool {
-  claim result == (@stretch.width > 0 and plane.has_point_in(@stretch.segment, grid_area(layout)))
+type Wide { placed: PlacedStretch, fringe: Fringe, is_shared: Bool }
+  claim @fringe.stretch == @placed.stretch and @fringe.is_crest == (@placed.kind is :levee)
 
-  @stretch.width > 0 and touches(@stretch.segment, grid_area(layout))
-}
-
-type Wide { piece: Piece, fringe: Fringe, is_shared: Bool }
-  claim @fringe.stretch == @piece.stretch and @fringe.is_crest == (@piece.kind is :levee)
-
-fn Wide.new(piece: Piece, meeting_lines: Set<Size>) -> Wide {
-  is_shared = piece.kind is :channel or not meeting_lines.has(piece.line)
-  Wide { piece, fringe: Fringe(piece.stretch, piece.kind is :levee), is_shared }
+fn Wide.new(placed: PlacedStretch, meeting_lines: Set<Size>) -> Wide {
+  is_shared = placed.kind is :channel or not meeting_lines.has(placed.line)
+  Wide { placed, fringe: Fringe(placed.stretch, placed.kind is :levee), is_shared }
 }
 
 // It's the same for stretches whose marks may cover each other.
 fn Wide.group(self) -> Int {
-  if @is_shared { -1 - Int(@piece.kind) } else { @piece.line }
+  if @is_shared { -1 - Int(@placed.kind) } else { @placed.line }
 }
 
 // Returns whether it may have left a cell to another line's mark.
@@ -289,19 +282,20 @@ fn add_fringe(
   row: Index,
   site: ProofOnly<Site>,
 ) -> Bool {
-  proved require site.layout == layout, row < layout.rows, is_piece(site, wide.piece)
-  proved require wide.piece.is_widened(layout), wide.is_shared == site.shares_marks(wide.piece.line)
+  proved require site.layout == layout, row < layout.rows, wide.placed.is_of(site)
+  proved require wide.placed.is_widened(layout),
+    wide.is_shared == site.shares_marks(wide.placed.line)
   proved require every mark in marks { site.is_labeled(mark) }
   claim only_adds(old marks, marks, site, Bands { first: row, last: row })
-  claim has_fringe_of(marks, site, wide.piece, row)
+  claim has_fringe_of(marks, site, wide.placed, row)
 
-  (line, kind, utmost) = (wide.piece.line, wide.piece.kind, wide.fringe.utmost_height())
+  (line, kind, utmost) = (wide.placed.line, wide.placed.kind, wide.fringe.utmost_height())
   columns = wide.fringe.columns(layout, row)
   var is_outdone = false
   for column in columns.first..columns.last + 1 {
     invariant only_adds(old marks, marks, site, Bands { first: row, last: row })
     invariant every earlier in 0..min(column, layout.columns) {
-      has_fringe_at(marks, site, wide.piece, row, earlier)
+      has_fringe_at(marks, site, wide.placed, row, earlier)
     }
 
     cell = row * layout.columns + column
@@ -310,8 +304,8 @@ fn add_fringe(
     height = wide.fringe.height(layout.side, row, column) else continue
     if is_covered(marks, latest[column], wide, cell, height, edit is_outdone) { continue }
     latest[column] = marks.size
-    prove is_in_fringe(wide.piece.stretch, layout, cell)
-      and height == site.fringe_height(line, wide.piece.stretch, cell)
+    prove is_in_fringe(wide.placed.stretch, layout, cell)
+      and height == site.fringe_height(line, wide.placed.stretch, cell)
     marks.push(Mark { cell, line, kind, height, is_fringe: true, is_shared: wide.is_shared })
   }
 
@@ -328,9 +322,9 @@ inline fn is_covered(
   edit is_outdone: Bool,
 ) -> Bool {
   mark = marks.get(at) else return false
-  if not mark.covers(cell, wide.piece.kind, height) { return false }
-  if mark.line == wide.piece.line { return true }
-  if not (mark.is_shared and wide.is_shared and mark.kind == wide.piece.kind) { return false }
+  if not mark.covers(cell, wide.placed.kind, height) { return false }
+  if mark.line == wide.placed.line { return true }
+  if not (mark.is_shared and wide.is_shared and mark.kind == wide.placed.kind) { return false }
   is_outdone = true
   true
 }

@@ -1,30 +1,21 @@
 // Proves that a strip has exactly the marks that the survey asks of its rows.
 part of strips
 
-// Whether a piece is one of the survey's stretches, and reaches a row of the grid.
-spec fn is_piece(site: Site, piece: Piece) -> Bool {
-  site.is_kind(piece.line, piece.kind)
-    and site.stretches(piece.line).has(piece.stretch)
-    and Bands { first: piece.first_row, last: piece.last_row }
-      == site.layout.rows_near(piece.stretch)
-    and piece.first_row <= piece.last_row
-}
-
 spec fn are_meeting_lines(site: Site, lines: Set<Size>) -> Bool {
   every line: Size { lines.has(line) == site.has_meeting(line) }
 }
 
-spec fn is_highest_last(pieces: [Piece]) -> Bool {
-  every later in 0..pieces.size {
-    every earlier in 0..later { pieces[earlier].first_row >= pieces[later].first_row }
+spec fn is_highest_last(stretches: [PlacedStretch]) -> Bool {
+  every later in 0..stretches.size {
+    every earlier in 0..later { stretches[earlier].first_row >= stretches[later].first_row }
   }
 }
 
-// Whether these are the survey's pieces, and include all that reach the rows.
-spec fn has_pieces(pieces: [Piece], site: Site, rows: Bands) -> Bool {
-  (every piece in pieces { is_piece(site, piece) }) and every piece: Piece {
-    if is_piece(site, piece) and piece.last_row >= rows.first and piece.first_row <= rows.last {
-      pieces.has(piece)
+// Whether these are the survey's stretches, and include all that reach the rows.
+spec fn has_stretches(stretches: [PlacedStretch], site: Site, rows: Bands) -> Bool {
+  (every placed in stretches { placed.is_of(site) }) and every placed: PlacedStretch {
+    if placed.is_of(site) and placed.last_row >= rows.first and placed.first_row <= rows.last {
+      stretches.has(placed)
     }
   }
 }
@@ -41,21 +32,26 @@ spec fn only_adds(before: [Mark], after: [Mark], site: Site, rows: Bands) -> Boo
     and every mark in after { before.has(mark) or is_mark_in(site, rows, mark) }
 }
 
-spec fn has_mark_of(marks: [Mark], site: Site, piece: Piece, cell: Int) -> Bool {
-  has_mark(marks, piece.line, cell, site.height(piece.line, piece.stretch.segment, cell))
+spec fn has_mark_of(marks: [Mark], site: Site, placed: PlacedStretch, cell: Int) -> Bool {
+  has_mark(marks, placed.line, cell, site.height(placed.line, placed.stretch.segment, cell))
 }
 
-spec fn has_marks_of(marks: [Mark], site: Site, rows: Bands, piece: Piece) -> Bool {
+spec fn has_marks_of(marks: [Mark], site: Site, rows: Bands, placed: PlacedStretch) -> Bool {
   every cell in rows.first * site.layout.columns..(rows.last + 1) * site.layout.columns {
-    if touches_cell(piece.stretch.segment, site.layout, cell) {
-      has_mark_of(marks, site, piece, cell)
+    if touches_cell(placed.stretch.segment, site.layout, cell) {
+      has_mark_of(marks, site, placed, cell)
     }
   }
 }
 
-proof fn pieces_give_every_mark(site: Site, rows: Bands, pieces: [Piece], marks: [Mark]) {
-  require site.lines.size <= 1 << 56, has_pieces(pieces, site, rows)
-  require every piece in pieces { has_marks_of(marks, site, rows, piece) }
+proof fn stretches_give_every_mark(
+  site: Site,
+  rows: Bands,
+  stretches: [PlacedStretch],
+  marks: [Mark],
+) {
+  require site.lines.size <= 1 << 56, has_stretches(stretches, site, rows)
+  require every placed in stretches { has_marks_of(marks, site, rows, placed) }
 
   spec layout = site.layout
   claim every line in 0..site.lines.size {
@@ -77,9 +73,9 @@ proof fn pieces_give_every_mark(site: Site, rows: Bands, pieces: [Piece], marks:
     geometry.cell_is_in_rows(layout, cell, 0, layout.rows - 1)
     row_is_reached(stretch.segment, layout, cell / layout.columns, cell % layout.columns)
     prove layout.rows_near(stretch).first <= cell / layout.columns <= layout.rows_near(stretch).last
-    spec piece = piece_of(site, line, stretch)
-    prove is_piece(site, piece) and pieces.has(piece)
-    prove has_mark_of(marks, site, piece, cell)
+    spec placed = place(site, line, stretch)
+    prove placed.is_of(site) and stretches.has(placed)
+    prove has_mark_of(marks, site, placed, cell)
   }
 
   prove every line in 0..site.lines.size {
@@ -89,48 +85,51 @@ proof fn pieces_give_every_mark(site: Site, rows: Bands, pieces: [Piece], marks:
   }
 }
 
-spec fn piece_of(site: Site, line: Size, stretch: Stretch) -> Piece {
-  require line < site.lines.size, not site.layout.rows_near(stretch).is_empty()
-
-  rows = site.layout.rows_near(stretch)
-  Piece {
-    line,
-    kind: site.lines[line].kind,
-    stretch,
-    first_row: u32(rows.first),
-    last_row: u32(rows.last),
-  }
-}
-
-// Whether the marks ask at least as much of a cell as a piece does by its width.
-spec fn has_fringe_at(marks: [Mark], site: Site, piece: Piece, row: Int, column: Int) -> Bool {
+// Whether the marks ask at least as much of a cell as a stretch does by its width.
+spec fn has_fringe_at(
+  marks: [Mark],
+  site: Site,
+  placed: PlacedStretch,
+  row: Int,
+  column: Int,
+) -> Bool {
   cell = row * site.layout.columns + column
-  not is_in_fringe(piece.stretch, site.layout, cell)
-    or site.has_cover(marks, piece.line, cell, site.fringe_height(piece.line, piece.stretch, cell))
+  not is_in_fringe(placed.stretch, site.layout, cell)
+    or site.has_cover(
+      marks,
+      placed.line,
+      cell,
+      site.fringe_height(placed.line, placed.stretch, cell),
+    )
 }
 
-spec fn has_fringe_of(marks: [Mark], site: Site, piece: Piece, row: Int) -> Bool {
-  every column in 0..site.layout.columns { has_fringe_at(marks, site, piece, row, column) }
+spec fn has_fringe_of(marks: [Mark], site: Site, placed: PlacedStretch, row: Int) -> Bool {
+  every column in 0..site.layout.columns { has_fringe_at(marks, site, placed, row, column) }
 }
 
-proof fn fringe_is_in_rows(site: Site, piece: Piece, row: Index) {
-  require is_piece(site, piece), row < site.layout.rows
+proof fn fringe_is_in_rows(site: Site, placed: PlacedStretch, row: Index) {
+  require placed.is_of(site), row < site.layout.rows
   claim every column in 0..site.layout.columns {
-    if is_in_fringe(piece.stretch, site.layout, row * site.layout.columns + column) {
-      piece.first_row <= row <= piece.last_row
+    if is_in_fringe(placed.stretch, site.layout, row * site.layout.columns + column) {
+      placed.first_row <= row <= placed.last_row
     }
   } by {
-    fringe.near_is_searched(piece.stretch, site.layout.side, row, column)
+    fringe.near_is_searched(placed.stretch, site.layout.side, row, column)
   }
 }
 
-proof fn pieces_cover_fringes(site: Site, rows: Bands, pieces: [Piece], marks: [Mark]) {
+proof fn stretches_cover_fringes(
+  site: Site,
+  rows: Bands,
+  stretches: [PlacedStretch],
+  marks: [Mark],
+) {
   spec layout = site.layout
 
-  require site.lines.size <= 1 << 56, has_pieces(pieces, site, rows)
-  require every piece in pieces {
+  require site.lines.size <= 1 << 56, has_stretches(stretches, site, rows)
+  require every placed in stretches {
     every row in max(rows.first, 0)..min(rows.last + 1, layout.rows) {
-      has_fringe_of(marks, site, piece, row)
+      has_fringe_of(marks, site, placed, row)
     }
   }
 
@@ -149,8 +148,8 @@ proof fn pieces_cover_fringes(site: Site, rows: Bands, pieces: [Piece], marks: [
     geometry.cell_is_in_rows(layout, cell, rows.first, rows.last)
     geometry.cell_is_in_rows(layout, cell, 0, layout.rows - 1)
     fringe.near_is_searched(stretch, layout.side, row, column)
-    spec piece = piece_of(site, line, stretch)
-    prove has_fringe_of(marks, site, piece, row)
+    spec placed = place(site, line, stretch)
+    prove has_fringe_of(marks, site, placed, row)
   }
 }
 
