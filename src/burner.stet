@@ -7,6 +7,7 @@ import ./decimals { Rounded }
 import ./geometry { Count, Layout, height_places }
 import ./header { Header }
 import ./meetings
+import ./plans
 import ./precision { HeightPlaces, Precision }
 import ./site { Site }
 import ./splits
@@ -185,11 +186,11 @@ fn Burner.burn_cell(edit self, word: [u8]) -> Text? {
   rest = @strip.marks[@next_mark..]
   marks = rest[..rest.find_where(mark => mark.cell != @cell) else rest.size]
   proof plan_splits(@site(), rest, marks.size, @cell, @strip.end)
-  proof @site().marks_show_lines(marks, @cell)
+  proof plans.marks_show_lines(@site(), marks, @cell)
 
   ground = @ground(word)
   new_height = cell_rules.new_height(marks, ground, @precision)
-  proof @site().marks_decide(marks, @cell, ground, @precision, new_height)
+  proof plans.marks_decide(@site(), marks, @cell, ground, @precision, new_height)
   replacement = new_height.map(height => decimals.format(height, height_places))
   @changed_cells += Int(replacement is not none)
 

@@ -2,7 +2,7 @@
 part of burner
 
 spec fn is_rest_of_plan(site: Site, marks: [Mark], cell: Int, end: Int) -> Bool {
-  is_in_order(marks) and site.is_plan(marks, cell, end)
+  is_in_order(marks) and plans.is_plan(site, marks, cell, end)
 }
 
 spec fn lists_clashes(site: Site, listed: [(Conflict, Int)], end: Int) -> Bool {
@@ -36,7 +36,7 @@ proof fn plan_splits(site: Site, marks: [Mark], count: Int, cell: Int, end: Int)
   require is_rest_of_plan(site, marks, cell, end), 0 < count <= marks.size
   require every at in 0..count { marks[at].cell == cell }
   require count == marks.size or marks[count].cell != cell
-  claim cell < end and site.is_plan(marks[..count], cell, cell + 1)
+  claim cell < end and plans.is_plan(site, marks[..count], cell, cell + 1)
   claim is_rest_of_plan(site, marks[count..], cell + 1, end)
 
   prove every mark in marks[count..] { mark.cell > cell }
@@ -69,7 +69,7 @@ proof fn passed_cells_are_kept(
 
   prove every passed in cell..cell + stop.passed { not site.has_line(passed) } by {
     prove every line in 0..site.lines.size { not site.takes(line, passed) } by {
-      if site.takes(line, passed) { site.taking_is_marked(marks, cell, end, line, passed) }
+      if site.takes(line, passed) { plans.taking_is_marked(site, marks, cell, end, line, passed) }
     }
   }
 

@@ -1,7 +1,7 @@
 // What a survey asks of each cell, in the terms that claims use. It's written from the rules, one
 // cell at a time, and knows nothing of strips. Lines are numbered in the survey's order, and cells
 // in reading order.
-import ./cell_rules { Conflict, Mark }
+import ./cell_rules { Conflict }
 import ./decimals { Rounded }
 import ./fringe { is_near, nearest_height }
 import ./geometry { Layout, Segment, Stretch, are_near, max_coordinate }
@@ -273,71 +273,4 @@ spec fn highest(heights: [Int]) -> Int? {
 
   last = heights.last() else return none
   max(highest(heights[..heights.size - 1]) else last, last)
-}
-
-pub spec fn Site.has_meeting(self, line: Int) -> Bool {
-  any meeting in @meetings { meeting.waterway == line or meeting.levee == line }
-}
-
-// Which line a fringe belongs to only matters where a culvert meets a levee.
-pub spec fn Site.shares_marks(self, line: Int) -> Bool {
-  @is_kind(line, :channel) or not @has_meeting(line)
-}
-
-pub spec fn Site.stands_for(self, mark: Mark, line: Int) -> Bool {
-  mark.line == line
-    or (@is_kind(line, mark.kind) and @shares_marks(line) and @shares_marks(mark.line))
-}
-
-pub spec fn Site.is_labeled(self, mark: Mark) -> Bool {
-  @is_kind(mark.line, mark.kind) and (not mark.is_shared or @shares_marks(mark.line))
-}
-
-pub spec fn Site.asks_for(self, mark: Mark) -> Bool {
-  @is_labeled(mark)
-    and if mark.is_fringe {
-      @fringe_heights(mark.line, mark.cell).has(mark.height)
-    } else {
-      @heights(mark.line, mark.cell).has(mark.height)
-    }
-}
-
-// Whether the marks are all that the lines ask of the cells from `start` up to `end`, and no more.
-// A height in a fringe may be left out if a mark that stands for its line asks at least as much.
-pub spec fn Site.matches(self, marks: [Mark], start: Int, end: Int) -> Bool {
-  (every mark in marks { start <= mark.cell < end and @asks_for(mark) })
-    and every line in 0..@lines.size {
-      every cell in start..end {
-        every height in @heights(line, cell) { has_mark(marks, line, cell, height) }
-      }
-    }
-    and @covers_fringes(marks, start, end)
-}
-
-pub spec fn Site.covers_fringes(self, marks: [Mark], start: Int, end: Int) -> Bool {
-  every line in 0..@lines.size {
-    every cell in start..end {
-      every height in @fringe_heights(line, cell) { @has_cover(marks, line, cell, height) }
-    }
-  }
-}
-
-pub spec fn has_mark(marks: [Mark], line: Int, cell: Int, height: Int) -> Bool {
-  any mark in marks {
-    mark.line == line and mark.cell == cell and mark.height == height and not mark.is_fringe
-  }
-}
-
-pub spec fn Site.has_cover(self, marks: [Mark], line: Int, cell: Int, height: Int) -> Bool {
-  any mark in marks {
-    @stands_for(mark, line)
-      and mark.cell == cell
-      and if mark.kind is :levee { mark.height >= height } else { mark.height <= height }
-  }
-}
-
-// The same, where each mark also says rightly whether its levee is open.
-pub spec fn Site.is_plan(self, marks: [Mark], start: Int, end: Int) -> Bool {
-  @matches(marks, start, end)
-    and every mark in marks { mark.is_open == @is_open(mark.line, mark.cell) }
 }

@@ -7,7 +7,8 @@ import ./fringe { Fringe }
 import ./geometry { Bands, Count, Height, Index, Layout, Stretch }
 import ./meetings { Meeting }
 import ./placing { PlacedStretch, place }
-import ./site { Site, has_mark, is_in_fringe, touches_cell }
+import ./plans { has_mark }
+import ./site { Site, is_in_fringe, touches_cell }
 import ./survey { Kind, Line }
 import ./unmarked { Outdone, Unmarked }
 import ./walk { row_is_reached, walk }
@@ -95,7 +96,7 @@ pub fn Planner.next(edit self) -> Strip? {
     @top > old @top
       and strip.end == @top * @site.layout.columns
       and is_in_order(strip.marks)
-      and @site.is_plan(strip.marks, old @top * @site.layout.columns, strip.end)
+      and plans.is_plan(@site, strip.marks, old @top * @site.layout.columns, strip.end)
   }
 
   if @top >= @layout.rows { return none }
@@ -114,7 +115,7 @@ fn with_neighbors(rows: Bands) -> Bands { Bands { first: rows.first - 1, last: r
 fn Planner.plan(self, rows: Bands) -> (Strip, Set<Size>) {
   proved require has_stretches(@active, @site, with_neighbors(rows))
   claim result.0.end == (rows.last + 1) * @layout.columns and is_in_order(result.0.marks)
-  claim @site.is_plan(result.0.marks, rows.first * @layout.columns, result.0.end)
+  claim plans.is_plan(@site, result.0.marks, rows.first * @layout.columns, result.0.end)
 
   (start, end) = (rows.first * @layout.columns, (rows.last + 1) * @layout.columns)
   var outdone = List<Outdone>(), used = Set<Size>()
@@ -151,7 +152,7 @@ fn marks_in(
     site.lines.size <= 1 << 56,
     has_stretches(stretches, site, rows)
   claim is_in_order(result), every mark in result { not mark.is_open }
-  claim site.matches(result, rows.first * layout.columns, (rows.last + 1) * layout.columns)
+  claim plans.matches(site, result, rows.first * layout.columns, (rows.last + 1) * layout.columns)
 
   var marks = List<Mark>()
   for done, placed in stretches {
@@ -207,7 +208,7 @@ fn add_fringes(
 ) {
   proved require are_meeting_lines(site, meeting_lines)
   proved require site.layout == layout, every placed in stretches { placed.is_of(site) }
-  proved require every mark in marks { site.is_labeled(mark) }
+  proved require every mark in marks { plans.is_labeled(site, mark) }
   claim only_adds(old marks, marks, site, rows)
   claim every placed in stretches {
     every row in max(rows.first, 0)..min(rows.last + 1, layout.rows) {
@@ -222,7 +223,7 @@ fn add_fringes(
   prove every one in wide {
     one.placed.is_of(site)
       and one.placed.is_widened(layout)
-      and one.is_shared == site.shares_marks(one.placed.line)
+      and one.is_shared == plans.shares_marks(site, one.placed.line)
   }
 
   prove every placed in stretches {
@@ -284,8 +285,8 @@ fn add_fringe(
 ) -> Bool {
   proved require site.layout == layout, row < layout.rows, wide.placed.is_of(site)
   proved require wide.placed.is_widened(layout),
-    wide.is_shared == site.shares_marks(wide.placed.line)
-  proved require every mark in marks { site.is_labeled(mark) }
+    wide.is_shared == plans.shares_marks(site, wide.placed.line)
+  proved require every mark in marks { plans.is_labeled(site, mark) }
   claim only_adds(old marks, marks, site, Bands { first: row, last: row })
   claim has_fringe_of(marks, site, wide.placed, row)
 

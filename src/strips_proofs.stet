@@ -2,7 +2,7 @@
 part of strips
 
 spec fn are_meeting_lines(site: Site, lines: Set<Size>) -> Bool {
-  every line: Size { lines.has(line) == site.has_meeting(line) }
+  every line: Size { lines.has(line) == plans.has_meeting(site, line) }
 }
 
 spec fn is_highest_last(stretches: [PlacedStretch]) -> Bool {
@@ -22,7 +22,7 @@ spec fn has_stretches(stretches: [PlacedStretch], site: Site, rows: Bands) -> Bo
 
 spec fn is_mark_in(site: Site, rows: Bands, mark: Mark) -> Bool {
   rows.first * site.layout.columns <= mark.cell < (rows.last + 1) * site.layout.columns
-    and site.asks_for(mark)
+    and plans.asks_for(site, mark)
     and not mark.is_open
 }
 
@@ -95,7 +95,8 @@ spec fn has_fringe_at(
 ) -> Bool {
   cell = row * site.layout.columns + column
   not is_in_fringe(placed.stretch, site.layout, cell)
-    or site.has_cover(
+    or plans.has_cover(
+      site,
       marks,
       placed.line,
       cell,
@@ -133,13 +134,18 @@ proof fn stretches_cover_fringes(
     }
   }
 
-  claim site.covers_fringes(marks, rows.first * layout.columns, (rows.last + 1) * layout.columns)
+  claim plans.covers_fringes(
+    site,
+    marks,
+    rows.first * layout.columns,
+    (rows.last + 1) * layout.columns,
+  )
 
   prove every line in 0..site.lines.size {
     every cell in rows.first * layout.columns..(rows.last + 1) * layout.columns {
       every stretch in site.stretches(line) {
         if is_in_fringe(stretch, layout, cell) {
-          site.has_cover(marks, line, cell, site.fringe_height(line, stretch, cell))
+          plans.has_cover(site, marks, line, cell, site.fringe_height(line, stretch, cell))
         }
       }
     }
@@ -158,7 +164,8 @@ proof fn stretches_cover_fringes(
 proof fn strip_is_planned(site: Site, closed: [Mark], opened: [Mark], first: Int, last: Int) {
   spec columns = site.layout.columns
 
-  require site.matches(closed, (first - 1) * columns, (last + 2) * columns), is_in_order(closed)
+  require plans.matches(site, closed, (first - 1) * columns, (last + 2) * columns),
+    is_in_order(closed)
   require opened.size == closed.size
   require every at, mark in closed {
     opened[at] == Mark { ..mark, is_open: culverts.is_open(closed, site.meetings, mark, columns) }
@@ -168,7 +175,7 @@ proof fn strip_is_planned(site: Site, closed: [Mark], opened: [Mark], first: Int
   spec end = (last + 1) * columns
   spec kept = opened.filter(mark => start <= mark.cell < end)
   claim is_in_order(kept)
-  claim site.is_plan(kept, start, end)
+  claim plans.is_plan(site, kept, start, end)
 
   prove every mark in closed {
     if start <= mark.cell < end {
@@ -184,7 +191,7 @@ proof fn piercings_are_seen(site: Site, marks: [Mark], mark: Mark, first: Int, l
   spec start = (first - 1) * columns
   spec end = (last + 2) * columns
 
-  require site.matches(marks, start, end), site.asks_for(mark)
+  require plans.matches(site, marks, start, end), plans.asks_for(site, mark)
   require first * columns <= mark.cell < (last + 1) * columns
 
   claim culverts.is_reached(marks, site.meetings, mark, columns)
@@ -206,13 +213,13 @@ proof fn piercings_are_seen(site: Site, marks: [Mark], mark: Mark, first: Int, l
 
   // A levee that a culvert meets has marks of its own, and no other is ever opened.
   prove every near: Int {
-    if not site.shares_marks(mark.line)
+    if not plans.shares_marks(site, mark.line)
         and geometry.are_near(near, mark.cell, columns)
         and site.takes(mark.line, near) {
       start <= near < end and any other in marks { other.line == mark.line and other.cell == near }
     }
   } by {
-    site.taking_is_marked(marks, start, end, mark.line, near)
+    plans.taking_is_marked(site, marks, start, end, mark.line, near)
   }
 
   prove every near in start..end {
@@ -225,7 +232,7 @@ proof fn piercings_are_seen(site: Site, marks: [Mark], mark: Mark, first: Int, l
     site.takes(other.line, other.cell) and site.is_kind(other.line, other.kind)
   }
 
-  if mark.kind is :levee and site.has_meeting(mark.line) {
+  if mark.kind is :levee and plans.has_meeting(site, mark.line) {
     crossings_are_seen(site, marks, start, end, mark)
   }
 }
@@ -233,7 +240,7 @@ proof fn piercings_are_seen(site: Site, marks: [Mark], mark: Mark, first: Int, l
 proof fn crossings_are_seen(site: Site, marks: [Mark], start: Int, end: Int, levee: Mark) {
   spec columns = site.layout.columns
 
-  require site.matches(marks, start, end), start <= levee.cell < end
+  require plans.matches(site, marks, start, end), start <= levee.cell < end
   require levee.kind is :levee, site.is_kind(levee.line, :levee)
   require every near: Int {
     if geometry.are_near(near, levee.cell, columns) and site.takes(levee.line, near) {
@@ -244,7 +251,7 @@ proof fn crossings_are_seen(site: Site, marks: [Mark], start: Int, end: Int, lev
   claim culverts.is_crossed(marks, site.meetings, levee, columns)
     == site.is_crossed(levee.line, levee.cell)
 
-  site.marks_show_cell(marks, start, end, levee.cell)
+  plans.marks_show_cell(site, marks, start, end, levee.cell)
   prove every other in marks {
     if other.kind is :levee {
       culverts.is_pierced(marks, site.meetings, other)
@@ -261,7 +268,7 @@ proof fn crossings_are_seen(site: Site, marks: [Mark], start: Int, end: Int, lev
       }
     }
   } by {
-    site.marks_show_cell(marks, start, end, near)
+    plans.marks_show_cell(site, marks, start, end, near)
   }
 
   prove every line in 0..site.lines.size {
@@ -271,17 +278,17 @@ proof fn crossings_are_seen(site: Site, marks: [Mark], start: Int, end: Int, lev
 }
 
 proof fn culverts_are_seen(site: Site, marks: [Mark], start: Int, end: Int, levee: Mark) {
-  require site.matches(marks, start, end), start <= levee.cell < end, levee.kind is :levee
+  require plans.matches(site, marks, start, end), start <= levee.cell < end, levee.kind is :levee
   claim culverts.is_pierced(marks, site.meetings, levee)
     == site.has_culvert_under(levee.line, levee.cell)
 
-  site.marks_show_cell(marks, start, end, levee.cell)
+  plans.marks_show_cell(site, marks, start, end, levee.cell)
 }
 
 proof fn waterways_are_seen(site: Site, marks: [Mark], start: Int, end: Int, near: Int, cell: Int) {
-  require site.matches(marks, start, end), start <= near < end, start <= cell < end
+  require plans.matches(site, marks, start, end), start <= near < end, start <= cell < end
   claim culverts.share_waterway(marks, near, cell) == site.share_waterway(near, cell)
 
-  site.marks_show_cell(marks, start, end, near)
-  site.marks_show_cell(marks, start, end, cell)
+  plans.marks_show_cell(site, marks, start, end, near)
+  plans.marks_show_cell(site, marks, start, end, cell)
 }
