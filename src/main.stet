@@ -11,8 +11,8 @@ import ./geometry { height_places }
 import ./header { BadHeader }
 import ./outputs { Output }
 import ./precision { HeightPlaces }
+import ./sparing { Canceled }
 import ./survey { BadSurvey }
-import ./unmarked { Canceled }
 import ./words
 
 const piece_size = 1 << 16  // The header has to be within the first piece.

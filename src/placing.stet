@@ -33,3 +33,12 @@ pub spec fn place(site: Site, line: Size, stretch: Stretch) -> PlacedStretch {
     last_row: u32(rows.last),
   }
 }
+
+// Whether these are the survey's stretches, and include all that reach the rows.
+pub spec fn has_stretches(stretches: [PlacedStretch], site: Site, rows: Bands) -> Bool {
+  (every placed in stretches { placed.is_of(site) }) and every placed: PlacedStretch {
+    if placed.is_of(site) and placed.last_row >= rows.first and placed.first_row <= rows.last {
+      stretches.has(placed)
+    }
+  }
+}

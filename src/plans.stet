@@ -2,6 +2,7 @@
 // This joins the rules in site.stet to the strips that the program works in.
 import ./cell_rules { Mark }
 import ./decimals { Rounded }
+import ./geometry { Bands }
 import ./precision { Precision }
 import ./site { Site }
 
@@ -74,4 +75,16 @@ pub spec fn has_cover(site: Site, marks: [Mark], line: Int, cell: Int, height: I
       and mark.cell == cell
       and if mark.kind is :levee { mark.height >= height } else { mark.height <= height }
   }
+}
+
+spec fn is_mark_in(site: Site, rows: Bands, mark: Mark) -> Bool {
+  rows.first * site.layout.columns <= mark.cell < (rows.last + 1) * site.layout.columns
+    and asks_for(site, mark)
+    and not mark.is_open
+}
+
+// Whether the marks are all kept, and any new ones are asked for in these rows.
+pub spec fn only_adds(before: [Mark], after: [Mark], site: Site, rows: Bands) -> Bool {
+  (every mark in before { after.has(mark) })
+    and every mark in after { before.has(mark) or is_mark_in(site, rows, mark) }
 }

@@ -1,35 +1,10 @@
 // Proves that a strip has exactly the marks that the survey asks of its rows.
 part of strips
 
-spec fn are_meeting_lines(site: Site, lines: Set<Size>) -> Bool {
-  every line: Size { lines.has(line) == plans.has_meeting(site, line) }
-}
-
 spec fn is_highest_last(stretches: [PlacedStretch]) -> Bool {
   every later in 0..stretches.size {
     every earlier in 0..later { stretches[earlier].first_row >= stretches[later].first_row }
   }
-}
-
-// Whether these are the survey's stretches, and include all that reach the rows.
-spec fn has_stretches(stretches: [PlacedStretch], site: Site, rows: Bands) -> Bool {
-  (every placed in stretches { placed.is_of(site) }) and every placed: PlacedStretch {
-    if placed.is_of(site) and placed.last_row >= rows.first and placed.first_row <= rows.last {
-      stretches.has(placed)
-    }
-  }
-}
-
-spec fn is_mark_in(site: Site, rows: Bands, mark: Mark) -> Bool {
-  rows.first * site.layout.columns <= mark.cell < (rows.last + 1) * site.layout.columns
-    and plans.asks_for(site, mark)
-    and not mark.is_open
-}
-
-// Whether the marks are all kept, and any new ones are asked for in these rows.
-spec fn only_adds(before: [Mark], after: [Mark], site: Site, rows: Bands) -> Bool {
-  (every mark in before { after.has(mark) })
-    and every mark in after { before.has(mark) or is_mark_in(site, rows, mark) }
 }
 
 spec fn has_mark_of(marks: [Mark], site: Site, placed: PlacedStretch, cell: Int) -> Bool {
@@ -82,80 +57,6 @@ proof fn stretches_give_every_mark(
     every segment in site.segments(line) {
       any stretch in site.stretches(line) { stretch.segment == segment }
     }
-  }
-}
-
-// Whether the marks ask at least as much of a cell as a stretch does by its width.
-spec fn has_fringe_at(
-  marks: [Mark],
-  site: Site,
-  placed: PlacedStretch,
-  row: Int,
-  column: Int,
-) -> Bool {
-  cell = row * site.layout.columns + column
-  not is_in_fringe(placed.stretch, site.layout, cell)
-    or plans.has_cover(
-      site,
-      marks,
-      placed.line,
-      cell,
-      site.fringe_height(placed.line, placed.stretch, cell),
-    )
-}
-
-spec fn has_fringe_of(marks: [Mark], site: Site, placed: PlacedStretch, row: Int) -> Bool {
-  every column in 0..site.layout.columns { has_fringe_at(marks, site, placed, row, column) }
-}
-
-proof fn fringe_is_in_rows(site: Site, placed: PlacedStretch, row: Index) {
-  require placed.is_of(site), row < site.layout.rows
-  claim every column in 0..site.layout.columns {
-    if is_in_fringe(placed.stretch, site.layout, row * site.layout.columns + column) {
-      placed.first_row <= row <= placed.last_row
-    }
-  } by {
-    fringe.near_is_searched(placed.stretch, site.layout.side, row, column)
-  }
-}
-
-proof fn stretches_cover_fringes(
-  site: Site,
-  rows: Bands,
-  stretches: [PlacedStretch],
-  marks: [Mark],
-) {
-  spec layout = site.layout
-
-  require site.lines.size <= 1 << 56, has_stretches(stretches, site, rows)
-  require every placed in stretches {
-    every row in max(rows.first, 0)..min(rows.last + 1, layout.rows) {
-      has_fringe_of(marks, site, placed, row)
-    }
-  }
-
-  claim plans.covers_fringes(
-    site,
-    marks,
-    rows.first * layout.columns,
-    (rows.last + 1) * layout.columns,
-  )
-
-  prove every line in 0..site.lines.size {
-    every cell in rows.first * layout.columns..(rows.last + 1) * layout.columns {
-      every stretch in site.stretches(line) {
-        if is_in_fringe(stretch, layout, cell) {
-          plans.has_cover(site, marks, line, cell, site.fringe_height(line, stretch, cell))
-        }
-      }
-    }
-  } by {
-    (row, column) = (cell / layout.columns, cell % layout.columns)
-    geometry.cell_is_in_rows(layout, cell, rows.first, rows.last)
-    geometry.cell_is_in_rows(layout, cell, 0, layout.rows - 1)
-    fringe.near_is_searched(stretch, layout.side, row, column)
-    spec placed = place(site, line, stretch)
-    prove has_fringe_of(marks, site, placed, row)
   }
 }
 
