@@ -200,7 +200,7 @@ fn Burner.burn_cell(edit self, word: [u8]) -> Text? {
   var taking = List<Size>()
   if clash is not none or filled is not none {
     taking = marks.map(mark => mark.line)
-    taking.append(@strip.unmarked.lines_at(@header.layout, @cell))
+    taking.append(@strip.spared.lines_at(@header.layout, @cell))
   }
 
   for found in [clash, filled] {

@@ -7,8 +7,7 @@ import ./survey { Kind }
 // What one segment asks of one cell: its highest crest there, or its lowest bed.
 // Cells are numbered in reading order, and lines in the survey's. `is_open` says that this is a
 // levee that's open here, and `is_fringe` that the segment takes the cell only by its width.
-// `is_shared` says that it may stand for other lines of its kind too, since no culvert tells them
-// apart.
+// `is_pooled` says that it may cover other lines of its kind too (see sparing.stet).
 pub data Mark {
   cell: Int,
   line: Size,
@@ -16,7 +15,7 @@ pub data Mark {
   height: Height,
   is_open: Bool = false,
   is_fringe: Bool = false,
-  is_shared: Bool = false,
+  is_pooled: Bool = false,
 }
 
 pub type Conflict =
@@ -27,16 +26,6 @@ pub type Conflict =
   | outside   // this line leaves the grid, and has been cut off at its edge
   | split     // this waterway leaves the grid here, and comes back
   | no_levee  // this culvert shares no cell with a levee that it meets
-
-// A higher crest asks more of a cell, and so does a lower bed.
-pub fn demand(kind: Kind, height: Height) -> Int {
-  if kind is :levee { height } else { -height }
-}
-
-// Whether this mark already asks at least this much of a cell.
-pub fn Mark.covers(self, cell: Int, kind: Kind, height: Height) -> Bool {
-  @cell == cell and demand(kind, @height) >= demand(kind, height)
-}
 
 // Whether this is a waterway's mark, in a cell that its line itself touches.
 pub fn Mark.is_water_line(self) -> Bool { @kind is not :levee and not @is_fringe }

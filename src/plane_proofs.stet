@@ -134,7 +134,7 @@ spec fn are_one_point(on_a: Spot, a: Segment, on_b: Spot, b: Segment) -> Bool {
     and on_a.scaled(a.start.y, a.end.y) * on_b.total == on_b.scaled(b.start.y, b.end.y) * on_a.total
 }
 
-proof fn point_is_shared(on_a: Spot, a: Segment, on_b: Spot, b: Segment) {
+proof fn point_is_pooled(on_a: Spot, a: Segment, on_b: Spot, b: Segment) {
   require are_one_point(on_a, a, on_b, b)
   claim share_a_point(a, b)
 }
@@ -231,9 +231,9 @@ proof fn slanted_segments_cross(a: Segment, b: Segment) {
   spec along_a = offset(b, a.start.x, a.start.y)
   spec along_b = -offset(a, b.start.x, b.start.y)
   if total > 0 {
-    point_is_shared(Spot { done: along_a, total }, a, Spot { done: along_b, total }, b)
+    point_is_pooled(Spot { done: along_a, total }, a, Spot { done: along_b, total }, b)
   } else {
-    point_is_shared(
+    point_is_pooled(
       Spot { done: -along_a, total: -total },
       a,
       Spot { done: -along_b, total: -total },
@@ -249,7 +249,7 @@ proof fn parallel_segments_overlap(a: Segment, b: Segment) {
 
   if a.start.x == a.end.x and b.start.x == b.end.x {
     spec y = max(bounds(a).top, bounds(b).top)
-    point_is_shared(spot_at(a.start.y, a.end.y, y), a, spot_at(b.start.y, b.end.y, y), b)
+    point_is_pooled(spot_at(a.start.y, a.end.y, y), a, spot_at(b.start.y, b.end.y, y), b)
   } else {
     spec x = max(bounds(a).left, bounds(b).left)
     (on_a, on_b) = (spot_at(a.start.x, a.end.x, x), spot_at(b.start.x, b.end.x, x))
@@ -259,7 +259,7 @@ proof fn parallel_segments_overlap(a: Segment, b: Segment) {
       same_x_same_point(on_b, b, on_a, a)
     }
 
-    point_is_shared(on_a, a, on_b, b)
+    point_is_pooled(on_a, a, on_b, b)
   }
 }
 

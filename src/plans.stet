@@ -12,20 +12,18 @@ pub spec fn has_meeting(site: Site, line: Int) -> Bool {
   any meeting in site.meetings { meeting.waterway == line or meeting.levee == line }
 }
 
-// Which line a fringe belongs to only matters where a culvert meets a levee.
-pub spec fn shares_marks(site: Site, line: Int) -> Bool {
+// Whether a line is in one pool with others of its kind (see sparing.stet).
+pub spec fn is_pooled(site: Site, line: Int) -> Bool {
   site.is_kind(line, :channel) or not has_meeting(site, line)
 }
 
-pub spec fn stands_for(site: Site, mark: Mark, line: Int) -> Bool {
+pub spec fn is_in_pool_of(site: Site, mark: Mark, line: Int) -> Bool {
   mark.line == line
-    or (site.is_kind(line, mark.kind)
-      and shares_marks(site, line)
-      and shares_marks(site, mark.line))
+    or (site.is_kind(line, mark.kind) and is_pooled(site, line) and is_pooled(site, mark.line))
 }
 
 pub spec fn is_labeled(site: Site, mark: Mark) -> Bool {
-  site.is_kind(mark.line, mark.kind) and (not mark.is_shared or shares_marks(site, mark.line))
+  site.is_kind(mark.line, mark.kind) and (not mark.is_pooled or is_pooled(site, mark.line))
 }
 
 pub spec fn asks_for(site: Site, mark: Mark) -> Bool {
@@ -38,7 +36,7 @@ pub spec fn asks_for(site: Site, mark: Mark) -> Bool {
 }
 
 // Whether the marks are all that the lines ask of the cells from `start` up to `end`, and no more.
-// A height in a fringe may be left out if a mark that stands for its line asks at least as much.
+// A height in a fringe may be left out if another mark covers it.
 pub spec fn matches(site: Site, marks: [Mark], start: Int, end: Int) -> Bool {
   (every mark in marks { start <= mark.cell < end and asks_for(site, mark) })
     and every line in 0..site.lines.size {
@@ -69,9 +67,10 @@ pub spec fn has_mark(marks: [Mark], line: Int, cell: Int, height: Int) -> Bool {
   }
 }
 
+// Whether a mark of this line's pool asks at least this much of a cell.
 pub spec fn has_cover(site: Site, marks: [Mark], line: Int, cell: Int, height: Int) -> Bool {
   any mark in marks {
-    stands_for(site, mark, line)
+    is_in_pool_of(site, mark, line)
       and mark.cell == cell
       and if mark.kind is :levee { mark.height >= height } else { mark.height <= height }
   }

@@ -55,7 +55,7 @@ pub proof fn marks_show_cell(site: Site, marks: [Mark], start: Int, end: Int, ce
 
   claim every line in 0..site.lines.size {
     if site.takes(line, cell) {
-      any mark in marks { stands_for(site, mark, line) and mark.cell == cell }
+      any mark in marks { is_in_pool_of(site, mark, line) and mark.cell == cell }
     }
   }
 
@@ -79,6 +79,6 @@ pub proof fn taking_is_marked(
   require matches(site, marks, start, end), site.takes(line, cell)
   claim 0 <= line < site.lines.size and 0 <= cell < site.layout.rows * site.layout.columns
   claim if start <= cell < end {
-    any mark in marks { stands_for(site, mark, line) and mark.cell == cell }
+    any mark in marks { is_in_pool_of(site, mark, line) and mark.cell == cell }
   }
 }

@@ -1,45 +1,94 @@
-// Marks the fringes of wide lines, and spares them the marks that would make no difference.
+// Marks the fringes of wide lines, and spares them the marks that would make no difference. Where
+// points are close together, hundreds of wide stretches may take one cell, whether they're of one
+// line or of many, and only the one that asks the most decides its height.
+//
+// - The lines of one kind are in one *pool*. But a levee or a culvert that's in a meeting has a
+//   pool of its own, since it matters which levee is opened, and by which culvert.
+// - A mark *covers* a stretch in a cell if it's of the same pool, and asks at least as much there.
+// - A stretch is *spared* its mark in a cell of its fringe where it's covered.
+//
+// A conflict's row still has to name every line in its cell. So the stretches that another line
+// covered are kept, and Spared.lines_at tests them again for just those cells.
 import tasks
-import ./cell_rules { Mark, demand }
+import ./cell_rules { Mark }
 import ./fringe { Fringe }
 import ./geometry { Bands, Height, Index, Layout }
+import ./meetings { Meeting }
 import ./placing { PlacedStretch, has_stretches, place }
-import ./plans { only_adds }
+import ./plans { covers_fringes, has_cover, only_adds }
 import ./site { Site, is_in_fringe }
+import ./survey { Kind }
 
 part sparing_proofs
 
-// Where points are close together, hundreds of wide stretches may take one cell, whether they're of
-// one line or of many. So a stretch only adds a mark if the latest one there doesn't cover it, and
-// those that ask the most go first. `latest` has the position in `marks` of each column's latest
-// mark.
+// Says which pool a line is in. `meeting_lines` has both lines of each meeting.
+pub type Pools { meeting_lines: Set<Size> }
+
+pub fn Pools.new(meetings: Set<Meeting>) -> Pools {
+  var meeting_lines = Set.of(meetings.map(meeting => meeting.levee))
+  meeting_lines.extend(meetings.map(meeting => meeting.waterway))
+  Pools { meeting_lines }
+}
+
+// A stretch that has a fringe. `is_pooled` says that it's in the pool of its kind.
+type Wide { placed: PlacedStretch, fringe: Fringe, is_pooled: Bool }
+  claim @fringe.stretch == @placed.stretch and @fringe.is_crest == (@placed.kind is :levee)
+
+fn Wide.new(placed: PlacedStretch, pools: Pools) -> Wide {
+  is_pooled = placed.kind is :channel or not pools.meeting_lines.has(placed.line)
+  Wide { placed, fringe: Fringe(placed.stretch, placed.kind is :levee), is_pooled }
+}
+
+// Returns a key that's the same for just the stretches of one pool.
+fn Wide.pool(self) -> (Bool, Int) {
+  (@is_pooled, if @is_pooled { Int(@placed.kind) } else { @placed.line })
+}
+
+// A higher crest asks more of a cell, and so does a lower bed.
+fn demand(kind: Kind, height: Height) -> Int {
+  if kind is :levee { height } else { -height }
+}
+
+// Says which line covers a stretch in a cell.
+type Cover = uncovered | own_line | other_line
+
+// Whether the mark `at` covers this stretch, if it asks for this height in this cell.
+inline fn Wide.cover(self, marks: [Mark], at: Size, cell: Int, height: Height) -> Cover {
+  mark = marks.get(at) else return :uncovered
+  kind = @placed.kind
+  if mark.cell != cell or demand(kind, mark.height) < demand(kind, height) { return :uncovered }
+  if mark.line == @placed.line { return :own_line }
+  if mark.is_pooled and @is_pooled and mark.kind == kind { :other_line } else { :uncovered }
+}
+
+// Adds marks for the stretches' fringes in these rows. A stretch is only compared with the latest
+// mark in a cell, so one pool goes at a time, and in it those that ask the most go first.
 pub fn add_fringes(
   edit marks: List<Mark>,
   stretches: [PlacedStretch],
-  meeting_lines: Set<Size>,
+  pools: Pools,
   layout: Layout,
   rows: Bands,
-  edit outdone: List<Outdone>,
   site: ProofOnly<Site>,
-) {
-  proved require are_meeting_lines(site, meeting_lines)
-  proved require site.layout == layout, every placed in stretches { placed.is_of(site) }
+) -> Spared {
+  proved require pools.are_of(site), site.layout == layout, site.lines.size <= 1 << 56
+  proved require has_stretches(stretches, site, rows)
   proved require every mark in marks { plans.is_labeled(site, mark) }
   claim only_adds(old marks, marks, site, rows)
-  claim every placed in stretches {
-    every row in max(rows.first, 0)..min(rows.last + 1, layout.rows) {
-      has_fringe_of(marks, site, placed, row)
-    }
-  }
+  claim covers_fringes(site, marks, rows.first * layout.columns, (rows.last + 1) * layout.columns)
 
   var wide =
-    stretches.filter(placed => placed.is_widened(layout)).map(placed => Wide(placed, meeting_lines))
-  if wide.is_empty() { return }
-  wide.sort_by(one => (one.group(), -demand(one.placed.kind, one.fringe.utmost_height())))
+    stretches.filter(placed => placed.is_widened(layout)).map(placed => Wide(placed, pools))
+  if wide.is_empty() {
+    proof stretches_cover_fringes(site, rows, stretches, marks)
+    return Spared.new()
+  }
+
+  wide.sort_by(one => (one.pool(), -demand(one.placed.kind, one.fringe.utmost_height())))
   prove every one in wide {
     one.placed.is_of(site)
       and one.placed.is_widened(layout)
-      and one.is_shared == plans.shares_marks(site, one.placed.line)
+      and one.is_pooled == plans.is_pooled(site, one.placed.line)
   }
 
   prove every placed in stretches {
@@ -49,7 +98,7 @@ pub fn add_fringes(
   }
 
   var latest = List<Size>.filled(layout.columns, 0)
-  var is_outdone = List.filled(wide.size, false)
+  var needs_naming = List.filled(wide.size, false)
   in_grid = rows.within(layout.all_rows())
   for row in in_grid.first..in_grid.last + 1 {
     invariant only_adds(old marks, marks, site, rows)
@@ -64,33 +113,23 @@ pub fn add_fringes(
 
       proof fringe_is_in_rows(site, one.placed, row)
       if one.placed.first_row <= row <= one.placed.last_row {
-        if add_fringe(edit marks, edit latest, one, layout, row, site) { is_outdone[done] = true }
+        covered_by_other = add_fringe(edit marks, edit latest, one, layout, row, site)
+        if covered_by_other { needs_naming[done] = true }
       }
     }
   }
 
+  proof stretches_cover_fringes(site, rows, stretches, marks)
+  var spared = Spared.new()
   for at, one in wide {
-    if is_outdone[at] {
-      near = Bands { first: one.placed.first_row, last: one.placed.last_row }
-      outdone.push(Outdone { line: one.placed.line, fringe: one.fringe, rows: near })
-    }
+    if needs_naming[at] { spared.add(one) }
   }
+
+  spared
 }
 
-type Wide { placed: PlacedStretch, fringe: Fringe, is_shared: Bool }
-  claim @fringe.stretch == @placed.stretch and @fringe.is_crest == (@placed.kind is :levee)
-
-fn Wide.new(placed: PlacedStretch, meeting_lines: Set<Size>) -> Wide {
-  is_shared = placed.kind is :channel or not meeting_lines.has(placed.line)
-  Wide { placed, fringe: Fringe(placed.stretch, placed.kind is :levee), is_shared }
-}
-
-// It's the same for stretches whose marks may cover each other.
-fn Wide.group(self) -> Int {
-  if @is_shared { -1 - Int(@placed.kind) } else { @placed.line }
-}
-
-// Returns whether it may have left a cell to another line's mark.
+// Adds one row of a fringe. `latest` has the position in `marks` of each column's latest mark.
+// Returns whether another line may have covered the stretch somewhere.
 fn add_fringe(
   edit marks: List<Mark>,
   edit latest: [Size],
@@ -101,14 +140,14 @@ fn add_fringe(
 ) -> Bool {
   proved require site.layout == layout, row < layout.rows, wide.placed.is_of(site)
   proved require wide.placed.is_widened(layout),
-    wide.is_shared == plans.shares_marks(site, wide.placed.line)
+    wide.is_pooled == plans.is_pooled(site, wide.placed.line)
   proved require every mark in marks { plans.is_labeled(site, mark) }
   claim only_adds(old marks, marks, site, Bands { first: row, last: row })
   claim has_fringe_of(marks, site, wide.placed, row)
 
   (line, kind, utmost) = (wide.placed.line, wide.placed.kind, wide.fringe.utmost_height())
   columns = wide.fringe.columns(layout, row)
-  var is_outdone = false
+  var covered_by_other = false
   for column in columns.first..columns.last + 1 {
     invariant only_adds(old marks, marks, site, Bands { first: row, last: row })
     invariant every earlier in 0..min(column, layout.columns) {
@@ -117,55 +156,51 @@ fn add_fringe(
 
     cell = row * layout.columns + column
     proof geometry.cell_has_its_place(layout, row, column)
-    if is_covered(marks, latest[column], wide, cell, utmost, edit is_outdone) { continue }
-    height = wide.fringe.height(layout.side, row, column) else continue
-    if is_covered(marks, latest[column], wide, cell, height, edit is_outdone) { continue }
-    latest[column] = marks.size
-    prove is_in_fringe(wide.placed.stretch, layout, cell)
-      and height == site.fringe_height(line, wide.placed.stretch, cell)
-    marks.push(Mark { cell, line, kind, height, is_fringe: true, is_shared: wide.is_shared })
+
+    // The height in a cell is slow to work out, and isn't needed if the utmost one is covered.
+    var cover = wide.cover(marks, latest[column], cell, utmost)
+    if cover is :uncovered {
+      height = wide.fringe.height(layout.side, row, column) else continue
+      cover = wide.cover(marks, latest[column], cell, height)
+      if cover is :uncovered {
+        latest[column] = marks.size
+        prove is_in_fringe(wide.placed.stretch, layout, cell)
+          and height == site.fringe_height(line, wide.placed.stretch, cell)
+        marks.push(Mark { cell, line, kind, height, is_fringe: true, is_pooled: wide.is_pooled })
+      }
+    }
+
+    if cover is :other_line { covered_by_other = true }
   }
 
-  is_outdone
+  covered_by_other
 }
 
-// Sets `is_outdone` if it's covered by another line's mark.
-inline fn is_covered(
-  marks: [Mark],
-  at: Size,
-  wide: Wide,
-  cell: Int,
-  height: Height,
-  edit is_outdone: Bool,
-) -> Bool {
-  mark = marks.get(at) else return false
-  if not mark.covers(cell, wide.placed.kind, height) { return false }
-  if mark.line == wide.placed.line { return true }
-  if not (mark.is_shared and wide.is_shared and mark.kind == wide.placed.kind) { return false }
-  is_outdone = true
-  true
-}
-
-// A wide stretch of a line, which went without a mark somewhere in a strip.
-pub data Outdone { line: Size, fringe: Fringe, rows: Bands }
+data SparedStretch { line: Size, fringe: Fringe, rows: Bands }
 
 // The columns that one of the stretches may take in a row.
 data Span { stretch: Size, columns: Bands }
 
-// `waiting` has the spans in `row` that begin further right, with the leftmost last.
-pub type Unmarked {
-  stretches: List<Outdone>,
+// The stretches of a strip that another line covered somewhere. `waiting` has the spans in `row`
+// that begin further right, with the leftmost last.
+pub type Spared {
+  stretches: List<SparedStretch> = [],
   row: Index? = none,
   waiting: List<Span> = [],
   active: List<Span> = [],
 }
 
-pub fn Unmarked.new(take stretches: List<Outdone>) -> Unmarked { Unmarked { stretches } }
+pub fn Spared.new() -> Spared { Spared {} }
+
+fn Spared.add(edit self, wide: Wide) {
+  rows = Bands { first: wide.placed.first_row, last: wide.placed.last_row }
+  @stretches.push(SparedStretch { line: wide.placed.line, fringe: wide.fringe, rows })
+}
 
 pub type Canceled {}
 
 // Returns the lines whose stretches have a cell in their fringes. Cells come in reading order.
-pub fn Unmarked.lines_at(edit self, layout: Layout, cell: Int) -> List<Size> {
+pub fn Spared.lines_at(edit self, layout: Layout, cell: Int) -> List<Size> {
   if @stretches.is_empty() { return [] }
 
   // Thousands of lines may take each cell, and then naming them takes far longer than planning did.
@@ -177,7 +212,7 @@ pub fn Unmarked.lines_at(edit self, layout: Layout, cell: Int) -> List<Size> {
 
   var lines = Set<Size>()
   for span in @active {
-    Outdone { line, fringe, .. } = @stretches[span.stretch]
+    SparedStretch { line, fringe, .. } = @stretches[span.stretch]
     if not lines.has(line) and fringe.height(layout.side, row, column) is not none {
       lines.add(line)
     }
@@ -186,7 +221,7 @@ pub fn Unmarked.lines_at(edit self, layout: Layout, cell: Int) -> List<Size> {
   lines.keys()
 }
 
-fn Unmarked.begin_row(edit self, layout: Layout, row: Index) {
+fn Spared.begin_row(edit self, layout: Layout, row: Index) {
   @row = row
   @active.clear()
   @waiting.clear()

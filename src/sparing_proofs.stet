@@ -1,8 +1,8 @@
 // Proves that each cell of a stretch's fringe has a mark that covers it.
 part of sparing
 
-pub spec fn are_meeting_lines(site: Site, lines: Set<Size>) -> Bool {
-  every line: Size { lines.has(line) == plans.has_meeting(site, line) }
+pub spec fn Pools.are_of(self, site: Site) -> Bool {
+  every line: Size { @meeting_lines.has(line) == plans.has_meeting(site, line) }
 }
 
 // Whether the marks ask at least as much of a cell as a stretch does by its width.
@@ -15,7 +15,7 @@ spec fn has_fringe_at(
 ) -> Bool {
   cell = row * site.layout.columns + column
   not is_in_fringe(placed.stretch, site.layout, cell)
-    or plans.has_cover(
+    or has_cover(
       site,
       marks,
       placed.line,
@@ -24,7 +24,7 @@ spec fn has_fringe_at(
     )
 }
 
-pub spec fn has_fringe_of(marks: [Mark], site: Site, placed: PlacedStretch, row: Int) -> Bool {
+spec fn has_fringe_of(marks: [Mark], site: Site, placed: PlacedStretch, row: Int) -> Bool {
   every column in 0..site.layout.columns { has_fringe_at(marks, site, placed, row, column) }
 }
 
@@ -39,7 +39,7 @@ proof fn fringe_is_in_rows(site: Site, placed: PlacedStretch, row: Index) {
   }
 }
 
-pub proof fn stretches_cover_fringes(
+proof fn stretches_cover_fringes(
   site: Site,
   rows: Bands,
   stretches: [PlacedStretch],
@@ -54,18 +54,13 @@ pub proof fn stretches_cover_fringes(
     }
   }
 
-  claim plans.covers_fringes(
-    site,
-    marks,
-    rows.first * layout.columns,
-    (rows.last + 1) * layout.columns,
-  )
+  claim covers_fringes(site, marks, rows.first * layout.columns, (rows.last + 1) * layout.columns)
 
   prove every line in 0..site.lines.size {
     every cell in rows.first * layout.columns..(rows.last + 1) * layout.columns {
       every stretch in site.stretches(line) {
         if is_in_fringe(stretch, layout, cell) {
-          plans.has_cover(site, marks, line, cell, site.fringe_height(line, stretch, cell))
+          has_cover(site, marks, line, cell, site.fringe_height(line, stretch, cell))
         }
       }
     }

@@ -8,18 +8,18 @@ import ./meetings { Meeting }
 import ./placing { PlacedStretch, has_stretches, place }
 import ./plans { has_mark, only_adds }
 import ./site { Site, touches_cell }
-import ./sparing { Outdone, Unmarked, add_fringes, are_meeting_lines, stretches_cover_fringes }
+import ./sparing { Pools, Spared }
 import ./survey { Kind, Line }
 import ./walk { row_is_reached, walk }
 
 part strips_proofs
 
-// `meeting_lines` has both lines of each meeting. `waiting` has the stretches that begin further
-// down, with the highest last. `top` is the first row that hasn't been planned.
+// `waiting` has the stretches that begin further down, with the highest last. `top` is the first
+// row that hasn't been planned.
 pub type Planner {
   layout: Layout,
   meetings: Set<Meeting>,
-  meeting_lines: Set<Size>,
+  pools: Pools,
   strip_rows: Count,
   waiting: List<PlacedStretch>,
   active: List<PlacedStretch> = [],
@@ -28,7 +28,7 @@ pub type Planner {
   pub readonly site: ProofOnly<Site>,
 }
   claim @site.layout == @layout and @top <= @layout.rows and @site.lines.size <= 1 << 56
-  claim identical(@site.meetings, @meetings) and are_meeting_lines(@site, @meeting_lines)
+  claim identical(@site.meetings, @meetings) and @pools.are_of(@site)
   claim every placed in @waiting { placed.is_of(@site) }
   claim every placed in @active { placed.is_of(@site) }
   claim is_highest_last(@waiting)
@@ -41,7 +41,7 @@ pub type Planner {
   }
 
 // The marks are in order of their cells, all of which come before the cell `end`.
-pub data Strip { marks: List<Mark>, end: Int, unmarked: Unmarked = Unmarked([]) }
+pub data Strip { marks: List<Mark>, end: Int, spared: Spared = Spared.new() }
 
 pub fn Planner.new(
   lines: [Line],
@@ -78,9 +78,8 @@ pub fn Planner.new(
   }
 
   waiting.sort_by_int(placed => -Int(placed.first_row))
-  var meeting_lines = Set.of(meetings.map(meeting => meeting.levee))
-  meeting_lines.extend(meetings.map(meeting => meeting.waterway))
-  Planner { layout, meetings, meeting_lines, strip_rows, waiting, site: proof_only(site) }
+  pools = Pools(meetings)
+  Planner { layout, meetings, pools, strip_rows, waiting, site: proof_only(site) }
 }
 
 // Returns none after the last strip. One strip may take minutes, so it's planned where a cancel can
@@ -117,13 +116,13 @@ fn Planner.plan(self, rows: Bands) -> (Strip, Set<Size>) {
   claim plans.is_plan(@site, result.0.marks, rows.first * @layout.columns, result.0.end)
 
   (start, end) = (rows.first * @layout.columns, (rows.last + 1) * @layout.columns)
-  var outdone = List<Outdone>(), used = Set<Size>()
-  var marks = marks_in(@active, @meeting_lines, @layout, with_neighbors(rows), edit outdone, @site)
+  var (marks, spared) = marks_in(@active, @pools, @layout, with_neighbors(rows), @site)
+  var used = Set<Size>()
   spec closed = marks
   culverts.open_levees(edit marks, @meetings, @layout.columns, edit used)
   proof strip_is_planned(@site, closed, marks, rows.first, rows.last)
   marks.retain(mark => start <= mark.cell < end)
-  (Strip { marks, end, unmarked: Unmarked(outdone) }, used)
+  (Strip { marks, end, spared }, used)
 }
 
 // Makes the stretches that reach these rows the active ones.
@@ -137,21 +136,17 @@ fn Planner.reach(edit self, rows: Bands) {
   @active.append(@waiting.split_off(reached))
 }
 
-// Adds to `outdone` the stretches that leave a cell to another line's mark.
 fn marks_in(
   stretches: [PlacedStretch],
-  meeting_lines: Set<Size>,
+  pools: Pools,
   layout: Layout,
   rows: Bands,
-  edit outdone: List<Outdone>,
   site: ProofOnly<Site>,
-) -> List<Mark> {
-  proved require are_meeting_lines(site, meeting_lines)
-  proved require site.layout == layout,
-    site.lines.size <= 1 << 56,
-    has_stretches(stretches, site, rows)
-  claim is_in_order(result), every mark in result { not mark.is_open }
-  claim plans.matches(site, result, rows.first * layout.columns, (rows.last + 1) * layout.columns)
+) -> (List<Mark>, Spared) {
+  proved require pools.are_of(site), site.layout == layout, site.lines.size <= 1 << 56
+  proved require has_stretches(stretches, site, rows)
+  claim is_in_order(result.0), every mark in result.0 { not mark.is_open }
+  claim plans.matches(site, result.0, rows.first * layout.columns, (rows.last + 1) * layout.columns)
 
   var marks = List<Mark>()
   for done, placed in stretches {
@@ -160,11 +155,10 @@ fn marks_in(
     add_marks(edit marks, placed, layout, rows, site)
   }
 
-  add_fringes(edit marks, stretches, meeting_lines, layout, rows, edit outdone, site)
+  spared = sparing.add_fringes(edit marks, stretches, pools, layout, rows, site)
   marks.sort_by_int(mark => mark.cell)
   proof stretches_give_every_mark(site, rows, stretches, marks)
-  proof stretches_cover_fringes(site, rows, stretches, marks)
-  marks
+  (marks, spared)
 }
 
 fn add_marks(

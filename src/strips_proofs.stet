@@ -114,7 +114,7 @@ proof fn piercings_are_seen(site: Site, marks: [Mark], mark: Mark, first: Int, l
 
   // A levee that a culvert meets has marks of its own, and no other is ever opened.
   prove every near: Int {
-    if not plans.shares_marks(site, mark.line)
+    if not plans.is_pooled(site, mark.line)
         and geometry.are_near(near, mark.cell, columns)
         and site.takes(mark.line, near) {
       start <= near < end and any other in marks { other.line == mark.line and other.cell == near }
