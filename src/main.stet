@@ -10,6 +10,7 @@ import ./burner { BadGrid, Burner }
 import ./geometry { height_places }
 import ./header { BadHeader }
 import ./outputs { Output }
+import ./overlaps { Files, Overlap, check_outputs }
 import ./precision { HeightPlaces }
 import ./sparing { Canceled }
 import ./survey { BadSurvey }
@@ -53,36 +54,6 @@ Options is cli.Cli {
   conflicts as "-c --conflicts FILE",
   width as "--width COLUMN",
   decimals as "--decimals N"
-}
-
-table Overlap   | message: Str {
-  list_is_input | "--conflicts is one of the inputs"
-  out_is_input  | "--out is one of the inputs"
-  out_is_list   | "--out and --conflicts are the same file"
-}
-
-fn check_outputs(options: Options, grid_file: Stat?) {
-  inputs = [grid_file, io.stat(options.lines.path())]
-  conflicts = options.conflicts.path()
-  if is_among(conflicts, inputs) { fail Overlap.list_is_input }
-  out: Path = options.out.path() else "/dev/stdout"
-  if is_among(out, inputs) { fail Overlap.out_is_input }
-  if is_same_output(out, conflicts) { fail Overlap.out_is_list }
-}
-
-// A terminal or /dev/null may be shared. is_within can compare files that don't exist yet, but it
-// refuses a pipe such as /dev/fd/63.
-fn is_same_output(first: Path, second: Path) -> Bool {
-  if io.stat(first)?.kind == :char_device { return false }
-  if io.exists(first) or io.exists(second) { return io.is_same_file(first, second) }
-  io.is_within(first, second) and io.is_within(second, first)
-}
-
-// What's written to a terminal or a socket doesn't change what's read from it.
-fn is_among(path: Path, inputs: [Stat?]) -> Bool {
-  existing = io.stat(path) else return false
-  if existing.kind is :char_device | :socket { return false }
-  inputs.any(input => input is some(stat) and stat.is_same_file(existing))
 }
 
 // Also returns which file the grid is, even if it's redirected to standard input.
@@ -136,29 +107,36 @@ fn run(options: Options) -> u8 {
   claim if succeeds { burn_cells returned _ }
 
   var (input, grid_file) = open_grid(options.grid.path())
-  check_outputs(options, grid_file)
+  files = Files {
+    grid: grid_file,
+    lines: options.lines.path(),
+    out: options.out.path(),
+    conflicts: options.conflicts.path(),
+  }
+
+  check_outputs(files)
   size = fill_piece(edit input)
   grid = header.parse(input.buffered()[..size])
-  lines = survey.parse(io.read(options.lines.path()), grid, options.width)
+  lines = survey.parse(io.read(files.lines), grid, options.width)
   var burner = Burner(grid, lines, strip_rows, options.decimals)
 
   // A strip's memory grows with the grid's width, so a damaged header isn't trusted with that.
   if input.fill(grid.layout.columns) < grid.layout.columns { fail BadGrid.too_few_cells }
 
-  until_stopped(() => write_outputs(options, grid_file, edit input, edit burner))
+  until_stopped(() => write_outputs(files, edit input, edit burner))
   report(0, burner.summary())
 }
 
-fn write_outputs(options: Options, grid_file: Stat?, edit input: io.Reader, edit burner: Burner) {
+fn write_outputs(files: Files, edit input: io.Reader, edit burner: Burner) {
   claim if succeeds { burn_cells returned _ }
 
-  match (Output.at(options.out.path()), Output.at(options.conflicts.path())) {
+  match (Output.at(files.out), Output.at(files.conflicts)) {
     // Two new names may only turn out to be one file once the list is saved, through a link or a
     // disk that ignores case.
     (:file(out), :file(list)) => outputs.save_both(
       out,
       list,
-      () => check_outputs(options, grid_file),
+      () => check_outputs(files),
       (write_grid, write_list) => burn_cells(edit input, edit burner, write_grid, write_list),
     )
 
