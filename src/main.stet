@@ -1,4 +1,5 @@
-// The command: it opens the files, and streams the grid through a Burner.
+// The command: it reads its options and its inputs, has the outputs written, and reports the
+// outcome.
 import cli
 import exec
 import file_changes
@@ -9,14 +10,13 @@ import tasks { StopReport }
 import ./burner { BadGrid, Burner }
 import ./geometry { height_places }
 import ./header { BadHeader }
-import ./outputs { Output }
+import ./outputs
 import ./overlaps { Files, Overlap, check_outputs }
+import ./pieces { burn_cells, fill_piece }
 import ./precision { HeightPlaces }
 import ./sparing { Canceled }
 import ./survey { BadSurvey }
-import ./words
 
-const piece_size = 1 << 16  // The header has to be within the first piece.
 const strip_rows = 64
 
 // The only way to write a file is to save it whole. Nothing is saved or printed until the outputs
@@ -64,45 +64,6 @@ fn open_grid(path: Path?) -> (io.Reader, Stat?) {
   (redirected.into_reader(), stat)
 }
 
-// Buffers the next piece of the input, which has only whole words, and returns its size. That's 0
-// only at the end.
-fn fill_piece(edit input: io.Reader) -> Size {
-  var wanted = piece_size
-  while input.fill(wanted) >= wanted {
-    size = words.finished(input.buffered()).size
-    if size > 0 { return size }
-    wanted *= 2
-  }
-
-  input.buffered().size
-}
-
-fn burn_cells(
-  edit input: io.Reader,
-  edit burner: Burner,
-  write_grid: fn([u8]) fails io.Error,
-  write_conflicts: fn([u8]) fails io.Error,
-) {
-  claim if succeeds { Burner.finish returned _ and Burner.feed never failed }
-
-  write_grid(input.buffered()[..burner.header.size])
-  input.skip(burner.header.size)
-
-  var output = List<u8>()
-  loop {
-    size = fill_piece(edit input)
-    if size == 0 { break }
-    burner.feed(input.buffered()[..size], edit output)
-    write_grid(output)
-    output.clear()
-    write_conflicts(burner.take_conflicts())
-    input.skip(size)
-  }
-
-  burner.finish()
-  write_conflicts(burner.take_conflicts())
-}
-
 fn run(options: Options) -> u8 {
   claim if succeeds { burn_cells returned _ }
 
@@ -123,51 +84,8 @@ fn run(options: Options) -> u8 {
   // A strip's memory grows with the grid's width, so a damaged header isn't trusted with that.
   if input.fill(grid.layout.columns) < grid.layout.columns { fail BadGrid.too_few_cells }
 
-  until_stopped(() => write_outputs(files, edit input, edit burner))
+  until_stopped(() => outputs.write_both(files, edit input, edit burner))
   report(0, burner.summary())
-}
-
-fn write_outputs(files: Files, edit input: io.Reader, edit burner: Burner) {
-  claim if succeeds { burn_cells returned _ }
-
-  match (Output.at(files.out), Output.at(files.conflicts)) {
-    // Two new names may only turn out to be one file once the list is saved, through a link or a
-    // disk that ignores case.
-    (:file(out), :file(list)) => outputs.save_both(
-      out,
-      list,
-      () => check_outputs(files),
-      (write_grid, write_list) => burn_cells(edit input, edit burner, write_grid, write_list),
-    )
-
-    // A stream is finished first, so a file isn't replaced if the stream's last bytes are lost.
-    (out, list) if list is :file(_) =>
-      list.write(write_list => stream_grid(out, edit input, edit burner, write_list))
-    (out, list) => out.write(write_grid => stream_list(list, edit input, edit burner, write_grid))
-  }
-}
-
-// These two are apart from write_outputs to keep the proof of its claim small.
-fn stream_grid(
-  out: Output,
-  edit input: io.Reader,
-  edit burner: Burner,
-  write_list: fn([u8]) fails io.Error,
-) {
-  claim if succeeds { burn_cells returned _ }
-
-  out.write(write_grid => burn_cells(edit input, edit burner, write_grid, write_list))
-}
-
-fn stream_list(
-  list: Output,
-  edit input: io.Reader,
-  edit burner: Burner,
-  write_grid: fn([u8]) fails io.Error,
-) {
-  claim if succeeds { burn_cells returned _ }
-
-  list.write(write_list => burn_cells(edit input, edit burner, write_grid, write_list))
 }
 
 // A signal cancels the work, and ends the program once the unfinished files are removed, however

@@ -8,6 +8,7 @@ import sim
 import tasks
 import unix
 import ./model
+import ./pieces { piece_size }
 import ./samples
 
 const heading = "ncols 4\nnrows 3\nxllcorner 100\nyllcorner 200\ncellsize 10\n"
