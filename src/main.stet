@@ -4,7 +4,6 @@ import cli
 import exec
 import file_changes
 import io
-import sockets
 import system { Stat }
 import tasks { StopReport }
 import ./burner { BadGrid, Burner }
@@ -14,7 +13,7 @@ import ./outputs
 import ./overlaps { Files, Overlap, check_outputs }
 import ./pieces { burn_cells, fill_piece }
 import ./precision { HeightPlaces }
-import ./sparing { Canceled }
+import ./stopping { Stopped }
 import ./survey { BadSurvey }
 
 const strip_rows = 64
@@ -84,15 +83,8 @@ fn run(options: Options) -> u8 {
   // A strip's memory grows with the grid's width, so a damaged header isn't trusted with that.
   if input.fill(grid.layout.columns) < grid.layout.columns { fail BadGrid.too_few_cells }
 
-  until_stopped(() => outputs.write_both(files, edit input, edit burner))
+  stopping.until_signal(() => outputs.write_both(files, edit input, edit burner))
   report(0, burner.summary())
-}
-
-// A signal cancels the work, and ends the program once the unfinished files are removed, however
-// long that takes. Until this begins there are none, so a signal ends the program at once.
-fn until_stopped<E>(work: fn() fails E) {
-  (_, received) = sockets.until_signal([:int, :term, :hup], forever, work)
-  if received is some(signal) and signal is not :pipe { Signals.exit_with_signal(signal) }
 }
 
 fn report(exit_code: u8, message: Str) -> u8 {
@@ -102,20 +94,17 @@ fn report(exit_code: u8, message: Str) -> u8 {
 fn main() -> u8 {
   options = cli.read<Options>("levees") catch e { return cli.report(e) }
 
-  // A run that was canceled ends by its signal, in place of the exit code.
   run(options) catch failure {
     match failure {
       BadHeader(e) => report(1, "{options.grid.text()}: {e}")
       BadGrid(e) => report(1, "{options.grid.text()}: {e}")
       BadSurvey(e) => report(1, "{options.lines.text()}: {e}")
       Overlap(e) => report(2, e.message)
-      Canceled(_) => 2
-      StopReport(stop) => match stop.reason {
-        :canceled | :shutdown => 2
-        :memory => report(102, "{stop}")
-        :panic | :cpu => report(101, "{stop}")
-      }
-      io.Error(e) => if e.reason is :canceled { 2 } else { report(2, e.unquoted()) }
+      io.Error(e) => report(2, e.unquoted())
+      Stopped(_) => 2  // The program ends by its signal instead.
+
+      // The planning of a strip ran out of memory, or panicked.
+      StopReport(crash) => report(if crash.reason is :memory { 102 } else { 101 }, "{crash}")
     }
   }
 }

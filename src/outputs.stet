@@ -3,12 +3,10 @@ import exec
 import file_changes
 import io
 import system { Disk }
-import tasks
 import ./burner { Burner }
 import ./overlaps { Files, check_outputs }
 import ./pieces { burn_cells }
-
-const canceled = tasks.Notify.new()
+import ./stopping { allowing_cancel, holding_cancel }
 
 // A file is saved whole, and the rest are streams, which are written as the run goes. `other` is a
 // device, a descriptor with a file behind it, or a link to any stream.
@@ -59,9 +57,8 @@ pub fn write_both(files: Files, edit input: io.Reader, edit burner: Burner) {
 fn save_both(grid: Path, list: Path, files: Files, edit input: io.Reader, edit burner: Burner) {
   claim if succeeds { burn_cells returned _ }
 
-  holding_cancel(cancel => file_changes.save_by_writer(grid, grid_file => {
-    file_changes.save_by_writer(list, list_file => tasks.cancel_on_wake(canceled, () => {
-      if cancel.was_woken() { fail io.error(grid, :canceled) }
+  holding_cancel(held => file_changes.save_by_writer(grid, grid_file => {
+    file_changes.save_by_writer(list, list_file => allowing_cancel(held, () => {
       burn_cells(
         edit input,
         edit burner,
@@ -95,17 +92,4 @@ fn stream(
     :grid => burn_cells(edit input, edit burner, write, write_other)
     :list => burn_cells(edit input, edit burner, write_other, write)
   })
-}
-
-// Runs `work` to its end. If the caller is canceled meanwhile, that only wakes `canceled`.
-fn holding_cancel<E>(work: fn(tasks.Watch) fails E) {
-  canceled.watch(
-    cancel => tasks.cancel_when(
-      () => tasks.uncanceled(forever, () => work(cancel)),
-      () => {
-        _ = tasks.sleep(forever)
-        canceled.wake_all()
-      },
-    )
-  )
 }

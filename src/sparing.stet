@@ -9,7 +9,6 @@
 //
 // A conflict's row still has to name every line in its cell. So the stretches that another line
 // covered are kept, and Spared.lines_at tests them again for just those cells.
-import tasks
 import ./cell_rules { Mark }
 import ./fringe { Fringe }
 import ./geometry { Bands, Height, Index, Layout }
@@ -17,6 +16,7 @@ import ./meetings { Meeting }
 import ./placing { PlacedStretch, has_stretches, place }
 import ./plans { covers_fringes, has_cover, only_adds }
 import ./site { Site, is_in_fringe }
+import ./stopping
 import ./survey { Kind }
 
 part sparing_proofs
@@ -197,14 +197,12 @@ fn Spared.add(edit self, wide: Wide) {
   @stretches.push(SparedStretch { line: wide.placed.line, fringe: wide.fringe, rows })
 }
 
-pub type Canceled {}
-
 // Returns the lines whose stretches have a cell in their fringes. Cells come in reading order.
 pub fn Spared.lines_at(edit self, layout: Layout, cell: Int) -> List<Size> {
   if @stretches.is_empty() { return [] }
 
   // Thousands of lines may take each cell, and then naming them takes far longer than planning did.
-  if not tasks.yield_now() { fail Canceled {} }
+  stopping.give_way()
   (row, column) = (cell / layout.columns, cell % layout.columns)
   if @row != row { @begin_row(layout, row) }
   @active.append(@waiting.split_off(@waiting.partition_point(span => span.columns.first > column)))
