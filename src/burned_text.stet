@@ -11,13 +11,13 @@ import ./words { is_in_word, starts_word, word_size, words_before }
 pub spec fn ground(header: Header, word: [u8]) -> Rounded? {
   require fits(word)
 
-  if header.is_no_data(word) { none } else { decimals.parse(word, height_places) }
+  if header.no_data.matches(word) { none } else { decimals.parse(word, height_places) }
 }
 
 pub spec fn is_readable(header: Header, word: [u8]) -> Bool {
   require fits(word)
 
-  header.is_no_data(word) or decimals.parse(word, height_places) is not none
+  header.no_data.matches(word) or decimals.parse(word, height_places) is not none
 }
 
 pub spec fn burned_word(
@@ -32,7 +32,7 @@ pub spec fn burned_word(
   require fits(word)
 
   if not site.has_line(cell) { return word }
-  precision = Precision { places, reserved: header.reserved }
+  precision = Precision { places, reserved: header.no_data.reserved }
   height = site.new_height(cell, ground(header, word), precision) else return word
   decimals.format(height, height_places).bytes
 }

@@ -42,7 +42,7 @@ pub type Burner {
   changed_cells: Int = 0,
   report: Report,
 }
-  claim @planner.site.layout == @header.layout and @precision.reserved == @header.reserved
+  claim @planner.site.layout == @header.layout and @precision.reserved == @header.no_data.reserved
   claim 0 <= @cell <= @strip.end and @strip.end == @planner.top * @header.layout.columns
   claim @next_mark <= @strip.marks.size
   claim is_rest_of_plan(@planner.site, @strip.marks[@next_mark..], @cell, @strip.end)
@@ -79,7 +79,7 @@ pub fn Burner.new(
   }
 
   planner = Planner(lines, header.layout, meetings.find(lines, header), strip_rows)
-  precision = Precision { places, reserved: header.reserved }
+  precision = Precision { places, reserved: header.no_data.reserved }
   Burner { header, precision, lines, planner, report }
 }
 
@@ -219,7 +219,7 @@ fn Burner.ground(self, word: [u8]) -> Rounded? {
   claim succeeds == is_readable(@header, word)
   claim if succeeds { result == burned_text.ground(@header, word) }
 
-  if @header.is_no_data(word) { return none }
+  if @header.no_data.matches(word) { return none }
   columns = @header.layout.columns
   height = decimals.parse(word, height_places)
     else fail BadGrid.not_a_height(@cell / columns + 1, @cell % columns + 1)

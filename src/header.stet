@@ -10,10 +10,8 @@
 //
 // The heights follow, row by row from the top.
 import ./decimals { Places, Units }
-import ./geometry {
-  Coordinate, Count, Height, Index, Layout, Point, Side, height_places, max_coordinate,
-}
-import ./precision { Reserved }
+import ./geometry { Coordinate, Count, Height, Index, Layout, Point, Side }
+import ./no_data { NoData }
 import ./words
 
 const default_no_data = "-9999"  // The format's own default.
@@ -35,16 +33,13 @@ BadHeader is Shown {
 }
 
 // `left` and `top` are on the map, in ticks. A tick is the map's unit shifted by `places`.
-// `single_no_data` is `no_data` in single precision, if it fits. `size` is the header's length in
-// bytes.
+// `size` is the header's length in bytes.
 pub data Header {
   layout: Layout,
   places: Places,
   left: Coordinate,
   top: Coordinate,
-  no_data: F64,
-  single_no_data: F32?,
-  reserved: Reserved,
+  no_data: NoData,
   size: Size,
 }
 
@@ -69,17 +64,9 @@ pub fn parse(text: [u8]) -> Header {
   (side, places) = cell_size(required(values, :cellsize))
   left = edge(values, :xllcorner, :xllcenter, side, places)
   top = edge(values, :yllcorner, :yllcenter, side, places) + rows * side
-  hole = values.get(:nodata_value) else default_no_data.bytes
-  no_data = hole.to_float() else hole.to_inf_or_nan() else fail BadHeader.bad_value("nodata_value")
-  single_no_data = hole.to_f32()
-  reserved = if single_no_data is some(single) {
-    reserved_heights(no_data, single)
-  } else {
-    Reserved {}
-  }
-
-  layout = Layout { columns, rows, side }
-  Header { layout, places, left, top, no_data, single_no_data, reserved, size: at }
+  no_data = NoData.parse(values.get(:nodata_value) else default_no_data.bytes)
+    else fail BadHeader.bad_value("nodata_value")
+  Header { layout: Layout { columns, rows, side }, places, left, top, no_data, size: at }
 }
 
 fn required(values: Map<Key, [u8]>, key: Key) -> [u8] {
@@ -128,34 +115,4 @@ pub fn Header.position(self, point: Point) -> (Text, Text) {
 pub fn Header.center(self, row: Index, column: Index) -> (Text, Text) {
   side = @layout.side
   @position(Point { x: column * side + side / 2, y: (row + 1) * side - side / 2, height: 0 })
-}
-
-// Whether a cell's text means that its height isn't known. Many programs keep a grid in single
-// precision, and write the same number with other digits in a cell than in the header.
-pub fn Header.is_no_data(self, cell: [u8]) -> Bool {
-  if @single_no_data is some(hole) and cell.to_f32() is some(single) { return single == hole }
-  number = cell.to_float() else cell.to_inf_or_nan() else return false
-  number == @no_data or number.is_nan()
-}
-
-// Returns the heights that could be mistaken for no data: those that equal it in single precision,
-// and the one that's nearest to it.
-fn reserved_heights(no_data: F64, single: F32) -> Reserved {
-  lowest = lowest_height_where(height => height >= single)
-  highest = lowest_height_where(height => height > single) - 1
-  rounded = decimals.parse("{no_data}", height_places) else return Reserved { lowest, highest }
-  Reserved { lowest: min(lowest, rounded.nearest), highest: max(highest, rounded.nearest) }
-}
-
-// Searches by halves for the lowest height that's high enough, once it's written and read back in
-// single precision.
-fn lowest_height_where(is_high_enough: fn(F32) -> Bool) -> Height {
-  var too_low: Height = -max_coordinate, enough: Height = max_coordinate
-  while too_low + 1 < enough {
-    middle = (too_low + enough) / 2
-    single = decimals.format(middle, height_places).to_f32() else panic("every height fits")
-    if is_high_enough(single) { enough = middle } else { too_low = middle }
-  }
-
-  enough
 }

@@ -19,38 +19,6 @@ test "a cell size in degrees keeps nine digits" {
   expect header.layout.side == 277_777_778 and header.places == 12
 }
 
-test "a cell with no data is known by its value, and not by its spelling" {
-  expect parse(sample).is_no_data("-9999.000") and not parse(sample).is_no_data("-9999.001")
-  header = parse("{sample}NODATA_value -3.402823e+038\n")
-  expect header.is_no_data("-3.402823E38") and not header.is_no_data("-9999")
-  expect parse("{sample}NODATA_value nan\nnan 1").is_no_data("-NaN")
-}
-
-test "a number that's too large for single precision is compared in double" {
-  header = parse("{sample}NODATA_value -1e39")
-  expect header.is_no_data("-10e38") and not header.is_no_data(each("-1.00000001e39", "-3.4e38"))
-  expect not parse("{sample}NODATA_value -3.4028235e38").is_no_data(each("-1e39", "-inf"))
-  expect parse("{sample}NODATA_value -inf").is_no_data("-Infinity")
-}
-
-// Returns the lowest and the highest height that would read as no data, if any would.
-fn reserved_for(no_data: Str) -> (Int, Int)? {
-  reserved = parse("{sample}NODATA_value {no_data}").reserved
-  if reserved.lowest <= reserved.highest { (reserved.lowest, reserved.highest) } else { none }
-}
-
-test reserved_for {
-  "-9999"               => (-9_999_000, -9_999_000)
-  "-99.900001525878906" => (-99_900, -99_900)
-  "0.0004"              => (0, 0)
-  "65535"               => (65_534_999, 65_535_001)
-  "2147483647"          => (2_147_483_584_000, 2_147_483_776_000)
-  "nan"                 => none
-  "-3.4e38"             => none
-  "3.4e38"              => none
-  "1e39"                => none
-}
-
 test "a bad header is refused" {
   expect parse("") fails :missing("ncols")
   expect parse(sample.replace("xllcorner 100", "")) fails :missing("xllcorner")
