@@ -18,14 +18,19 @@ pub type Stopped {}
 
 // If the work fails after a signal, the program ends by that signal in place of its exit code.
 pub fn until_signal<E>(work: fn() fails E | io.Error | StopReport) {
-  (_, received) = sockets.until_signal([:int, :term, :hup], forever, work) catch io.Error {
-    reason: :canceled,
-    ..,
-  } | StopReport { reason: :canceled | :shutdown, .. } {
-    fail Stopped {}
-  }
-
+  (_, received) = sockets.until_signal([:int, :term, :hup], forever, () => with_one_stop(work))
   if received is some(signal) and signal is not :pipe { Signals.exit_with_signal(signal) }
+}
+
+// A canceled wait and a canceled strip each fail in their own way.
+fn with_one_stop<E>(work: fn() fails E | io.Error | StopReport) {
+  work() catch failure {
+    match failure {
+      io.Error { reason: :canceled, .. } => fail Stopped {}
+      StopReport { reason: :canceled | :shutdown, .. } => fail Stopped {}
+      else => fail failure
+    }
+  }
 }
 
 pub fn give_way() {
