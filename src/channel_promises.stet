@@ -1,9 +1,9 @@
 // What's promised of a channel or a culvert, worded for the water and not for the code. The burner
 // is proved to give each cell the height that Site.new_height says, so these hold of its grid.
-import ./decimals { Rounded }
 import ./fringe_paths { a_side_leads_to_the_line, is_taken }
 import ./geometry { Layout, Point, Segment, Stretch }
 import ./plane { grid_area, has_point_in }
+import ./plots { Plot }
 import ./precision { Precision }
 import ./site { Site, is_in_fringe, touches_cell }
 import ./splits { is_in_one_part }
@@ -15,48 +15,42 @@ pub proof fn waterway_reaches_its_bed(
   line: Int,
   segment: Segment,
   spot: Spot,
-  row: Int,
-  column: Int,
-  ground: Rounded?,
+  plot: Plot,
   precision: Precision,
 ) {
   require site.is_kind(line, :channel) or site.is_kind(line, :culvert)
-  require site.segments(line).has(segment), site.has_place(row, column)
-  require spot.is_in_cell(segment, site.layout.side, row, column)
+  require site.segments(line).has(segment), site.has_place(plot.row, plot.column)
+  require spot.is_in_cell(segment, site.layout.side, plot.row, plot.column)
 
-  spec cell = row * site.layout.columns + column
+  spec cell = plot.cell(site)
   claim site.clash(cell) == :blocked
-    or (final_height(site, cell, ground, precision) is some(height)
+    or (plot.final_up(site, precision) is some(height)
       and height * spot.total <= spot.scaled(segment.start.height, segment.end.height))
 
-  site.spot_is_asked_for(line, segment, spot, row, column)
+  site.spot_is_asked_for(line, segment, spot, plot.row, plot.column)
   if site.water_wins(cell) {
     spec bed = site.height(line, segment, cell)
     prove site.all_heights(cell, false).has(bed)
   }
 }
 
-// Every cell that a waterway takes ends at or below each bed that's asked of it, unless it's
-// blocked or narrowed.
-pub proof fn wide_waterway_reaches_its_bed(
+// Every cell that a waterway takes, thin or wide, ends at or below each bed that's asked of it,
+// unless it's blocked or narrowed.
+pub proof fn waterway_reaches_its_bed_in_every_taken_cell(
   site: Site,
   line: Int,
-  cell: Int,
   bed: Int,
-  ground: Rounded?,
+  plot: Plot,
   precision: Precision,
 ) {
+  spec cell = plot.cell(site)
+
   require site.is_kind(line, :channel) or site.is_kind(line, :culvert)
   require site.asked(line, cell).has(bed)
+
   claim site.clash(cell) == :blocked
     or site.clash(cell) == :narrowed
-    or (final_height(site, cell, ground, precision) is some(height) and height <= bed)
-}
-
-// A cell's height after the run, rounded up. It's none if the cell still has no data.
-spec fn final_height(site: Site, cell: Int, ground: Rounded?, precision: Precision) -> Int? {
-  if site.new_height(cell, ground, precision) is some(new) { return new }
-  if ground is some(known) { known.up } else { none }
+    or (plot.final_up(site, precision) is some(height) and height <= bed)
 }
 
 // Water that's in one of a line's cells, and spreads to the line's others only by their sides,
@@ -199,8 +193,8 @@ proof fn segment_carries_water(
   }
 }
 
-// The same goes for all the cells that a line takes at its width.
-pub proof fn wide_cells_connect_by_their_sides(
+// The same goes for all the cells that a line takes, thin or wide.
+pub proof fn taken_cells_connect_by_their_sides(
   site: Site,
   line: Int,
   wet: [Int],

@@ -3,14 +3,10 @@
 import ./decimals { Rounded }
 import ./geometry { Segment, are_near }
 import ./meetings { Meeting, are_found, is_whole, lines_meet }
+import ./plots { Plot }
 import ./precision { Precision }
 import ./site { Site }
 import ./spots { Spot }
-
-// A cell of the grid, with the height that it had, which is none if it had no data.
-pub spec data Plot { row: Int, column: Int, ground: Rounded? }
-
-pub spec fn Plot.cell(self, site: Site) -> Int { @row * site.layout.columns + @column }
 
 // Water that goes from a cell's center to a neighbor's, by a side or by a corner, can't cross a
 // levee's line without being in a cell that's as high as the crest where it crosses, or that a
@@ -71,14 +67,21 @@ pub proof fn levee_wins(
   }
 }
 
-// So does every cell that a levee takes, at each crest that's asked of it, whatever the widths.
-pub proof fn wide_levee_wins(site: Site, levee: Int, crest: Int, plot: Plot, precision: Precision) {
+// Every cell that a levee takes, thin or wide, ends at or above each crest that's asked of it,
+// unless a culvert opens it.
+pub proof fn levee_wins_in_every_taken_cell(
+  site: Site,
+  levee: Int,
+  crest: Int,
+  plot: Plot,
+  precision: Precision,
+) {
   spec cell = plot.cell(site)
 
   require site.is_kind(levee, :levee), site.asked(levee, cell).has(crest)
 
   claim is_listed_as_opened(site, levee, plot)
-    or (plot.final_height(site, precision) is some(height) and height >= crest)
+    or (plot.final_down(site, precision) is some(height) and height >= crest)
 }
 
 // However wide the channels are, a cell stays closed if no waterway's line touches it, and no
@@ -95,7 +98,7 @@ pub proof fn width_alone_opens_nothing(
   require site.is_kind(levee, :levee), site.asked(levee, cell).has(crest)
   require not site.has_water_line(cell), not site.has_culvert_under(levee, cell)
 
-  claim plot.final_height(site, precision) is some(height) and height >= crest
+  claim plot.final_down(site, precision) is some(height) and height >= crest
   claim if site.has_water(cell) { site.clash(cell) == :narrowed }
 }
 
@@ -168,7 +171,7 @@ pub proof fn no_channel_borrows_a_culvert(
   require site.touches(channel, cell), site.asked(levee, cell).has(crest)
 
   claim site.clash(cell) == :blocked
-  claim plot.final_height(site, precision) is some(height) and height >= crest
+  claim plot.final_down(site, precision) is some(height) and height >= crest
 
   // Either no culvert reaches the cell, or the channel's meeting has been found and shuts it.
   if site.is_reached(levee, cell) {
@@ -226,12 +229,6 @@ spec fn keeps_water_out(site: Site, cell: Int) -> Bool {
     }
 }
 
-// A cell's height after the run, rounded down. It's none if the cell still has no data.
-spec fn Plot.final_height(self, site: Site, precision: Precision) -> Int? {
-  if site.new_height(@cell(site), @ground, precision) is some(new) { return new }
-  if @ground is some(known) { known.down } else { none }
-}
-
 spec fn stands_at_crest(
   site: Site,
   plot: Plot,
@@ -239,7 +236,7 @@ spec fn stands_at_crest(
   segment: Segment,
   spot: Spot,
 ) -> Bool {
-  plot.final_height(site, precision) is some(height)
+  plot.final_down(site, precision) is some(height)
     and height * spot.total >= spot.scaled(segment.start.height, segment.end.height)
 }
 
