@@ -37,6 +37,31 @@ fn refused(exit_code: u8, message: Str) -> CommandResult {
   CommandResult { exit_code, stderr: "levees: {message}\n" }
 }
 
+const list_heading = "conflict,row,column,x,y,height,levees,channels,culverts\n"
+
+// Returns the cells of level ground.
+fn level(columns: Int, rows: Int, height: Str = "5") -> Text {
+  "{"{height} ".repeat(columns - 1)}{height}\n".repeat(rows)
+}
+
+// Burns the points into these cells, which are 10 wide and begin at 0, 0. A point's sixth column,
+// if it has one, is called Width. The result's output is just the cells, and the conflicts are in
+// the file "list".
+fn burn(cells: Str, points: [Str], options: Str = "", no_data: Str? = none) -> CommandResult {
+  rows = cells.lines()
+  var top = "ncols {rows[0].words().count()}\nnrows {rows.size}\n"
+  top.add("xllcorner 0\nyllcorner 0\ncellsize 10\n")
+  if no_data is some(value) { top.add("NODATA_value {value}\n") }
+  write_file("grid", top + cells)
+
+  width = if points[0].count(",") == 5 { ",Width" } else { "" }
+  write_file("lines", "kind,name,x,y,z{width}\n{points.join("\n")}\n")
+  ran = run_command("grid lines -o - -c list {options}")
+  if ran.exit_code != 0 { return ran }
+  expect ran.stdout.starts_with(top)
+  CommandResult { ..ran, stdout: ran.stdout.trim_prefix(top) }
+}
+
 test "a grid is burned from a file to a file, or through a pipe" with scenarios {
   with_tool(() => {
     summary = "levees: changed 6 cells; conflicts: 1 blocked\n"
@@ -86,22 +111,13 @@ test "a survey that isn't UTF-8 is malformed, and not unreadable" with scenarios
   })
 }
 
-const plain_heading = "ncols 5\nnrows 3\nxllcorner 0\nyllcorner 0\ncellsize 10\n"
-
-// Burns these rows of a survey into level ground, 5 m high, and prints the grid.
-fn burn_plain(rows: [Text]) -> CommandResult {
-  write_file("grid", plain_heading + "5 5 5 5 5\n".repeat(3))
-  write_file("lines", "kind,name,x,y,z\n{rows.join("\n")}\n")
-  run_command("grid lines -o - -c list")
-}
-
 test "a line takes the cells that it touches at a corner, or along an edge" with scenarios {
   with_tool(() => {
     points = [
-      "levee,Dike,5,35,8,", "levee,Dike,35,5,8,",
-      "channel,Ditch,60,35,3,", "channel,Ditch,60,15,3,",
+      "levee,Dike,5,35,8", "levee,Dike,35,5,8",
+      "channel,Ditch,60,35,3", "channel,Ditch,60,15,3",
     ]
-    expect burn_wide(7, 4, points, "").stdout == """
+    expect burn(level(7, 4), points).stdout == """
       8 8 5 5 5 3 3
       8 8 8 5 5 3 3
       5 8 8 8 5 3 3
@@ -171,9 +187,9 @@ test "a grid that's one cell short is refused, and nothing is written" with scen
 test "a missing height is refused, and nothing is written" with scenarios {
   with_tool(() => {
     reason = "z is -9999 or lower, which stands for a missing height"
-    expect burn_plain(["levee,Dike,0,15,8", "levee,Dike,25,15,-9999", "levee,Dike,50,15,8"])
+    expect burn(level(5, 3), ["levee,Dike,0,15,8", "levee,Dike,25,15,-9999", "levee,Dike,50,15,8"])
       == refused(1, "lines: line 3: {reason}")
-    expect burn_plain([
+    expect burn(level(5, 3), [
       "channel,Brook,0,15,3", "channel,Brook,25,15,3", "channel,Brook,50,15,-32768.0",
     ]) == refused(1, "lines: line 4: {reason}")
     expect read_file("list") is none
@@ -183,13 +199,11 @@ test "a missing height is refused, and nothing is written" with scenarios {
 test "a channel that leaves the grid and comes back is listed as split" with scenarios {
   with_tool(() => {
     brook: List<Text> = ["-5,25", "5,25", "5,35", "15,35", "15,-5", "25,-5", "25,5", "25,-8"]
-    ran = burn_plain(
-      brook.map(place => "channel,Brook,{place},3")
-        + ["35,25", "35,30", "38,25"].map(place => "channel,Drain,{place},3")
-        + ["42,5", "55,10", "42,15"].map(place => "levee,Dike,{place},8")
-    )
-    expect ran == CommandResult {
-      stdout: "{plain_heading}3 3 5 3 5\n5 3 5 5 8\n5 3 3 5 8\n",
+    points = brook.map(place => "channel,Brook,{place},3")
+      + ["35,25", "35,30", "38,25"].map(place => "channel,Drain,{place},3")
+      + ["42,5", "55,10", "42,15"].map(place => "levee,Dike,{place},8")
+    expect burn(level(5, 3), points.map(point => point[..])) == CommandResult {
+      stdout: "3 3 5 3 5\n5 3 5 5 8\n5 3 3 5 8\n",
       stderr: "levees: changed 8 cells; conflicts: 2 outside, 2 split\n",
     }
 
@@ -301,18 +315,14 @@ test "a culvert opens the crossing, and one that misses is listed" with scenario
   })
 }
 
-const list_heading = "conflict,row,column,x,y,height,levees,channels,culverts\n"
-const dike: List<Text> = ["levee,Dike,0,18,8", "levee,Dike,50,18,8"]
-
 test "a pipe along a ditch leaves the dike beside it closed" with scenarios {
   with_tool(() => {
-    ran = burn_plain(
-      dike + [
-        "channel,Ditch,0,12,3", "channel,Ditch,50,12,3", "culvert,Gate,22,12,3",
-        "culvert,Gate,28,12,3",
-      ]
-    )
-    expect ran.stdout == "{plain_heading}5 5 5 5 5\n8 8 8 8 8\n5 5 5 5 5\n"
+    ran = burn(level(5, 3), [
+      "levee,Dike,0,18,8", "levee,Dike,50,18,8",
+      "channel,Ditch,0,12,3", "channel,Ditch,50,12,3",
+      "culvert,Gate,22,12,3", "culvert,Gate,28,12,3",
+    ])
+    expect ran.stdout == "5 5 5 5 5\n8 8 8 8 8\n5 5 5 5 5\n"
     expect read_file("list") == list_heading + """
       blocked,2,1,5,15,8,Dike,Ditch,
       blocked,2,2,15,15,8,Dike,Ditch,
@@ -328,14 +338,14 @@ test "a pipe along a ditch leaves the dike beside it closed" with scenarios {
 test "a culvert that touches a dike opens it, and one that's short doesn't" with scenarios {
   end = each("17.999", "17.99999999999999999999")
   with_tool(() => {
-    _ = burn_plain(
-      dike + [
-        "culvert,Touches,15,12,3",
-        "culvert,Touches,15,18,3",
-        "culvert,Short,35,12,3",
-        "culvert,Short,35,{end},3",
-      ]
-    )
+    _ = burn(level(5, 3), [
+      "levee,Dike,0,18,8",
+      "levee,Dike,50,18,8",
+      "culvert,Touches,15,12,3",
+      "culvert,Touches,15,18,3",
+      "culvert,Short,35,12,3",
+      "culvert,Short,35,{end},3",
+    ])
     expect read_file("list") == list_heading + """
       opened,2,2,15,15,3,Dike,,Touches
       blocked,2,4,35,15,8,Dike,,Short
@@ -347,7 +357,7 @@ test "a culvert that touches a dike opens it, and one that's short doesn't" with
 
 test "a culvert under one dike leaves another in the same cell closed" with scenarios {
   with_tool(() => {
-    _ = burn_plain([
+    _ = burn(level(5, 3), [
       "levee,Summer dike,0,12,6",
       "levee,Summer dike,50,12,6",
       "levee,Main dike,0,18,8",
@@ -364,36 +374,22 @@ test "a culvert under one dike leaves another in the same cell closed" with scen
 
 test "a culvert's floor is no sill" with scenarios {
   with_tool(() => {
-    ran = burn_plain([
+    ran = burn(level(5, 3), [
       "levee,Dike,0,15,8", "levee,Dike,50,15,8",
       "channel,Brook,25,0,1", "channel,Brook,25,30,1",
       "culvert,Pipe,25,12,4.5", "culvert,Pipe,25,18,4.5",
     ])
-    expect ran.stdout == "{plain_heading}5 5 1 5 5\n8 8 1 8 8\n5 5 1 5 5\n"
+    expect ran.stdout == "5 5 1 5 5\n8 8 1 8 8\n5 5 1 5 5\n"
   })
-}
-
-// Burns rows that end with a width into level ground, 5 m high. The output is just the cells.
-fn burn_wide(
-  columns: Int,
-  rows: Int,
-  points: [Str],
-  option: Str = "--width width",
-) -> CommandResult {
-  top = "ncols {columns}\nnrows {rows}\nxllcorner 0\nyllcorner 0\ncellsize 10\n"
-  write_file("grid", top + "{"5 ".repeat(columns - 1)}5\n".repeat(rows))
-  write_file("lines", "kind,name,x,y,z,Width\n{points.join("\n")}\n")
-  ran = run_command("grid lines -o - -c list {option}")
-  CommandResult { ..ran, stdout: ran.stdout.trim_prefix(top) }
 }
 
 test "a ditch doesn't carry a culvert's reach to a drain that has none" with scenarios {
   with_tool(() => {
-    ran = burn_wide(7, 5, [
-      "levee,Dike,0,25,8,", "levee,Dike,70,25,8,",
-      "culvert,Sluice,15,21,4,", "culvert,Sluice,15,29,4,",
-      "channel,Drain,25,0,1,", "channel,Drain,25,50,1,",
-      "channel,Ditch,0,21,4.5,", "channel,Ditch,70,21,4.5,",
+    ran = burn(level(7, 5), [
+      "levee,Dike,0,25,8", "levee,Dike,70,25,8",
+      "culvert,Sluice,15,21,4", "culvert,Sluice,15,29,4",
+      "channel,Drain,25,0,1", "channel,Drain,25,50,1",
+      "channel,Ditch,0,21,4.5", "channel,Ditch,70,21,4.5",
     ])
     beside = "5 5 1 5 5 5 5\n".repeat(2)
     expect ran.stdout == "{beside}4.5 4 8 8 8 8 8\n{beside}"
@@ -412,7 +408,7 @@ test "a ditch doesn't carry a culvert's reach to a drain that has none" with sce
 
 test "a brook may change its name inside a wide dike, past its culvert" with scenarios {
   with_tool(() => {
-    ran = burn_wide(7, 5, [
+    points = [
       "levee,Dike,0,25,8,20",
       "levee,Dike,70,25,8,20",
       "culvert,Pipe,35,23,3,",
@@ -421,14 +417,16 @@ test "a brook may change its name inside a wide dike, past its culvert" with sce
       "channel,Lower brook,35,33,3,",
       "channel,Upper brook,35,33,3,",
       "channel,Upper brook,35,50,3,",
-    ])
+    ]
+    ran = burn(level(7, 5), points, "--width width")
     expect ran.stdout == "5 5 5 3 5 5 5\n{"8 8 8 3 8 8 8\n".repeat(3)}5 5 5 3 5 5 5\n"
   })
 }
 
 test "a wide levee has round ends" with scenarios {
   with_tool(() => {
-    expect burn_wide(9, 7, ["levee,Dike,35,35,8,40", "levee,Dike,55,35,8,40"]).stdout == """
+    points = ["levee,Dike,35,35,8,40", "levee,Dike,55,35,8,40"]
+    expect burn(level(9, 7), points, "--width width").stdout == """
       5 5 5 5 5 5 5 5 5
       5 5 5 8 8 8 5 5 5
       5 5 8 8 8 8 8 5 5
@@ -443,14 +441,15 @@ test "a wide levee has round ends" with scenarios {
 
 test "without --width, a column of widths is ignored" with scenarios {
   with_tool(() => {
-    expect burn_wide(5, 3, ["levee,Dike,15,15,8,40", "levee,Dike,35,15,8,broad"], "").stdout
-      == "5 5 5 5 5\n5 8 8 8 5\n5 5 5 5 5\n"
+    points = ["levee,Dike,15,15,8,40", "levee,Dike,35,15,8,broad"]
+    expect burn(level(5, 3), points).stdout == "5 5 5 5 5\n5 8 8 8 5\n5 5 5 5 5\n"
   })
 }
 
 test "a cell beside a line gets the height at the point nearest its center" with scenarios {
   with_tool(() => {
-    expect burn_wide(5, 4, ["channel,Brook,5,5,4,25", "channel,Brook,45,35,1,25"]).stdout == """
+    points = ["channel,Brook,5,5,4,25", "channel,Brook,45,35,1,25"]
+    expect burn(level(5, 4), points, "--width width").stdout == """
       5 5 1.96 1.375 1
       5 2.8 2.125 1.5 1.36
       3.64 2.875 2.5 2.2 5
@@ -462,11 +461,12 @@ test "a cell beside a line gets the height at the point nearest its center" with
 
 test "a small pipe in a broad river stays small, and the banks are narrowed" with scenarios {
   with_tool(() => {
-    ran = burn_wide(5, 7, [
+    points = [
       "levee,Dike,0,35,8,20", "levee,Dike,50,35,8,20",
       "channel,River,25,0,2,20", "channel,River,25,70,2,20",
       "culvert,Pipe,25,33,2,1", "culvert,Pipe,25,37,2,1",
-    ])
+    ]
+    ran = burn(level(5, 7), points, "--width width")
     expect ran.stderr == "levees: changed 27 cells; conflicts: 6 narrowed, 3 opened\n"
     expect ran.stdout == """
       5 2 2 2 5
@@ -495,12 +495,13 @@ test "a small pipe in a broad river stays small, and the banks are narrowed" wit
 
 test "a conflict names each of the wide lines that overlap in its cell" with scenarios {
   with_tool(() => {
-    ran = burn_wide(5, 5, [
+    points = [
       "levee,Dike,0,25,8,", "levee,Dike,50,25,8,",
       "channel,Upper,25,48,4,30", "channel,Upper,25,32,4,30",
       "channel,Middle,25,32,3,30", "channel,Middle,25,18,3,30",
       "channel,Lower,25,18,2,30", "channel,Lower,25,2,2,30",
-    ])
+    ]
+    ran = burn(level(5, 5), points, "--width width")
     expect ran.exit_code == 0 and read_file("list") == list_heading + """
       narrowed,3,2,15,25,8,Dike,Upper; Middle; Lower,
       blocked,3,3,25,25,8,Dike,Upper; Middle; Lower,
@@ -513,11 +514,12 @@ test "a conflict names each of the wide lines that overlap in its cell" with sce
 // The first strip ends with row 64.
 test "a culvert opens a wide dike's cells in two strips" with scenarios {
   with_tool(() => {
-    ran = burn_wide(1, 66, [
+    points = [
       "levee,Dike,0,25,8,20", "levee,Dike,10,25,8,20",
       "channel,Brook,5,1,2,", "channel,Brook,5,59,2,",
       "culvert,Pipe,5,23,3,", "culvert,Pipe,5,27,3,",
-    ])
+    ]
+    ran = burn(level(1, 66), points, "--width width")
     expect ran.exit_code == 0 and read_file("list") == list_heading + """
       opened,63,1,5,35,2,Dike,Brook,
       opened,64,1,5,25,2,Dike,Brook,Pipe
@@ -529,11 +531,12 @@ test "a culvert opens a wide dike's cells in two strips" with scenarios {
 
 test "a wide culvert opens all that it takes of a levee, but only if they meet" with scenarios {
   with_tool(() => {
-    _ = burn_wide(7, 4, [
+    points = [
       "levee,Dike,0,25,8,", "levee,Dike,70,25,8,",
       "culvert,Sluice,15,22,3,20", "culvert,Sluice,15,28,3,20",
       "culvert,Gate,52,15,3,20", "culvert,Gate,58,15,3,20",
-    ])
+    ]
+    _ = burn(level(7, 4), points, "--width width")
     expect read_file("list") == list_heading + """
       opened,2,1,5,25,3,Dike,,Sluice
       opened,2,2,15,25,3,Dike,,Sluice
@@ -547,14 +550,15 @@ test "a wide culvert opens all that it takes of a levee, but only if they meet" 
 
 test "a stretch has the smaller of its widths, and takes nothing from outside" with scenarios {
   with_tool(() => {
-    ran = burn_wide(7, 5, [
+    points = [
       "channel,Brook,5,15,3,20",
       "channel,Brook,25,15,3,40",
       "channel,Brook,45,15,3,",
       "channel,Brook,65,15,3,20",
       "levee,Far dike,0,52,8,40",
       "levee,Far dike,70,52,8,40",
-    ])
+    ]
+    ran = burn(level(7, 5), points, "--width width")
     expect ran.stderr == "levees: changed 13 cells; conflicts: 1 outside\n"
     expect ran.stdout == """
       5 5 5 5 5 5 5
@@ -573,7 +577,7 @@ test "round ends lose a short sill, except at the very edges of the river" with 
     bed = [(0, 1), (180, 1), (180, 3), (220, 3), (220, 1), (400, 1)]
     points = bed.map(((x, z)) => "channel,River,{x},105,{z},200")
     edge = "{"1 ".repeat(18)}3 3 3 3{" 1".repeat(18)}\n"
-    expect burn_wide(40, 21, points.map(point => point[..])).stdout
+    expect burn(level(40, 21), points.map(point => point[..]), "--width width").stdout
       == edge + "1{" 1".repeat(39)}\n".repeat(19) + edge
   })
 }
@@ -581,12 +585,12 @@ test "round ends lose a short sill, except at the very edges of the river" with 
 test "a bad width or column is refused, and nothing is written" with scenarios {
   with_tool(() => {
     river = ["channel,River,0,15,3,10000", "channel,River,50,15,3,10000.001"]
-    expect burn_wide(5, 3, river)
+    expect burn(level(5, 3), river, "--width width")
       == refused(1, "lines: line 3: the width is over 1,000 times the cell size")
-    expect burn_wide(5, 3, river, "--width breadth")
+    expect burn(level(5, 3), river, "--width breadth")
       == refused(1, "lines: line 1: there's no column called breadth")
     for column in ["kind", "Name", "x", "Y", "z"] {
-      ran = burn_wide(5, 3, river, "--width {column}")
+      ran = burn(level(5, 3), river, "--width {column}")
       expect ran.exit_code == 2 and ran.stderr.contains("can't be kind, name, x, y or z")
     }
 
@@ -594,26 +598,14 @@ test "a bad width or column is refused, and nothing is written" with scenarios {
   })
 }
 
-// Burns the points into these rows of cells, with this option. The output is just the cells.
-fn burn_rounded(rows: [Str], points: [Str], option: Str) -> CommandResult {
-  columns = rows[0].words().count()
-  top = "ncols {columns}\nnrows {rows.size}\nxllcorner 0\nyllcorner 0\ncellsize 10\n"
-  write_file("grid", "{top}{rows.join("\n")}\n")
-  write_file("lines", "kind,name,x,y,z\n{points.join("\n")}\n")
-  ran = run_command("grid lines -o - -c list {option}")
-  CommandResult { ..ran, stdout: ran.stdout.trim_prefix(top) }
-}
-
-const level_row = "5.00 5.00 5.00 5.00"
-
 test "new heights are rounded to centimeters" with scenarios {
   with_tool(() => {
     points = [
       "levee,Dike,5,25,8.127", "levee,Dike,35,25,8.127",
       "channel,Brook,5,5,3.062", "channel,Brook,35,5,2.762",
     ]
-    expect burn_rounded([level_row; 3], points, "--decimals 2") == CommandResult {
-      stdout: "8.13 8.13 8.13 8.13\n{level_row}\n3.01 2.91 2.81 2.76\n",
+    expect burn(level(4, 3, "5.00"), points, "--decimals 2") == CommandResult {
+      stdout: "8.13 8.13 8.13 8.13\n5.00 5.00 5.00 5.00\n3.01 2.91 2.81 2.76\n",
       stderr: "levees: changed 8 cells; no conflicts\n",
     }
   })
@@ -631,19 +623,19 @@ test "a whole height has no point, and zero has no sign" with scenarios {
       "channel,Drain,5,5,-1.7",
       "channel,Drain,25,5,-1.7",
     ]
-    expect burn_rounded(["5 5 5", "-5 -5 -5", "5 5 5", "5 5 5"], points, "--decimals 0").stdout
+    expect burn("5 5 5\n-5 -5 -5\n5 5 5\n5 5 5\n", points, "--decimals 0").stdout
       == "10 10 10\n0 0 0\n2 2 2\n-2 -2 -2\n"
   })
 }
 
 test "ground that's left alone keeps its bytes, whatever the decimals" with scenarios {
   with_tool(() => {
-    rows = ["7.955 7.960 7.97 8.4567", "5.1234 5.50 5e0 -9999", "3.045 3.040 3.02 2.9876"]
+    cells = "7.955 7.960 7.97 8.4567\n5.1234 5.50 5e0 -9999\n3.045 3.040 3.02 2.9876\n"
     points = [
       "levee,Dike,5,25,7.96", "levee,Dike,35,25,7.96",
       "channel,Brook,5,5,3.04", "channel,Brook,35,5,3.04",
     ]
-    expect burn_rounded(rows, points, "--decimals 1").stdout
+    expect burn(cells, points, "--decimals 1").stdout
       == "8 7.960 7.97 8.4567\n5.1234 5.50 5e0 -9999\n3 3.040 3.02 2.9876\n"
   })
 }
@@ -655,7 +647,7 @@ test "a crest is never rounded down, nor a bed up, nor either to no data" with s
       "channel,Brook,15,5,2.9", "channel,Brook,16,5,2.9",
       "culvert,Deep,25,5,-9998.5", "culvert,Deep,26,5,-9998.5",
     ]
-    expect burn_rounded(["5 5 5"], points, "--decimals 0").stdout == "9 2 -10000\n"
+    expect burn(level(3, 1), points, "--decimals 0").stdout == "9 2 -10000\n"
   })
 }
 
@@ -710,7 +702,7 @@ test "a wide line's heights are rounded too" with scenarios {
       "channel,Brook,25,45,3.74,", "channel,Brook,25,5,2.94,",
       "culvert,Sluice,25,38,3.31,2", "culvert,Sluice,25,12,3.31,2",
     ]
-    expect burn_wide(5, 5, points, "--width width --decimals 1").stdout == """
+    expect burn(level(5, 5), points, "--width width --decimals 1").stdout == """
       5 5 3.6 5 5
       8.3 8.3 3.3 8.3 8.3
       8.3 8.3 3.2 8.3 8.3
@@ -728,7 +720,7 @@ test "three decimals are the default" with scenarios {
       "levee,Dike,5,15,8.127", "levee,Dike,35,15,8.227",
       "channel,Brook,5,5,3.066", "channel,Brook,35,5,2.966",
     ]
-    expect burn_rounded([level_row; 2], points, option).stdout
+    expect burn(level(4, 2, "5.00"), points, option).stdout
       == "8.144 8.177 8.211 8.227\n3.049 3.016 2.982 2.966\n"
   })
 }
@@ -736,26 +728,17 @@ test "three decimals are the default" with scenarios {
 test "any other number of decimals is refused, and nothing is written" with scenarios {
   value = each("4", "1.5", "-1", "2.0", "two", "99999999999999999999", "")
   with_tool(() => {
-    ran = burn_rounded(["5 5"], ["levee,Dike,5,5,8", "levee,Dike,15,5,8"], "--decimals {value}")
+    ran = burn(level(2, 1), ["levee,Dike,5,5,8", "levee,Dike,15,5,8"], "--decimals {value}")
     expect ran.exit_code == 2 and ran.stdout == "" and ran.stderr.contains("--decimals")
     expect read_file("list") is none
   })
-}
-
-// Burns the points into one row of cells, with this NODATA_value. Returns the new row.
-fn burn_holes(no_data: Str, row: Str, points: [Str]) -> Text {
-  columns = row.words().count()
-  top = "ncols {columns} nrows 1 xllcorner 0 yllcorner 0 cellsize 10 NODATA_value {no_data}\n"
-  write_file("grid", top + row)
-  write_file("lines", "kind,name,x,y,z\n{points.join("\n")}\n")
-  run_command("grid lines -o - -c list").stdout.trim_prefix(top)
 }
 
 const brook_bed = ["channel,Brook,5,5,3", "channel,Brook,35,5,3"]
 
 test "a hole that's spelled in single precision gets the bed, and is listed" with scenarios {
   with_tool(() => {
-    expect burn_holes("-9999.9", "5 -9999.900390625 -9999.9 -9999.91", brook_bed)
+    expect burn("5 -9999.900390625 -9999.9 -9999.91", brook_bed, no_data: "-9999.9").stdout
       == "3 3 3 -9999.91"
     expect read_file("list")
       == "{list_heading}no_data,1,2,15,5,3,,Brook,\nno_data,1,3,25,5,3,,Brook,\n"
@@ -764,14 +747,15 @@ test "a hole that's spelled in single precision gets the bed, and is listed" wit
 
 test "so does the lowest number in single precision" with scenarios {
   with_tool(() => {
-    expect burn_holes("-3.4028235e+38", "5 -3.4028234663852885981e+38 5 5", brook_bed) == "3 3 3 3"
+    expect burn("5 -3.4028234663852885981e+38 5 5", brook_bed, no_data: "-3.4028235e+38").stdout
+      == "3 3 3 3"
     expect read_file("list") == "{list_heading}no_data,1,2,15,5,3,,Brook,\n"
   })
 }
 
 test "a crest moves on until it's no hole in single precision" with scenarios {
   with_tool(() => {
-    expect burn_holes("65535", "5 5", ["levee,Dike,5,5,65535", "levee,Dike,15,5,65535"])
+    expect burn("5 5", ["levee,Dike,5,5,65535", "levee,Dike,15,5,65535"], no_data: "65535").stdout
       == "65535.002 65535.002"
   })
 }
