@@ -1,4 +1,6 @@
+import server/scenarios { read_file }
 import ./header
+import ./main { burn, list_heading, with_tool }
 
 // Returns what counts as no data in a grid whose header ends with this text.
 fn read(rest: Str) -> NoData {
@@ -35,4 +37,31 @@ test reserved_for {
   "-3.4e38"             => none
   "3.4e38"              => none
   "1e39"                => none
+}
+
+const brook_bed = ["channel,Brook,5,5,3", "channel,Brook,35,5,3"]
+
+test "a hole that's spelled in single precision gets the bed, and is listed" with scenarios {
+  with_tool(() => {
+    expect burn("5 -9999.900390625 -9999.9 -9999.91", brook_bed, no_data: "-9999.9").stdout
+      == "3 3 3 -9999.91"
+    expect read_file("list")
+      == "{list_heading}no_data,1,2,15,5,3,,Brook,\nno_data,1,3,25,5,3,,Brook,\n"
+  })
+}
+
+test "a hole that's the lowest number in single precision gets the bed, and is listed"
+    with scenarios {
+  with_tool(() => {
+    expect burn("5 -3.4028234663852885981e+38 5 5", brook_bed, no_data: "-3.4028235e+38").stdout
+      == "3 3 3 3"
+    expect read_file("list") == "{list_heading}no_data,1,2,15,5,3,,Brook,\n"
+  })
+}
+
+test "a crest moves on until it's no hole in single precision" with scenarios {
+  with_tool(() => {
+    expect burn("5 5", ["levee,Dike,5,5,65535", "levee,Dike,15,5,65535"], no_data: "65535").stdout
+      == "65535.002 65535.002"
+  })
 }
