@@ -1,12 +1,8 @@
-// These tests run the real main on a simulated machine.
-import file_details
-import server/scenarios {
-  CommandResult, check_all_or_nothing, main_host, read_file, run_command, set_disk_fault,
-  start_command, write_file,
-}
+// These tests run the real main on a simulated machine, and are about what it reads and refuses.
+// The helpers also serve the main_*.tests files, and the tests of no_data, outputs, overlaps and
+// stopping.
 import sim
-import tasks
-import unix
+import server/scenarios { CommandResult, read_file, run_command, write_file }
 import ./model
 import ./pieces { piece_size }
 import ./samples
@@ -84,6 +80,72 @@ test "a grid from a pipe keeps its header, its gaps and a cell that isn't a numb
   })
 }
 
+const square = "ncols 3\nnrows 3\nxllcorner 0\nyllcorner 0\ncellsize 10\n5 5 5\n5 5 5\n5 5 5\n"
+
+test "a survey's columns may come in any order, and a name may have a comma" with scenarios {
+  with_tool(() => {
+    write_file("grid", square)
+    write_file(
+      "lines",
+      """
+        Z,note,Y,X,Name,KIND
+        8,clay,15,0,"Dike, north",levee
+        8,,15,30,"Dike, north",levee
+        3,,0,15,Brook,channel
+        3,,30,15,Brook,channel
+
+        """,
+    )
+    expect run_command("grid lines -o out -c /dev/stdout") == CommandResult {
+      stdout: "{list_heading}blocked,2,2,15,15,8,\"Dike, north\",Brook,\n",
+      stderr: "levees: changed 5 cells; conflicts: 1 blocked\n",
+    }
+  })
+}
+
+test "a grid of several strips and pieces matches the model" (from_pipe: Bool) with scenarios {
+  sample = samples.draw(40, 2 * strip_rows + 9)
+  grid = sample.header + sample.cell_text()
+  expect grid.size > piece_size
+  expected = model.burn(sample)
+  with_tool(() => {
+    write_file("grid", grid)
+    write_file("lines", sample.survey_text())
+    ran = if from_pipe {
+      run_command("- lines -o out -c list", input: grid)
+    } else {
+      run_command("grid lines -o out -c list")
+    }
+
+    expect ran == CommandResult { stderr: "levees: {expected.summary}\n" }
+    expect read_file("out") == sample.header + expected.cells
+    expect read_file("list") == expected.conflicts
+  })
+}
+
+test "a word that's longer than a piece is kept whole" with scenarios {
+  with_tool(() => {
+    long = "3.{"0".repeat(3 * piece_size)}1"
+    expect run_command(
+      "- lines -o - -c list",
+      input: ground.replace_first("3.00 3.00", "{long} {long}"),
+    ).stdout == burned.replace_first("3.00", long)
+  })
+}
+
+test "a cell is read whole, wherever in it a piece ends" with scenarios {
+  with_tool(() => {
+    // The first touched cell is the second one.
+    for inside in 0..=5 {
+      padding = " ".repeat(piece_size - heading.size - "3.00 ".size - inside)
+      expect run_command(
+        "- lines -o - -c list",
+        input: ground.replace(heading, heading + padding),
+      ).stdout == burned.replace(heading, heading + padding)
+    }
+  })
+}
+
 test "damaged input is refused, and the old output stays" with scenarios {
   with_tool(() => {
     write_file("out", "old")
@@ -108,29 +170,6 @@ test "a survey that isn't UTF-8 is malformed, and not unreadable" with scenarios
     write_file("lines", concat(["{crossing}\nlevee,M", [0xfc], "hle,1,2,3"]))
     expect run_command("grid lines -o out -c list")
       == refused(1, "lines: line 6: the text isn't UTF-8")
-  })
-}
-
-const square = "ncols 3\nnrows 3\nxllcorner 0\nyllcorner 0\ncellsize 10\n5 5 5\n5 5 5\n5 5 5\n"
-
-test "a survey's columns may come in any order, and a name may have a comma" with scenarios {
-  with_tool(() => {
-    write_file("grid", square)
-    write_file(
-      "lines",
-      """
-        Z,note,Y,X,Name,KIND
-        8,clay,15,0,"Dike, north",levee
-        8,,15,30,"Dike, north",levee
-        3,,0,15,Brook,channel
-        3,,30,15,Brook,channel
-
-        """,
-    )
-    expect run_command("grid lines -o out -c /dev/stdout") == CommandResult {
-      stdout: "{list_heading}blocked,2,2,15,15,8,\"Dike, north\",Brook,\n",
-      stderr: "levees: changed 5 cells; conflicts: 1 blocked\n",
-    }
   })
 }
 
@@ -190,242 +229,6 @@ test "whatever byte a survey has, it's burned or refused with a line" (byte: u8)
       expect ran.exit_code == 1 and ran.stderr.starts_with("levees: lines: line ")
     } else {
       expect ran.exit_code == 0 and damaged.utf8() is not none
-    }
-  })
-}
-
-test "an output never overwrites an input, or the other output" with scenarios {
-  with_tool(() => {
-    before = io.list_names(".")
-    for input in ["grid", "./grid", "./lines"] {
-      expect run_command("grid lines -o {input} -c list")
-        == refused(2, "--out is one of the inputs")
-      expect run_command("grid lines -o out -c {input}")
-        == refused(2, "--conflicts is one of the inputs")
-    }
-
-    expect run_command("grid lines -o out -c ./out")
-      == refused(2, "--out and --conflicts are the same file")
-
-    expect read_file("grid") == ground and read_file("lines") == crossing
-    expect io.list_names(".") == before
-  })
-}
-
-// Ways to name one of the two files in d, on a disk that ignores case.
-table Spelling  | path: Str    | file: Str {
-  plain         | "d/a"        | "a"
-  dotted        | "./d/../d/a" | "a"
-  capital       | "d/A"        | "a"
-  linked        | "to_a"       | "a"
-  linked_twice  | "to_to_a"    | "a"
-  linked_folder | "to_d/a"     | "a"
-  other         | "d/b"        | "b"
-  other_linked  | "to_b"       | "b"
-}
-
-test "both outputs are kept, or the run is refused, however they're named" with scenarios {
-  (out, list, are_new) = (each(Spelling.all), each(Spelling.all), each(true, false))
-  with_tool(() => {
-    main_host().edit_disk(disk => { disk.ignores_case = true })
-    io.make_folders("d")
-    file_details.make_symlink("d/a", "to_a")
-    file_details.make_symlink("to_a", "to_to_a")
-    file_details.make_symlink("d/b", "to_b")
-    file_details.make_symlink("d", "to_d")
-    if not are_new {
-      for file in ["d/a", "d/b"] { write_file(file, "old") }
-    }
-
-    ran = run_command("grid lines -o {out.path} -c {list.path}")
-    if out.file == list.file {
-      expect ran == refused(2, "--out and --conflicts are the same file")
-      expect are_new or read_file("d/{out.file}") == "old"
-    } else {
-      expect ran.exit_code == 0
-      expect io.read_text("d/{out.file}") == burned and io.read_text("d/{list.file}") == listed
-    }
-  })
-}
-
-test "a word that's longer than a piece is kept whole" with scenarios {
-  with_tool(() => {
-    long = "3.{"0".repeat(3 * piece_size)}1"
-    expect run_command(
-      "- lines -o - -c list",
-      input: ground.replace_first("3.00 3.00", "{long} {long}"),
-    ).stdout == burned.replace_first("3.00", long)
-  })
-}
-
-test "whatever fails, the grid is the old one or the whole new one" with scenarios {
-  with_tool(() => {
-    write_file("out", ground)
-    check_all_or_nothing("grid lines -o out -c list", ignored_files: ["list"])
-  })
-}
-
-test "whatever fails, the list is the old one or the whole new one" with scenarios {
-  with_tool(() => {
-    write_file("list", "old")
-    check_all_or_nothing("grid lines -o out -c list", ignored_files: ["out"])
-  })
-}
-
-// Returns a grid in two parts, the first of which is long enough for a run to begin writing.
-fn halves() -> (Text, Text) {
-  ("{heading}3 3 3 3 3 3{" ".repeat(2 * piece_size)}", "3 3 3 3 3 3")
-}
-
-test "a run that's interrupted leaves the folder as it was" with scenarios {
-  (signal, out) = (each<unix.SignalKind>(:int, :term, :hup), each("out", "-"))
-  with_tool(() => {
-    write_file("out", "old")
-    before = io.list_names(".")
-    running = start_command("- lines -o {out} -c list")
-    running.type_text(halves().0)
-    _ = tasks.sleep(1s)
-    running.signal(signal)
-    expect running.wait_for_exit(1s) is some(exit_code) and exit_code > 128
-    expect io.list_names(".") == before and read_file("out") == "old"
-  })
-}
-
-test "so does one whose reader goes away" with scenarios {
-  outputs = each("-o - -c list", "-o /dev/stdout -c list", "-o out -c /dev/stdout")
-  with_tool(() => {
-    before = io.list_names(".")
-    running = start_command("- lines {outputs}")
-    running.close_output()
-    running.type_text(halves().0 + halves().1)
-    running.close_input()
-    expect running.wait_for_exit(1s) == 2
-    expect running.stderr() == "levees: standard output: it's closed\n"
-    expect io.list_names(".") == before
-  })
-}
-
-test "Ctrl-C just after the list is saved doesn't leave it beside the old grid" with scenarios {
-  with_tool(() => {
-    write_file("out", "old")
-    write_file("list", "old")
-    set_disk_fault(:slow(1s))
-    running = start_command("grid lines -o out -c list")
-    scenarios.wait_for(1m, () => read_file("list") == listed)
-    running.signal(:int)
-    expect running.wait_for_exit(1m) is some(exit_code) and exit_code > 128
-    expect read_file("out") == burned
-  })
-}
-
-// Gives both outputs old contents, with a link to each. Returns all the names in the folder.
-fn write_old_outputs() -> List<Text> {
-  for name in ["out", "list"] { write_file(name, "old") }
-  file_details.make_symlink("out", "to_out")
-  file_details.make_symlink("list", "to_list")
-  io.list_names(".")
-}
-
-fn are_both_old() -> Bool { read_file("out") == "old" and read_file("list") == "old" }
-
-fn are_both_new() -> Bool { read_file("out") == burned and read_file("list") == listed }
-
-const two_files = ["-o out -c list", "-o to_out -c to_list"]
-
-test "a signal at any moment leaves both old files or both new ones, and no other" with scenarios {
-  (signal, outputs) = (each<unix.SignalKind>(:int, :term, :hup), each(two_files))
-  (sync_time, half_syncs) = (each(500ms, 20s), each(0..14))
-  with_tool(() => {
-    before = write_old_outputs()
-    set_disk_fault(:slow(sync_time), optional: true)
-    running = start_command("grid lines {outputs}")
-    _ = tasks.sleep(sync_time * half_syncs / 2)
-    running.signal(signal)
-    expect running.wait_for_exit(10 * sync_time) is some(exit_code)
-      and (are_both_new() or (exit_code > 128 and are_both_old()))
-    expect io.list_names(".") == before
-  })
-}
-
-test "wherever the disk fills up, both files are old unless the run succeeds" with scenarios {
-  (outputs, room) = (each(two_files), 16 * each(0..=(burned.size + listed.size).ceil_div(16)))
-  with_tool(() => {
-    before = write_old_outputs()
-    main_host().edit_disk(disk => { disk.free_bytes = room })
-    ran = run_command("grid lines {outputs}")
-    if room < burned.size + listed.size {
-      expect ran.exit_code == 2 and are_both_old()
-    } else {
-      expect ran.exit_code == 0 and are_both_new()
-    }
-
-    expect io.list_names(".") == before
-  })
-}
-
-test "neither file is replaced until the disk has kept both" with scenarios {
-  (outputs, good_syncs) = (each(two_files), each(0, 1))
-  with_tool(() => {
-    before = write_old_outputs()
-    set_disk_fault(:error_after(good_syncs))
-    expect run_command("grid lines {outputs}").exit_code == 2
-    expect are_both_old() and io.list_names(".") == before
-  })
-}
-
-test "the grid isn't written if its conflicts can't be" with scenarios {
-  with_tool(() => {
-    expect run_command("grid lines -o out -c absent/list").exit_code == 2
-    expect read_file("out") is none
-  })
-}
-
-test "a grid of several strips and pieces matches the model" (from_pipe: Bool) with scenarios {
-  sample = samples.draw(40, 2 * strip_rows + 9)
-  grid = sample.header + sample.cell_text()
-  expect grid.size > piece_size
-  expected = model.burn(sample)
-  with_tool(() => {
-    write_file("grid", grid)
-    write_file("lines", sample.survey_text())
-    ran = if from_pipe {
-      run_command("- lines -o out -c list", input: grid)
-    } else {
-      run_command("grid lines -o out -c list")
-    }
-
-    expect ran == CommandResult { stderr: "levees: {expected.summary}\n" }
-    expect read_file("out") == sample.header + expected.cells
-    expect read_file("list") == expected.conflicts
-  })
-}
-
-test "a cell is read whole, wherever in it a piece ends" with scenarios {
-  with_tool(() => {
-    // The first touched cell is the second one.
-    for inside in 0..=5 {
-      padding = " ".repeat(piece_size - heading.size - "3.00 ".size - inside)
-      expect run_command(
-        "- lines -o - -c list",
-        input: ground.replace(heading, heading + padding),
-      ).stdout == burned.replace(heading, heading + padding)
-    }
-  })
-}
-
-test "damage that's found after writing has begun leaves both old outputs" with scenarios {
-  with_tool(() => {
-    write_file("out", "old")
-    write_file("list", "old")
-    start = "{heading}{"3.00 ".repeat(9)}{" ".repeat(2 * piece_size)}"
-    for (rest, message) in [
-      ("3 3", "there are fewer cells than the header says"),
-      ("3 3 3 3", "there are more cells than the header says"),
-      ("x 3 3", "the cell at row 3, column 2 isn't a height"),
-    ] {
-      write_file("grid", start + rest)
-      expect run_command("grid lines -o out -c list") == refused(1, "grid: {message}")
-      expect read_file("out") == "old" and read_file("list") == "old"
     }
   })
 }
