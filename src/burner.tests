@@ -4,14 +4,20 @@ import ./model { Outcome }
 import ./samples { Sample }
 import ./survey
 
-// Burns the lines into a grid of 3 by 2 cells that are 10 wide, and feeds it these pieces. Returns
-// the new cells, and the conflicts without their heading.
-fn run(points: Str, pieces: [Str]) -> (Text, List<Text>) {
-  grid = header.parse("ncols 3 nrows 2 xllcorner 0 yllcorner 0 cellsize 10")
-  var burner = Burner(grid, survey.parse("kind,name,x,y,z\n{points}", grid), 1), output = List<u8>()
+// Burns the points into a grid with this header, which is fed in these pieces, a row to each strip.
+// Returns the new cells, and the conflicts without their heading.
+fn burn_grid(top: Str, points: Str, pieces: [Str], places: HeightPlaces = 3) -> (Text, List<Text>) {
+  grid = header.parse(top)
+  var burner = Burner(grid, survey.parse("kind,name,x,y,z\n{points}", grid), 1, places)
+  var output = List<u8>()
   for piece in pieces { burner.feed(piece, edit output) }
   burner.finish()
   (output.utf8_lossy(), burner.take_conflicts().lines()[1..].map(line => "{line}"))
+}
+
+// The same, for a grid of 3 by 2 cells that are 10 wide.
+fn run(points: Str, pieces: [Str]) -> (Text, List<Text>) {
+  burn_grid("ncols 3 nrows 2 xllcorner 0 yllcorner 0 cellsize 10", points, pieces)
 }
 
 fn burn(points: Str, pieces: [Str]) -> Text { run(points, pieces).0 }
@@ -210,13 +216,10 @@ fn any_sketch() -> List<Point> {
 }
 
 // Burns a levee and a culvert that are wholly inside a grid's only cell.
-fn is_opened(levee: [Text], culvert: [Text], cell_size: Str) -> Bool {
-  grid = header.parse("ncols 1 nrows 1 xllcenter 0 yllcenter 0 cellsize {cell_size}")
+fn culvert_opens(levee: [Text], culvert: [Text], cell_size: Str) -> Bool {
+  top = "ncols 1 nrows 1 xllcenter 0 yllcenter 0 cellsize {cell_size}"
   rows = levee.map(place => "levee,a,{place},9\n") + culvert.map(place => "culvert,c,{place},1\n")
-  var burner = Burner(grid, survey.parse("kind,name,x,y,z\n{rows.join("")}", grid), 1)
-  var output = List<u8>()
-  burner.feed("5", edit output)
-  output.utf8_lossy() == "1"
+  burn_grid(top, rows.join(""), ["5"]).0 == "1"
 }
 
 // Moving, shrinking and slanting two lines together doesn't change whether they meet.
@@ -232,7 +235,7 @@ test "a culvert opens a levee just if they meet, however close they are and larg
       "{left + point.x * wide}e{exponent},{bottom + point.y * tall + point.x * slant}e{exponent}"
     }))
 
-    expect is_opened(places[0], places[1], sim.one_of(["30", "1000", "1e9"]))
+    expect culvert_opens(places[0], places[1], sim.one_of(["30", "1000", "1e9"]))
       == model.lines_meet(levee, culvert)
   }
 }
@@ -241,12 +244,9 @@ fn any_step() -> Int { 10.pow(Sim.below(19)) + sim.one_of([0, 0, 7]) }
 
 // Burns a level line into a grid's only cell. Returns the new cell, and whether it had no data.
 fn burn_one(no_data: Str, cell: Str, kind: Kind, z: Str, places: HeightPlaces = 3) -> (Text, Bool) {
-  grid = header.parse("ncols 1 nrows 1 xllcorner 0 yllcorner 0 cellsize 2 NODATA_value {no_data}")
-  rows = "{kind.name},a,1,1,{z}\n".repeat(2)
-  var burner = Burner(grid, survey.parse("kind,name,x,y,z\n{rows}", grid), 1, places)
-  var output = List<u8>()
-  burner.feed(cell, edit output)
-  (output.utf8_lossy(), burner.take_conflicts().contains("no_data"))
+  top = "ncols 1 nrows 1 xllcorner 0 yllcorner 0 cellsize 2 NODATA_value {no_data}"
+  (new_cell, conflicts) = burn_grid(top, "{kind.name},a,1,1,{z}\n".repeat(2), [cell], places)
+  (new_cell, conflicts.any(row => row.starts_with("no_data")))
 }
 
 // One of the ways in which programs write a number that they keep in single precision.
