@@ -144,14 +144,14 @@ test "every byte of the grid and the list matches the model, whatever the strips
   }
 }
 
-test "so does every byte for wide lines" (columns: Few, rows: Few, strip_rows: Few) {
+test "every byte matches the model for wide lines" (columns: Few, rows: Few, strip_rows: Few) {
   for _ in 0..5 {
     sample = samples.draw(columns, rows).widened()
     expect burn_sample(sample, strip_rows, "width") == model.burn(sample)
   }
 }
 
-test "so does every byte when each stretch has its own name" (
+test "every byte matches the model when each stretch has its own name" (
   columns: Few,
   rows: Few,
   strip_rows: Few,
@@ -162,7 +162,9 @@ test "so does every byte when each stretch has its own name" (
   }
 }
 
-test "so does every byte where many channels come close to a levee's culverts" (strip_rows: Few) {
+test "every byte matches the model where many channels come close to a levee's culverts" (
+  strip_rows: Few,
+) {
   var sample = samples.draw(6, 6)
   sample.lines = [Kind.levee, :culvert, :culvert, :channel, :channel, :channel].map(kind => {
     samples.Drawn { kind, name: "", points: samples.any_points(6, 6, sample.side) }
@@ -174,7 +176,7 @@ test "so does every byte where many channels come close to a levee's culverts" (
   }
 }
 
-test "so does every byte with fewer decimals" (columns: Few, rows: Few, strip_rows: Few) {
+test "every byte matches the model with fewer decimals" (columns: Few, rows: Few, strip_rows: Few) {
   for places in 0..3 {
     thin = samples.draw(columns, rows)
     expect burn_sample(thin, strip_rows, places: places) == model.burn(thin, places)

@@ -23,7 +23,7 @@ test "a culvert opens every cell that it takes with the levee" {
   expect opened(".+#+.", ".....") == ".ooo."
 }
 
-test "it reaches the next cell only along a waterway's line" {
+test "a culvert reaches the next cell only along a waterway's line" {
   expect opened("..+..", "#####") == ".ooo."
   expect opened("..#..", "+++++") == "..o.."
   expect opened("..#..", "++##+") == "..oo."

@@ -12,7 +12,10 @@ test "every segment in a small world touches an area just if the model has a par
   }
 }
 
-test "so does one of any size, in the largest grid" (start: Point, end: Point) {
+test "a segment of any size touches the largest grid just if the model has a part of it there" (
+  start: Point,
+  end: Point,
+) {
   area = grid_area(Layout { columns: 1_000_000_000, rows: 1_000_000_000, side: 1_000_000_000 })
   segment = Segment { start, end }
   expect touches(segment, area) == (model.heights_in_cell(segment, area.right, 0, 0) is not none)

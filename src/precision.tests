@@ -26,7 +26,7 @@ test "rounding steps over the height that means no data" {
   expect both_ways(3500, 0, 3500) == (3000, 4000)
 }
 
-test "it steps over a whole run of them" {
+test "rounding steps over a whole run of heights that mean no data" {
   reserved = Reserved { lowest: 2000, highest: 4050 }
   for (places, down, up) in [(3, 1999, 4051), (1, 1900, 4100), (0, 1000, 5000)] {
     precision = Precision { places, reserved }
