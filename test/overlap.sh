@@ -1,6 +1,6 @@
 #!/bin/sh
-# Tries each way for the command's inputs and outputs to meet through its standard streams, which a
-# simulated machine can't show.
+# Tries each way for the command's inputs and outputs to meet through real links and standard
+# streams, which a simulated machine can't show.
 set -eu
 
 printf 'ncols 3 nrows 1 xllcorner 0 yllcorner 0 cellsize 1\n1 2 3\n' > grid
@@ -28,6 +28,17 @@ for out in - /dev/stdout /dev/fd/1 /dev/fd/3; do
     test ! -s got
   done
 done
+
+# Nor can standard output be redirected to the list.
+cp listed list
+levees grid lines -o - -c list >> list
+was_refused '^levees: --out and --conflicts are the same file'
+cmp listed list
+
+# A link to the list is still the list, even before that exists.
+ln -s new ahead
+levees grid lines -o ahead -c new
+was_refused 'the same file'
 
 # They can share /dev/null.
 for out in - /dev/stdout /dev/fd/1 /dev/null; do
@@ -62,15 +73,22 @@ with_input() {
 }
 
 # An input is never written, however it's given, and is burned if the outputs are elsewhere.
+touch input
 ln -s input link
+ln input twin
 for feed in named redirected writable partly_read as_stdin as_descriptor survey survey_as_stdin; do
   case $feed in survey*) source=lines ;; *) source=grid ;; esac
   { echo; cat $source; } > before
   cp before input
-  for outputs in '-o input -c list' '-o link -c list' '-o out -c input' '-o out -c link' \
-    '-o - -c list' '-o /dev/stdout -c list' '-o out -c /dev/stdout'; do
-    with_input $feed $outputs >> input
-    was_refused 'one of the inputs'
+  for name in input link twin - /dev/stdout; do
+    with_input $feed -o $name -c list >> input
+    was_refused '^levees: --out is one of the inputs'
+    cmp before input
+  done
+
+  for name in input link twin /dev/stdout; do
+    with_input $feed -o out -c $name >> input
+    was_refused '^levees: --conflicts is one of the inputs'
     cmp before input
   done
 
