@@ -1,15 +1,37 @@
 # levees
 
-Burns surveyed levees, channels and culverts into a flood model's height grid. A line takes every
-cell that it touches, even at a corner, so a thin levee has no diagonal gap and a thin channel
-connects by its cells' sides. With `--width`, it also takes the cells beside it. Every other cell is
-copied byte for byte.
+A flood model divides the land into square cells, and a narrow levee that's drawn carelessly lets water
+slip between diagonal neighbors. This command burns surveyed levees, channels and culverts into such a
+model's height grid, so that thin levees stay sealed and thin channels stay connected.
+
+You give it a grid and a survey of lines. It raises the cells along each levee, lowers those along each
+channel, and copies every other cell byte for byte. Where the two cross, the levee wins unless a culvert
+is surveyed there. It writes the new grid, and a list of conflicts for you to check.
+
+## Burning a survey
+Run these two commands in this folder:
 
     stet build -o tmp/levees
     tmp/levees example/valley.asc example/survey.csv --out tmp/burned.asc --conflicts tmp/conflicts.csv
 
-In that example, a dike with a crest of 8 m crosses two streams, and only the left one has a culvert.
-The new heights (lined up here) and the conflicts are:
+The grid, example/valley.asc, is a gentle slope about 5.5 m high, in cells of 10 m. In the survey, a dike
+with a crest of 8 m crosses two streams, and only the left one has a culvert. Each row is a point of a line:
+
+    kind,name,x,y,z,width
+    levee,North dike,512000,5803055,8,20
+    levee,North dike,512100,5803015,8,20
+    channel,Mill brook,512015,5803070,3.5,20
+    channel,Mill brook,512015,5803000,2.1,20
+    channel,Field drain,512085,5803070,4,
+    channel,Field drain,512085,5803000,4,
+    culvert,Mill sluice,512015,5803052,3.1,2
+    culvert,Mill sluice,512015,5803046,3,2
+
+The run ignores the column of widths unless you ask for it, and prints this summary:
+
+    levees: changed 24 cells; conflicts: 2 blocked, 2 opened
+
+tmp/burned.asc has the old header and these heights, whose columns are lined up here:
 
     5.60  3.3    5.58  5.57  5.56  5.55  5.54  5.53  4  5.51
     8     3.066  5.53  5.52  5.51  5.50  5.49  5.48  4  5.46
@@ -18,6 +40,8 @@ The new heights (lined up here) and the conflicts are:
     5.40  2.5    5.38  5.37  5.36  5.35  8     8     8  5.31
     5.35  2.3    5.33  5.32  5.31  5.30  5.29  5.28  8  8
     5.30  2.1    5.28  5.27  5.26  5.25  5.24  5.23  4  5.21
+
+tmp/conflicts.csv says that the culvert lets the left stream through, and that the dike blocks the right one:
 
     conflict,row,column,x,y,height,levees,channels,culverts
     opened,2,2,512015,5803055,3.066,North dike,Mill brook,Mill sluice
@@ -29,12 +53,48 @@ The grid and `--out` may be `-`, for a pipe. The exit code is 0 on success, even
 the grid or the survey is malformed, and 2 for a wrong command line or a file that can't be read or
 written.
 
-A run that fails, or is stopped by Ctrl-C, SIGTERM or SIGHUP, replaces neither output file, or both.
-Only a kill, a power loss or a failure while the finished files are put in place can part them. Pipes
-are written as the run goes. Those signals also remove the unfinished files, however busy the run is. A
-second Ctrl-C doesn't wait for that, and counts as a kill.
+## Reading the conflicts
+Rows and columns count from 1 at the top left. `x` and `y` are the cell's center, `height` is its final
+height, and the last three columns name the lines that take it. `outside` and `split` go by the line
+alone, whatever its width.
 
-## Input
+| Conflict | Meaning |
+|-|-|
+| `blocked` | A levee blocks a channel in this cell, or a culvert that doesn't open it. That waterway's line itself touches the cell. |
+| `narrowed` | A levee keeps this cell, which waterways take only by their widths. |
+| `opened` | A culvert opens a levee in this cell. |
+| `no_data` | This cell had no height, and now has a line's. |
+| `outside` | This line leaves the grid, and is cut off at its edge. `x` and `y` are its first point outside. |
+| `split` | This channel or culvert leaves the grid and comes back, and its parts aren't joined. There's a row for each time, and `x` and `y` are the first point outside after it left. |
+| `no_levee` | This culvert shares no cell with a levee that it meets, but is still burned. `x` and `y` are its first point. |
+
+## What to watch for
+None of these is refused, so a run can succeed and still not give the grid that you meant.
+
+- **Names alone say where a line ends.** Two pipes in neighboring rows that have the same name become one
+  culvert, which can open the whole dike between them. If a dike's name changes partway, even in its case,
+  the two parts aren't joined. That leaves a gap unless both have the point where they join.
+- **A missing `z` above -9999 is burned as a height.** If your survey writes -999 or 0 for a height that it
+  doesn't have, a dike gets a gap there, whatever the grid's `NODATA_value`.
+- **A short culvert with no channel can be `opened` and still pass no water.** It lowers only its own
+  cells, which may be a pit inside a wide dike, or join the two sides only at a corner. Draw it right
+  through the dike, and out on both sides.
+- **A second burn doesn't know the first one's levees.** Its channels cut through them, and no conflict is
+  listed. So put all the lines in one survey.
+
+These are rarer:
+- A grid whose `ncols` and `nrows` are swapped is burned in the wrong cells, since only the total is checked.
+- A grid that's overwritten in place during a run is burned as a mix of the old one and the new.
+- A survey that's cut short inside its last number is read as it stands, so a crest of 12.5 may become 1.
+- A ditto mark (`"`) begins a quoted text, even in a column that's ignored, and can swallow the next rows.
+- `--width ""`, as from an unset shell variable, picks a column with no heading, such as row numbers.
+- `--decimals` magnifies a float's noise. With 1 decimal, a crest of 8.10000038 is rounded up to 8.2.
+- Names go into the list as they are, so a spreadsheet would run one such as `=1+1` as a formula.
+
+A signal waits for an output that's stuck, if that's a terminal or a link of your own to a pipe. A second
+Ctrl-C still ends the run.
+
+## The grid and the survey
 The **grid** is an Esri ASCII grid. It's streamed in strips of 64 rows, so it needn't fit in memory.
 400 million cells (2.7 GB) with 100,000 surveyed points take about 3 seconds and 13 MB, most of that
 time in reading and writing. Positions with more decimals than the grid keeps about double the memory.
@@ -50,6 +110,9 @@ coordinates and units. Each row is a point, and two or more neighboring rows wit
 name make a line. A `z` of -9999 or lower stands for a missing height, and makes the survey
 malformed, whatever the grid's `NODATA_value`.
 
+A line takes every cell that it touches, even at a corner or along an edge. That's why a thin levee has no
+diagonal gap, and a thin channel connects by its cells' sides.
+
 | Kind | `z` is its | Each cell that it touches is |
 |-|-|-|
 | `levee` | crest | raised to the highest crest within the cell |
@@ -58,6 +121,7 @@ malformed, whatever the grid's `NODATA_value`.
 
 Ground that's already high or low enough is left alone.
 
+## Culverts
 A culvert only opens a levee that it **meets**: seen from above, their lines have to cross or touch
 somewhere, ends included, inside the grid or outside. There's no tolerance, so one that's surveyed a
 hair short opens nothing. For any other levee, it counts only as a channel does.
@@ -91,19 +155,19 @@ is thin. The example's survey makes the dike and the left stream 20 m wide, and 
 The stream is three cells wide, but its small culvert still opens just one column of the dike. The
 five cells beside that, where the dike trims the stream's banks, are listed as `narrowed`.
 
-- **Reading.** The column is matched in any case, and a blank is 0, which means thin. The exit code is
-  1 if the column is missing or repeated, or a width is negative, isn't a number or is over 1,000
-  times the cell size. It's 2 if the column is `kind`, `name`, `x`, `y` or `z`.
-- **Cells.** A stretch, between two neighboring points, has the smaller of their widths. It **takes**
-  the cells that it touches, and each whose center is at most half its width from it, so its ends are
-  round. A stretch that doesn't touch the grid takes nothing, and one that does is widened along its
-  whole length.
-- **Heights.** In a cell that it doesn't touch, a stretch asks for its height at the point nearest the
-  center. If both its ends are in one place, both heights count. As ever, the highest crest or the
-  lowest bed wins, and a levee wins over a channel.
-- **Culverts.** Whether one meets a levee goes by their lines alone. It opens that levee in every cell
-  that both take, but reaches a cell right beside those only if one waterway's line itself touches
-  both cells. So to let a whole river through, give the culvert the river's width.
+- **One column has the widths.** It's matched in any case, and a blank is 0, which means thin. The exit
+  code is 1 if the column is missing or repeated, or a width is negative, isn't a number or is over
+  1,000 times the cell size. It's 2 if the column is `kind`, `name`, `x`, `y` or `z`.
+- **A width adds cells.** A stretch, between two neighboring points, has the smaller of their widths. It
+  **takes** the cells that it touches, and each whose center is at most half its width from it, so its
+  ends are round. A stretch that doesn't touch the grid takes nothing, and one that does is widened
+  along its whole length.
+- **Each added cell gets the nearest height.** In a cell that it doesn't touch, a stretch asks for its
+  height at the point nearest the center. If both its ends are in one place, both heights count. As
+  ever, the highest crest or the lowest bed wins, and a levee wins over a channel.
+- **A culvert has its own width.** Whether it meets a levee goes by their lines alone. It opens that
+  levee in every cell that both take, but reaches a cell right beside those only if one waterway's line
+  itself touches both cells. So to let a whole river through, give the culvert the river's width.
 
 **Round ends have a limit.** Each one asks for its end's height all around it, so a wide line's slope
 can shift by half its width, and a sill in a bed or a dip in a crest that's shorter than the width is
@@ -142,20 +206,12 @@ the exit code is 2 for anything else. Here's the first example in whole meters:
 - **The same conflicts are listed.** `height` is as it's written in the grid, and `x` and `y` keep all
   their decimals.
 
-## Conflicts
-Rows and columns count from 1 at the top left. `x` and `y` are the cell's center, `height` is its final
-height, and the last three columns name the lines that take it. `outside` and `split` go by the line
-alone, whatever its width.
-
-| Conflict | Meaning |
-|-|-|
-| `blocked` | A levee blocks a channel in this cell, or a culvert that doesn't open it. That waterway's line itself touches the cell. |
-| `narrowed` | A levee keeps this cell, which waterways take only by their widths. |
-| `opened` | A culvert opens a levee in this cell. |
-| `no_data` | This cell had no height, and now has a line's. |
-| `outside` | This line leaves the grid, and is cut off at its edge. `x` and `y` are its first point outside. |
-| `split` | This channel or culvert leaves the grid and comes back, and its parts aren't joined. There's a row for each time, and `x` and `y` are the first point outside after it left. |
-| `no_levee` | This culvert shares no cell with a levee that it meets, but is still burned. `x` and `y` are its first point. |
+## When a run fails or is stopped
+A run that fails, or is stopped by Ctrl-C, SIGTERM or SIGHUP, replaces neither output file, or both.
+Only a kill, a power loss or a failure while the finished files are put in place can part them. Those
+signals also remove the unfinished files, however busy the run is. A second Ctrl-C doesn't wait for that,
+and counts as a kill. A pipe or an open descriptor, such as standard output, is written as the run goes,
+even if there's a file behind it.
 
 ## What's proved, and what's tested
 The proofs begin after the header and the survey have been read, and end with the text that's handed
@@ -163,66 +219,40 @@ over to be written. So they're about the lines as the grid keeps them, with posi
 decimals for 10 m cells, or 6 for 1 km cells. They don't promise that a run finishes: overflow and
 indexes that aren't proved safe are checked as it goes, and would stop it.
 
-Proved, for any grid, any survey and any `--decimals`:
-- **Each cell gets what the survey asks of it,** whatever the size of the strips. A line takes every
-  cell that it touches, and asks for its highest crest there, rounded up, or its lowest bed, rounded
-  down (src/site.stet and `Burner.feed`).
-- **With N decimals, no new height has more.** Each is the nearest that can be written without lowering
-  a crest or raising a bed. The same cells get a new height, and the same ones are `blocked`,
-  `narrowed` and `opened` (src/precision_promises.stet).
-- **Width only adds cells.** A stretch that touches the grid adds just those whose centers are at most
-  half its width away, and asks each for its height at the nearest point (src/site.stet and
-  src/fringe_proofs.stet).
-- **No water slips through a levee, even diagonally.** If a levee's line passes between the centers of
-  two neighboring cells, one of them is at least as high as the crest there, unless a culvert has
-  opened it (src/levee_promises.stet).
-- **The levee wins unless a culvert opens it.** Each cell that a levee takes ends up at or above the
-  crest, unless a culvert shares that cell, or one right beside it, with the same levee. A cell stays
-  closed if no culvert takes it, and none of its channels shares a cell with one
-  (src/levee_promises.stet).
-- **No channel crosses by another's culvert.** If it meets a levee, and its line touches none of the
-  cells that the levee shares with a culvert that meets it, it's `blocked` in every cell of that levee
-  that it touches. But an open cell is open to every channel in it, even one that doesn't meet the
-  levee (src/levee_promises.stet).
-- **A channel's width alone never opens a cell.** A levee's cell stays closed if no waterway's line
-  touches it, and no culvert that meets the levee takes it (src/levee_promises.stet).
-- **No culvert opens a levee that it doesn't meet,** and no culvert's meeting is missed
-  (src/meetings.stet and src/levee_promises.stet). If a levee, a culvert or a channel has a position
-  with more decimals than the grid keeps, whether it meets another goes by how they were written. That's
-  only tested, here and for a channel that crosses by another's culvert.
-- **A channel's or a culvert's cells connect by their sides, or it's reported as `split`.** That holds
-  with or without its width. Each of those cells ends up at or below the bed, unless it's `blocked`,
-  or is `narrowed` where the line itself doesn't touch it (src/channel_promises.stet and `Burner.new`).
-- **Cells that no line takes keep their bytes,** and so does the space between cells
-  (src/burned_text.stet).
-- **Every `blocked`, `narrowed` and `opened` cell is reported,** and no other cell is reported as one of
-  those. Writing their rows in the list, and finding the lines to name in them, is only tested.
-- **A grid is accepted only if it has as many cells as its header says.** That's the total, and the
-  length of each row isn't checked. Once burning has begun, a grid is refused only for that total, or
-  for a taken cell that isn't a height.
-- **No output is written until the outputs have been compared with the inputs.** That the comparison
-  is right is only tested.
+These are proved, for any grid, any survey and any `--decimals`:
+- **Each cell gets the height that the rules above ask for,** at any width and whatever the size of the
+  strips. Cells that no line takes keep their bytes.
+- **No water slips through a levee, even diagonally.** Each cell that a levee takes ends at or above the
+  crest, unless a culvert that meets that levee opens it, from that cell or from one right beside it.
+  A channel's width alone never opens a cell.
+- **No channel crosses by another's culvert.** One that meets a levee is `blocked` wherever its line
+  touches that levee's cells, unless it touches one that the levee shares with a culvert that meets it.
+  But an open cell is open to every channel in it, even one that doesn't meet the levee.
+- **A channel's or a culvert's cells connect by their sides, or it's reported as `split`.** Each of them
+  ends at or below the bed, unless it's `blocked` or `narrowed`.
+- **Just the right cells are reported as `blocked`, `narrowed` and `opened`.**
+- **With N decimals, no new height has more.** No crest is lowered and no bed is raised by that, and the
+  same cells get a new height.
+- **A grid is accepted only if it has as many cells in all as its header says.**
+- **No output is written until the outputs have been compared with the inputs.**
 
 The rest is only tested:
-- Reading the header and the survey, which includes placing points in the grid, rounding `z` and
-  refusing a missing one, and finding, rounding and refusing widths.
-- Reading and writing a single height, and telling which cells have no data and which new heights would
-  read as none. The proofs take those on trust.
-- Reading and refusing `--decimals`, that the burning uses it, and that it leaves the rest of the list
-  of conflicts as it is, apart from `height`.
-- The text and the order of the conflicts, and which are listed as `no_data`, `outside` or `no_levee`.
-  That a line has one `split` row for each time that it comes back, and no more.
-- That the order of the lines makes no difference to the heights.
-- That the command never cuts a number in two as it reads the grid, and writes the header and all that
-  was burned.
-- That each output file is the old one or the whole new one, after a refused grid, a kill, a power loss
-  or a failing disk. A pipe or an open descriptor, such as standard output, is written as the run
-  goes, even if there's a file behind it.
-- That a run that fails or is stopped replaces neither file or both.
-- That an interrupted run removes its unfinished files, even if it's busy, or waiting for a pipe or a
-  slow disk.
-- That a wide line takes about the same time when each stretch has its own name.
+- The proofs don't cover reading the header, the survey and the options, which includes placing points
+  and rounding `z` and widths, or that the options are passed on. They take on trust how a single height
+  is read and written, and what counts as no data.
+- Whether two lines meet is only tested if either has a position with more decimals than the grid keeps.
+- Writing the list of conflicts is only tested. That includes its order, the names in its rows, its
+  `no_data`, `outside` and `no_levee` rows, and how many `split` rows a line has.
+- Tests check that the order of the lines doesn't change the heights, that no number is cut in two as
+  the grid is read, and that the header and all that was burned are written.
+- Tests check that outputs are rightly compared with inputs, and what a failure, a signal, a kill or a
+  power loss leaves behind. They also time a wide line whose stretches each have their own name.
 
-Generated grids and surveys are compared with a plain model, in every byte of both outputs. They vary
-in size, origin, ground, missing data, spelling, widths, decimals, strips and pieces. Others are flooded,
-to see that levees hold and channels run.
+Generated grids and surveys are compared with a plain model, in every byte of both outputs. Others are
+flooded, to see that levees hold and channels run.
+
+The claims state the rules in src/site.stet, and `Burner.feed` is proved to follow them. What those rules
+guarantee is in the three src/*_promises.stet files. To run all the proofs and tests:
+
+    stet prove --thorough
+    stet test --thorough --scripts
