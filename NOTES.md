@@ -1,8 +1,5 @@
 # Notes
 
-## Open questions
-None.
-
 ## Rules that must always hold
 1. **A levee never leaks, even diagonally.** Every cell that it takes ends at or above the crest asked
    of it, whatever order the lines are in, unless a culvert that meets that levee opens it there.
@@ -25,28 +22,19 @@ None.
    file.
 
 ## Other rules
-- New heights are whole thousandths, or coarser with `--decimals`. A crest is rounded up, and a bed or
-  a floor down. Whether the ground is left alone always goes by the crest or the bed in thousandths.
+- Whether the ground is left alone goes by the crest or the bed in thousandths, whatever the decimals.
 - A new height would read as no data if it equals `NODATA_value` in single precision, or is the nearest
-  thousandth to it. It then moves on: up for a levee, and down for a waterway.
+  thousandth to it. It then moves up for a levee, and down for a waterway.
 - A number is rounded to single precision straight from its digits, and not by way of double.
-- A line that runs exactly along the edge between two cells takes both of them.
-- A culvert that meets a levee anywhere opens all the cells that they both take, even where there's
-  no channel. It also opens that levee's cells right beside them (by a side or a corner), if one
-  waterway's line itself touches both cells, and so does each channel that touches the cell and meets
-  that levee. So a thin one that's drawn in the cell beside its channel opens only its own cells, and
-  the channel's are listed as `blocked`. A shut cell blocks every channel in it, even one with a culvert.
+- A culvert reaches the cells beside its own by a side or a corner. A thin one that's drawn in the cell
+  beside its channel opens only its own cells, and the channel's are listed as `blocked`. A shut cell
+  blocks every channel in it, even one with a culvert.
 - A width is checked before it's rounded, so one that's below 0 or over 1,000 cells by any amount is
   refused. That limit goes by the rounded cell size.
-- The name after `--width` is matched in any case, in any alphabet, and without the spaces around it.
-- A stretch's two ends are in one place, and it touches the grid, by their rounded positions. Where
-  stretches overlap, each asks for its own height, so a round end can lower a bed or raise a crest
-  a little way along the next stretch.
-- A line that takes a cell with no data gives it the line's height, since a hole would break the
-  barrier or the waterway.
-- Each time that a channel or a culvert leaves the grid and touches it again, it gets a `split` row.
-  The edge counts as inside, and so does a crossing between two points that are outside. The parts
-  aren't joined, since that would invent a stretch.
+- The name after `--width` is matched in any alphabet, and without the spaces around it.
+- A stretch's two ends are in one place, and it touches the grid, by their rounded positions.
+- For `split`, the grid's edge counts as inside, and so does a crossing between two points that are
+  outside.
 - The cell size is rounded to nine digits, and positions to the same place. So with a longer one, as
   in degrees, a line may be misplaced by up to 5 billionths of the grid's width or height. Anything
   more than a billion cells from the map's zero may be refused, as is a grid of more than a billion
@@ -61,14 +49,11 @@ None.
   its points, then the cells' in reading order, then `no_levee`.
 - Both files are complete and on the disk before either is put in place. The list goes first, so a kill,
   a power loss or a failure just then leaves the new list beside the old grid. A signal that comes just
-  then lets both be replaced, and still ends the run. Output that's sent to a pipe or to standard output
-  may be partly written when a run fails.
+  then lets both be replaced, and still ends the run.
 - If the two outputs are new, and are one file only through a link or a disk that ignores case, the
   run is refused after the list is saved, so the grid doesn't replace it.
-- Ctrl-C, SIGTERM and SIGHUP remove the unfinished files, and the run then ends by that signal. It first
-  waits for a disk that's busy, or for an output that's stuck if that's a terminal or a link of the user's
-  to a pipe. A second Ctrl-C is a kill. That or a power loss can leave a hidden `.saving~` file beside an
-  output.
+- A run that's stopped ends by its signal, once a disk that's busy has answered. A kill or a power loss
+  can leave a hidden `.saving~` file beside an output.
 - A standard stream counts as the file or pipe behind it, so a run is refused if `-` makes an
   output the same as an input or as the other output. The outputs may share only a device, such as a
   terminal or /dev/null.
