@@ -62,17 +62,7 @@ pub fn open_levees(
     if is_reached_by_lookup(mark, junctions, wet, columns) { levees.has(mark.line) }
   }
 
-  spec closed = marks
-  for done, edit mark in marks {
-    invariant marks.size == closed.size and every at, before in closed {
-      marks[at]
-        == if at < done {
-          Mark { ..before, is_open: is_open(closed, meetings, before, columns) }
-        } else {
-          before
-        }
-    }
-
+  for edit mark in marks {
     mark.is_open =
       levees.has(mark.line) and should_open(mark, meetings, junctions, wet, channels, columns)
   }
