@@ -103,28 +103,38 @@ fn find_junctions(
     used.has(line) == ((old used).has(line) or is_used(marks, meetings, line))
   }
 
-  var pierced = List<Mark>(), passing = List<Mark>()
+  var pierced = Set<Place>(), passing = Set<Place>()
   cells = marks.chunks_by(mark => mark.cell)
   proof cells_are_whole(marks)
   for done, cell in cells {
-    invariant every mark in pierced { marks.has(mark) and is_pierced(marks, meetings, mark) }
-    invariant every mark in passing { marks.has(mark) and is_passing(marks, mark) }
+    invariant every place in pierced {
+      any mark in marks {
+        is_pierced(marks, meetings, mark) and place == place_of(mark, columns)
+      }
+    }
+
+    invariant every place in passing {
+      any mark in marks { is_passing(marks, mark) and place == place_of(mark, columns) }
+    }
+
     invariant every line in used { (old used).has(line) or is_used(marks, meetings, line) }
     invariant every line in old used { used.has(line) }
     invariant every earlier in 0..done {
-      are_noted(cells[earlier], marks, meetings, pierced, passing, used)
+      are_noted(cells[earlier], marks, meetings, columns, pierced, passing, used)
     }
 
     proof cell_shows_junction(marks, meetings, cell)
     if cell.any(mark => mark.kind is :culvert) and cell.any(mark => mark.kind is :levee) {
-      pierced.append(pierced_in(cell, meetings, edit used))
-      passing.append(cell.filter(mark => mark.is_water_line()))
+      levees = pierced_in(cell, meetings, edit used)
+      prove every mark in levees { marks.has(mark) and is_pierced(marks, meetings, mark) }
+      add_places(edit pierced, levees, columns)
+      add_places(edit passing, cell.filter(mark => mark.is_water_line()), columns)
     }
 
-    prove are_noted(cell, marks, meetings, pierced, passing, used)
+    prove are_noted(cell, marks, meetings, columns, pierced, passing, used)
   }
 
-  Junctions { pierced: places_of(pierced, columns), passing: places_of(passing, columns) }
+  Junctions { pierced, passing }
 }
 
 // Returns the marks of the levees that are pierced in a cell, and adds their culverts to `used`.
@@ -191,13 +201,14 @@ fn lines_of(marks: [Mark], kind: Kind) -> List<Size> {
   Set.of(marks.filter(mark => mark.kind == kind).map(mark => mark.line)).keys()
 }
 
-fn places_of(marks: [Mark], columns: Count) -> Set<Place> {
-  claim every mark in marks { result.has(place_of(mark, columns)) }
-  claim every place in result {
-    any mark in marks { place == place_of(mark, columns) }
+fn add_places(edit places: Set<Place>, marks: [Mark], columns: Count) {
+  claim every place in old places { places.has(place) }
+  claim every mark in marks { places.has(place_of(mark, columns)) }
+  claim every place in places {
+    (old places).has(place) or any mark in marks { place == place_of(mark, columns) }
   }
 
-  Set.of(marks.map(mark => place_of(mark, columns)))
+  for mark in marks { places.add(place_of(mark, columns)) }
 }
 
 fn place_of(mark: Mark, columns: Count) -> Place {

@@ -112,13 +112,14 @@ spec fn are_noted(
   cell: [Mark],
   marks: [Mark],
   meetings: Set<Meeting>,
-  pierced: [Mark],
-  passing: [Mark],
+  columns: Count,
+  pierced: Set<Place>,
+  passing: Set<Place>,
   used: Set<Size>,
 ) -> Bool {
   every mark in cell {
-    (not is_pierced(marks, meetings, mark) or pierced.has(mark))
-      and (not is_passing(marks, mark) or passing.has(mark))
+    (not is_pierced(marks, meetings, mark) or pierced.has(place_of(mark, columns)))
+      and (not is_passing(marks, mark) or passing.has(place_of(mark, columns)))
       and (not passes_under(marks, meetings, mark) or used.has(mark.line))
   }
 }
